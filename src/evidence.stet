@@ -21,6 +21,11 @@ pub spec fn Range.is_within(self, other: Range) -> Bool {
   other.earliest <= @earliest and @latest <= other.latest
 }
 
+// Whether nothing limits how early it was, as for lines that the watcher's first look found.
+pub fn Range.is_open_ended(self) -> Bool { @earliest < 0 }
+
+pub fn Range.nearest_to(self, time: Time) -> Time { time.clamp(@earliest, @latest) }
+
 // The tightest limits on a boot's start. They cross if the arrivals contradict each other.
 pub data Evidence { not_before: Time, not_after: Time }
 
