@@ -1,0 +1,223 @@
+// The logger's files as the watcher last saw them. Files from several boots lie side by side
+// there, since a short boot only overwrites the first few.
+import ./evidence { Time }
+import ./readings { Reading }
+
+// How one file differs from the last look: its first `kept` bytes, followed by `added`. `modified`
+// may be by the logger's clock, so it's only ever compared with the other files'.
+pub data Change { name: Text, kept: Size, added: Text, modified: Time }
+
+// `text` has only whole lines.
+type File { name: Text, text: Text = "", readings: List<Reading> = [], modified: Time }
+
+// The files are in the order that a boot writes them.
+pub type Card { files: List<File> = [], pub readonly unreadable_lines: Int = 0 }
+
+pub fn Card.new() -> Card { Card {} }
+
+// The place just before a file's reading of that index.
+pub data Position { file: Text, index: Size }
+
+pub fn Position.is_before(self, other: Position) -> Bool {
+  if @file == other.file { @index < other.index } else { sort_key(@file) < sort_key(other.file) }
+}
+
+// Orders names by the value of their numbers, so that LOG9 comes before LOG10.
+fn sort_key(name: Str) -> (List<u8>, Text) {
+  var key = List<u8>()
+  for part in name.bytes.chunks_by(byte => byte.is_digit()) {
+    if part[0].is_digit() { key.grow_by(max(20 - part.size, 0), '0') }
+    key.extend(part.lower_ascii())
+  }
+
+  (key, name)
+}
+
+// Where the file of this name is, or would go.
+fn Card.slot_of(self, name: Str) -> Size {
+  key = sort_key(name)
+  @files.partition_point(file => sort_key(file.name) < key)
+}
+
+fn Card.file(self, name: Str) -> read File? {
+  file = try @files.get(@slot_of(name))
+  if file.name == name { file } else { none }
+}
+
+// Compares a file's contents with what's known of it, and returns none if nothing has changed.
+pub fn Card.change_to(self, name: Str, contents: [u8], modified: Time) -> Change? {
+  // A line isn't whole until its newline is there.
+  text = contents[..(contents.find_last('\n').map(at => at + 1) else 0)].utf8_lossy()
+  known = @file(name) else return Change { name, kept: 0, added: text, modified }
+  if text == known.text and modified == known.modified { return none }
+  if text.strip_prefix(known.text) is some(added) {
+    return Change { name, kept: known.text.size, added, modified }
+  }
+
+  // A power cut can take the last lines off a file. What's left of it isn't news.
+  if known.text.starts_with(text) and modified <= known.modified {
+    return Change { name, kept: text.size, added: "", modified }
+  }
+
+  Change { name, kept: 0, added: text, modified }
+}
+
+// A change that keeps bytes which the file never had, so some change before it is missing.
+pub data DoesNotFit {}
+
+// Returns where the change's new readings begin, if it has any.
+pub fn Card.apply(edit self, change: Change) -> Position? {
+  at = @slot_of(change.name)
+  if @file(change.name) is none {
+    @files.insert(at, File { name: change.name, modified: change.modified })
+  }
+
+  edit file = @files[at]
+  if change.kept != file.text.size {
+    file.text = file.text.slice(0, change.kept) else fail DoesNotFit {}
+    file.readings = file.text.lines().filter_map(line => readings.parse(line))
+  }
+
+  first_new = file.readings.size
+  file.text.add(change.added)
+  file.modified = change.modified
+  for line in change.added.lines() {
+    if readings.parse(line) is some(reading) {
+      file.readings.push(reading)
+    } else if not line.is_blank() {
+      @unreadable_lines += 1
+    }
+  }
+
+  if file.readings.size > first_new {
+    Position { file: change.name, index: first_new }
+  } else {
+    none
+  }
+}
+
+// Readings that one boot wrote one after another.
+pub data Run {
+  readings: List<Reading>,
+  // The first of them that's certain to have arrived since the last look. Those before it look as
+  // they did then, though a new boot may have written the same lines again.
+  first_new: Reading,
+  first_new_at: Position,
+  end: Position,
+}
+
+// Returns the runs that have new readings, oldest first. `news` is what `apply` returned for each
+// change of one look. The latest boot had got as far as `cursor`, and a run that only adds to that
+// leaves out what came before.
+pub fn Card.new_runs(self, news: [Position], cursor: Position?, longest_gap: Int) -> List<Run> {
+  changed = news.map(position => @place_of(position)).sorted()
+  first_new = Map.of_pairs(changed)
+  var runs = List<Run>(), left = changed.size
+
+  // A newer boot overwrites from the first file on, so the oldest readings are in the last files.
+  while left > 0 {
+    last = changed[left - 1].0
+    var floor: Place = (0, 0)
+    if left == changed.size and cursor is some(position) {
+      resume = @place_of(position)
+      if not @reaches_change_before(last, resume, changed, longest_gap) { floor = resume }
+    }
+
+    first = @chain_start(last, floor.0, longest_gap)
+    runs.append(@runs_between(max((first, 0), floor), last, first_new))
+    left = changed.partition_point(place => place.0 < first)
+  }
+
+  runs
+}
+
+// A Position by the file's index, which only holds until another file is added.
+type Place = (Size, Size)
+
+fn Card.place_of(self, position: Position) -> Place { (@slot_of(position.file), position.index) }
+
+// Whether the files that lead up to `last` have changed somewhere before `limit`.
+fn Card.reaches_change_before(
+  self,
+  last: Size,
+  limit: Place,
+  changed: [Place],
+  longest_gap: Int,
+) -> Bool {
+  (nearest, _) = changed.last_where(place => place < limit) else return false
+  @chain_start(last, nearest, longest_gap) == nearest
+}
+
+// Splits the readings from a place up to the end of file `last` wherever the clock
+// starts over, and returns the parts that have something new.
+fn Card.runs_between(self, from: Place, last: Size, first_new: Map<Size, Size>) -> List<Run> {
+  var runs = List<Run>(), part = List<Reading>(), news: (Reading, Position)? = none
+  var end = Position { file: "", index: 0 }
+  for at in from.0..=last {
+    file = @files[at]
+    for index in (if at == from.0 { from.1 } else { 0 })..file.readings.size {
+      reading = file.readings[index]
+      if part.last() is some(previous) and reading.uptime < previous.uptime {
+        if news.take() is some((first, first_at)) {
+          runs.push(Run { readings: part, first_new: first, first_new_at: first_at, end })
+        }
+
+        part = []
+      }
+
+      if news is none and first_new.get(at) is some(new_from) and index >= new_from {
+        news = (reading, Position { file: file.name, index })
+      }
+
+      part.push(reading)
+      end = Position { file: file.name, index: index + 1 }
+    }
+  }
+
+  if news is some((first, first_at)) {
+    runs.push(Run { readings: part, first_new: first, first_new_at: first_at, end })
+  }
+
+  runs
+}
+
+// Returns the readings that lead up to `end` and seem to be of one boot, whether or not they're
+// new.
+pub fn Card.run_up_to(self, end: Position, longest_gap: Int) -> List<Reading> {
+  last = @slot_of(end.file)
+  var run = List<Reading>()
+  for at in @chain_start(last, 0, longest_gap)..=last {
+    all = @files[at].readings
+    for reading in if at == last { all[..end.index] } else { all[..] } {
+      if run.last() is some(previous) and reading.uptime < previous.uptime { run.clear() }
+      run.push(reading)
+    }
+  }
+
+  run
+}
+
+// Goes back from file `last`, as far as `floor` at most, while each file carries on from the one
+// before it. Files without readings are passed over.
+fn Card.chain_start(self, last: Size, floor: Int, longest_gap: Int) -> Size {
+  var first = last
+  for at in reverse floor..last {
+    if @files[at].readings.is_empty() { continue }
+    if not @files[first].carries_on_from(@files[at], longest_gap) { break }
+    first = at
+  }
+
+  first
+}
+
+// FAT rounds a file's time by up to this much.
+const modified_precision = 2000
+
+fn File.carries_on_from(self, previous: File, longest_gap: Int) -> Bool {
+  step = (@readings.first() else return false).uptime
+    - (previous.readings.last() else return false).uptime
+
+  // The stamps line up by chance if a boot stopped at the very end of a file, but then the next
+  // file is the older of the two.
+  0 <= step <= longest_gap and @modified >= previous.modified - modified_precision
+}
