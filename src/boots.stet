@@ -1,0 +1,95 @@
+// One boot of the logger, and how readings that were found later relate to it.
+import ./evidence { Evidence, Slack, Time }
+import ./readings { Reading, Uptime }
+
+// What the owner has told us about the logger, in milliseconds. It writes a line at least once in
+// `interval`.
+pub data Logger { interval: Interval = 60_000, slack: Slack = 5000 }
+pub type Interval = Int where 1 <= it <= 86_400_000
+
+// Two readings further apart than this have lost one between them. It allows for some jitter.
+pub fn Logger.longest_gap(self) -> Int { @interval + @interval / 2 }
+
+// Two boots that write the same lines, and start closer together than this, are taken for one.
+// Arrival times couldn't tell them apart.
+pub fn Logger.shortest_boot(self) -> Int { 2 * @slack + 5000 }
+
+pub spec fn is_in_order(all: [Reading]) -> Bool {
+  every i in 0..all.size {
+    every j in i..all.size { all[i].uptime <= all[j].uptime }
+  }
+}
+
+pub type Boot {
+  pub readonly readings: List<Reading>,
+  pub readonly evidence: Evidence,
+  // Its lines look like more of the boot before, but there was time for a restart that wrote the
+  // same lines again. Until an arrival settles that, it has a range of its own.
+  pub readonly may_continue: Bool,
+  // When the look began that found its last reading.
+  seen_at: Time,
+}
+  claim @readings.size > 0 and is_in_order(@readings)
+
+pub fn Boot.new(
+  take all: List<Reading>,
+  evidence: Evidence,
+  may_continue: Bool,
+  seen_at: Time,
+) -> Boot {
+  require all.size > 0 and is_sorted_by_uptime(all)
+
+  Boot { readings: all, evidence, may_continue, seen_at }
+}
+
+fn is_sorted_by_uptime(all: [Reading]) -> Bool {
+  claim if result { is_in_order(all) }
+
+  for at, reading in all {
+    invariant is_in_order(all[..at])
+
+    if at > 0 and reading.uptime < all[at - 1].uptime { return false }
+  }
+
+  true
+}
+
+pub fn Boot.first_uptime(self) -> Uptime { @readings[0].uptime }
+
+pub fn Boot.last_uptime(self) -> Uptime { @readings[@readings.size - 1].uptime }
+
+pub type Relation = same_boot | restarted | unknown
+
+// Decides whether readings that look like more of this boot really are.
+pub fn Boot.relation_to(self, next: Boot, logger: Logger) -> Relation {
+  start = @evidence.range(logger.slack)
+
+  // A new boot would have started after this one's end, and written its first line after we last
+  // saw this one's.
+  after_end = start.earliest + max(Int(@last_uptime()), logger.shortest_boot())
+  after_look = @seen_at - min(Int(@first_uptime()), logger.longest_gap()) - logger.slack
+  if next.evidence.not_after < max(after_end, after_look) { return :same_boot }
+
+  if next.evidence.range(logger.slack).earliest > start.latest { :restarted } else { :unknown }
+}
+
+// Takes in readings that have turned out to be this boot's.
+pub fn Boot.absorb(edit self, take next: Boot) {
+  require @last_uptime() <= next.first_uptime()
+  claim @readings == old @readings + old next.readings
+  claim @evidence == (old @evidence).combined_with(old next.evidence)
+
+  @readings.extend(next.readings)
+  @evidence = @evidence.combined_with(next.evidence)
+  @seen_at = next.seen_at
+}
+
+// Makes this a boot in its own right. `run` is what its files hold, including the first lines,
+// which were overlooked because they're the same as the boot before's.
+pub fn Boot.confirm_restart(edit self, run: [Reading]) {
+  claim @readings.size >= (old @readings).size
+  claim @readings[@readings.size - (old @readings).size..] == old @readings
+
+  repeated = run.filter(reading => reading.uptime < @first_uptime())
+  self = Boot(repeated + @readings, @evidence, false, @seen_at)
+}

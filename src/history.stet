@@ -1,0 +1,86 @@
+// All that the watcher's looks at the logger's folder add up to. It depends on nothing else, so
+// going through the same looks again gives the same history.
+import ./boots { Boot, Logger }
+import ./card { Card, Change, Position, Run }
+import ./evidence { Evidence, Range, Time }
+
+// One look at the logger's folder, which takes from `began` to `ended`. It's partial if some file
+// couldn't be read, and then it doesn't show that a line wasn't there yet.
+pub data Look { began: Time, ended: Time, changes: List<Change> = [], is_partial: Bool = false }
+
+pub type History {
+  pub readonly logger: Logger,
+  pub readonly card: Card,
+  pub readonly boots: List<Boot> = [],  // oldest first
+  // The times when the logger wrote nothing for so long that it must have been off.
+  pub readonly blackouts: List<Range> = [],
+  pub readonly last_look: Time? = none,
+  // Any line that's found from now on arrived after this.
+  last_whole_look: Time? = none,
+  quiet_since: Time? = none,
+  // Just past the last boot's last reading.
+  cursor: Position? = none,
+}
+
+pub fn History.new(logger: Logger) -> History { History { logger, card: Card.new() } }
+
+pub fn History.add(edit self, look: Look) {
+  var news = List<Position>()
+  for change in look.changes {
+    if @card.apply(change) is some(position) { news.push(position) }
+  }
+
+  for run in @card.new_runs(news, @cursor, @logger.longest_gap()) { @add_run(run, look) }
+
+  @note_silence(look)
+  @last_look = look.ended
+  if not look.is_partial { @last_whole_look = look.began }
+}
+
+fn History.add_run(edit self, run: Run, look: Look) {
+  first = run.readings[0].uptime
+  last = run.readings[run.readings.size - 1].uptime
+  evidence =
+    Evidence.of_arrival(run.first_new.uptime, last, @last_whole_look, look.ended, @logger.slack)
+  may_continue = @cursor is some(cursor)
+    and not run.first_new_at.is_before(cursor)
+    and @boots.last() is some(previous)
+    and previous.last_uptime() <= first
+
+  @boots.push(Boot(run.readings, evidence, may_continue, look.began))
+  @cursor = run.end
+  @settle_last_boot(run.end)
+}
+
+// Joins the last boot to those before it, or parts it from them, as far as the evidence allows.
+fn History.settle_last_boot(edit self, end: Position) {
+  while @boots.size > 1 and @boots[@boots.size - 1].may_continue {
+    last = @boots.size - 1
+    match @boots[last - 1].relation_to(@boots[last], @logger) {
+      :same_boot => {
+        next = @boots.remove(last)
+        @boots[last - 1].absorb(next)
+      }
+      :restarted => @boots[last].confirm_restart(@card.run_up_to(end, @logger.longest_gap()))
+      :unknown => return
+    }
+  }
+}
+
+fn History.note_silence(edit self, look: Look) {
+  // Until there's a reading, there may be no logger here at all.
+  if look.is_partial or @boots.is_empty() {
+    @quiet_since = none
+  } else if look.changes.is_empty() and @quiet_since is some(since) {
+    // The logger may have run for a while after its last line, and may have started again without
+    // having written yet.
+    margin = @logger.longest_gap() + @logger.slack
+    (earliest, latest) = (since + margin, look.began - margin)
+    if earliest >= latest { return }
+
+    if @blackouts.last()?.earliest == earliest { _ = @blackouts.pop() }
+    @blackouts.push(Range { earliest, latest })
+  } else {
+    @quiet_since = look.ended
+  }
+}

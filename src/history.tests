@@ -1,0 +1,98 @@
+import ./readings { Source }
+
+// Looks at a folder with these files at the given second, which is also when any of them changed.
+fn History.look_at(edit self, second: Int, files: [(Str, Str)] = []) {
+  time = second * 1000
+  changes = files.filter_map(((name, text)) => @card.change_to(name, text, time))
+  @add(Look { began: time, ended: time, changes })
+}
+
+// The same, for a watcher that also looked a second earlier.
+fn History.watch_at(edit self, second: Int, files: [(Str, Str)]) {
+  @look_at(second - 1)
+  @look_at(second, files)
+}
+
+// A line a minute, from the first minute to the last.
+fn lines(first: Int, last: Int, source: Source = :grid) -> Text {
+  var text = ""
+  for minute in first..=last { text.add("{minute * 60},{source}\n") }
+  text
+}
+
+// Each boot's minutes and the seconds when it may have started, with ? if it may continue the one
+// before, and ! if its evidence is contradictory.
+fn History.summary(self) -> Text {
+  @boots
+    .map(boot => {
+      start = boot.evidence.range(@logger.slack)
+      doubt = if boot.may_continue { "?" } else { "" }
+      dispute = if boot.evidence.is_contradictory() { "!" } else { "" }
+      earliest = if start.is_open_ended() { "" } else { "{start.earliest / 1000}" }
+      "{doubt}{boot.readings.map(reading => reading.uptime / 60_000)} {earliest}..{start.latest / 1000}{dispute}"
+    })
+    .join("; ")
+}
+
+// The watcher has seen a boot that started at second 1000 write two lines.
+fn watched_boot() -> History {
+  var history = History(Logger {})
+  history.watch_at(1000, [("1", lines(0, 0))])
+  history.watch_at(1060, [("1", lines(0, 1))])
+  history
+}
+
+test "a boot that's watched is known to within the slack" {
+  expect watched_boot().summary() == "[0, 1] 994..1005"
+}
+
+test "lines from before the first look have no lower limit, until the next one arrives" {
+  var history = History(Logger {})
+  history.look_at(1150, [("1", lines(0, 2))])
+  expect history.summary() == "[0, 1, 2] ..1035"
+  history.watch_at(1180, [("1", lines(0, 3))])
+  expect history.summary() == "[0, 1, 2, 3] 994..1005"
+}
+
+test "an overwritten file begins a boot, which has a wide range until it's seen to write" {
+  var history = watched_boot()
+  history.look_at(5000, [("1", lines(0, 1, :generator))])
+  expect history.summary() == "[0, 1] 994..1005; [0, 1] 1055..4945"
+  history.watch_at(5020, [("1", lines(0, 2, :generator))])
+  expect history.summary() == "[0, 1] 994..1005; [0, 1, 2] 4894..4905"
+}
+
+test "lines found after an absence join the boot if there was no time for a restart" {
+  var history = watched_boot()
+  history.look_at(1250, [("1", lines(0, 4))])
+  expect history.summary() == "[0, 1, 2, 3, 4] 994..1005"
+}
+
+test "a restart that wrote the same lines again is suspected, and then found out" {
+  var history = watched_boot()
+  history.look_at(5000, [("1", lines(0, 3))])
+  expect history.summary() == "[0, 1] 994..1005; ?[2, 3] 935..4825"
+  history.watch_at(5040, [("1", lines(0, 4))])
+  expect history.summary() == "[0, 1] 994..1005; [0, 1, 2, 3, 4] 4794..4805"
+}
+
+test "a late line marks its boot as disputed, and widens its range" {
+  var history = watched_boot()
+  history.watch_at(1150, [("1", lines(0, 2))])
+  expect history.summary() == "[0, 1, 2] 995..1034!"
+}
+
+test "a partial look doesn't show that a line wasn't there" {
+  var history = watched_boot()
+  history.add(Look { began: 4_000_000, ended: 4_000_000, is_partial: true })
+  history.look_at(4001, [("1", lines(0, 0, :battery))])
+  expect history.summary() == "[0, 1] 994..1005; [0] 1055..4006"
+  expect history.blackouts == []
+}
+
+test "a long silence is one blackout, less a margin at each end" {
+  var history = watched_boot()
+  for second in [1100, 2000, 3000] { history.look_at(second) }
+  history.watch_at(4000, [("1", lines(0, 0, :generator))])
+  expect history.blackouts == [Range { earliest: 1_155_000, latest: 3_904_000 }]
+}
