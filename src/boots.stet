@@ -26,8 +26,8 @@ pub type Boot {
   // Its lines look like more of the boot before, but there was time for a restart that wrote the
   // same lines again. Until an arrival settles that, it has a range of its own.
   pub readonly may_continue: Bool,
-  // When the look began that found its last reading.
-  seen_at: Time,
+  // Any later boot started after this, or it would have overwritten these lines before we saw them.
+  next_not_before: Time,
 }
   claim @readings.size > 0 and is_in_order(@readings)
 
@@ -35,11 +35,11 @@ pub fn Boot.new(
   take all: List<Reading>,
   evidence: Evidence,
   may_continue: Bool,
-  seen_at: Time,
+  next_not_before: Time,
 ) -> Boot {
   require all.size > 0 and is_sorted_by_uptime(all)
 
-  Boot { readings: all, evidence, may_continue, seen_at }
+  Boot { readings: all, evidence, may_continue, next_not_before }
 }
 
 fn is_sorted_by_uptime(all: [Reading]) -> Bool {
@@ -64,11 +64,8 @@ pub type Relation = same_boot | restarted | unknown
 pub fn Boot.relation_to(self, next: Boot, logger: Logger) -> Relation {
   start = @evidence.range(logger.slack)
 
-  // A new boot would have started after this one's end, and written its first line after we last
-  // saw this one's.
   after_end = start.earliest + max(Int(@last_uptime()), logger.shortest_boot())
-  after_look = @seen_at - min(Int(@first_uptime()), logger.longest_gap()) - logger.slack
-  if next.evidence.not_after < max(after_end, after_look) { return :same_boot }
+  if next.evidence.not_after < max(after_end, @next_not_before) { return :same_boot }
 
   if next.evidence.range(logger.slack).earliest > start.latest { :restarted } else { :unknown }
 }
@@ -81,7 +78,7 @@ pub fn Boot.absorb(edit self, take next: Boot) {
 
   @readings.extend(next.readings)
   @evidence = @evidence.combined_with(next.evidence)
-  @seen_at = next.seen_at
+  @next_not_before = max(@next_not_before, next.next_not_before)
 }
 
 // Makes this a boot in its own right. `run` is what its files hold, including the first lines,
@@ -91,5 +88,5 @@ pub fn Boot.confirm_restart(edit self, run: [Reading]) {
   claim @readings[@readings.size - (old @readings).size..] == old @readings
 
   repeated = run.filter(reading => reading.uptime < @first_uptime())
-  self = Boot(repeated + @readings, @evidence, false, @seen_at)
+  self = Boot(repeated + @readings, @evidence, false, @next_not_before)
 }

@@ -47,7 +47,7 @@ fn History.add_run(edit self, run: Run, look: Look) {
     and @boots.last() is some(previous)
     and previous.last_uptime() <= first
 
-  @boots.push(Boot(run.readings, evidence, may_continue, look.began))
+  @boots.push(Boot(run.readings, evidence, may_continue, look.began - first - @logger.slack))
   @cursor = run.end
   @settle_last_boot(run.end)
 }

@@ -96,3 +96,12 @@ test "a long silence is one blackout, less a margin at each end" {
   history.watch_at(4000, [("1", lines(0, 0, :generator))])
   expect history.blackouts == [Range { earliest: 1_155_000, latest: 3_904_000 }]
 }
+
+test "a boot's end, found when the next has begun, doesn't take in that one's lines" {
+  var history = watched_boot()
+
+  // A boot that started at second 5000 has written file 1 again, and is about to reach file 2.
+  history.look_at(5110, [("2", lines(2, 2))])
+  history.watch_at(5180, [("2", lines(2, 3))])
+  expect history.summary() == "[0, 1] 994..1005; ?[2] 935..4995; ?[3] 4994..5005"
+}

@@ -15,6 +15,19 @@ pub spec fn is_possible(slots: [Slot], starts: [Time]) -> Bool {
     and every i in 1..slots.size { starts[i - 1] + slots[i - 1].to <= starts[i] + slots[i].from }
 }
 
+// What holds between neighbors holds between any two boots.
+pub proof fn no_two_overlap(slots: [Slot], starts: [Time]) {
+  require is_possible(slots, starts)
+
+  claim every i in 0..slots.size {
+    every j in i + 1..slots.size { starts[i] + slots[i].to <= starts[j] + slots[j].from }
+  }
+
+  if slots.size > 1 {
+    no_two_overlap(slots[..slots.size - 1], starts[..slots.size - 1])
+  }
+}
+
 // Starts each boot as early as it can. Returns none if they can't all fit.
 pub fn earliest_starts(slots: [Slot]) -> List<Time>? {
   claim if result is some(earliest) { is_possible(slots, earliest) }

@@ -1,0 +1,72 @@
+import ./household { Habits, Household, TrueBoot }
+
+// Each generated seed plays this many households.
+const households = 20
+
+fn could_be(boot: Boot, dated: DatedBoot, truth: TrueBoot) -> Bool {
+  dated.start.earliest <= truth.start <= dated.start.latest
+    and boot.readings.all(reading => truth.readings.has(reading) and truth.seen.has(reading.uptime))
+}
+
+// Whether the boots match true ones in order, with no reading used twice.
+fn is_truthful(played: Household) -> Bool {
+  all = played.history.boots
+  dates = date_boots(all, 5000)
+  var next = 0
+  for dated in dates {
+    boot = all[dated.position]
+    from = if boot.may_continue { next - 1 } else { next }
+    next = from
+      + 1
+      + (played.boots[from..].find_where(truth => could_be(boot, dated, truth)) else return false)
+  }
+
+  dates.size == all.size and not all.any(boot => boot.evidence.is_contradictory())
+}
+
+test "every true time is in its range" (seed: u32, habits: Habits) {
+  for number in 0..households {
+    expect is_truthful(household.play(Int(seed) * households + number, habits, _ => {}))
+  }
+}
+
+test "every line that was seen is in the history, if no two are the same" (seed: u32) {
+  habits = Habits { has_unique_lines: true, is_always_watching: false }
+  for number in 0..households {
+    played = household.play(Int(seed) * households + number, habits, _ => {})
+    expect played.history.boots.sum(boot => boot.readings.size)
+      == played.boots.sum(boot => boot.seen.size)
+  }
+}
+
+test "a watcher that's always there has every boot, to within seconds" (
+  seed: u32,
+  is_unique: Bool,
+) {
+  habits = Habits { has_unique_lines: is_unique, is_always_watching: true }
+  for number in 0..households {
+    played = household.play(Int(seed) * households + number, habits, _ => {})
+    all = played.history.boots
+    noticeable = played.boots.map(boot => copy boot.readings[..boot.noticeable])
+    expect all.map(boot => boot.readings) == noticeable.filter(written => not written.is_empty())
+    expect date_boots(all, 5000).all(dated => dated.start.latest - dated.start.earliest <= 11_100)
+  }
+}
+
+fn is_inside(inner: Range, outer: Range) -> Bool {
+  outer.earliest <= inner.earliest and inner.latest <= outer.latest
+}
+
+test "no look ever widens the range of a boot's start" (seed: u32, habits: Habits) {
+  var before = List<(Range, Bool)>()
+  _ = household.play(seed, habits, history => {
+    now = date_boots(history.boots, 5000).map(dated => dated.start)
+    for at, (start, may_continue) in before {
+      // A boot keeps its position, unless it's joined to one before it.
+      candidates = if may_continue { now.first_items(at + 1) } else { now[at..at + 1] }
+      expect candidates.any(range => is_inside(range, start))
+    }
+
+    before = List.filled_by(now.size, at => (now[at], history.boots[at].may_continue))
+  })
+}

@@ -1,0 +1,119 @@
+// A made-up household, whose true times are known. It plays the logger and the watcher's comings
+// and goings, and calls nothing of the program's but History's two ways in.
+import random
+import ./boots { Logger }
+import ./history { History, Look }
+import ./readings { Reading, Source }
+
+pub data Habits {
+  // Whether every line has its boot's number in a further column, so that no two are the same.
+  has_unique_lines: Bool,
+  is_always_watching: Bool,
+}
+
+pub data TrueBoot {
+  start: Int,
+  end: Int,
+  readings: List<Reading>,
+  // The stamps of the readings that were in the folder at some look.
+  seen: Set<Int> = Set(),
+  // How many it had written when it last made a file read differently. It may go on to replace
+  // one-line files with the very same line, which no look can tell from a `touch`.
+  noticeable: Size = 0,
+}
+
+pub data Household { boots: List<TrueBoot>, history: History }
+
+// An hour before a midnight in UTC, so that many runs cross it.
+const first_day = 1_803_942_000_000
+
+// The logger adds a line to a file, which it empties first if the line is the file's first.
+data Write { time: Int, boot: Size, index: Size, reading: Reading, file: Text, is_first: Bool }
+
+data LogFile { text: Text, modified: Int, boot: Size, uptimes: List<Int> }
+
+fn make_boots(edit rng: random.Rng) -> List<TrueBoot> {
+  var all = List<TrueBoot>(), start = first_day + rng.below(3_600_000)
+  first_stamp = if rng.chance(0.5) { 0 } else { rng.below(60) }
+  for _ in 0..1 + rng.below(7) {
+    var source = if rng.chance(0.7) { Source.generator } else { Source.grid }
+    var written = List<Reading>()
+    for minute in 0..1 + rng.below(if rng.chance(0.3) { 4 } else { 30 }) {
+      if rng.chance(0.05) { source = Source.all[rng.below(3)] }
+      written.push(Reading { uptime: (first_stamp + minute * 60) * 1000, source })
+    }
+
+    end = start + written[written.size - 1].uptime + 4000 + rng.below(56_000)
+    all.push(TrueBoot { start, end, readings: written })
+    start = end + 12_000 + rng.below(if rng.chance(0.5) { 10_000 } else { 3_600_000 })
+  }
+
+  all
+}
+
+fn make_writes(all: [TrueBoot], edit rng: random.Rng) -> List<Write> {
+  lines_in_file = 1 + rng.below(12)
+  var writes = List<Write>()
+  for number, boot in all {
+    for at, reading in boot.readings {
+      writes.push(Write {
+        time: boot.start + reading.uptime + rng.below(4000),
+        boot: number,
+        index: at,
+        reading,
+        file: "LOG{at / lines_in_file}.CSV",
+        is_first: at % lines_in_file == 0,
+      })
+    }
+  }
+
+  writes
+}
+
+// A watcher that's there looks just before and just after each write.
+fn look_times(writes: [Write], habits: Habits, edit rng: random.Rng) -> List<Int> {
+  var times = List<Int>(), is_there = habits.is_always_watching or rng.chance(0.5)
+  for write in writes {
+    for time in [write.time - 1 - rng.below(1000), write.time + rng.below(100)] {
+      if not habits.is_always_watching and rng.chance(if is_there { 0.1 } else { 0.04 }) {
+        is_there = not is_there
+      }
+
+      if is_there { times.push(time) }
+    }
+  }
+
+  times + [writes[writes.size - 1].time + 100 + rng.below(3_600_000)]
+}
+
+// Plays one household. `after_look` sees the history as it grows.
+pub fn play(seed: Int, habits: Habits, after_look: fn(History)) -> Household {
+  var rng = random.new(seed)
+  var all = make_boots(edit rng)
+  writes = make_writes(all, edit rng)
+  var known = History(Logger {}), folder = Map<Text, LogFile>(), done = 0
+  for time in look_times(writes, habits, edit rng) {
+    while writes.get(done) is some(write) and write.time <= time {
+      before = copy (folder.get(write.file)?.text else "")
+      if write.is_first {
+        folder[write.file] = LogFile { text: "", modified: 0, boot: write.boot, uptimes: [] }
+      }
+
+      edit file = folder[write.file]
+      mark = if habits.has_unique_lines { ",{write.boot}" } else { "" }
+      file.text.add("{write.reading.uptime / 1000},{write.reading.source}{mark}\n")
+      file.modified = write.time
+      file.uptimes.push(write.reading.uptime)
+      if file.text != before { all[write.boot].noticeable = write.index + 1 }
+      done += 1
+    }
+
+    for _, file in folder { all[file.boot].seen.extend(file.uptimes) }
+    changes =
+      folder.filter_map((name, file) => known.card.change_to(name, file.text, file.modified))
+    known.add(Look { began: time, ended: time, changes })
+    after_look(known)
+  }
+
+  Household { boots: all, history: known }
+}
