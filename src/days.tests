@@ -1,0 +1,87 @@
+import ./boots { Logger }
+import ./history { Look }
+import ./household { Habits, TrueBoot }
+
+const minute = 60_000
+
+// Midnight in Lagos at the start of 2 March 2027.
+const midnight = 1_803_942_000_000
+
+fn lagos() -> Zone { zone.parse_posix("WAT-1") else panic("it's a valid rule") }
+
+// Looks at a logger with one file, at so many minutes after midnight.
+fn History.look_at(edit self, minutes: Int, text: Str) {
+  at = midnight + minutes * minute
+  changes = [text].filter_map(contents => @card.change_to("1", contents, 0))
+  @add(Look { began: at, ended: at, changes })
+}
+
+// The generator's least, likeliest and most minutes on each day.
+fn History.generator_minutes(self) -> List<(Int, Int, Int)> {
+  days_of(self, dating.date_boots(@boots, @logger.slack), lagos()).map(
+    day => (
+      day.generator_at_least / minute,
+      day.likeliest(:generator) / minute,
+      day.generator_at_most() / minute,
+    )
+  )
+}
+
+test "a spell that crosses midnight is split, and a blackout isn't generator time" {
+  var history = History(Logger { interval: 30 * minute, slack: 0 })
+  var text = ""
+  for step in 0..=3 {
+    history.look_at(step * 30 - 30, text)
+    text.add("{step * 1800},generator\n")
+    history.look_at(step * 30 - 30, text)
+  }
+
+  history.look_at(600, text)
+
+  // Nothing is known of the first day until 23:30. The second has 45 minutes of doubt at each end
+  // of its blackout.
+  expect history.generator_minutes() == [(30, 30, 1440), (60, 60, 150)]
+}
+
+test "a spell that may be on either day is certain on neither" {
+  var history = History(Logger { interval: 30 * minute, slack: 0 })
+  history.look_at(-120, "")
+  history.look_at(120, "0,generator\n1800,generator\n")
+  expect history.generator_minutes() == [(0, 15, 1440), (0, 15, 120)]
+}
+
+// The source changes at some time between two readings, here `lead`
+// seconds before the second.
+fn true_generator_time(all: [TrueBoot], period: Period, lead: Int) -> Int {
+  var total = 0
+  for boot in all {
+    for at, reading in boot.readings {
+      if reading.source is not :generator { continue }
+      from = if at == 0 { boot.start } else { boot.start + reading.uptime - lead * 1000 }
+      to = if boot.readings.get(at + 1) is some(next) {
+        boot.start + next.uptime - lead * 1000
+      } else {
+        boot.end
+      }
+
+      total += max(min(to, period.to) - max(from, period.from), 0)
+    }
+  }
+
+  total
+}
+
+test "the generator's true hours are in each day's range" (seed: u32, habits: Habits) {
+  for number in 0..20 {
+    played = household.play(Int(seed) * 20 + number, habits, _ => {})
+    for day in days_of(
+      played.history,
+      dating.date_boots(played.history.boots, 5000),
+      Zone.new_utc(),
+    ) {
+      truth = true_generator_time(played.boots, day.period, number * 3)
+      expect day.generator_at_least <= truth <= day.generator_at_most()
+      expect day.generator_at_least <= day.likeliest(:generator)
+    }
+  }
+}
