@@ -1,0 +1,111 @@
+// The saved looks, which are all that the diary is made from. Each line of the journal is one
+// entry, as a checksum and then JSON, and entries are only ever added.
+import crc
+import io
+import json { Json }
+import ./boots { Logger }
+import ./card
+import ./evidence { Time }
+import ./history { History, Look }
+
+pub data Entry {
+  // The last entry that has this describes the logger for all of them, so that a wrong setting can
+  // be put right afterward.
+  logger: Logger? = none,
+  // When the watcher last looked and found nothing new, if it has since the entry before.
+  quiet_at: Time? = none,
+  look: Look,
+}
+
+Entry is Json { is_saved = true }
+
+// A line before the end is damaged or missing. Going on without it would give wrong times.
+pub data Damaged { line: Int }
+
+Damaged is Shown {
+  fn text(self) -> LogLine { "the journal is damaged at line {@line}" }
+}
+
+const checksum_size = 8
+
+fn checksum(body: [u8]) -> Text { Int(crc.crc32(0, body)).hex(checksum_size) }
+
+fn Entry.line(self) -> Text {
+  body = json.encode(self)
+  "{checksum(body)} {body}\n"
+}
+
+fn intact_body(line: [u8]) -> [u8]? {
+  (sum, rest) = line.cut(' ')
+  body = try rest
+  if sum == checksum(body).bytes { body } else { none }
+}
+
+// Visits each entry in the first `size` bytes, with its line number, and returns where the last one
+// ends. A crash can only have torn the last entry, since each is synced before the next is added.
+fn each_entry<E>(file: io.File, size: Size, visit: fn(Entry, Int) fails E) -> Size {
+  var reader = file.reader(), offset: Size = 0, end: Size = 0, entries = 0
+  while reader.read_until('\n') is some(line) and offset + line.size < size {
+    is_next = offset == end
+    offset += line.size + 1
+    body = intact_body(line) else continue
+    entries += 1
+    if not is_next { fail Damaged { line: entries } }
+
+    entry = json.decode_saved<Entry>(body) catch _ { fail Damaged { line: entries } }
+    visit(entry, entries)
+    end = offset
+  }
+
+  end
+}
+
+fn apply(entry: Entry, edit known: History, line: Int) {
+  if entry.quiet_at is some(time) { known.add(Look { began: time, ended: time }) }
+  known.add(entry.look) catch card.DoesNotFit {} { fail Damaged { line } }
+}
+
+data Replay { history: History, end: Size, entries: Int }
+
+fn replay(file: io.File, new_logger: fn(Logger) -> Logger) -> Replay {
+  var logger = Logger {}, entries = 0
+  end = each_entry(file, file.size(), (entry, line) => {
+    logger = entry.logger else logger
+    entries = line
+  })
+
+  var known = History(new_logger(logger))
+  _ = each_entry(file, end, (entry, line) => apply(entry, edit known, line))
+  Replay { history: known, end, entries }
+}
+
+// Reads the history from a diary's folder, even while a watcher is adding to it.
+pub fn read(folder: Path) -> History {
+  replay(io.open("{folder}/journal"), logger => logger).history
+}
+
+// The journal, open for adding to. Only one watcher can have it open.
+pub type Journal { pub readonly history: History, log: io.Appender, entries: Int }
+
+// `new_logger` is given the saved description of the logger, and returns the one to use.
+pub fn Journal.open(folder: Path, new_logger: fn(Logger) -> Logger) -> Journal {
+  io.make_folders(folder)
+  var log = io.open_appender("{folder}/journal", wait: 0s)
+  Replay { history: known, end, entries } = replay(log.file, new_logger)
+  if end < log.size {
+    Log.line("dropping an unfinished entry from the end of the journal")
+    log.cut_to(end)
+  }
+
+  Journal { history: known, log, entries }
+}
+
+// Saves an entry, and only then adds it to the history.
+pub fn Journal.add(edit self, entry: Entry) {
+  claim before History.add(_, _) { io.Appender.sync returned _ }
+
+  @log.add(entry.line())
+  @log.sync()
+  @entries += 1
+  apply(entry, edit @history, @entries)
+}

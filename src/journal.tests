@@ -1,0 +1,68 @@
+import system { FakeDisk, FakeLog }
+import ./card { Change }
+
+with Fs, Disk, FileInfo, FileControl = FakeDisk.new(), Log = FakeLog.new()
+
+const path = "diary/journal"
+
+fn open() -> Journal { Journal.open("diary", logger => logger) }
+
+// The look that finds a boot's line of this number. Each line has 11 bytes.
+fn finding(number: Int) -> Entry {
+  time = 1_000_000 + number * 60_000
+  added = "{(number * 60).zero_pad(5)},grid\n"
+  changes: List<Change> = [Change { name: "1", kept: number * 11, added, modified: time }]
+  Entry { quiet_at: time - 1000, look: Look { began: time, ended: time, changes } }
+}
+
+fn save_three() {
+  var journal = open()
+  for number in 0..3 { journal.add(finding(number)) }
+}
+
+fn saved_readings() -> Int { read("diary").boots.sum(boot => boot.readings.size) }
+
+test "the history reads back as the watcher had it" {
+  var journal = open()
+  for number in 0..3 { journal.add(finding(number)) }
+  expect read("diary").boots == journal.history.boots and saved_readings() == 3
+}
+
+test "the last description of the logger counts" {
+  var journal = open()
+  journal.add(Entry { ..finding(0), logger: Logger { slack: 1000 } })
+  journal.add(Entry { ..finding(1), logger: Logger { slack: 9000 } })
+  journal.add(finding(2))
+  expect read("diary").logger.slack == 9000
+}
+
+test "a torn last entry is dropped, and can be added again" {
+  save_three()
+  lost = each(1, 2, 50)
+  garbage = each("", "\0\0\0", "?\nold\nblocks")
+  Fs.files[path].truncate(Fs.files[path].size - lost)
+  Fs.files[path].extend(garbage)
+  expect saved_readings() == 2
+
+  var journal = open()
+  journal.add(finding(2))
+  expect saved_readings() == 3
+}
+
+test "damage before the end is refused, and nothing is cut off" {
+  save_three()
+  Fs.files[path][Fs.files[path].size / 2] ^= 1
+  before = copy Fs.files[path]
+  expect open() fails Damaged { line: 2 }
+  expect Fs.files[path] == before
+}
+
+test "a missing entry is refused" {
+  Fs.files[path] = (finding(0).line() + finding(2).line()).into_bytes()
+  expect read("diary") fails Damaged { line: 2 }
+}
+
+test "only one watcher can have the journal" {
+  _first = open()
+  expect open() fails io.Error { reason: :busy, .. }
+}
