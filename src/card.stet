@@ -15,6 +15,8 @@ pub type Card { files: List<File> = [], pub readonly unreadable_lines: Int = 0 }
 
 pub fn Card.new() -> Card { Card {} }
 
+pub fn Card.is_empty(self) -> Bool { @files.is_empty() }
+
 // The place just before a file's reading of that index.
 pub data Position { file: Text, index: Size }
 

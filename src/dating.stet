@@ -60,3 +60,16 @@ pub fn date_boots(all: [Boot], slack: Slack) -> List<DatedBoot> {
     likeliest: placed.likeliest[at],
   })
 }
+
+pub table Doubt | explanation: Str {
+  unplaced      | "can't be fitted in with the other boots, so it has no times and no hours"
+  disputed      | "its lines' arrivals disagree, so its range was widened and may still be wrong"
+  may_continue  | "may be more of the boot before"
+}
+
+// The most serious doubt that the user should hear of.
+pub fn doubt_about(boot: Boot, is_dated: Bool) -> Doubt? {
+  if not is_dated { return :unplaced }
+  if boot.evidence.is_contradictory() { return :disputed }
+  if boot.may_continue { :may_continue } else { none }
+}

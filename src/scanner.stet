@@ -1,0 +1,55 @@
+// Takes a look at the logger's folder.
+import io
+import ./card { Card, Change }
+import ./history { Look }
+
+pub type Scanner {
+  folder: Path,
+  // Each file as it was when it was last read, so that it needn't be read at every look.
+  read: Map<Text, io.Stat> = Map(),
+  // These outlast a look that has to be taken again, or a slow folder might never be caught still.
+  unreported: Map<Text, Change> = Map(),
+}
+
+pub fn Scanner.new(folder: Path) -> Scanner { Scanner { folder } }
+
+// `unreadable` is one of the failures that made the look partial.
+pub data Scan { look: Look, unreadable: io.Error? }
+
+// Returns how the folder differs from `known`, which has to take in the changes before the next
+// call. Returns none if the folder changed meanwhile, since files read at different moments could
+// show a later line without an earlier one.
+pub fn Scanner.scan(edit self, known: Card) -> Scan? {
+  began = Clock.now().ms()
+  listing = @list()
+  var unreadable: io.Error? = none
+  for name, stat in listing {
+    if @read.get(name) != stat {
+      @read_file(name, stat, known) catch e { unreadable = e }
+    }
+  }
+
+  is_quiet = @unreported.is_empty() and unreadable is none
+  if not is_quiet and @list() != listing { return none }
+  changes = replace(edit @unreported, Map()).values()
+
+  // An empty folder where there were files may be the mount point of a share that has dropped.
+  is_partial = unreadable is not none or (listing.is_empty() and not known.is_empty())
+  Scan { look: Look { began, ended: Clock.now().ms(), changes, is_partial }, unreadable }
+}
+
+fn Scanner.read_file(edit self, name: Str, stat: io.Stat, known: Card) {
+  contents = io.read("{@folder}/{name}")
+  @read[name] = stat
+  match known.change_to(name, contents, stat.modified.moment().ms()) {
+    some(change) => @unreported[name] = change
+    none => _ = @unreported.swap_remove(name)
+  }
+}
+
+fn Scanner.list(self) -> Map<Text, io.Stat> {
+  logs = io.list(@folder).filter(entry => entry.stat.kind is :file and not is_temporary(entry.name))
+  Map.of(logs, entry => (entry.name, entry.stat))
+}
+
+fn is_temporary(name: Str) -> Bool { name.starts_with(".") or name.ends_with("~") }
