@@ -31,6 +31,8 @@ fn slot_of(boot: Boot, slack: Slack) -> Slot {
     start: boot.evidence.range(slack),
     from: if boot.may_continue { boot.first_uptime() } else { 0 },
     to: boot.last_uptime(),
+    // A line is often held up, but it's seldom early, so the quickest arrival is believed.
+    guess: if boot.evidence.is_contradictory() { boot.evidence.not_after - slack } else { none },
   }
 }
 
@@ -62,8 +64,8 @@ pub fn date_boots(all: [Boot], slack: Slack) -> List<DatedBoot> {
 }
 
 pub table Doubt | explanation: Str {
-  unplaced      | "can't be fitted in with the other boots, so it has no times and no hours"
-  disputed      | "its lines' arrivals disagree, so its range was widened and may still be wrong"
+  unplaced      | "doesn't fit with the others, so left out"
+  disputed      | "arrivals disagree, so this may be wrong"
   may_continue  | "may be more of the boot before"
 }
 

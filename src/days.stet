@@ -7,8 +7,10 @@ import ./history { History }
 import ./readings { Source }
 import ./spells { Spell }
 
-// From `from` up to `to`, in milliseconds since 1970. It's empty if `to` isn't later.
+// From `from` up to `to`, in milliseconds since 1970.
 pub data Period { from: Time, to: Time }
+
+fn Period.length(self) -> Int { @to - @from }
 
 spec fn shared_time(period: Period, from: Int, to: Int) -> Int {
   max(min(period.to, to) - max(period.from, from), 0)
@@ -62,10 +64,16 @@ pub fn Day.likeliest(self, source: Source) -> Int {
 // The generator may have run whenever it isn't known not to have, since a boot can come and go
 // without a trace while the watcher is away.
 pub fn Day.generator_at_most(self) -> Int {
-  not_ruled_out = @period.overlap(@period.from, @period.to) - @certainly_on_others - @blackout
+  not_ruled_out = @period.length() - @certainly_on_others - @blackout
 
   // Evidence that's contradictory can put a spell inside a blackout.
   max(not_ruled_out, @likeliest(:generator))
+}
+
+// The time that no spell or blackout is likeliest to cover.
+pub fn Day.unaccounted(self) -> Int {
+  logged = Source.all.sum(source => @likeliest(source))
+  max(@period.length() - logged - @blackout, 0)
 }
 
 // Returns the days on which anything is known, in order.

@@ -6,15 +6,17 @@ import system
 import tasks
 import zone { Zone }
 import ./boots { Logger }
+import ./diary
 import ./export
 import ./journal { Journal }
-import ./watcher { Watcher }
+import ./watcher { Folders, Watcher }
 
 // Gives true times to the readings of a power logger whose clock starts over at every blackout.
 data Options { command: Command }
 
 type Command =
   | watch(Watch)     // follow the logger's folder, and keep the diary
+  | diary(Saved)     // print the diary as it stands
   | readings(Saved)  // print every reading with its true time, as CSV
 
 data Watch {
@@ -45,20 +47,20 @@ Saved is cli.Cli { diary as "--diary FOLDER" }
 // How long the last look may take after a signal.
 const grace = 30s
 
-fn watch(options: Watch) -> u8 {
-  (logger_folder, diary_folder) = (options.logger.path(), options.diary.path())
-  if is_same_folder(logger_folder, diary_folder) {
+fn watch(options: Watch, local: Zone) -> u8 {
+  folders = Folders { logger: options.logger.path(), diary: options.diary.path() }
+  if is_one_folder(folders) {
     return cli.report(cli.invalid("powerdiary", "--diary can't be the logger's folder"))
   }
 
-  opened = Journal.open(diary_folder, saved => Logger {
+  opened = Journal.open(folders.diary, saved => Logger {
     interval: options.interval?.ms() else saved.interval,
     slack: options.slack?.ms() else saved.slack,
   }) catch io.Error { reason: :busy, .. } {
     return io.report(1, "powerdiary: another watcher is keeping this diary")
   }
 
-  var follower = Watcher(logger_folder, opened)
+  var follower = Watcher(folders, local, opened)
   if options.once {
     follower.look_once()
     return if follower.trouble is none { 0 } else { 1 }
@@ -73,14 +75,15 @@ fn watch(options: Watch) -> u8 {
 }
 
 // A logger's folder that can't be read just now isn't the diary's, and the watcher reports it.
-fn is_same_folder(logger: Path, diary: Path) -> Bool {
-  io.is_same_file(logger, diary) catch _ { false }
+fn is_one_folder(folders: Folders) -> Bool {
+  io.is_same_file(folders.logger, folders.diary) catch _ { false }
 }
 
 fn run(command: Command) -> u8 {
   local = zone.local(system.time_zone())
   match command {
-    :watch(options) => return watch(options)
+    :watch(options) => return watch(options, local)
+    :diary(saved) => io.write_stdout(diary.text(journal.read(saved.diary.path()), local))
     :readings(saved) => {
       history = journal.read(saved.diary.path())
       io.with_stdout(add => export.write_readings(history, local, add))

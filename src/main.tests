@@ -3,8 +3,8 @@
 import file_details
 import sim
 import server/scenarios {
-  CommandResult, HostProcess, main_host, power_loss, remove_file, run_command, start_command, wait,
-  write_file,
+  CommandResult, HostProcess, main_host, power_loss, read_file, remove_file, run_command,
+  start_command, wait, write_file,
 }
 
 with scenarios
@@ -191,5 +191,23 @@ test "a line that comes at any point in a look is found once, and in order" {
     look_once()
     expect stamps().map(line => line[2..])
       == ["9000,battery", "0,grid", "60,grid", "120,grid", "180,grid"]
+  })
+}
+
+test "the diary is kept up to date while the watcher runs" {
+  with_tool(() => {
+    process = start_command(watch_command)
+    wait(10.5s)
+    expect read_file("out/diary.txt")
+      == "Power diary, up to 2027-03-01 10:00:00 WAT\n\nThere are no readings yet.\n"
+
+    for minute, source in ["grid", "generator", "generator", "generator", "battery"] {
+      log("LOG1", "{minute * 60},{source}")
+      wait(1m)
+    }
+
+    expect (read_file("out/diary.txt") else "").contains("Generator 0h03m (at least 0h02m,")
+    stop(process)
+    expect read_file("out/diary.txt") == run_command("diary --diary out").stdout
   })
 }

@@ -5,8 +5,9 @@ import ./readings { Uptime }
 
 // A boot, as the timeline sees it. It has the logger to itself from `from` to `to` on its own
 // clock.
-// `from` is above 0 only if these readings may belong to the boot before.
-pub data Slot { start: Range, from: Uptime, to: Uptime } where from <= to
+// `from` is above 0 only if these readings may belong to the boot before. `guess` is a
+// start that's likelier than the middle of the range.
+pub data Slot { start: Range, from: Uptime, to: Uptime, guess: Time? = none } where from <= to
 
 // Whether the boots could really have started at these times.
 pub spec fn is_possible(slots: [Slot], starts: [Time]) -> Bool {
@@ -130,7 +131,9 @@ fn preferred_starts(slots: [Slot], earliest: [Time], latest: [Time]) -> List<Tim
 
     range = Range { earliest: earliest[at], latest: latest[at] }
     starts.push(
-      if slot.from > 0 and at > 0 {
+      if slot.guess is some(guess) {
+        range.nearest_to(guess)
+      } else if slot.from > 0 and at > 0 {
         range.nearest_to(starts[at - 1])  // It's most likely the boot before, carrying on.
       } else if range.is_open_ended() {
         range.latest

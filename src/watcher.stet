@@ -2,6 +2,8 @@
 import file_watch { TreeWatch }
 import io
 import tasks
+import zone { Zone }
+import ./diary
 import ./evidence { Time }
 import ./journal { Entry, Journal }
 import ./scanner { Scanner }
@@ -16,31 +18,45 @@ const settle_time = 20ms
 // How often a look that found nothing is saved, in milliseconds. A crash forgets those since.
 const heartbeat = 300_000
 
+// A long diary is rewritten less often, to spare a small computer's memory card.
+const diary_bytes_per_second = 1000
+
+pub data Folders { logger: Path, diary: Path }
+
 pub type Watcher {
-  logger_folder: Path,
+  folders: Folders,
+  local: Zone,
   scanner: Scanner,
   journal: Journal,
   quiet_at: Time? = none,
   saved_at: MonotonicTime? = none,
+  is_diary_stale: Bool = false,
+  diary_due: MonotonicTime? = none,
   // What last kept it from reading everything, so that this is only logged once.
   pub readonly trouble: io.Error? = none,
 }
 
-pub fn Watcher.new(logger_folder: Path, take opened: Journal) -> Watcher {
-  Watcher { logger_folder, scanner: Scanner(logger_folder), journal: opened }
+pub fn Watcher.new(folders: Folders, local: Zone, take opened: Journal) -> Watcher {
+  Watcher { folders, local, scanner: Scanner(folders.logger), journal: opened }
 }
 
 // Follows the folder until the task is canceled. It waits for a folder that it can't read, and only
-// fails if it can't save.
+// fails if it can't add to the journal.
 pub fn Watcher.follow(edit self) {
   var watch: TreeWatch? = none
   while not tasks.is_canceled() {
     // Without a watch, as when the folder is missing, polling still finds everything.
     if watch is none {
-      watch = (some(file_watch.watch_tree(@logger_folder, []))) catch _ { none }
+      watch = (some(file_watch.watch_tree(@folders.logger, []))) catch _ { none }
     }
 
-    _ = tasks.uncanceled(forever, () => @look(must_save: false))
+    tasks.uncanceled(forever, () => {
+      _ = @look(must_save: false)
+      if @is_diary_stale and (@diary_due is not some(due) or due <= Clock.monotonic()) {
+        @write_diary() catch e { Log.line("can't write {e}") }
+      }
+    })
+
     wait_for_change(edit watch)
   }
 }
@@ -60,9 +76,17 @@ fn wait_for_change(edit watch: TreeWatch?) {
   if changes is not none { _ = tasks.sleep(settle_time) }
 }
 
-// Takes one look and saves it, whatever it finds.
+// Takes one look and saves it, whatever it finds, and brings the diary up to date.
 pub fn Watcher.look_once(edit self) {
   while not @look(must_save: true) { _ = tasks.sleep(settle_time) }
+  @write_diary()
+}
+
+fn Watcher.write_diary(edit self) {
+  text = diary.text(@journal.history, @local)
+  @is_diary_stale = false
+  @diary_due = Clock.monotonic() + Duration.from_seconds(text.size / diary_bytes_per_second)
+  io.save("{@folders.diary}/diary.txt", text)
 }
 
 // Returns false if the folder changed during the look, which then has to be taken again.
@@ -79,6 +103,7 @@ fn Watcher.look(edit self, must_save: Bool) -> Bool {
     logger = if @saved_at is none { some(@journal.history.logger) } else { none }
     @journal.add(Entry { logger, quiet_at: @quiet_at.take(), look })
     @saved_at = Clock.monotonic()
+    @is_diary_stale = true
   } else if not look.is_partial {
     @quiet_at = look.began
   }

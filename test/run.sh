@@ -66,4 +66,5 @@ expect_within '^4,0,grid' "$before" "$after"
 kill -TERM $watcher
 wait $watcher
 test "$(readings | wc -l)" = 5
+grep -q "^ *battery .* boot 3$" out/diary.txt
 test "$(cat card/*)" = 0,grid

@@ -1,0 +1,125 @@
+// The diary, as people read it.
+import unicode
+import zone { Zone }
+import ./boots { Boot }
+import ./dating { DatedBoot }
+import ./days { Day, Entry }
+import ./export { round_down, round_up }
+import ./history { History }
+
+const minute = 60_000
+
+pub fn text(history: History, local: Zone) -> Text {
+  last_look = history.last_look else return "Power diary\n\nThe watcher hasn't looked yet.\n"
+  var out = "Power diary, up to {local.format("%F %T %Z", Moment.from_ms(last_look))}\n"
+  dates = dating.date_boots(history.boots, history.logger.slack)
+  for warning in warnings(history, dates) { out.add("! {warning}\n") }
+  if history.boots.is_empty() { return out + "\nThere are no readings yet.\n" }
+
+  for day in days.days_of(history, dates, local) { out.add("\n{day_text(day, local)}") }
+  out
+    + "\nOn a day that isn't listed, the generator may have run for any time.\n"
+    + "\nBoots\n{boots_text(history.boots, dates, local)}"
+}
+
+fn warnings(history: History, dates: [DatedBoot]) -> List<Text> {
+  var found = List<Text>()
+  troubled = history.boots.size
+    - dates.size
+    + dates.count(dated => history.boots[dated.position].evidence.is_contradictory())
+  if troubled > 0 {
+    found.push(
+      "The evidence disagrees about {troubled.with_noun("boot", "boots")}. See the list at the end."
+    )
+  }
+
+  gaps = history.boots.sum(boot => count_gaps(boot, history.logger.longest_gap()))
+  if gaps > 0 {
+    found.push(
+      "{gaps.with_noun("gap", "gaps")} between readings exceeded --interval, and counted as no record."
+    )
+  }
+
+  unreadable = history.card.unreadable_lines
+  if unreadable > 0 {
+    found.push("{unreadable.with_noun("line wasn't", "lines weren't")} in the form SECONDS,SOURCE.")
+  }
+
+  found
+}
+
+fn count_gaps(boot: Boot, longest_gap: Int) -> Int {
+  var gaps = 0
+  for at in 1..boot.readings.size {
+    if boot.readings[at].uptime - boot.readings[at - 1].uptime > longest_gap { gaps += 1 }
+  }
+
+  gaps
+}
+
+fn day_text(day: Day, local: Zone) -> Text {
+  least = hours(day.generator_at_least / minute)
+  most = hours(day.generator_at_most().ceil_div(minute))
+  rows = day.entries.map(entry => entry_row(entry, day, local))
+  """
+    {local.format("%A %F", Moment.from_ms(day.period.from))}
+      Generator {about(day.likeliest(:generator))} (at least {least}, at most {most})
+      Grid {about(day.likeliest(:grid))}, battery {about(day.likeliest(:battery))}, no power {about(day.blackout)}, no record {about(day.unaccounted())}
+    {table(rows, "    ")}
+    """
+}
+
+fn entry_row(entry: Entry, day: Day, local: Zone) -> List<Text> {
+  from = time_on(day, entry.boot.time_of(entry.spell.from).likeliest, local)
+  until = time_on(day, entry.boot.time_of(entry.spell.until).likeliest, local)
+  [
+    "{entry.spell.source}",
+    "{from} to {until}",
+    error_range(entry.boot),
+    "boot {entry.boot.position + 1}",
+  ]
+}
+
+// Leaves out the date if it's this day's.
+fn time_on(day: Day, time: Int, local: Zone) -> Text {
+  moment = Moment.from_ms(time)
+  local.format(if local.to_local(moment).date == day.date { "%T" } else { "%a %T" }, moment)
+}
+
+// How far the truth may be from a time that's shown to the second.
+fn error_range(boot: DatedBoot) -> Text {
+  shown = round_down(boot.likeliest)
+  later = at_most(round_up(boot.start.latest) - shown)
+  if boot.start.is_open_ended() { return "-?/+{later}" }
+  "-{at_most(shown - round_down(boot.start.earliest))}/+{later}"
+}
+
+fn boots_text(all: [Boot], dates: [DatedBoot], local: Zone) -> Text {
+  by_position = Map.of(dates, dated => (dated.position, dated))
+  var rows: List<List<Text>> = [["boot", "readings", "started", "error", ""]]
+  for position, boot in all {
+    dated = by_position.get(position)
+    rows.push([
+      "{position + 1}",
+      "{boot.readings.size}",
+      dated.map(known => local.format("%F %T", Moment.from_ms(known.likeliest))) else "",
+      dated.map(known => error_range(known)) else "",
+      dating.doubt_about(boot, dated is not none)?.explanation else "",
+    ])
+  }
+
+  table(rows, "  ")
+}
+
+fn table(rows: [List<Text>], indent: Str) -> Text {
+  unicode.format_table(rows, []).lines().map(line => "{indent}{line.trim_end()}\n").join("")
+}
+
+fn hours(minutes: Int) -> Text { "{minutes / 60}h{(minutes % 60).zero_pad(2)}m" }
+
+fn at_most(length: Int) -> Text {
+  if length < 10 * minute { "{length.ceil_div(1000)}s" } else { hours(length.ceil_div(minute)) }
+}
+
+// To the nearest minute.
+fn about(length: Int) -> Text { hours((length + minute / 2) / minute) }

@@ -1,0 +1,96 @@
+import ./boots { Logger }
+import ./history { Look }
+
+// Midnight in Lagos at the start of Tuesday 2 March 2027.
+const midnight = 1_803_942_000_000
+
+// Looks at a logger with one file, at so many seconds after midnight.
+fn History.look_at(edit self, second: Int, contents: Str) {
+  at = midnight + second * 1000
+  changes = [contents].filter_map(seen => @card.change_to("1", seen, 0))
+  @add(Look { began: at, ended: at, changes })
+}
+
+// Watches a boot write a line every half hour.
+fn History.watch(edit self, start: Int, before: Str, sources: [Str]) -> Text {
+  var contents = ""
+  for step, source in sources {
+    @look_at(start + step * 1800 - 1, if step == 0 { before } else { contents[..] })
+    contents.add("{step * 1800},{source}\n")
+    @look_at(start + step * 1800, contents)
+  }
+
+  contents
+}
+
+fn History.in_lagos(self) -> Text {
+  text(self, zone.parse_posix("WAT-1") else panic("it's a valid rule"))
+}
+
+test "two days, with a blackout and an absence" {
+  var history = History(Logger { interval: 1_800_000 })
+  first = history.watch(-3600, "", ["grid", "generator", "generator", "generator", "generator"])
+  _ = history.watch(6 * 3600, first, ["battery", "battery", "grid"])
+  history.look_at(12 * 3600, "0,generator\n1800,generator\n3600,generator\n")
+  expect history.in_lagos() == """
+    Power diary, up to 2027-03-02 12:00:00 WAT
+
+    Monday 2027-03-01
+      Generator 0h30m (at least 0h29m, at most 24h00m)
+      Grid 0h30m, battery 0h00m, no power 0h00m, no record 23h00m
+        grid       22:59:59 to 23:29:59      -5s/+6s  boot 1
+        generator  23:29:59 to Tue 00:59:59  -5s/+6s  boot 1
+
+    Tuesday 2027-03-02
+      Generator 2h00m (at least 1h59m, at most 8h01m)
+      Grid 0h00m, battery 1h00m, no power 3h30m, no record 5h30m
+        generator  Mon 23:29:59 to 00:59:59  -5s/+6s        boot 1
+        battery    05:59:59 to 06:59:59      -5s/+6s        boot 2
+        grid       06:59:59 to 06:59:59      -5s/+6s        boot 2
+        generator  09:00:00 to 10:00:00      -2h01m/+2h01m  boot 3
+
+    On a day that isn't listed, the generator may have run for any time.
+
+    Boots
+      boot  readings  started              error
+      1     5         2027-03-01 22:59:59  -5s/+6s
+      2     3         2027-03-02 05:59:59  -5s/+6s
+      3     3         2027-03-02 09:00:00  -2h01m/+2h01m
+
+    """
+}
+
+test "trouble is reported at the top, and beside its boot" {
+  var history = History(Logger {})
+  history.look_at(3600, "seconds,source\n0,grid\n")
+  history.look_at(7199, "seconds,source\n0,grid\n")
+
+  // These can't all have been written in one second.
+  history.look_at(7200, "0,battery\n60,battery\n600,battery\n")
+  history.look_at(7259, "0,battery\n60,battery\n600,battery\n")
+
+  // Nor can a boot that's this old have come after them.
+  history.look_at(7260, "9000,grid\n")
+  expect history.in_lagos() == """
+    Power diary, up to 2027-03-02 02:01:00 WAT
+    ! The evidence disagrees about 2 boots. See the list at the end.
+    ! 1 gap between readings exceeded --interval, and counted as no record.
+    ! 1 line wasn't in the form SECONDS,SOURCE.
+
+    Tuesday 2027-03-02
+      Generator 0h00m (at least 0h00m, at most 1h04m)
+      Grid 0h00m, battery 0h01m, no power 0h57m, no record 1h03m
+        grid     01:00:05 to 01:00:05  -?/+0s      boot 1
+        battery  01:50:00 to 01:51:00  -5s/+0h11m  boot 2
+        battery  02:00:00 to 02:00:00  -5s/+0h11m  boot 2
+
+    On a day that isn't listed, the generator may have run for any time.
+
+    Boots
+      boot  readings  started              error
+      1     1         2027-03-02 01:00:05  -?/+0s
+      2     3         2027-03-02 01:50:00  -5s/+0h11m  arrivals disagree, so this may be wrong
+      3     1                                          doesn't fit with the others, so left out
+
+    """
+}
