@@ -5,6 +5,7 @@ import io
 import json { Json }
 import ./boots { Logger }
 import ./card
+import ./clocks { Corrections, MachineClock }
 import ./evidence { Time }
 import ./history { History, Look }
 
@@ -15,6 +16,8 @@ pub data Entry {
   // When the watcher last looked and found nothing new, if it has since the entry before.
   quiet_at: Time? = none,
   look: Look,
+  // The clock that this entry's times were read from.
+  clock: MachineClock,
 }
 
 Entry is Json { is_saved = true }
@@ -60,45 +63,60 @@ fn each_entry<E>(file: io.File, size: Size, visit: fn(Entry, Int) fails E) -> Si
   end
 }
 
-fn apply(entry: Entry, edit known: History, line: Int) {
-  if entry.quiet_at is some(time) { known.add(Look { began: time, ended: time }) }
-  known.add(entry.look) catch card.DoesNotFit {} { fail Damaged { line } }
+// What the entries add up to.
+type State { history: History, corrections: Corrections, entries: Int = 0 }
+
+fn State.apply(edit self, entry: Entry) {
+  @entries += 1
+  shift = @corrections.shift_at(@entries)
+  if entry.quiet_at is some(time) {
+    @history.add(Look { began: time + shift, ended: time + shift })
+  }
+
+  look = Look { ..entry.look, began: entry.look.began + shift, ended: entry.look.ended + shift }
+  @history.add(look) catch card.DoesNotFit {} { fail Damaged { line: @entries } }
 }
 
-data Replay { history: History, end: Size, entries: Int }
-
-fn replay(file: io.File, new_logger: fn(Logger) -> Logger) -> Replay {
-  var logger = Logger {}, entries = 0
+// Also returns where the last entry ends. It reads the file twice, since later entries say how to
+// understand the earlier ones.
+fn replay(file: io.File, new_logger: fn(Logger) -> Logger) -> (State, Size) {
+  var logger = Logger {}, corrections = Corrections.new()
   end = each_entry(file, file.size(), (entry, line) => {
     logger = entry.logger else logger
-    entries = line
+    corrections.note(line, entry.clock)
   })
 
-  var known = History(new_logger(logger))
-  _ = each_entry(file, end, (entry, line) => apply(entry, edit known, line))
-  Replay { history: known, end, entries }
+  var state = State { history: History(new_logger(logger)), corrections }
+  _ = each_entry(file, end, (entry, _) => state.apply(entry))
+  (state, end)
 }
 
 // Reads the history from a diary's folder, even while a watcher is adding to it.
 pub fn read(folder: Path) -> History {
-  replay(io.open("{folder}/journal"), logger => logger).history
+  (state, _) = replay(io.open("{folder}/journal"), logger => logger)
+  state.history
 }
 
 // The journal, open for adding to. Only one watcher can have it open.
-pub type Journal { pub readonly history: History, log: io.Appender, entries: Int }
+pub type Journal { log: io.Appender, state: State }
 
 // `new_logger` is given the saved description of the logger, and returns the one to use.
 pub fn Journal.open(folder: Path, new_logger: fn(Logger) -> Logger) -> Journal {
   io.make_folders(folder)
   var log = io.open_appender("{folder}/journal", wait: 0s)
-  Replay { history: known, end, entries } = replay(log.file, new_logger)
+  (state, end) = replay(log.file, new_logger)
   if end < log.size {
     Log.line("dropping an unfinished entry from the end of the journal")
     log.cut_to(end)
   }
 
-  Journal { history: known, log, entries }
+  Journal { log, state }
 }
+
+pub fn Journal.history(self) -> read History { @state.history }
+
+// How far the machine's date has been moved since the last entry, if it has.
+pub fn Journal.correction(self, clock: MachineClock) -> Int? { @state.corrections.would_add(clock) }
 
 // Saves an entry, and only then adds it to the history.
 pub fn Journal.add(edit self, entry: Entry) {
@@ -106,6 +124,11 @@ pub fn Journal.add(edit self, entry: Entry) {
 
   @log.add(entry.line())
   @log.sync()
-  @entries += 1
-  apply(entry, edit @history, @entries)
+  if @correction(entry.clock) is none {
+    @state.corrections.note(@state.entries + 1, entry.clock)
+    @state.apply(entry)
+  } else {
+    logger = @state.history.logger
+    @state = replay(@log.file, _ => logger).0
+  }
 }

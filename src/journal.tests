@@ -12,7 +12,8 @@ fn finding(number: Int) -> Entry {
   time = 1_000_000 + number * 60_000
   added = "{(number * 60).zero_pad(5)},grid\n"
   changes: List<Change> = [Change { name: "1", kept: number * 11, added, modified: time }]
-  Entry { quiet_at: time - 1000, look: Look { began: time, ended: time, changes } }
+  look = Look { began: time, ended: time, changes }
+  Entry { quiet_at: time - 1000, look, clock: MachineClock { boot_id: "a", started: 0 } }
 }
 
 fn save_three() {
@@ -25,7 +26,7 @@ fn saved_readings() -> Int { read("diary").boots.sum(boot => boot.readings.size)
 test "the history reads back as the watcher had it" {
   var journal = open()
   for number in 0..3 { journal.add(finding(number)) }
-  expect read("diary").boots == journal.history.boots and saved_readings() == 3
+  expect read("diary").boots == journal.history().boots and saved_readings() == 3
 }
 
 test "the last description of the logger counts" {

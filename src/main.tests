@@ -3,16 +3,18 @@
 import file_details
 import sim
 import server/scenarios {
-  CommandResult, HostProcess, main_host, power_loss, read_file, remove_file, run_command,
-  start_command, wait, write_file,
+  CommandResult, HostProcess, main_host, move_clock, power_loss, read_file, remove_file,
+  run_command, start_command, wait, write_file,
 }
 
 with scenarios
 
+const boot_id_file = "/proc/sys/kernel/random/boot_id"
 const watch_command = "watch --logger card --diary out"
 
 fn with_tool(scene: fn()) {
-  scenarios.run(main, autostart: false, settings: ["TZ=WAT-1"], files: [("card/LOG1", "")], scene)
+  files: [(Str, [u8])] = [("card/LOG1", ""), (boot_id_file, "first\n")]
+  scenarios.run(main, autostart: false, settings: ["TZ=WAT-1"], files: files, scene)
 }
 
 // Adds a line to one of the logger's files.
@@ -209,5 +211,38 @@ test "the diary is kept up to date while the watcher runs" {
     expect (read_file("out/diary.txt") else "").contains("Generator 0h03m (at least 0h02m,")
     stop(process)
     expect read_file("out/diary.txt") == run_command("diary --diary out").stdout
+  })
+}
+
+test "when the machine learns the date, what it saw since it started is moved too" {
+  with_tool(() => {
+    var process = start_command(watch_command)
+    wait(10.5s)
+    log("LOG1", "0,grid")
+    wait(10s)
+
+    // The watcher needn't be running when the date is set.
+    is_restarted = each(false, true)
+    if is_restarted { stop(process) }
+    move_clock(3h)
+    if is_restarted { process = start_command(watch_command) }
+    wait(50s)
+    log("LOG1", "60,grid")
+    wait(2s)
+    expect readings()
+      == "1,0,grid,13:00:10,13:00:05,13:00:16,\n1,60,grid,13:01:10,13:01:05,13:01:16,"
+    stop(process)
+    expect read_file("out/diary.txt") == run_command("diary --diary out").stdout
+  })
+}
+
+test "what an earlier run of the machine saw isn't moved" {
+  with_tool(() => {
+    log("LOG1", "0,grid")
+    look_once()
+    write_file(boot_id_file, "second\n")
+    move_clock(3h)
+    look_once()
+    expect readings() == "1,0,grid,10:00:05,,10:00:06,"
   })
 }

@@ -1,6 +1,7 @@
 // Takes a look at the logger's folder.
 import io
 import ./card { Card, Change }
+import ./clocks { MachineClock }
 import ./history { Look }
 
 pub type Scanner {
@@ -19,8 +20,8 @@ pub data Scan { look: Look, unreadable: io.Error? }
 // Returns how the folder differs from `known`, which has to take in the changes before the next
 // call. Returns none if the folder changed meanwhile, since files read at different moments could
 // show a later line without an earlier one.
-pub fn Scanner.scan(edit self, known: Card) -> Scan? {
-  began = Clock.now().ms()
+pub fn Scanner.scan(edit self, known: Card, clock: MachineClock) -> Scan? {
+  began = clock.now()
   listing = @list()
   var unreadable: io.Error? = none
   for name, stat in listing {
@@ -35,7 +36,7 @@ pub fn Scanner.scan(edit self, known: Card) -> Scan? {
 
   // An empty folder where there were files may be the mount point of a share that has dropped.
   is_partial = unreadable is not none or (listing.is_empty() and not known.is_empty())
-  Scan { look: Look { began, ended: Clock.now().ms(), changes, is_partial }, unreadable }
+  Scan { look: Look { began, ended: clock.now(), changes, is_partial }, unreadable }
 }
 
 fn Scanner.read_file(edit self, name: Str, stat: io.Stat, known: Card) {

@@ -3,6 +3,7 @@ import file_watch { TreeWatch }
 import io
 import tasks
 import zone { Zone }
+import ./clocks { MachineClock }
 import ./diary
 import ./evidence { Time }
 import ./journal { Entry, Journal }
@@ -26,6 +27,7 @@ pub data Folders { logger: Path, diary: Path }
 pub type Watcher {
   folders: Folders,
   local: Zone,
+  boot_id: Text,
   scanner: Scanner,
   journal: Journal,
   quiet_at: Time? = none,
@@ -37,7 +39,13 @@ pub type Watcher {
 }
 
 pub fn Watcher.new(folders: Folders, local: Zone, take opened: Journal) -> Watcher {
-  Watcher { folders, local, scanner: Scanner(folders.logger), journal: opened }
+  Watcher {
+    folders,
+    local,
+    boot_id: clocks.read_boot_id(),
+    scanner: Scanner(folders.logger),
+    journal: opened,
+  }
 }
 
 // Follows the folder until the task is canceled. It waits for a folder that it can't read, and only
@@ -83,7 +91,7 @@ pub fn Watcher.look_once(edit self) {
 }
 
 fn Watcher.write_diary(edit self) {
-  text = diary.text(@journal.history, @local)
+  text = diary.text(@journal.history(), @local)
   @is_diary_stale = false
   @diary_due = Clock.monotonic() + Duration.from_seconds(text.size / diary_bytes_per_second)
   io.save("{@folders.diary}/diary.txt", text)
@@ -91,7 +99,8 @@ fn Watcher.write_diary(edit self) {
 
 // Returns false if the folder changed during the look, which then has to be taken again.
 fn Watcher.look(edit self, must_save: Bool) -> Bool {
-  scan = @scanner.scan(@journal.history.card) catch e {
+  clock = MachineClock { boot_id: @boot_id, started: clocks.machine_started() }
+  scan = @scanner.scan(@journal.history().card, clock) catch e {
     @note_trouble(e)
     return true
   } else return false
@@ -99,9 +108,17 @@ fn Watcher.look(edit self, must_save: Bool) -> Bool {
   @note_trouble(scan.unreadable)
   look = scan.look
   is_due = @saved_at is not some(time) or (Clock.monotonic() - time).ms() >= heartbeat
-  if must_save or is_due or not look.changes.is_empty() {
-    logger = if @saved_at is none { some(@journal.history.logger) } else { none }
-    @journal.add(Entry { logger, quiet_at: @quiet_at.take(), look })
+  correction = @journal.correction(clock)
+  if correction is some(by) {
+    Log.line(
+      "the clock was moved by {Duration.from_ms(by)}, and so are the times since the machine started"
+    )
+    @quiet_at = none  // It's by the old clock.
+  }
+
+  if must_save or is_due or correction is not none or not look.changes.is_empty() {
+    logger = if @saved_at is none { some(@journal.history().logger) } else { none }
+    @journal.add(Entry { logger, quiet_at: @quiet_at.take(), look, clock })
     @saved_at = Clock.monotonic()
     @is_diary_stale = true
   } else if not look.is_partial {
