@@ -1,0 +1,58 @@
+#!/usr/bin/env python3
+"""Runs the built program, $PROGRAM, on a year of readings, one a minute, in an empty folder."""
+import json
+import os
+import subprocess
+import time
+import zlib
+
+DAYS = 365
+MINUTE = 60_000
+NEW_YEAR = 1_735_686_000_000  # The start of 2025 in Lagos.
+
+
+def run(*arguments):
+    began = time.monotonic()
+    output = subprocess.run(
+        [os.environ["PROGRAM"], *arguments],
+        env={"TZ": "WAT-1"}, stdout=subprocess.PIPE, text=True, check=True, timeout=120,
+    ).stdout
+    print(f"{arguments[0]}: {time.monotonic() - began:.1f} s")
+    return output
+
+
+def write_watched_year(path):
+    """Each day has ten hours of grid, a blackout, six hours of generator and another blackout."""
+    sizes = {}
+    with open(path, "w") as journal:
+        for day in range(DAYS):
+            for hour, hours, source in [(1, 10, "grid"), (14, 6, "generator")]:
+                for minute in range(hours * 60 + 1):
+                    now = NEW_YEAR + ((day * 24 + hour) * 60 + minute) * MINUTE
+                    name, line = f"LOG{minute // 60}.CSV", f"{minute * 60},{source}\n"
+                    kept = sizes[name] if minute % 60 else 0
+                    sizes[name] = kept + len(line)
+                    change = {"name": name, "kept": kept, "added": line, "modified": now}
+                    body = json.dumps({
+                        "quiet_at": now - 1000,
+                        "look": {"began": now, "ended": now, "changes": [change]},
+                        "clock": {"boot_id": "a", "started": 0},
+                    })
+                    journal.write(f"{zlib.crc32(body.encode()):08x} {body}\n")
+
+
+os.mkdir("watched")
+write_watched_year("watched/journal")
+diary = run("diary", "--diary", "watched")
+assert diary.count("Generator 6h00m (at least 6h00m, at most 6h0") == DAYS - 2, diary[:2000]
+assert "!" not in diary
+assert run("readings", "--diary", "watched").count("\n") == 1 + DAYS * (601 + 361)
+
+# The first look finds one boot that lasted the whole year, in a file for each hour.
+os.mkdir("card")
+for hour in range(DAYS * 24):
+    with open(f"card/LOG{hour}.CSV", "w") as file:
+        file.writelines(f"{(hour * 60 + minute) * 60},grid\n" for minute in range(60))
+
+run("watch", "--logger", "card", "--diary", "found", "--once")
+assert run("readings", "--diary", "found").count("\n1,") == DAYS * 24 * 60
