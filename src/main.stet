@@ -49,6 +49,7 @@ const grace = 30s
 
 fn watch(options: Watch, local: Zone) -> u8 {
   folders = Folders { logger: options.logger.path(), diary: options.diary.path() }
+  io.make_folders(folders.diary)  // First, so that the two can be compared even if it's new.
   if is_one_folder(folders) {
     return cli.report(cli.invalid("powerdiary", "--diary can't be the logger's folder"))
   }

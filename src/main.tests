@@ -144,6 +144,7 @@ test "a second watcher is refused" {
 test "mistakes on the command line" {
   with_tool(() => {
     expect run_command("watch --logger card --diary card/.").exit_code == 2
+    expect run_command("watch --logger new --diary new").exit_code == 2
     expect run_command("{watch_command} --slack 0s").exit_code == 2
     expect run_command("watch --logger nowhere --diary elsewhere --once").exit_code == 1
     expect run_command("readings --diary out").exit_code == 1
