@@ -53,6 +53,21 @@ test "a watcher that's always there has every boot, to within seconds" (
   }
 }
 
+test "a watcher that's always there doesn't need true times on the files" (
+  seed: u32,
+  is_unique: Bool,
+) {
+  habits = Habits { has_unique_lines: is_unique, is_always_watching: true }
+  for number in 0..households {
+    played = household.play(Int(seed) * households + number, habits, _ => {}, :by_logger)
+    expect is_truthful(played)
+    if is_unique {
+      expect played.history.boots.map(boot => boot.readings)
+        == played.boots.map(boot => boot.readings)
+    }
+  }
+}
+
 fn is_inside(inner: Range, outer: Range) -> Bool {
   outer.earliest <= inner.earliest and inner.latest <= outer.latest
 }

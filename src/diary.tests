@@ -1,5 +1,6 @@
 import ./boots { Logger }
 import ./history { Look }
+import ./readings
 
 // Midnight in Lagos at the start of Tuesday 2 March 2027.
 const midnight = 1_803_942_000_000
@@ -93,4 +94,40 @@ test "trouble is reported at the top, and beside its boot" {
       3     1                                          doesn't fit with the others, so left out
 
     """
+}
+
+table Stamp | seconds: Int {
+  zero      | 0
+  minute    | 60
+  two       | 120
+  hour      | 3600
+  last      | 0xffff_ffff
+}
+
+type FileNumber = Int where 0 <= it <= 2
+
+type Step =
+  | add_line(FileNumber, Stamp, readings.Source)
+  | cut(FileNumber, u8)
+  | look(after_seconds: i16, is_partial: Bool)
+
+test "whatever the files and the clock do, there's a diary with sane hours" (steps: List<Step>) {
+  var history = History(Logger {}), files = ["", "", ""].map(empty => copy empty), now = midnight
+  for step in steps + [:look(1, false)] {
+    match step {
+      :add_line(file, stamp, source) => files[file].add("{stamp.seconds},{source}\n")
+      :cut(file, size) => files[file].truncate(size)
+      :look(seconds, is_partial) => {
+        now += Int(seconds) * 1000
+        changes = [0, 1, 2].filter_map(at => history.card.change_to("{at}", files[at], now))
+        history.add(Look { began: now, ended: now, changes, is_partial })
+      }
+    }
+  }
+
+  expect history.in_lagos()
+    .starts_with("Power diary, up to {zone.format("%F %T", Moment.from_ms(now) + 1h)}")
+  for day in days.days_of(history, dating.date_boots(history.boots, 5000), Zone.new_utc()) {
+    expect 0 <= day.generator_at_least <= day.generator_at_most() <= 24 * 60 * minute
+  }
 }

@@ -11,6 +11,9 @@ pub data Habits {
   is_always_watching: Bool,
 }
 
+// Whose clock the files' modification times are from.
+pub type FileTimes = by_host | by_logger
+
 pub data TrueBoot {
   start: Int,
   end: Int,
@@ -87,7 +90,12 @@ fn look_times(writes: [Write], habits: Habits, edit rng: random.Rng) -> List<Int
 }
 
 // Plays one household. `after_look` sees the history as it grows.
-pub fn play(seed: Int, habits: Habits, after_look: fn(History)) -> Household {
+pub fn play(
+  seed: Int,
+  habits: Habits,
+  after_look: fn(History),
+  file_times: FileTimes = :by_host,
+) -> Household {
   var rng = random.new(seed)
   var all = make_boots(edit rng)
   writes = make_writes(all, edit rng)
@@ -102,7 +110,7 @@ pub fn play(seed: Int, habits: Habits, after_look: fn(History)) -> Household {
       edit file = folder[write.file]
       mark = if habits.has_unique_lines { ",{write.boot}" } else { "" }
       file.text.add("{write.reading.uptime / 1000},{write.reading.source}{mark}\n")
-      file.modified = write.time
+      file.modified = if file_times is :by_host { write.time } else { write.reading.uptime }
       file.uptimes.push(write.reading.uptime)
       if file.text != before { all[write.boot].noticeable = write.index + 1 }
       done += 1

@@ -4,7 +4,7 @@ import file_details
 import sim
 import server/scenarios {
   CommandResult, HostProcess, main_host, move_clock, power_loss, read_file, remove_file,
-  run_command, start_command, wait, write_file,
+  run_command, set_disk_fault, start_command, wait, write_file,
 }
 
 with scenarios
@@ -245,5 +245,18 @@ test "what an earlier run of the machine saw isn't moved" {
     move_clock(3h)
     look_once()
     expect readings() == "1,0,grid,10:00:05,,10:00:06,"
+  })
+}
+
+test "a full disk stops the watcher with a message, and the next run catches up" {
+  with_tool(() => {
+    process = start_command(watch_command)
+    wait(10s)
+    log("LOG1", "0,grid")
+    set_disk_fault(:full)
+    expect process.wait_for_exit(5s) == 1 and process.stderr().contains("out/journal")
+    set_disk_fault(:ok)
+    look_once()
+    expect stamps() == ["1,0,grid"]
   })
 }
