@@ -1,13 +1,18 @@
 # Notes
 
 ## Open questions
-SPEC.md doesn't describe the logger, so these are guesses. Please check them against the real one.
+SPEC.md doesn't describe the logger, so README.md's "What it takes for granted" is our guess. Please
+check it against the real one. These matter most:
 
-- **What does a line look like?** We take `SECONDS,SOURCE`, where SECONDS counts from the boot.
-- **How does it overwrite?** We take it that each boot goes through the same file names in order,
-  and empties each file as it reaches it.
-- **Does a silent logger mean no power?** We take it so: the logger runs whenever the house has
-  power. If it's unplugged while the generator runs, those hours are missed.
+- **What does a line look like?** We take `SECONDS,SOURCE`. Another form only needs a change to
+  src/readings.stet, and then applies to the lines that are already saved.
+- **Does it empty a file before it overwrites it?** We take it so. Writing over the old bytes in
+  place, or uploading a whole file again, would look like more boots than there were.
+- **Whose clock sets the files' modification times?** If it's the logger's, one case can't be
+  detected: while the watcher is away, a boot stops on the very last line of a file, and the next
+  file is an older boot's. The two are then taken for one, and their range can be wrong.
+- **Does a silent logger mean no power?** We take it so. If it's unplugged while the generator
+  runs, those hours are missed.
 
 ## Rules that must always hold
 1. A line that the watcher has saved is never lost, and never counted twice.
@@ -18,3 +23,31 @@ SPEC.md doesn't describe the logger, so these are guesses. Please check them aga
    reported, and never hidden.
 6. The hours that my generator really ran on a day are inside the range that I'm given.
 7. The watcher never changes the logger's files.
+
+## Other rules
+- Every regular file directly in the logger's folder is read, unless its name begins with `.` or
+  ends with `~`. A file that's renamed there counts as a new one.
+- A line counts once its newline is there. One that isn't a reading is saved, and the diary says
+  how many there were.
+- A file that's rewritten with exactly what it held isn't noticed until that boot writes something
+  else. Nor is one that has only lost its end, unless its modification time is later.
+- Lines that seem to carry on a boot are listed as a boot of their own, marked `may_continue`, if a
+  restart had time to write the same lines. A later arrival may join or part the two, so the boots'
+  numbers can change.
+- A boot whose arrivals disagree is marked `disputed`. Its range is widened to cover both sides, and
+  its likeliest time follows the quickest arrival.
+- If the boots can't all fit in order, as few as possible are marked `unplaced`. Their readings are
+  listed without times, and count toward no day.
+- The likeliest time is otherwise the middle of the range, or the end of one with no beginning.
+- A source is taken to last until the next reading. Readings more than one and a half intervals
+  apart say nothing about the time between them.
+- "No power" is a time in which no file changed, less one and a half intervals and the slack at
+  each end. Today's figures stop at the last look.
+- If the machine's date is moved by a minute or more, the new date is believed for all that was seen
+  since the machine started. That suits a computer with no clock battery. It's wrong for a virtual
+  machine that was paused.
+- A logger's folder or file that can't be read is reported once and waited for. With `--once` that's
+  a failure.
+- The watcher stops if it can't add to the journal, and won't start on one that's damaged before its
+  last entry. Only one watcher can keep a diary at a time.
+- While it runs, diary.txt may lag by a second for each 1,000 bytes of its size.
