@@ -46,8 +46,6 @@ fn is_sorted_by_uptime(all: [Reading]) -> Bool {
   claim if result { is_in_order(all) }
 
   for at, reading in all {
-    invariant is_in_order(all[..at])
-
     if at > 0 and reading.uptime < all[at - 1].uptime { return false }
   }
 

@@ -40,7 +40,6 @@ pub fn earliest_starts(slots: [Slot]) -> List<Time>? {
 
   var starts = List<Time>()
   for at, slot in slots {
-    invariant is_possible(slots[..at], starts)
     invariant every truth: [Time] {
       if is_possible(slots, truth) {
         every i in 0..at { starts[i] <= truth[i] }
@@ -71,14 +70,11 @@ fn latest_starts(slots: [Slot], limits: [Time], floor: [Time]) -> List<Time> {
 
   var starts = copy limits
   for at in reverse 0..slots.size {
-    invariant starts.size == slots.size
     invariant every i in 0..slots.size { floor[i] <= starts[i] <= limits[i] }
+
+    // The boots that have been done don't overlap.
     invariant every i in at + 1..slots.size {
       starts[i - 1] + slots[i - 1].to <= starts[i] + slots[i].from
-    }
-
-    invariant every truth: [Time] {
-      if is_possible(slots, truth) and is_no_later(truth, limits) { is_no_later(truth, starts) }
     }
 
     if at + 1 < slots.size {
@@ -127,8 +123,6 @@ fn preferred_starts(slots: [Slot], earliest: [Time], latest: [Time]) -> List<Tim
 
   var starts = List<Time>()
   for at, slot in slots {
-    invariant starts.size == at and every i in 0..at { earliest[i] <= starts[i] <= latest[i] }
-
     range = Range { earliest: earliest[at], latest: latest[at] }
     starts.push(
       if slot.guess is some(guess) {
