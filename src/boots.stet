@@ -52,9 +52,17 @@ fn is_sorted_by_uptime(all: [Reading]) -> Bool {
   true
 }
 
-pub fn Boot.first_uptime(self) -> Uptime { @readings[0].uptime }
+pub fn Boot.first_uptime(self) -> Uptime {
+  claim every reading in @readings { result <= reading.uptime }
 
-pub fn Boot.last_uptime(self) -> Uptime { @readings[@readings.size - 1].uptime }
+  @readings[0].uptime
+}
+
+pub fn Boot.last_uptime(self) -> Uptime {
+  claim every reading in @readings { reading.uptime <= result }
+
+  @readings[@readings.size - 1].uptime
+}
 
 pub type Relation = same_boot | restarted | unknown
 

@@ -120,6 +120,7 @@ pub fn Journal.correction(self, clock: MachineClock) -> Int? { @state.correction
 
 // Saves an entry, and only then adds it to the history.
 pub fn Journal.add(edit self, entry: Entry) {
+  claim before io.Appender.sync(_) { io.Appender.add returned _ }
   claim before History.add(_, _) { io.Appender.sync returned _ }
 
   @log.add(entry.line())
