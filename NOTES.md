@@ -25,6 +25,8 @@ check it against the real one. These matter most:
 7. The watcher never changes the logger's files.
 
 ## Other rules
+- Neither of the two folders can be the other or be inside it, even by way of a link. That's a wrong
+  command line.
 - Every regular file directly in the logger's folder is read, unless its name begins with `.` or
   ends with `~`. A file that's renamed there counts as a new one.
 - A line counts once its newline is there. One that isn't a reading is saved, and the diary says

@@ -48,11 +48,16 @@ Saved is cli.Cli { diary as "--diary FOLDER" }
 const grace = 30s
 
 fn watch(options: Watch, local: Zone) -> u8 {
+  // Nothing is written until the folders have been found to be apart.
+  claim before io.make_folders(_, _) { last is_nested returned false }
+  claim before Journal.open(_, _) { last is_nested returned false }
+
   folders = Folders { logger: options.logger.path(), diary: options.diary.path() }
-  io.make_folders(folders.diary)  // First, so that the two can be compared even if it's new.
-  if is_one_folder(folders) {
-    return cli.report(cli.invalid("powerdiary", "--diary can't be the logger's folder"))
-  }
+  if is_nested(folders) { return refuse_nested_folders() }
+  io.make_folders(folders.diary)
+
+  // --logger may be a link that led nowhere until now.
+  if is_nested(folders) { return refuse_nested_folders() }
 
   opened = Journal.open(folders.diary, saved => Logger {
     interval: options.interval?.ms() else saved.interval,
@@ -75,9 +80,17 @@ fn watch(options: Watch, local: Zone) -> u8 {
   0
 }
 
-// A logger's folder that can't be read just now isn't the diary's, and the watcher reports it.
-fn is_one_folder(folders: Folders) -> Bool {
-  io.is_same_file(folders.logger, folders.diary) catch _ { false }
+// Whether either folder is the other, or is inside it. The limits in package.stet allow writing
+// anywhere in the diary's folder, so they only protect a logger's folder that's apart from it.
+// One that can't be reached just now is taken to be apart, and the watcher reports it.
+fn is_nested(folders: Folders) -> Bool {
+  (io.is_within(folders.diary, folders.logger) catch _ { false })
+    or (io.is_within(folders.logger, folders.diary) catch _ { false })
+    or (io.is_same_file(folders.logger, folders.diary) catch _ { false })  // mounted twice
+}
+
+fn refuse_nested_folders() -> u8 {
+  cli.report(cli.invalid("powerdiary", "neither --logger nor --diary can be inside the other"))
 }
 
 fn run(command: Command) -> u8 {

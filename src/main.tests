@@ -151,6 +151,31 @@ test "mistakes on the command line" {
   })
 }
 
+test "neither folder can be inside the other, and nothing is made when they're refused" {
+  (logger, diary) = each(
+    ("card", "card/sub"),
+    ("card", "card/sub/deeper"),
+    ("card/", "./card/../card/sub"),
+    ("card", "."),
+    ("new", "new/sub"),
+    ("new/card", "new"),
+  )
+
+  with_tool(() => {
+    printed = run_command("watch --logger {logger} --diary {diary} --once")
+    expect printed.exit_code == 2 and printed.stderr.contains("inside the other")
+    expect main_host().run_function(() => io.list_names("card")) == ["LOG1"]
+    expect not main_host().run_function(() => io.exists("new") or io.exists("journal"))
+  })
+}
+
+test "folders whose names only begin alike are apart" {
+  with_tool(() => {
+    expect run_command("watch --logger card --diary card2 --once") == CommandResult {}
+    expect run_command("watch --logger card --diary car --once") == CommandResult {}
+  })
+}
+
 // The boots, stamps and sources of the readings.
 fn stamps() -> List<Text> {
   readings().lines().map(line => line.split(',').list()[..3].join(","))
