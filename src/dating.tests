@@ -1,4 +1,4 @@
-import ./household { Habits, Household, TrueBoot }
+import ./household { Habits, Household, Pace, TrueBoot }
 
 // Each generated seed plays this many households.
 const households = 20
@@ -15,7 +15,12 @@ fn is_truthful(played: Household) -> Bool {
   var next = 0
   for dated in dates {
     boot = all[dated.position]
-    from = if boot.may_continue { next - 1 } else { next }
+    if Set.of(boot.readings.map(reading => reading.uptime)).size < boot.readings.size {
+      return false
+    }
+
+    can_continue = boot.may_continue and all[dated.position - 1].last_uptime() < boot.first_uptime()
+    from = if can_continue { next - 1 } else { next }
     next = from
       + 1
       + (played.boots[from..].find_where(truth => could_be(boot, dated, truth)) else return false)
@@ -30,8 +35,8 @@ test "every true time is in its range" (seed: u32, habits: Habits) {
   }
 }
 
-test "every line that was seen is in the history, if no two are the same" (seed: u32) {
-  habits = Habits { has_unique_lines: true, is_always_watching: false }
+test "every line that was seen is in the history, if no two are the same" (seed: u32, pace: Pace) {
+  habits = Habits { has_unique_lines: true, is_always_watching: false, pace }
   for number in 0..households {
     played = household.play(Int(seed) * households + number, habits, _ => {})
     expect played.history.boots.sum(boot => boot.readings.size)
@@ -42,8 +47,9 @@ test "every line that was seen is in the history, if no two are the same" (seed:
 test "a watcher that's always there has every boot, to within seconds" (
   seed: u32,
   is_unique: Bool,
+  pace: Pace,
 ) {
-  habits = Habits { has_unique_lines: is_unique, is_always_watching: true }
+  habits = Habits { has_unique_lines: is_unique, is_always_watching: true, pace }
   for number in 0..households {
     played = household.play(Int(seed) * households + number, habits, _ => {})
     all = played.history.boots
@@ -56,8 +62,9 @@ test "a watcher that's always there has every boot, to within seconds" (
 test "a watcher that's always there doesn't need true times on the files" (
   seed: u32,
   is_unique: Bool,
+  pace: Pace,
 ) {
-  habits = Habits { has_unique_lines: is_unique, is_always_watching: true }
+  habits = Habits { has_unique_lines: is_unique, is_always_watching: true, pace }
   for number in 0..households {
     played = household.play(Int(seed) * households + number, habits, _ => {}, :by_logger)
     expect is_truthful(played)

@@ -1,6 +1,6 @@
 import ./boots { Logger }
 import ./history { Look }
-import ./household { Habits, TrueBoot }
+import ./household { Habits, Pace, TrueBoot }
 
 const minute = 60_000
 
@@ -50,16 +50,15 @@ test "a spell that may be on either day is certain on neither" {
   expect history.generator_minutes() == [(0, 15, 1440), (0, 15, 120)]
 }
 
-// The source changes at some time between two readings, here `lead`
-// seconds before the second.
+// The source changes at some time between two readings, here `lead` milliseconds before the second.
 fn true_generator_time(all: [TrueBoot], period: Period, lead: Int) -> Int {
   var total = 0
   for boot in all {
     for at, reading in boot.readings {
       if reading.source is not :generator { continue }
-      from = if at == 0 { boot.start } else { boot.start + reading.uptime - lead * 1000 }
+      from = if at == 0 { boot.start } else { boot.start + reading.uptime - lead }
       to = if boot.readings.get(at + 1) is some(next) {
-        boot.start + next.uptime - lead * 1000
+        boot.start + next.uptime - lead
       } else {
         boot.end
       }
@@ -79,9 +78,43 @@ test "the generator's true hours are in each day's range" (seed: u32, habits: Ha
       dating.date_boots(played.history.boots, 5000),
       Zone.new_utc(),
     ) {
-      truth = true_generator_time(played.boots, day.period, number * 3)
+      truth = true_generator_time(played.boots, day.period, habits.pace.interval * number / 20)
       expect day.generator_at_least <= truth <= day.generator_at_most()
       expect day.generator_at_least <= day.likeliest(:generator)
     }
+  }
+}
+
+test "the house never had power during a blackout" (seed: u32, habits: Habits) {
+  for number in 0..20 {
+    played = household.play(Int(seed) * 20 + number, habits, _ => {})
+    for blackout in played.history.blackouts {
+      expect played.boots.all(
+        boot => boot.end <= blackout.earliest or blackout.latest <= boot.start
+      )
+    }
+  }
+}
+
+// A range of 0 to 24 hours would be honest too, so this shows that no spell or blackout is missed.
+test "a watcher that's always there only doubts the edges of boots and spells" (
+  seed: u32,
+  pace: Pace,
+) {
+  habits = Habits { has_unique_lines: true, is_always_watching: true, pace }
+  for number in 0..20 {
+    played = household.play(Int(seed) * 20 + number, habits, _ => {})
+    days = days_of(played.history, dating.date_boots(played.history.boots, 5000), lagos())
+    first = played.boots[0].start + played.boots[0].readings[0].uptime
+    var doubt = max(first - days[0].period.from, 0)
+    for boot in played.boots {
+      switches = boot.readings.chunks_by(reading => reading.source).size - 1
+      doubt += (3 + switches) * pace.interval + 16_000
+    }
+
+    // Each midnight can cut a spell whose start is only known to within some seconds.
+    expect days.sum(day => day.generator_at_most() - day.generator_at_least)
+      <= doubt + days.size * 11_100
+    for at in 1..days.size { expect days[at].period.from == days[at - 1].period.to }
   }
 }

@@ -9,7 +9,19 @@ pub data Habits {
   // Whether every line has its boot's number in a further column, so that no two are the same.
   has_unique_lines: Bool,
   is_always_watching: Bool,
+  pace: Pace,
+  // Whether arrivals use all of the slack, either way. A boot's first lines can then be so far
+  // apart that a restart had time to come between them.
+  has_erratic_arrivals: Bool = false,
 }
+
+// How often the logger writes. At a line an hour, boots and blackouts can last for days.
+pub table Pace | interval: Int {
+  minutely     | 60_000
+  hourly       | 3_600_000
+}
+
+pub const slack = 5000
 
 // Whose clock the files' modification times are from.
 pub type FileTimes = by_host | by_logger
@@ -35,32 +47,45 @@ data Write { time: Int, boot: Size, index: Size, reading: Reading, file: Text, i
 
 data LogFile { text: Text, modified: Int, boot: Size, uptimes: List<Int> }
 
-fn make_boots(edit rng: random.Rng) -> List<TrueBoot> {
+fn make_boots(interval: Int, edit rng: random.Rng) -> List<TrueBoot> {
   var all = List<TrueBoot>(), start = first_day + rng.below(3_600_000)
-  first_stamp = if rng.chance(0.5) { 0 } else { rng.below(60) }
+  first_stamp = if rng.chance(0.5) { 0 } else { rng.below(interval / 1000) * 1000 }
   for _ in 0..1 + rng.below(7) {
     var source = if rng.chance(0.7) { Source.generator } else { Source.grid }
     var written = List<Reading>()
-    for minute in 0..1 + rng.below(if rng.chance(0.3) { 4 } else { 30 }) {
+    most_lines = if rng.chance(0.3) { 4 } else if rng.chance(0.97) { 30 } else { 200 }
+    for line in 0..1 + rng.below(most_lines) {
       if rng.chance(0.05) { source = Source.all[rng.below(3)] }
-      written.push(Reading { uptime: (first_stamp + minute * 60) * 1000, source })
+      written.push(Reading { uptime: first_stamp + line * interval, source })
     }
 
-    end = start + written[written.size - 1].uptime + 4000 + rng.below(56_000)
+    end = start + written[written.size - 1].uptime + rng.between(slack, interval)
     all.push(TrueBoot { start, end, readings: written })
-    start = end + 12_000 + rng.below(if rng.chance(0.5) { 10_000 } else { 3_600_000 })
+    start = end + 12_000 + rng.below(if rng.chance(0.5) { 10_000 } else { 60 * interval })
   }
 
   all
 }
 
-fn make_writes(all: [TrueBoot], edit rng: random.Rng) -> List<Write> {
+// How late a line arrives. It can seem early too, if the logger's clock runs fast.
+fn lateness(habits: Habits, edit rng: random.Rng) -> Int {
+  if not habits.has_erratic_arrivals { return rng.below(4000) }
+  if rng.chance(0.8) {
+    rng.between(-slack, slack)
+  } else if rng.chance(0.5) {
+    slack
+  } else {
+    -slack
+  }
+}
+
+fn make_writes(all: [TrueBoot], habits: Habits, edit rng: random.Rng) -> List<Write> {
   lines_in_file = 1 + rng.below(12)
   var writes = List<Write>()
   for number, boot in all {
     for at, reading in boot.readings {
       writes.push(Write {
-        time: boot.start + reading.uptime + rng.below(4000),
+        time: boot.start + reading.uptime + lateness(habits, edit rng),
         boot: number,
         index: at,
         reading,
@@ -97,9 +122,10 @@ pub fn play(
   file_times: FileTimes = :by_host,
 ) -> Household {
   var rng = random.new(seed)
-  var all = make_boots(edit rng)
-  writes = make_writes(all, edit rng)
-  var known = History(Logger {}), folder = Map<Text, LogFile>(), done = 0
+  var all = make_boots(habits.pace.interval, edit rng)
+  writes = make_writes(all, habits, edit rng)
+  var known = History(Logger { interval: habits.pace.interval, slack })
+  var folder = Map<Text, LogFile>(), done = 0
   for time in look_times(writes, habits, edit rng) {
     while writes.get(done) is some(write) and write.time <= time {
       before = copy (folder.get(write.file)?.text else "")
