@@ -49,7 +49,10 @@ check it against the real one. These matter most:
   since the machine started. That suits a computer with no clock battery. It's wrong for a virtual
   machine that was paused.
 - A logger's folder or file that can't be read is reported once and waited for. With `--once` that's
-  a failure.
+  a failure. The other files are still saved, after the unreadable one has had a second try.
+- If readings are found in other files while one can't be read, nothing says where its own new
+  readings belong. They're listed last, marked `out_of_turn`, with no boot and no times. They count
+  toward no day, and the diary says how many there are.
 - The watcher stops if it can't add to the journal, and won't start on one that's damaged before its
   last entry. Only one watcher can keep a diary at a time.
 - While it runs, diary.txt may lag by a second for each 1,000 bytes of its size.

@@ -7,11 +7,20 @@ import ./readings { Reading }
 // may be by the logger's clock, so it's only ever compared with the other files'.
 pub data Change { name: Text, kept: Size, added: Text, modified: Time }
 
-// `text` has only whole lines.
-type File { name: Text, text: Text = "", readings: List<Reading> = [], modified: Time }
+type File {
+  name: Text,
+  text: Text = "",  // only whole lines
+  readings: List<Reading> = [],
+  modified: Time = 0,
+  set_aside: Size = 0,  // how many of its first readings no run may have
+}
 
-// The files are in the order that a boot writes them.
-pub type Card { files: List<File> = [], pub readonly unreadable_lines: Int = 0 }
+pub type Card {
+  files: List<File> = [],  // in the order that a boot writes them
+  // The files that the latest look couldn't read. They may hold anything by now.
+  unread: Set<Text> = Set(),
+  pub readonly unreadable_lines: Int = 0,
+}
 
 pub fn Card.new() -> Card { Card {} }
 
@@ -46,6 +55,30 @@ fn Card.file(self, name: Str) -> read File? {
   if file.name == name { file } else { none }
 }
 
+// Returns where the file of this name is, after adding an empty one if there's none.
+fn Card.find_or_add(edit self, name: Str) -> Size {
+  at = @slot_of(name)
+  if @file(name) is none { @files.insert(at, File { name }) }
+  at
+}
+
+pub fn Card.set_unread(edit self, names: [Text]) {
+  @unread = Set.of(names)
+  for name in names { _ = @find_or_add(name) }
+}
+
+// Keeps all that a file holds now out of every run, and returns its readings from `from` on.
+pub fn Card.set_aside(edit self, from: Position) -> List<Reading> {
+  edit file = @files[@slot_of(from.file)]
+  file.set_aside = file.readings.size
+  copy file.readings[from.index..]
+}
+
+// The index of a file's first reading that a run may have.
+fn Card.first_usable(self, file: File) -> Size {
+  if @unread.has(file.name) { file.readings.size } else { file.set_aside }
+}
+
 // Compares a file's contents with what's known of it, and returns none if nothing has changed.
 pub fn Card.change_to(self, name: Str, contents: [u8], modified: Time) -> Change? {
   // A line isn't whole until its newline is there.
@@ -69,15 +102,12 @@ pub data DoesNotFit {}
 
 // Returns where the change's new readings begin, if it has any.
 pub fn Card.apply(edit self, change: Change) -> Position? {
-  at = @slot_of(change.name)
-  if @file(change.name) is none {
-    @files.insert(at, File { name: change.name, modified: change.modified })
-  }
-
+  at = @find_or_add(change.name)
   edit file = @files[at]
   if change.kept != file.text.size {
     file.text = file.text.slice(0, change.kept) else fail DoesNotFit {}
     file.readings = file.text.lines().filter_map(line => readings.parse(line))
+    file.set_aside = min(file.set_aside, file.readings.size)
   }
 
   first_new = file.readings.size
@@ -157,7 +187,8 @@ fn Card.runs_between(self, from: Place, last: Size, first_new: Map<Size, Size>) 
   var end = Position { file: "", index: 0 }
   for at in from.0..=last {
     file = @files[at]
-    for index in (if at == from.0 { from.1 } else { 0 })..file.readings.size {
+    begin = max(@first_usable(file), if at == from.0 { from.1 } else { 0 })
+    for index in begin..file.readings.size {
       reading = file.readings[index]
       if part.last() is some(previous) and reading.uptime < previous.uptime {
         if news.take() is some((first, first_at)) {
@@ -189,8 +220,9 @@ pub fn Card.run_up_to(self, end: Position, longest_gap: Int) -> List<Reading> {
   last = @slot_of(end.file)
   var run = List<Reading>()
   for at in @chain_start(last, 0, longest_gap)..=last {
-    all = @files[at].readings
-    for reading in if at == last { all[..end.index] } else { all[..] } {
+    file = @files[at]
+    for index in @first_usable(file)..(if at == last { end.index } else { file.readings.size }) {
+      reading = file.readings[index]
       if run.last() is some(previous) and reading.uptime < previous.uptime { run.clear() }
       run.push(reading)
     }
@@ -200,13 +232,18 @@ pub fn Card.run_up_to(self, end: Position, longest_gap: Int) -> List<Reading> {
 }
 
 // Goes back from file `last`, as far as `floor` at most, while each file carries on from the one
-// before it. Files without readings are passed over.
+// before it. Files without readings are passed over, and so are unread ones, which may fill a gap
+// of any length.
 fn Card.chain_start(self, last: Size, floor: Int, longest_gap: Int) -> Size {
-  var first = last
+  var first = last, allowed_gap = longest_gap
   for at in reverse floor..last {
-    if @files[at].readings.is_empty() { continue }
-    if not @files[first].carries_on_from(@files[at], longest_gap) { break }
-    first = at
+    if @unread.has(@files[at].name) {
+      allowed_gap = Int.max_value()
+    } else if not @files[at].readings.is_empty() {
+      if not @files[first].carries_on_from(@files[at], allowed_gap) { break }
+      first = at
+      allowed_gap = longest_gap
+    }
   }
 
   first

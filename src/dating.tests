@@ -35,12 +35,16 @@ test "every true time is in its range" (seed: u32, habits: Habits) {
   }
 }
 
-test "every line that was seen is in the history, if no two are the same" (seed: u32, pace: Pace) {
-  habits = Habits { has_unique_lines: true, is_always_watching: false, pace }
+test "every line that was seen is in the history, if no two are the same" (
+  seed: u32,
+  drawn: Habits,
+) {
+  habits = Habits { ..drawn, has_unique_lines: true }
   for number in 0..households {
     played = household.play(Int(seed) * households + number, habits, _ => {})
-    expect played.history.boots.sum(boot => boot.readings.size)
+    expect played.history.boots.sum(boot => boot.readings.size) + played.history.out_of_turn.size
       == played.boots.sum(boot => boot.seen.size)
+    expect habits.has_unreadable_files or played.history.out_of_turn.is_empty()
   }
 }
 

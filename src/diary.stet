@@ -33,6 +33,13 @@ fn warnings(history: History, dates: [DatedBoot]) -> List<Text> {
     )
   }
 
+  late = history.out_of_turn.size
+  if late > 0 {
+    found.push(
+      "{late.with_noun("reading", "readings")} couldn't be read in turn, and counted as no record."
+    )
+  }
+
   gaps = history.boots.sum(boot => count_gaps(boot, history.logger.longest_gap()))
   if gaps > 0 {
     found.push(

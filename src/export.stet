@@ -33,4 +33,8 @@ pub fn write_readings<E>(history: History, local: Zone, add: fn([u8]) fails E) {
       add("{position + 1},{reading.uptime / 1000},{reading.source},{times},{note}\n")
     }
   }
+
+  for reading in history.out_of_turn {
+    add(",{reading.uptime / 1000},{reading.source},,,,out_of_turn\n")
+  }
 }

@@ -3,10 +3,18 @@
 import ./boots { Boot, Logger }
 import ./card { Card, Change, Position, Run }
 import ./evidence { Evidence, Range, Time }
+import ./readings { Reading }
 
-// One look at the logger's folder, which takes from `began` to `ended`. It's partial if some file
-// couldn't be read, and then it doesn't show that a line wasn't there yet.
-pub data Look { began: Time, ended: Time, changes: List<Change> = [], is_partial: Bool = false }
+// One look at the logger's folder, which takes from `began` to `ended`.
+pub data Look {
+  began: Time,
+  ended: Time,
+  changes: List<Change> = [],
+  // Whether some file couldn't be read. The look then doesn't show that a line wasn't there yet.
+  is_partial: Bool = false,
+  // Which ones. It's empty if the look could see no file at all.
+  unread: List<Text> = [],
+}
 
 pub type History {
   pub readonly logger: Logger,
@@ -14,7 +22,12 @@ pub type History {
   pub readonly boots: List<Boot> = [],  // oldest first
   // The times when the logger wrote nothing for so long that it must have been off.
   pub readonly blackouts: List<Range> = [],
+  // Readings that may be older or newer than some that were found before them, so they're in no
+  // boot. Taking them for the newest could give them, and the boots around them, wrong times.
+  pub readonly out_of_turn: List<Reading> = [],
   pub readonly last_look: Time? = none,
+  // The files that have stayed unread while readings were found in others.
+  overtaken: Set<Text> = Set(),
   // Any line that's found from now on arrived after this.
   last_whole_look: Time? = none,
   quiet_since: Time? = none,
@@ -25,16 +38,35 @@ pub type History {
 pub fn History.new(logger: Logger) -> History { History { logger, card: Card.new() } }
 
 pub fn History.add(edit self, look: Look) {
-  var news = List<Position>()
-  for change in look.changes {
-    if @card.apply(change) is some(position) { news.push(position) }
-  }
-
+  news = @apply_changes(look)
   for run in @card.new_runs(news, @cursor, @logger.longest_gap()) { @add_run(run, look) }
 
+  @note_overtaken(look, has_news: not news.is_empty())
   @note_silence(look)
   @last_look = look.ended
   if not look.is_partial { @last_whole_look = look.began }
+}
+
+// Returns where the readings begin that are newer than all that were found before.
+fn History.apply_changes(edit self, look: Look) -> List<Position> {
+  @card.set_unread(look.unread)
+  var news = List<Position>()
+  for change in look.changes {
+    position = @card.apply(change) else continue
+    if @overtaken.has(change.name) {
+      @out_of_turn.append(@card.set_aside(position))
+    } else {
+      news.push(position)
+    }
+  }
+
+  news
+}
+
+fn History.note_overtaken(edit self, look: Look, has_news: Bool) {
+  saw_no_file = look.is_partial and look.unread.is_empty()
+  if saw_no_file { return }
+  @overtaken = Set.of(look.unread.filter(name => has_news or @overtaken.has(name)))
 }
 
 fn History.add_run(edit self, run: Run, look: Look) {

@@ -105,3 +105,41 @@ test "a boot's end, found when the next has begun, doesn't take in that one's li
   history.watch_at(5180, [("2", lines(2, 3))])
   expect history.summary() == "[0, 1] 994..1005; ?[2] 935..4995; ?[3] 4994..5005"
 }
+
+// A look that can't read the files in `unread`.
+fn History.look_without(edit self, second: Int, unread: Str, files: [(Str, Str)]) {
+  time = second * 1000
+  changes = files.filter_map(((name, text)) => @card.change_to(name, text, time))
+  @add(Look { began: time, ended: time, changes, is_partial: true, unread: [unread] })
+}
+
+test "an unread file doesn't split its boot, and its lines aren't taken for a later boot's" {
+  var history = watched_boot()
+  history.look_without(5000, "2", [("1", lines(0, 1, :battery)), ("3", lines(4, 5, :battery))])
+  history.look_at(5001, [("2", lines(2, 3, :battery))])
+  history.watch_at(5030, [("3", lines(4, 6, :battery))])
+  expect history.summary() == "[0, 1] 994..1005; [0, 1, 4, 5, 6] 4664..4675"
+  expect history.out_of_turn.map(reading => reading.uptime) == [120_000, 180_000]
+}
+
+test "what an unread file used to hold isn't taken into a new boot" {
+  var history = watched_boot()
+  history.watch_at(1120, [("2", lines(2, 2))])
+  history.look_without(5000, "1", [("2", lines(2, 3, :generator))])
+  expect history.summary() == "[0, 1, 2] 994..1005; [2, 3] 995..4825"
+}
+
+test "an unread file's lines are in turn if no others were found meanwhile" {
+  var history = watched_boot()
+  history.look_without(1120, "1", [])
+  history.look_at(1181, [("1", lines(0, 3))])
+  expect history.summary() == "[0, 1, 2, 3] 994..1005" and history.out_of_turn == []
+}
+
+test "a file stays overtaken through a look that sees no files" {
+  var history = watched_boot()
+  history.look_without(1180, "1", [("2", lines(3, 3))])
+  history.add(Look { began: 1_190_000, ended: 1_190_000, is_partial: true })
+  history.look_at(1200, [("1", lines(0, 2))])
+  expect history.summary() == "[0, 1, 3] 994..1005" and history.out_of_turn.size == 1
+}

@@ -2,6 +2,7 @@
 // and goings, and calls nothing of the program's but History's two ways in.
 import random
 import ./boots { Logger }
+import ./card { Change }
 import ./history { History, Look }
 import ./readings { Reading, Source }
 
@@ -13,6 +14,8 @@ pub data Habits {
   // Whether arrivals use all of the slack, either way. A boot's first lines can then be so far
   // apart that a restart had time to come between them.
   has_erratic_arrivals: Bool = false,
+  // Whether some files can't be read for a while, which makes those looks partial.
+  has_unreadable_files: Bool = false,
 }
 
 // How often the logger writes. At a line an hour, boots and blackouts can last for days.
@@ -114,6 +117,13 @@ fn look_times(writes: [Write], habits: Habits, edit rng: random.Rng) -> List<Int
   times + [writes[writes.size - 1].time + 100 + rng.below(3_600_000)]
 }
 
+// The files that can't be read at the next look, given those that couldn't at the last.
+fn next_unreadable(names: [Text], before: [Text], edit rng: random.Rng) -> List<Text> {
+  var after = before.filter(_ => rng.chance(0.8))
+  while rng.chance(0.2) and rng.choice(names) is some(name) { after.push_unique(name) }
+  after
+}
+
 // Plays one household. `after_look` sees the history as it grows.
 pub fn play(
   seed: Int,
@@ -125,7 +135,7 @@ pub fn play(
   var all = make_boots(habits.pace.interval, edit rng)
   writes = make_writes(all, habits, edit rng)
   var known = History(Logger { interval: habits.pace.interval, slack })
-  var folder = Map<Text, LogFile>(), done = 0
+  var folder = Map<Text, LogFile>(), done = 0, unread = List<Text>()
   for time in look_times(writes, habits, edit rng) {
     while writes.get(done) is some(write) and write.time <= time {
       before = copy (folder.get(write.file)?.text else "")
@@ -142,10 +152,17 @@ pub fn play(
       done += 1
     }
 
-    for _, file in folder { all[file.boot].seen.extend(file.uptimes) }
-    changes =
-      folder.filter_map((name, file) => known.card.change_to(name, file.text, file.modified))
-    known.add(Look { began: time, ended: time, changes })
+    if habits.has_unreadable_files { unread = next_unreadable(folder.keys(), unread, edit rng) }
+    var changes = List<Change>()
+    for name, file in folder {
+      if unread.has(name) { continue }
+      all[file.boot].seen.extend(file.uptimes)
+      if known.card.change_to(name, file.text, file.modified) is some(change) {
+        changes.push(change)
+      }
+    }
+
+    known.add(Look { began: time, ended: time, changes, is_partial: not unread.is_empty(), unread })
     after_look(known)
   }
 

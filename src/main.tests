@@ -119,12 +119,52 @@ test "a file that can't be read is reported once, and the others are still saved
   with_tool(() => {
     log("LOG1", "0,grid")
     log("notes", "private")
-    main_host().run_function(() => file_details.chmod("card/notes", 0))
+    set_mode("notes", 0)
     process = start_command(watch_command)
     wait(10s)
     stop(process)
     expect process.stderr().count("can't read") == 1
     expect readings().starts_with("1,0,grid,")
+  })
+}
+
+fn set_mode(name: Str, mode: Int) {
+  main_host().run_function(() => file_details.chmod("card/{name}", mode))
+}
+
+// Leaves a boot's three files for the next look to find, with the second unreadable.
+fn lock_the_middle_file() {
+  look_once()
+  wait(3m)
+  for number in 1..=3 { log("LOG{number}", "{(number - 1) * 60},grid") }
+  set_mode("LOG2", 0)
+}
+
+test "lines that are read out of turn are kept without times, and reported" {
+  with_tool(() => {
+    lock_the_middle_file()
+    expect run_command("{watch_command} --once").exit_code == 1
+    set_mode("LOG2", 0o644)
+    look_once()
+    expect readings() == """
+      1,0,grid,10:00:30,09:59:55,10:01:06,
+      1,120,grid,10:02:30,10:01:55,10:03:06,
+      ,60,grid,,,,out_of_turn
+      """
+
+    expect (read_file("out/diary.txt") else "").contains("! 1 reading couldn't be read in turn")
+  })
+}
+
+test "a file that only fails once is still read in turn" {
+  with_tool(() => {
+    lock_the_middle_file()
+    process = start_command(watch_command)
+    wait(0.01s)
+    set_mode("LOG2", 0o644)
+    wait(2s)
+    stop(process)
+    expect stamps() == ["1,0,grid", "1,60,grid", "1,120,grid"]
   })
 }
 

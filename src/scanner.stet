@@ -10,6 +10,7 @@ pub type Scanner {
   read: Map<Text, io.Stat> = Map(),
   // These outlast a look that has to be taken again, or a slow folder might never be caught still.
   unreported: Map<Text, Change> = Map(),
+  unread: List<Text> = [],  // the files that the last try couldn't read
 }
 
 pub fn Scanner.new(folder: Path) -> Scanner { Scanner { folder } }
@@ -19,15 +20,24 @@ pub data Scan { look: Look, unreadable: io.Error? }
 
 // Returns how the folder differs from `known`, which has to take in the changes before the next
 // call. Returns none if the folder changed meanwhile, since files read at different moments could
-// show a later line without an earlier one.
+// show a later line without an earlier one. For the same reason, it returns none to give a file
+// that has just failed a second chance.
 pub fn Scanner.scan(edit self, known: Card, clock: MachineClock) -> Scan? {
   began = clock.now()
   listing = @list()
   var unreadable: io.Error? = none
+  failed_before = replace(edit @unread, [])
   for name, stat in listing {
     if @read.get(name) != stat {
-      @read_file(name, stat, known) catch e { unreadable = e }
+      @read_file(name, stat, known) catch e {
+        unreadable = e
+        @unread.push(name)
+      }
     }
+  }
+
+  if not @unreported.is_empty() and not Set.of(failed_before).has_all(Set.of(@unread)) {
+    return none
   }
 
   is_quiet = @unreported.is_empty() and unreadable is none
@@ -36,15 +46,21 @@ pub fn Scanner.scan(edit self, known: Card, clock: MachineClock) -> Scan? {
 
   // An empty folder where there were files may be the mount point of a share that has dropped.
   is_partial = unreadable is not none or (listing.is_empty() and not known.is_empty())
-  Scan { look: Look { began, ended: clock.now(), changes, is_partial }, unreadable }
+  Scan {
+    look: Look { began, ended: clock.now(), changes, is_partial, unread: @unread },
+    unreadable,
+  }
 }
 
 fn Scanner.read_file(edit self, name: Str, stat: io.Stat, known: Card) {
+  // What an earlier try read is out of date, even if this one fails.
+  _ = @read.swap_remove(name)
+  _ = @unreported.swap_remove(name)
+
   contents = io.read("{@folder}/{name}")
   @read[name] = stat
-  match known.change_to(name, contents, stat.modified.moment().ms()) {
-    some(change) => @unreported[name] = change
-    none => _ = @unreported.swap_remove(name)
+  if known.change_to(name, contents, stat.modified.moment().ms()) is some(change) {
+    @unreported[name] = change
   }
 }
 
