@@ -1,6 +1,6 @@
 import ./boots { Logger }
 import ./history { Look }
-import ./household { Habits, Pace, TrueBoot }
+import ./household { Habits, Pace }
 
 const minute = 60_000
 
@@ -50,26 +50,6 @@ test "a spell that may be on either day is certain on neither" {
   expect history.generator_minutes() == [(0, 15, 1440), (0, 15, 120)]
 }
 
-// The source changes at some time between two readings, here `lead` milliseconds before the second.
-fn true_generator_time(all: [TrueBoot], period: Period, lead: Int) -> Int {
-  var total = 0
-  for boot in all {
-    for at, reading in boot.readings {
-      if reading.source is not :generator { continue }
-      from = if at == 0 { boot.start } else { boot.start + reading.uptime - lead }
-      to = if boot.readings.get(at + 1) is some(next) {
-        boot.start + next.uptime - lead
-      } else {
-        boot.end
-      }
-
-      total += max(min(to, period.to) - max(from, period.from), 0)
-    }
-  }
-
-  total
-}
-
 test "the generator's true hours are in each day's range" (seed: u32, habits: Habits) {
   for number in 0..20 {
     played = household.play(Int(seed) * 20 + number, habits, _ => {})
@@ -78,7 +58,8 @@ test "the generator's true hours are in each day's range" (seed: u32, habits: Ha
       dating.date_boots(played.history.boots, 5000),
       Zone.new_utc(),
     ) {
-      truth = true_generator_time(played.boots, day.period, habits.pace.interval * number / 20)
+      lead = habits.pace.interval * number / 20
+      truth = household.generator_time(played.boots, day.period.from, day.period.to, lead)
       expect day.generator_at_least <= truth <= day.generator_at_most()
       expect day.generator_at_least <= day.likeliest(:generator)
     }

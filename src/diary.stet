@@ -87,10 +87,14 @@ fn entry_row(entry: Entry, day: Day, local: Zone) -> List<Text> {
   ]
 }
 
-// Leaves out the date if it's this day's.
+// Leaves out the date if it's this day's, and gives just the weekday if it's less than a week away.
 fn time_on(day: Day, time: Int, local: Zone) -> Text {
   moment = Moment.from_ms(time)
-  local.format(if local.to_local(moment).date == day.date { "%T" } else { "%a %T" }, moment)
+  days_away = (local.to_local(moment).date.day_number() - day.date.day_number()).abs()
+  local.format(
+    if days_away == 0 { "%T" } else if days_away < 7 { "%a %T" } else { "%F %T" },
+    moment,
+  )
 }
 
 // How far the truth may be from a time that's shown to the second.

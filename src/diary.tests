@@ -1,5 +1,7 @@
 import ./boots { Logger }
 import ./history { Look }
+import ./household { Habits }
+import ./printed
 import ./readings
 
 // Midnight in Lagos at the start of Tuesday 2 March 2027.
@@ -24,9 +26,9 @@ fn History.watch(edit self, start: Int, before: Str, sources: [Str]) -> Text {
   contents
 }
 
-fn History.in_lagos(self) -> Text {
-  text(self, zone.parse_posix("WAT-1") else panic("it's a valid rule"))
-}
+fn lagos() -> Zone { zone.parse_posix("WAT-1") else panic("it's a valid rule") }
+
+fn History.in_lagos(self) -> Text { text(self, lagos()) }
 
 test "two days, with a blackout and an absence" {
   var history = History(Logger { interval: 1_800_000 })
@@ -94,6 +96,25 @@ test "trouble is reported at the top, and beside its boot" {
       3     1                                          doesn't fit with the others, so left out
 
     """
+}
+
+test "a spell's ends are given by date if a weekday could mean another week's" {
+  var history = History(Logger { interval: 1_800_000 })
+  _ = history.watch(3600, "", List.filled(7 * 48 + 1, "grid"))
+  shown = history.in_lagos()
+  expect shown.contains("grid  00:59:59 to 2027-03-09 00:59:59 ")
+  expect shown.contains("grid  Tue 00:59:59 to Tue 00:59:59 ")  // as the days between have it
+  expect shown.contains("grid  2027-03-02 00:59:59 to 00:59:59 ")
+}
+
+test "every range that's printed holds the truth" (seed: u32, habits: Habits) {
+  for number in 0..5 {
+    played = household.play(Int(seed) * 5 + number, habits, _ => {})
+    var csv = List<u8>()
+    export.write_readings(played.history, lagos(), piece => csv.extend(piece))
+    diary = played.history.in_lagos()
+    printed.expect_truthful(csv.utf8_lossy(), diary, played.boots, habits.pace.interval)
+  }
 }
 
 table Stamp | seconds: Int {

@@ -168,3 +168,19 @@ pub fn play(
 
   Household { boots: all, history: known }
 }
+
+// How long the generator really ran between two times. The source changes at some time between two
+// readings, here `lead` milliseconds before the second.
+pub fn generator_time(all: [TrueBoot], since: Int, until: Int, lead: Int) -> Int {
+  var total = 0
+  for boot in all {
+    for at, reading in boot.readings {
+      if reading.source is not :generator { continue }
+      from = if at == 0 { boot.start } else { boot.start + reading.uptime - lead }
+      to = boot.readings.get(at + 1).map(next => boot.start + next.uptime - lead) else boot.end
+      total += max(min(to, until) - max(from, since), 0)
+    }
+  }
+
+  total
+}
