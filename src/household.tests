@@ -2,7 +2,6 @@
 // and goings, and calls nothing of the program's but History's two ways in.
 import random
 import ./boots { Logger }
-import ./card { Change }
 import ./history { History, Look }
 import ./readings { Reading, Source }
 
@@ -48,7 +47,7 @@ const first_day = 1_803_942_000_000
 // The logger adds a line to a file, which it empties first if the line is the file's first.
 data Write { time: Int, boot: Size, index: Size, reading: Reading, file: Text, is_first: Bool }
 
-data LogFile { text: Text, modified: Int, boot: Size, uptimes: List<Int> }
+data LogFile { text: Text, boot: Size, uptimes: List<Int> }
 
 fn make_boots(interval: Int, edit rng: random.Rng) -> List<TrueBoot> {
   var all = List<TrueBoot>(), start = first_day + rng.below(3_600_000)
@@ -102,19 +101,21 @@ fn make_writes(all: [TrueBoot], habits: Habits, edit rng: random.Rng) -> List<Wr
 }
 
 // A watcher that's there looks just before and just after each write.
-fn look_times(writes: [Write], habits: Habits, edit rng: random.Rng) -> List<Int> {
-  var times = List<Int>(), is_there = habits.is_always_watching or rng.chance(0.5)
+// Each look also says whether it's the last before the watcher goes away.
+fn look_times(writes: [Write], habits: Habits, edit rng: random.Rng) -> List<(Int, Bool)> {
+  var times = List<(Int, Bool)>(), is_there = habits.is_always_watching or rng.chance(0.5)
   for write in writes {
     for time in [write.time - 1 - rng.below(1000), write.time + rng.below(100)] {
       if not habits.is_always_watching and rng.chance(if is_there { 0.1 } else { 0.04 }) {
         is_there = not is_there
+        if edit times.last() is some(last) { last.1 = true }
       }
 
-      if is_there { times.push(time) }
+      if is_there { times.push((time, false)) }
     }
   }
 
-  times + [writes[writes.size - 1].time + 100 + rng.below(3_600_000)]
+  times + [(writes[writes.size - 1].time + 100 + rng.below(3_600_000), true)]
 }
 
 // The files that can't be read at the next look, given those that couldn't at the last.
@@ -124,49 +125,76 @@ fn next_unreadable(names: [Text], before: [Text], edit rng: random.Rng) -> List<
   after
 }
 
-// Plays one household. `after_look` sees the history as it grows.
+pub type Event =
+  | write(name: Text, text: Text, modified: Int)
+  | look(unread: List<Text>)
+  | leave  // The watcher goes away until the next look.
+
+// All that happens in one household, in order, with the true times.
+pub data Story { boots: List<TrueBoot>, events: List<(Int, Event)> }
+
+pub fn story(seed: Int, habits: Habits, file_times: FileTimes = :by_host) -> Story {
+  var rng = random.new(seed)
+  var all = make_boots(habits.pace.interval, edit rng), events = List<(Int, Event)>()
+  writes = make_writes(all, habits, edit rng)
+  var folder = Map<Text, LogFile>(), done = 0, unread = List<Text>()
+  for (time, is_leaving) in look_times(writes, habits, edit rng) {
+    while writes.get(done) is some(write) and write.time <= time {
+      before = copy (folder.get(write.file)?.text else "")
+      if write.is_first {
+        folder[write.file] = LogFile { text: "", boot: write.boot, uptimes: [] }
+      }
+
+      edit file = folder[write.file]
+      mark = if habits.has_unique_lines { ",{write.boot}" } else { "" }
+      file.text.add("{write.reading.uptime / 1000},{write.reading.source}{mark}\n")
+      file.uptimes.push(write.reading.uptime)
+      if file.text != before { all[write.boot].noticeable = write.index + 1 }
+      modified = if file_times is :by_host { write.time } else { write.reading.uptime }
+      events.push((write.time, :write(write.file, file.text, modified)))
+      done += 1
+    }
+
+    if habits.has_unreadable_files { unread = next_unreadable(folder.keys(), unread, edit rng) }
+    for name, file in folder {
+      if not unread.has(name) { all[file.boot].seen.extend(file.uptimes) }
+    }
+
+    events.push((time, :look(unread)))
+    if is_leaving { events.push((time, :leave)) }
+  }
+
+  Story { boots: all, events }
+}
+
+// Plays one household straight into a History, which `after_look` sees as it grows. main.tests
+// plays them through the whole program.
 pub fn play(
   seed: Int,
   habits: Habits,
   after_look: fn(History),
   file_times: FileTimes = :by_host,
 ) -> Household {
-  var rng = random.new(seed)
-  var all = make_boots(habits.pace.interval, edit rng)
-  writes = make_writes(all, habits, edit rng)
+  Story { boots, events } = story(seed, habits, file_times)
   var known = History(Logger { interval: habits.pace.interval, slack })
-  var folder = Map<Text, LogFile>(), done = 0, unread = List<Text>()
-  for time in look_times(writes, habits, edit rng) {
-    while writes.get(done) is some(write) and write.time <= time {
-      before = copy (folder.get(write.file)?.text else "")
-      if write.is_first {
-        folder[write.file] = LogFile { text: "", modified: 0, boot: write.boot, uptimes: [] }
+  var folder = Map<Text, (Text, Int)>()
+  for (time, event) in events {
+    match event {
+      :write(name, text, modified) => folder[name] = (text, modified)
+      :look(unread) => {
+        changes = folder.filter_map((name, file) => {
+          if unread.has(name) { none } else { known.card.change_to(name, file.0, file.1) }
+        })
+
+        is_partial = not unread.is_empty()
+        known.add(Look { began: time, ended: time, changes, is_partial, unread })
+        after_look(known)
       }
-
-      edit file = folder[write.file]
-      mark = if habits.has_unique_lines { ",{write.boot}" } else { "" }
-      file.text.add("{write.reading.uptime / 1000},{write.reading.source}{mark}\n")
-      file.modified = if file_times is :by_host { write.time } else { write.reading.uptime }
-      file.uptimes.push(write.reading.uptime)
-      if file.text != before { all[write.boot].noticeable = write.index + 1 }
-      done += 1
+      :leave => {}
     }
-
-    if habits.has_unreadable_files { unread = next_unreadable(folder.keys(), unread, edit rng) }
-    var changes = List<Change>()
-    for name, file in folder {
-      if unread.has(name) { continue }
-      all[file.boot].seen.extend(file.uptimes)
-      if known.card.change_to(name, file.text, file.modified) is some(change) {
-        changes.push(change)
-      }
-    }
-
-    known.add(Look { began: time, ended: time, changes, is_partial: not unread.is_empty(), unread })
-    after_look(known)
   }
 
-  Household { boots: all, history: known }
+  Household { boots, history: known }
 }
 
 // How long the generator really ran between two times. The source changes at some time between two

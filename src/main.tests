@@ -1,11 +1,14 @@
 // These tests run the real main on a simulated machine, whose clock starts at 09:00 UTC on
 // 1 March 2027. That's 10:00 in Lagos.
 import file_details
+import random
 import sim
 import server/scenarios {
   CommandResult, HostProcess, main_host, move_clock, power_loss, read_file, remove_file,
   run_command, set_disk_fault, start_command, wait, write_file,
 }
+import ./household { Habits, Story }
+import ./printed
 
 with scenarios
 
@@ -323,5 +326,98 @@ test "a full disk stops the watcher with a message, and the next run catches up"
     set_disk_fault(:ok)
     look_once()
     expect stamps() == ["1,0,grid"]
+  })
+}
+
+// The computer that the watcher runs on. It has no clock battery, and loses power whenever the
+// watcher is away.
+type Machine {
+  command: Text,
+  is_following: Bool,  // If not, the watcher is run with --once for each look.
+  rng: random.Rng,
+  is_up: Bool = false,
+  date_error: Duration = 0s,
+  follower: HostProcess? = none,
+  unread: List<Text> = [],
+}
+
+fn Machine.look(edit self, unread: [Text]) {
+  for name in @unread { set_mode(name, 0o644) }
+  for name in unread { set_mode(name, 0) }
+  @unread = copy unread
+  if not @is_up { @start() } else if @rng.chance(0.1) { @learn_date() }
+
+  if not @is_following { @look_once() }
+}
+
+fn Machine.look_once(self) {
+  expect run_command("{@command} --once").exit_code == if @unread.is_empty() { 0 } else { 1 }
+}
+
+fn Machine.start(edit self) {
+  @is_up = true
+  write_file(boot_id_file, "{@rng.next()}\n")
+  errors = [0s, 61s, 0s - 61s, 0s - 3h, 400 * 24h]
+  @date_error = errors[@rng.below(errors.size)]
+  move_clock(@date_error)
+  if @is_following { @follower = start_command(@command) }
+}
+
+fn Machine.learn_date(edit self) { move_clock(0s - replace(edit @date_error, 0s)) }
+
+// README.md takes it for granted that the watcher gets a look by the right date.
+fn Machine.go_down(edit self) {
+  wait(0.1s)
+  @learn_date()
+  if @follower.take() is some(process) { stop(process) } else { @look_once() }
+  power_loss()
+  @is_up = false
+}
+
+// The files' times are true ones, as a file server would give them.
+fn write_log_file(name: Str, text: Str, modified: Int, is_unread: Bool) {
+  write_file("card/{name}", text)
+  time = system.FileTime.of(Moment.from_ms(modified))
+  main_host().run_function(() => file_details.set_times("card/{name}", time, time))
+  if is_unread { set_mode(name, 0) }
+}
+
+fn play(story: Story, take machine: Machine) {
+  (began, began_at) = (Clock.monotonic(), Clock.now().ms())
+  for (time, event) in story.events {
+    left = Duration.from_ms(time - began_at) - (Clock.monotonic() - began)
+    if left > 0s { wait(left) }
+    match event {
+      :write(name, text, modified) => write_log_file(name, text, modified, machine.unread.has(name))
+      :look(unread) => machine.look(unread)
+      :leave => machine.go_down()
+    }
+  }
+}
+
+// The commands take a little time of their own, which erratic arrivals would leave no slack for.
+test "households go through the whole program, on a machine that starts with a wrong date" (
+  seed: u32,
+  drawn: Habits,
+  is_following: Bool,
+) {
+  set_time_limit(120s)
+  habits = Habits { ..drawn, has_erratic_arrivals: false }
+  story = household.story(seed, habits)
+  with_tool(() => {
+    remove_file("card/LOG1")
+    command = "{watch_command} --interval {habits.pace.interval / 1000}s"
+    play(story, Machine { command, is_following, rng: random.new(seed) })
+
+    csv = run_command("readings --diary out").stdout
+    diary = run_command("diary --diary out").stdout
+    printed.expect_truthful(csv, diary, story.boots, habits.pace.interval)
+    expect read_file("out/diary.txt") == diary
+
+    // A watcher that follows the folder looks more often than the story says.
+    (found, seen) = (csv.count("\n") - 1, story.boots.sum(boot => boot.seen.size))
+    if habits.has_unique_lines {
+      expect if is_following { found >= seen } else { found == seen }
+    }
   })
 }
