@@ -171,11 +171,28 @@ type Chain { last: Size, end: Int }
 // Returns the positions of as many boots as can fit in order. That's all of them, unless some
 // evidence is wrong, and then one bad boot doesn't push all the others out of place.
 pub fn most_that_fit(slots: [Slot]) -> List<Size> {
+  claim every position in result { position < slots.size }
+  claim every i in 1..result.size { result[i - 1] < result[i] }
+  claim every truth: [Time] {
+    if is_possible(slots, truth) {
+      result.size == slots.size and every i in 0..slots.size { result[i] == i }
+    }
+  }
+
+  if earliest_starts(slots) is not none { return List.filled_by(slots.size, at => Size(at)) }
+
   // `chains[n]` is the chain of n + 1 boots that ends soonest. `links` has each chain that was ever
   // there, by its last boot and its length, with the boot before that one.
   var chains = List<Chain>(), links = Map<(Size, Size), Size>()
   for at, slot in slots {
-    for kept in reverse 0..=chains.size {
+    invariant every chain in chains { chain.last < at }
+    invariant every key, before in links { before < key.0 }
+
+    for kept in reverse 0..chains.size + 1 {
+      invariant every chain in chains { chain.last <= at }
+      invariant every i in 0..min(kept - 1, chains.size) { chains[i].last < at }
+      invariant every key, before in links { before < key.0 }
+
       unhindered: Int = slot.start.earliest
       start = if kept == 0 { unhindered } else { max(unhindered, chains[kept - 1].end - slot.from) }
       if start > slot.start.latest { continue }
@@ -194,6 +211,10 @@ pub fn most_that_fit(slots: [Slot]) -> List<Size> {
 
   var positions = List<Size>(), at = (chains.last() else return []).last
   for kept in reverse 0..chains.size {
+    invariant at < slots.size and every position in positions { position < slots.size }
+    invariant every i in 1..positions.size { positions[i] < positions[i - 1] }
+    invariant if kept > 0 and positions.size > 0 { at < positions[positions.size - 1] }
+
     positions.push(at)
     if kept > 0 { at = links[(at, kept)] }
   }
