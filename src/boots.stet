@@ -68,6 +68,22 @@ pub type Relation = same_boot | restarted | unknown
 
 // Decides whether readings that look like more of this boot really are.
 pub fn Boot.relation_to(self, next: Boot, logger: Logger) -> Relation {
+  // Readings are never joined to a boot if a later one could have written them.
+  claim every start: Time {
+    every restart: Time {
+      if @evidence.allows(start) and next.evidence.allows(restart) and result is :same_boot {
+        restart < start + @last_uptime()
+          or restart < start + 2 * logger.slack + 5000
+          or restart < @next_not_before
+      }
+    }
+  }
+
+  // Nor are they parted from one that could have.
+  claim every start: Time {
+    if @evidence.allows(start) and next.evidence.allows(start) { result is not :restarted }
+  }
+
   start = @evidence.range(logger.slack)
 
   after_end = start.earliest + max(Int(@last_uptime()), logger.shortest_boot())
@@ -90,6 +106,7 @@ pub fn Boot.absorb(edit self, take next: Boot) {
 // Makes this a boot in its own right. `run` is what its files hold, including the first lines,
 // which were overlooked because they're the same as the boot before's.
 pub fn Boot.confirm_restart(edit self, run: [Reading]) {
+  claim @evidence == old @evidence
   claim @readings.size >= (old @readings).size
   claim @readings[@readings.size - (old @readings).size..] == old @readings
 

@@ -34,10 +34,39 @@ pub type History {
   // Just past the last boot's last reading.
   cursor: Position? = none,
 }
+  claim are_in_order(@blackouts)
+
+// Whether each ends before the next begins, so that no time is counted twice.
+pub spec fn are_in_order(blackouts: [Range]) -> Bool {
+  every i in 0..blackouts.size {
+    every j in i + 1..blackouts.size { blackouts[i].latest <= blackouts[j].earliest }
+  }
+}
+
+pub spec fn is_in_blackout(blackouts: [Range], time: Int) -> Bool {
+  any blackout in blackouts { blackout.earliest <= time < blackout.latest }
+}
 
 pub fn History.new(logger: Logger) -> History { History { logger, card: Card.new() } }
 
 pub fn History.add(edit self, look: Look) {
+  // A time only becomes a blackout if any line that was due around it would have been seen.
+  spec reach = (old @logger).interval + (old @logger).slack
+  claim every time: Time {
+    if is_in_blackout(@blackouts, time) and not is_in_blackout(old @blackouts, time) {
+      look.changes.is_empty()
+        and not look.is_partial
+        and old @quiet_since is some(since)
+        and since + reach <= time <= look.began - reach
+    }
+  }
+
+  // A silence never reaches back past a look that found a change, or that could have missed one.
+  claim if succeeds and @quiet_since is some(since) {
+    not look.is_partial
+      and (since == look.ended or (look.changes.is_empty() and old @quiet_since == since))
+  }
+
   news = @apply_changes(look)
   for run in @card.new_runs(news, @cursor, @logger.longest_gap()) { @add_run(run, look) }
 
@@ -107,12 +136,24 @@ fn History.note_silence(edit self, look: Look) {
     // The logger may have run for a while after its last line, and may have started again without
     // having written yet.
     margin = @logger.longest_gap() + @logger.slack
-    (earliest, latest) = (since + margin, look.began - margin)
-    if earliest >= latest { return }
-
-    if @blackouts.last()?.earliest == earliest { _ = @blackouts.pop() }
-    @blackouts.push(Range { earliest, latest })
+    add_blackout(edit @blackouts, since + margin, look.began - margin)
   } else {
     @quiet_since = look.ended
+  }
+}
+
+// Leaves out any part that's before the end of the last one. That's the part that's known, unless
+// the watcher's clock has gone back.
+fn add_blackout(edit blackouts: List<Range>, from: Time, to: Time) {
+  proved require are_in_order(blackouts)
+  claim are_in_order(blackouts)
+  claim every time: Time {
+    if is_in_blackout(blackouts, time) { is_in_blackout(old blackouts, time) or from <= time < to }
+  }
+
+  if blackouts.last() is some(last) and from <= last.latest {
+    if last.latest < to { blackouts[blackouts.size - 1] = Range { ..last, latest: to } }
+  } else if from < to {
+    blackouts.push(Range { earliest: from, latest: to })
   }
 }
