@@ -1,9 +1,12 @@
 // Adds up each day's hours.
+part proofs/days
+
 import time { Date }
 import zone { Zone }
+import ./boots { Boot }
 import ./dating { DatedBoot }
 import ./evidence { Range, Time }
-import ./history { History }
+import ./history { History, are_apart }
 import ./readings { Source }
 import ./spells { Spell }
 
@@ -47,9 +50,20 @@ pub type Day {
   pub readonly date: Date,
   pub readonly period: Period,             // It stops at the last look, if that was on this day.
   pub readonly entries: List<Entry> = [],  // the spells that are likeliest to be on this day
-  pub readonly blackout: Int = 0,
-  pub readonly generator_at_least: Int = 0,
-  certainly_on_others: Int = 0,
+  blackouts: List<Range> = [],
+}
+
+pub fn Day.blackout(self) -> Int {
+  @blackouts.sum(blackout => @period.overlap(blackout.earliest, blackout.latest))
+}
+
+// The time that this source had on this day, wherever in their ranges the boots started.
+pub fn Day.at_least(self, source: Source) -> Int {
+  @entries.sum(entry => if entry.spell.source == source {
+    @period.certain_overlap(entry.spell, entry.boot.start)
+  } else {
+    0
+  })
 }
 
 pub fn Day.likeliest(self, source: Source) -> Int {
@@ -64,7 +78,7 @@ pub fn Day.likeliest(self, source: Source) -> Int {
 // The generator may have run whenever it isn't known not to have, since a boot can come and go
 // without a trace while the watcher is away.
 pub fn Day.generator_at_most(self) -> Int {
-  not_ruled_out = @period.length() - @certainly_on_others - @blackout
+  not_ruled_out = @period.length() - @at_least(:grid) - @at_least(:battery) - @blackout()
 
   // Evidence that's contradictory can put a spell inside a blackout.
   max(not_ruled_out, @likeliest(:generator))
@@ -73,32 +87,73 @@ pub fn Day.generator_at_most(self) -> Int {
 // The time that no spell or blackout is likeliest to cover.
 pub fn Day.unaccounted(self) -> Int {
   logged = Source.all.sum(source => @likeliest(source))
-  max(@period.length() - logged - @blackout, 0)
+  max(@period.length() - logged - @blackout(), 0)
+}
+
+// Whether one spell ends before the other begins.
+spec fn Entry.is_before(self, other: Entry) -> Bool {
+  @boot.position < other.boot.position
+    or (@boot.position == other.boot.position and @spell.to <= other.spell.from)
+}
+
+// Whether the spells are in order, with none twice.
+spec fn are_in_turn(entries: [Entry]) -> Bool {
+  every i in 0..entries.size {
+    every j in i + 1..entries.size { entries[i].is_before(entries[j]) }
+  }
+}
+
+// Whether its boot's readings show all of this spell.
+spec fn Entry.is_shown_by(self, history: History) -> Bool {
+  boot = history.boots.get(@boot.position) else return false
+  boot.readings[0].uptime
+      <= @spell.from
+      <= @spell.to
+      <= boot.readings[boot.readings.size - 1].uptime
+    and every uptime: Int {
+      if @spell.from <= uptime < @spell.to {
+        spells.shows(boot.readings, history.logger.longest_gap(), @spell.source, uptime)
+      }
+    }
+}
+
+pub spec fn are_in_order(dates: [DatedBoot]) -> Bool {
+  every i in 0..dates.size {
+    every j in i + 1..dates.size { dates[i].position < dates[j].position }
+  }
+}
+
+fn entries_of(history: History, dates: [DatedBoot]) -> List<Entry> {
+  claim if are_in_order(dates) { are_in_turn(result) }
+  claim every entry in result { dates.has(entry.boot) and entry.is_shown_by(history) }
+
+  var entries = List<Entry>()
+  for at, boot in dates {
+    invariant if are_in_order(dates) { are_in_turn(entries) }
+    invariant every entry in entries { dates[..at].has(entry.boot) and entry.is_shown_by(history) }
+
+    found = spells.spells_of(history.boots[boot.position].readings, history.logger.longest_gap())
+    entries.append(found.map(spell => Entry { boot, spell }))
+  }
+
+  entries
 }
 
 // Returns the days on which anything is known, in order.
 pub fn days_of(history: History, dates: [DatedBoot], local: Zone) -> List<Day> {
+  // No day makes up a spell or a blackout, or counts one twice.
+  claim every day in result {
+    (if are_in_order(dates) { are_in_turn(day.entries) })
+      and every entry in day.entries { dates.has(entry.boot) and entry.is_shown_by(history) }
+  }
+
+  claim every day in result {
+    are_apart(day.blackouts) and every blackout in day.blackouts { history.blackouts.has(blackout) }
+  }
+
   var calendar = Calendar { local, last_look: history.last_look else return [] }
-  for boot in dates {
-    all = history.boots[boot.position].readings
-    for spell in spells.spells_of(all, history.logger.longest_gap()) {
-      calendar.each_day(boot.likeliest + spell.from, boot.likeliest + spell.until, (edit day) => {
-        day.entries.push(Entry { boot, spell })
-        certain = day.period.certain_overlap(spell, boot.start)
-        match spell.source {
-          :generator => day.generator_at_least += certain
-          :grid | :battery => day.certainly_on_others += certain
-        }
-      })
-    }
-  }
-
-  for blackout in history.blackouts {
-    calendar.each_day(blackout.earliest, blackout.latest, (edit day) => {
-      day.blackout += day.period.overlap(blackout.earliest, blackout.latest)
-    })
-  }
-
+  calendar.add_entries(entries_of(history, dates))
+  calendar.add_blackouts(history.blackouts)
   calendar.days.values().sorted_by(day => day.date.day_number())
 }
 
@@ -112,10 +167,82 @@ fn Calendar.period_of(self, date: Date) -> Period {
   Period { from, to: if from <= @last_look < to { @last_look } else { to } }
 }
 
-// Visits each day from one time to another.
-fn Calendar.each_day(edit self, from: Time, to: Time, visit: fn(edit Day)) {
-  for date in @date_of(from).through(@date_of(to)) {
+// Returns the dates from one time to another, and adds any of those days that are missing.
+fn Calendar.open_days(edit self, from: Time, to: Time) -> List<Date> {
+  claim every i in 0..result.size {
+    every j in i + 1..result.size { result[i] != result[j] }
+  }
+
+  claim every date, day in @days {
+    (old @days).get(date) == day or (day.entries.is_empty() and day.blackouts.is_empty())
+  }
+
+  dates = @date_of(from).through(@date_of(to))
+  for date in dates {
     if not @days.has(date) { @days[date] = Day { date, period: @period_of(date) } }
-    visit(edit @days[date])
+  }
+
+  dates
+}
+
+fn Calendar.add_entries(edit self, entries: [Entry]) {
+  proved require @days.is_empty()
+  claim every _, day in @days {
+    (if are_in_turn(entries) { are_in_turn(day.entries) })
+      and day.blackouts.is_empty()
+      and every entry in day.entries { entries.has(entry) }
+  }
+
+  for at, entry in entries {
+    invariant every _, day in @days {
+      (if are_in_turn(entries) { are_in_turn(day.entries) })
+        and day.blackouts.is_empty()
+        and every added in day.entries { entries[..at].has(added) }
+    }
+
+    start = entry.boot.likeliest
+    dates = @open_days(start + entry.spell.from, start + entry.spell.until)
+    spec before = @days
+    for done, date in dates {
+      invariant every key, day in @days {
+        before.get(key) is some(was)
+          and day.blackouts == was.blackouts
+          and day.entries
+            == if dates[..done].has(key) { was.entries + [entry] } else { was.entries }
+      }
+
+      @days[date].entries.push(entry)
+    }
+  }
+}
+
+fn Calendar.add_blackouts(edit self, blackouts: [Range]) {
+  proved require are_apart(blackouts) and every _, day in @days { day.blackouts.is_empty() }
+  claim every date, day in @days {
+    (day.entries.is_empty() or ((old @days).get(date) is some(was) and day.entries == was.entries))
+      and are_apart(day.blackouts)
+      and every blackout in day.blackouts { blackouts.has(blackout) }
+  }
+
+  for at, blackout in blackouts {
+    invariant every date, day in @days {
+      (day.entries.is_empty()
+          or ((old @days).get(date) is some(was) and day.entries == was.entries))
+        and are_apart(day.blackouts)
+        and every added in day.blackouts { blackouts[..at].has(added) }
+    }
+
+    dates = @open_days(blackout.earliest, blackout.latest)
+    spec before = @days
+    for done, date in dates {
+      invariant every key, day in @days {
+        before.get(key) is some(was)
+          and day.entries == was.entries
+          and day.blackouts
+            == if dates[..done].has(key) { was.blackouts + [blackout] } else { was.blackouts }
+      }
+
+      @days[date].blackouts.push(blackout)
+    }
   }
 }

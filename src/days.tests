@@ -20,7 +20,7 @@ fn History.look_at(edit self, minutes: Int, text: Str) {
 fn History.generator_minutes(self) -> List<(Int, Int, Int)> {
   days_of(self, dating.date_boots(@boots, @logger.slack), lagos()).map(
     day => (
-      day.generator_at_least / minute,
+      day.at_least(:generator) / minute,
       day.likeliest(:generator) / minute,
       day.generator_at_most() / minute,
     )
@@ -60,8 +60,8 @@ test "the generator's true hours are in each day's range" (seed: u32, habits: Ha
     ) {
       lead = habits.pace.interval * number / 20
       truth = household.generator_time(played.boots, day.period.from, day.period.to, lead)
-      expect day.generator_at_least <= truth <= day.generator_at_most()
-      expect day.generator_at_least <= day.likeliest(:generator)
+      expect day.at_least(:generator) <= truth <= day.generator_at_most()
+      expect day.at_least(:generator) <= day.likeliest(:generator)
     }
   }
 }
@@ -94,7 +94,7 @@ test "a watcher that's always there only doubts the edges of boots and spells" (
     }
 
     // Each midnight can cut a spell whose start is only known to within some seconds.
-    expect days.sum(day => day.generator_at_most() - day.generator_at_least)
+    expect days.sum(day => day.generator_at_most() - day.at_least(:generator))
       <= doubt + days.size * 11_100
     for at in 1..days.size { expect days[at].period.from == days[at - 1].period.to }
   }

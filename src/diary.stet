@@ -65,13 +65,13 @@ fn count_gaps(boot: Boot, longest_gap: Int) -> Int {
 }
 
 fn day_text(day: Day, local: Zone) -> Text {
-  least = hours(day.generator_at_least / minute)
+  least = hours(day.at_least(:generator) / minute)
   most = hours(day.generator_at_most().ceil_div(minute))
   rows = day.entries.map(entry => entry_row(entry, day, local))
   """
     {local.format("%A %F", Moment.from_ms(day.period.from))}
       Generator {about(day.likeliest(:generator))} (at least {least}, at most {most})
-      Grid {about(day.likeliest(:grid))}, battery {about(day.likeliest(:battery))}, no power {about(day.blackout)}, no record {about(day.unaccounted())}
+      Grid {about(day.likeliest(:grid))}, battery {about(day.likeliest(:battery))}, no power {about(day.blackout())}, no record {about(day.unaccounted())}
     {table(rows, "    ")}
     """
 }

@@ -149,6 +149,6 @@ test "whatever the files and the clock do, there's a diary with sane hours" (ste
   expect history.in_lagos()
     .starts_with("Power diary, up to {zone.format("%F %T", Moment.from_ms(now) + 1h)}")
   for day in days.days_of(history, dating.date_boots(history.boots, 5000), Zone.new_utc()) {
-    expect 0 <= day.generator_at_least <= day.generator_at_most() <= 24 * 60 * minute
+    expect 0 <= day.at_least(:generator) <= day.generator_at_most() <= 24 * 60 * minute
   }
 }

@@ -34,10 +34,10 @@ pub type History {
   // Just past the last boot's last reading.
   cursor: Position? = none,
 }
-  claim are_in_order(@blackouts)
+  claim are_apart(@blackouts)
 
 // Whether each ends before the next begins, so that no time is counted twice.
-pub spec fn are_in_order(blackouts: [Range]) -> Bool {
+pub spec fn are_apart(blackouts: [Range]) -> Bool {
   every i in 0..blackouts.size {
     every j in i + 1..blackouts.size { blackouts[i].latest <= blackouts[j].earliest }
   }
@@ -145,8 +145,8 @@ fn History.note_silence(edit self, look: Look) {
 // Leaves out any part that's before the end of the last one. That's the part that's known, unless
 // the watcher's clock has gone back.
 fn add_blackout(edit blackouts: List<Range>, from: Time, to: Time) {
-  proved require are_in_order(blackouts)
-  claim are_in_order(blackouts)
+  proved require are_apart(blackouts)
+  claim are_apart(blackouts)
   claim every time: Time {
     if is_in_blackout(blackouts, time) { is_in_blackout(old blackouts, time) or from <= time < to }
   }
