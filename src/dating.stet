@@ -56,6 +56,22 @@ pub spec fn could_have_started(all: [Boot], starts: [Time], slack: Slack) -> Boo
     }
 }
 
+// What holds between neighbors holds between any two boots.
+pub proof fn true_boots_dont_overlap(all: [Boot], starts: [Time], slack: Slack) {
+  require could_have_started(all, starts, slack)
+
+  claim every i in 0..all.size {
+    every j in i + 1..all.size {
+      starts[i] + all[i].readings[all[i].readings.size - 1].uptime
+        <= starts[j] + all[j].readings[0].uptime
+    }
+  }
+
+  if all.size > 1 {
+    true_boots_dont_overlap(all[..all.size - 1], starts[..all.size - 1], slack)
+  }
+}
+
 proof fn slots_allow_the_same(all: [Boot], slots: [Slot], slack: Slack) {
   require slots.size == all.size
   require every i in 0..all.size {
@@ -69,6 +85,12 @@ proof fn slots_allow_the_same(all: [Boot], slots: [Slot], slack: Slack) {
   }
 }
 
+pub spec fn are_in_order(dates: [DatedBoot]) -> Bool {
+  every i in 0..dates.size {
+    every j in i + 1..dates.size { dates[i].position < dates[j].position }
+  }
+}
+
 // Dates the boots in order. It leaves out any that can't be fitted in with the rest.
 pub fn date_boots(all: [Boot], slack: Slack) -> List<DatedBoot> {
   claim every dated in result {
@@ -76,7 +98,7 @@ pub fn date_boots(all: [Boot], slack: Slack) -> List<DatedBoot> {
   }
 
   // They're in order, so none is dated twice.
-  claim every i in 1..result.size { result[i - 1].position < result[i].position }
+  claim are_in_order(result)
 
   // Each boot's last reading comes no later than the first one of any boot after it.
   claim every i in 0..result.size {

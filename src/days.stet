@@ -4,7 +4,7 @@ part proofs/days
 import time { Date }
 import zone { Zone }
 import ./boots { Boot }
-import ./dating { DatedBoot }
+import ./dating { DatedBoot, are_in_order }
 import ./evidence { Range, Time }
 import ./history { History, are_apart }
 import ./readings { Source }
@@ -53,12 +53,35 @@ pub type Day {
   blackouts: List<Range> = [],
 }
 
+spec fn Day.dark_time(self) -> Int {
+  @blackouts.sum(blackout => shared_time(@period, blackout.earliest, blackout.latest))
+}
+
+spec fn Entry.time_in(self, period: Period, start: Int) -> Int {
+  shared_time(period, start + @spell.from, start + @spell.to)
+}
+
+spec fn Day.certain_time(self, source: Source) -> Int {
+  @entries.sum(entry => if entry.spell.source == source {
+    min(
+      entry.time_in(@period, entry.boot.start.earliest),
+      entry.time_in(@period, entry.boot.start.latest),
+    )
+  } else {
+    0
+  })
+}
+
 pub fn Day.blackout(self) -> Int {
+  claim result == @dark_time()
+
   @blackouts.sum(blackout => @period.overlap(blackout.earliest, blackout.latest))
 }
 
 // The time that this source had on this day, wherever in their ranges the boots started.
 pub fn Day.at_least(self, source: Source) -> Int {
+  claim result == @certain_time(source)
+
   @entries.sum(entry => if entry.spell.source == source {
     @period.certain_overlap(entry.spell, entry.boot.start)
   } else {
@@ -78,6 +101,10 @@ pub fn Day.likeliest(self, source: Source) -> Int {
 // The generator may have run whenever it isn't known not to have, since a boot can come and go
 // without a trace while the watcher is away.
 pub fn Day.generator_at_most(self) -> Int {
+  claim result >= 0
+  claim result
+    >= @period.to - @period.from - @certain_time(:grid) - @certain_time(:battery) - @dark_time()
+
   not_ruled_out = @period.length() - @at_least(:grid) - @at_least(:battery) - @blackout()
 
   // Evidence that's contradictory can put a spell inside a blackout.
@@ -117,12 +144,6 @@ spec fn Entry.is_shown_by(self, history: History) -> Bool {
     }
 }
 
-pub spec fn are_in_order(dates: [DatedBoot]) -> Bool {
-  every i in 0..dates.size {
-    every j in i + 1..dates.size { dates[i].position < dates[j].position }
-  }
-}
-
 fn entries_of(history: History, dates: [DatedBoot]) -> List<Entry> {
   claim if are_in_order(dates) { are_in_turn(result) }
   claim every entry in result { dates.has(entry.boot) and entry.is_shown_by(history) }
@@ -155,6 +176,69 @@ pub fn days_of(history: History, dates: [DatedBoot], local: Zone) -> List<Day> {
   calendar.add_entries(entries_of(history, dates))
   calendar.add_blackouts(history.blackouts)
   calendar.days.values().sorted_by(day => day.date.day_number())
+}
+
+// `power` says what the house really ran on in each millisecond, and is none if it had no power.
+pub spec fn time_on(source: Source?, power: fn(Int) -> Source?, from: Int, to: Int) -> Int {
+  range_list(from, to).count(time => power(time) == source)
+}
+
+// Whether the dated boots could have started at these times, which are by position, and the house
+// have run on `power`, given the readings and the blackouts.
+pub spec fn could_have_happened(
+  history: History,
+  dates: [DatedBoot],
+  starts: [Time],
+  power: fn(Int) -> Source?,
+) -> Bool {
+  (all, logger) = (history.boots, history.logger)
+  starts.size == all.size
+    and every dated in dates { dated.position < all.size }
+    and dating.could_have_started(
+      dates.map(dated => all[dated.position]),
+      dates.map(dated => starts[dated.position]),
+      logger.slack,
+    )
+    and every dated in dates {
+      every source: Source {
+        every uptime: Int {
+          if spells.shows(all[dated.position].readings, logger.longest_gap(), source, uptime) {
+            power(starts[dated.position] + uptime) == source
+          }
+        }
+      }
+    }
+    and every blackout in history.blackouts {
+      every time in blackout.earliest..blackout.latest { power(time) is none }
+    }
+}
+
+// Whatever really happened, the time that the generator ran on a day is inside that day's range.
+pub proof fn generator_hours_hold_the_truth(
+  history: History,
+  local: Zone,
+  starts: [Time],
+  power: fn(Int) -> Source?,
+) {
+  claim if dating.date_boots(history.boots, history.logger.slack) returns dates
+      and could_have_happened(history, dates, starts, power)
+      and days_of(history, dates, local) returns days {
+    every day in days {
+      if day.at_least(:generator) returns least and day.generator_at_most() returns most {
+        least <= time_on(:generator, power, day.period.from, day.period.to) <= most
+      }
+    }
+  }
+
+  if dating.date_boots(history.boots, history.logger.slack) returns dates
+      and could_have_happened(history, dates, starts, power)
+      and days_of(history, dates, local) returns days {
+    truth = dates.map(dated => starts[dated.position])
+    prove every i in 0..dates.size { dates[i].start.has(truth[i]) }
+    prove every day in days { day.is_honest(power) } by {
+      day_is_honest(day, history, dates, starts, power)
+    }
+  }
 }
 
 type Calendar { local: Zone, last_look: Time, days: Map<Date, Day> = Map() }

@@ -172,7 +172,10 @@ type Chain { last: Size, end: Int }
 // evidence is wrong, and then one bad boot doesn't push all the others out of place.
 pub fn most_that_fit(slots: [Slot]) -> List<Size> {
   claim every position in result { position < slots.size }
-  claim every i in 1..result.size { result[i - 1] < result[i] }
+  claim every i in 0..result.size {
+    every j in i + 1..result.size { result[i] < result[j] }
+  }
+
   claim every truth: [Time] {
     if is_possible(slots, truth) {
       result.size == slots.size and every i in 0..slots.size { result[i] == i }
@@ -212,8 +215,13 @@ pub fn most_that_fit(slots: [Slot]) -> List<Size> {
   var positions = List<Size>(), at = (chains.last() else return []).last
   for kept in reverse 0..chains.size {
     invariant at < slots.size and every position in positions { position < slots.size }
-    invariant every i in 1..positions.size { positions[i] < positions[i - 1] }
-    invariant if kept > 0 and positions.size > 0 { at < positions[positions.size - 1] }
+    invariant every i in 0..positions.size {
+      every j in i + 1..positions.size { positions[j] < positions[i] }
+    }
+
+    invariant if kept > 0 {
+      every position in positions { at < position }
+    }
 
     positions.push(at)
     if kept > 0 { at = links[(at, kept)] }

@@ -1,2 +1,181 @@
 // Why a day's range holds the hours that the generator really ran.
 part of days
+
+// A stretch of true time, from `from` up to `to`.
+spec data Stretch { from: Int, to: Int, source: Source? }
+
+spec fn Stretch.time_on(self, source: Source?, from: Int, to: Int) -> Int {
+  if @source == source { max(min(@to, to) - max(@from, from), 0) } else { 0 }
+}
+
+// Whether they're in order, and each has the source that the house really ran on.
+spec fn are_true(stretches: [Stretch], power: fn(Int) -> Source?) -> Bool {
+  every i in 0..stretches.size {
+    (every j in i + 1..stretches.size { stretches[i].to <= stretches[j].from })
+      and every time in stretches[i].from..stretches[i].to { power(time) == stretches[i].source }
+  }
+}
+
+proof fn time_splits(source: Source?, power: fn(Int) -> Source?, from: Int, middle: Int, to: Int) {
+  require from <= middle <= to
+  claim time_on(source, power, from, to)
+    == time_on(source, power, from, middle) + time_on(source, power, middle, to)
+}
+
+proof fn time_is_whole(source: Source?, power: fn(Int) -> Source?, from: Int, to: Int) {
+  require from <= to and every time in from..to { power(time) == source }
+  claim time_on(source, power, from, to) == to - from
+}
+
+proof fn time_adds_up(power: fn(Int) -> Source?, from: Int, to: Int) {
+  claim time_on(:grid, power, from, to)
+      + time_on(:battery, power, from, to)
+      + time_on(:generator, power, from, to)
+      + time_on(none, power, from, to)
+    == max(to - from, 0)
+  decreases to - from
+
+  if from < to { time_adds_up(power, from, to - 1) }
+}
+
+// Stretches that don't overlap can't add up to more than the source really had.
+proof fn stretches_fit(
+  stretches: [Stretch],
+  source: Source?,
+  power: fn(Int) -> Source?,
+  from: Int,
+  to: Int,
+) {
+  require are_true(stretches, power)
+  claim stretches.sum(stretch => stretch.time_on(source, from, to))
+    <= time_on(source, power, from, to)
+
+  if stretches.last() is some(last) {
+    earlier = stretches[..stretches.size - 1]
+    if last.time_on(source, from, to) == 0 {
+      stretches_fit(earlier, source, power, from, to)
+    } else {
+      (begin, end) = (max(last.from, from), min(last.to, to))
+      stretches_fit(earlier, source, power, from, begin)
+      sum_same(
+        earlier,
+        stretch => stretch.time_on(source, from, to),
+        stretch => stretch.time_on(source, from, begin),
+      )
+      time_splits(source, power, from, begin, to)
+      time_splits(source, power, begin, end, to)
+      time_is_whole(source, power, begin, end)
+    }
+  }
+}
+
+spec fn Entry.stretch(self, starts: [Time]) -> Stretch {
+  start = starts.get(@boot.position) else 0
+  Stretch { from: start + @spell.from, to: start + @spell.to, source: @spell.source }
+}
+
+proof fn spells_are_true(
+  entries: [Entry],
+  history: History,
+  dates: [DatedBoot],
+  starts: [Time],
+  power: fn(Int) -> Source?,
+) {
+  require could_have_happened(history, dates, starts, power) and are_in_order(dates)
+  require are_in_turn(entries)
+  require every entry in entries { dates.has(entry.boot) and entry.is_shown_by(history) }
+  claim are_true(entries.map(entry => entry.stretch(starts)), power)
+
+  all = dates.map(dated => history.boots[dated.position])
+  truth = dates.map(dated => starts[dated.position])
+  dating.true_boots_dont_overlap(all, truth, history.logger.slack)
+  prove every first in entries {
+    every second in entries {
+      if first.is_before(second) { first.stretch(starts).to <= second.stretch(starts).from }
+    }
+  } by {
+    if dates.find(first.boot) is some(i)
+        and dates.find(second.boot) is some(j)
+        and first.boot.position < second.boot.position {
+      prove i < j
+      prove truth[i] + all[i].readings[all[i].readings.size - 1].uptime
+        <= truth[j] + all[j].readings[0].uptime
+    }
+  }
+
+  prove every entry in entries {
+    every time in entry.stretch(starts).from..entry.stretch(starts).to {
+      power(time) == entry.spell.source
+    }
+  } by {
+    uptime = time - starts[entry.boot.position]
+    prove spells.shows(
+      history.boots[entry.boot.position].readings,
+      history.logger.longest_gap(),
+      entry.spell.source,
+      uptime,
+    )
+  }
+}
+
+proof fn certain_time_is_true(day: Day, source: Source, starts: [Time], power: fn(Int) -> Source?) {
+  require are_true(day.entries.map(entry => entry.stretch(starts)), power)
+  require every entry in day.entries {
+    starts.get(entry.boot.position) is some(start) and entry.boot.start.has(start)
+  }
+
+  claim day.certain_time(source) <= time_on(source, power, day.period.from, day.period.to)
+
+  stretches_fit(
+    day.entries.map(entry => entry.stretch(starts)),
+    source,
+    power,
+    day.period.from,
+    day.period.to,
+  )
+  prove day.certain_time(source) <= day.entries.sum(
+    entry => entry.stretch(starts).time_on(source, day.period.from, day.period.to)
+  )
+}
+
+proof fn dark_time_is_true(day: Day, power: fn(Int) -> Source?) {
+  require are_apart(day.blackouts)
+  require every blackout in day.blackouts {
+    every time in blackout.earliest..blackout.latest { power(time) is none }
+  }
+
+  claim day.dark_time() <= time_on(none, power, day.period.from, day.period.to)
+
+  stretches =
+    day.blackouts.map(range => Stretch { from: range.earliest, to: range.latest, source: none })
+  stretches_fit(stretches, none, power, day.period.from, day.period.to)
+}
+
+spec fn Day.is_honest(self, power: fn(Int) -> Source?) -> Bool {
+  ruled_out = @certain_time(:grid) + @certain_time(:battery) + @dark_time()
+  @certain_time(:generator)
+    <= time_on(:generator, power, @period.from, @period.to)
+    <= max(@period.to - @period.from - ruled_out, 0)
+}
+
+proof fn day_is_honest(
+  day: Day,
+  history: History,
+  dates: [DatedBoot],
+  starts: [Time],
+  power: fn(Int) -> Source?,
+) {
+  require could_have_happened(history, dates, starts, power) and are_in_order(dates)
+  require every dated in dates { dated.start.has(starts[dated.position]) }
+  require are_in_turn(day.entries) and are_apart(day.blackouts)
+  require every entry in day.entries { dates.has(entry.boot) and entry.is_shown_by(history) }
+  require every blackout in day.blackouts { history.blackouts.has(blackout) }
+  claim day.is_honest(power)
+
+  spells_are_true(day.entries, history, dates, starts, power)
+  certain_time_is_true(day, :grid, starts, power)
+  certain_time_is_true(day, :battery, starts, power)
+  certain_time_is_true(day, :generator, starts, power)
+  dark_time_is_true(day, power)
+  time_adds_up(power, day.period.from, day.period.to)
+}
