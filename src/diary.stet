@@ -4,8 +4,10 @@ import zone { Zone }
 import ./boots { Boot }
 import ./dating { DatedBoot }
 import ./days { Day, Entry }
+import ./evidence { Time }
 import ./export { round_down, round_up }
 import ./history { History }
+import ./readings { Uptime }
 
 const minute = 60_000
 
@@ -64,9 +66,20 @@ fn count_gaps(boot: Boot, longest_gap: Int) -> Int {
   gaps
 }
 
+// The least and the most that the generator ran, in whole minutes.
+fn generator_range(day: Day) -> (Length, Length) {
+  // Both are rounded outward, by less than a minute.
+  claim 0 <= day.at_least(:generator) - result.0.ms() < 60_000
+  claim 0 <= result.1.ms() - day.generator_at_most() < 60_000
+
+  (
+    :minutes(day.at_least(:generator).floor_div(minute)),
+    :minutes(day.generator_at_most().ceil_div(minute)),
+  )
+}
+
 fn day_text(day: Day, local: Zone) -> Text {
-  least = hours(day.at_least(:generator) / minute)
-  most = hours(day.generator_at_most().ceil_div(minute))
+  (least, most) = generator_range(day)
   rows = day.entries.map(entry => entry_row(entry, day, local))
   """
     {local.format("%A %F", Moment.from_ms(day.period.from))}
@@ -97,12 +110,37 @@ fn time_on(day: Day, time: Int, local: Zone) -> Text {
   )
 }
 
-// How far the truth may be from a time that's shown to the second.
-fn error_range(boot: DatedBoot) -> Text {
+// How far the truth may be from a time that's shown to the second. `earlier` is none if it has no
+// limit.
+data Margins { earlier: Length?, later: Length }
+
+fn margins(boot: DatedBoot) -> Margins {
+  // They hold the true time of the boot's start, and of each of its readings.
+  claim every start: Time {
+    every uptime: Uptime {
+      if boot.start.has(start) and uptime % 1000 == 0 {
+        error = start + uptime - (boot.likeliest + uptime).floor_div(1000) * 1000
+        (if result.earlier is some(margin) { -margin.ms() <= error }) and error <= result.later.ms()
+      }
+    }
+  }
+
+  claim (result.earlier is none) == (boot.start.earliest < 0)
+
   shown = round_down(boot.likeliest)
-  later = at_most(round_up(boot.start.latest) - shown)
-  if boot.start.is_open_ended() { return "-?/+{later}" }
-  "-{at_most(shown - round_down(boot.start.earliest))}/+{later}"
+  Margins {
+    earlier: if boot.start.is_open_ended() {
+      none
+    } else {
+      at_most(shown - round_down(boot.start.earliest))
+    },
+    later: at_most(round_up(boot.start.latest) - shown),
+  }
+}
+
+fn error_range(boot: DatedBoot) -> Text {
+  Margins { earlier, later } = margins(boot)
+  if earlier is some(known) { "-{known}/+{later}" } else { "-?/+{later}" }
 }
 
 fn boots_text(all: [Boot], dates: [DatedBoot], local: Zone) -> Text {
@@ -126,11 +164,38 @@ fn table(rows: [List<Text>], indent: Str) -> Text {
   unicode.format_table(rows, []).lines().map(line => "{indent}{line.trim_end()}\n").join("")
 }
 
-fn hours(minutes: Int) -> Text { "{minutes / 60}h{(minutes % 60).zero_pad(2)}m" }
+// A length of time, in the unit that it's printed in.
+type Length = seconds(Int) | minutes(Int)
 
-fn at_most(length: Int) -> Text {
-  if length < 10 * minute { "{length.ceil_div(1000)}s" } else { hours(length.ceil_div(minute)) }
+spec fn Length.ms(self) -> Int {
+  match self {
+    :seconds(count) => count * 1000
+    :minutes(count) => count * 60_000
+  }
+}
+
+Length is Shown {
+  fn text(self) -> Text {
+    match self {
+      :seconds(count) => "{count}s"
+      :minutes(count) => "{count / 60}h{(count % 60).zero_pad(2)}m"
+    }
+  }
+}
+
+fn at_most(length: Int) -> Length {
+  claim length <= result.ms() < length + if length < 600_000 { 1000 } else { 60_000 }
+
+  if length < 10 * minute {
+    :seconds(length.ceil_div(1000))
+  } else {
+    :minutes(length.ceil_div(minute))
+  }
 }
 
 // To the nearest minute.
-fn about(length: Int) -> Text { hours((length + minute / 2) / minute) }
+fn about(length: Int) -> Length {
+  claim (result.ms() - length).abs() <= 30_000
+
+  :minutes((length + minute / 2).floor_div(minute))
+}

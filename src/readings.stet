@@ -9,6 +9,10 @@ pub data Reading { uptime: Uptime, source: Source }
 
 // Reads "SECONDS,SOURCE". Any further columns are ignored.
 pub fn parse(line: Str) -> Reading? {
+  // The diary's error ranges rely on this, since it rounds a boot's start once for all its
+  // readings.
+  claim if result is some(reading) { reading.uptime % 1000 == 0 }
+
   (stamp, rest) = line.cut(',')
   (word, _) = (try rest).cut(',')
   seconds = try u32.of(try stamp.trim().parse_digits(10))
