@@ -107,6 +107,10 @@ pub fn Boot.absorb(edit self, take next: Boot) {
 // which were overlooked because they're the same as the boot before's.
 pub fn Boot.confirm_restart(edit self, run: [Reading]) {
   claim @evidence == old @evidence
+  claim every reading: Reading {
+    @readings.count_of(reading) >= (old @readings).count_of(reading)
+  }
+
   claim @readings.size >= (old @readings).size
   claim @readings[@readings.size - (old @readings).size..] == old @readings
 

@@ -47,9 +47,18 @@ pub spec fn is_in_blackout(blackouts: [Range], time: Int) -> Bool {
   any blackout in blackouts { blackout.earliest <= time < blackout.latest }
 }
 
+// How many of the boots' readings are the same as this one.
+spec fn copies_of(reading: Reading, all: [Boot]) -> Int {
+  all.sum(boot => boot.readings.count_of(reading))
+}
+
 pub fn History.new(logger: Logger) -> History { History { logger, card: Card.new() } }
 
 pub fn History.add(edit self, look: Look) {
+  // No look takes a reading away, whatever has become of its file.
+  claim every reading: Reading { copies_of(reading, @boots) >= copies_of(reading, old @boots) }
+  claim (old @out_of_turn).is_prefix_of(@out_of_turn)
+
   // A time only becomes a blackout if any line that was due around it would have been seen.
   spec reach = (old @logger).interval + (old @logger).slack
   claim every time: Time {
@@ -99,6 +108,10 @@ fn History.note_overtaken(edit self, look: Look, has_news: Bool) {
 }
 
 fn History.add_run(edit self, run: Run, look: Look) {
+  claim every reading: Reading {
+    copies_of(reading, @boots) >= copies_of(reading, old @boots) + run.readings.count_of(reading)
+  }
+
   first = run.readings[0].uptime
   last = run.readings[run.readings.size - 1].uptime
   evidence =
@@ -115,6 +128,8 @@ fn History.add_run(edit self, run: Run, look: Look) {
 
 // Joins the last boot to those before it, or parts it from them, as far as the evidence allows.
 fn History.settle_last_boot(edit self, end: Position) {
+  claim every reading: Reading { copies_of(reading, @boots) >= copies_of(reading, old @boots) }
+
   while @boots.size > 1 and @boots[@boots.size - 1].may_continue {
     last = @boots.size - 1
     match @boots[last - 1].relation_to(@boots[last], @logger) {
