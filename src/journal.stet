@@ -44,6 +44,10 @@ fn intact_body(line: [u8]) -> [u8]? {
   if sum == checksum(body).bytes { body } else { none }
 }
 
+fn begins_like_entry(line: [u8]) -> Bool {
+  line.size > checksum_size and line[checksum_size..].starts_with(" \{")
+}
+
 // Visits each entry in the first `size` bytes, with its line number, and returns where the last one
 // ends. A crash can only have torn the last entry, since each is synced before the next is added.
 fn each_entry<E>(file: io.File, size: Size, visit: fn(Entry, Int) fails E) -> Size {
@@ -51,10 +55,13 @@ fn each_entry<E>(file: io.File, size: Size, visit: fn(Entry, Int) fails E) -> Si
   while reader.read_until('\n') is some(line) and offset + line.size < size {
     is_next = offset == end
     offset += line.size + 1
+    if not is_next {
+      if begins_like_entry(line) { fail Damaged { line: entries + 1 } }
+      continue
+    }
+
     body = intact_body(line) else continue
     entries += 1
-    if not is_next { fail Damaged { line: entries } }
-
     entry = json.decode_saved<Entry>(body) catch _ { fail Damaged { line: entries } }
     visit(entry, entries)
     end = offset

@@ -58,6 +58,14 @@ test "damage before the end is refused, and nothing is cut off" {
   expect Fs.files[path] == before
 }
 
+test "damage to the last two entries isn't taken for one torn entry" {
+  save_three()
+  for at in [Fs.files[path].size / 2, Fs.files[path].size - 5] { Fs.files[path][at] ^= 1 }
+  before = copy Fs.files[path]
+  expect open() fails Damaged { line: 2 }
+  expect Fs.files[path] == before
+}
+
 test "a missing entry is refused" {
   Fs.files[path] = (finding(0).line() + finding(2).line()).into_bytes()
   expect read("diary") fails Damaged { line: 2 }

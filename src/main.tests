@@ -171,6 +171,44 @@ test "a file that only fails once is still read in turn" {
   })
 }
 
+test "a logger's folder that's missing is reported once, and waited for" {
+  with_tool(() => {
+    process = start_command("watch --logger later --diary out")
+    wait(10.5s)
+    write_file("later/LOG1", "0,grid\n")
+    wait(2s)
+    stop(process)
+    expect process.stderr().count("can't read") == 1 and process.stderr().contains("read again")
+    expect stamps() == ["1,0,grid"]
+  })
+}
+
+test "lines are still saved while diary.txt can't be written" {
+  with_tool(() => {
+    write_file("out/diary.txt/in the way", "")
+    process = start_command(watch_command)
+    wait(10s)
+    log("LOG1", "0,grid")
+    wait(2s)
+    expect process.exit_code() is none and process.stderr().contains("can't write")
+    expect stamps() == ["1,0,grid"]
+    process.signal(:term)
+    expect process.wait_for_exit(5s) == 143  // It fails while stopping, so the signal ends it.
+  })
+}
+
+test "a damaged journal is reported by every command, and left as it is" {
+  with_tool(() => {
+    look_once()
+    damaged = "!" + (read_file("out/journal") else "").repeat(2)
+    write_file("out/journal", damaged)
+    command = each("diary --diary out", "readings --diary out", watch_command)
+    expect run_command(command)
+      == CommandResult { exit_code: 1, stderr: "powerdiary: the journal is damaged at line 1\n" }
+    expect read_file("out/journal") == damaged
+  })
+}
+
 test "a second watcher is refused" {
   with_tool(() => {
     first = start_command(watch_command)
