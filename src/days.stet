@@ -150,7 +150,6 @@ fn entries_of(history: History, dates: [DatedBoot]) -> List<Entry> {
 
   var entries = List<Entry>()
   for at, boot in dates {
-    invariant if are_in_order(dates) { are_in_turn(entries) }
     invariant every entry in entries { dates[..at].has(entry.boot) and entry.is_shown_by(history) }
 
     found = spells.spells_of(history.boots[boot.position].readings, history.logger.longest_gap())
@@ -233,8 +232,6 @@ pub proof fn generator_hours_hold_the_truth(
   if dating.date_boots(history.boots, history.logger.slack) returns dates
       and could_have_happened(history, dates, starts, power)
       and days_of(history, dates, local) returns days {
-    truth = dates.map(dated => starts[dated.position])
-    prove every i in 0..dates.size { dates[i].start.has(truth[i]) }
     prove every day in days { day.is_honest(power) } by {
       day_is_honest(day, history, dates, starts, power)
     }

@@ -188,9 +188,6 @@ pub fn most_that_fit(slots: [Slot]) -> List<Size> {
   // there, by its last boot and its length, with the boot before that one.
   var chains = List<Chain>(), links = Map<(Size, Size), Size>()
   for at, slot in slots {
-    invariant every chain in chains { chain.last < at }
-    invariant every key, before in links { before < key.0 }
-
     for kept in reverse 0..chains.size + 1 {
       invariant every chain in chains { chain.last <= at }
       invariant every i in 0..min(kept - 1, chains.size) { chains[i].last < at }

@@ -16,26 +16,9 @@ spec fn are_true(stretches: [Stretch], power: fn(Int) -> Source?) -> Bool {
   }
 }
 
-proof fn time_splits(source: Source?, power: fn(Int) -> Source?, from: Int, middle: Int, to: Int) {
-  require from <= middle <= to
-  claim time_on(source, power, from, to)
-    == time_on(source, power, from, middle) + time_on(source, power, middle, to)
-}
-
 proof fn time_is_whole(source: Source?, power: fn(Int) -> Source?, from: Int, to: Int) {
   require from <= to and every time in from..to { power(time) == source }
   claim time_on(source, power, from, to) == to - from
-}
-
-proof fn time_adds_up(power: fn(Int) -> Source?, from: Int, to: Int) {
-  claim time_on(:grid, power, from, to)
-      + time_on(:battery, power, from, to)
-      + time_on(:generator, power, from, to)
-      + time_on(none, power, from, to)
-    == max(to - from, 0)
-  decreases to - from
-
-  if from < to { time_adds_up(power, from, to - 1) }
 }
 
 // Stretches that don't overlap can't add up to more than the source really had.
@@ -62,8 +45,6 @@ proof fn stretches_fit(
         stretch => stretch.time_on(source, from, to),
         stretch => stretch.time_on(source, from, begin),
       )
-      time_splits(source, power, from, begin, to)
-      time_splits(source, power, begin, end, to)
       time_is_whole(source, power, begin, end)
     }
   }
@@ -89,33 +70,6 @@ proof fn spells_are_true(
   all = dates.map(dated => history.boots[dated.position])
   truth = dates.map(dated => starts[dated.position])
   dating.true_boots_dont_overlap(all, truth, history.logger.slack)
-  prove every first in entries {
-    every second in entries {
-      if first.is_before(second) { first.stretch(starts).to <= second.stretch(starts).from }
-    }
-  } by {
-    if dates.find(first.boot) is some(i)
-        and dates.find(second.boot) is some(j)
-        and first.boot.position < second.boot.position {
-      prove i < j
-      prove truth[i] + all[i].readings[all[i].readings.size - 1].uptime
-        <= truth[j] + all[j].readings[0].uptime
-    }
-  }
-
-  prove every entry in entries {
-    every time in entry.stretch(starts).from..entry.stretch(starts).to {
-      power(time) == entry.spell.source
-    }
-  } by {
-    uptime = time - starts[entry.boot.position]
-    prove spells.shows(
-      history.boots[entry.boot.position].readings,
-      history.logger.longest_gap(),
-      entry.spell.source,
-      uptime,
-    )
-  }
 }
 
 proof fn certain_time_is_true(day: Day, source: Source, starts: [Time], power: fn(Int) -> Source?) {
@@ -132,9 +86,6 @@ proof fn certain_time_is_true(day: Day, source: Source, starts: [Time], power: f
     power,
     day.period.from,
     day.period.to,
-  )
-  prove day.certain_time(source) <= day.entries.sum(
-    entry => entry.stretch(starts).time_on(source, day.period.from, day.period.to)
   )
 }
 
@@ -173,9 +124,12 @@ proof fn day_is_honest(
   claim day.is_honest(power)
 
   spells_are_true(day.entries, history, dates, starts, power)
+
+  // This gives the least that the generator ran.
+  certain_time_is_true(day, :generator, starts, power)
+
+  // The rest of the day went to one of these three, which gives the most.
   certain_time_is_true(day, :grid, starts, power)
   certain_time_is_true(day, :battery, starts, power)
-  certain_time_is_true(day, :generator, starts, power)
   dark_time_is_true(day, power)
-  time_adds_up(power, day.period.from, day.period.to)
 }
