@@ -163,11 +163,26 @@ test "a file that only fails once is still read in turn" {
   with_tool(() => {
     lock_the_middle_file()
     process = start_command(watch_command)
-    wait(0.01s)
+    wait(0.5s)  // The first try has failed, and the second hasn't begun.
     set_mode("LOG2", 0o644)
     wait(2s)
     stop(process)
     expect stamps() == ["1,0,grid", "1,60,grid", "1,120,grid"]
+  })
+}
+
+test "a file that's read at one try and fails at the next loses no line" {
+  with_tool(() => {
+    lock_the_middle_file()
+    process = start_command(watch_command)
+    wait(0.5s)
+    log("LOG3", "180,grid")
+    set_mode("LOG3", 0)
+    wait(5s)
+    for name in ["LOG2", "LOG3"] { set_mode(name, 0o644) }
+    wait(2s)
+    stop(process)
+    expect stamps() == ["1,0,grid", ",60,grid", ",120,grid", ",180,grid"]
   })
 }
 
