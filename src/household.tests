@@ -15,6 +15,17 @@ pub data Habits {
   has_erratic_arrivals: Bool = false,
   // Whether some files can't be read for a while, which makes those looks partial.
   has_unreadable_files: Bool = false,
+  // Whether stamps come at uneven steps and files fill up by their size, so that one file holds
+  // different stamps in each boot.
+  is_uneven: Bool = false,
+  opening: Opening = :with_first_line,
+}
+
+// When the logger empties a file. If that's ahead of its first reading, a look can come between.
+pub table Opening | header: Str {
+  with_first_line | ""
+  ahead           | ""
+  with_header     | "seconds,source\n"
 }
 
 // How often the logger writes. At a line an hour, boots and blackouts can last for days.
@@ -44,21 +55,25 @@ pub data Household { boots: List<TrueBoot>, history: History }
 // An hour before a midnight in UTC, so that many runs cross it.
 const first_day = 1_803_942_000_000
 
-// The logger adds a line to a file, which it empties first if the line is the file's first.
-data Write { time: Int, boot: Size, index: Size, reading: Reading, file: Text, is_first: Bool }
+// The logger adds to a file, which it empties first if this is the boot's first write to it.
+// `index` says which of the boot's readings the text is, if any.
+data Write { time: Int, boot: Size, index: Size?, text: Text, file: Text, is_first: Bool }
 
 data LogFile { text: Text, boot: Size, uptimes: List<Int> }
 
-fn make_boots(interval: Int, edit rng: random.Rng) -> List<TrueBoot> {
+fn make_boots(habits: Habits, edit rng: random.Rng) -> List<TrueBoot> {
+  interval = habits.pace.interval
   var all = List<TrueBoot>(), start = first_day + rng.below(3_600_000)
   first_stamp = if rng.chance(0.5) { 0 } else { rng.below(interval / 1000) * 1000 }
   for _ in 0..1 + rng.below(7) {
     var source = if rng.chance(0.7) { Source.generator } else { Source.grid }
-    var written = List<Reading>()
+    var written = List<Reading>(), uptime = first_stamp
     most_lines = if rng.chance(0.3) { 4 } else if rng.chance(0.97) { 30 } else { 200 }
-    for line in 0..1 + rng.below(most_lines) {
+    for _ in 0..1 + rng.below(most_lines) {
       if rng.chance(0.05) { source = Source.all[rng.below(3)] }
-      written.push(Reading { uptime: first_stamp + line * interval, source })
+      written.push(Reading { uptime, source })
+      is_early = habits.is_uneven and rng.chance(0.2)
+      uptime += if is_early { rng.between(15, interval / 1000) * 1000 } else { interval }
     }
 
     end = start + written[written.size - 1].uptime + rng.between(slack, interval)
@@ -81,19 +96,40 @@ fn lateness(habits: Habits, edit rng: random.Rng) -> Int {
   }
 }
 
+const usual_line_size = 12
+
 fn make_writes(all: [TrueBoot], habits: Habits, edit rng: random.Rng) -> List<Write> {
   lines_in_file = 1 + rng.below(12)
   var writes = List<Write>()
   for number, boot in all {
-    for at, reading in boot.readings {
-      writes.push(Write {
-        time: boot.start + reading.uptime + lateness(habits, edit rng),
-        boot: number,
-        index: at,
-        reading,
-        file: "LOG{at / lines_in_file}.CSV",
-        is_first: at % lines_in_file == 0,
-      })
+    mark = if habits.has_unique_lines { ",{number}" } else { "" }
+    var files = 0, room = 0
+    for index, reading in boot.readings {
+      var is_first = room <= 0
+      if is_first {
+        files += 1
+        room = lines_in_file * usual_line_size
+      }
+
+      time = boot.start + reading.uptime + lateness(habits, edit rng)
+      file = "LOG{files - 1}.CSV"
+      if is_first and habits.opening is not :with_first_line {
+        header = habits.opening.header
+        writes.push(Write {
+          time: time - 2000,
+          boot: number,
+          index: none,
+          text: header,
+          file,
+          is_first,
+        })
+
+        is_first = false
+      }
+
+      text = "{reading.uptime / 1000},{reading.source}{mark}\n"
+      room -= if habits.is_uneven { text.size } else { usual_line_size }
+      writes.push(Write { time, boot: number, index, text, file, is_first })
     }
   }
 
@@ -135,7 +171,7 @@ pub data Story { boots: List<TrueBoot>, events: List<(Int, Event)> }
 
 pub fn story(seed: Int, habits: Habits, file_times: FileTimes = :by_host) -> Story {
   var rng = random.new(seed)
-  var all = make_boots(habits.pace.interval, edit rng), events = List<(Int, Event)>()
+  var all = make_boots(habits, edit rng), events = List<(Int, Event)>()
   writes = make_writes(all, habits, edit rng)
   var folder = Map<Text, LogFile>(), done = 0, unread = List<Text>()
   for (time, is_leaving) in look_times(writes, habits, edit rng) {
@@ -146,11 +182,15 @@ pub fn story(seed: Int, habits: Habits, file_times: FileTimes = :by_host) -> Sto
       }
 
       edit file = folder[write.file]
-      mark = if habits.has_unique_lines { ",{write.boot}" } else { "" }
-      file.text.add("{write.reading.uptime / 1000},{write.reading.source}{mark}\n")
-      file.uptimes.push(write.reading.uptime)
-      if file.text != before { all[write.boot].noticeable = write.index + 1 }
-      modified = if file_times is :by_host { write.time } else { write.reading.uptime }
+      file.text.add(write.text)
+      var uptime = write.time - all[write.boot].start
+      if write.index is some(index) {
+        uptime = all[write.boot].readings[index].uptime
+        file.uptimes.push(uptime)
+        if file.text != before { all[write.boot].noticeable = index + 1 }
+      }
+
+      modified = if file_times is :by_host { write.time } else { uptime }
       events.push((write.time, :write(write.file, file.text, modified)))
       done += 1
     }
@@ -198,17 +238,23 @@ pub fn play(
 }
 
 // How long the generator really ran between two times. The source changes at some time between two
-// readings, here `lead` milliseconds before the second.
+// readings, here `lead` milliseconds before the second, or at the first if they're closer than
+// that.
 pub fn generator_time(all: [TrueBoot], since: Int, until: Int, lead: Int) -> Int {
   var total = 0
   for boot in all {
     for at, reading in boot.readings {
       if reading.source is not :generator { continue }
-      from = if at == 0 { boot.start } else { boot.start + reading.uptime - lead }
-      to = boot.readings.get(at + 1).map(next => boot.start + next.uptime - lead) else boot.end
+      (from, to) = (boot.change_before(at, lead), boot.change_before(at + 1, lead))
       total += max(min(to, until) - max(from, since), 0)
     }
   }
 
   total
+}
+
+fn TrueBoot.change_before(self, index: Size, lead: Int) -> Int {
+  if index == 0 { return @start }
+  next = @readings.get(index) else return @end
+  @start + max(next.uptime - lead, Int(@readings[index - 1].uptime))
 }
