@@ -66,6 +66,20 @@ test "damage to the last two entries isn't taken for one torn entry" {
   expect Fs.files[path] == before
 }
 
+test "a damaged newline doesn't make the last two entries one torn entry" {
+  save_three()
+  Fs.files[path][finding(0).line().size + finding(1).line().size - 1] ^= 1
+  before = copy Fs.files[path]
+  expect open() fails Damaged { line: 2 }
+  expect Fs.files[path] == before
+}
+
+test "someone's own file named journal is refused, and left as it is" {
+  Fs.files[path] = copy "Dear diary\n".bytes
+  expect open() fails Damaged { line: 1 }
+  expect Fs.files[path] == "Dear diary\n".bytes
+}
+
 test "a missing entry is refused" {
   Fs.files[path] = (finding(0).line() + finding(2).line()).into_bytes()
   expect read("diary") fails Damaged { line: 2 }

@@ -36,3 +36,12 @@ for name in journal diary.txt; do
 done
 
 expect_exit 0 alias out
+
+# The limits can't see a hard link. The journal is refused, and diary.txt is replaced by a rename.
+mkdir hard-journal hard-diary
+ln card/LOG1.CSV hard-journal/journal
+ln card/LOG1.CSV hard-diary/diary.txt
+describe_card() { cat card/LOG1.CSV; }  # The count of its links may change.
+before=$(describe_card)
+expect_exit 1 card hard-journal
+expect_exit 0 card hard-diary
