@@ -80,6 +80,33 @@ test "someone's own file named journal is refused, and left as it is" {
   expect Fs.files[path] == "Dear diary\n".bytes
 }
 
+test "whichever byte is damaged, opening cuts off no more than the last entry" {
+  earlier = finding(0).line() + finding(1).line()
+  var damaged = (earlier + finding(2).line()).into_bytes()
+  damaged[each(0..damaged.size)] = each(0, '\n', 'a')
+  Fs.files[path] = damaged
+  _ = open() catch Damaged { .. } {}
+  expect Fs.files[path].starts_with(damaged[..earlier.size])
+}
+
+test "opening changes no file of lines that the watcher didn't write" (text: Text) {
+  Fs.files[path] = "{text}\n".into_bytes()
+  expect open() fails Damaged { line: 1 }
+  expect Fs.files[path] == "{text}\n".bytes
+}
+
+test "wherever a crash cuts an entry short, the watcher starts with those before it" {
+  saved = each(0, 1)
+  torn = finding(saved).line()
+  kept = each(0..torn.size)
+  zeros = "\0".repeat(each(0, torn.size - kept))
+  Fs.files[path] = concat([finding(0).line().repeat(saved), torn[..kept], zeros])
+
+  var journal = open()
+  journal.add(finding(saved))
+  expect saved_readings() == saved + 1
+}
+
 test "a missing entry is refused" {
   Fs.files[path] = (finding(0).line() + finding(2).line()).into_bytes()
   expect read("diary") fails Damaged { line: 2 }
