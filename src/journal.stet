@@ -22,7 +22,7 @@ pub data Entry {
 
 Entry is Json { is_saved = true }
 
-// A line before the end is damaged or missing. Going on without it would give wrong times.
+// A line before the end is damaged or missing, or the file isn't a journal at all.
 pub data Damaged { line: Int }
 
 Damaged is Shown {
@@ -44,29 +44,46 @@ fn intact_body(line: [u8]) -> [u8]? {
   if sum == checksum(body).bytes { body } else { none }
 }
 
-fn begins_like_entry(line: [u8]) -> Bool {
-  line.size > checksum_size and line[checksum_size..].starts_with(" \{")
+// Whether a line that starts with these bytes could be an entry. It may stop anywhere, and a crash
+// may have left zeros for the rest.
+fn begins_like_entry(bytes: [u8]) -> Bool {
+  (head, _) = bytes.first_items(checksum_size + 2).cut(0)
+  sum = head.first_items(checksum_size)
+  sum.all(byte => byte.to_digit(16) is not none)
+    and " \{".bytes.starts_with(head[sum.size..])
+    and bytes.first_items(checksum_size + 2)[head.size..].all(byte => byte == 0)
+}
+
+// Whether another entry begins after the one that these bytes start with. Quotes inside a string
+// are escaped, so no saved line can look like that.
+fn has_second_entry(bytes: [u8]) -> Bool {
+  rest = bytes.slice(checksum_size + 1, bytes.size) else return false
+  starts_a_line = bytes.split('\n').list()[1..].any(line => {
+    line.size > checksum_size and line[checksum_size..].starts_with(" \{")
+  })
+
+  // The newline before it may be what's damaged.
+  starts_a_line or ["logger", "quiet_at", "look"].any(field => rest.contains(" \{\"{field}\":"))
 }
 
 // Visits each entry in the first `size` bytes, with its line number, and returns where the last one
-// ends. A crash can only have torn the last entry, since each is synced before the next is added.
+// ends. What's after that has to be something that a crash could have left.
 fn each_entry<E>(file: io.File, size: Size, visit: fn(Entry, Int) fails E) -> Size {
-  var reader = file.reader(), offset: Size = 0, end: Size = 0, entries = 0
-  while reader.read_until('\n') is some(line) and offset + line.size < size {
-    is_next = offset == end
-    offset += line.size + 1
-    if not is_next {
-      if begins_like_entry(line) { fail Damaged { line: entries + 1 } }
-      continue
-    }
-
-    body = intact_body(line) else continue
+  var reader = file.reader(), end: Size = 0, entries = 0
+  while reader.read_until('\n') is some(line) and end + line.size < size {
+    body = intact_body(line) else break
     entries += 1
     entry = json.decode_saved<Entry>(body) catch _ { fail Damaged { line: entries } }
     visit(entry, entries)
-    end = offset
+    end += line.size + 1
   }
 
+  // A watcher that has just started may have cut it off.
+  rest = file.read_exact(end, size - end) else return end
+
+  // A crash can only tear one entry, since each is synced before the next is added.
+  is_journal = entries > 0 or begins_like_entry(rest)
+  if not is_journal or has_second_entry(rest) { fail Damaged { line: entries + 1 } }
   end
 }
 

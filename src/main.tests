@@ -299,7 +299,7 @@ test "a line that comes at any point in a look is found once, and in order" {
     look_once()
     wait(3m)
     log("LOG1", "60,grid")
-    operation = each(1..=60)
+    operation = each(1..=70)
     (_, paused) = sim.pause_at_file_operation(
       operation,
       1s,
@@ -310,7 +310,7 @@ test "a line that comes at any point in a look is found once, and in order" {
       },
     )
 
-    if operation == 60 { expect paused is none }  // So no operation was left out.
+    if operation == 70 { expect paused is none }  // So no operation was left out.
     if paused is none { return }
     look_once()
     expect stamps().map(line => line[2..])
