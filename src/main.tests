@@ -79,6 +79,20 @@ test "lines found after an absence get a range, which the next arrival narrows" 
   })
 }
 
+test "a new boot's line is saved, even if its file keeps the same size and time" {
+  with_tool(() => {
+    process = start_command(watch_command)
+    for volts in [229, 231] {
+      wait(1m)
+      write_log_file("LOG1", "0,grid,{volts}V\n", modified: 0, is_unread: false)
+    }
+
+    wait(2s)
+    stop(process)
+    expect stamps() == ["1,0,grid", "2,0,grid"]
+  })
+}
+
 test "what was there before the first look has no earliest time" {
   with_tool(() => {
     write_file("card/LOG1", "0,grid\n")
