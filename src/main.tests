@@ -488,3 +488,16 @@ test "households go through the whole program, on a machine that starts with a w
     }
   })
 }
+
+test "a running watcher saves every line, with file times from the logger's own clock" (
+  seed: u32,
+  opening: household.Opening,
+) {
+  set_time_limit(120s)
+  habits = Habits { has_unique_lines: true, is_always_watching: true, pace: :minutely, opening }
+  story = household.story(seed, habits, :by_logger)
+  with_tool(() => {
+    play(story, Machine { command: watch_command, is_following: true, rng: random.new(seed) })
+    expect stamps().size == story.boots.sum(boot => boot.readings.size)
+  })
+}
