@@ -3,6 +3,7 @@ import io
 import ./card { Card, Change }
 import ./clocks { MachineClock }
 import ./history { Look }
+import ./readings
 
 pub type Scanner {
   folder: Path,
@@ -58,10 +59,22 @@ fn Scanner.read_file(edit self, name: Str, stat: io.Stat, known: Card) {
   _ = @unreported.swap_remove(name)
 
   contents = io.read("{@folder}/{name}")
-  @read[name] = stat
+  if not could_change_unnoticed(contents) { @read[name] = stat }
   if known.change_to(name, contents, stat.modified.moment().ms()) is some(change) {
     @unreported[name] = change
   }
+}
+
+// A new boot can replace a file's only reading with one of the same size, and by the logger's clock
+// at the same time. A file with more readings is seen to shrink first.
+fn could_change_unnoticed(contents: [u8]) -> Bool {
+  var found = 0
+  for line in contents.split('\n') {
+    if readings.parse(line.utf8_lossy()) is not none { found += 1 }
+    if found > 1 { break }
+  }
+
+  found == 1
 }
 
 fn Scanner.list(self) -> Map<Text, io.Stat> {
