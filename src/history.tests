@@ -151,3 +151,13 @@ test "a file stays overtaken through a look that sees no files" {
   history.look_at(1200, [("1", lines(0, 2))])
   expect history.summary() == "[0, 1, 3] 994..1005" and history.out_of_turn.size == 1
 }
+
+test "a stray file that can't be read doesn't make a boot of each line" {
+  var history = History(Logger {})
+  for minute in 0..3 {
+    history.look_without(999 + minute * 60, "notes", [])
+    history.look_without(1000 + minute * 60, "notes", [("1", lines(0, minute))])
+  }
+
+  expect history.summary() == "[0, 1, 2] 994..1005"
+}
