@@ -79,6 +79,12 @@ test "a watcher that's always there doesn't need true times on the files" (
   }
 }
 
+test "a stray file that can't be read changes no boot and no range" (seed: u32, habits: Habits) {
+  stray: Text = each("a note", "notes")  // before the logger's files, and after them
+  expect household.play(seed, habits, _ => {}, strays: [stray]).history.boots
+    == household.play(seed, habits, _ => {}).history.boots
+}
+
 fn is_inside(inner: Range, outer: Range) -> Bool {
   outer.earliest <= inner.earliest and inner.latest <= outer.latest
 }

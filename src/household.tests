@@ -214,6 +214,7 @@ pub fn play(
   habits: Habits,
   after_look: fn(History),
   file_times: FileTimes = :by_host,
+  strays: [Text] = [],  // files that aren't the logger's, and can never be read
 ) -> Household {
   Story { boots, events } = story(seed, habits, file_times)
   var known = History(Logger { interval: habits.pace.interval, slack })
@@ -221,7 +222,8 @@ pub fn play(
   for (time, event) in events {
     match event {
       :write(name, text, modified) => folder[name] = (text, modified)
-      :look(unread) => {
+      :look(unread_logs) => {
+        unread = unread_logs + strays
         changes = folder.filter_map((name, file) => {
           if unread.has(name) { none } else { known.card.change_to(name, file.0, file.1) }
         })
