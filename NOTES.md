@@ -50,8 +50,8 @@ check it against the real one. These matter most:
   machine that was paused.
 - A logger's folder or file that can't be read is reported once and waited for. With `--once` that's
   a failure. The other files are still saved, after the unreadable one has had a second try.
-- While any file can't be read, even one that isn't the logger's, new lines' ranges reach back to
-  the last look that read them all, and no time counts as "no power".
+- While any file can't be read, even one that isn't the logger's, no time counts as "no power". A
+  new line's range reaches back to the last look that could read its own file.
 - If readings are found in other files while one can't be read, nothing says where its own new
   readings belong. They're listed last, marked `out_of_turn`, with no boot and no times. They count
   toward no day, and the diary says how many there are.

@@ -10,7 +10,7 @@ pub data Look {
   began: Time,
   ended: Time,
   changes: List<Change> = [],
-  // Whether some file couldn't be read. The look then doesn't show that a line wasn't there yet.
+  // Whether some file couldn't be read. The look then doesn't show that the logger was silent.
   is_partial: Bool = false,
   // Which ones. It's empty if the look could see no file at all.
   unread: List<Text> = [],
@@ -26,15 +26,19 @@ pub type History {
   // boot. Taking them for the newest could give them, and the boots around them, wrong times.
   pub readonly out_of_turn: List<Reading> = [],
   pub readonly last_look: Time? = none,
-  // The files that have stayed unread while readings were found in others.
-  overtaken: Set<Text> = Set(),
-  // Any line that's found from now on arrived after this.
-  last_whole_look: Time? = none,
+  // Any line that's found from now on arrived after this, unless its file is in `unread`.
+  last_read: Time? = none,
+  unread: Map<Text, UnreadFile> = Map(),
   quiet_since: Time? = none,
   // Just past the last boot's last reading.
   cursor: Position? = none,
 }
   claim are_apart(@blackouts)
+
+data UnreadFile {
+  last_read: Time?,
+  is_overtaken: Bool,  // whether readings have been found in other files since then
+}
 
 // Whether each ends before the next begins, so that no time is counted twice.
 pub spec fn are_apart(blackouts: [Range]) -> Bool {
@@ -79,10 +83,9 @@ pub fn History.add(edit self, look: Look) {
   news = @apply_changes(look)
   for run in @card.new_runs(news, @cursor, @logger.longest_gap()) { @add_run(run, look) }
 
-  @note_overtaken(look, has_news: not news.is_empty())
+  @note_unread(look, has_news: not news.is_empty())
   @note_silence(look)
   @last_look = look.ended
-  if not look.is_partial { @last_whole_look = look.began }
 }
 
 // Returns where the readings begin that are newer than all that were found before.
@@ -91,7 +94,7 @@ fn History.apply_changes(edit self, look: Look) -> List<Position> {
   var news = List<Position>()
   for change in look.changes {
     position = @card.apply(change) else continue
-    if @overtaken.has(change.name) {
+    if @is_overtaken(change.name) {
       @out_of_turn.append(@card.set_aside(position))
     } else {
       news.push(position)
@@ -101,10 +104,22 @@ fn History.apply_changes(edit self, look: Look) -> List<Position> {
   news
 }
 
-fn History.note_overtaken(edit self, look: Look, has_news: Bool) {
+fn History.is_overtaken(self, name: Str) -> Bool { @unread.get(name)?.is_overtaken else false }
+
+// When a look last showed that this file had nothing more in it.
+fn History.last_read_of(self, name: Str) -> Time? {
+  if @unread.get(name) is some(file) { file.last_read } else { @last_read }
+}
+
+fn History.note_unread(edit self, look: Look, has_news: Bool) {
   saw_no_file = look.is_partial and look.unread.is_empty()
   if saw_no_file { return }
-  @overtaken = Set.of(look.unread.filter(name => has_news or @overtaken.has(name)))
+  @unread = Map.of(look.unread, name => {
+    is_overtaken = has_news or @is_overtaken(name)
+    (name, UnreadFile { last_read: @last_read_of(name), is_overtaken })
+  })
+
+  @last_read = look.began
 }
 
 fn History.add_run(edit self, run: Run, look: Look) {
@@ -114,8 +129,8 @@ fn History.add_run(edit self, run: Run, look: Look) {
 
   first = run.readings[0].uptime
   last = run.readings[run.readings.size - 1].uptime
-  evidence =
-    Evidence.of_arrival(run.first_new.uptime, last, @last_whole_look, look.ended, @logger.slack)
+  absent_at = @last_read_of(run.first_new_at.file)
+  evidence = Evidence.of_arrival(run.first_new.uptime, last, absent_at, look.ended, @logger.slack)
   may_continue = @cursor is some(cursor)
     and not run.first_new_at.is_before(cursor)
     and @boots.last() is some(previous)
