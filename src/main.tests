@@ -396,6 +396,19 @@ test "a full disk stops the watcher with a message, and the next run catches up"
   })
 }
 
+test "a share that drops isn't a blackout, even if there's a file under its mount point" {
+  with_tool(() => {
+    log("LOG1", "0,generator")
+    look_once()
+    remove_file("card/LOG1")
+    write_file("card/NOT_MOUNTED", "")
+    look_once()
+    wait(1h)
+    look_once()
+    expect run_command("diary --diary out").stdout.contains("no power 0h00m")
+  })
+}
+
 // The computer that the watcher runs on. It has no clock battery, and loses power whenever the
 // watcher is away.
 type Machine {
