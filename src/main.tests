@@ -409,6 +409,36 @@ test "a share that drops isn't a blackout, even if there's a file under its moun
   })
 }
 
+// What's left of the logger's folder while its card is out of reach.
+type Remains = nothing | empty_folder | other_file | unreadable_file
+
+fn take_card_away(remains: Remains) {
+  remove_file("card/LOG1")
+  if remains is :nothing { main_host().run_function(() => io.remove("card")) }
+  if remains is :other_file | :unreadable_file { write_file("card/other", "not mounted\n") }
+  if remains is :unreadable_file { set_mode("other", 0) }
+}
+
+test "looks that can't reach the logger's files say nothing about the power or the boots" {
+  (remains, was_emptied) = (each(Remains.all), each(false, true))
+  with_tool(() => {
+    process = start_command(watch_command)
+    wait(10.5s)
+    log("LOG1", "0,grid")
+    wait(5s)
+    if was_emptied { write_file("card/LOG1", "") }
+    wait(5s)
+    take_card_away(remains)
+    wait(10m)
+    if read_file("card/other") is not none { remove_file("card/other") }
+    write_file("card/LOG1", "0,generator\n")
+    wait(2s)
+    stop(process)
+    expect readings().ends_with("2,0,generator,10:05:20,10:00:14,10:10:26,")
+    expect run_command("diary --diary out").stdout.contains("no power 0h00m")
+  })
+}
+
 // The computer that the watcher runs on. It has no clock battery, and loses power whenever the
 // watcher is away.
 type Machine {
