@@ -50,6 +50,8 @@ check it against the real one. These matter most:
   machine that was paused.
 - A logger's folder or file that can't be read is reported once and waited for. With `--once` that's
   a failure. The other files are still saved, after the unreadable one has had a second try.
+- A folder that has none of the files in which readings have been seen may be a share that has
+  dropped, so looks at it narrow no range and find no blackout.
 - While any file can't be read, even one that isn't the logger's, no time counts as "no power". A
   new line's range reaches back to the last look that could read its own file.
 - If readings are found in other files while one can't be read, nothing says where its own new

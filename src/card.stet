@@ -12,7 +12,8 @@ type File {
   text: Text = "",  // only whole lines
   readings: List<Reading> = [],
   modified: Time = 0,
-  set_aside: Size = 0,  // how many of its first readings no run may have
+  is_log: Bool = false,  // whether it has ever had a reading
+  set_aside: Size = 0,   // how many of its first readings no run may have
 }
 
 pub type Card {
@@ -24,7 +25,12 @@ pub type Card {
 
 pub fn Card.new() -> Card { Card {} }
 
-pub fn Card.is_empty(self) -> Bool { @files.is_empty() }
+// Whether a folder with these files has none of the logger's. It may then be the mount point of a
+// share that has dropped.
+pub fn Card.is_missing_from(self, names: [Text]) -> Bool {
+  if names.is_empty() { return not @files.is_empty() }
+  @files.any(file => file.is_log) and not names.any(name => @file(name)?.is_log else false)
+}
 
 // The place just before a file's reading of that index.
 pub data Position { file: Text, index: Size }
@@ -116,6 +122,7 @@ pub fn Card.apply(edit self, change: Change) -> Position? {
   for line in change.added.lines() {
     if readings.parse(line) is some(reading) {
       file.readings.push(reading)
+      file.is_log = true
     } else if not line.is_blank() {
       @unreadable_lines += 1
     }

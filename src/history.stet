@@ -12,7 +12,7 @@ pub data Look {
   changes: List<Change> = [],
   // Whether some file couldn't be read. The look then doesn't show that the logger was silent.
   is_partial: Bool = false,
-  // Which ones. It's empty if the look could see no file at all.
+  // Which ones. It's empty if the look could see none of the logger's files.
   unread: List<Text> = [],
 }
 

@@ -45,12 +45,10 @@ pub fn Scanner.scan(edit self, known: Card, clock: MachineClock) -> Scan? {
   if not is_quiet and @list() != listing { return none }
   changes = replace(edit @unreported, Map()).values()
 
-  // An empty folder where there were files may be the mount point of a share that has dropped.
-  is_partial = unreadable is not none or (listing.is_empty() and not known.is_empty())
-  Scan {
-    look: Look { began, ended: clock.now(), changes, is_partial, unread: @unread },
-    unreadable,
-  }
+  is_card_missing = known.is_missing_from(listing.keys())
+  is_partial = is_card_missing or unreadable is not none
+  unread: List<Text> = if is_card_missing { [] } else { @unread }
+  Scan { look: Look { began, ended: clock.now(), changes, is_partial, unread }, unreadable }
 }
 
 fn Scanner.read_file(edit self, name: Str, stat: io.Stat, known: Card) {
