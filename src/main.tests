@@ -439,6 +439,20 @@ test "looks that can't reach the logger's files say nothing about the power or t
   })
 }
 
+test "a date that's set while the logger's folder is missing still corrects the readings" {
+  with_tool(() => {
+    log("LOG1", "0,grid")
+    process = start_command(watch_command)
+    wait(10s)
+    take_card_away(:nothing)
+    wait(2s)
+    move_clock(3h)
+    wait(2s)
+    expect readings() == "1,0,grid,13:00:05,,13:00:06,"
+    stop(process)
+  })
+}
+
 // The computer that the watcher runs on. It has no clock battery, and loses power whenever the
 // watcher is away.
 type Machine {
