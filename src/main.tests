@@ -453,6 +453,37 @@ test "a date that's set while the logger's folder is missing still corrects the 
   })
 }
 
+test "a new date or option is remembered, however the card is out of reach" {
+  remains = each(Remains.all)
+  (moved, options, expected) = each(
+    (3h, "", "1,0,grid,13:00:05,,13:00:06,"),
+    (0s, "--slack 30s", "1,0,grid,10:00:30,,10:00:31,"),
+  )
+
+  with_tool(() => {
+    log("LOG1", "0,grid")
+    look_once()
+    take_card_away(remains)
+    move_clock(moved)
+    _ = run_command("{watch_command} --once {options}")
+    power_loss()
+    expect readings() == expected
+    expect read_file("out/diary.txt") == run_command("diary --diary out").stdout
+  })
+}
+
+test "a folder that's missing for a while, and comes back unchanged, shows a blackout" {
+  with_tool(() => {
+    log("LOG1", "0,grid")
+    look_once()
+    wait(30m)
+    expect run_command("watch --logger gone --diary out --once").exit_code == 1
+    wait(30m)
+    look_once()
+    expect run_command("diary --diary out").stdout.contains("no power 0h57m")
+  })
+}
+
 // The computer that the watcher runs on. It has no clock battery, and loses power whenever the
 // watcher is away.
 type Machine {
