@@ -122,22 +122,30 @@ pub fn read(folder: Path) -> History {
 }
 
 // The journal, open for adding to. Only one watcher can have it open.
-pub type Journal { log: io.Appender, state: State }
+pub type Journal { log: io.Appender, state: State, saved_logger: Logger }
 
 // `new_logger` is given the saved description of the logger, and returns the one to use.
 pub fn Journal.open(folder: Path, new_logger: fn(Logger) -> Logger) -> Journal {
   io.make_folders(folder)
   var log = io.open_appender("{folder}/journal", wait: 0s)
-  (state, end) = replay(log.file, new_logger)
+  var saved_logger = Logger {}
+  (state, end) = replay(log.file, saved => {
+    saved_logger = saved
+    new_logger(saved)
+  })
+
   if end < log.size {
     Log.line("dropping an unfinished entry from the end of the journal")
     log.cut_to(end)
   }
 
-  Journal { log, state }
+  Journal { log, state, saved_logger }
 }
 
 pub fn Journal.history(self) -> read History { @state.history }
+
+// Whether the history uses a description of the logger that no entry has yet.
+pub fn Journal.has_new_logger(self) -> Bool { @state.history.logger != @saved_logger }
 
 // How far the machine's date has been moved since the last entry, if it has.
 pub fn Journal.correction(self, clock: MachineClock) -> Int? { @state.corrections.would_add(clock) }
@@ -149,6 +157,7 @@ pub fn Journal.add(edit self, entry: Entry) {
 
   @log.add(entry.line())
   @log.sync()
+  @saved_logger = entry.logger else @saved_logger
   if @correction(entry.clock) is none {
     @state.corrections.note(@state.entries + 1, entry.clock)
     @state.apply(entry)

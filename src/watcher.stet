@@ -6,8 +6,9 @@ import zone { Zone }
 import ./clocks { MachineClock }
 import ./diary
 import ./evidence { Time }
+import ./history { Look }
 import ./journal { Entry, Journal }
-import ./scanner { Scanner }
+import ./scanner { Scan, Scanner }
 
 // The longest wait between looks. Linux wakes us sooner for a local folder, but it doesn't hear of
 // writes to a network share. The looks that find nothing are also what shows how late a line came.
@@ -101,8 +102,14 @@ fn Watcher.write_diary(edit self) {
 fn Watcher.look(edit self, must_save: Bool) -> Bool {
   clock = MachineClock { boot_id: @boot_id, started: clocks.machine_started() }
   scan = @scanner.scan(@journal.history().card, clock) catch e {
-    @note_trouble(e)
-    return true
+    if @journal.correction(clock) is none and not @journal.has_new_logger() {
+      @note_trouble(e)
+      return true
+    }
+
+    // There's nothing to save of the folder, but a new date or option mustn't be forgotten.
+    now = clock.now()
+    some(Scan { look: Look { began: now, ended: now, is_partial: true }, unreadable: e })
   } else return false
 
   @note_trouble(scan.unreadable)
