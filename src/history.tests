@@ -161,3 +161,15 @@ test "a stray file that can't be read doesn't make a boot of each line" {
 
   expect history.summary() == "[0, 1, 2] 994..1005"
 }
+
+test "a power cut that leaves junk in place of the last line doesn't repeat the boot" {
+  var history = watched_boot()
+  history.find_damage("1", "0,grid\n6\0\0\n", modified: 1_060_000)
+  expect history.summary() == "[0, 1] 994..1005"
+}
+
+// Looks at one file, a day later.
+fn History.find_damage(edit self, name: Str, contents: [u8], modified: Time) {
+  changes = [name].filter_map(file => @card.change_to(file, contents, modified))
+  @add(Look { began: 86_400_000, ended: 86_400_000, changes })
+}
