@@ -173,3 +173,18 @@ fn History.find_damage(edit self, name: Str, contents: [u8], modified: Time) {
   changes = [name].filter_map(file => @card.change_to(file, contents, modified))
   @add(Look { began: 86_400_000, ended: 86_400_000, changes })
 }
+
+test "however much of a file's end turns to junk, the boots stay as they were" (
+  kept: u8,
+  junk: List<List<u8>>,
+) {
+  var history = History(Logger {})
+  history.watch_at(3000, [("1", lines(0, 9)), ("2", lines(10, 30))])
+  before = copy history.boots
+
+  // Junk that spells a reading is one, and it can't without a comma.
+  junk_lines = junk.map(line => concat(["?", line.filter(byte => byte != ','), "\n"]))
+  damaged = concat([lines(10, 30).first_bytes(kept), junk_lines.join([])])
+  history.find_damage("2", damaged, modified: each(2_000_000, 3_000_000))
+  expect history.boots == before
+}
