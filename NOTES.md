@@ -32,7 +32,8 @@ check it against the real one. These matter most:
 - A line counts once its newline is there. One that isn't a reading is saved, and the diary says
   how many there were.
 - A file that's rewritten with exactly what it held isn't noticed until that boot writes something
-  else. Nor is one that has only lost its end, unless its modification time is later.
+  else. Nor is one whose end has only been lost or turned to junk, unless its modification time is
+  later.
 - Lines that seem to carry on a boot are listed as a boot of their own, marked `may_continue`, if a
   restart had time to write the same lines. A later arrival may join or part the two, so the boots'
   numbers can change.

@@ -95,12 +95,25 @@ pub fn Card.change_to(self, name: Str, contents: [u8], modified: Time) -> Change
     return Change { name, kept: known.text.size, added, modified }
   }
 
-  // A power cut can take the last lines off a file. What's left of it isn't news.
-  if known.text.starts_with(text) and modified <= known.modified {
-    return Change { name, kept: text.size, added: "", modified }
+  // A power cut can take the last lines off a file, or turn them to junk. What's left isn't news.
+  kept = shared_lines_size(text, known.text)
+  added = text[kept..]
+  if modified <= known.modified and not added.lines().any(line => readings.is_reading(line)) {
+    return Change { name, kept, added, modified }
   }
 
   Change { name, kept: 0, added: text, modified }
+}
+
+// The size of the whole lines that both begin with.
+fn shared_lines_size(a: Str, b: Str) -> Size {
+  var size: Size = 0
+  for at, byte in a.bytes {
+    if b.get(at) != byte { break }
+    if byte == '\n' { size = at + 1 }
+  }
+
+  size
 }
 
 // A change that keeps bytes which the file never had, so some change before it is missing.

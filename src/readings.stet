@@ -20,6 +20,8 @@ pub fn parse(line: Str) -> Reading? {
   Reading { uptime: Int(seconds) * 1000, source }
 }
 
+pub fn is_reading(line: Str) -> Bool { parse(line) is not none }
+
 test "a line has whole seconds and a source" {
   expect parse("0,grid") == Reading { uptime: 0, source: :grid }
   expect parse(" 0060 , Battery\r") == Reading { uptime: 60_000, source: :battery }

@@ -68,7 +68,7 @@ fn Scanner.read_file(edit self, name: Str, stat: io.Stat, known: Card) {
 fn could_change_unnoticed(contents: [u8]) -> Bool {
   var found = 0
   for line in contents.split('\n') {
-    if readings.parse(line.utf8_lossy()) is not none { found += 1 }
+    if readings.is_reading(line.utf8_lossy()) { found += 1 }
     if found > 1 { break }
   }
 
