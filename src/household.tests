@@ -19,6 +19,7 @@ pub data Habits {
   // different stamps in each boot.
   is_uneven: Bool = false,
   opening: Opening = :with_first_line,
+  has_garbled_lines: Bool = false,
 }
 
 // When the logger empties a file. If that's ahead of its first reading, a look can come between.
@@ -129,7 +130,12 @@ fn make_writes(all: [TrueBoot], habits: Habits, edit rng: random.Rng) -> List<Wr
 
       text = "{reading.uptime / 1000},{reading.source}{mark}\n"
       room -= if habits.is_uneven { text.size } else { usual_line_size }
-      writes.push(Write { time, boot: number, index, text, file, is_first })
+      write = Write { time, boot: number, index, text, file, is_first }
+
+      // README.md takes it for granted that no change of source goes unrecorded.
+      is_switch = index > 0 and boot.readings[index - 1].source != reading.source
+      is_garbled = habits.has_garbled_lines and not is_switch and rng.chance(0.1)
+      writes.push(if is_garbled { Write { ..write, index: none, text: "#{text}" } } else { write })
     }
   }
 
