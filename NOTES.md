@@ -30,7 +30,7 @@ check it against the real one. These matter most:
 - Every regular file directly in the logger's folder is read, unless its name begins with `.` or
   ends with `~`. A file that's renamed there counts as a new one.
 - A line counts once its newline is there. One that isn't a reading is saved, and the diary says
-  how many there were.
+  how many there were. Where two files meet, each such line, even a header, may stand for a reading.
 - A file that's rewritten with exactly what it held isn't noticed until that boot writes something
   else. Nor is one whose end has only been lost or turned to junk, unless its modification time is
   later.

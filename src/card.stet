@@ -253,20 +253,36 @@ pub fn Card.run_up_to(self, end: Position, longest_gap: Int) -> List<Reading> {
 
 // Goes back from file `last`, as far as `floor` at most, while each file carries on from the one
 // before it. Files without readings are passed over, and so are unread ones, which may fill a gap
-// of any length.
+// of any length. Each garbled line in between may have been a reading, and fills one more step.
 fn Card.chain_start(self, last: Size, floor: Int, longest_gap: Int) -> Size {
-  var first = last, allowed_gap = longest_gap
+  var first = last, garbled = 0, has_unread = false
   for at in reverse floor..last {
-    if @unread.has(@files[at].name) {
-      allowed_gap = Int.max_value()
-    } else if not @files[at].readings.is_empty() {
-      if not @files[first].carries_on_from(@files[at], allowed_gap) { break }
-      first = at
-      allowed_gap = longest_gap
+    file = @files[at]
+    if @unread.has(file.name) {
+      has_unread = true
+      continue
     }
+
+    garbled += file.garbled_at_end()
+    if file.readings.is_empty() { continue }
+
+    steps = 1 + garbled + @files[first].garbled_at_start()
+    allowed_gap = if has_unread { Int.max_value() } else { steps * longest_gap }
+    if not @files[first].carries_on_from(file, allowed_gap) { break }
+    (first, garbled, has_unread) = (at, 0, false)
   }
 
   first
+}
+
+fn File.garbled_at_start(self) -> Int { count_garbled(@text.lines()) }
+
+fn File.garbled_at_end(self) -> Int { count_garbled(@text.lines().reversed()) }
+
+// How many lines that aren't blank come before the first reading.
+fn count_garbled(lines: [Str]) -> Int {
+  end = lines.find_where(line => readings.is_reading(line)) else lines.size
+  lines[..end].count(line => not line.is_blank())
 }
 
 // FAT rounds a file's time by up to this much.
