@@ -200,6 +200,18 @@ test "a file that's read at one try and fails at the next loses no line" {
   })
 }
 
+test "a line that's read at one try and overwritten before the next is saved" {
+  with_tool(() => {
+    lock_the_middle_file()
+    process = start_command(watch_command)
+    wait(0.5s)
+    write_file("card/LOG1", "")
+    wait(2s)
+    stop(process)
+    expect stamps() == ["1,0,grid", "1,120,grid"]
+  })
+}
+
 test "a logger's folder that's missing is reported once, and waited for" {
   with_tool(() => {
     process = start_command("watch --logger later --diary out")
