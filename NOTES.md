@@ -51,6 +51,8 @@ check it against the real one. These matter most:
   machine that was paused.
 - A logger's folder or file that can't be read is reported once and waited for. With `--once` that's
   a failure. The other files are still saved, after the unreadable one has had a second try.
+- A look during which any file changed is taken again, so a file that never rests holds up the rest.
+  What it read is saved anyway if the next try finds that some of those readings have gone.
 - A folder that has none of the files in which readings have been seen may be a share that has
   dropped, so looks at it narrow no range and find no blackout.
 - While any file can't be read, even one that isn't the logger's, no time counts as "no power". A

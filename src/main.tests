@@ -196,7 +196,7 @@ test "a file that's read at one try and fails at the next loses no line" {
     for name in ["LOG2", "LOG3"] { set_mode(name, 0o644) }
     wait(2s)
     stop(process)
-    expect stamps() == ["1,0,grid", ",60,grid", ",120,grid", ",180,grid"]
+    expect stamps() == ["1,0,grid", "1,120,grid", "1,180,grid", ",60,grid"]
   })
 }
 

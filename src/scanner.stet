@@ -2,6 +2,7 @@
 import io
 import ./card { Card, Change }
 import ./clocks { MachineClock }
+import ./evidence { Time }
 import ./history { Look }
 import ./readings
 
@@ -10,57 +11,89 @@ pub type Scanner {
   // Each file as it was when it was last read, so that it needn't be read at every look.
   read: Map<Text, io.Stat> = Map(),
   // These outlast a look that has to be taken again, or a slow folder might never be caught still.
-  unreported: Map<Text, Change> = Map(),
+  unreported: Map<Text, Contents> = Map(),
   unread: List<Text> = [],  // the files that the last try couldn't read
+  put_off: Try? = none,     // the last try, if it wasn't reported
 }
+
+data Contents { bytes: List<u8>, modified: Time }
+
+// The scan's changes are left out, since they depend on what has been reported by then.
+data Try { scan: Scan, files: Map<Text, Contents> }
 
 pub fn Scanner.new(folder: Path) -> Scanner { Scanner { folder } }
 
-// `unreadable` is one of the failures that made the look partial.
-pub data Scan { look: Look, unreadable: io.Error? }
+pub data Scan {
+  look: Look,
+  clock: MachineClock,        // the one that the look's times are by
+  unreadable: io.Error?,      // one of the failures that made the look partial
+  is_outdated: Bool = false,  // whether the folder is known to have changed since
+}
 
 // Returns how the folder differs from `known`, which has to take in the changes before the next
 // call. Returns none if the folder changed meanwhile, since files read at different moments could
 // show a later line without an earlier one. For the same reason, it returns none to give a file
-// that has just failed a second chance.
+// that has just failed a second chance. But if the next try finds that some of the readings have
+// gone, it returns what this one found.
 pub fn Scanner.scan(edit self, known: Card, clock: MachineClock) -> Scan? {
+  earlier = @put_off.take()?.compared_with(known)
   began = clock.now()
   listing = @list()
   var unreadable: io.Error? = none
   failed_before = replace(edit @unread, [])
   for name, stat in listing {
     if @read.get(name) != stat {
-      @read_file(name, stat, known) catch e {
+      @read_file(name, stat) catch e {
         unreadable = e
         @unread.push(name)
       }
     }
   }
 
-  if not @unreported.is_empty() and not Set.of(failed_before).has_all(Set.of(@unread)) {
-    return none
-  }
-
-  is_quiet = @unreported.is_empty() and unreadable is none
-  if not is_quiet and @list() != listing { return none }
-  changes = replace(edit @unreported, Map()).values()
-
   is_card_missing = known.is_missing_from(listing.keys())
   is_partial = is_card_missing or unreadable is not none
   unread: List<Text> = if is_card_missing { [] } else { @unread }
-  Scan { look: Look { began, ended: clock.now(), changes, is_partial, unread }, unreadable }
+  look = Look { began, ended: clock.now(), is_partial, unread }
+  this_try = Try { scan: Scan { look, clock, unreadable }, files: @unreported }
+  scan = this_try.compared_with(known)
+  if earlier is some(found) and has_lost_readings(found.look, scan.look) {
+    @put_off = this_try
+    return Scan { ..found, is_outdated: true }
+  }
+
+  has_changes = not scan.look.changes.is_empty()
+  has_just_failed = not Set.of(failed_before).has_all(Set.of(@unread))
+  is_quiet = not has_changes and unreadable is none
+  if (has_changes and has_just_failed) or (not is_quiet and @list() != listing) {
+    @put_off = this_try
+    return none
+  }
+
+  @unreported = Map()
+  scan
 }
 
-fn Scanner.read_file(edit self, name: Str, stat: io.Stat, known: Card) {
+fn Try.compared_with(self, known: Card) -> Scan {
+  changes = @files.filter_map((name, file) => known.change_to(name, file.bytes, file.modified))
+  Scan { ..@scan, look: Look { ..@scan.look, changes } }
+}
+
+fn has_lost_readings(earlier: Look, later: Look) -> Bool {
+  added = Map.of(later.changes, change => (change.name, change.added))
+  earlier.changes.any(change => {
+    is_still_there = added.get(change.name)?.starts_with(change.added) else false
+    not is_still_there and change.added.lines().any(line => readings.is_reading(line))
+  })
+}
+
+fn Scanner.read_file(edit self, name: Str, stat: io.Stat) {
   // What an earlier try read is out of date, even if this one fails.
   _ = @read.swap_remove(name)
   _ = @unreported.swap_remove(name)
 
-  contents = io.read("{@folder}/{name}")
-  if not could_change_unnoticed(contents) { @read[name] = stat }
-  if known.change_to(name, contents, stat.modified.moment().ms()) is some(change) {
-    @unreported[name] = change
-  }
+  bytes = io.read("{@folder}/{name}")
+  if not could_change_unnoticed(bytes) { @read[name] = stat }
+  @unreported[name] = Contents { bytes, modified: stat.modified.moment().ms() }
 }
 
 // A new boot can replace a file's only reading with one of the same size, and by the logger's clock

@@ -109,13 +109,13 @@ fn Watcher.look(edit self, must_save: Bool) -> Bool {
 
     // There's nothing to save of the folder, but a new date or option mustn't be forgotten.
     now = clock.now()
-    some(Scan { look: Look { began: now, ended: now, is_partial: true }, unreadable: e })
+    some(Scan { look: Look { began: now, ended: now, is_partial: true }, clock, unreadable: e })
   } else return false
 
   @note_trouble(scan.unreadable)
   look = scan.look
   is_due = @saved_at is not some(time) or (Clock.monotonic() - time).ms() >= heartbeat
-  correction = @journal.correction(clock)
+  correction = @journal.correction(scan.clock)
   if correction is some(by) {
     Log.line(
       "the clock was moved by {Duration.from_ms(by)}, and so are the times since the machine started"
@@ -125,14 +125,14 @@ fn Watcher.look(edit self, must_save: Bool) -> Bool {
 
   if must_save or is_due or correction is not none or not look.changes.is_empty() {
     logger = if @saved_at is none { some(@journal.history().logger) } else { none }
-    @journal.add(Entry { logger, quiet_at: @quiet_at.take(), look, clock })
+    @journal.add(Entry { logger, quiet_at: @quiet_at.take(), look, clock: scan.clock })
     @saved_at = Clock.monotonic()
     @is_diary_stale = true
   } else if not look.is_partial {
     @quiet_at = look.began
   }
 
-  true
+  not scan.is_outdated
 }
 
 fn Watcher.note_trouble(edit self, trouble: io.Error?) {
