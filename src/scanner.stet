@@ -18,7 +18,7 @@ pub type Scanner {
 
 data Contents { bytes: List<u8>, modified: Time }
 
-// The scan's changes are left out, since they depend on what has been reported by then.
+// It keeps the files, since their changes depend on what has been reported meanwhile.
 data Try { scan: Scan, files: Map<Text, Contents> }
 
 pub fn Scanner.new(folder: Path) -> Scanner { Scanner { folder } }
@@ -36,7 +36,7 @@ pub data Scan {
 // that has just failed a second chance. But if the next try finds that some of the readings have
 // gone, it returns what this one found.
 pub fn Scanner.scan(edit self, known: Card, clock: MachineClock) -> Scan? {
-  earlier = @put_off.take()?.compared_with(known)
+  earlier = @put_off.take().map(last => last.scan.with_changes(last.files, known))
   began = clock.now()
   listing = @list()
   var unreadable: io.Error? = none
@@ -54,10 +54,9 @@ pub fn Scanner.scan(edit self, known: Card, clock: MachineClock) -> Scan? {
   is_partial = is_card_missing or unreadable is not none
   unread: List<Text> = if is_card_missing { [] } else { @unread }
   look = Look { began, ended: clock.now(), is_partial, unread }
-  this_try = Try { scan: Scan { look, clock, unreadable }, files: @unreported }
-  scan = this_try.compared_with(known)
+  scan = Scan { look, clock, unreadable }.with_changes(@unreported, known)
   if earlier is some(found) and has_lost_readings(found.look, scan.look) {
-    @put_off = this_try
+    @put_off = Try { scan, files: @unreported }
     return Scan { ..found, is_outdated: true }
   }
 
@@ -65,7 +64,7 @@ pub fn Scanner.scan(edit self, known: Card, clock: MachineClock) -> Scan? {
   has_just_failed = not Set.of(failed_before).has_all(Set.of(@unread))
   is_quiet = not has_changes and unreadable is none
   if (has_changes and has_just_failed) or (not is_quiet and @list() != listing) {
-    @put_off = this_try
+    @put_off = Try { scan, files: @unreported }
     return none
   }
 
@@ -73,9 +72,9 @@ pub fn Scanner.scan(edit self, known: Card, clock: MachineClock) -> Scan? {
   scan
 }
 
-fn Try.compared_with(self, known: Card) -> Scan {
-  changes = @files.filter_map((name, file) => known.change_to(name, file.bytes, file.modified))
-  Scan { ..@scan, look: Look { ..@scan.look, changes } }
+fn Scan.with_changes(self, files: Map<Text, Contents>, known: Card) -> Scan {
+  changes = files.filter_map((name, file) => known.change_to(name, file.bytes, file.modified))
+  Scan { ..self, look: Look { ..@look, changes } }
 }
 
 fn has_lost_readings(earlier: Look, later: Look) -> Bool {
