@@ -384,6 +384,27 @@ test "when the machine learns the date, what it saw since it started is moved to
   })
 }
 
+// A line arrives at 10:00:10, on a machine that has just started with its date out by `error`.
+// Returns the readings once the date has been put right.
+fn readings_after_wrong_date(error: Duration, until_set: Duration) -> Text {
+  move_clock(error)
+  process = start_command(watch_command)
+  wait(10.5s)
+  log("LOG1", "0,grid")
+  wait(2s)
+  stop(process)
+  wait(until_set)
+  move_clock(0s - error)
+  look_once()
+  readings()
+}
+
+test "a date that was only 40s behind is corrected too" {
+  with_tool(() => {
+    expect readings_after_wrong_date(0s - 40s, 1m) == "1,0,grid,10:00:10,10:00:05,10:00:16,"
+  })
+}
+
 test "what an earlier run of the machine saw isn't moved" {
   with_tool(() => {
     log("LOG1", "0,grid")
