@@ -395,13 +395,32 @@ fn readings_after_wrong_date(error: Duration, until_set: Duration) -> Text {
   stop(process)
   wait(until_set)
   move_clock(0s - error)
-  look_once()
+  expect run_command("{watch_command} --once").exit_code == 0  // It logs the correction.
   readings()
 }
 
 test "a date that was only 40s behind is corrected too" {
   with_tool(() => {
     expect readings_after_wrong_date(0s - 40s, 1m) == "1,0,grid,10:00:10,10:00:05,10:00:16,"
+  })
+}
+
+test "any error that drift couldn't explain is corrected" (seconds: u8, minutes: u8) {
+  error = Duration.from_seconds((3 + Int(seconds)) * each(-1, 1))
+  with_tool(() => {
+    expect readings_after_wrong_date(error, Int(minutes) * 1m)
+      == "1,0,grid,10:00:10,10:00:05,10:00:16,"
+  })
+}
+
+test "mending a week's drift doesn't move what was seen at its start" {
+  with_tool(() => {
+    log("LOG1", "0,grid")
+    look_once()
+    wait(7 * 24h)
+    move_clock(each(30s, 0s - 30s))
+    look_once()
+    expect readings() == "1,0,grid,10:00:05,,10:00:06,"
   })
 }
 
