@@ -46,9 +46,9 @@ check it against the real one. These matter most:
   apart say nothing about the time between them.
 - "No power" is a time in which no file changed, less one and a half intervals and the slack at
   each end. Today's figures stop at the last look.
-- If the machine's date is moved by a minute or more, the new date is believed for all that was seen
-  since the machine started. That suits a computer with no clock battery. It's wrong for a virtual
-  machine that was paused.
+- If the machine's date is moved by more than drift explains, the new date is believed for all that
+  was seen since the machine started. That suits a computer with no clock battery. It's wrong for a
+  virtual machine that was paused, or for one that drifted by a minute or more.
 - A logger's folder or file that can't be read is reported once and waited for. With `--once` that's
   a failure. The other files are still saved, after the unreadable one has had a second try.
 - A look during which any file changed is taken again, so a file that never rests holds up the rest.

@@ -9,13 +9,15 @@ import ./evidence { Time }
 // says that it began.
 pub data MachineClock { boot_id: Text, started: Time }
 
-// A smaller change is more likely to mend drift, which doesn't make the earlier times wrong.
-const smallest_correction = 60_000
+// A smaller change is more likely to mend drift, which doesn't make the earlier times wrong. A
+// computer's clock drifts by less than one part in 10,000.
+fn smallest_correction(since_start: Int) -> Int { min(1000 + since_start / 10_000, 60_000) }
 
-// How far the date was moved between an earlier reading and this one, if it was.
-pub fn MachineClock.correction_since(self, earlier: MachineClock) -> Int? {
+// How far the date was moved between an earlier reading and this one, at `now`, if it was.
+pub fn MachineClock.correction_since(self, earlier: MachineClock, now: Time) -> Int? {
   moved = @started - earlier.started
-  if @boot_id == earlier.boot_id and moved.abs() >= smallest_correction { moved } else { none }
+  is_drift = moved.abs() < smallest_correction(now - @started)
+  if @boot_id == earlier.boot_id and not is_drift { moved } else { none }
 }
 
 // Where /proc isn't there, each run of the watcher counts as a run of the machine.
@@ -56,13 +58,13 @@ data Correction { from: Int, before: Int, by: Int }
 
 pub fn Corrections.new() -> Corrections { Corrections {} }
 
-pub fn Corrections.would_add(self, clock: MachineClock) -> Int? {
-  clock.correction_since(try @last)
+pub fn Corrections.would_add(self, clock: MachineClock, now: Time) -> Int? {
+  clock.correction_since(try @last, now)
 }
 
 // The readings' numbers have to rise.
-pub fn Corrections.note(edit self, number: Int, clock: MachineClock) {
-  if @would_add(clock) is some(by) {
+pub fn Corrections.note(edit self, number: Int, clock: MachineClock, now: Time) {
+  if @would_add(clock, now) is some(by) {
     @found.push(Correction { from: @first_of_run, before: number, by })
   }
 
@@ -83,7 +85,7 @@ test "a correction reaches back to the machine's start, and drift isn't one" {
   var corrections = Corrections.new()
   seen = [("a", 0), ("b", 500_000), ("b", 900_000), ("b", 902_000), ("b", 802_000), ("c", 0)]
   for number, (boot_id, started) in seen {
-    corrections.note(number, MachineClock { boot_id, started })
+    corrections.note(number, MachineClock { boot_id, started }, now: started + 86_400_000)
   }
 
   expect List.filled_by(6, number => corrections.shift_at(number))

@@ -107,7 +107,7 @@ fn replay(file: io.File, new_logger: fn(Logger) -> Logger) -> (State, Size) {
   var logger = Logger {}, corrections = Corrections.new()
   end = each_entry(file, file.size(), (entry, line) => {
     logger = entry.logger else logger
-    corrections.note(line, entry.clock)
+    corrections.note(line, entry.clock, entry.look.began)
   })
 
   var state = State { history: History(new_logger(logger)), corrections }
@@ -148,7 +148,9 @@ pub fn Journal.history(self) -> read History { @state.history }
 pub fn Journal.has_new_logger(self) -> Bool { @state.history.logger != @saved_logger }
 
 // How far the machine's date has been moved since the last entry, if it has.
-pub fn Journal.correction(self, clock: MachineClock) -> Int? { @state.corrections.would_add(clock) }
+pub fn Journal.correction(self, clock: MachineClock, now: Time) -> Int? {
+  @state.corrections.would_add(clock, now)
+}
 
 // Saves an entry, and only then adds it to the history.
 pub fn Journal.add(edit self, entry: Entry) {
@@ -158,8 +160,8 @@ pub fn Journal.add(edit self, entry: Entry) {
   @log.add(entry.line())
   @log.sync()
   @saved_logger = entry.logger else @saved_logger
-  if @correction(entry.clock) is none {
-    @state.corrections.note(@state.entries + 1, entry.clock)
+  if @correction(entry.clock, entry.look.began) is none {
+    @state.corrections.note(@state.entries + 1, entry.clock, entry.look.began)
     @state.apply(entry)
   } else {
     logger = @state.history.logger

@@ -102,20 +102,20 @@ fn Watcher.write_diary(edit self) {
 fn Watcher.look(edit self, must_save: Bool) -> Bool {
   clock = MachineClock { boot_id: @boot_id, started: clocks.machine_started() }
   scan = @scanner.scan(@journal.history().card, clock) catch e {
-    if @journal.correction(clock) is none and not @journal.has_new_logger() {
+    now = clock.now()
+    if @journal.correction(clock, now) is none and not @journal.has_new_logger() {
       @note_trouble(e)
       return true
     }
 
     // There's nothing to save of the folder, but a new date or option mustn't be forgotten.
-    now = clock.now()
     some(Scan { look: Look { began: now, ended: now, is_partial: true }, clock, unreadable: e })
   } else return false
 
   @note_trouble(scan.unreadable)
   look = scan.look
   is_due = @saved_at is not some(time) or (Clock.monotonic() - time).ms() >= heartbeat
-  correction = @journal.correction(scan.clock)
+  correction = @journal.correction(scan.clock, look.began)
   if correction is some(by) {
     Log.line(
       "the clock was moved by {Duration.from_ms(by)}, and so are the times since the machine started"
