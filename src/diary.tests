@@ -152,3 +152,16 @@ test "whatever the files and the clock do, there's a diary with sane hours" (ste
     expect 0 <= day.at_least(:generator) <= day.generator_at_most() <= 24 * 60 * minute
   }
 }
+
+test "a run with a date in the past doesn't black out the days before it, or go unreported" {
+  var history = History(Logger {})
+  history.look_at(0, "")
+  history.look_at(10 * 3600, "0,generator\n")
+
+  // The machine starts two days behind, and goes down before it learns the date.
+  history.look_at(-2 * 86_400, "0,grid\n")
+  history.look_at(12 * 3600, "0,grid\n")
+  expect history.blackouts == []
+  expect history.in_lagos()
+    .contains("! The watcher's date went back from 2027-03-02 10:00:00 to 2027-02-28 00:00:00")
+}
