@@ -1,4 +1,5 @@
 import ./boots { Logger }
+import ./evidence { Range }
 import ./history { Look }
 import ./household { Habits }
 import ./printed
@@ -164,4 +165,31 @@ test "a run with a date in the past doesn't black out the days before it, or go 
   expect history.blackouts == []
   expect history.in_lagos()
     .contains("! The watcher's date went back from 2027-03-02 10:00:00 to 2027-02-28 00:00:00")
+}
+
+test "a date that goes back is reported, and rules out no time that came before" (
+  steps: List<(i8, Bool)>,  // the hours until each look, and whether it finds a new boot
+) {
+  var history = History(Logger {}), now = 0, furthest = 0, contents = "0,grid\n"
+  history.look_at(now, contents)
+  for number, (hours, is_new) in steps {
+    before = copy history.blackouts
+    now += Int(hours) * 3600
+    if is_new { contents = "0,grid,{number}\n" }
+    history.look_at(now, contents)
+
+    // A blackout that goes on also takes in the margin that it had left at its end.
+    until = midnight + furthest * 1000 - 2 * minute
+    expect dark_time(history.blackouts, until) == dark_time(before, until)
+    furthest = max(furthest, now)
+  }
+
+  expect history.in_lagos().contains("date went back") == steps.any(((hours, _)) => hours < 0)
+  for day in days.days_of(history, dating.date_boots(history.boots, 5000), lagos()) {
+    expect day.period.to >= min(day.period.from + 24 * 60 * minute, midnight + furthest * 1000)
+  }
+}
+
+fn dark_time(blackouts: [Range], until: Int) -> Int {
+  blackouts.sum(blackout => max(min(Int(blackout.latest), until) - blackout.earliest, 0))
 }
