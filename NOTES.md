@@ -49,6 +49,8 @@ check it against the real one. These matter most:
 - If the machine's date is moved by more than drift explains, the new date is believed for all that
   was seen since the machine started. That suits a computer with no clock battery. It's wrong for a
   virtual machine that was paused, or for one that drifted by a minute or more.
+- If a look is dated more than the slack before the one before it, the diary says so. No time counts
+  as "no power" until the date has caught up with the latest that any look has had.
 - A logger's folder or file that can't be read is reported once and waited for. With `--once` that's
   a failure. The other files are still saved, after the unreadable one has had a second try.
 - A look during which any file changed is taken again, so a file that never rests holds up the rest.

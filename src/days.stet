@@ -171,7 +171,7 @@ pub fn days_of(history: History, dates: [DatedBoot], local: Zone) -> List<Day> {
     are_apart(day.blackouts) and every blackout in day.blackouts { history.blackouts.has(blackout) }
   }
 
-  var calendar = Calendar { local, last_look: history.last_look else return [] }
+  var calendar = Calendar { local, furthest_look: history.furthest_look else return [] }
   calendar.add_entries(entries_of(history, dates))
   calendar.add_blackouts(history.blackouts)
   calendar.days.values().sorted_by(day => day.date.day_number())
@@ -238,14 +238,14 @@ pub proof fn generator_hours_hold_the_truth(
   }
 }
 
-type Calendar { local: Zone, last_look: Time, days: Map<Date, Day> = Map() }
+type Calendar { local: Zone, furthest_look: Time, days: Map<Date, Day> = Map() }
 
 fn Calendar.date_of(self, time: Time) -> Date { @local.to_local(Moment.from_ms(time)).date }
 
 fn Calendar.period_of(self, date: Date) -> Period {
   from = @local.start_of_day(date).ms()
   to = @local.start_of_day(date.plus_days(1) else panic("a day in the year 9999")).ms()
-  Period { from, to: if from <= @last_look < to { @last_look } else { to } }
+  Period { from, to: if from <= @furthest_look < to { @furthest_look } else { to } }
 }
 
 // Returns the dates from one time to another, and adds any of those days that are missing.

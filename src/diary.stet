@@ -15,7 +15,7 @@ pub fn text(history: History, local: Zone) -> Text {
   last_look = history.last_look else return "Power diary\n\nThe watcher hasn't looked yet.\n"
   var out = "Power diary, up to {local.format("%F %T %Z", Moment.from_ms(last_look))}\n"
   dates = dating.date_boots(history.boots, history.logger.slack)
-  for warning in warnings(history, dates) { out.add("! {warning}\n") }
+  for warning in warnings(history, dates, local) { out.add("! {warning}\n") }
   if history.boots.is_empty() { return out + "\nThere are no readings yet.\n" }
 
   for day in days.days_of(history, dates, local) { out.add("\n{day_text(day, local)}") }
@@ -24,7 +24,7 @@ pub fn text(history: History, local: Zone) -> Text {
     + "\nBoots\n{boots_text(history.boots, dates, local)}"
 }
 
-fn warnings(history: History, dates: [DatedBoot]) -> List<Text> {
+fn warnings(history: History, dates: [DatedBoot], local: Zone) -> List<Text> {
   var found = List<Text>()
   troubled = history.boots.size
     - dates.size
@@ -33,6 +33,11 @@ fn warnings(history: History, dates: [DatedBoot]) -> List<Text> {
     found.push(
       "The evidence disagrees about {troubled.with_noun("boot", "boots")}. See the list at the end."
     )
+  }
+
+  for setback in history.setbacks {
+    (from, to) = (date_and_time(setback.from, local), date_and_time(setback.to, local))
+    found.push("The watcher's date went back from {from} to {to}, so times near both may be wrong.")
   }
 
   late = history.out_of_turn.size
@@ -56,6 +61,8 @@ fn warnings(history: History, dates: [DatedBoot]) -> List<Text> {
 
   found
 }
+
+fn date_and_time(time: Time, local: Zone) -> Text { local.format("%F %T", Moment.from_ms(time)) }
 
 fn count_gaps(boot: Boot, longest_gap: Int) -> Int {
   var gaps = 0
@@ -151,7 +158,7 @@ fn boots_text(all: [Boot], dates: [DatedBoot], local: Zone) -> Text {
     rows.push([
       "{position + 1}",
       "{boot.readings.size}",
-      dated.map(known => local.format("%F %T", Moment.from_ms(known.likeliest))) else "",
+      dated.map(known => date_and_time(known.likeliest, local)) else "",
       dated.map(known => error_range(known)) else "",
       dating.doubt_about(boot, dated is not none)?.explanation else "",
     ])

@@ -26,6 +26,9 @@ pub type History {
   // boot. Taking them for the newest could give them, and the boots around them, wrong times.
   pub readonly out_of_turn: List<Reading> = [],
   pub readonly last_look: Time? = none,
+  // The latest time that any look has had. It's `last_look`, unless the watcher's date went back.
+  pub readonly furthest_look: Time? = none,
+  pub readonly setbacks: List<Setback> = [],
   // Any line that's found from now on arrived after this, unless its file is in `unread`.
   last_read: Time? = none,
   unread: Map<Text, UnreadFile> = Map(),
@@ -34,6 +37,9 @@ pub type History {
   cursor: Position? = none,
 }
   claim are_apart(@blackouts)
+
+// Two looks in a row whose dates can't both be right.
+pub data Setback { from: Time, to: Time }
 
 data UnreadFile {
   last_read: Time?,
@@ -80,12 +86,21 @@ pub fn History.add(edit self, look: Look) {
       and (since == look.ended or (look.changes.is_empty() and old @quiet_since == since))
   }
 
+  // Nor does it begin or go on at a look that's dated before an earlier one.
+  claim if succeeds and @quiet_since is not none and old @furthest_look is some(furthest) {
+    furthest <= look.began + (old @logger).slack
+  }
+
+  claim if succeeds {
+    @furthest_look == max(old @furthest_look else look.ended, look.ended)
+  }
+
   news = @apply_changes(look)
   for run in @card.new_runs(news, @cursor, @logger.longest_gap()) { @add_run(run, look) }
 
   @note_unread(look, has_news: not news.is_empty())
   @note_silence(look)
-  @last_look = look.ended
+  @note_date(look)
 }
 
 // Returns where the readings begin that are newer than all that were found before.
@@ -158,9 +173,23 @@ fn History.settle_last_boot(edit self, end: Position) {
   }
 }
 
+// Whether a look is dated before an earlier one, by more than the slack covers.
+fn History.is_behind(self, look: Look, earlier: Time?) -> Bool {
+  earlier is some(time) and look.began + @logger.slack < time
+}
+
+fn History.note_date(edit self, look: Look) {
+  if @last_look is some(from) and @is_behind(look, from) {
+    @setbacks.push(Setback { from, to: look.began })
+  }
+
+  @last_look = look.ended
+  @furthest_look = max(@furthest_look else look.ended, look.ended)
+}
+
 fn History.note_silence(edit self, look: Look) {
   // Until there's a reading, there may be no logger here at all.
-  if look.is_partial or @boots.is_empty() {
+  if look.is_partial or @boots.is_empty() or @is_behind(look, @furthest_look) {
     @quiet_since = none
   } else if look.changes.is_empty() and @quiet_since is some(since) {
     // The logger may have run for a while after its last line, and may have started again without

@@ -102,7 +102,7 @@ test "a clock that goes back doesn't count a blackout twice" {
   history.look_at(3000)
   history.look_at(2000, [("1", lines(0, 0, :generator))])
   history.look_at(4000)
-  expect history.blackouts == [Range { earliest: 1_155_000, latest: 3_905_000 }]
+  expect history.blackouts == [Range { earliest: 1_155_000, latest: 2_905_000 }]
 }
 
 test "a boot's end, found when the next has begun, doesn't take in that one's lines" {
