@@ -91,3 +91,15 @@ test "a correction reaches back to the machine's start, and drift isn't one" {
   expect List.filled_by(6, number => corrections.shift_at(number))
     == [0, 300_000, -100_000, -100_000, 0, 0]
 }
+
+test "a reading's shift doesn't take longer to find as other runs' corrections pile up" {
+  var corrections = Corrections.new()
+  for number in 0..1_000_000 {
+    clock = MachineClock { boot_id: "{number / 2}", started: number % 2 * 90_000 }
+    corrections.note(number, clock, now: 100_000)
+  }
+
+  for number in 0..1_000_000 {
+    expect corrections.shift_at(number) == (1 - number % 2) * 90_000
+  }
+}
