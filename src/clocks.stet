@@ -48,7 +48,7 @@ pub fn machine_started() -> Time {
 // was given is believed for the whole of that run.
 pub type Corrections {
   last: MachineClock? = none,
-  // Each correction's size, and the numbers of the readings that it applies to.
+  // Each correction's size, and the numbers of the readings that it applies to, in order.
   found: List<Correction> = [],
   // The number of the first reading since the machine last started.
   first_of_run: Int = 0,
@@ -74,11 +74,9 @@ pub fn Corrections.note(edit self, number: Int, clock: MachineClock, now: Time) 
 
 // What to add to a time that was taken with the reading of this number.
 pub fn Corrections.shift_at(self, number: Int) -> Int {
-  @found.sum(correction => if correction.from <= number < correction.before {
-    correction.by
-  } else {
-    0
-  })
+  later = @found[@found.partition_point(correction => correction.before <= number)..]
+  in_same_run = later[..later.partition_point(correction => correction.from <= number)]
+  in_same_run.sum(correction => correction.by)
 }
 
 test "a correction reaches back to the machine's start, and drift isn't one" {
