@@ -56,7 +56,7 @@ pub fn Scanner.scan(edit self, known: Card, clock: MachineClock) -> Scan? {
   look = Look { began, ended: clock.now(), is_partial, unread }
   scan = Scan { look, clock, unreadable }.with_changes(@unreported, known)
   if earlier is some(found) and has_lost_readings(found.look, scan.look) {
-    @put_off = Try { scan, files: @unreported }
+    @put_off = Try { scan, files: copy @unreported }
     return Scan { ..found, is_outdated: true }
   }
 
@@ -64,7 +64,7 @@ pub fn Scanner.scan(edit self, known: Card, clock: MachineClock) -> Scan? {
   has_just_failed = not Set.of(failed_before).has_all(Set.of(@unread))
   is_quiet = not has_changes and unreadable is none
   if (has_changes and has_just_failed) or (not is_quiet and @list() != listing) {
-    @put_off = Try { scan, files: @unreported }
+    @put_off = Try { scan, files: copy @unreported }
     return none
   }
 
