@@ -8,7 +8,12 @@ pub data Logger { interval: Interval = 60_000, slack: Slack = 5000 }
 pub type Interval = Int where 1 <= it <= 86_400_000
 
 // Two readings further apart than this have lost one between them. It allows for some jitter.
-pub fn Logger.longest_gap(self) -> Int { @interval + @interval / 2 }
+pub fn Logger.longest_gap(self) -> Int {
+  // Readings that are on time are never too far apart, and a missing one is never bridged.
+  claim @interval <= result < 2 * @interval
+
+  @interval + @interval / 2
+}
 
 // Two boots that write the same lines, and start closer together than this, are taken for one.
 // Arrival times couldn't tell them apart.
@@ -82,6 +87,15 @@ pub fn Boot.relation_to(self, next: Boot, logger: Logger) -> Relation {
   // Nor are they parted from one that could have.
   claim every start: Time {
     if @evidence.allows(start) and next.evidence.allows(start) { result is not :restarted }
+  }
+
+  // It only leaves the question open if the limits do.
+  spec own = @evidence
+  spec other = next.evidence
+  claim if result is :unknown and own.allows(own.not_before) and other.allows(other.not_before) {
+    other.not_before <= own.not_after
+      and other.not_after >= own.not_before + max(Int(@last_uptime()), 2 * logger.slack + 5000)
+      and other.not_after >= @next_not_before
   }
 
   start = @evidence.range(logger.slack)

@@ -101,9 +101,12 @@ pub fn Day.likeliest(self, source: Source) -> Int {
 // The generator may have run whenever it isn't known not to have, since a boot can come and go
 // without a trace while the watcher is away.
 pub fn Day.generator_at_most(self) -> Int {
-  claim result >= 0
-  claim result
-    >= @period.to - @period.from - @certain_time(:grid) - @certain_time(:battery) - @dark_time()
+  spec left =
+    @period.to - @period.from - @certain_time(:grid) - @certain_time(:battery) - @dark_time()
+  claim result >= 0 and result >= left
+
+  // It's no more than that, unless the likeliest time is.
+  claim result == left or result == @likeliest(:generator)
 
   not_ruled_out = @period.length() - @at_least(:grid) - @at_least(:battery) - @blackout()
 
