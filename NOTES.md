@@ -10,9 +10,22 @@ check it against the real one. These matter most:
   place, or uploading a whole file again, would look like more boots than there were.
 - **Whose clock sets the files' modification times?** If it's the logger's, one case can't be
   detected: while the watcher is away, a boot stops on the very last line of a file, and the next
-  file is an older boot's. The two are then taken for one, and their range can be wrong.
+  file is an older boot's. The two are then taken for one, and their range can be wrong. With
+  headers, the line before the last will do too.
 - **Does a silent logger mean no power?** We take it so. If it's unplugged while the generator
-  runs, those hours are missed.
+  runs, those hours are missed. If its lines are only held up, their boot is marked `disputed`, but
+  the time still counts as "no power" too, so that day's "at most" can be too low.
+- **Can it skip a line, or does anyone rename or copy files in its folder?** We take it not. A line
+  that's missing without a trace where two files meet, while the watcher is away, can list the
+  earlier file again as a boot of its own. So can a renamed or copied file, or one that's damaged
+  before its end. Its hours then count twice. Ignoring such repeats would instead lose real boots
+  that wrote the same lines.
+- **Is the watcher's machine often off the network for a whole spell of power?** With no clock
+  battery, that run's readings keep its wrong date, with narrow ranges. The diary only warns if the
+  date went back. We could give such readings no latest time, but a machine that's never on the
+  network would then have no diary at all.
+- **May a file that has never been readable be ignored?** We take it that it may be the logger's, so
+  no blackout is found while it's there.
 
 ## Rules that must always hold
 1. A line that the watcher has saved is never lost, and never counted twice.
