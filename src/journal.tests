@@ -75,9 +75,10 @@ test "a damaged newline doesn't make the last two entries one torn entry" {
 }
 
 test "someone's own file named journal is refused, and left as it is" {
-  Fs.files[path] = copy "Dear diary\n".bytes
+  text = each("Dear diary\n", "Dear diary", "aaaaaaaa \{\n")
+  Fs.files[path] = copy text.bytes
   expect open() fails Damaged { line: 1 }
-  expect Fs.files[path] == "Dear diary\n".bytes
+  expect Fs.files[path] == text.bytes
 }
 
 test "whichever byte is damaged, opening cuts off no more than the last entry" {
