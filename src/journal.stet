@@ -44,14 +44,14 @@ fn intact_body(line: [u8]) -> [u8]? {
   if sum == checksum(body).bytes { body } else { none }
 }
 
-// Whether a line that starts with these bytes could be an entry. It may stop anywhere, and a crash
-// may have left zeros for the rest.
-fn begins_like_entry(bytes: [u8]) -> Bool {
+// Whether these bytes could be an entry that stops short. A crash may have left zeros for the rest.
+fn is_unfinished_entry(bytes: [u8]) -> Bool {
   (head, _) = bytes.first_items(checksum_size + 2).cut(0)
   sum = head.first_items(checksum_size)
   sum.all(byte => byte.to_digit(16) is not none)
     and " \{".bytes.starts_with(head[sum.size..])
     and bytes.first_items(checksum_size + 2)[head.size..].all(byte => byte == 0)
+    and not bytes.has('\n')
 }
 
 // Whether another entry begins after the one that these bytes start with. Quotes inside a string
@@ -82,7 +82,7 @@ fn each_entry<E>(file: io.File, size: Size, visit: fn(Entry, Int) fails E) -> Si
   rest = file.read_exact(end, size - end) else return end
 
   // A crash can only tear one entry, since each is synced before the next is added.
-  is_journal = entries > 0 or begins_like_entry(rest)
+  is_journal = entries > 0 or is_unfinished_entry(rest)
   if not is_journal or has_second_entry(rest) { fail Damaged { line: entries + 1 } }
   end
 }
