@@ -77,6 +77,7 @@ check it against the real one. These matter most:
   toward no day, and the diary says how many there are.
 - The watcher stops if it can't add to the journal, and won't start on one that's damaged before its
   last entry. A damaged last entry is taken for one that a crash cut short, and is dropped. So is
-  damage at the end that leaves no trace of where a second entry began. A `journal` is refused if its
-  first line is neither an entry nor an unfinished one. Only one watcher can keep a diary at a time.
+  damage at the end that leaves no trace of where a second entry began. A `journal` is refused if
+  its first line is neither an entry nor an unfinished one. Only one watcher can keep a diary at a
+  time.
 - While it runs, diary.txt may lag by a second for each 1,000 bytes of its size.
