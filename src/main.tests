@@ -641,3 +641,71 @@ test "a running watcher saves every line, with file times from the logger's own 
     expect stamps().size == story.boots.sum(boot => boot.readings.size)
   })
 }
+
+// Midnight in Lagos at the start of Monday 1 March 2027.
+const monday = 1_803_855_600_000
+
+fn wait_until(since_monday: Duration) { wait(Moment.from_ms(monday) + since_monday - Clock.now()) }
+
+// Starts the watcher on a folder that has no log yet, just before Monday begins.
+fn watch_from_monday(options: Str = "") -> HostProcess {
+  remove_file("card/LOG1")
+  move_clock(Moment.from_ms(monday) - 10.5s - Clock.now())
+  start_command("{watch_command} {options}")
+}
+
+// A line a minute, from the first minute of a boot to the last.
+fn lines(source: Str, first: Int, last: Int) -> Text {
+  List.filled_by(last - first + 1, at => "{(first + at) * 60},{source}\n").join("")
+}
+
+// Writes those lines to LOG1.CSV on time, for a boot that starts so long after Monday does.
+fn run_logger(start: Duration, source: Str, first: Int, last: Int) {
+  for minute in first..=last {
+    wait_until(start + minute * 1m)
+    before = if minute == 0 { "" } else { read_file("card/LOG1.CSV") else "" }
+    write_file("card/LOG1.CSV", before + lines(source, minute, minute))
+  }
+}
+
+fn stop_and_read_diary(process: HostProcess) -> Text {
+  wait(2s)
+  stop(process)
+  run_command("diary --diary out").stdout
+}
+
+fn warnings(diary_text: Str) -> List<Text> {
+  diary_text.lines().filter(line => line.starts_with("!")).map(line => copy line)
+}
+
+test "a real blackout is no power, as far as it was watched" {
+  (is_away, generator, no_power) = each(
+    (false, "Generator 1h00m (at least 0h59m, at most 1h04m)", "no power 1h58m"),
+    (true, "Generator 1h00m (at least 0h59m, at most 2h05m)", "no power 0h57m"),
+  )
+
+  with_tool(() => {
+    var process = watch_from_monday()
+    run_logger(0h, "grid", 0, 599)
+    wait_until(11h - 1m)
+    if is_away { stop(process) }
+    run_logger(12h, "generator", 0, 60)
+    if is_away { process = start_command(watch_command) }
+    shown = stop_and_read_diary(process)
+    expect shown.contains(generator) and shown.contains(no_power) and warnings(shown) == []
+  })
+}
+
+test "an hour of lines that a boot skips isn't no power" {
+  with_tool(() => {
+    process = watch_from_monday()
+    run_logger(0h, "grid", 0, 599)
+    run_logger(10h, "generator", 0, 60)
+    run_logger(10h, "generator", 120, 180)
+    shown = stop_and_read_diary(process)
+    expect shown.contains("Generator 2h00m (at least 1h59m, at most 3h02m)")
+    expect shown.contains("no power 0h00m")
+    expect warnings(shown)
+      == ["! 1 gap between readings exceeded --interval, and counted as no record."]
+  })
+}
