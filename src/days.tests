@@ -77,6 +77,21 @@ test "the house never had power during a blackout" (seed: u32, habits: Habits) {
   }
 }
 
+test "a time between two readings of one boot is never in a blackout" (seed: u32, habits: Habits) {
+  for number in 0..20 {
+    played = household.play(Int(seed) * 20 + number, habits, _ => {}, lapse: :skipping)
+
+    // Nothing says which boot these are from.
+    if not played.history.out_of_turn.is_empty() { continue }
+
+    for boot in played.boots {
+      first = boot.start + (boot.seen.keys().min() else continue)
+      last = boot.start + (boot.seen.keys().max() else continue)
+      expect played.history.blackouts.all(dark => last <= dark.earliest or dark.latest <= first)
+    }
+  }
+}
+
 // A range of 0 to 24 hours would be honest too, so this shows that no spell or blackout is missed.
 test "a watcher that's always there only doubts the edges of boots and spells" (
   seed: u32,

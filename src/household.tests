@@ -40,6 +40,10 @@ pub const slack = 5000
 // Whose clock the files' modification times are from.
 pub type FileTimes = by_host | by_logger
 
+// A way in which the logger falls silent while the house has power.
+pub type Lapse =
+  | skipping  // It leaves out some lines in the middle of a file.
+
 pub data TrueBoot {
   start: Int,
   end: Int,
@@ -99,13 +103,23 @@ fn lateness(habits: Habits, edit rng: random.Rng) -> Int {
 
 const usual_line_size = 12
 
-fn make_writes(all: [TrueBoot], habits: Habits, edit rng: random.Rng) -> List<Write> {
+fn make_writes(
+  all: [TrueBoot],
+  habits: Habits,
+  lapse: Lapse?,
+  edit rng: random.Rng,
+) -> List<Write> {
   lines_in_file = 1 + rng.below(12)
   var writes = List<Write>()
   for number, boot in all {
     mark = if habits.has_unique_lines { ",{number}" } else { "" }
-    var files = 0, room = 0
+    var files = 0, room = 0, skip_until = 0
     for index, reading in boot.readings {
+      if lapse is some(:skipping) and room > 0 and index > skip_until and rng.chance(0.1) {
+        skip_until = min(index + 1 + rng.below(20), boot.readings.size - 1)
+      }
+
+      if index < skip_until { continue }
       var is_first = room <= 0
       if is_first {
         files += 1
@@ -175,10 +189,15 @@ pub type Event =
 // All that happens in one household, in order, with the true times.
 pub data Story { boots: List<TrueBoot>, events: List<(Int, Event)> }
 
-pub fn story(seed: Int, habits: Habits, file_times: FileTimes = :by_host) -> Story {
+pub fn story(
+  seed: Int,
+  habits: Habits,
+  file_times: FileTimes = :by_host,
+  lapse: Lapse? = none,
+) -> Story {
   var rng = random.new(seed)
   var all = make_boots(habits, edit rng), events = List<(Int, Event)>()
-  writes = make_writes(all, habits, edit rng)
+  writes = make_writes(all, habits, lapse, edit rng)
   var folder = Map<Text, LogFile>(), done = 0, unread = List<Text>()
   for (time, is_leaving) in look_times(writes, habits, edit rng) {
     while writes.get(done) is some(write) and write.time <= time {
@@ -221,8 +240,9 @@ pub fn play(
   after_look: fn(History),
   file_times: FileTimes = :by_host,
   strays: [Text] = [],  // files that aren't the logger's, and can never be read
+  lapse: Lapse? = none,
 ) -> Household {
-  Story { boots, events } = story(seed, habits, file_times)
+  Story { boots, events } = story(seed, habits, file_times, lapse)
   var known = History(Logger { interval: habits.pace.interval, slack })
   var folder = Map<Text, (Text, Int)>()
   for (time, event) in events {
