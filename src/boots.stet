@@ -1,5 +1,5 @@
 // One boot of the logger, and how readings that were found later relate to it.
-import ./evidence { Evidence, Slack, Time }
+import ./evidence { Evidence, Range, Slack, Time }
 import ./readings { Reading, Uptime }
 
 // What the owner has told us about the logger, in milliseconds. It writes a line at least once in
@@ -25,6 +25,14 @@ pub spec fn is_in_order(all: [Reading]) -> Bool {
   }
 }
 
+// The time from one look that found a new reading to the next.
+pub data Silence {
+  // The times in it when no file changed for so long that the logger seemed to be off.
+  still: List<Range> = [],
+  // When a file first changed in it. That may have been a restart that wrote the same lines again.
+  first_change: Time? = none,
+}
+
 pub type Boot {
   pub readonly readings: List<Reading>,
   pub readonly evidence: Evidence,
@@ -33,6 +41,8 @@ pub type Boot {
   pub readonly may_continue: Bool,
   // Any later boot started after this, or it would have overwritten these lines before we saw them.
   next_not_before: Time,
+  // The one that it ended. A boot keeps no silence that it went on after.
+  pub readonly silence: Silence,
 }
   claim @readings.size > 0 and is_in_order(@readings)
 
@@ -41,10 +51,11 @@ pub fn Boot.new(
   evidence: Evidence,
   may_continue: Bool,
   next_not_before: Time,
+  take silence: Silence,
 ) -> Boot {
   require all.size > 0 and is_sorted_by_uptime(all)
 
-  Boot { readings: all, evidence, may_continue, next_not_before }
+  Boot { readings: all, evidence, may_continue, next_not_before, silence }
 }
 
 fn is_sorted_by_uptime(all: [Reading]) -> Bool {
@@ -67,6 +78,32 @@ pub fn Boot.last_uptime(self) -> Uptime {
   claim every reading in @readings { reading.uptime <= result }
 
   @readings[@readings.size - 1].uptime
+}
+
+// Whether its stamps show that it was running at this time, by the arrival that was quickest.
+pub spec fn Boot.spans(self, time: Int, slack: Slack) -> Bool {
+  last = @readings[@readings.size - 1].uptime
+  last > 0 and @evidence.not_after - 2 * slack <= time < @evidence.not_after + last
+}
+
+// The time from its start to its last reading. That can reach back into the silence before it, if
+// its first lines were overlooked, skipped or late.
+pub fn Boot.powered_time(self, slack: Slack) -> Range? {
+  claim every time: Int {
+    if @spans(time, slack) {
+      result is some(powered) and powered.earliest <= time < powered.latest
+    }
+  }
+
+  if @last_uptime() == 0 { return none }
+  var start = @evidence.not_after - 2 * slack
+
+  // After an absence it may have been earlier, but not while the files were seen to be unchanged.
+  if @silence.first_change is some(changed) {
+    start = min(start, Int(max(@evidence.range(slack).earliest, changed)))
+  }
+
+  Range { earliest: start, latest: @evidence.not_after + @last_uptime() }
 }
 
 pub type Relation = same_boot | restarted | unknown
@@ -111,6 +148,7 @@ pub fn Boot.absorb(edit self, take next: Boot) {
   require @last_uptime() <= next.first_uptime()
   claim @readings == old @readings + old next.readings
   claim @evidence == (old @evidence).combined_with(old next.evidence)
+  claim @silence == old @silence
 
   @readings.extend(next.readings)
   @evidence = @evidence.combined_with(next.evidence)
@@ -120,7 +158,7 @@ pub fn Boot.absorb(edit self, take next: Boot) {
 // Makes this a boot in its own right. `run` is what its files hold, including the first lines,
 // which were overlooked because they're the same as the boot before's.
 pub fn Boot.confirm_restart(edit self, run: [Reading]) {
-  claim @evidence == old @evidence
+  claim @evidence == old @evidence and @silence == old @silence
   claim every reading: Reading {
     @readings.count_of(reading) >= (old @readings).count_of(reading)
   }
@@ -129,5 +167,5 @@ pub fn Boot.confirm_restart(edit self, run: [Reading]) {
   claim @readings[@readings.size - (old @readings).size..] == old @readings
 
   repeated = run.filter(reading => reading.uptime < @first_uptime())
-  self = Boot(repeated + @readings, @evidence, false, @next_not_before)
+  self = Boot(repeated + @readings, @evidence, false, @next_not_before, @silence)
 }

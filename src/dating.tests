@@ -1,4 +1,6 @@
+import ./evidence { Evidence }
 import ./household { Habits, Household, Pace, TrueBoot }
+import ./readings { Reading }
 
 // Each generated seed plays this many households.
 const households = 20
@@ -81,8 +83,12 @@ test "a watcher that's always there doesn't need true times on the files" (
 
 test "a stray file that can't be read changes no boot and no range" (seed: u32, habits: Habits) {
   stray: Text = each("a note", "notes")  // before the logger's files, and after them
-  expect household.play(seed, habits, _ => {}, strays: [stray]).history.boots
-    == household.play(seed, habits, _ => {}).history.boots
+  expect found_in(household.play(seed, habits, _ => {}, strays: [stray]))
+    == found_in(household.play(seed, habits, _ => {}))
+}
+
+fn found_in(played: Household) -> List<(List<Reading>, Evidence, Bool)> {
+  played.history.boots.map(boot => (boot.readings, boot.evidence, boot.may_continue))
 }
 
 fn is_inside(inner: Range, outer: Range) -> Bool {

@@ -162,6 +162,10 @@ fn entries_of(history: History, dates: [DatedBoot]) -> List<Entry> {
   entries
 }
 
+spec fn was_off_in(history: History, blackout: Range) -> Bool {
+  every time in blackout.earliest..blackout.latest { history.was_off(time) }
+}
+
 // Returns the days on which anything is known, in order.
 pub fn days_of(history: History, dates: [DatedBoot], local: Zone) -> List<Day> {
   // No day makes up a spell or a blackout, or counts one twice.
@@ -171,12 +175,12 @@ pub fn days_of(history: History, dates: [DatedBoot], local: Zone) -> List<Day> {
   }
 
   claim every day in result {
-    are_apart(day.blackouts) and every blackout in day.blackouts { history.blackouts.has(blackout) }
+    are_apart(day.blackouts) and every blackout in day.blackouts { was_off_in(history, blackout) }
   }
 
   var calendar = Calendar { local, furthest_look: history.furthest_look else return [] }
   calendar.add_entries(entries_of(history, dates))
-  calendar.add_blackouts(history.blackouts)
+  calendar.add_blackouts(history.blackouts())
   calendar.days.values().sorted_by(day => day.date.day_number())
 }
 
@@ -210,8 +214,8 @@ pub spec fn could_have_happened(
         }
       }
     }
-    and every blackout in history.blackouts {
-      every time in blackout.earliest..blackout.latest { power(time) is none }
+    and every time: Int {
+      if history.was_off(time) { power(time) is none }
     }
 }
 

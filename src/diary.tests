@@ -82,8 +82,8 @@ test "trouble is reported at the top, and beside its boot" {
     ! 1 line wasn't in the form SECONDS,SOURCE.
 
     Tuesday 2027-03-02
-      Generator 0h00m (at least 0h00m, at most 1h04m)
-      Grid 0h00m, battery 0h01m, no power 0h57m, no record 1h03m
+      Generator 0h00m (at least 0h00m, at most 1h12m)
+      Grid 0h00m, battery 0h01m, no power 0h48m, no record 1h12m
         grid     01:00:05 to 01:00:05  -?/+0s      boot 1
         battery  01:50:00 to 01:51:00  -5s/+0h11m  boot 2
         battery  02:00:00 to 02:00:00  -5s/+0h11m  boot 2
@@ -162,7 +162,7 @@ test "a run with a date in the past doesn't black out the days before it, or go 
   // The machine starts two days behind, and goes down before it learns the date.
   history.look_at(-2 * 86_400, "0,grid\n")
   history.look_at(12 * 3600, "0,grid\n")
-  expect history.blackouts == []
+  expect history.blackouts() == []
   expect history.in_lagos()
     .contains("! The watcher's date went back from 2027-03-02 10:00:00 to 2027-02-28 00:00:00")
 }
@@ -173,14 +173,14 @@ test "a date that goes back is reported, and rules out no time that came before"
   var history = History(Logger {}), now = 0, furthest = 0, contents = "0,grid\n"
   history.look_at(now, contents)
   for number, (hours, is_new) in steps {
-    before = copy history.blackouts
+    before = history.blackouts()
     now += Int(hours) * 3600
     if is_new { contents = "0,grid,{number}\n" }
     history.look_at(now, contents)
 
     // A blackout that goes on also takes in the margin that it had left at its end.
     until = midnight + furthest * 1000 - 2 * minute
-    expect dark_time(history.blackouts, until) == dark_time(before, until)
+    expect dark_time(history.blackouts(), until) == dark_time(before, until)
     furthest = max(furthest, now)
   }
 

@@ -1,6 +1,6 @@
 // All that the watcher's looks at the logger's folder add up to. It depends on nothing else, so
 // going through the same looks again gives the same history.
-import ./boots { Boot, Logger }
+import ./boots { Boot, Logger, Silence }
 import ./card { Card, Change, Position, Run }
 import ./evidence { Evidence, Range, Time }
 import ./readings { Reading }
@@ -20,8 +20,8 @@ pub type History {
   pub readonly logger: Logger,
   pub readonly card: Card,
   pub readonly boots: List<Boot> = [],  // oldest first
-  // The times when the logger wrote nothing for so long that it must have been off.
-  pub readonly blackouts: List<Range> = [],
+  // The one that no reading has ended yet.
+  silence: Silence = Silence {},
   // Readings that may be older or newer than some that were found before them, so they're in no
   // boot. Taking them for the newest could give them, and the boots around them, wrong times.
   pub readonly out_of_turn: List<Reading> = [],
@@ -36,7 +36,6 @@ pub type History {
   // Just past the last boot's last reading.
   cursor: Position? = none,
 }
-  claim are_apart(@blackouts)
 
 // Two looks in a row whose dates can't both be right.
 pub data Setback { from: Time, to: Time }
@@ -57,12 +56,51 @@ pub spec fn is_in_blackout(blackouts: [Range], time: Int) -> Bool {
   any blackout in blackouts { blackout.earliest <= time < blackout.latest }
 }
 
+// Whether this time is in a long stretch in which no file changed, and that isn't within a boot.
+spec fn History.was_still(self, time: Int) -> Bool {
+  is_in_blackout(@silence.still, time)
+    or any boot in @boots { is_in_blackout(boot.silence.still, time) }
+}
+
+// Whether the logger is taken to have been off then.
+pub spec fn History.was_off(self, time: Int) -> Bool {
+  is_in_blackout(@silence.still, time) or any boot in @boots {
+    is_in_blackout(boot.silence.still, time)
+      and not boot.may_continue
+      and not boot.spans(time, @logger.slack)
+  }
+}
+
 // How many of the boots' readings are the same as this one.
 spec fn copies_of(reading: Reading, all: [Boot]) -> Int {
   all.sum(boot => boot.readings.count_of(reading))
 }
 
 pub fn History.new(logger: Logger) -> History { History { logger, card: Card.new() } }
+
+// The times when the logger wrote nothing for so long that it must have been off.
+pub fn History.blackouts(self) -> List<Range> {
+  claim are_apart(result)
+  claim every time: Int {
+    if is_in_blackout(result, time) { @was_off(time) }
+  }
+
+  var found = List<Range>()
+  for boot in @boots {
+    if boot.may_continue { continue }
+    for still in boot.silence.still {
+      if boot.powered_time(@logger.slack) is some(powered) {
+        add_blackout(edit found, still.earliest, min(still.latest, powered.earliest))
+        add_blackout(edit found, max(still.earliest, powered.latest), still.latest)
+      } else {
+        add_blackout(edit found, still.earliest, still.latest)
+      }
+    }
+  }
+
+  for still in @silence.still { add_blackout(edit found, still.earliest, still.latest) }
+  found
+}
 
 pub fn History.add(edit self, look: Look) {
   // No look takes a reading away, whatever has become of its file.
@@ -72,7 +110,7 @@ pub fn History.add(edit self, look: Look) {
   // A time only becomes a blackout if any line that was due around it would have been seen.
   spec reach = (old @logger).interval + (old @logger).slack
   claim every time: Time {
-    if is_in_blackout(@blackouts, time) and not is_in_blackout(old @blackouts, time) {
+    if @was_still(time) and not (old self).was_still(time) {
       look.changes.is_empty()
         and not look.is_partial
         and old @quiet_since is some(since)
@@ -99,7 +137,7 @@ pub fn History.add(edit self, look: Look) {
   for run in @card.new_runs(news, @cursor, @logger.longest_gap()) { @add_run(run, look) }
 
   @note_unread(look, has_news: not news.is_empty())
-  @note_silence(look)
+  @note_silence(look, has_news: not news.is_empty())
   @note_date(look)
 }
 
@@ -151,7 +189,9 @@ fn History.add_run(edit self, run: Run, look: Look) {
     and @boots.last() is some(previous)
     and previous.last_uptime() <= first
 
-  @boots.push(Boot(run.readings, evidence, may_continue, look.began - first - @logger.slack))
+  next_not_before = look.began - first - @logger.slack
+  silence = replace(edit @silence, Silence {})
+  @boots.push(Boot(run.readings, evidence, may_continue, next_not_before, silence))
   @cursor = run.end
   @settle_last_boot(run.end)
 }
@@ -187,7 +227,11 @@ fn History.note_date(edit self, look: Look) {
   @furthest_look = max(@furthest_look else look.ended, look.ended)
 }
 
-fn History.note_silence(edit self, look: Look) {
+fn History.note_silence(edit self, look: Look, has_news: Bool) {
+  if not has_news and not look.changes.is_empty() and @silence.first_change is none {
+    @silence.first_change = look.began
+  }
+
   // Until there's a reading, there may be no logger here at all.
   if look.is_partial or @boots.is_empty() or @is_behind(look, @furthest_look) {
     @quiet_since = none
@@ -195,7 +239,7 @@ fn History.note_silence(edit self, look: Look) {
     // The logger may have run for a while after its last line, and may have started again without
     // having written yet.
     margin = @logger.longest_gap() + @logger.slack
-    add_blackout(edit @blackouts, since + margin, look.began - margin)
+    add_blackout(edit @silence.still, since + margin, look.began - margin)
   } else {
     @quiet_since = look.ended
   }
@@ -204,9 +248,8 @@ fn History.note_silence(edit self, look: Look) {
 // Leaves out any part that's before the end of the last one. That's the part that's known, unless
 // the watcher's clock has gone back.
 fn add_blackout(edit blackouts: List<Range>, from: Time, to: Time) {
-  proved require are_apart(blackouts)
-  claim are_apart(blackouts)
-  claim every time: Time {
+  claim if are_apart(old blackouts) { are_apart(blackouts) }
+  claim every time: Int {
     if is_in_blackout(blackouts, time) { is_in_blackout(old blackouts, time) or from <= time < to }
   }
 

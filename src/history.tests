@@ -87,14 +87,14 @@ test "a partial look doesn't show that a line wasn't there" {
   history.add(Look { began: 4_000_000, ended: 4_000_000, is_partial: true })
   history.look_at(4001, [("1", lines(0, 0, :battery))])
   expect history.summary() == "[0, 1] 994..1005; [0] 1055..4006"
-  expect history.blackouts == []
+  expect history.blackouts() == []
 }
 
 test "a long silence is one blackout, less a margin at each end" {
   var history = watched_boot()
   for second in [1100, 2000, 3000] { history.look_at(second) }
   history.watch_at(4000, [("1", lines(0, 0, :generator))])
-  expect history.blackouts == [Range { earliest: 1_155_000, latest: 3_904_000 }]
+  expect history.blackouts() == [Range { earliest: 1_155_000, latest: 3_904_000 }]
 }
 
 test "a clock that goes back doesn't count a blackout twice" {
@@ -102,7 +102,7 @@ test "a clock that goes back doesn't count a blackout twice" {
   history.look_at(3000)
   history.look_at(2000, [("1", lines(0, 0, :generator))])
   history.look_at(4000)
-  expect history.blackouts == [Range { earliest: 1_155_000, latest: 2_905_000 }]
+  expect history.blackouts() == [Range { earliest: 1_155_000, latest: 2_905_000 }]
 }
 
 test "a boot's end, found when the next has begun, doesn't take in that one's lines" {
@@ -193,4 +193,61 @@ test "a garbled line where two files meet doesn't split their boot, or repeat it
   var history = watched_boot()
   history.look_at(1250, [("1", lines(0, 2)), ("2", "180,gr#d\n" + lines(4, 4))])
   expect history.summary() == "[0, 1, 2, 4] 994..1005"
+}
+
+// The seconds of each blackout.
+fn History.dark(self) -> List<(Int, Int)> {
+  @blackouts().map(blackout => (blackout.earliest / 1000, blackout.latest / 1000))
+}
+
+test "all of a silence is taken back if the boot goes on, whatever broke it up" {
+  var history = watched_boot()
+  history.look_at(2000)
+  history.look_at(2001, [("notes", "junk\n")])
+  history.look_at(3000)
+  history.look_without(3001, "1", [])
+  for second in [3002, 4000] { history.look_at(second) }
+  expect history.dark() == [(1155, 1905), (2096, 2905), (3097, 3905)]
+
+  history.watch_at(4600, [("1", lines(0, 1) + lines(60, 60))])
+  expect history.summary() == "[0, 1, 60] 994..1005" and history.dark() == []
+}
+
+test "a silence isn't a blackout while the boot may have gone on, until a restart is found out" {
+  var history = watched_boot()
+  history.look_at(3000)
+  history.look_at(9000, [("1", lines(0, 1) + lines(60, 60))])
+  expect history.summary() == "[0, 1] 994..1005; ?[60] ..5405" and history.dark() == []
+
+  (minute, dark) = each((134, List<(Int, Int)>()), (61, [(1155, 2905)]))
+  history.watch_at(9040, [("1", lines(0, 1) + lines(60, 60) + lines(minute, minute))])
+  expect history.dark() == dark
+}
+
+test "a blackout stays if a boot that's found after an absence wrote the same lines" {
+  var history = History(Logger {})
+  for minute in 0..=100 {
+    history.watch_at(4000 + minute * 60, [("1", lines(0, minute))])
+  }
+
+  history.look_at(14_000)
+  history.look_at(30_000, [("1", lines(0, 200))])
+  expect history.dark() == [(10_095, 13_905)]
+}
+
+test "a blackout ends at a restart's first lines, even if they were overlooked" {
+  var history = watched_boot()
+  history.look_at(3000)
+  history.look_at(3100, [("1", lines(0, 1))])
+  history.look_at(each(6000, 6609))
+
+  // It started at second 3010, and skipped nearly an hour.
+  history.look_at(each(6610, 20_000), [("1", lines(0, 1) + lines(60, 60))])
+  expect history.dark().all(((_, until)) => until <= 3010)
+}
+
+test "a blackout ends when the next boot started, even if its first lines are missing" {
+  var history = watched_boot()
+  history.watch_at(5000, [("1", lines(30, 30))])
+  expect history.dark() == [(1155, 3195)]
 }
