@@ -1,7 +1,7 @@
 import ./boots { Logger }
 import ./evidence { Range }
 import ./history { Look }
-import ./household { Habits }
+import ./household { Habits, Household }
 import ./printed
 import ./readings
 
@@ -110,11 +110,25 @@ test "a spell's ends are given by date if a weekday could mean another week's" {
 
 test "every range that's printed holds the truth" (seed: u32, habits: Habits) {
   for number in 0..5 {
-    played = household.play(Int(seed) * 5 + number, habits, _ => {})
-    var csv = List<u8>()
-    export.write_readings(played.history, lagos(), piece => csv.extend(piece))
-    diary = played.history.in_lagos()
-    printed.expect_truthful(csv.utf8_lossy(), diary, played.boots, habits.pace.interval)
+    expect_truthful(household.play(Int(seed) * 5 + number, habits, _ => {}))
+  }
+}
+
+fn expect_truthful(played: Household) {
+  var csv = List<u8>()
+  export.write_readings(played.history, lagos(), piece => csv.extend(piece))
+  diary = played.history.in_lagos()
+  printed.expect_truthful(csv.utf8_lossy(), diary, played.boots, played.history.logger.interval)
+}
+
+// A delay leaves no trace if its lines look like old ones, or their file couldn't be read.
+test "every range and every day's hours hold the truth, though lines are held up" (
+  seed: u32,
+  drawn: Habits,
+) {
+  habits = Habits { ..drawn, has_unique_lines: true, has_unreadable_files: false }
+  for number in 0..5 {
+    expect_truthful(household.play(Int(seed) * 5 + number, habits, _ => {}, lapse: :holding))
   }
 }
 

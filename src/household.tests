@@ -43,6 +43,7 @@ pub type FileTimes = by_host | by_logger
 // A way in which the logger falls silent while the house has power.
 pub type Lapse =
   | skipping  // It leaves out some lines in the middle of a file.
+  | holding   // Some lines of a boot arrive late and together, while the watcher is there.
 
 pub data TrueBoot {
   start: Int,
@@ -62,7 +63,15 @@ const first_day = 1_803_942_000_000
 
 // The logger adds to a file, which it empties first if this is the boot's first write to it.
 // `index` says which of the boot's readings the text is, if any.
-data Write { time: Int, boot: Size, index: Size?, text: Text, file: Text, is_first: Bool }
+data Write {
+  time: Int,
+  boot: Size,
+  index: Size?,
+  text: Text,
+  file: Text,
+  is_first: Bool,
+  is_held_up: Bool = false,
+}
 
 data LogFile { text: Text, boot: Size, uptimes: List<Int> }
 
@@ -153,16 +162,38 @@ fn make_writes(
     }
   }
 
+  if lapse is some(:holding) { hold_up(edit writes, edit rng) }
   writes
+}
+
+// Delays some stretches of two or more readings, each until some time before the next write.
+fn hold_up(edit writes: [Write], edit rng: random.Rng) {
+  var from = 0
+  while from < writes.size {
+    boot = writes[from].boot
+    to = from + writes[from..].first_items(2 + rng.below(20)).count(write => write.boot == boot)
+    if rng.chance(0.9) or writes[from..to].count(write => write.index is not none) < 2 {
+      from += 1
+      continue
+    }
+
+    due = writes[to - 1].time
+    time = due + rng.below((writes.get(to)?.time else (due + 86_400_000)) - due - 1200)
+    for edit write in writes[from..to] { (write.time, write.is_held_up) = (time, true) }
+    from = to
+  }
 }
 
 // A watcher that's there looks just before and just after each write.
 // Each look also says whether it's the last before the watcher goes away.
 fn look_times(writes: [Write], habits: Habits, edit rng: random.Rng) -> List<(Int, Bool)> {
   var times = List<(Int, Bool)>(), is_there = habits.is_always_watching or rng.chance(0.5)
-  for write in writes {
+  for at, write in writes {
+    if write.is_held_up and at > 0 and writes[at - 1].time == write.time { continue }
     for time in [write.time - 1 - rng.below(1000), write.time + rng.below(100)] {
-      if not habits.is_always_watching and rng.chance(if is_there { 0.1 } else { 0.04 }) {
+      if write.is_held_up {
+        is_there = true
+      } else if not habits.is_always_watching and rng.chance(if is_there { 0.1 } else { 0.04 }) {
         is_there = not is_there
         if edit times.last() is some(last) { last.1 = true }
       }
