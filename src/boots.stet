@@ -1,5 +1,5 @@
 // One boot of the logger, and how readings that were found later relate to it.
-import ./evidence { Evidence, Range, Slack, Time }
+import ./evidence { Evidence, Range, Slack, Time, long_ago }
 import ./readings { Reading, Uptime }
 
 // What the owner has told us about the logger, in milliseconds. It writes a line at least once in
@@ -142,6 +142,9 @@ pub fn Boot.relation_to(self, next: Boot, logger: Logger) -> Relation {
 
   if next.evidence.range(logger.slack).earliest > start.latest { :restarted } else { :unknown }
 }
+
+// Stops ruling out that a later boot had started by the time that these lines were seen.
+pub fn Boot.allow_earlier_restart(edit self) { @next_not_before = long_ago }
 
 // Takes in readings that have turned out to be this boot's.
 pub fn Boot.absorb(edit self, take next: Boot) {

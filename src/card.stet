@@ -1,7 +1,7 @@
 // The logger's files as the watcher last saw them. Files from several boots lie side by side
 // there, since a short boot only overwrites the first few.
 import ./evidence { Time }
-import ./readings { Reading }
+import ./readings { Reading, Uptime }
 
 // How one file differs from the last look: its first `kept` bytes, followed by `added`. `modified`
 // may be by the logger's clock, so it's only ever compared with the other files'.
@@ -157,6 +157,8 @@ pub data Run {
   first_new_at: Position,
   end: Position,
 }
+
+pub fn Run.last_uptime(self) -> Uptime { @readings[@readings.size - 1].uptime }
 
 // Returns the runs that have new readings, oldest first. `news` is what `apply` returned for each
 // change of one look. The latest boot had got as far as `cursor`, and a run that only adds to that

@@ -40,6 +40,11 @@ fn warnings(history: History, dates: [DatedBoot], local: Zone) -> List<Text> {
     found.push("The watcher's date went back from {from} to {to}, so times near both may be wrong.")
   }
 
+  if history.times_held_up > 0 {
+    times = history.times_held_up.with_noun("time", "times")
+    found.push("Lines were held up {times}, so the silence before them isn't counted as no power.")
+  }
+
   late = history.out_of_turn.size
   if late > 0 {
     found.push(

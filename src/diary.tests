@@ -69,7 +69,9 @@ test "trouble is reported at the top, and beside its boot" {
   history.look_at(3600, "seconds,source\n0,grid\n")
   history.look_at(7199, "seconds,source\n0,grid\n")
 
-  // These can't all have been written in one second.
+  // Each of these seems punctual, but they can't all have been written in one second.
+  history.look_at(7200, "0,battery\n")
+  history.look_at(7200, "0,battery\n60,battery\n")
   history.look_at(7200, "0,battery\n60,battery\n600,battery\n")
   history.look_at(7259, "0,battery\n60,battery\n600,battery\n")
 

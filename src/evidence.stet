@@ -30,7 +30,7 @@ pub fn Range.nearest_to(self, time: Time) -> Time { time.clamp(@earliest, @lates
 pub data Evidence { not_before: Time, not_after: Time }
 
 // The evidence of lines that weren't there at `absent_at`, and were at `found_at`. `first` and
-// `last` are their stamps. `absent_at` is none if the watcher had never looked before.
+// `last` are their stamps. `absent_at` is none if no look limits how early they were written.
 pub fn Evidence.of_arrival(
   first: Uptime,
   last: Uptime,
@@ -51,6 +51,20 @@ pub fn Evidence.of_arrival(
     not_before: if absent_at is some(time) { time - first - slack } else { long_ago },
     not_after: found_at - last + slack,
   }
+}
+
+// Whether those lines span too long a time to have all been written between the two looks.
+pub fn are_held_up(
+  first: Uptime,
+  last: Uptime,
+  absent_at: Time,
+  found_at: Time,
+  slack: Slack,
+) -> Bool {
+  // Lines are only taken to be punctual if that's possible, and then they always are.
+  claim result == Evidence.of_arrival(first, last, absent_at, found_at, slack).is_contradictory()
+
+  last - first > found_at - absent_at + 2 * slack
 }
 
 pub spec fn Evidence.allows(self, start: Int) -> Bool { @not_before <= start <= @not_after }

@@ -25,6 +25,7 @@ pub type History {
   // Readings that may be older or newer than some that were found before them, so they're in no
   // boot. Taking them for the newest could give them, and the boots around them, wrong times.
   pub readonly out_of_turn: List<Reading> = [],
+  pub readonly times_held_up: Int = 0,  // how many looks have found lines that were held up
   pub readonly last_look: Time? = none,
   // The latest time that any look has had. It's `last_look`, unless the watcher's date went back.
   pub readonly furthest_look: Time? = none,
@@ -134,7 +135,12 @@ pub fn History.add(edit self, look: Look) {
   }
 
   news = @apply_changes(look)
-  for run in @card.new_runs(news, @cursor, @logger.longest_gap()) { @add_run(run, look) }
+  runs = @card.new_runs(news, @cursor, @logger.longest_gap())
+
+  // Whatever held up one boot's lines may have held up all that came with them.
+  is_held_up = runs.any(run => @was_held_up(run, look))
+  if is_held_up { @note_delay(look) }
+  for run in runs { @add_run(run, look, is_held_up) }
 
   @note_unread(look, has_news: not news.is_empty())
   @note_silence(look, has_news: not news.is_empty())
@@ -175,15 +181,47 @@ fn History.note_unread(edit self, look: Look, has_news: Bool) {
   @last_read = look.began
 }
 
-fn History.add_run(edit self, run: Run, look: Look) {
+fn History.was_held_up(self, run: Run, look: Look) -> Bool {
+  absent_at = @last_read_of(run.first_new_at.file) else return false
+
+  // If the date went back, nothing says how long it was between the two looks.
+  not @is_behind(look, absent_at)
+    and evidence.are_held_up(
+      run.first_new.uptime,
+      run.last_uptime(),
+      absent_at,
+      look.ended,
+      @logger.slack,
+    )
+}
+
+fn History.note_delay(edit self, look: Look) {
+  claim every reading: Reading { copies_of(reading, @boots) == copies_of(reading, old @boots) }
+
+  @times_held_up += 1
+  @silence = Silence {}
+
+  // The overwriting of the last boot's lines may have been held up too, since before they were
+  // found.
+  cursor = @cursor else return
+  is_overwritten = look.changes.any(change => {
+    change.kept == 0 and Position { file: change.name, index: 0 }.is_before(cursor)
+  })
+
+  if is_overwritten and edit @boots.last() is some(boot) { boot.allow_earlier_restart() }
+}
+
+fn History.add_run(edit self, run: Run, look: Look, is_held_up: Bool) {
   claim every reading: Reading {
     copies_of(reading, @boots) >= copies_of(reading, old @boots) + run.readings.count_of(reading)
   }
 
-  first = run.readings[0].uptime
-  last = run.readings[run.readings.size - 1].uptime
-  absent_at = @last_read_of(run.first_new_at.file)
-  evidence = Evidence.of_arrival(run.first_new.uptime, last, absent_at, look.ended, @logger.slack)
+  (first, last) = (run.readings[0].uptime, run.last_uptime())
+
+  // Only the readings before them limit how early held-up lines were. The look that found those
+  // doesn't, since it may have come long after they were written.
+  absent_at = if is_held_up { none } else { @last_read_of(run.first_new_at.file) }
+  limits = Evidence.of_arrival(run.first_new.uptime, last, absent_at, look.ended, @logger.slack)
   may_continue = @cursor is some(cursor)
     and not run.first_new_at.is_before(cursor)
     and @boots.last() is some(previous)
@@ -191,7 +229,7 @@ fn History.add_run(edit self, run: Run, look: Look) {
 
   next_not_before = look.began - first - @logger.slack
   silence = replace(edit @silence, Silence {})
-  @boots.push(Boot(run.readings, evidence, may_continue, next_not_before, silence))
+  @boots.push(Boot(run.readings, limits, may_continue, next_not_before, silence))
   @cursor = run.end
   @settle_last_boot(run.end)
 }

@@ -251,3 +251,52 @@ test "a blackout ends when the next boot started, even if its first lines are mi
   history.watch_at(5000, [("1", lines(30, 30))])
   expect history.dark() == [(1155, 3195)]
 }
+
+test "lines are held up if they span more than the time since the last look and twice the slack" {
+  (since_last_look, times, dark) = each((50, 0, [(1155, 4855)]), (49, 1, List<(Int, Int)>()))
+  var history = watched_boot()
+  history.look_at(5000 - since_last_look)
+  history.look_at(5000, [("1", lines(0, 1, :generator))])
+  expect history.times_held_up == times and history.dark() == dark
+}
+
+test "the silence before held-up lines stays uncounted once punctual ones have dated them" {
+  var history = watched_boot()
+  history.watch_at(5000, [("1", lines(0, 9, :generator))])
+  history.watch_at(5030, [("1", lines(0, 10, :generator))])
+  expect history.summary().ends_with(" 4424..4435") and history.dark() == []
+}
+
+test "held-up lines that come in two parts, or after an absence, are still their boot's" {
+  var history = watched_boot()
+  if each(false, true) {
+    history.look_at(2000, [("1", lines(0, 2))])
+  } else {
+    history.watch_at(3999, [("1", lines(0, 20))])
+  }
+
+  history.watch_at(4000, [("1", lines(0, 49))])
+  history.watch_at(4001, [("1", lines(0, 50))])
+  expect history.boots.map(boot => boot.readings.size) == [51]
+  expect history.summary().ends_with(" 995..1005") and history.dark() == []
+}
+
+test "a boot's last line isn't taken for a restart if it comes with the next boot's held-up lines" {
+  var history = watched_boot()
+  history.watch_at(5000, [("1", lines(0, 2) + lines(0, 3, :generator))])
+  expect history.summary() == "[0, 1] 994..1005; ?[2] ..4885; [0, 1, 2, 3] ..4825"
+  expect history.times_held_up == 1
+}
+
+test "a boot that's found during a delay isn't joined to the one that overwrites it" {
+  var history = History(Logger {})
+  history.look_at(4999, [("1", lines(0, 0))])
+  history.look_at(5000, [("1", "0,gener#tor\n"), ("2", lines(1, 3, :generator))])
+  expect history.summary() == "[0] ..5004; ?[1, 2, 3] ..4825"
+}
+
+test "a date that goes back isn't taken for a delay" {
+  var history = watched_boot()
+  history.look_at(500, [("1", lines(0, 2))])
+  expect history.times_held_up == 0 and history.summary().ends_with("!")
+}

@@ -722,7 +722,7 @@ test "a boot's lines that are held up for an hour leave no blackout and no dispu
     write_file("card/LOG1.CSV", lines("generator", 0, 119))
     run_logger(10h, "generator", 120, 180)
     shown = stop_and_read_diary(process)
-    expect shown.contains("Generator 3h00m (at least 3h00m, ") and shown.contains("no power 0h00m")
+    expect shown.contains("Generator 3h00m (at least 2h59m, ") and shown.contains("no power 0h00m")
     expect warnings(shown) == [held_up_once]
     expect shown.ends_with("2     181       2027-03-01 09:59:59  -5s/+7s\n")
   })
