@@ -1,31 +1,11 @@
 # Notes
 
 ## Open questions
-SPEC.md doesn't describe the logger, so README.md's "What it takes for granted" is our guess. Please
-check it against the real one. These matter most:
-
-- **What does a line look like?** We take `SECONDS,SOURCE`. Another form only needs a change to
-  src/readings.stet, and then applies to the lines that are already saved.
-- **Does it empty a file before it overwrites it?** We take it so. Writing over the old bytes in
-  place, or uploading a whole file again, would look like more boots than there were.
-- **Whose clock sets the files' modification times?** If it's the logger's, one case can't be
-  detected: while the watcher is away, a boot stops on the very last line of a file, and the next
-  file is an older boot's. The two are then taken for one, and their range can be wrong. With
-  headers, the line before the last will do too.
-- **Does a silent logger mean no power?** We take it so. If it's unplugged while the generator
-  runs, those hours are missed. If its lines are only held up, their boot is marked `disputed`, but
-  the time still counts as "no power" too, so that day's "at most" can be too low.
-- **Can it skip a line, or does anyone rename or copy files in its folder?** We take it not. A line
-  that's missing without a trace where two files meet, while the watcher is away, can list the
-  earlier file again as a boot of its own. So can a renamed or copied file, or one that's damaged
-  before its end. Its hours then count twice. Ignoring such repeats would instead lose real boots
-  that wrote the same lines.
-- **Is the watcher's machine often off the network for a whole spell of power?** With no clock
-  battery, that run's readings keep its wrong date, with narrow ranges. The diary only warns if the
-  date went back. We could give such readings no latest time, but a machine that's never on the
-  network would then have no diary at all.
-- **May a file that has never been readable be ignored?** We take it that it may be the logger's, so
-  no blackout is found while it's there.
+- **Should held-up lines' ranges stop at the start of the silence?** They do if the watcher saw the
+  reading before them arrive. If it was away, the delay may have begun before that reading was found,
+  so we let them reach back to the reading itself, which rule 4 needs.
+- **Is a silence "no power" if the next lines may or may not be the same boot's?** We take it not,
+  which rule 8 needs. It's counted once a later arrival shows a restart.
 
 ## Rules that must always hold
 1. A line that the watcher has saved is never lost, and never counted twice.
@@ -36,12 +16,23 @@ check it against the real one. These matter most:
    reported, and never hidden.
 6. The hours that my generator really ran on a day are inside the range that I'm given.
 7. The watcher never changes the logger's files.
+8. A time between two readings of one boot is never "no power".
+9. With `--files`, no other file in the folder changes any answer.
+10. No change of pattern loses a saved line, or gives a reading a range that misses its true time.
 
 ## Other rules
 - Neither of the two folders can be the other or be inside it, even by way of a link. That's a wrong
   command line.
-- Every regular file directly in the logger's folder is read, unless its name begins with `.` or
-  ends with `~`. A file that's renamed there counts as a new one.
+- Every regular file directly in the logger's folder is read if it matches `--files`, or if no
+  pattern has been given, unless its name begins with `.` or ends with `~`. A file that's renamed
+  there counts as a new one.
+- A folder that has files, none of which matches, is reported like one that can't be read. It
+  otherwise counts as an empty folder.
+- A look that was taken under an earlier pattern counts as one that couldn't read the files which
+  that left out, so it finds no blackout. A file that a later look showed to be missing wasn't there
+  to be left out.
+- If readings were found in other files while one was left out, its own new readings are
+  `out_of_turn`, unless they carry on from the file with the latest reading.
 - A line counts once its newline is there. One that isn't a reading is saved, and the diary says
   how many there were. Where two files meet, each such line, even a header, may stand for a reading.
 - A file that's rewritten with exactly what it held isn't noticed until that boot writes something
@@ -50,8 +41,11 @@ check it against the real one. These matter most:
 - Lines that seem to carry on a boot are listed as a boot of their own, marked `may_continue`, if a
   restart had time to write the same lines. A later arrival may join or part the two, so the boots'
   numbers can change.
-- A boot whose arrivals disagree is marked `disputed`. Its range is widened to cover both sides, and
-  its likeliest time follows the quickest arrival.
+- Lines are held up if one look finds new readings of one boot whose stamps span more than the time
+  since the first one's file was last read, plus twice the slack. All that this look finds may have
+  been written at any time since the reading before. A look whose date went back finds none.
+- A boot whose arrivals otherwise disagree is marked `disputed`. Its range is widened to cover both
+  sides, and its likeliest time follows the quickest arrival.
 - If the boots can't all fit in order, as few as possible are marked `unplaced`. Their readings are
   listed without times, and count toward no day.
 - The likeliest time is otherwise the middle of the range, or the end of one with no beginning.
@@ -59,6 +53,9 @@ check it against the real one. These matter most:
   apart say nothing about the time between them.
 - "No power" is a time in which no file changed, less one and a half intervals and the slack at
   each end. Today's figures stop at the last look.
+- A silence is all the time since a new reading was last found. None of it is "no power" if it ends
+  with held-up lines, or if the same boot goes on after it or may do. Nor is any part of it in which
+  the next boot's stamps show that it was running.
 - If the machine's date is moved by more than drift explains, the new date is believed for all that
   was seen since the machine started. That suits a computer with no clock battery. It's wrong for a
   virtual machine that was paused, or for one that drifted by a minute or more.
@@ -66,12 +63,13 @@ check it against the real one. These matter most:
   as "no power" until the date has caught up with the latest that any look has had.
 - A logger's folder or file that can't be read is reported once and waited for. With `--once` that's
   a failure. The other files are still saved, after the unreadable one has had a second try.
-- A look during which any file changed is taken again, so a file that never rests holds up the rest.
-  What it read is saved anyway if the next try finds that some of those readings have gone.
+- A look is taken again if any file that it reads changed meanwhile, so one that never rests holds
+  up the others. What it read is saved anyway if the next try finds that some of those readings have
+  gone.
 - A folder that has none of the files in which readings have been seen may be a share that has
   dropped, so looks at it narrow no range and find no blackout.
-- While any file can't be read, even one that isn't the logger's, no time counts as "no power". A
-  new line's range reaches back to the last look that could read its own file.
+- While any file that's to be read can't be, no time counts as "no power". A new line's range
+  reaches back to the last look that could read its own file.
 - If readings are found in other files while one can't be read, nothing says where its own new
   readings belong. They're listed last, marked `out_of_turn`, with no boot and no times. They count
   toward no day, and the diary says how many there are.
