@@ -752,3 +752,53 @@ test "a whole boot that's held up until the next day may have run at any time in
     expect readings().contains("\n2,0,generator,20:59:29,16:58:54,2027-03-02T01:00:06,\n")
   })
 }
+
+const logs_only = "--files LOG#.CSV"
+
+test "with --files, other files hide no blackout, hold up no look and stay out of the journal" {
+  with_tool(() => {
+    write_file("card/private.txt", "secret\n")
+    set_mode("private.txt", 0)
+    write_file("card/clip.mp4", "frame\n".repeat(3_500_000))
+    process = watch_from_monday(logs_only)
+    run_logger(0h, "grid", 0, 599)
+    for step in 0..1000 {
+      wait(0.01s)
+      write_file("card/download.part", "piece {step}\n")
+    }
+
+    run_logger(12h, "generator", 0, 60)
+    shown = stop_and_read_diary(process)
+    expect shown.contains("Generator 1h00m (at least 0h59m, at most 1h04m)")
+    expect shown.contains("no power 1h58m") and warnings(shown) == []
+    look_once()
+    saved = read_file("out/journal") else ""
+    expect not ["private", "secret", "clip", "frame", "download", "piece"].any(
+      word => saved.contains(word)
+    )
+  })
+}
+
+fn copy_a_log() {
+  for name in ["LOG1.CSV", "LOG1 - Copy.CSV"] {
+    write_file("card/{name}", lines("generator", 0, 120))
+  }
+}
+
+test "a pattern applies to all that's saved, is remembered, and loses no line" {
+  with_tool(() => {
+    copy_a_log()
+    look_once()
+    expect stamps().size == 242
+    for options in [logs_only, ""] {
+      look_once(options)
+      expect stamps().size == 121 and stamps().all(row => row.starts_with("1,"))
+      expect warnings(run_command("diary --diary out").stdout) == []
+    }
+
+    if each(false, true) { remove_file("card/LOG1 - Copy.CSV") }
+    look_once("--files *")
+    expect stamps().size == 242
+    expect warnings(run_command("diary --diary out").stdout) == []
+  })
+}
