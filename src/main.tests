@@ -546,9 +546,11 @@ type Machine {
   date_error: Duration = 0s,
   follower: HostProcess? = none,
   unread: List<Text> = [],
+  meddling: List<(Stray, Meddling)> = [],  // what's done to other files, one before each look
 }
 
 fn Machine.look(edit self, unread: [Text]) {
+  if @meddling.pop() is some((stray, meddling)) { meddle(stray.file, meddling) }
   for name in @unread { set_mode(name, 0o644) }
   for name in unread { set_mode(name, 0) }
   @unread = copy unread
@@ -801,4 +803,48 @@ test "a pattern applies to all that's saved, is remembered, and loses no line" {
     expect stamps().size == 242
     expect warnings(run_command("diary --diary out").stdout) == []
   })
+}
+
+table Stray  | file: Str {
+  before     | "LOG.CSV"
+  among      | "LOG0.CSV.bak"
+  other_case | "log1.csv"
+  after      | "notes"
+}
+
+type Meddling = copy_log | write_reading | lock | remove
+
+fn meddle(name: Str, meddling: Meddling) {
+  if read_file("card/{name}") is not none { remove_file("card/{name}") }
+  match meddling {
+    :copy_log => write_file("card/{name}", read_file("card/LOG0.CSV") else "")
+    :write_reading => log(name, "60,generator")
+    :lock => write_log_file(name, "private\n", modified: 0, is_unread: true)
+    :remove => {}
+  }
+}
+
+// Returns the CSV and the diary.
+fn printed_for(story: Story, is_following: Bool, meddling: [(Stray, Meddling)]) -> List<Text> {
+  var found = List<Text>()
+  with_tool(() => {
+    remove_file("card/LOG1")
+    write_file("card/LOG0.CSV", "")
+    command = "{watch_command} {logs_only}"
+    play(story, Machine { command, is_following, rng: random.new(1), meddling })
+    found = ["readings", "diary"].map(what => run_command("{what} --diary out").stdout)
+  })
+
+  found
+}
+
+test "with --files, nothing that's done to other files changes what's printed" (
+  seed: u32,
+  drawn: Habits,
+  is_following: Bool,
+  meddling: List<(Stray, Meddling)>,
+) {
+  set_time_limit(120s)
+  story = household.story(seed, Habits { ..drawn, pace: :minutely })
+  expect printed_for(story, is_following, meddling) == printed_for(story, is_following, [])
 }
