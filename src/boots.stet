@@ -1,10 +1,11 @@
 // One boot of the logger, and how readings that were found later relate to it.
 import ./evidence { Evidence, Range, Slack, Time, long_ago }
+import ./names { Pattern }
 import ./readings { Reading, Uptime }
 
-// What the owner has told us about the logger, in milliseconds. It writes a line at least once in
-// `interval`.
-pub data Logger { interval: Interval = 60_000, slack: Slack = 5000 }
+// What the owner has told us about the logger, with times in milliseconds. It writes a line at
+// least once in `interval`.
+pub data Logger { interval: Interval = 60_000, slack: Slack = 5000, files: Pattern? = none }
 pub type Interval = Int where 1 <= it <= 86_400_000
 
 // Two readings further apart than this have lost one between them. It allows for some jitter.

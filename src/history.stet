@@ -3,6 +3,7 @@
 import ./boots { Boot, Logger, Silence }
 import ./card { Card, Change, Position, Run }
 import ./evidence { Evidence, Range, Time }
+import ./names { Pattern }
 import ./readings { Reading }
 
 // One look at the logger's folder, which takes from `began` to `ended`.
@@ -15,6 +16,21 @@ pub data Look {
   // Which ones. It's empty if the look could see none of the logger's files.
   unread: List<Text> = [],
 }
+
+// The look as it would have been if only the files that match had been read.
+pub fn Look.limited_to(self, files: Pattern?) -> Look {
+  // It keeps all that was found of those files, and nothing of the others.
+  claim every change: Change {
+    result.changes.has(change) == (@changes.has(change) and names.matches(files, change.name))
+  }
+
+  changes = @changes.filter(change => names.matches(files, change.name))
+  unread = @unread.filter(name => names.matches(files, name))
+  is_partial = @saw_no_file() or not unread.is_empty()
+  Look { began: @began, ended: @ended, changes, is_partial, unread }
+}
+
+pub fn Look.saw_no_file(self) -> Bool { @is_partial and @unread.is_empty() }
 
 pub type History {
   pub readonly logger: Logger,
@@ -171,8 +187,7 @@ fn History.last_read_of(self, name: Str) -> Time? {
 }
 
 fn History.note_unread(edit self, look: Look, has_news: Bool) {
-  saw_no_file = look.is_partial and look.unread.is_empty()
-  if saw_no_file { return }
+  if look.saw_no_file() { return }
   @unread = Map.of(look.unread, name => {
     is_overtaken = has_news or @is_overtaken(name)
     (name, UnreadFile { last_read: @last_read_of(name), is_overtaken })

@@ -97,7 +97,9 @@ fn State.apply(edit self, entry: Entry) {
     @history.add(Look { began: time + shift, ended: time + shift })
   }
 
-  look = Look { ..entry.look, began: entry.look.began + shift, ended: entry.look.ended + shift }
+  var look = entry.look.limited_to(@history.logger.files)
+  look.began += shift
+  look.ended += shift
   @history.add(look) catch card.DoesNotFit {} { fail Damaged { line: @entries } }
 }
 

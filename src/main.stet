@@ -9,6 +9,7 @@ import ./boots { Logger }
 import ./diary
 import ./export
 import ./journal { Journal }
+import ./names { Pattern }
 import ./watcher { Folders, Watcher }
 
 // Gives true times to the readings of a power logger whose clock starts over at every blackout.
@@ -24,6 +25,7 @@ data Watch {
   diary: cli.File,   // the folder to keep the diary in
   interval: Span?,   // the longest time between two lines (at first 1m, and then as last given)
   slack: Span?,      // how early or late a line may arrive (at first 5s, and then as last given)
+  files: Pattern?,   // the logger's files, as in 'LOG#.CSV' (at first all, and then as last given)
   once: Bool,        // take one look, and stop
 }
 
@@ -40,6 +42,7 @@ Watch is cli.Cli {
   diary as "--diary FOLDER"
   interval as "--interval DURATION"
   slack as "--slack DURATION"
+  files as "--files PATTERN"
 }
 
 Saved is cli.Cli { diary as "--diary FOLDER" }
@@ -62,6 +65,7 @@ fn watch(options: Watch, local: Zone) -> u8 {
   opened = Journal.open(folders.diary, saved => Logger {
     interval: options.interval?.ms() else saved.interval,
     slack: options.slack?.ms() else saved.slack,
+    files: options.files else saved.files,
   }) catch io.Error { reason: :busy, .. } {
     return io.report(1, "powerdiary: another watcher is keeping this diary")
   }

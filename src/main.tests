@@ -848,3 +848,51 @@ test "with --files, nothing that's done to other files changes what's printed" (
   story = household.story(seed, Habits { ..drawn, pace: :minutely })
   expect printed_for(story, is_following, meddling) == printed_for(story, is_following, [])
 }
+
+test "a pattern that's empty or has a slash is refused, and changes nothing" {
+  with_tool(() => {
+    if each(false, true) { look_once() }
+    before = read_file("out/journal")
+    printed = run_command("{watch_command} --once --files {each("''", "card/LOG#.CSV")}")
+    expect printed.exit_code == 2 and printed.stderr.contains("--files")
+    expect read_file("out/journal") == before
+  })
+}
+
+test "hidden and temporary files match no pattern, and aren't reported as other files" {
+  with_tool(() => {
+    remove_file("card/LOG1")
+    for name in [".LOG1", "LOG1~", "folder/LOG1"] { log(name, "0,grid") }
+    look_once(each("--files *", "--files *LOG*", "--files other"))
+    expect stamps() == []
+  })
+}
+
+test "a folder in which nothing matches is reported, and shows no blackout" {
+  with_tool(() => {
+    log("LOG1", "0,generator")
+    look_once("--files LOG#")
+    take_card_away(:other_file)
+    for _ in 0..2 {
+      wait(1h)
+      printed = run_command("{watch_command} --once")
+      expect printed.exit_code == 1 and printed.stderr.contains("no file matches --files")
+    }
+
+    expect run_command("diary --diary out").stdout.contains("no power 0h00m")
+  })
+}
+
+test "a pattern finds the blackouts that an unreadable file hid" {
+  with_tool(() => {
+    log("LOG1", "0,grid")
+    write_log_file("private", "", modified: 0, is_unread: true)
+    for _ in 0..2 {
+      expect run_command("{watch_command} --once").exit_code == 1
+      wait(1h)
+    }
+
+    look_once("--files LOG#")
+    expect run_command("diary --diary out").stdout.contains("no power 1h57m")
+  })
+}

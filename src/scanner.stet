@@ -4,10 +4,12 @@ import ./card { Card, Change }
 import ./clocks { MachineClock }
 import ./evidence { Time }
 import ./history { Look }
+import ./names { Pattern }
 import ./readings
 
 pub type Scanner {
   folder: Path,
+  files: Pattern?,
   // Each file as it was when it was last read, so that it needn't be read at every look.
   read: Map<Text, io.Stat> = Map(),
   // These outlast a look that has to be taken again, or a slow folder might never be caught still.
@@ -21,12 +23,24 @@ data Contents { bytes: List<u8>, modified: Time }
 // It keeps the files, since their changes depend on what has been reported meanwhile.
 data Try { scan: Scan, files: Map<Text, Contents> }
 
-pub fn Scanner.new(folder: Path) -> Scanner { Scanner { folder } }
+pub fn Scanner.new(folder: Path, files: Pattern? = none) -> Scanner { Scanner { folder, files } }
+
+// What kept a look from reading all of the logger's files.
+pub type Trouble = unreadable(io.Error) | no_match(Pattern)
+
+Trouble is Shown {
+  fn text(self) -> LogLine {
+    match self {
+      :unreadable(e) => "can't read {e}"
+      :no_match(pattern) => "can't read the logger's files, since no file matches --files {pattern}"
+    }
+  }
+}
 
 pub data Scan {
   look: Look,
-  clock: MachineClock,        // the one that the look's times are by
-  unreadable: io.Error?,      // one of the failures that made the look partial
+  clock: MachineClock,  // the one that the look's times are by
+  trouble: Trouble?,
   is_outdated: Bool = false,  // whether the folder is known to have changed since
 }
 
@@ -54,7 +68,15 @@ pub fn Scanner.scan(edit self, known: Card, clock: MachineClock) -> Scan? {
   is_partial = is_card_missing or unreadable is not none
   unread: List<Text> = if is_card_missing { [] } else { @unread }
   look = Look { began, ended: clock.now(), is_partial, unread }
-  scan = Scan { look, clock, unreadable }.with_changes(@unreported, known)
+  trouble: Trouble? = if unreadable is some(e) {
+    :unreadable(e)
+  } else if @files is some(pattern) and listing.is_empty() and @has_other_files() {
+    :no_match(pattern)
+  } else {
+    none
+  }
+
+  scan = Scan { look, clock, trouble }.with_changes(@unreported, known)
   if earlier is some(found) and has_lost_readings(found.look, scan.look) {
     @put_off = Try { scan, files: copy @unreported }
     return Scan { ..found, is_outdated: true }
@@ -107,9 +129,27 @@ fn could_change_unnoticed(contents: [u8]) -> Bool {
   found == 1
 }
 
+// It doesn't look up the other files, since a failure there would fail the whole look.
 fn Scanner.list(self) -> Map<Text, io.Stat> {
-  logs = io.list(@folder).filter(entry => entry.stat.kind is :file and not is_temporary(entry.name))
-  Map.of(logs, entry => (entry.name, entry.stat))
+  var logs = Map<Text, io.Stat>()
+  for name in io.list_names(@folder) {
+    if names.matches(@files, name) and @stat_of_file(name) is some(stat) { logs[name] = stat }
+  }
+
+  logs
+}
+
+fn Scanner.has_other_files(self) -> Bool {
+  io.list_names(@folder).any(name => {
+    not names.matches(@files, name) and ((@stat_of_file(name) is not none) catch _ { true })
+  })
+}
+
+// Returns none for anything but a regular file that isn't temporary.
+fn Scanner.stat_of_file(self, name: Str) -> io.Stat? {
+  if is_temporary(name) { return none }
+  stat = try io.stat_no_follow("{@folder}/{name}")
+  if stat.kind is :file { stat } else { none }
 }
 
 fn is_temporary(name: Str) -> Bool { name.starts_with(".") or name.ends_with("~") }

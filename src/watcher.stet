@@ -8,7 +8,8 @@ import ./diary
 import ./evidence { Time }
 import ./history { Look }
 import ./journal { Entry, Journal }
-import ./scanner { Scan, Scanner }
+import ./names { Pattern }
+import ./scanner { Scan, Scanner, Trouble }
 
 // The longest wait between looks. Linux wakes us sooner for a local folder, but it doesn't hear of
 // writes to a network share. The looks that find nothing are also what shows how late a line came.
@@ -36,7 +37,7 @@ pub type Watcher {
   is_diary_stale: Bool = false,
   diary_due: MonotonicTime? = none,
   // What last kept it from reading everything, so that this is only logged once.
-  pub readonly trouble: io.Error? = none,
+  pub readonly trouble: Trouble? = none,
 }
 
 pub fn Watcher.new(folders: Folders, local: Zone, take opened: Journal) -> Watcher {
@@ -44,7 +45,7 @@ pub fn Watcher.new(folders: Folders, local: Zone, take opened: Journal) -> Watch
     folders,
     local,
     boot_id: clocks.read_boot_id(),
-    scanner: Scanner(folders.logger),
+    scanner: Scanner(folders.logger, opened.history().logger.files),
     journal: opened,
   }
 }
@@ -52,11 +53,16 @@ pub fn Watcher.new(folders: Folders, local: Zone, take opened: Journal) -> Watch
 // Follows the folder until the task is canceled. It waits for a folder that it can't read, and only
 // fails if it can't add to the journal.
 pub fn Watcher.follow(edit self) {
+  files = copy @journal.history().logger.files
   var watch: TreeWatch? = none
   while not tasks.is_canceled() {
     // Without a watch, as when the folder is missing, polling still finds everything.
     if watch is none {
-      watch = (some(file_watch.watch_tree(@folders.logger, []))) catch _ { none }
+      watch = (some(
+        file_watch.watch_tree_filtered(@folders.logger, [], (path, _) => is_other(files, path))
+      )) catch _ {
+        none
+      }
     }
 
     tasks.uncanceled(forever, () => {
@@ -66,17 +72,22 @@ pub fn Watcher.follow(edit self) {
       }
     })
 
-    wait_for_change(edit watch)
+    wait_for_change(edit watch, files)
   }
 }
 
-fn wait_for_change(edit watch: TreeWatch?) {
+fn is_other(files: Pattern?, path: [u8]) -> Bool { not names.matches(files, path.utf8_lossy()) }
+
+fn wait_for_change(edit watch: TreeWatch?, files: Pattern?) {
   edit active = watch else {
     _ = tasks.sleep(poll_interval)
     return
   }
 
-  changes = tasks.limit_waits(poll_interval, () => active.next()) catch _ {
+  changes = tasks.limit_waits(
+    poll_interval,
+    () => active.next_skipping((path, _) => is_other(files, path)),
+  ) catch _ {
     watch = none
     _ = tasks.sleep(poll_interval)
     return
@@ -104,15 +115,19 @@ fn Watcher.look(edit self, must_save: Bool) -> Bool {
   scan = @scanner.scan(@journal.history().card, clock) catch e {
     now = clock.now()
     if @journal.correction(clock, now) is none and not @journal.has_new_logger() {
-      @note_trouble(e)
+      @note_trouble(:unreadable(e))
       return true
     }
 
     // There's nothing to save of the folder, but a new date or option mustn't be forgotten.
-    some(Scan { look: Look { began: now, ended: now, is_partial: true }, clock, unreadable: e })
+    some(Scan {
+      look: Look { began: now, ended: now, is_partial: true },
+      clock,
+      trouble: :unreadable(e),
+    })
   } else return false
 
-  @note_trouble(scan.unreadable)
+  @note_trouble(scan.trouble)
   look = scan.look
   is_due = @saved_at is not some(time) or (Clock.monotonic() - time).ms() >= heartbeat
   correction = @journal.correction(scan.clock, look.began)
@@ -135,8 +150,8 @@ fn Watcher.look(edit self, must_save: Bool) -> Bool {
   not scan.is_outdated
 }
 
-fn Watcher.note_trouble(edit self, trouble: io.Error?) {
+fn Watcher.note_trouble(edit self, trouble: Trouble?) {
   if trouble == @trouble { return }
   @trouble = trouble
-  if trouble is some(e) { Log.line("can't read {e}") } else { Log.line("all can be read again") }
+  if trouble is some(found) { Log.line("{found}") } else { Log.line("all can be read again") }
 }
