@@ -896,3 +896,35 @@ test "a pattern finds the blackouts that an unreadable file hid" {
     expect run_command("diary --diary out").stdout.contains("no power 1h57m")
   })
 }
+
+test "a mistaken pattern is reported once, and its looks say nothing about the logger's file" {
+  with_tool(() => {
+    mistaken = watch_from_monday("--files LOG#.csv")
+    run_logger(0h, "generator", 0, 60)
+    expect run_command("diary --diary out").stdout.contains("no readings yet")
+    _ = stop_and_read_diary(mistaken)
+    expect mistaken.stderr().count("no file matches") == 1
+    expect run_command("{watch_command} --once").exit_code == 1
+
+    shown = stop_and_read_diary(start_command("{watch_command} {logs_only}"))
+    expect shown.contains("no power 0h00m") and warnings(shown) == []
+    expect stamps().size == 61 and readings().starts_with("1,0,generator,00:00:07,,00:00:08,\n")
+  })
+}
+
+test "a pattern that's too narrow leaves no blackout and no wrong time once it's put right" {
+  with_tool(() => {
+    narrow = watch_from_monday("--files LOG1.CSV")
+    run_logger(0h, "generator", 0, 59)
+    wait_until(1h)
+    write_log_file("LOG2.CSV", lines("generator", 60, 60), Clock.now().ms(), is_unread: false)
+    wait_until(2h)
+    expect stop_and_read_diary(narrow).contains("no power 0h58m")
+
+    shown = stop_and_read_diary(start_command("{watch_command} {logs_only}"))
+    expect shown.contains("no power 0h00m") and warnings(shown) == []
+    expect stamps().size == 61
+    expect readings().ends_with("\n2,3600,generator,00:59:59,00:58:54,02:00:08,may_continue")
+    expect read_file("out/diary.txt") == shown
+  })
+}
