@@ -1,5 +1,12 @@
+import random
 import system { FakeDisk, FakeLog }
+import zone
 import ./card { Change }
+import ./diary
+import ./export
+import ./household { Habits }
+import ./names { Pattern }
+import ./printed
 
 with Fs, Disk, FileInfo, FileControl = FakeDisk.new(), Log = FakeLog.new()
 
@@ -116,4 +123,65 @@ test "a missing entry is refused" {
 test "only one watcher can have the journal" {
   _first = open()
   expect open() fails io.Error { reason: :busy, .. }
+}
+
+const patterns: List<Pattern> = [
+  "LOG#.CSV", "*", "LOG0.CSV", "LOG1*", "LOG2.CSV", "*0.CSV", "log#.csv",
+]
+
+// Each file's text and modification time.
+type Folder = Map<Text, (Text, Int)>
+
+// Saves a look as the watcher would, and returns the readings' lines that it could see.
+fn Journal.look_at(edit self, folder: Folder, locked: [Text], time: Int) -> List<Text> {
+  (logger, known) = (@history().logger, @history().card)
+  listed = folder.keys().filter(name => names.matches(logger.files, name))
+  readable = listed.filter(name => not locked.has(name))
+  changes = readable.filter_map(name => known.change_to(name, folder[name].0, folder[name].1))
+  is_missing = known.is_missing_from(listed)
+  unread = listed.filter(name => locked.has(name) and not is_missing)
+  look = Look {
+    began: time,
+    ended: time,
+    changes,
+    is_partial: is_missing or not unread.is_empty(),
+    unread,
+  }
+
+  @add(Entry { logger, look, clock: MachineClock { boot_id: "a", started: 0 } })
+  readable.flat_map(
+    name => folder[name].0.lines().filter(line => line[0].is_digit()).map(line => copy line)
+  )
+}
+
+test "however the pattern changes, putting it right loses no line and gives true ranges" (
+  seed: u32,
+  habits: Habits,
+) {
+  story = household.story(seed, habits)
+  var rng = random.new(seed), folder: Folder = Map(), seen = Set<Text>(), journal: Journal? = none
+  for at, (time, event) in story.events {
+    if event is :write(name, text, modified) { folder[name] = (text, modified) }
+    :look(locked) = event else continue
+
+    is_last = at == story.events.size - 2
+    if journal is none or is_last or rng.chance(0.05) {
+      files = patterns[if is_last { 0 } else { rng.below(patterns.size) }]
+      journal = none
+      journal = Journal.open("diary", _ => Logger { interval: habits.pace.interval, files })
+    }
+
+    if edit journal is some(opened) { seen.extend(opened.look_at(folder, locked, time)) }
+  }
+
+  history = read("diary")
+  expect journal?.history().boots == history.boots
+
+  lagos = zone.parse_posix("WAT-1") else panic("it's a valid rule")
+  var csv = List<u8>()
+  export.write_readings(history, lagos, piece => csv.extend(piece))
+  shown = diary.text(history, lagos)
+  printed.expect_truthful(csv.utf8_lossy(), shown, story.boots, habits.pace.interval)
+  expect history.times_held_up == 0
+  if habits.has_unique_lines { expect csv.count(byte => byte == '\n') - 1 == seen.size }
 }
