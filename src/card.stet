@@ -20,6 +20,7 @@ pub type Card {
   files: List<File> = [],  // in the order that a boot writes them
   // The files that the latest look couldn't read. They may hold anything by now.
   unread: Set<Text> = Set(),
+  left_out: Set<Text> = Set(),  // the same, for those that it didn't try
   pub readonly unreadable_lines: Int = 0,
 }
 
@@ -73,6 +74,13 @@ pub fn Card.set_unread(edit self, names: [Text]) {
   for name in names { _ = @find_or_add(name) }
 }
 
+pub fn Card.set_left_out(edit self, names: [Text]) {
+  @left_out = Set.of(names)
+  for name in names { _ = @find_or_add(name) }
+}
+
+fn Card.is_unread(self, file: File) -> Bool { @unread.has(file.name) or @left_out.has(file.name) }
+
 // Keeps all that a file holds now out of every run, and returns its readings from `from` on.
 pub fn Card.set_aside(edit self, from: Position) -> List<Reading> {
   edit file = @files[@slot_of(from.file)]
@@ -82,7 +90,7 @@ pub fn Card.set_aside(edit self, from: Position) -> List<Reading> {
 
 // The index of a file's first reading that a run may have.
 fn Card.first_usable(self, file: File) -> Size {
-  if @unread.has(file.name) { file.readings.size } else { file.set_aside }
+  if @is_unread(file) { file.readings.size } else { file.set_aside }
 }
 
 // Compares a file's contents with what's known of it, and returns none if nothing has changed.
@@ -253,6 +261,12 @@ pub fn Card.run_up_to(self, end: Position, longest_gap: Int) -> List<Reading> {
   run
 }
 
+// Whether one boot seems to have written the first file, and gone on as far as the second.
+pub fn Card.leads_to(self, first: Str, second: Str, longest_gap: Int) -> Bool {
+  (from, to) = (@slot_of(first), @slot_of(second))
+  from < to and @chain_start(to, from, longest_gap) == from
+}
+
 // Goes back from file `last`, as far as `floor` at most, while each file carries on from the one
 // before it. Files without readings are passed over, and so are unread ones, which may fill a gap
 // of any length. Each garbled line in between may have been a reading, and fills one more step.
@@ -260,7 +274,7 @@ fn Card.chain_start(self, last: Size, floor: Int, longest_gap: Int) -> Size {
   var first = last, garbled = 0, has_unread = false
   for at in reverse floor..last {
     file = @files[at]
-    if @unread.has(file.name) {
+    if @is_unread(file) {
       has_unread = true
       continue
     }

@@ -49,6 +49,9 @@ pub type History {
   // Any line that's found from now on arrived after this, unless its file is in `unread`.
   last_read: Time? = none,
   unread: Map<Text, UnreadFile> = Map(),
+  // The files that the looks are leaving out, as they stood before. They join `unread` afterward.
+  left_out: Map<Text, UnreadFile> = Map(),
+  are_left_out_overtaken: Bool = false,
   quiet_since: Time? = none,
   // Just past the last boot's last reading.
   cursor: Position? = none,
@@ -60,6 +63,7 @@ pub data Setback { from: Time, to: Time }
 data UnreadFile {
   last_read: Time?,
   is_overtaken: Bool,  // whether readings have been found in other files since then
+  was_left_out: Bool = false,
 }
 
 // Whether each ends before the next begins, so that no time is counted twice.
@@ -119,6 +123,18 @@ pub fn History.blackouts(self) -> List<Range> {
   found
 }
 
+// Takes the looks from now on to say nothing about these files.
+pub fn History.leave_out(edit self, files: [Text]) {
+  are_overtaken = replace(edit @are_left_out_overtaken, false)
+  for name, file in @left_out {
+    is_overtaken = file.is_overtaken or are_overtaken
+    @unread[name] = UnreadFile { ..file, is_overtaken, was_left_out: true }
+  }
+
+  @left_out = Map.of(files, name => (name, @as_unread(name, has_news: false)))
+  @card.set_left_out(files)
+}
+
 pub fn History.add(edit self, look: Look) {
   // No look takes a reading away, whatever has become of its file.
   claim every reading: Reading { copies_of(reading, @boots) >= copies_of(reading, old @boots) }
@@ -130,6 +146,7 @@ pub fn History.add(edit self, look: Look) {
     if @was_still(time) and not (old self).was_still(time) {
       look.changes.is_empty()
         and not look.is_partial
+        and (old @left_out).is_empty()
         and old @quiet_since is some(since)
         and since + reach <= time <= look.began - reach
     }
@@ -138,6 +155,7 @@ pub fn History.add(edit self, look: Look) {
   // A silence never reaches back past a look that found a change, or that could have missed one.
   claim if succeeds and @quiet_since is some(since) {
     not look.is_partial
+      and (old @left_out).is_empty()
       and (since == look.ended or (look.changes.is_empty() and old @quiet_since == since))
   }
 
@@ -166,10 +184,13 @@ pub fn History.add(edit self, look: Look) {
 // Returns where the readings begin that are newer than all that were found before.
 fn History.apply_changes(edit self, look: Look) -> List<Position> {
   @card.set_unread(look.unread)
-  var news = List<Position>()
+  var found = List<Position>(), news = List<Position>()
   for change in look.changes {
-    position = @card.apply(change) else continue
-    if @is_overtaken(change.name) {
+    if @card.apply(change) is some(position) { found.push(position) }
+  }
+
+  for position in found {
+    if @is_out_of_turn(position.file) {
       @out_of_turn.append(@card.set_aside(position))
     } else {
       news.push(position)
@@ -179,7 +200,15 @@ fn History.apply_changes(edit self, look: Look) -> List<Position> {
   news
 }
 
-fn History.is_overtaken(self, name: Str) -> Bool { @unread.get(name)?.is_overtaken else false }
+fn History.is_out_of_turn(self, name: Str) -> Bool {
+  file = @unread.get(name) else return false
+
+  // A pattern that was too narrow has often just missed the rest of the latest boot.
+  carries_on = file.was_left_out
+    and @cursor is some(cursor)
+    and @card.leads_to(cursor.file, name, @logger.longest_gap())
+  file.is_overtaken and not carries_on
+}
 
 // When a look last showed that this file had nothing more in it.
 fn History.last_read_of(self, name: Str) -> Time? {
@@ -187,13 +216,15 @@ fn History.last_read_of(self, name: Str) -> Time? {
 }
 
 fn History.note_unread(edit self, look: Look, has_news: Bool) {
+  if has_news { @are_left_out_overtaken = true }
   if look.saw_no_file() { return }
-  @unread = Map.of(look.unread, name => {
-    is_overtaken = has_news or @is_overtaken(name)
-    (name, UnreadFile { last_read: @last_read_of(name), is_overtaken })
-  })
-
+  @unread = Map.of(look.unread, name => (name, @as_unread(name, has_news)))
   @last_read = look.began
+}
+
+fn History.as_unread(self, name: Str, has_news: Bool) -> UnreadFile {
+  is_overtaken = has_news or (@unread.get(name)?.is_overtaken else false)
+  UnreadFile { last_read: @last_read_of(name), is_overtaken }
 }
 
 fn History.was_held_up(self, run: Run, look: Look) -> Bool {
@@ -286,7 +317,8 @@ fn History.note_silence(edit self, look: Look, has_news: Bool) {
   }
 
   // Until there's a reading, there may be no logger here at all.
-  if look.is_partial or @boots.is_empty() or @is_behind(look, @furthest_look) {
+  is_partial = look.is_partial or not @left_out.is_empty()
+  if is_partial or @boots.is_empty() or @is_behind(look, @furthest_look) {
     @quiet_since = none
   } else if look.changes.is_empty() and @quiet_since is some(since) {
     // The logger may have run for a while after its last line, and may have started again without

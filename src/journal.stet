@@ -6,6 +6,7 @@ import json { Json }
 import ./boots { Logger }
 import ./card
 import ./clocks { Corrections, MachineClock }
+import ./coverage { Coverage }
 import ./evidence { Time }
 import ./history { History, Look }
 
@@ -88,10 +89,23 @@ fn each_entry<E>(file: io.File, size: Size, visit: fn(Entry, Int) fails E) -> Si
 }
 
 // What the entries add up to.
-type State { history: History, corrections: Corrections, entries: Int = 0 }
+type State { history: History, corrections: Corrections, coverage: Coverage, entries: Int = 0 }
+
+// Notes what an entry says of the entries before it, and returns whether that changes any of them.
+fn State.learn_from(edit self, entry: Entry, line: Int) -> Bool {
+  is_corrected = @corrections.would_add(entry.clock, entry.look.began) is not none
+  @corrections.note(line, entry.clock, entry.look.began)
+  if entry.logger is some(logger) { @coverage.set_pattern(line, logger.files) }
+  was_left_out = @coverage.note(entry.look)
+  is_corrected or was_left_out
+}
 
 fn State.apply(edit self, entry: Entry) {
   @entries += 1
+  if @coverage.left_out_from(@entries, @history.logger.files) is some(files) {
+    @history.leave_out(files)
+  }
+
   shift = @corrections.shift_at(@entries)
   if entry.quiet_at is some(time) {
     @history.add(Look { began: time + shift, ended: time + shift })
@@ -106,13 +120,19 @@ fn State.apply(edit self, entry: Entry) {
 // Also returns where the last entry ends. It reads the file twice, since later entries say how to
 // understand the earlier ones.
 fn replay(file: io.File, new_logger: fn(Logger) -> Logger) -> (State, Size) {
-  var logger = Logger {}, corrections = Corrections.new()
+  var logger = Logger {}
+  var state = State {
+    history: History(logger),
+    corrections: Corrections.new(),
+    coverage: Coverage.new(),
+  }
+
   end = each_entry(file, file.size(), (entry, line) => {
     logger = entry.logger else logger
-    corrections.note(line, entry.clock, entry.look.began)
+    _ = state.learn_from(entry, line)
   })
 
-  var state = State { history: History(new_logger(logger)), corrections }
+  state.history = History(new_logger(logger))
   _ = each_entry(file, end, (entry, _) => state.apply(entry))
   (state, end)
 }
@@ -162,11 +182,10 @@ pub fn Journal.add(edit self, entry: Entry) {
   @log.add(entry.line())
   @log.sync()
   @saved_logger = entry.logger else @saved_logger
-  if @correction(entry.clock, entry.look.began) is none {
-    @state.corrections.note(@state.entries + 1, entry.clock, entry.look.began)
-    @state.apply(entry)
-  } else {
+  if @state.learn_from(entry, @state.entries + 1) {
     logger = @state.history.logger
     @state = replay(@log.file, _ => logger).0
+  } else {
+    @state.apply(entry)
   }
 }

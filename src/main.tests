@@ -928,3 +928,33 @@ test "a pattern that's too narrow leaves no blackout and no wrong time once it's
     expect read_file("out/diary.txt") == shown
   })
 }
+
+test "a wider pattern keeps the blackouts, unless it takes in a file that was there" {
+  was_there = each(false, true)
+  with_tool(() => {
+    log("LOG1", "0,grid")
+    if was_there { log("notes", "") }
+    look_once("--files LOG#")
+    wait(1h)
+    look_once()
+    look_once("--files *")
+    log("notes", "")
+    look_once()
+    expect run_command("diary --diary out").stdout.contains("no power 0h57m") != was_there
+
+    look_once("--files LOG#")
+    expect run_command("diary --diary out").stdout.contains("no power 0h57m")
+  })
+}
+
+test "a file that was left out joins the boot that it carries on, and is otherwise out of turn" {
+  with_tool(() => {
+    for (name, line) in [("LOG1", "0,grid"), ("LOG2", "60,grid"), ("LOG3", "9000,battery")] {
+      log(name, line)
+    }
+
+    look_once("--files LOG1")
+    look_once("--files LOG#")
+    expect stamps() == ["1,0,grid", "1,60,grid", ",9000,battery"]
+  })
+}
