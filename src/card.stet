@@ -33,6 +33,11 @@ pub fn Card.is_missing_from(self, names: [Text]) -> Bool {
   @files.any(file => file.is_log) and not names.any(name => @file(name)?.is_log else false)
 }
 
+// The names of the files that have ever had a reading.
+pub fn Card.logs(self) -> List<Text> {
+  @files.filter_map(file => if file.is_log { some(copy file.name) } else { none })
+}
+
 // The place just before a file's reading of that index.
 pub data Position { file: Text, index: Size }
 

@@ -1,4 +1,5 @@
 // The diary, as people read it.
+import printf
 import unicode
 import zone { Zone }
 import ./boots { Boot }
@@ -7,6 +8,7 @@ import ./days { Day, Entry }
 import ./evidence { Time }
 import ./export { round_down, round_up }
 import ./history { History }
+import ./names
 import ./readings { Uptime }
 
 const minute = 60_000
@@ -33,6 +35,11 @@ fn warnings(history: History, dates: [DatedBoot], local: Zone) -> List<Text> {
     found.push(
       "The evidence disagrees about {troubled.with_noun("boot", "boots")}. See the list at the end."
     )
+  }
+
+  if history.logger.files is none and names.two_unalike(history.card.logs()) is some((one, other)) {
+    both = printf.replace_control_chars("\"{one}\" and \"{other}\"")
+    found.push("Readings came from both {both}. Say which files are the logger's with --files.")
   }
 
   for setback in history.setbacks {

@@ -209,3 +209,17 @@ test "a date that goes back is reported, and rules out no time that came before"
 fn dark_time(blackouts: [Range], until: Int) -> Int {
   blackouts.sum(blackout => max(min(Int(blackout.latest), until) - blackout.earliest, 0))
 }
+
+test "only files with readings are warned of, and their names can't break the line" {
+  var history = History(Logger {})
+  for name in ["LOG1", "LOG2", "notes", "x\ny"] {
+    expect not history.in_lagos().contains("--files")
+    changes = [name].filter_map(file => {
+      history.card.change_to(file, if file == "notes" { "hello\n" } else { "0,grid\n" }, 0)
+    })
+
+    history.add(Look { began: midnight, ended: midnight, changes })
+  }
+
+  expect history.in_lagos().contains("both \"LOG1\" and \"x\u{fffd}y\".")
+}

@@ -792,6 +792,10 @@ test "a pattern applies to all that's saved, is remembered, and loses no line" {
     copy_a_log()
     look_once()
     expect stamps().size == 242
+    expect warnings(run_command("diary --diary out").stdout) == [
+      `! Readings came from both "LOG1 - Copy.CSV" and "LOG1.CSV". Say which files are the logger's with --files.`,
+    ]
+
     for options in [logs_only, ""] {
       look_once(options)
       expect stamps().size == 121 and stamps().all(row => row.starts_with("1,"))

@@ -25,3 +25,20 @@ pub fn matches(pattern: Pattern?, name: Str) -> Bool {
 
   ends[name.size]
 }
+
+// Returns two names that differ in more than their numbers, if any do.
+pub fn two_unalike(all: [Text]) -> (Text, Text)? {
+  first = try all.first()
+  shape = shape_of(first)
+  (first, try all.first_where(name => shape_of(name) != shape))
+}
+
+// The name with a 0 for each of its numbers.
+fn shape_of(name: Str) -> List<u8> {
+  var shape = List<u8>()
+  for part in name.bytes.chunks_by(byte => byte.is_digit()) {
+    if part[0].is_digit() { shape.push('0') } else { shape.extend(part) }
+  }
+
+  shape
+}

@@ -50,3 +50,9 @@ test "every short pattern matches what a slow model says that it does" {
     }
   }
 }
+
+test "names are alike if only their numbers differ" {
+  expect two_unalike([]) is none and two_unalike(["L1-2.CSV", "L007-30.CSV"]) is none
+  other: Text = each("LOG.CSV", "log1.CSV", "LOG#.CSV", "LOG1 (2).CSV", "1LOG.CSV")
+  expect two_unalike(["LOG1.CSV", "LOG22.CSV", other]) == ("LOG1.CSV", other)
+}
