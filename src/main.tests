@@ -962,3 +962,22 @@ test "a file that was left out joins the boot that it carries on, and is otherwi
     expect stamps() == ["1,0,grid", "1,60,grid", ",9000,battery"]
   })
 }
+
+test "the looks between lines still count if another file can't be read" {
+  with_tool(() => {
+    write_log_file("private", "", modified: 0, is_unread: true)
+    process = watch_from_monday()
+    run_logger(0h, "grid", 0, 1)
+    wait_until(4m)
+    write_file("card/LOG1.CSV", lines("grid", 0, 3))
+    wait_until(5m)
+    write_file("card/LOG1.CSV", lines("generator", 0, 0))
+    wait_until(9m)
+    write_file("card/LOG1.CSV", lines("battery", 0, 0))
+    expect warnings(stop_and_read_diary(process)) == [held_up_once]
+    expect readings().ends_with("\n3,0,battery,00:08:59,00:08:54,00:09:06,")
+
+    look_once(logs_only)
+    expect run_command("diary --diary out").stdout.contains("no power 0h01m")
+  })
+}
