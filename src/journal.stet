@@ -16,6 +16,8 @@ pub data Entry {
   logger: Logger? = none,
   // When the watcher last looked and found nothing new, if it has since the entry before.
   quiet_at: Time? = none,
+  // The files that it couldn't read then, if there were any.
+  quiet_unread: List<Text>? = none,
   look: Look,
   // The clock that this entry's times were read from.
   clock: MachineClock,
@@ -108,10 +110,15 @@ fn State.apply(edit self, entry: Entry) {
 
   shift = @corrections.shift_at(@entries)
   if entry.quiet_at is some(time) {
-    @history.add(Look { began: time + shift, ended: time + shift })
+    unread = entry.quiet_unread else []
+    @add_look(Look { began: time, ended: time, is_partial: not unread.is_empty(), unread }, shift)
   }
 
-  var look = entry.look.limited_to(@history.logger.files)
+  @add_look(entry.look, shift)
+}
+
+fn State.add_look(edit self, saved: Look, shift: Int) {
+  var look = saved.limited_to(@history.logger.files)
   look.began += shift
   look.ended += shift
   @history.add(look) catch card.DoesNotFit {} { fail Damaged { line: @entries } }

@@ -536,12 +536,12 @@ test "a folder that's missing for a while, and comes back unchanged, shows a bla
   })
 }
 
-// The computer that the watcher runs on. It loses power whenever the watcher is away.
+// The computer that the watcher runs on. It has no clock battery, and loses power whenever the
+// watcher is away.
 type Machine {
   command: Text,
   is_following: Bool,  // If not, the watcher is run with --once for each look.
   rng: random.Rng,
-  has_clock_battery: Bool = false,
   is_up: Bool = false,
   date_error: Duration = 0s,
   follower: HostProcess? = none,
@@ -567,7 +567,7 @@ fn Machine.start(edit self) {
   @is_up = true
   write_file(boot_id_file, "{@rng.next()}\n")
   errors = [0s, 61s, 0s - 61s, 0s - 3h, 400 * 24h]
-  if not @has_clock_battery { @date_error = errors[@rng.below(errors.size)] }
+  @date_error = errors[@rng.below(errors.size)]
   move_clock(@date_error)
   if @is_following { @follower = start_command(@command) }
 }
@@ -975,7 +975,7 @@ test "the looks between lines still count if another file can't be read" {
     wait_until(9m)
     write_file("card/LOG1.CSV", lines("battery", 0, 0))
     expect warnings(stop_and_read_diary(process)) == [held_up_once]
-    expect readings().ends_with("\n3,0,battery,00:08:59,00:08:54,00:09:06,")
+    expect readings().ends_with("\n4,0,battery,00:08:59,00:08:54,00:09:06,")
 
     look_once(logs_only)
     expect run_command("diary --diary out").stdout.contains("no power 0h01m")
@@ -991,14 +991,9 @@ test "a running watcher dates every boot to within seconds, beside a file that i
   story = household.story(seed, habits)
   with_tool(() => {
     write_log_file("private", "", modified: 0, is_unread: true)
-    rng = random.new(seed)
-    play(story, Machine {
-      command: watch_command,
-      is_following: true,
-      rng,
-      has_clock_battery: true,
-    })
-
+    move_clock(Moment.from_ms(story.events[0].0) - 10s - Clock.now())
+    (follower, rng) = (start_command(watch_command), random.new(seed))
+    play(story, Machine { command: watch_command, is_following: true, rng, is_up: true, follower })
     found = main_host().run_function(() => journal.read("out").boots)
     expect found.size == story.boots.size
     expect found.all(boot => boot.evidence.not_after - boot.evidence.not_before <= 13_000)

@@ -5,7 +5,6 @@ import tasks
 import zone { Zone }
 import ./clocks { MachineClock }
 import ./diary
-import ./evidence { Time }
 import ./history { Look }
 import ./journal { Entry, Journal }
 import ./names { Pattern }
@@ -32,7 +31,7 @@ pub type Watcher {
   boot_id: Text,
   scanner: Scanner,
   journal: Journal,
-  quiet_at: Time? = none,
+  quiet: Look? = none,  // one that found nothing, to be saved with the next entry
   saved_at: MonotonicTime? = none,
   is_diary_stale: Bool = false,
   diary_due: MonotonicTime? = none,
@@ -135,19 +134,26 @@ fn Watcher.look(edit self, must_save: Bool) -> Bool {
     Log.line(
       "the clock was moved by {Duration.from_ms(by)}, and so are the times since the machine started"
     )
-    @quiet_at = none  // It's by the old clock.
+    @quiet = none  // It's by the old clock.
   }
 
   if must_save or is_due or correction is not none or not look.changes.is_empty() {
     logger = if @saved_at is none { some(@journal.history().logger) } else { none }
-    @journal.add(Entry { logger, quiet_at: @quiet_at.take(), look, clock: scan.clock })
+    quiet = @quiet.take()
+    quiet_unread = if quiet is some(last) and last.is_partial { some(last.unread) } else { none }
+    @journal.add(Entry { logger, quiet_at: quiet?.began, quiet_unread, look, clock: scan.clock })
     @saved_at = Clock.monotonic()
     @is_diary_stale = true
-  } else if not look.is_partial {
-    @quiet_at = look.began
+  } else if is_worth_keeping(look, @quiet) {
+    @quiet = look
   }
 
   not scan.is_outdated
+}
+
+// A partial look doesn't replace a whole one, which may be the last that shows a blackout.
+fn is_worth_keeping(quiet: Look, earlier: Look?) -> Bool {
+  not quiet.is_partial or (not quiet.saw_no_file() and (earlier?.is_partial else true))
 }
 
 fn Watcher.note_trouble(edit self, trouble: Trouble?) {
