@@ -61,8 +61,10 @@ pub fn are_held_up(
   found_at: Time,
   slack: Slack,
 ) -> Bool {
-  // Lines are only taken to be punctual if that's possible, and then they always are.
-  claim result == Evidence.of_arrival(first, last, absent_at, found_at, slack).is_contradictory()
+  // They're held up just if no start of their boot would have had them arrive on time.
+  claim if Evidence.of_arrival(first, last, absent_at, found_at, slack) returns limits {
+    result == limits.is_contradictory()
+  }
 
   last - first > found_at - absent_at + 2 * slack
 }

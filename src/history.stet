@@ -79,8 +79,11 @@ pub spec fn is_in_blackout(blackouts: [Range], time: Int) -> Bool {
 
 // Whether this time is in a long stretch in which no file changed, and that isn't within a boot.
 spec fn History.was_still(self, time: Int) -> Bool {
-  is_in_blackout(@silence.still, time)
-    or any boot in @boots { is_in_blackout(boot.silence.still, time) }
+  is_in_blackout(@silence.still, time) or was_still_before(@boots, time)
+}
+
+spec fn was_still_before(all: [Boot], time: Int) -> Bool {
+  any boot in all { is_in_blackout(boot.silence.still, time) }
 }
 
 // Whether the logger is taken to have been off then.
@@ -152,6 +155,13 @@ pub fn History.add(edit self, look: Look) {
     }
   }
 
+  // Nothing is left of a silence that ends with held-up lines.
+  claim every time: Time {
+    if @times_held_up > old @times_held_up and @was_still(time) {
+      was_still_before(old @boots, time)
+    }
+  }
+
   // A silence never reaches back past a look that found a change, or that could have missed one.
   claim if succeeds and @quiet_since is some(since) {
     not look.is_partial
@@ -174,15 +184,30 @@ pub fn History.add(edit self, look: Look) {
   // Whatever held up one boot's lines may have held up all that came with them.
   is_held_up = runs.any(run => @was_held_up(run, look))
   if is_held_up { @note_delay(look) }
-  for run in runs { @add_run(run, look, is_held_up) }
+  spec before = self
+  prove every time: Time {
+    if is_held_up and before.was_still(time) { was_still_before(old @boots, time) }
+  }
 
-  @note_unread(look, has_news: not news.is_empty())
-  @note_silence(look, has_news: not news.is_empty())
+  for run in runs {
+    invariant every time: Time {
+      if @was_still(time) { before.was_still(time) }
+    }
+
+    @add_run(run, look, is_held_up)
+  }
+
+  has_news = not news.is_empty()
+  prove if is_held_up { has_news and not look.changes.is_empty() }
+  @note_unread(look, has_news)
+  @note_silence(look, has_news)
   @note_date(look)
 }
 
 // Returns where the readings begin that are newer than all that were found before.
 fn History.apply_changes(edit self, look: Look) -> List<Position> {
+  claim @boots == old @boots and @silence == old @silence
+
   @card.set_unread(look.unread)
   var found = List<Position>(), news = List<Position>()
   for change in look.changes {
@@ -243,6 +268,7 @@ fn History.was_held_up(self, run: Run, look: Look) -> Bool {
 
 fn History.note_delay(edit self, look: Look) {
   claim every reading: Reading { copies_of(reading, @boots) == copies_of(reading, old @boots) }
+  claim every time: Time { @was_still(time) == was_still_before(old @boots, time) }
 
   @times_held_up += 1
   @silence = Silence {}
@@ -260,6 +286,14 @@ fn History.note_delay(edit self, look: Look) {
 fn History.add_run(edit self, run: Run, look: Look, is_held_up: Bool) {
   claim every reading: Reading {
     copies_of(reading, @boots) >= copies_of(reading, old @boots) + run.readings.count_of(reading)
+  }
+
+  // Nothing is left of a silence if the run is joined to the boot before it.
+  claim every time: Time {
+    if @was_still(time) {
+      was_still_before(old @boots, time)
+        or (@boots.size > (old @boots).size and is_in_blackout((old @silence).still, time))
+    }
   }
 
   (first, last) = (run.readings[0].uptime, run.last_uptime())
@@ -283,6 +317,8 @@ fn History.add_run(edit self, run: Run, look: Look, is_held_up: Bool) {
 // Joins the last boot to those before it, or parts it from them, as far as the evidence allows.
 fn History.settle_last_boot(edit self, end: Position) {
   claim every reading: Reading { copies_of(reading, @boots) >= copies_of(reading, old @boots) }
+  claim @boots.size <= (old @boots).size
+  claim every i in 0..@boots.size { @boots[i].silence == (old @boots)[i].silence }
 
   while @boots.size > 1 and @boots[@boots.size - 1].may_continue {
     last = @boots.size - 1
