@@ -68,3 +68,17 @@ wait $watcher
 test "$(readings | wc -l)" = 5
 grep -q "^ *battery .* boot 3$" out/diary.txt
 test "$(cat card/*)" = 0,grid
+
+# With a pattern, a link and a file that never rests are left alone.
+ln -s /nowhere card/LOG2.CSV
+timeout 30 sh -c 'while :; do echo 0,battery > card/download.part; done' &
+writer=$!
+trap 'kill $watcher $writer 2> /dev/null || true' EXIT
+"$PROGRAM" watch --logger card --diary out --files 'LOG#.CSV' 2>> log &
+watcher=$!
+sleep 0.5
+echo 0,generator > card/LOG1.CSV
+wait_for '^5,0,generator'
+kill -TERM $watcher
+wait $watcher
+if grep -q download out/journal; then echo "another file was saved"; exit 1; fi

@@ -21,7 +21,7 @@ def run(*arguments):
     return output
 
 
-def write_watched_year(path):
+def write_watched_year(path, files=None):
     """Each day has ten hours of grid, a blackout, six hours of generator and another blackout."""
     sizes = {}
     with open(path, "w") as journal:
@@ -34,6 +34,7 @@ def write_watched_year(path):
                     sizes[name] = kept + len(line)
                     change = {"name": name, "kept": kept, "added": line, "modified": now}
                     body = json.dumps({
+                        **({"logger": {"files": files}} if files and minute == 0 else {}),
                         "quiet_at": now - 1000,
                         "look": {"began": now, "ended": now, "changes": [change]},
                         "clock": {"boot_id": "a", "started": 0},
@@ -56,3 +57,14 @@ for hour in range(DAYS * 24):
 
 run("watch", "--logger", "card", "--diary", "found", "--once")
 assert run("readings", "--diary", "found").count("\n1,") == DAYS * 24 * 60
+
+# A wider pattern takes in thousands of files that a year of looks left out.
+os.mkdir("narrow")
+write_watched_year("narrow/journal", "LOG#.CSV")
+os.mkdir("mixed")
+for number in range(5000):
+    open(f"mixed/note{number}.txt", "w").close()
+
+run("watch", "--logger", "mixed", "--diary", "narrow", "--once", "--files", "*")
+diary = run("diary", "--diary", "narrow")
+assert diary.count("Generator 6h00m") == diary.count("no power 0h00m") == DAYS, diary[:2000]
