@@ -887,6 +887,18 @@ test "a folder in which nothing matches is reported, and shows no blackout" {
   })
 }
 
+test "even a few minutes in which nothing matches aren't no power" {
+  with_tool(() => {
+    write_log_file("LOG1", "0,grid\n", modified: 0, is_unread: false)
+    process = start_command("{watch_command} --files LOG#")
+    wait(10s)
+    take_card_away(each(Remains.other_file, Remains.empty_folder))
+    wait(4m)
+    write_log_file("LOG1", "0,grid\n", modified: 0, is_unread: false)
+    expect stop_and_read_diary(process).contains("no power 0h00m")
+  })
+}
+
 test "a pattern finds the blackouts that an unreadable file hid" {
   with_tool(() => {
     log("LOG1", "0,grid")

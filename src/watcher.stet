@@ -33,6 +33,7 @@ pub type Watcher {
   journal: Journal,
   quiet: Look? = none,  // one that found nothing, to be saved with the next entry
   saved_at: MonotonicTime? = none,
+  saw_no_file: Bool = false,  // at the last look
   is_diary_stale: Bool = false,
   diary_due: MonotonicTime? = none,
   // What last kept it from reading everything, so that this is only logged once.
@@ -137,7 +138,12 @@ fn Watcher.look(edit self, must_save: Bool) -> Bool {
     @quiet = none  // It's by the old clock.
   }
 
-  if must_save or is_due or correction is not none or not look.changes.is_empty() {
+  // Unless the first look that finds nothing to match is saved, a blackout could span them all.
+  saw_files_before = not replace(edit @saw_no_file, look.saw_no_file())
+  has_lost_match = saw_files_before and @saw_no_file and @journal.history().logger.files is not none
+
+  has_news = correction is not none or has_lost_match or not look.changes.is_empty()
+  if must_save or is_due or has_news {
     logger = if @saved_at is none { some(@journal.history().logger) } else { none }
     quiet = @quiet.take()
     quiet_unread = if quiet is some(last) and last.is_partial { some(last.unread) } else { none }
