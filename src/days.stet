@@ -162,8 +162,8 @@ fn entries_of(history: History, dates: [DatedBoot]) -> List<Entry> {
   entries
 }
 
-spec fn was_off_in(history: History, blackout: Range) -> Bool {
-  every time in blackout.earliest..blackout.latest { history.was_off(time) }
+spec fn is_blackout_of(history: History, blackout: Range) -> Bool {
+  if history.blackouts() returns all { all.has(blackout) }
 }
 
 // Returns the days on which anything is known, in order.
@@ -175,7 +175,8 @@ pub fn days_of(history: History, dates: [DatedBoot], local: Zone) -> List<Day> {
   }
 
   claim every day in result {
-    are_apart(day.blackouts) and every blackout in day.blackouts { was_off_in(history, blackout) }
+    are_apart(day.blackouts)
+      and every blackout in day.blackouts { is_blackout_of(history, blackout) }
   }
 
   var calendar = Calendar { local, furthest_look: history.furthest_look else return [] }
@@ -214,8 +215,10 @@ pub spec fn could_have_happened(
         }
       }
     }
-    and every time: Int {
-      if history.was_off(time) { power(time) is none }
+    and every blackout: Range {
+      if is_blackout_of(history, blackout) {
+        every time in blackout.earliest..blackout.latest { power(time) is none }
+      }
     }
 }
 

@@ -86,8 +86,8 @@ spec fn was_still_before(all: [Boot], time: Int) -> Bool {
   any boot in all { is_in_blackout(boot.silence.still, time) }
 }
 
-// Whether the logger is taken to have been off then.
-pub spec fn History.was_off(self, time: Int) -> Bool {
+// The same, leaving out the times at which a boot may have been running after all.
+spec fn History.could_be_off(self, time: Int) -> Bool {
   is_in_blackout(@silence.still, time) or any boot in @boots {
     is_in_blackout(boot.silence.still, time)
       and not boot.may_continue
@@ -106,7 +106,7 @@ pub fn History.new(logger: Logger) -> History { History { logger, card: Card.new
 pub fn History.blackouts(self) -> List<Range> {
   claim are_apart(result)
   claim every time: Int {
-    if is_in_blackout(result, time) { @was_off(time) }
+    if is_in_blackout(result, time) { @could_be_off(time) }
   }
 
   var found = List<Range>()

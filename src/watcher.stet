@@ -58,11 +58,7 @@ pub fn Watcher.follow(edit self) {
   while not tasks.is_canceled() {
     // Without a watch, as when the folder is missing, polling still finds everything.
     if watch is none {
-      watch = (some(
-        file_watch.watch_tree_filtered(@folders.logger, [], (path, _) => is_other(files, path))
-      )) catch _ {
-        none
-      }
+      watch = (some(start_watch(@folders.logger, files))) catch _ { none }
     }
 
     tasks.uncanceled(forever, () => {
@@ -76,6 +72,10 @@ pub fn Watcher.follow(edit self) {
   }
 }
 
+fn start_watch(folder: Path, files: Pattern?) -> TreeWatch {
+  file_watch.watch_tree_filtered(folder, [], (path, _) => is_other(files, path))
+}
+
 fn is_other(files: Pattern?, path: [u8]) -> Bool { not names.matches(files, path.utf8_lossy()) }
 
 fn wait_for_change(edit watch: TreeWatch?, files: Pattern?) {
@@ -84,10 +84,9 @@ fn wait_for_change(edit watch: TreeWatch?, files: Pattern?) {
     return
   }
 
-  changes = tasks.limit_waits(
-    poll_interval,
-    () => active.next_skipping((path, _) => is_other(files, path)),
-  ) catch _ {
+  changes = tasks.limit_waits(poll_interval, () => {
+    active.next_skipping((path, _) => is_other(files, path))
+  }) catch _ {
     watch = none
     _ = tasks.sleep(poll_interval)
     return
