@@ -2,8 +2,8 @@
 
 ## Open questions
 - **Should held-up lines' ranges stop at the start of the silence?** They do if the watcher saw the
-  reading before them arrive. If it was away, the delay may have begun before that reading was found,
-  so we let them reach back to the reading itself, which rule 4 needs.
+  reading before them arrive. If it was away, the delay may have begun before that reading was
+  found, so we let them reach back to the reading itself, which rule 4 needs.
 - **Is a silence "no power" if the next lines may or may not be the same boot's?** We take it not,
   which rule 8 needs. It's counted once a later arrival shows a restart.
 
