@@ -1,11 +1,9 @@
 # Notes
 
 ## Open questions
-- **Should held-up lines' ranges stop at the start of the silence?** They do if the watcher saw the
-  reading before them arrive. If it was away, the delay may have begun before that reading was
-  found, so we let them reach back to the reading itself, which rule 4 needs.
-- **Is a silence "no power" if the next lines may or may not be the same boot's?** We take it not,
-  which rule 8 needs. It's counted once a later arrival shows a restart.
+- **Does an outage count beside a boot that's `unplaced`?** Such a boot has no range to show that it
+  wasn't running. We take it that it may have run at any time between the dated boots on either side
+  of it, or when its own arrivals say, so an outage there stays "no record".
 
 ## Rules that must always hold
 1. A line that the watcher has saved is never lost, and never counted twice.
@@ -19,6 +17,11 @@
 8. A time between two readings of one boot is never "no power".
 9. With `--files`, no other file in the folder changes any answer.
 10. No change of pattern loses a saved line, or gives a reading a range that misses its true time.
+11. No counted outage overlaps a time at which any boot may have been running, by its range.
+12. `--same-power` changes no reading, boot, range of times or "at least", and never raises "at
+    most".
+13. If the machine does share the power, rule 6 still holds with `--same-power yes`, within the
+    limit that README.md gives.
 
 ## Other rules
 - Neither of the two folders can be the other or be inside it, even by way of a link. That's a wrong
@@ -43,7 +46,8 @@
   numbers can change.
 - Lines are held up if one look finds new readings of one boot whose stamps span more than the time
   since the first one's file was last read, plus twice the slack. All that this look finds may have
-  been written at any time since the reading before. A look whose date went back finds none.
+  been written at any time since the reading before. That's the start of the silence, unless the
+  watcher was away when that reading came. A look whose date went back finds none.
 - A boot whose arrivals otherwise disagree is marked `disputed`. Its range is widened to cover both
   sides, and its likeliest time follows the quickest arrival.
 - If the boots can't all fit in order, as few as possible are marked `unplaced`. Their readings are
@@ -52,10 +56,28 @@
 - A source is taken to last until the next reading. Readings more than one and a half intervals
   apart say nothing about the time between them.
 - "No power" is a time in which no file changed, less one and a half intervals and the slack at
-  each end. Today's figures stop at the last look.
-- A silence is all the time since a new reading was last found. None of it is "no power" if it ends
-  with held-up lines, or if the same boot goes on after it or may do. Nor is any part of it in which
-  the next boot's stamps show that it was running.
+  each end, or an outage that's counted. Time that's both counts once. Today's figures stop at the
+  last look.
+- A silence is all the time since a new reading was last found. It shows no blackout if it ends with
+  held-up lines, or if the same boot goes on after it. If that boot only may do, it shows none until
+  a later arrival shows a restart. Nor does any part of it in which the next boot's stamps show that
+  it was running.
+- There's an outage between two runs of the machine if the watcher was following when it went down,
+  its last look could read all the logger's files, and it was next started at most 5 minutes after
+  the machine. That start may be with `--once`, and needn't be able to read the folder. A watcher
+  that stopped for a signal, or ran with `--once`, wasn't following. A look that has to be taken
+  again hasn't read all the files.
+- An outage begins one and a half intervals plus the slack after the last saved look, and ends 2
+  minutes before the machine started. A look is always saved if it can read the files again. Both
+  ends follow any correction of the date. There's no outage if that leaves no time, or if either end
+  is dated more than the slack before an earlier look.
+- With `--same-power yes`, an outage counts once a later boot has been found, and the ranges show
+  that no boot was running in it, from its start to its last reading. Each day that it covers is
+  listed, and has a `machine off` row for it, which isn't lined up with the spells' columns.
+- If a boot must have been running in an outage, or the same boot goes on after it, none of it
+  counts, and with `yes` the diary warns. If a boot only may have been, there's no warning.
+- Until `--same-power` is given, the diary has a hint if `yes` would count any outages. What was
+  saved before there was such an option has none.
 - If the machine's date is moved by more than drift explains, the new date is believed for all that
   was seen since the machine started. That suits a computer with no clock battery. It's wrong for a
   virtual machine that was paused, or for one that drifted by a minute or more.
