@@ -4,6 +4,7 @@ import ./boots { Boot, Logger, Silence }
 import ./card { Card, Change, Position, Run }
 import ./evidence { Evidence, Range, Time }
 import ./names { Pattern }
+import ./presence { Presence, Start }
 import ./readings { Reading }
 
 // One look at the logger's folder, which takes from `began` to `ended`.
@@ -46,6 +47,7 @@ pub type History {
   // The latest time that any look has had. It's `last_look`, unless the watcher's date went back.
   pub readonly furthest_look: Time? = none,
   pub readonly setbacks: List<Setback> = [],
+  pub readonly presence: Presence = Presence(),
   // Any line that's found from now on arrived after this, unless its file is in `unread`.
   last_read: Time? = none,
   unread: Map<Text, UnreadFile> = Map(),
@@ -138,6 +140,21 @@ pub fn History.leave_out(edit self, files: [Text]) {
   @card.set_left_out(files)
 }
 
+// Takes the watcher to be following from this look on. Nothing else is learned from the look.
+pub fn History.note_following(edit self, look: Look) {
+  @presence.set_following(true)
+  @presence.note_look(look.ended, @is_whole(look))
+}
+
+pub fn History.note_away(edit self) { @presence.set_following(false) }
+
+pub fn History.note_start(edit self, start: Start) {
+  @presence.note_start(start, @furthest_look, @logger)
+}
+
+// Whether it could read all of the logger's files.
+fn History.is_whole(self, look: Look) -> Bool { not look.is_partial and @left_out.is_empty() }
+
 pub fn History.add(edit self, look: Look) {
   // No look takes a reading away, whatever has become of its file.
   claim every reading: Reading { copies_of(reading, @boots) >= copies_of(reading, old @boots) }
@@ -202,6 +219,7 @@ pub fn History.add(edit self, look: Look) {
   @note_unread(look, has_news)
   @note_silence(look, has_news)
   @note_date(look)
+  @presence.note_look(look.ended, @is_whole(look))
 }
 
 // Returns where the readings begin that are newer than all that were found before.
@@ -353,8 +371,7 @@ fn History.note_silence(edit self, look: Look, has_news: Bool) {
   }
 
   // Until there's a reading, there may be no logger here at all.
-  is_partial = look.is_partial or not @left_out.is_empty()
-  if is_partial or @boots.is_empty() or @is_behind(look, @furthest_look) {
+  if not @is_whole(look) or @boots.is_empty() or @is_behind(look, @furthest_look) {
     @quiet_since = none
   } else if look.changes.is_empty() and @quiet_since is some(since) {
     // The logger may have run for a while after its last line, and may have started again without

@@ -9,6 +9,7 @@ import ./clocks { Corrections, MachineClock }
 import ./coverage { Coverage }
 import ./evidence { Time }
 import ./history { History, Look }
+import ./presence { Start }
 
 pub data Entry {
   // The last entry that has this describes the logger for all of them, so that a wrong setting can
@@ -21,7 +22,15 @@ pub data Entry {
   look: Look,
   // The clock that this entry's times were read from.
   clock: MachineClock,
+  // An entry with this is only about the watcher. Its look has no changes, and is kept out of the
+  // boots' evidence and the silences, so that those are the same with or without the notes.
+  note: Note? = none,
 }
+
+pub type Note =
+  | started    // It started at the look's time, and the machine has been down since the last entry.
+  | following  // It's following the folder, and can read what this look could.
+  | away       // It has stopped following, or can't see the folder.
 
 Entry is Json { is_saved = true }
 
@@ -98,7 +107,7 @@ fn State.learn_from(edit self, entry: Entry, line: Int) -> Bool {
   is_corrected = @corrections.would_add(entry.clock, entry.look.began) is not none
   @corrections.note(line, entry.clock, entry.look.began)
   if entry.logger is some(logger) { @coverage.set_pattern(line, logger.files) }
-  was_left_out = @coverage.note(entry.look)
+  was_left_out = entry.note is none and @coverage.note(entry.look)
   is_corrected or was_left_out
 }
 
@@ -109,6 +118,11 @@ fn State.apply(edit self, entry: Entry) {
   }
 
   shift = @corrections.shift_at(@entries)
+  if entry.note is some(note) { return @add_note(note, entry, shift) }
+
+  // Only a watcher's first look has this, so what the one before it noted no longer holds.
+  if entry.logger is not none { @history.note_away() }
+
   if entry.quiet_at is some(time) {
     unread = entry.quiet_unread else []
     @add_look(Look { began: time, ended: time, is_partial: not unread.is_empty(), unread }, shift)
@@ -118,10 +132,26 @@ fn State.apply(edit self, entry: Entry) {
 }
 
 fn State.add_look(edit self, saved: Look, shift: Int) {
+  look = @understood(saved, shift)
+  @history.add(look) catch card.DoesNotFit {} { fail Damaged { line: @entries } }
+}
+
+fn State.add_note(edit self, note: Note, entry: Entry, shift: Int) {
+  look = @understood(entry.look, shift)
+  match note {
+    :started =>
+      @history.note_start(Start { machine: entry.clock.started + shift, watcher: look.began })
+    :following => @history.note_following(look)
+    :away => @history.note_away()
+  }
+}
+
+// A saved look, by the pattern and the date that are now believed.
+fn State.understood(self, saved: Look, shift: Int) -> Look {
   var look = saved.limited_to(@history.logger.files)
   look.began += shift
   look.ended += shift
-  @history.add(look) catch card.DoesNotFit {} { fail Damaged { line: @entries } }
+  look
 }
 
 // Also returns where the last entry ends. It reads the file twice, since later entries say how to

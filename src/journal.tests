@@ -3,6 +3,7 @@ import system { FakeDisk, FakeLog }
 import zone
 import ./card { Change }
 import ./diary
+import ./evidence { Range }
 import ./export
 import ./household { Habits }
 import ./names { Pattern }
@@ -123,6 +124,47 @@ test "a missing entry is refused" {
 test "only one watcher can have the journal" {
   _first = open()
   expect open() fails io.Error { reason: :busy, .. }
+}
+
+// A note at this time, from a run of the machine that began at `started`.
+fn noting(note: Note, time: Int, boot_id: Str = "a", started: Int = 0) -> Entry {
+  Entry { note, look: Look { began: time, ended: time }, clock: MachineClock { boot_id, started } }
+}
+
+// Saves three lines that a watcher followed. The last is found at 1,120 s.
+fn follow_three() -> Journal {
+  var journal = open()
+  journal.add(finding(0))
+  journal.add(noting(:following, 1_000_000))
+  for number in 1..3 { journal.add(finding(number)) }
+  journal
+}
+
+test "the notes show an outage, and change nothing else" {
+  var journal = follow_three()
+  before = copy journal.history()
+  journal.add(noting(:started, 5_035_000, "b", started: 5_000_000))
+  history = read("diary")
+  expect history.presence.outages == [Range { earliest: 1_215_000, latest: 4_880_000 }]
+  expect history.boots == before.boots and history.last_look == before.last_look
+}
+
+test "both ends of an outage follow a correction of the date" {
+  var journal = follow_three()
+  clock = MachineClock { boot_id: "a", started: 70_000 }
+  journal.add(Entry { look: Look { began: 1_200_000, ended: 1_200_000 }, clock })
+  journal.add(noting(:started, 35_000, "b", started: 0))
+  expect journal.history().presence.outages == []
+
+  journal.add(noting(:away, 5_100_000, "b", started: 5_000_000))
+  expect journal.history().presence.outages == [Range { earliest: 1_295_000, latest: 4_880_000 }]
+}
+
+test "a watcher that saves no notes isn't taken to be following" {
+  var journal = follow_three()
+  journal.add(Entry { ..finding(3), logger: Logger {} })
+  journal.add(noting(:started, 5_035_000, "b", started: 5_000_000))
+  expect journal.history().presence.outages == []
 }
 
 const patterns: List<Pattern> = [

@@ -1,0 +1,44 @@
+// When the watcher was there to see the logger write, and when its machine went down under it.
+import ./boots { Logger }
+import ./evidence { Range, Time }
+
+// The watcher has to start this soon after its machine, or it wasn't started by the power's return.
+const longest_start = 300_000
+
+// The power may have been back for this long before the machine started.
+const time_to_switch_on = 120_000
+
+pub type Presence {
+  // Whether the watcher was following the folder, the last that's known of it.
+  pub readonly is_following: Bool = false,
+  // When the last look ended, if it could read all of the logger's files.
+  last_whole_look: Time? = none,
+  // The times when the machine was off, oldest first. They say nothing yet about the house.
+  pub readonly outages: List<Range> = [],
+}
+
+pub fn Presence.new() -> Presence { Presence {} }
+
+pub fn Presence.note_look(edit self, ended: Time, is_whole: Bool) {
+  @last_whole_look = if is_whole { ended } else { none }
+}
+
+pub fn Presence.set_following(edit self, is_following: Bool) { @is_following = is_following }
+
+// When a new run of the machine began, and when the watcher first started in it.
+pub data Start { machine: Time, watcher: Time }
+
+pub fn Presence.note_start(edit self, start: Start, furthest_look: Time?, logger: Logger) {
+  if @outage_before(start, furthest_look, logger) is some(outage) { @outages.push(outage) }
+  @is_following = false
+}
+
+fn Presence.outage_before(self, start: Start, furthest_look: Time?, logger: Logger) -> Range? {
+  if not @is_following or start.watcher - start.machine > longest_start { return none }
+
+  // The watcher would have saved any line that was due before this.
+  from = (try @last_whole_look) + logger.longest_gap() + logger.slack
+  to = start.machine - time_to_switch_on
+  is_behind = furthest_look is some(furthest) and from + logger.slack < furthest
+  if from < to and not is_behind { Range { earliest: from, latest: to } } else { none }
+}
