@@ -29,7 +29,7 @@ pub fn read_boot_id() -> Text {
   id.trim()
 }
 
-fn since_machine_start() -> Int { unix.Process.read_clock(:since_boot) / 1_000_000 }
+pub fn since_machine_start() -> Int { unix.Process.read_clock(:since_boot) / 1_000_000 }
 
 // The time by this clock, even if the date has been set since it was read.
 pub fn MachineClock.now(self) -> Time { @started + since_machine_start() }
@@ -47,11 +47,11 @@ pub fn machine_started() -> Time {
 // The corrections that a series of clock readings shows. The latest date that a run of the machine
 // was given is believed for the whole of that run.
 pub type Corrections {
-  last: MachineClock? = none,
+  pub readonly last: MachineClock? = none,
   // Each correction's size, and the numbers of the readings that it applies to, in order.
   found: List<Correction> = [],
   // The number of the first reading since the machine last started.
-  first_of_run: Int = 0,
+  pub readonly first_of_run: Int = 0,
 }
 
 data Correction { from: Int, before: Int, by: Int }

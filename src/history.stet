@@ -31,6 +31,9 @@ pub fn Look.limited_to(self, files: Pattern?) -> Look {
   Look { began: @began, ended: @ended, changes, is_partial, unread }
 }
 
+// One that couldn't see the logger's files.
+pub fn Look.blind(time: Time) -> Look { Look { began: time, ended: time, is_partial: true } }
+
 pub fn Look.saw_no_file(self) -> Bool { @is_partial and @unread.is_empty() }
 
 pub type History {

@@ -100,7 +100,13 @@ fn each_entry<E>(file: io.File, size: Size, visit: fn(Entry, Int) fails E) -> Si
 }
 
 // What the entries add up to.
-type State { history: History, corrections: Corrections, coverage: Coverage, entries: Int = 0 }
+type State {
+  history: History,
+  corrections: Corrections,
+  coverage: Coverage,
+  entries: Int = 0,
+  last_look_entry: Int = 0,  // the number of the last that isn't a note
+}
 
 // Notes what an entry says of the entries before it, and returns whether that changes any of them.
 fn State.learn_from(edit self, entry: Entry, line: Int) -> Bool {
@@ -119,6 +125,7 @@ fn State.apply(edit self, entry: Entry) {
 
   shift = @corrections.shift_at(@entries)
   if entry.note is some(note) { return @add_note(note, entry, shift) }
+  @last_look_entry = @entries
 
   // Only a watcher's first look has this, so what the one before it noted no longer holds.
   if entry.logger is not none { @history.note_away() }
@@ -209,6 +216,17 @@ pub fn Journal.has_new_logger(self) -> Bool { @state.history.logger != @saved_lo
 // How far the machine's date has been moved since the last entry, if it has.
 pub fn Journal.correction(self, clock: MachineClock, now: Time) -> Int? {
   @state.corrections.would_add(clock, now)
+}
+
+// Whether a new date or option changes how the saved looks are understood, and not just the notes.
+pub fn Journal.would_revise_looks(self, clock: MachineClock, now: Time) -> Bool {
+  has_look_in_run = @state.last_look_entry >= @state.corrections.first_of_run
+  (has_look_in_run and @correction(clock, now) is not none) or @has_new_logger()
+}
+
+// The clock of the last entry, if the watcher was following then.
+pub fn Journal.followed_by(self) -> MachineClock? {
+  if @state.history.presence.is_following { @state.corrections.last } else { none }
 }
 
 // Saves an entry, and only then adds it to the history.

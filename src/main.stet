@@ -6,6 +6,7 @@ import system
 import tasks
 import zone { Zone }
 import ./boots { Logger }
+import ./clocks
 import ./diary
 import ./export
 import ./journal { Journal }
@@ -55,6 +56,7 @@ fn watch(options: Watch, local: Zone) -> u8 {
   claim before io.make_folders(_, _) { last is_nested returned false }
   claim before Journal.open(_, _) { last is_nested returned false }
 
+  start_delay = clocks.since_machine_start()  // A long journal takes a while to open.
   folders = Folders { logger: options.logger.path(), diary: options.diary.path() }
   if is_nested(folders) { return refuse_nested_folders() }
   io.make_folders(folders.diary)
@@ -71,6 +73,7 @@ fn watch(options: Watch, local: Zone) -> u8 {
   }
 
   var follower = Watcher(folders, local, opened)
+  follower.note_start(start_delay)
   if options.once {
     follower.look_once()
     return if follower.trouble is none { 0 } else { 1 }

@@ -3,6 +3,7 @@
 import file_details
 import random
 import sim
+import unix
 import server/scenarios {
   CommandResult, HostProcess, main_host, move_clock, power_loss, read_file, remove_file,
   run_command, set_disk_fault, start_command, wait, write_file,
@@ -17,7 +18,55 @@ const watch_command = "watch --logger card --diary out"
 
 fn with_tool(scene: fn()) {
   files: [(Str, [u8])] = [("card/LOG1", ""), (boot_id_file, "first\n")]
-  scenarios.run(main, autostart: false, settings: ["TZ=WAT-1"], files: files, scene)
+  scenarios.run(
+    main_since_switched_on,
+    autostart: false,
+    settings: ["TZ=WAT-1"],
+    files: files,
+    scene,
+  )
+}
+
+// The simulated machine's uptime goes on through a power cut. So `switch_on` saves what it was in
+// this file, and the program is given the time since.
+const switched_on_file = "switched_on"
+
+type Uptime { zero: Int }
+
+Uptime is unix.Process {
+  fn read_clock(self, which: unix.SystemClock) -> Int {
+    unix.Process.read_clock(which) - if which is :since_boot { @zero } else { 0 }
+  }
+
+  forward pid,
+    user,
+    group,
+    identity,
+    groups,
+    is_alive,
+    resource_limit,
+    priority,
+    host_name,
+    program_name,
+    program_path,
+    system,
+    uname,
+    cpu_count,
+    cpus,
+    resource_usage
+}
+
+fn main_since_switched_on() -> u8 {
+  saved = io.read_text(switched_on_file) catch _ { "0" }
+  with unix.Process = Uptime { zero: saved.to_int() else panic("switch_on saves a number") } {
+    main()
+  }
+}
+
+fn switch_on() {
+  now = main_host().run_function(() => unix.Process.read_clock(:since_boot))
+  write_file(switched_on_file, "{now}")
+  write_file(boot_id_file, "{now}\n")
 }
 
 // Adds a line to one of the logger's files.
@@ -1009,5 +1058,162 @@ test "a running watcher dates every boot to within seconds, beside a file that i
     found = main_host().run_function(() => journal.read("out").boots)
     expect found.size == story.boots.size
     expect found.all(boot => boot.evidence.not_after - boot.evidence.not_before <= 13_000)
+  })
+}
+
+fn cut_power(at: Duration) {
+  wait_until(at)
+  power_loss()
+}
+
+// Starts the machine 10s after this time, and the watcher 35s after that.
+fn start_up(at: Duration, options: Str = "") -> HostProcess {
+  wait_until(at + 10s)
+  switch_on()
+  wait_until(at + 45s)
+  start_command("{watch_command} {options}")
+}
+
+// When the machine was off, by the time since Monday began.
+fn saved_outages() -> List<(Duration, Duration)> {
+  wait(2s)
+  found = main_host().run_function(() => journal.read("out").presence.outages)
+  found.map(outage => (since_monday(outage.earliest), since_monday(outage.latest)))
+}
+
+fn since_monday(time: Int) -> Duration { Duration.from_seconds((time - monday + 500) / 1000) }
+
+// Keeps the logger's folder from being read, or lets it be read again.
+fn set_folder_readable(is_readable: Bool) {
+  main_host().run_function(() => file_details.chmod("card", if is_readable { 0o755 } else { 0 }))
+}
+
+// Plays Monday's first three lines.
+fn watch_briefly(options: Str = "") -> HostProcess {
+  process = watch_from_monday(options)
+  run_logger(0h, "grid", 0, 2)
+  wait_until(2m + 10s)
+  process
+}
+
+// The machine loses power at 00:02:30, and is switched on again at 01:00:10.
+fn outages_after_an_hour(options: Str = "") -> List<(Duration, Duration)> {
+  cut_power(2m + 30s)
+  _ = start_up(1h, options)
+  saved_outages()
+}
+
+test "there's an outage if the machine goes down under a watcher, however that's next started" {
+  (options, is_readable) = (each("", "--once"), each(true, false))
+  with_tool(() => {
+    _ = watch_briefly()
+    cut_power(2m + 30s)
+    set_folder_readable(is_readable)
+    _ = start_up(1h, options)
+    expect saved_outages() == [(3m + 35s, 58m + 10s)]
+  })
+}
+
+type Ending =
+  | stopped
+  | stopped_without_folder
+  | once_after_kill
+  | once_without_folder
+  | folder_locked
+  | folder_emptied
+  | file_locked
+
+test "there's no outage unless the watcher was following, and could read every file" {
+  ending = each(Ending.all)
+  with_tool(() => {
+    process = watch_briefly()
+    if ending is :once_after_kill | :once_without_folder { process.signal(:kill) }
+    if ending is :stopped_without_folder | :once_without_folder | :folder_locked {
+      set_folder_readable(false)
+    }
+
+    match ending {
+      :stopped | :stopped_without_folder => stop(process)
+      :once_after_kill | :once_without_folder => _ = run_command("{watch_command} --once")
+      :folder_locked => {}
+      :folder_emptied => remove_file("card/LOG1.CSV")
+      :file_locked => write_log_file("LOG2.CSV", "", modified: 0, is_unread: true)
+    }
+
+    expect outages_after_an_hour() == []
+  })
+}
+
+test "an outage is counted from the look that could read the folder again" {
+  with_tool(() => {
+    _ = watch_briefly()
+    set_folder_readable(false)
+    wait_until(2m + 20s)
+    set_folder_readable(true)
+    [(from, _)] = outages_after_an_hour() else panic("there's one outage")
+    expect 3m + 55s <= from <= 3m + 56s
+  })
+}
+
+test "there's no outage after a file that never rests has held up the looks" {
+  with_tool(() => {
+    _ = watch_briefly()
+    for step in 0..3000 {
+      wait(1ms)
+      write_file("card/download.part", "piece {step}\n")
+    }
+
+    power_loss()
+    _ = start_up(1h)
+    expect saved_outages() == []
+  })
+}
+
+test "a pattern finds the outage that an unreadable file hid" {
+  with_tool(() => {
+    _ = watch_briefly()
+    write_log_file("private", "", modified: 0, is_unread: true)
+    expect outages_after_an_hour(logs_only).size == 1
+  })
+}
+
+test "there's no outage after a look that left out one of the logger's files" {
+  with_tool(() => {
+    write_file("card/LOG2.CSV", "")
+    _ = watch_briefly("--files LOG1.CSV")
+    expect outages_after_an_hour(logs_only) == []
+  })
+}
+
+test "an outage's end follows a date that's set while the folder can't be read" {
+  with_tool(() => {
+    _ = watch_briefly()
+    cut_power(2m + 30s)
+    wait_until(1h + 10s)
+    switch_on()
+    set_folder_readable(false)
+    move_clock(0s - 3h)
+    _ = start_command(watch_command)
+    wait(1m)
+    move_clock(3h)
+    expect saved_outages() == [(3m + 35s, 58m + 10s)]
+
+    // The notes don't keep the files that turn out to be unchanged from showing a blackout.
+    set_folder_readable(true)
+    wait(2s)
+    expect run_command("diary --diary out").stdout.contains("no power 0h56m")
+  })
+}
+
+test "a run of the machine in which the watcher never saw the folder ends an outage, and begins none" {
+  with_tool(() => {
+    _ = watch_briefly()
+    cut_power(2m + 30s)
+    set_folder_readable(false)
+    _ = start_up(1h)
+    cut_power(2h)
+    set_folder_readable(true)
+    _ = start_up(3h)
+    expect saved_outages() == [(3m + 35s, 58m + 10s)]
   })
 }

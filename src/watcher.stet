@@ -6,7 +6,7 @@ import zone { Zone }
 import ./clocks { MachineClock }
 import ./diary
 import ./history { Look }
-import ./journal { Entry, Journal }
+import ./journal { Entry, Journal, Note }
 import ./names { Pattern }
 import ./scanner { Scan, Scanner, Trouble }
 
@@ -34,6 +34,8 @@ pub type Watcher {
   quiet: Look? = none,  // one that found nothing, to be saved with the next entry
   saved_at: MonotonicTime? = none,
   saw_no_file: Bool = false,  // at the last look
+  is_following: Bool = false,
+  noted_unread: List<Text> = [],  // the files that it last noted it couldn't read
   is_diary_stale: Bool = false,
   diary_due: MonotonicTime? = none,
   // What last kept it from reading everything, so that this is only logged once.
@@ -50,11 +52,20 @@ pub fn Watcher.new(folders: Folders, local: Zone, take opened: Journal) -> Watch
   }
 }
 
+// Notes how long after its machine the watcher started, if that went down while being followed.
+pub fn Watcher.note_start(edit self, delay: Int) {
+  earlier = @journal.followed_by() else return
+  if earlier.boot_id == @boot_id { return }
+  clock = @read_clock()
+  @add_note(:started, Look.blind(clock.started + delay), clock)
+}
+
 // Follows the folder until the task is canceled. It waits for a folder that it can't read, and only
 // fails if it can't add to the journal.
 pub fn Watcher.follow(edit self) {
   files = copy @journal.history().logger.files
   var watch: TreeWatch? = none
+  @is_following = true
   while not tasks.is_canceled() {
     // Without a watch, as when the folder is missing, polling still finds everything.
     if watch is none {
@@ -97,6 +108,10 @@ fn wait_for_change(edit watch: TreeWatch?, files: Pattern?) {
 
 // Takes one look and saves it, whatever it finds, and brings the diary up to date.
 pub fn Watcher.look_once(edit self) {
+  // This comes first, since a machine that's shutting down may not let the look finish.
+  @is_following = false
+  @note_away()
+
   while not @look(must_save: true) { _ = tasks.sleep(settle_time) }
   @write_diary()
 }
@@ -110,21 +125,22 @@ fn Watcher.write_diary(edit self) {
 
 // Returns false if the folder changed during the look, which then has to be taken again.
 fn Watcher.look(edit self, must_save: Bool) -> Bool {
-  clock = MachineClock { boot_id: @boot_id, started: clocks.machine_started() }
+  clock = @read_clock()
   scan = @scanner.scan(@journal.history().card, clock) catch e {
     now = clock.now()
-    if @journal.correction(clock, now) is none and not @journal.has_new_logger() {
+    if not @journal.would_revise_looks(clock, now) {
       @note_trouble(:unreadable(e))
+      @note_away()
+      if @journal.correction(clock, now) is not none { @add_note(:away, Look.blind(now), clock) }
       return true
     }
 
     // There's nothing to save of the folder, but a new date or option mustn't be forgotten.
-    some(Scan {
-      look: Look { began: now, ended: now, is_partial: true },
-      clock,
-      trouble: :unreadable(e),
-    })
-  } else return false
+    some(Scan { look: Look.blind(now), clock, trouble: :unreadable(e) })
+  } else {
+    @note_away()  // A file that never rests can keep the logger's lines from being saved.
+    return false
+  }
 
   @note_trouble(scan.trouble)
   look = scan.look
@@ -153,7 +169,28 @@ fn Watcher.look(edit self, must_save: Bool) -> Bool {
     @quiet = look
   }
 
+  if look.saw_no_file() { @note_away() } else if @is_following { @note_following(look, scan.clock) }
   not scan.is_outdated
+}
+
+fn Watcher.read_clock(self) -> MachineClock {
+  MachineClock { boot_id: @boot_id, started: clocks.machine_started() }
+}
+
+// The machine can go down at any moment, so the journal always has to say what can be read.
+fn Watcher.note_following(edit self, look: Look, clock: MachineClock) {
+  if @journal.history().presence.is_following and look.unread == @noted_unread { return }
+  @add_note(:following, Look { ..look, changes: [] }, clock)
+  @noted_unread = look.unread
+}
+
+// It keeps to the last entry's clock, and leaves any new date for a look to find.
+fn Watcher.note_away(edit self) {
+  if @journal.followed_by() is some(clock) { @add_note(:away, Look.blind(clock.now()), clock) }
+}
+
+fn Watcher.add_note(edit self, note: Note, look: Look, clock: MachineClock) {
+  @journal.add(Entry { note, look, clock })
 }
 
 // A partial look doesn't replace a whole one, which may be the last that shows a blackout.
