@@ -3,7 +3,7 @@
 ## Open questions
 - **Does an outage count beside a boot that's `unplaced`?** Such a boot has no range to show that it
   wasn't running. We take it that it may have run at any time between the dated boots on either side
-  of it, or when its own arrivals say, so an outage there stays "no record".
+  of it, or when its last line arrived, so an outage there stays "no record".
 
 ## Rules that must always hold
 1. A line that the watcher has saved is never lost, and never counted twice.

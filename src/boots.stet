@@ -5,7 +5,14 @@ import ./readings { Reading, Uptime }
 
 // What the owner has told us about the logger, with times in milliseconds. It writes a line at
 // least once in `interval`.
-pub data Logger { interval: Interval = 60_000, slack: Slack = 5000, files: Pattern? = none }
+pub data Logger {
+  interval: Interval = 60_000,
+  slack: Slack = 5000,
+  files: Pattern? = none,
+  same_power: Answer? = none,  // whether the watcher's machine shares its power
+}
+
+pub type Answer = yes | no
 pub type Interval = Int where 1 <= it <= 86_400_000
 
 // Two readings further apart than this have lost one between them. It allows for some jitter.

@@ -7,6 +7,7 @@ import ./boots { Boot }
 import ./dating { DatedBoot, are_in_order }
 import ./evidence { Range, Time }
 import ./history { History, are_apart }
+import ./outages
 import ./readings { Source }
 import ./spells { Spell }
 
@@ -19,7 +20,7 @@ spec fn shared_time(period: Period, from: Int, to: Int) -> Int {
   max(min(period.to, to) - max(period.from, from), 0)
 }
 
-fn Period.overlap(self, from: Time, to: Time) -> Int {
+pub fn Period.overlap(self, from: Time, to: Time) -> Int {
   claim result == shared_time(self, from, to)
 
   max(min(@to, to) - max(@from, from), 0)
@@ -162,8 +163,8 @@ fn entries_of(history: History, dates: [DatedBoot]) -> List<Entry> {
   entries
 }
 
-spec fn is_blackout_of(history: History, blackout: Range) -> Bool {
-  if history.blackouts() returns all { all.has(blackout) }
+spec fn is_blackout_of(history: History, dates: [DatedBoot], blackout: Range) -> Bool {
+  if outages.dark_times(history, dates) returns all { all.has(blackout) }
 }
 
 // Returns the days on which anything is known, in order.
@@ -176,12 +177,12 @@ pub fn days_of(history: History, dates: [DatedBoot], local: Zone) -> List<Day> {
 
   claim every day in result {
     are_apart(day.blackouts)
-      and every blackout in day.blackouts { is_blackout_of(history, blackout) }
+      and every blackout in day.blackouts { is_blackout_of(history, dates, blackout) }
   }
 
   var calendar = Calendar { local, furthest_look: history.furthest_look else return [] }
   calendar.add_entries(entries_of(history, dates))
-  calendar.add_blackouts(history.blackouts())
+  calendar.add_blackouts(outages.dark_times(history, dates))
   calendar.days.values().sorted_by(day => day.date.day_number())
 }
 
@@ -216,7 +217,7 @@ pub spec fn could_have_happened(
       }
     }
     and every blackout: Range {
-      if is_blackout_of(history, blackout) {
+      if is_blackout_of(history, dates, blackout) {
         every time in blackout.earliest..blackout.latest { power(time) is none }
       }
     }

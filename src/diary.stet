@@ -5,10 +5,11 @@ import zone { Zone }
 import ./boots { Boot }
 import ./dating { DatedBoot }
 import ./days { Day, Entry }
-import ./evidence { Time }
+import ./evidence { Range, Time }
 import ./export { round_down, round_up }
 import ./history { History }
 import ./names
+import ./outages
 import ./readings { Uptime }
 
 const minute = 60_000
@@ -20,7 +21,8 @@ pub fn text(history: History, local: Zone) -> Text {
   for warning in warnings(history, dates, local) { out.add("! {warning}\n") }
   if history.boots.is_empty() { return out + "\nThere are no readings yet.\n" }
 
-  for day in days.days_of(history, dates, local) { out.add("\n{day_text(day, local)}") }
+  counted = outages.counted(history, dates)
+  for day in days.days_of(history, dates, local) { out.add("\n{day_text(day, counted, local)}") }
   out
     + "\nOn a day that isn't listed, the generator may have run for any time.\n"
     + "\nBoots\n{boots_text(history.boots, dates, local)}"
@@ -97,15 +99,31 @@ fn generator_range(day: Day) -> (Length, Length) {
   )
 }
 
-fn day_text(day: Day, local: Zone) -> Text {
+fn day_text(day: Day, counted: [Range], local: Zone) -> Text {
   (least, most) = generator_range(day)
-  rows = day.entries.map(entry => entry_row(entry, day, local))
   """
     {local.format("%A %F", Moment.from_ms(day.period.from))}
       Generator {about(day.likeliest(:generator))} (at least {least}, at most {most})
       Grid {about(day.likeliest(:grid))}, battery {about(day.likeliest(:battery))}, no power {about(day.blackout())}, no record {about(day.unaccounted())}
-    {table(rows, "    ")}
+    {day_rows(day, counted, local)}
     """
+}
+
+// The spells' table, with the day's outages among its rows. Those leave its columns as they are.
+fn day_rows(day: Day, counted: [Range], local: Zone) -> Text {
+  spells = table(day.entries.map(entry => entry_row(entry, day, local)), "    ").lines()
+  var rows = List<(Int, Text)>()
+  for at, entry in day.entries {
+    rows.push((entry.boot.time_of(entry.spell.from).likeliest, "{spells[at]}\n"))
+  }
+
+  for outage in counted {
+    if day.period.overlap(outage.earliest, outage.latest) == 0 { continue }
+    (from, to) = (time_on(day, outage.earliest, local), time_on(day, outage.latest, local))
+    rows.push((outage.earliest, "    no power  {from} to {to}  machine off\n"))
+  }
+
+  rows.sorted_by(row => row.0).map(row => row.1).join("")
 }
 
 fn entry_row(entry: Entry, day: Day, local: Zone) -> List<Text> {

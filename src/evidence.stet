@@ -12,6 +12,9 @@ pub type Slack = Int where 0 <= it <= 86_400_000
 // The first day of the year 1, which stands in for a lower limit where nothing gives one.
 pub const long_ago = -62_135_596_800_000
 
+// The same, for an upper limit.
+pub const far_ahead = 1 << 50
+
 // The possible times of something, including both ends.
 pub data Range { earliest: Time, latest: Time } where earliest <= latest
 
@@ -19,6 +22,11 @@ pub spec fn Range.has(self, time: Int) -> Bool { @earliest <= time <= @latest }
 
 pub spec fn Range.is_within(self, other: Range) -> Bool {
   other.earliest <= @earliest and @latest <= other.latest
+}
+
+// Whether they do more than touch.
+pub fn Range.overlaps(self, other: Range) -> Bool {
+  @earliest < other.latest and other.earliest < @latest
 }
 
 // Whether nothing limits how early it was, as for lines that the watcher's first look found.

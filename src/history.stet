@@ -388,7 +388,7 @@ fn History.note_silence(edit self, look: Look, has_news: Bool) {
 
 // Leaves out any part that's before the end of the last one. That's the part that's known, unless
 // the watcher's clock has gone back.
-fn add_blackout(edit blackouts: List<Range>, from: Time, to: Time) {
+pub fn add_blackout(edit blackouts: List<Range>, from: Time, to: Time) {
   claim if are_apart(old blackouts) { are_apart(blackouts) }
   claim every time: Int {
     if is_in_blackout(blackouts, time) { is_in_blackout(old blackouts, time) or from <= time < to }

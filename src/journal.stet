@@ -221,7 +221,8 @@ pub fn Journal.correction(self, clock: MachineClock, now: Time) -> Int? {
 // Whether a new date or option changes how the saved looks are understood, and not just the notes.
 pub fn Journal.would_revise_looks(self, clock: MachineClock, now: Time) -> Bool {
   has_look_in_run = @state.last_look_entry >= @state.corrections.first_of_run
-  (has_look_in_run and @correction(clock, now) is not none) or @has_new_logger()
+  logger = Logger { ..@state.history.logger, same_power: @saved_logger.same_power }
+  (has_look_in_run and @correction(clock, now) is not none) or logger != @saved_logger
 }
 
 // The clock of the last entry, if the watcher was following then.

@@ -5,7 +5,7 @@ import sockets
 import system
 import tasks
 import zone { Zone }
-import ./boots { Logger }
+import ./boots { Answer, Logger }
 import ./clocks
 import ./diary
 import ./export
@@ -23,11 +23,12 @@ type Command =
 
 data Watch {
   logger: cli.File,  // the folder that the logger writes to
-  diary: cli.File,   // the folder to keep the diary in
-  interval: Span?,   // the longest time between two lines (at first 1m, and then as last given)
-  slack: Span?,      // how early or late a line may arrive (at first 5s, and then as last given)
-  files: Pattern?,   // the logger's files, as in 'LOG#.CSV' (at first all, and then as last given)
-  once: Bool,        // take one look, and stop
+  diary: cli.File,  // the folder to keep the diary in
+  interval: Span?,  // the longest time between two lines (at first 1m, and then as last given)
+  slack: Span?,  // how early or late a line may arrive (at first 5s, and then as last given)
+  files: Pattern?,  // the logger's files, as in 'LOG#.CSV' (at first all, and then as last given)
+  same_power: Answer?,  // whether this machine shares the logger's power (as last given)
+  once: Bool,  // take one look, and stop
 }
 
 data Saved {
@@ -44,6 +45,7 @@ Watch is cli.Cli {
   interval as "--interval DURATION"
   slack as "--slack DURATION"
   files as "--files PATTERN"
+  same_power as "--same-power ANSWER"
 }
 
 Saved is cli.Cli { diary as "--diary FOLDER" }
@@ -68,6 +70,7 @@ fn watch(options: Watch, local: Zone) -> u8 {
     interval: options.interval?.ms() else saved.interval,
     slack: options.slack?.ms() else saved.slack,
     files: options.files else saved.files,
+    same_power: options.same_power else saved.same_power,
   }) catch io.Error { reason: :busy, .. } {
     return io.report(1, "powerdiary: another watcher is keeping this diary")
   }

@@ -1068,7 +1068,7 @@ fn cut_power(at: Duration) {
 
 // Starts the machine 10s after this time, and the watcher 35s after that.
 fn start_up(at: Duration, options: Str = "") -> HostProcess {
-  wait_until(at + 10s)
+  wait_until(at + 10.1s)  // The start is only known to a millisecond, and is printed rounded down.
   switch_on()
   wait_until(at + 45s)
   start_command("{watch_command} {options}")
@@ -1081,7 +1081,7 @@ fn saved_outages() -> List<(Duration, Duration)> {
   found.map(outage => (since_monday(outage.earliest), since_monday(outage.latest)))
 }
 
-fn since_monday(time: Int) -> Duration { Duration.from_seconds((time - monday + 500) / 1000) }
+fn since_monday(time: Int) -> Duration { Duration.from_seconds((time - monday) / 1000) }
 
 // Keeps the logger's folder from being read, or lets it be read again.
 fn set_folder_readable(is_readable: Bool) {
@@ -1189,7 +1189,7 @@ test "an outage's end follows a date that's set while the folder can't be read" 
   with_tool(() => {
     _ = watch_briefly()
     cut_power(2m + 30s)
-    wait_until(1h + 10s)
+    wait_until(1h + 10.1s)
     switch_on()
     set_folder_readable(false)
     move_clock(0s - 3h)
@@ -1215,5 +1215,135 @@ test "a run of the machine in which the watcher never saw the folder ends an out
     set_folder_readable(true)
     _ = start_up(3h)
     expect saved_outages() == [(3m + 35s, 58m + 10s)]
+  })
+}
+
+const same_power = "--same-power yes"
+
+// Plays Monday's grid boot, up to its last line at 09:59.
+fn watch_the_grid(options: Str = same_power) -> HostProcess {
+  process = watch_from_monday(options)
+  run_logger(0h, "grid", 0, 599)
+  process
+}
+
+const power_fails = 9h + 59m + 30s
+
+// The power returns for an hour, and the logger's first line comes before the watcher is there.
+fn run_for_an_hour(from: Duration, source: Str) -> Text {
+  run_logger(from, source, 0, 0)
+  process = start_up(from)
+  run_logger(from, source, 1, 60)
+  stop_and_read_diary(process)
+}
+
+fn has_all(diary_text: Str, parts: [Str]) -> Bool { parts.all(part => diary_text.contains(part)) }
+
+fn outage_rows(diary_text: Str) -> List<Text> {
+  diary_text.lines().filter(line => line.ends_with("machine off")).map(line => copy line.trim())
+}
+
+fn expect_the_morning_counted(shown: Str) {
+  expect has_all(shown, [
+    "Generator 1h00m (at least 0h59m, at most 1h04m)",
+    "no power 1h58m, no record 0h03m",
+  ])
+  expect shown.contains("boot 1\n    no power  10:00:35 to 11:58:10  machine off\n    generator  ")
+  expect outage_rows(shown).size == 1 and warnings(shown) == []
+}
+
+fn expect_nothing_counted(shown: Str) {
+  expect has_all(shown, ["no power 0h00m", "at most 3h02m"]) and outage_rows(shown) == []
+}
+
+test "a blackout that takes the machine down is no power, even if the folder is slow to return" {
+  is_slow = each(false, true)
+  with_tool(() => {
+    _ = watch_the_grid()
+    cut_power(power_fails)
+    run_logger(12h, "generator", 0, 0)
+    set_folder_readable(not is_slow)
+    process = start_up(12h)
+    run_logger(12h, "generator", 1, 6)
+    set_folder_readable(true)
+    run_logger(12h, "generator", 7, 60)
+    expect_the_morning_counted(stop_and_read_diary(process))
+  })
+}
+
+test "each day of a long outage is listed, with its row" {
+  with_tool(() => {
+    _ = watch_the_grid()
+    cut_power(power_fails)
+    shown = run_for_an_hour(54h, "generator")
+    expect shown.contains(
+      """
+        Tuesday 2027-03-02
+          Generator 0h00m (at least 0h00m, at most 0h00m)
+          Grid 0h00m, battery 0h00m, no power 24h00m, no record 0h00m
+            no power  Mon 10:00:35 to Wed 05:58:10  machine off
+
+        Wednesday
+        """.trim_end()
+    )
+
+    expect has_all(shown, ["no power 13h59m", "no power 5h58m"])
+    expect outage_rows(shown) == [
+      "no power  10:00:35 to Wed 05:58:10  machine off",
+      "no power  Mon 10:00:35 to Wed 05:58:10  machine off",
+      "no power  Mon 10:00:35 to 05:58:10  machine off",
+    ]
+  })
+}
+
+type Mishap = stopped | folder_locked | started_late | killed
+
+test "the hours that the watcher can't vouch for stay no record" {
+  mishap = each(Mishap.all)
+  with_tool(() => {
+    var process = watch_the_grid()
+    wait_until(power_fails - 20s)
+    if mishap is :stopped { stop(process) }
+    if mishap is :folder_locked { set_folder_readable(false) }
+    wait_until(power_fails)
+    if mishap is :killed { process.signal(:kill) } else { power_loss() }
+    set_folder_readable(true)
+
+    run_logger(12h, "generator", 0, 0)
+    wait_until(12h + 10s)
+    if mishap is not :killed { switch_on() }
+    missed = if mishap is :started_late { 10 } else { 0 }
+    if mishap is :started_late { run_logger(12h, "generator", 1, 10) } else { wait(35s) }
+    process = start_command(watch_command)
+    run_logger(12h, "generator", missed + 1, 60)
+    shown = stop_and_read_diary(process)
+    expect_nothing_counted(shown)
+    expect warnings(shown) == []
+  })
+}
+
+test "an outage isn't counted if a boot's range reaches into it" {
+  with_tool(() => {
+    _ = watch_the_grid()
+    cut_power(power_fails)
+    run_logger(12h, "generator", 0, 0)
+    _ = start_up(12h)
+    cut_power(12h + 50s)
+    shown = run_for_an_hour(15h, "grid")
+    expect outage_rows(shown) == ["no power  12:02:20 to 14:58:10  machine off"]
+    expect has_all(shown, ["no power 2h56m", "at most 2h06m"]) and warnings(shown) == []
+  })
+}
+
+test "--same-power is remembered while the folder can't be read, and costs no blackout" {
+  with_tool(() => {
+    log("LOG1", "0,grid")
+    look_once()
+    wait(30m)
+    expect run_command("watch --logger gone --diary out --once {same_power}").exit_code == 1
+    wait(30m)
+    look_once()
+    expect run_command("diary --diary out").stdout.contains("no power 0h57m")
+    expect main_host().run_function(() => journal.read("out").logger.same_power) == :yes
   })
 }

@@ -5,6 +5,7 @@ import tasks
 import zone { Zone }
 import ./clocks { MachineClock }
 import ./diary
+import ./evidence { Time }
 import ./history { Look }
 import ./journal { Entry, Journal, Note }
 import ./names { Pattern }
@@ -130,8 +131,7 @@ fn Watcher.look(edit self, must_save: Bool) -> Bool {
     now = clock.now()
     if not @journal.would_revise_looks(clock, now) {
       @note_trouble(:unreadable(e))
-      @note_away()
-      if @journal.correction(clock, now) is not none { @add_note(:away, Look.blind(now), clock) }
+      @note_failed_look(clock, now)
       return true
     }
 
@@ -187,6 +187,17 @@ fn Watcher.note_following(edit self, look: Look, clock: MachineClock) {
 // It keeps to the last entry's clock, and leaves any new date for a look to find.
 fn Watcher.note_away(edit self) {
   if @journal.followed_by() is some(clock) { @add_note(:away, Look.blind(clock.now()), clock) }
+}
+
+// A new date or option is saved too, since it can move an outage or have it counted.
+fn Watcher.note_failed_look(edit self, clock: MachineClock, now: Time) {
+  if @journal.correction(clock, now) is none and not @journal.has_new_logger() {
+    return @note_away()
+  }
+
+  logger = @journal.history().logger
+  @journal.add(Entry { note: :away, logger, look: Look.blind(now), clock })
+  @is_diary_stale = true
 }
 
 fn Watcher.add_note(edit self, note: Note, look: Look, clock: MachineClock) {

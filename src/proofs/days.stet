@@ -120,7 +120,7 @@ proof fn day_is_honest(
   require every dated in dates { dated.start.has(starts[dated.position]) }
   require are_in_turn(day.entries) and are_apart(day.blackouts)
   require every entry in day.entries { dates.has(entry.boot) and entry.is_shown_by(history) }
-  require every blackout in day.blackouts { is_blackout_of(history, blackout) }
+  require every blackout in day.blackouts { is_blackout_of(history, dates, blackout) }
   claim day.is_honest(power)
 
   spells_are_true(day.entries, history, dates, starts, power)
