@@ -41,6 +41,12 @@ pub data Silence {
   first_change: Time? = none,
 }
 
+// What the looks themselves show of a boot, even if its stamps and its arrivals disagree.
+pub data Sightings {
+  first_found: Time,  // when it had written a line
+  last_absent: Time,  // when it had one still to write, or else `long_ago`
+}
+
 pub type Boot {
   pub readonly readings: List<Reading>,
   pub readonly evidence: Evidence,
@@ -51,6 +57,7 @@ pub type Boot {
   next_not_before: Time,
   // The one that it ended. A boot keeps no silence that it went on after.
   pub readonly silence: Silence,
+  sightings: Sightings,
 }
   claim @readings.size > 0 and is_in_order(@readings)
 
@@ -60,10 +67,11 @@ pub fn Boot.new(
   may_continue: Bool,
   next_not_before: Time,
   take silence: Silence,
+  sightings: Sightings,
 ) -> Boot {
   require all.size > 0 and is_sorted_by_uptime(all)
 
-  Boot { readings: all, evidence, may_continue, next_not_before, silence }
+  Boot { readings: all, evidence, may_continue, next_not_before, silence, sightings }
 }
 
 fn is_sorted_by_uptime(all: [Reading]) -> Bool {
@@ -112,6 +120,11 @@ pub fn Boot.powered_time(self, slack: Slack) -> Range? {
   }
 
   Range { earliest: start, latest: @evidence.not_after + @last_uptime() }
+}
+
+// Whether it was seen to write both before this time and after it.
+pub fn Boot.goes_on_after(self, time: Range) -> Bool {
+  @sightings.first_found <= time.earliest and time.latest <= @sightings.last_absent
 }
 
 pub type Relation = same_boot | restarted | unknown
@@ -164,6 +177,7 @@ pub fn Boot.absorb(edit self, take next: Boot) {
   @readings.extend(next.readings)
   @evidence = @evidence.combined_with(next.evidence)
   @next_not_before = max(@next_not_before, next.next_not_before)
+  @sightings.last_absent = max(@sightings.last_absent, next.sightings.last_absent)
 }
 
 // Makes this a boot in its own right. `run` is what its files hold, including the first lines,
@@ -178,5 +192,5 @@ pub fn Boot.confirm_restart(edit self, run: [Reading]) {
   claim @readings[@readings.size - (old @readings).size..] == old @readings
 
   repeated = run.filter(reading => reading.uptime < @first_uptime())
-  self = Boot(repeated + @readings, @evidence, false, @next_not_before, @silence)
+  self = Boot(repeated + @readings, @evidence, false, @next_not_before, @silence, @sightings)
 }

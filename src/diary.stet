@@ -49,10 +49,11 @@ fn warnings(history: History, dates: [DatedBoot], local: Zone) -> List<Text> {
     found.push("The watcher's date went back from {from} to {to}, so times near both may be wrong.")
   }
 
-  if history.times_held_up > 0 {
-    times = history.times_held_up.with_noun("time", "times")
+  if as_times(history.times_held_up) is some(times) {
     found.push("Lines were held up {times}, so the silence before them isn't counted as no power.")
   }
+
+  if outage_warning(history, dates) is some(warning) { found.push(warning) }
 
   late = history.out_of_turn.size
   if late > 0 {
@@ -74,6 +75,24 @@ fn warnings(history: History, dates: [DatedBoot], local: Zone) -> List<Text> {
   }
 
   found
+}
+
+fn outage_warning(history: History, dates: [DatedBoot]) -> Text? {
+  match history.logger.same_power {
+    some(:yes) => {
+      times = try as_times(outages.count_overruled(history, dates))
+      "The logger ran while the watcher's machine was off {times}, so that time isn't counted as no power."
+    }
+    some(:no) => none
+    none => {
+      times = try as_times(outages.countable(history, dates).size)
+      "The watcher's machine went down with the logger {times}. If they share the house's power, give --same-power yes."
+    }
+  }
+}
+
+fn as_times(count: Int) -> Text? {
+  if count > 0 { count.with_noun("time", "times") } else { none }
 }
 
 fn date_and_time(time: Time, local: Zone) -> Text { local.format("%F %T", Moment.from_ms(time)) }

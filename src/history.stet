@@ -1,8 +1,8 @@
 // All that the watcher's looks at the logger's folder add up to. It depends on nothing else, so
 // going through the same looks again gives the same history.
-import ./boots { Boot, Logger, Silence }
+import ./boots { Boot, Logger, Sightings, Silence }
 import ./card { Card, Change, Position, Run }
-import ./evidence { Evidence, Range, Time }
+import ./evidence { Evidence, Range, Time, long_ago }
 import ./names { Pattern }
 import ./presence { Presence, Start }
 import ./readings { Reading }
@@ -330,7 +330,8 @@ fn History.add_run(edit self, run: Run, look: Look, is_held_up: Bool) {
 
   next_not_before = look.began - first - @logger.slack
   silence = replace(edit @silence, Silence {})
-  @boots.push(Boot(run.readings, limits, may_continue, next_not_before, silence))
+  sightings = Sightings { first_found: look.ended, last_absent: absent_at else long_ago }
+  @boots.push(Boot(run.readings, limits, may_continue, next_not_before, silence, sightings))
   @cursor = run.end
   @settle_last_boot(run.end)
 }

@@ -1347,3 +1347,117 @@ test "--same-power is remembered while the folder can't be read, and costs no bl
     expect main_host().run_function(() => journal.read("out").logger.same_power) == :yes
   })
 }
+
+const logger_ran_once = "! The logger ran while the watcher's machine was off 1 time, so that time isn't counted as no power."
+
+test "an outage that the same boot goes on after isn't counted, and is warned of" {
+  with_tool(() => {
+    _ = watch_the_grid()
+    cut_power(power_fails)
+    run_logger(0h, "grid", 600, 720)
+    process = start_up(12h)
+    run_logger(0h, "grid", 721, 780)
+    shown = stop_and_read_diary(process)
+    expect has_all(shown, ["Grid 13h00m", "no power 0h00m"])
+      and warnings(shown) == [logger_ran_once]
+  })
+}
+
+test "nor is one that a later boot must have begun in" {
+  with_tool(() => {
+    _ = watch_the_grid()
+    cut_power(power_fails)
+    run_logger(11h, "generator", 0, 60)
+    process = start_up(12h)
+    run_logger(11h, "generator", 61, 120)
+    shown = stop_and_read_diary(process)
+    expect has_all(shown, ["Generator 2h00m (at least 1h59m, at most 3h02m)", "no power 0h00m"])
+    expect warnings(shown) == [logger_ran_once]
+
+    look_once("--same-power no")
+    expect warnings(run_command("diary --diary out").stdout) == []
+  })
+}
+
+// The generator starts at 12:00, and the machine with a date in 2020. Returns the watcher.
+fn start_up_in_2020() -> HostProcess {
+  run_logger(12h, "generator", 0, 0)
+  wait_until(12h + 10.1s)
+  switch_on()
+  wait_until(12h + 45s)
+  move_clock(0s - seven_years)
+  start_command(watch_command)
+}
+
+const seven_years = 7 * 365 * 24h
+
+test "an outage is counted once the machine has learned the date" {
+  with_tool(() => {
+    _ = watch_the_grid()
+    cut_power(power_fails)
+    process = start_up_in_2020()
+    run_logger(12h - seven_years, "generator", 1, 3)
+    move_clock(seven_years)
+    run_logger(12h, "generator", 4, 60)
+    expect_the_morning_counted(stop_and_read_diary(process))
+  })
+}
+
+test "there's no outage on either side of a run that never learns the date" {
+  with_tool(() => {
+    _ = watch_the_grid()
+    cut_power(power_fails)
+    _ = start_up_in_2020()
+    run_logger(12h - seven_years, "generator", 1, 60)
+    cut_power(13h + 30s - seven_years)
+    move_clock(seven_years)
+    shown = run_for_an_hour(15h, "grid")
+    expect saved_outages() == [] and outage_rows(shown) == [] and not shown.contains("logger ran")
+  })
+}
+
+fn diary_after(options: Str) -> Text {
+  look_once(options)
+  run_command("diary --diary out").stdout
+}
+
+test "--same-power is hinted at, applies to all that's saved, and is remembered" {
+  with_tool(() => {
+    _ = watch_the_grid("")
+    cut_power(power_fails)
+    shown = run_for_an_hour(12h, "generator")
+    expect_nothing_counted(shown)
+    expect warnings(shown) == [
+      "! The watcher's machine went down with the logger 1 time. If they share the house's power, give --same-power yes.",
+    ]
+
+    before = readings()
+    for options in [same_power, ""] {
+      expect_the_morning_counted(diary_after(options))
+      expect readings() == before
+    }
+
+    refused = diary_after("--same-power no")
+    expect_nothing_counted(refused)
+    expect warnings(refused) == [] and readings() == before
+
+    saved = read_file("out/journal")
+    expect run_command("{watch_command} --once --same-power maybe").exit_code == 2
+    expect read_file("out/journal") == saved
+  })
+}
+
+test "a journal from before there were notes has no outage" {
+  with_tool(() => {
+    _ = watch_the_grid("")
+    cut_power(power_fails)
+    _ = run_for_an_hour(12h, "generator")
+    looks = (read_file("out/journal") else "").lines().filter(line => not line.contains(`"note"`))
+    write_file("out/journal", looks.join("\n") + "\n")
+    for options in ["", same_power] {
+      shown = diary_after(options)
+      expect_nothing_counted(shown)
+      expect warnings(shown) == []
+    }
+  })
+}

@@ -8,12 +8,28 @@ pub fn countable(history: History, dates: [DatedBoot]) -> List<Range> {
   last_boot = dates.last() else return []
   busy = dates.map(dated => may_have_run(history, dated)) + unplaced_times(history, dates)
   history.presence.outages.filter(outage => {
-    outage.latest <= last_boot.start.earliest and not busy.any(time => time.overlaps(outage))
+    outage.latest <= last_boot.start.earliest
+      and not busy.any(time => time.overlaps(outage))
+      and not history.boots.any(boot => boot.goes_on_after(outage))
   })
 }
 
 pub fn counted(history: History, dates: [DatedBoot]) -> List<Range> {
   if history.logger.same_power is some(:yes) { countable(history, dates) } else { [] }
+}
+
+// How many outages the logger is known to have run in.
+pub fn count_overruled(history: History, dates: [DatedBoot]) -> Int {
+  history.presence.outages.count(outage => {
+    dates.any(dated => must_have_run(history, dated, outage))
+      or history.boots.any(boot => boot.goes_on_after(outage))
+  })
+}
+
+// Whether a boot ran for some of this time, wherever in its range it started.
+fn must_have_run(history: History, dated: DatedBoot, time: Range) -> Bool {
+  dated.start.latest < time.latest
+    and time.earliest < dated.start.earliest + history.boots[dated.position].last_uptime()
 }
 
 // From the earliest that a boot may have started to the latest time of its last reading.
