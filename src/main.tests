@@ -8,7 +8,7 @@ import server/scenarios {
   CommandResult, HostProcess, main_host, move_clock, power_loss, read_file, remove_file,
   run_command, set_disk_fault, start_command, wait, write_file,
 }
-import ./household { Habits, Story }
+import ./household { Habits, Story, TrueBoot }
 import ./printed
 
 with scenarios
@@ -1447,17 +1447,129 @@ test "--same-power is hinted at, applies to all that's saved, and is remembered"
   })
 }
 
+// Leaves the journal as a watcher would have saved it before there were notes.
+fn remove_notes() {
+  looks = (read_file("out/journal") else "").lines().filter(line => not line.contains(`"note"`))
+  write_file("out/journal", looks.join("\n") + "\n")
+}
+
 test "a journal from before there were notes has no outage" {
   with_tool(() => {
     _ = watch_the_grid("")
     cut_power(power_fails)
     _ = run_for_an_hour(12h, "generator")
-    looks = (read_file("out/journal") else "").lines().filter(line => not line.contains(`"note"`))
-    write_file("out/journal", looks.join("\n") + "\n")
+    remove_notes()
     for options in ["", same_power] {
       shown = diary_after(options)
       expect_nothing_counted(shown)
       expect warnings(shown) == []
     }
+  })
+}
+
+type Happening =
+  | write(name: Text, text: Text, modified: Int)
+  | switch_on(date_error: Duration)
+  | start_watcher
+  | set_date(by: Duration)
+  | stop_watcher
+  | lose_folder
+  | lose_power
+
+// One run of a machine that has power while this boot does. It keeps to README.md's limits, so the
+// watcher starts before the power goes, and has a look by the right date.
+fn run_of_machine(power: TrueBoot, edit rng: random.Rng) -> List<(Int, Happening)> {
+  room = power.end - power.start - 3000
+  machine = power.start + rng.below(min(room / 3, 120_000))
+  watcher = machine + rng.below(min(room / 3, if rng.chance(0.8) { 60_000 } else { 600_000 }))
+  date_set = rng.between(machine, power.start + room)
+  error = rng.choice([0s, 0s, 61s, 0s - 61s, 0s - 3h, 400 * 24h]) else 0s
+  var run: List<(Int, Happening)> = [
+    (machine, :switch_on(error)),
+    (watcher, :start_watcher),
+    (date_set, :set_date(0s - error)),
+    (power.end, :lose_power),
+  ]
+
+  if rng.chance(0.2) {
+    mishap: Happening = if rng.chance(0.5) { :stop_watcher } else { :lose_folder }
+    run.push((rng.between(max(watcher, date_set) + 500, power.end - 1500), mishap))
+  }
+
+  run
+}
+
+// Plays the story's logger, and a machine whose power comes and goes with these boots.
+fn play_with_outages(story: Story, machine_power: [TrueBoot], take rng: random.Rng) {
+  var all = List<(Int, Happening)>(), watcher: HostProcess? = none, is_folder_lost = false
+  for (time, event) in story.events {
+    if event is :write(name, text, modified) { all.push((time, :write(name, text, modified))) }
+  }
+
+  for power in machine_power { all.append(run_of_machine(power, edit rng)) }
+  (began, began_at) = (Clock.monotonic(), Clock.now().ms())
+  for (time, happening) in all.sorted_by(timed => timed.0) {
+    left = Duration.from_ms(time - began_at) - (Clock.monotonic() - began)
+    if left > 0s { wait(left) }
+    match happening {
+      :write(name, text, modified) => {
+        if is_folder_lost { set_folder_readable(true) }
+        write_log_file(name, text, modified, is_unread: false)
+        if is_folder_lost { set_folder_readable(false) }
+      }
+      :switch_on(date_error) => {
+        switch_on()
+        move_clock(date_error)
+      }
+      :start_watcher => watcher = start_command(watch_command)
+      :set_date(by) => move_clock(by)
+      :stop_watcher => stop(watcher else panic("it has been started"))
+      :lose_folder => {
+        is_folder_lost = true
+        set_folder_readable(false)
+      }
+      :lose_power => {
+        power_loss()
+        is_folder_lost = false
+        set_folder_readable(true)
+      }
+    }
+  }
+}
+
+// Returns the CSV and the diary. It names a folder that isn't there, so that no look is added.
+fn printed_with(options: Str) -> (Text, Text) {
+  expect run_command("watch --logger gone --diary out --once {options}").exit_code == 1
+  (run_command("readings --diary out").stdout, run_command("diary --diary out").stdout)
+}
+
+test "outages only lower at most, keep clear of every boot, and are true if the power is shared" (
+  seed: u32,
+  drawn: Habits,
+  is_shared: Bool,
+) {
+  set_time_limit(120s)
+  habits = Habits { ..drawn, has_erratic_arrivals: false }
+  story = household.story(seed, habits)
+  machine_power = if is_shared { story.boots } else { household.story(Int(seed) + 1, habits).boots }
+  with_tool(() => {
+    remove_file("card/LOG1")
+    look_once("--interval {habits.pace.interval / 1000}s")
+    play_with_outages(story, machine_power, random.new(seed))
+    (csv, without) = printed_with("--same-power no")
+    (same_csv, shown) = printed_with(same_power)
+    expect same_csv == csv and printed.outages_in(without) == []
+    printed.expect_only_lowered(without, shown)
+    printed.expect_outages_clear(csv, shown)
+    if is_shared {
+      printed.expect_truthful(csv, shown, story.boots, habits.pace.interval)
+      expect not shown.contains("The logger ran")
+      for (from, to) in printed.outages_in(shown) {
+        expect story.boots.all(boot => boot.end <= from or to <= boot.start)
+      }
+    }
+
+    remove_notes()
+    expect run_command("diary --diary out").stdout == without
   })
 }

@@ -146,3 +146,60 @@ fn time_shown(words: [Str], midnight: Int, step: Int) -> Int {
   while weekdays[date.ceil_div(day) % 7] != name { date += step }
   date + since_midnight
 }
+
+// The times of the rows such as "no power  10:00:35 to Wed 05:58:10  machine off".
+pub fn outages_in(diary: Str) -> List<(Int, Int)> {
+  var midnight = 0, found = List<(Int, Int)>()
+  for line in diary.lines() {
+    words = line.words().list()
+    if words is [weekday, date] and weekday.ends_with("day") {
+      midnight = in_lagos(date, "00:00:00")
+    }
+
+    if line.ends_with("machine off") and words.find("to") is some(to) {
+      from = time_shown(words[2..to], midnight, -day)
+      found.push((from, time_shown(words[to + 1..words.size - 2], midnight, day)))
+    }
+  }
+
+  found
+}
+
+// Checks that no boot may have been running in any outage, by the CSV's ranges.
+pub fn expect_outages_clear(csv: Str, diary: Str) {
+  rows = csv.lines()[1..].filter(line => not line.contains(",,,")).map(row_of)
+  for (from, to) in outages_in(diary) {
+    for row in rows {
+      // The outage's start is rounded down, and the reading's latest time up.
+      is_before = row.latest <= from + 1000
+      expect is_before or (row.earliest is some(time) and to <= time - row.reading.uptime)
+    }
+  }
+}
+
+// The generator's likeliest, least and most time on each day that's listed.
+fn generator_by_day(diary: Str) -> Map<Text, (Int, Int, Int)> {
+  var days = Map<Text, (Int, Int, Int)>()
+  lines = diary.lines()
+  for at, line in lines {
+    if line.words().list() is ["Generator", hours, _, _, least, _, _, most] {
+      days[lines[at - 1]] =
+        (length(hours), length(least.trim_suffix(",")), length(most.trim_suffix(")")))
+    }
+  }
+
+  days
+}
+
+// Checks that one diary has the other's spells, boots and hours, with "at most" no higher.
+pub fn expect_only_lowered(before: Str, after: Str) {
+  expect lines_on_boots(before) == lines_on_boots(after)
+  (earlier, later) = (generator_by_day(before), generator_by_day(after))
+  expect earlier.all((date, _) => later.has(date))
+  for date, (hours, least, most) in later {
+    was = earlier.get(date) else (0, 0, day)
+    expect hours == was.0 and least == was.1 and most <= was.2
+  }
+}
+
+fn lines_on_boots(diary: Str) -> List<Str> { diary.lines().filter(line => line.contains("/+")) }
