@@ -1,10 +1,33 @@
 // Decides which of the machine's outages were blackouts. The logger has the last word.
 import ./dating { DatedBoot }
 import ./evidence { Range, Time, far_ahead, long_ago }
-import ./history { History, add_blackout }
+import ./history { History, add_blackout, are_apart, is_in_blackout }
+
+spec fn has_boot_after(dates: [DatedBoot], outage: Range) -> Bool {
+  any dated in dates { outage.latest <= dated.start.earliest }
+}
+
+// Whether a boot that started then was running for some of this time.
+spec fn ran_in(history: History, dated: DatedBoot, start: Int, time: Range) -> Bool {
+  boot = history.boots.get(dated.position) else return false
+  start < time.latest and time.earliest < start + boot.readings[boot.readings.size - 1].uptime
+}
 
 // The outages that are "no power" if the machine shares the house's.
 pub fn countable(history: History, dates: [DatedBoot]) -> List<Range> {
+  claim every outage in result {
+    history.presence.outages.has(outage) and has_boot_after(dates, outage)
+  }
+
+  // Wherever in its range a boot started, it had ended before each of them, or began after it.
+  claim every outage in result {
+    every dated in dates {
+      every start: Int {
+        if dated.start.has(start) { not ran_in(history, dated, start, outage) }
+      }
+    }
+  }
+
   last_boot = dates.last() else return []
   busy = dates.map(dated => may_have_run(history, dated)) + unplaced_times(history, dates)
   history.presence.outages.filter(outage => {
@@ -28,6 +51,16 @@ pub fn count_overruled(history: History, dates: [DatedBoot]) -> Int {
 
 // Whether a boot ran for some of this time, wherever in its range it started.
 fn must_have_run(history: History, dated: DatedBoot, time: Range) -> Bool {
+  claim if result {
+    every start: Int {
+      if dated.start.has(start) { ran_in(history, dated, start, time) }
+    }
+  }
+
+  claim result or any start in [dated.start.earliest, dated.start.latest] {
+    not ran_in(history, dated, start, time)
+  }
+
   dated.start.latest < time.latest
     and time.earliest < dated.start.earliest + history.boots[dated.position].last_uptime()
 }
@@ -59,9 +92,36 @@ fn unplaced_times(history: History, dates: [DatedBoot]) -> List<Range> {
 
 // All the time that's "no power", with none of it twice.
 pub fn dark_times(history: History, dates: [DatedBoot]) -> List<Range> {
-  all = history.blackouts() + counted(history, dates)
+  claim are_apart(result)
+
+  // It keeps all of the silences' blackouts, and only adds outages on the owner's word.
+  claim if history.blackouts() returns silent and countable(history, dates) returns off {
+    every time: Int {
+      is_in_blackout(result, time)
+        == (is_in_blackout(silent, time)
+          or (history.logger.same_power is some(:yes) and is_in_blackout(off, time)))
+    }
+  }
+
+  union(history.blackouts() + counted(history, dates))
+}
+
+fn union(ranges: [Range]) -> List<Range> {
+  claim are_apart(result)
+  claim every time: Int { is_in_blackout(result, time) == is_in_blackout(ranges, time) }
+
+  in_order = ranges.sorted_by(range => range.earliest)
   var joined = List<Range>()
-  for range in all.sorted_by(range => range.earliest) {
+  for at, range in in_order {
+    invariant are_apart(joined)
+    invariant if joined.last() is some(last) {
+      at > 0 and last.earliest <= in_order[at - 1].earliest
+    }
+
+    invariant every time: Int {
+      is_in_blackout(joined, time) == is_in_blackout(in_order[..at], time)
+    }
+
     add_blackout(edit joined, range.earliest, range.latest)
   }
 

@@ -29,6 +29,24 @@ pub fn Presence.set_following(edit self, is_following: Bool) { @is_following = i
 pub data Start { machine: Time, watcher: Time }
 
 pub fn Presence.note_start(edit self, start: Start, furthest_look: Time?, logger: Logger) {
+  // It adds an outage just if the watcher can vouch for both ends, and they're in order.
+  spec to = start.machine - 2 * 60_000
+  claim if old @last_whole_look is some(look)
+      and old @is_following
+      and start.watcher <= start.machine + 5 * 60_000
+      and look + logger.interval * 3 / 2 + logger.slack < to
+      and (if furthest_look is some(time) {
+        time <= look + logger.interval * 3 / 2 + 2 * logger.slack
+      }) {
+    @outages.size == (old @outages).size + 1
+      and @outages.last() is some(added)
+      and added.earliest == look + logger.interval * 3 / 2 + logger.slack
+      and added.latest == to
+      and (old @outages).is_prefix_of(@outages)
+  } else {
+    @outages == old @outages
+  }
+
   if @outage_before(start, furthest_look, logger) is some(outage) { @outages.push(outage) }
   @is_following = false
 }
