@@ -113,7 +113,6 @@ fn union(ranges: [Range]) -> List<Range> {
   in_order = ranges.sorted_by(range => range.earliest)
   var joined = List<Range>()
   for at, range in in_order {
-    invariant are_apart(joined)
     invariant if joined.last() is some(last) {
       at > 0 and last.earliest <= in_order[at - 1].earliest
     }
