@@ -27,7 +27,7 @@ expect_within() {
 }
 
 start_watcher() {
-  "$PROGRAM" watch --logger card --diary out 2>> log &
+  "$PROGRAM" watch --logger card --diary out --same-power yes 2>> log &
   watcher=$!
 }
 trap 'kill $watcher 2> /dev/null || true' EXIT
@@ -67,6 +67,8 @@ kill -TERM $watcher
 wait $watcher
 test "$(readings | wc -l)" = 5
 grep -q "^ *battery .* boot 3$" out/diary.txt
+if grep "machine" out/diary.txt; then echo "the machine stayed up"; exit 1; fi
+tail -n 2 out/journal | grep -q '"note":"away"'
 test "$(cat card/*)" = 0,grid
 
 # With a pattern, a link and a file that never rests are left alone.

@@ -21,6 +21,11 @@ def run(*arguments):
     return output
 
 
+def write_entry(journal, entry):
+    body = json.dumps(entry)
+    journal.write(f"{zlib.crc32(body.encode()):08x} {body}\n")
+
+
 def write_watched_year(path, files=None):
     """Each day has ten hours of grid, a blackout, six hours of generator and another blackout."""
     sizes = {}
@@ -33,13 +38,12 @@ def write_watched_year(path, files=None):
                     kept = sizes[name] if minute % 60 else 0
                     sizes[name] = kept + len(line)
                     change = {"name": name, "kept": kept, "added": line, "modified": now}
-                    body = json.dumps({
+                    write_entry(journal, {
                         **({"logger": {"files": files}} if files and minute == 0 else {}),
                         "quiet_at": now - 1000,
                         "look": {"began": now, "ended": now, "changes": [change]},
                         "clock": {"boot_id": "a", "started": 0},
                     })
-                    journal.write(f"{zlib.crc32(body.encode()):08x} {body}\n")
 
 
 os.mkdir("watched")
@@ -68,3 +72,33 @@ for number in range(5000):
 run("watch", "--logger", "mixed", "--diary", "narrow", "--once", "--files", "*")
 diary = run("diary", "--diary", "narrow")
 assert diary.count("Generator 6h00m") == diary.count("no power 0h00m") == DAYS, diary[:2000]
+
+
+def write_year_of_outages(path):
+    """Each hour has half an hour of generator, and a blackout that takes the machine down too."""
+    with open(path, "w") as journal:
+        for hour in range(DAYS * 24):
+            start, size = NEW_YEAR + hour * 60 * MINUTE, 0
+            clock = {"boot_id": str(hour), "started": start + 10_000}
+            first_look = {"began": start + 45_000, "ended": start + 45_000}
+            write_entry(journal, {"look": first_look, "clock": clock, "note": "started"})
+            for minute in range(31):
+                now = max(start + minute * MINUTE, first_look["began"])
+                line = f"{minute * 60},generator\n"
+                change = {"name": "LOG1.CSV", "kept": size, "added": line, "modified": now}
+                size += len(line)
+                write_entry(journal, {
+                    **({"quiet_at": now - 1000} if minute else {"logger": {"same_power": "yes"}}),
+                    "look": {"began": now, "ended": now, "changes": [change]},
+                    "clock": clock,
+                })
+                if minute == 0:
+                    write_entry(journal, {"look": first_look, "clock": clock, "note": "following"})
+
+
+os.mkdir("shared")
+write_year_of_outages("shared/journal")
+diary = run("diary", "--diary", "shared")
+assert diary.count("machine off") == DAYS * 24 - 1, diary[:2000]
+assert diary.count("no power 10h38m") == DAYS - 1, diary[:2000]
+assert "!" not in diary
