@@ -150,6 +150,23 @@ type Step =
   | look(after_seconds: i16, is_partial: Bool)
 
 test "whatever the files and the clock do, there's a diary with sane hours" (steps: List<Step>) {
+  expect_sane_hours(steps)
+}
+
+test "the boot after one that can't be placed may be dated before the one before it" {
+  expect_sane_hours([
+    :look(0, false),
+    :add_line(1, :last, :battery),
+    :look(3708, true),
+    :add_line(1, :hour, :grid),
+    :add_line(1, :two, :grid),
+    :add_line(0, :hour, :generator),
+    :look(2, false),
+    :add_line(0, :hour, :grid),
+  ])
+}
+
+fn expect_sane_hours(steps: [Step]) {
   var history = History(Logger {}), files = ["", "", ""].map(empty => copy empty), now = midnight
   for step in steps + [:look(1, false)] {
     match step {

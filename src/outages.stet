@@ -82,7 +82,7 @@ fn unplaced_times(history: History, dates: [DatedBoot]) -> List<Range> {
     }
 
     earliest: Time = dates.get(next - 1)?.start.earliest else long_ago
-    latest: Time = dates.get(next)?.start.latest else far_ahead
+    latest: Time = dates.get(next).map(after => may_have_run(history, after).latest) else far_ahead
     arrived = boot.evidence.not_after + boot.last_uptime()
     found.extend([Range { earliest, latest }, Range { earliest: arrived, latest: arrived }])
   }
