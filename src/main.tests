@@ -602,10 +602,14 @@ fn Machine.look(edit self, unread: [Text]) {
   if @meddling.pop() is some((stray, meddling)) { meddle(stray.file, meddling) }
   for name in @unread { set_mode(name, 0o644) }
   for name in unread { set_mode(name, 0) }
+  is_any_unlocked = @unread.any(name => not unread.has(name))
   @unread = copy unread
   if not @is_up { @start() } else if @rng.chance(0.1) { @learn_date() }
 
   if not @is_following { @look_once() }
+
+  // The story takes this look to have read such a file, though it may be overwritten at once.
+  if @is_following and is_any_unlocked { wait(0.1s) }
 }
 
 fn Machine.look_once(self) {
@@ -660,7 +664,23 @@ test "households go through the whole program, on a machine that starts with a w
   is_following: Bool,
 ) {
   set_time_limit(120s)
-  habits = Habits { ..drawn, has_erratic_arrivals: false }
+  expect_true_diary(seed, Habits { ..drawn, has_erratic_arrivals: false }, is_following)
+}
+
+test "a household in which a file is overwritten just after it can be read again" {
+  habits = Habits {
+    has_unique_lines: true,
+    is_always_watching: true,
+    pace: :hourly,
+    has_unreadable_files: true,
+    opening: :ahead,
+    has_garbled_lines: true,
+  }
+
+  expect_true_diary(60_000, habits, is_following: true)
+}
+
+fn expect_true_diary(seed: Int, habits: Habits, is_following: Bool) {
   story = household.story(seed, habits)
   with_tool(() => {
     remove_file("card/LOG1")
