@@ -2,6 +2,7 @@ import ./boots { Logger }
 import ./evidence { Range }
 import ./history { Look }
 import ./household { Habits, Household }
+import ./presence { Start }
 import ./printed
 import ./readings
 
@@ -148,6 +149,7 @@ type Step =
   | add_line(FileNumber, Stamp, readings.Source)
   | cut(FileNumber, u8)
   | look(after_seconds: i16, is_partial: Bool)
+  | lose_power(for_seconds: i16)
 
 test "whatever the files and the clock do, there's a diary with sane hours" (steps: List<Step>) {
   expect_sane_hours(steps)
@@ -167,7 +169,8 @@ test "the boot after one that can't be placed may be dated before the one before
 }
 
 fn expect_sane_hours(steps: [Step]) {
-  var history = History(Logger {}), files = ["", "", ""].map(empty => copy empty), now = midnight
+  var history = History(Logger { same_power: :yes })
+  var files = ["", "", ""].map(empty => copy empty), now = midnight
   for step in steps + [:look(1, false)] {
     match step {
       :add_line(file, stamp, source) => files[file].add("{stamp.seconds},{source}\n")
@@ -175,7 +178,13 @@ fn expect_sane_hours(steps: [Step]) {
       :look(seconds, is_partial) => {
         now += Int(seconds) * 1000
         changes = [0, 1, 2].filter_map(at => history.card.change_to("{at}", files[at], now))
-        history.add(Look { began: now, ended: now, changes, is_partial })
+        look = Look { began: now, ended: now, changes, is_partial }
+        history.add(look)
+        history.note_following(look)
+      }
+      :lose_power(seconds) => {
+        now += Int(seconds) * 1000
+        history.note_start(Start { machine: now, watcher: now })
       }
     }
   }
