@@ -1,9 +1,10 @@
 # Notes
 
 ## Open questions
-- **Does an outage count beside a boot that's `unplaced`?** Such a boot has no range to show that it
-  wasn't running. We take it that it may have run at any time between the dated boots on either side
-  of it, or when its last line arrived, so an outage there stays "no record".
+- **What should a total say of dates after the last look?** We take it that the generator may have
+  run for all of them, as on any day that the diary doesn't list, since the watcher may just have
+  been stopped (rule 6). So a total to the end of this month has a very high "at most", and one to
+  today doesn't. The other choice is to stop every total at the last look.
 
 ## Rules that must always hold
 1. A line that the watcher has saved is never lost, and never counted twice.
@@ -22,6 +23,8 @@
     most".
 13. If the machine does share the power, rule 6 still holds with `--same-power yes`, within the
     limit that README.md gives.
+14. Asking for a total changes no file, and the diary and the readings are as they were.
+15. A total's likeliest hours are never below its "at least" or above its "at most".
 
 ## Other rules
 - Neither of the two folders can be the other or be inside it, even by way of a link. That's a wrong
@@ -74,6 +77,8 @@
 - With `--same-power yes`, an outage counts once a later boot has been found, and the ranges show
   that no boot was running in it, from its start to its last reading. Each day that it covers is
   listed, and has a `machine off` row for it, which isn't lined up with the spells' columns.
+- An outage beside a boot that's `unplaced` isn't counted. Such a boot may have run at any time
+  between the dated boots on either side of it, or when its last line arrived.
 - If a boot must have been running in an outage, or the same boot goes on after it, none of it
   counts, and with `yes` the diary warns. If a boot only may have been, there's no warning.
 - Until `--same-power` is given, the diary has a hint if `yes` would count any outages. What was
@@ -101,3 +106,11 @@
   its first line is neither an entry nor an unfinished one. Only one watcher can keep a diary at a
   time.
 - While it runs, diary.txt may lag by a second for each 1,000 bytes of its size.
+- A total adds up the days' figures before they're rounded, and rounds each of the three once, as a
+  day's is. A day that the diary doesn't list adds its whole length to "at most", and nothing else.
+  That holds even if there are no readings, or no look, yet.
+- A total that ends on the day of the last look stops at that look. One that ends later also adds
+  the rest of that day to "at most".
+- A total counts all the diary's `!` lines as warnings, including hints, whatever dates they're on.
+- A total needs both dates, as YYYY-MM-DD. One that doesn't exist, or a `--from` that's after
+  `--to`, is a wrong command line.
