@@ -14,7 +14,7 @@ import ./spells { Spell }
 // From `from` up to `to`, in milliseconds since 1970.
 pub data Period { from: Time, to: Time }
 
-fn Period.length(self) -> Int { @to - @from }
+pub fn Period.length(self) -> Int { @to - @from }
 
 spec fn shared_time(period: Period, from: Int, to: Int) -> Int {
   max(min(period.to, to) - max(period.from, from), 0)
@@ -113,6 +113,19 @@ pub fn Day.generator_at_most(self) -> Int {
 
   // Evidence that's contradictory can put a spell inside a blackout.
   max(not_ruled_out, @likeliest(:generator))
+}
+
+// How long the generator ran, in milliseconds.
+pub data Hours { least: Int, likeliest: Int, most: Int }
+
+pub fn Day.generator_hours(self) -> Hours {
+  claim result.least == @at_least(:generator) and result.most == @generator_at_most()
+
+  Hours {
+    least: @at_least(:generator),
+    likeliest: @likeliest(:generator),
+    most: @generator_at_most(),
+  }
 }
 
 // The time that no spell or blackout is likeliest to cover.
@@ -249,15 +262,18 @@ pub proof fn generator_hours_hold_the_truth(
   }
 }
 
+// When a day begins and ends, whether or not it's listed.
+pub fn period_of(date: Date, local: Zone, furthest_look: Time?) -> Period {
+  from = local.start_of_day(date).ms()
+
+  // No date comes after the end of the year 9999.
+  to = date.plus_days(1).map(next => local.start_of_day(next).ms()) else from + 86_400_000
+  Period { from, to: if furthest_look is some(look) and from <= look < to { look } else { to } }
+}
+
 type Calendar { local: Zone, furthest_look: Time, days: Map<Date, Day> = Map() }
 
 fn Calendar.date_of(self, time: Time) -> Date { @local.to_local(Moment.from_ms(time)).date }
-
-fn Calendar.period_of(self, date: Date) -> Period {
-  from = @local.start_of_day(date).ms()
-  to = @local.start_of_day(date.plus_days(1) else panic("a day in the year 9999")).ms()
-  Period { from, to: if from <= @furthest_look < to { @furthest_look } else { to } }
-}
 
 // Returns the dates from one time to another, and adds any of those days that are missing.
 fn Calendar.open_days(edit self, from: Time, to: Time) -> List<Date> {
@@ -271,7 +287,9 @@ fn Calendar.open_days(edit self, from: Time, to: Time) -> List<Date> {
 
   dates = @date_of(from).through(@date_of(to))
   for date in dates {
-    if not @days.has(date) { @days[date] = Day { date, period: @period_of(date) } }
+    if not @days.has(date) {
+      @days[date] = Day { date, period: period_of(date, @local, @furthest_look) }
+    }
   }
 
   dates

@@ -4,7 +4,7 @@ import unicode
 import zone { Zone }
 import ./boots { Boot }
 import ./dating { DatedBoot }
-import ./days { Day, Entry }
+import ./days { Day, Entry, Hours }
 import ./evidence { Range, Time }
 import ./export { round_down, round_up }
 import ./history { History }
@@ -107,22 +107,23 @@ fn count_gaps(boot: Boot, longest_gap: Int) -> Int {
 }
 
 // The least and the most that the generator ran, in whole minutes.
-fn generator_range(day: Day) -> (Length, Length) {
+fn generator_range(hours: Hours) -> (Length, Length) {
   // Both are rounded outward, by less than a minute.
-  claim 0 <= day.at_least(:generator) - result.0.ms() < 60_000
-  claim 0 <= result.1.ms() - day.generator_at_most() < 60_000
+  claim 0 <= hours.least - result.0.ms() < 60_000
+  claim 0 <= result.1.ms() - hours.most < 60_000
 
-  (
-    :minutes(day.at_least(:generator).floor_div(minute)),
-    :minutes(day.generator_at_most().ceil_div(minute)),
-  )
+  (:minutes(hours.least.floor_div(minute)), :minutes(hours.most.ceil_div(minute)))
+}
+
+fn generator_text(hours: Hours) -> Text {
+  (least, most) = generator_range(hours)
+  "Generator {about(hours.likeliest)} (at least {least}, at most {most})"
 }
 
 fn day_text(day: Day, counted: [Range], local: Zone) -> Text {
-  (least, most) = generator_range(day)
   """
     {local.format("%A %F", Moment.from_ms(day.period.from))}
-      Generator {about(day.likeliest(:generator))} (at least {least}, at most {most})
+      {generator_text(day.generator_hours())}
       Grid {about(day.likeliest(:grid))}, battery {about(day.likeliest(:battery))}, no power {about(day.blackout())}, no record {about(day.unaccounted())}
     {day_rows(day, counted, local)}
     """
