@@ -1,5 +1,6 @@
 // The diary, as people read it.
 import printf
+import time { Date }
 import unicode
 import zone { Zone }
 import ./boots { Boot }
@@ -11,12 +12,13 @@ import ./history { History }
 import ./names
 import ./outages
 import ./readings { Uptime }
+import ./totals
 
 const minute = 60_000
 
 pub fn text(history: History, local: Zone) -> Text {
-  last_look = history.last_look else return "Power diary\n\nThe watcher hasn't looked yet.\n"
-  var out = "Power diary, up to {local.format("%F %T %Z", Moment.from_ms(last_look))}\n"
+  var out = heading(history, local)
+  if history.last_look is none { return out + "\nThe watcher hasn't looked yet.\n" }
   dates = dating.date_boots(history.boots, history.logger.slack)
   for warning in warnings(history, dates, local) { out.add("! {warning}\n") }
   if history.boots.is_empty() { return out + "\nThere are no readings yet.\n" }
@@ -26,6 +28,26 @@ pub fn text(history: History, local: Zone) -> Text {
   out
     + "\nOn a day that isn't listed, the generator may have run for any time.\n"
     + "\nBoots\n{boots_text(history.boots, dates, local)}"
+}
+
+// The generator's hours from one date to another, with both included.
+pub fn total_text(first: Date, last: Date, history: History, local: Zone) -> Text {
+  var out = heading(history, local)
+  dates = dating.date_boots(history.boots, history.logger.slack)
+  warned = warnings(history, dates, local).size
+  if warned > 0 {
+    out.add("! The diary has {warned.with_noun("warning", "warnings")}.\n")
+  }
+
+  day_count = last.day_number() - first.day_number() + 1
+  out
+    + "\n{first} to {last}, {day_count.with_noun("day", "days")}\n"
+    + "  {generator_text(totals.between(first, last, history, dates, local))}\n"
+}
+
+fn heading(history: History, local: Zone) -> Text {
+  last_look = history.last_look else return "Power diary\n"
+  "Power diary, up to {local.format("%F %T %Z", Moment.from_ms(last_look))}\n"
 }
 
 fn warnings(history: History, dates: [DatedBoot], local: Zone) -> List<Text> {

@@ -4,6 +4,7 @@ import io
 import sockets
 import system
 import tasks
+import time { Date }
 import zone { Zone }
 import ./boots { Answer, Logger }
 import ./clocks
@@ -20,6 +21,7 @@ type Command =
   | watch(Watch)     // follow the logger's folder, and keep the diary
   | diary(Saved)     // print the diary as it stands
   | readings(Saved)  // print every reading with its true time, as CSV
+  | total(Total)     // print the generator's hours from one date to another
 
 data Watch {
   logger: cli.File,  // the folder that the logger writes to
@@ -33,6 +35,12 @@ data Watch {
 
 data Saved {
   diary: cli.File,  // the folder that the diary is kept in
+}
+
+data Total {
+  diary: cli.File,  // the folder that the diary is kept in
+  from: Date,       // the first day to count, as in 2027-03-01
+  to: Date,         // the last day to count
 }
 
 type Span = Duration where 1s <= it <= 24h
@@ -49,6 +57,12 @@ Watch is cli.Cli {
 }
 
 Saved is cli.Cli { diary as "--diary FOLDER" }
+
+Total is cli.Cli {
+  diary as "--diary FOLDER"
+  from as "--from DATE"
+  to as "--to DATE"
+}
 
 // How long the last look may take after a signal.
 const grace = 30s
@@ -103,6 +117,19 @@ fn refuse_nested_folders() -> u8 {
   cli.report(cli.invalid("powerdiary", "neither --logger nor --diary can be inside the other"))
 }
 
+fn total(options: Total, local: Zone) -> u8 {
+  // It changes no file.
+  claim never uses files except [files.read]
+
+  if options.from > options.to {
+    return cli.report(cli.invalid("powerdiary", "--from is after --to"))
+  }
+
+  history = journal.read(options.diary.path())
+  io.write_stdout(diary.total_text(options.from, options.to, history, local))
+  0
+}
+
 fn run(command: Command) -> u8 {
   local = zone.local(system.time_zone())
   match command {
@@ -112,6 +139,7 @@ fn run(command: Command) -> u8 {
       history = journal.read(saved.diary.path())
       io.with_stdout(add => export.write_readings(history, local, add))
     }
+    :total(options) => return total(options, local)
   }
 
   0
