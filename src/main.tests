@@ -692,6 +692,9 @@ fn expect_true_diary(seed: Int, habits: Habits, is_following: Bool) {
     printed.expect_truthful(csv, diary, story.boots, habits.pace.interval)
     expect read_file("out/diary.txt") == diary
 
+    total = run_command("{total_command} --from 2027-02-01 --to 2027-12-31").stdout
+    printed.expect_true_total(total, diary, story.boots, habits.pace.interval)
+
     // A watcher that follows the folder looks more often than the story says.
     (found, seen) = (csv.count("\n") - 1, story.boots.sum(boot => boot.seen.size))
     if habits.has_unique_lines {

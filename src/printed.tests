@@ -191,6 +191,26 @@ fn generator_by_day(diary: Str) -> Map<Text, (Int, Int, Int)> {
   days
 }
 
+// Checks a total's range against the truth, and its figures against the diary's days. Its first
+// date is before the diary's first, and its last is after the last look.
+pub fn expect_true_total(total: Str, diary: Str, truth: [TrueBoot], interval: Int) {
+  [.., dates, figures] = total.lines() else panic("not a total: {total}")
+  words = dates.words().list()
+  (from, to) =
+    (in_lagos(words[0], "00:00:00"), in_lagos(words[2].trim_suffix(","), "00:00:00") + day)
+  (hours, least, most) = generator_by_day(total).get(dates) else panic("no hours in {figures}")
+  expect total.lines()[0] == diary.lines()[0] and least <= hours <= most
+  for lead in [0, interval - 1] {
+    expect least <= household.generator_time(truth, from, to, lead) <= most
+  }
+
+  // Each day's rounding, and the total's, is by less than a minute.
+  days = generator_by_day(diary).values()
+  rounding = (days.size + 1) * 60_000
+  expect 0 <= least - days.sum(listed => listed.1) < rounding
+  expect (hours - days.sum(listed => listed.0)).abs() <= rounding / 2
+}
+
 // Checks that one diary has the other's spells, boots and hours, with "at most" no higher.
 pub fn expect_only_lowered(before: Str, after: Str) {
   expect lines_on_boots(before) == lines_on_boots(after)

@@ -41,6 +41,11 @@ wait_for '^1,0,grid'
 
 if "$PROGRAM" watch --logger card --diary out 2> /dev/null; then echo "a second one ran"; exit 1; fi
 
+# A total needs no turn at the journal, and makes no folder.
+total() { "$PROGRAM" total --diary "$1" --from 2020-01-01 --to 2020-01-02; }
+total out | grep -qx '  Generator 0h00m (at least 0h00m, at most 48h00m)'
+if total missing 2> /dev/null || [ -e missing ]; then echo "a total with no journal"; exit 1; fi
+
 before=$(date +%s)
 echo 0,generator > card/LOG1.CSV
 after=$(date +%s)

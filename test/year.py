@@ -53,6 +53,14 @@ assert diary.count("Generator 6h00m (at least 6h00m, at most 6h0") == DAYS - 2, 
 assert "!" not in diary
 assert run("readings", "--diary", "watched").count("\n") == 1 + DAYS * (601 + 361)
 
+# Each day adds six hours to a total. The last stops at the last look, so its final seconds aren't
+# certain. The second total is for all the dates that there are.
+assert "2025-12-31\n  Generator 6h00m (at least 5h59m," in diary
+total = run("total", "--diary", "watched", "--from", "2025-01-02", "--to", "2025-12-30")
+assert "363 days\n  Generator 2178h00m (at least 2178h00m, at most 22" in total, total
+total = run("total", "--diary", "watched", "--from", "0000-01-01", "--to", "9999-12-31")
+assert "3,652,425 days\n  Generator 2190h00m (at least 2189h59m, at most 8765" in total, total
+
 # The first look finds one boot that lasted the whole year, in a file for each hour.
 os.mkdir("card")
 for hour in range(DAYS * 24):
