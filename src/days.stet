@@ -14,7 +14,7 @@ import ./spells { Spell }
 // From `from` up to `to`, in milliseconds since 1970.
 pub data Period { from: Time, to: Time }
 
-pub fn Period.length(self) -> Int { @to - @from }
+fn Period.length(self) -> Int { @to - @from }
 
 spec fn shared_time(period: Period, from: Int, to: Int) -> Int {
   max(min(period.to, to) - max(period.from, from), 0)
@@ -46,12 +46,22 @@ fn Period.certain_overlap(self, spell: Spell, start: Range) -> Int {
 
 pub data Entry { boot: DatedBoot, spell: Spell }
 
+// Whether its boot's likeliest start is a possible one, and it's guessed to last as long as it's
+// known to have.
+spec fn Entry.has_sound_guesses(self) -> Bool {
+  @boot.start.has(@boot.likeliest) and @spell.to <= @spell.until
+}
+
 // Lengths of time are in milliseconds.
 pub type Day {
   pub readonly date: Date,
   pub readonly period: Period,             // It stops at the last look, if that was on this day.
   pub readonly entries: List<Entry> = [],  // the spells that are likeliest to be on this day
   blackouts: List<Range> = [],
+}
+
+pub spec fn Day.has_sound_guesses(self) -> Bool {
+  every entry in @entries { entry.has_sound_guesses() }
 }
 
 spec fn Day.dark_time(self) -> Int {
@@ -91,6 +101,8 @@ pub fn Day.at_least(self, source: Source) -> Int {
 }
 
 pub fn Day.likeliest(self, source: Source) -> Int {
+  claim if @has_sound_guesses() { @certain_time(source) <= result }
+
   @entries.filter(entry => entry.spell.source == source).sum(entry => {
     @period.overlap(
       entry.boot.likeliest + entry.spell.from,
@@ -118,8 +130,11 @@ pub fn Day.generator_at_most(self) -> Int {
 // How long the generator ran, in milliseconds.
 pub data Hours { least: Int, likeliest: Int, most: Int }
 
+pub spec fn Hours.are_in_order(self) -> Bool { @least <= @likeliest <= @most }
+
 pub fn Day.generator_hours(self) -> Hours {
   claim result.least == @at_least(:generator) and result.most == @generator_at_most()
+  claim if @has_sound_guesses() { result.are_in_order() }
 
   Hours {
     least: @at_least(:generator),
@@ -153,6 +168,7 @@ spec fn Entry.is_shown_by(self, history: History) -> Bool {
   boot.readings[0].uptime
       <= @spell.from
       <= @spell.to
+      <= @spell.until
       <= boot.readings[boot.readings.size - 1].uptime
     and every uptime: Int {
       if @spell.from <= uptime < @spell.to {
@@ -191,6 +207,10 @@ pub fn days_of(history: History, dates: [DatedBoot], local: Zone) -> List<Day> {
   claim every day in result {
     are_apart(day.blackouts)
       and every blackout in day.blackouts { is_blackout_of(history, dates, blackout) }
+  }
+
+  claim if every dated in dates { dated.start.has(dated.likeliest) } {
+    every day in result { day.has_sound_guesses() }
   }
 
   var calendar = Calendar { local, furthest_look: history.furthest_look else return [] }

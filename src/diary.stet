@@ -137,6 +137,14 @@ fn generator_range(hours: Hours) -> (Length, Length) {
   (:minutes(hours.least.floor_div(minute)), :minutes(hours.most.ceil_div(minute)))
 }
 
+// Rounding never takes the likeliest hours outside their range.
+pub proof fn rounding_keeps_the_order(hours: Hours) {
+  require hours.are_in_order()
+  claim if generator_range(hours) returns range and about(hours.likeliest) returns likeliest {
+    range.0.ms() <= likeliest.ms() <= range.1.ms()
+  }
+}
+
 fn generator_text(hours: Hours) -> Text {
   (least, most) = generator_range(hours)
   "Generator {about(hours.likeliest)} (at least {least}, at most {most})"

@@ -3,6 +3,7 @@ import time { Date }
 import zone { Zone }
 import ./dating { DatedBoot }
 import ./days { Day, Hours, Period }
+import ./evidence { Time }
 import ./history { History }
 
 // Both dates are included.
@@ -14,6 +15,8 @@ pub fn between(
   local: Zone,
 ) -> Hours {
   require first <= last
+  proved require every dated in dates { dated.start.has(dated.likeliest) }
+  claim result.are_in_order()
 
   whole = Period {
     from: days.period_of(first, local, history.furthest_look).from,
@@ -25,15 +28,25 @@ pub fn between(
 
 // The generator may have run at any time in `whole` that none of these days covers.
 fn add_up(listed: [Day], whole: Period) -> Hours {
-  var total = Hours { least: 0, likeliest: 0, most: 0 }, covered = 0
+  claim if every day in listed { day.has_sound_guesses() } { result.are_in_order() }
+
+  var total = Hours { least: 0, likeliest: 0, most: 0 }, reached = whole.from
   for day in listed {
+    invariant if every known in listed { known.has_sound_guesses() } { total.are_in_order() }
+
     hours = day.generator_hours()
     total.least += hours.least
     total.likeliest += hours.likeliest
-    total.most += hours.most
-    covered += day.period.length()
+    total.most += unlisted_time(reached, day.period.from) + hours.most
+    reached = day.period.to
   }
 
-  total.most += whole.length() - covered
+  total.most += unlisted_time(reached, whole.to)
   total
+}
+
+fn unlisted_time(from: Time, to: Time) -> Int {
+  require from <= to  // The days are in order, and none overlaps the next.
+
+  to - from
 }
