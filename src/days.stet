@@ -12,7 +12,7 @@ import ./readings { Source }
 import ./spells { Spell }
 
 // From `from` up to `to`, in milliseconds since 1970.
-pub data Period { from: Time, to: Time }
+pub data Period { from: Time, to: Time } where from <= to
 
 fn Period.length(self) -> Int { @to - @from }
 
