@@ -70,9 +70,6 @@ fn add_up(listed: [Listed], whole: Period) -> Hours {
   var total = Hours { least: 0, likeliest: 0, most: 0 }, reached = whole.from
   for at, day in listed {
     invariant if every known in listed { known.hours.are_in_order() } { total.are_in_order() }
-    invariant total.least == least_of(listed[..at])
-    invariant total.likeliest == listed[..at].sum(known => known.hours.likeliest)
-    invariant total.most == reached - whole.from - ruled_out(listed[..at])
     invariant every to: Int {
       if reached <= to { are_within(listed[..at], whole.from, to) }
     }

@@ -9,6 +9,8 @@ proof fn true_days_add_up(listed: [Listed], from: Int, to: Int, power: fn(Int) -
 
   if listed.last() is some(last) {
     true_days_add_up(listed[..listed.size - 1], from, last.period.from, power)
+
+    // The time falls into three parts: before the last day, on it, and the unlisted time after it.
     time_splits(from, last.period.from, last.period.to, power)
     time_splits(from, last.period.to, to, power)
   }
