@@ -1765,3 +1765,19 @@ test "without a journal, a total fails as the diary does, and makes no file" {
     }
   })
 }
+
+test "a file whose details can't be fetched is reported once, and the others are still saved" {
+  with_tool(() => {
+    write_file("card/LOG9.CSV", "7200,grid\n")
+    main_host().edit_disk(disk => disk.denied.push("card/LOG9.CSV"))
+    process = watch_from_monday(logs_only)
+    run_logger(10h, "generator", 0, 60)
+    run_logger(12h, "grid", 0, 60)
+    expect has_all(stop_and_read_diary(process), ["Generator 1h00m", "no power 0h00m"])
+    expect stamps().chunks_by(row => row[0]).map(boot => boot.size) == [61, 61]
+    expect process.stderr().count("LOG9.CSV") == 1
+
+    run_logger(12h, "grid", 61, 61)
+    expect run_command("{watch_command} --once").exit_code == 1 and stamps().size == 123
+  })
+}
