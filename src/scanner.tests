@@ -1,5 +1,5 @@
 import file_details
-import system { FakeDisk }
+import system { At, FakeDisk, Fs }
 import tasks
 import unix { FakeProcess, Process }
 
@@ -7,15 +7,24 @@ with Fs, Disk, FileInfo, FileControl = FakeDisk.new(), Process = FakeProcess.new
 
 type FileNumber = Int where 0 <= it <= 2
 
-type Step = add_line(FileNumber) | empty(FileNumber) | lock_or_unlock(FileNumber) | scan
+// A locked file can't be opened, and a damaged one can't even be looked up.
+type Fault = locked | damaged
 
-data LogFile { text: Text = "", is_locked: Bool = false }
+type Step = add_line(FileNumber) | empty(FileNumber) | set_fault(FileNumber, Fault?) | scan
+
+data LogFile { text: Text = "", fault: Fault? = none }
 
 fn LogFile.save(self, number: Int) {
   _ = tasks.sleep(1s)
+  Fs.denied.retain(path => path != "card/{number}")
   io.remove("card/{number}")
   io.save("card/{number}", @text)
-  if @is_locked { file_details.chmod("card/{number}", 0) }
+  if @fault is some(:locked) { file_details.chmod("card/{number}", 0) }
+  if @fault is some(:damaged) { Fs.denied.push("card/{number}") }
+}
+
+fn Scanner.try_once(edit self, known: Card) -> Scan? {
+  @scan(known, MachineClock { boot_id: "a", started: 0 })
 }
 
 test "every line that any try could read is reported, and only once" (steps: List<Step>) {
@@ -26,13 +35,13 @@ test "every line that any try could read is reported, and only once" (steps: Lis
     match step {
       :add_line(number) => files[number].text.add("{stamp},grid\n")
       :empty(number) => files[number].text.clear()
-      :lock_or_unlock(number) => files[number].is_locked = not files[number].is_locked
+      :set_fault(number, fault) => files[number].fault = fault
       :scan => {
-        for file in files.filter(file => not file.is_locked) {
+        for file in files.filter(file => file.fault is none) {
           for line in file.text.lines() { _ = readable.add(line) }
         }
 
-        scan = scanner.scan(known, MachineClock { boot_id: "a", started: 0 }) else continue
+        scan = scanner.try_once(known) else continue
         for change in scan.look.changes {
           _ = known.apply(change)
           for line in change.added.lines() { reported.push(line) }
@@ -40,10 +49,62 @@ test "every line that any try could read is reported, and only once" (steps: Lis
       }
     }
 
-    if step is :add_line(number) | :empty(number) | :lock_or_unlock(number) {
+    if step is :add_line(number) | :empty(number) | :set_fault(number, _) {
       files[number].save(number)
     }
   }
 
   expect reported.sorted() == readable.keys().sorted()
+}
+
+// What a failing card says when it's asked for a file's details.
+type Reply = truthful | error | resized
+
+// Gives these replies in turn, over and over, for all but the file with `sound_line`.
+type FailingCard { replies: List<Reply>, asked: Int = 0 }
+
+FailingCard is Fs {
+  fn stat_path(edit self, at: At) -> Fs.stat_path {
+    truth = Fs.stat_path(at)
+    if truth is not :ok(stat) or stat.size == sound_line.size { return truth }
+    @asked += 1
+    match @replies[@asked % @replies.size] {
+      :truthful => truth
+      :error => :failed(:other)
+      :resized => :ok(io.Stat { ..stat, size: 100 + @asked })
+    }
+  }
+
+  forward begin, read, write, list, list_with_stat, prefetch, mkdir, mkdir_above, rename, remove
+}
+
+const sound_line = "0,grid\n"
+
+test "however other files fail, a sound one waits no longer than a second try for each" (
+  first: Reply,
+  rest: List<Reply>,
+  can_be_opened: Bool,
+) {
+  io.make_folders("card/folder")
+  io.save("card/sound", sound_line)
+  for number in 0..2 {
+    LogFile { fault: if can_be_opened { none } else { :locked } }.save(number)
+  }
+
+  // A file that can be read, and never rests, does hold up the others.
+  replies = ([first] + rest).map(reply => if can_be_opened and reply is :resized {
+    Reply.error
+  } else {
+    reply
+  })
+
+  var scanner = Scanner("card"), reported = List<Text>()
+  with Fs = FailingCard { replies } {
+    for _ in 0..=3 {
+      scan = scanner.try_once(Card.new()) else continue
+      for change in scan.look.changes { reported.push(change.added) }
+    }
+  }
+
+  expect reported.has(sound_line)
 }
