@@ -25,6 +25,7 @@
     limit that README.md gives.
 14. Asking for a total changes no file, and the diary and the readings are as they were.
 15. A total's likeliest hours are never below its "at least" or above its "at most".
+16. A file that can't be read never keeps another file's lines from being saved.
 
 ## Other rules
 - Neither of the two folders can be the other or be inside it, even by way of a link. That's a wrong
@@ -89,10 +90,11 @@
 - If a look is dated more than the slack before the one before it, the diary says so. No time counts
   as "no power" until the date has caught up with the latest that any look has had.
 - A logger's folder or file that can't be read is reported once and waited for. With `--once` that's
-  a failure. The other files are still saved, after the unreadable one has had a second try.
-- A look is taken again if any file that it reads changed meanwhile, so one that never rests holds
-  up the others. What it read is saved anyway if the next try finds that some of those readings have
-  gone.
+  a failure. The other files are still saved, after the unreadable one has had a second try. A file
+  whose details can't be fetched counts as one that can't be opened.
+- A look is taken again if any file that it could read changed meanwhile, so one that never rests
+  holds up the others. What it read is saved anyway if the next try finds that some of those
+  readings have gone.
 - A folder that has none of the files in which readings have been seen may be a share that has
   dropped, so looks at it narrow no range and find no blackout.
 - While any file that's to be read can't be, no time counts as "no power". A new line's range

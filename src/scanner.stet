@@ -14,9 +14,13 @@ pub type Scanner {
   read: Map<Text, io.Stat> = Map(),
   // These outlast a look that has to be taken again, or a slow folder might never be caught still.
   unreported: Map<Text, Contents> = Map(),
-  unread: List<Text> = [],  // the files that the last try couldn't read
-  put_off: Try? = none,     // the last try, if it wasn't reported
+  failed: Set<Text> = Set(),  // the files that the last look, or any try since, couldn't read
+  put_off: Try? = none,       // the last try, if it wasn't reported
 }
+
+// What the folder says of each of the logger's files.
+type Listing = Map<Text, Details>
+type Details = known(io.Stat) | damaged(io.Error)
 
 data Contents { bytes: List<u8>, modified: Time }
 
@@ -53,20 +57,17 @@ pub fn Scanner.scan(edit self, known: Card, clock: MachineClock) -> Scan? {
   earlier = @put_off.take().map(last => last.scan.with_changes(last.files, known))
   began = clock.now()
   listing = @list()
-  var unreadable: io.Error? = none
-  failed_before = replace(edit @unread, [])
-  for name, stat in listing {
-    if @read.get(name) != stat {
-      @read_file(name, stat) catch e {
-        unreadable = e
-        @unread.push(name)
-      }
+  var unreadable: io.Error? = none, failed = Set<Text>()
+  for name, details in listing {
+    @read_if_changed(name, details) catch e {
+      unreadable = e
+      failed.add(name)
     }
   }
 
   is_card_missing = known.is_missing_from(listing.keys())
   is_partial = is_card_missing or unreadable is not none
-  unread: List<Text> = if is_card_missing { [] } else { @unread }
+  unread: List<Text> = if is_card_missing { [] } else { failed.keys() }
   look = Look { began, ended: clock.now(), is_partial, unread }
   trouble: Trouble? = if unreadable is some(e) {
     :unreadable(e)
@@ -83,15 +84,27 @@ pub fn Scanner.scan(edit self, known: Card, clock: MachineClock) -> Scan? {
   }
 
   has_changes = not scan.look.changes.is_empty()
-  has_just_failed = not Set.of(failed_before).has_all(Set.of(@unread))
+  has_just_failed = not @failed.has_all(failed)
   is_quiet = not has_changes and unreadable is none
-  if (has_changes and has_just_failed) or (not is_quiet and @list() != listing) {
+  if (has_changes and has_just_failed) or (not is_quiet and has_changed(listing, @list(), failed)) {
+    @failed.add_all(failed)
     @put_off = Try { scan, files: copy @unreported }
     return none
   }
 
   @unreported = Map()
+  @failed = failed
   scan
+}
+
+// A look says nothing of the files that it couldn't read, so their changes don't hold up the
+// others.
+fn has_changed(before: Listing, after: Listing, unread: Set<Text>) -> Bool {
+  (before.keys() + after.keys()).any(name => match (before.get(name), after.get(name)) {
+    (some(:damaged(_)), _) | (_, some(:damaged(_))) => false
+    (some(earlier), some(later)) => earlier != later and not unread.has(name)
+    else => true
+  })
 }
 
 fn Scan.with_changes(self, files: Map<Text, Contents>, known: Card) -> Scan {
@@ -107,10 +120,17 @@ fn has_lost_readings(earlier: Look, later: Look) -> Bool {
   })
 }
 
-fn Scanner.read_file(edit self, name: Str, stat: io.Stat) {
+fn Scanner.read_if_changed(edit self, name: Str, details: Details) {
+  if details is :known(stat) and @read.get(name) == stat { return }
+
   // What an earlier try read is out of date, even if this one fails.
   _ = @read.swap_remove(name)
   _ = @unreported.swap_remove(name)
+
+  stat = match details {
+    :known(found) => found
+    :damaged(e) => fail e
+  }
 
   bytes = io.read("{@folder}/{name}")
   if not could_change_unnoticed(bytes) { @read[name] = stat }
@@ -129,11 +149,11 @@ fn could_change_unnoticed(contents: [u8]) -> Bool {
   found == 1
 }
 
-// It doesn't look up the other files, since a failure there would fail the whole look.
-fn Scanner.list(self) -> Map<Text, io.Stat> {
-  var logs = Map<Text, io.Stat>()
+// It only fails if the folder itself can't be read.
+fn Scanner.list(self) -> Listing {
+  var logs: Listing = Map()
   for name in io.list_names(@folder) {
-    if names.matches(@files, name) and @stat_of_file(name) is some(stat) { logs[name] = stat }
+    if names.matches(@files, name) and @details_of(name) is some(details) { logs[name] = details }
   }
 
   logs
@@ -141,15 +161,15 @@ fn Scanner.list(self) -> Map<Text, io.Stat> {
 
 fn Scanner.has_other_files(self) -> Bool {
   io.list_names(@folder).any(name => {
-    not names.matches(@files, name) and ((@stat_of_file(name) is not none) catch _ { true })
+    not names.matches(@files, name) and @details_of(name) is not none
   })
 }
 
-// Returns none for anything but a regular file that isn't temporary.
-fn Scanner.stat_of_file(self, name: Str) -> io.Stat? {
+// Returns none for a temporary file, and for anything that's known not to be a regular file.
+fn Scanner.details_of(self, name: Str) -> Details? {
   if is_temporary(name) { return none }
-  stat = try io.stat_no_follow("{@folder}/{name}")
-  if stat.kind is :file { stat } else { none }
+  stat = try (io.stat_no_follow("{@folder}/{name}") catch e { return :damaged(e) })
+  if stat.kind is :file { :known(stat) } else { none }
 }
 
 fn is_temporary(name: Str) -> Bool { name.starts_with(".") or name.ends_with("~") }
