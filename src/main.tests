@@ -1781,3 +1781,99 @@ test "a file whose details can't be fetched is reported once, and the others are
     expect run_command("{watch_command} --once").exit_code == 1 and stamps().size == 123
   })
 }
+
+const a_year = 365 * 24h
+
+// From Monday 23:00 to 23:05 the machine runs with a date that's a year ahead. On Tuesday at 00:00
+// it starts with the right one. Returns the watcher.
+fn run_a_year_ahead(has_boot: Bool) -> HostProcess {
+  wait_until(23h)
+  move_clock(a_year)
+  _ = start_up(a_year + 23h)
+  if has_boot { run_logger(a_year + 23h + 1m, "battery", 0, 2) }
+  cut_power(a_year + 23h + 5m)
+  move_clock(0s - a_year)
+  start_up(24h)
+}
+
+// The three lines that begin each day of a diary.
+fn day_headings(diary_text: Str) -> List<Text> {
+  diary_text.split_text("\n\n")
+    .filter(part => part.contains("Generator"))
+    .map(day => { day.lines()[..3].join("\n") })
+}
+
+fn monday_figures() -> Text {
+  days = day_headings(run_command("diary --diary out").stdout)
+  days.first_where(day => day.starts_with("Monday")) else panic("Monday isn't listed")
+}
+
+test "five minutes with a date in the future leave no blackout" {
+  has_boot = each(false, true)
+  with_tool(() => {
+    _ = watch_from_monday(logs_only)
+    run_logger(8h, "grid", 0, 30)
+    cut_power(9h)
+    process = run_a_year_ahead(has_boot)
+    run_logger(25h, "grid", 0, 60)
+    _ = stop_and_read_diary(process)
+    run_logger(27h, "generator", 0, 60)
+    run_logger(29h, "battery", 0, 60)
+    wait_until(49h)
+
+    shown = diary_after("")
+    days = day_headings(shown)
+    expect days.size <= 3 and days.all(day => day.contains("no power 0h00m"))
+    expect has_all(days[0], ["Monday 2027-03-01", "at most 23h30m"])
+    expect has_all(days[1], ["Tuesday 2027-03-02", "at most 23h00m"])
+    expect shown.contains("! The watcher's date went back from 2028-02-29 23:0")
+    expect run_command("{total_command} --from 2027-03-02 --to 2027-03-02").stdout
+      .contains("at most 23h00m")
+  })
+}
+
+test "nor do they leave an outage" {
+  with_tool(() => {
+    _ = watch_briefly(same_power)
+    cut_power(2m + 30s)
+    shown = stop_and_read_diary(run_a_year_ahead(has_boot: true))
+    expect outage_rows(shown) == []
+      and day_headings(shown).all(day => day.contains("no power 0h00m"))
+  })
+}
+
+test "five minutes with a date in 1970 cost no blackout" {
+  with_tool(() => {
+    process = watch_the_grid(logs_only)
+    run_logger(12h, "generator", 0, 60)
+    _ = stop_and_read_diary(process)
+    error = Duration.from_ms(monday)
+    move_clock(0s - error)
+    _ = start_up(14h - error)
+    cut_power(14h + 5m - error)
+    move_clock(error)
+    _ = stop_and_read_diary(start_up(15h))
+    expect monday_figures().contains("no power 1h58m")
+  })
+}
+
+test "a look takes back a blackout even if it finds nothing, until its date is corrected" {
+  is_readable = each(true, false)
+  with_tool(() => {
+    _ = watch_briefly()
+    run_logger(8m, "generator", 0, 0)
+    cut_power(8m + 10s)
+
+    // The blackout is from 00:03:35 to 00:06:24, so it falls between two heartbeats.
+    set_folder_readable(is_readable)
+    move_clock(0s - 7m)
+    _ = start_up(2m)
+    wait_until(3m)
+    expect monday_figures().contains("no power 0h03m")
+    wait_until(4m)
+    expect monday_figures().contains("no power 0h00m")
+    move_clock(7m)
+    wait(2s)
+    expect monday_figures().contains("no power 0h03m")
+  })
+}
