@@ -209,20 +209,20 @@ test "a run with a date in the past doesn't black out the days before it, or go 
     .contains("! The watcher's date went back from 2027-03-02 10:00:00 to 2027-02-28 00:00:00")
 }
 
-test "a date that goes back is reported, and rules out no time that came before" (
+test "a date that goes back is reported, and takes back just the blackout that it's inside" (
   steps: List<(i8, Bool)>,  // the hours until each look, and whether it finds a new boot
 ) {
   var history = History(Logger {}), now = 0, furthest = 0, contents = "0,grid\n"
   history.look_at(now, contents)
   for number, (hours, is_new) in steps {
-    before = history.blackouts()
     now += Int(hours) * 3600
+    standing = without_any_at(history.blackouts(), now)
     if is_new { contents = "0,grid,{number}\n" }
     history.look_at(now, contents)
 
     // A blackout that goes on also takes in the margin that it had left at its end.
     until = midnight + furthest * 1000 - 2 * minute
-    expect dark_time(history.blackouts(), until) == dark_time(before, until)
+    expect dark_time(history.blackouts(), until) == dark_time(standing, until)
     furthest = max(furthest, now)
   }
 
@@ -230,6 +230,27 @@ test "a date that goes back is reported, and rules out no time that came before"
   for day in days.days_of(history, dating.date_boots(history.boots, 5000), lagos()) {
     expect day.period.to >= min(day.period.from + 24 * 60 * minute, midnight + furthest * 1000)
   }
+}
+
+test "an outage stands just until a later look is dated inside it" (
+  steps: List<(i8, Bool, Bool)>,  // the hours until each, and whether it has a start and a look
+) {
+  var history = History(Logger {}), now = 0
+  for (hours, has_start, has_look) in [(i8(0), false, true)] + steps {
+    now += Int(hours) * 3600
+    time = midnight + now * 1000
+    if has_start { history.note_start(Start { machine: time, watcher: time }) }
+    if has_look {
+      standing = without_any_at(history.presence.outages, now)
+      history.look_at(now, "0,grid\n")
+      history.note_following(Look { began: time, ended: time })
+      expect history.presence.outages == standing
+    }
+  }
+}
+
+fn without_any_at(ranges: [Range], second: Int) -> List<Range> {
+  ranges.filter(range => not (range.earliest <= midnight + second * 1000 < range.latest))
 }
 
 fn dark_time(blackouts: [Range], until: Int) -> Int {
