@@ -26,6 +26,7 @@
 14. Asking for a total changes no file, and the diary and the readings are as they were.
 15. A total's likeliest hours are never below its "at least" or above its "at most".
 16. A file that can't be read never keeps another file's lines from being saved.
+17. No counted blackout or outage has a later look inside it.
 
 ## Other rules
 - Neither of the two folders can be the other or be inside it, even by way of a link. That's a wrong
@@ -89,6 +90,9 @@
   virtual machine that was paused, or for one that drifted by a minute or more.
 - If a look is dated more than the slack before the one before it, the diary says so. No time counts
   as "no power" until the date has caught up with the latest that any look has had.
+- A blackout or an outage doesn't count at all if a later look is dated inside it, after any
+  correction. That includes a look that couldn't read the folder. Such an outage gets no hint or
+  warning of its own.
 - A logger's folder or file that can't be read is reported once and waited for. With `--once` that's
   a failure. The other files are still saved, after the unreadable one has had a second try. A file
   whose details can't be fetched counts as one that can't be opened.

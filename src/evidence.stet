@@ -24,6 +24,9 @@ pub spec fn Range.is_within(self, other: Range) -> Bool {
   other.earliest <= @earliest and @latest <= other.latest
 }
 
+// Whether a time is in it, short of its very end.
+pub fn Range.covers(self, time: Time) -> Bool { @earliest <= time < @latest }
+
 // Whether they do more than touch.
 pub fn Range.overlaps(self, other: Range) -> Bool {
   @earliest < other.latest and other.earliest < @latest

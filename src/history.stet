@@ -50,6 +50,9 @@ pub type History {
   // The latest time that any look has had. It's `last_look`, unless the watcher's date went back.
   pub readonly furthest_look: Time? = none,
   pub readonly setbacks: List<Setback> = [],
+  // The dates of the looks that were behind `furthest_look`. No other can be inside a blackout that
+  // was found before it.
+  looks_behind: List<Time> = [],
   pub readonly presence: Presence = Presence(),
   // Any line that's found from now on arrived after this, unless its file is in `unread`.
   last_read: Time? = none,
@@ -114,10 +117,14 @@ pub fn History.blackouts(self) -> List<Range> {
     if is_in_blackout(result, time) { @could_be_off(time) }
   }
 
+  claim every time in @looks_behind { not is_in_blackout(result, time) }
+
+  behind = @looks_behind.sorted()
   var found = List<Range>()
   for boot in @boots {
     if boot.may_continue { continue }
     for still in boot.silence.still {
+      if covers_any(still, behind) { continue }
       if boot.powered_time(@logger.slack) is some(powered) {
         add_blackout(edit found, still.earliest, min(still.latest, powered.earliest))
         add_blackout(edit found, max(still.earliest, powered.latest), still.latest)
@@ -127,8 +134,38 @@ pub fn History.blackouts(self) -> List<Range> {
     }
   }
 
-  for still in @silence.still { add_blackout(edit found, still.earliest, still.latest) }
+  for still in @silence.still {
+    if not covers_any(still, behind) { add_blackout(edit found, still.earliest, still.latest) }
+  }
+
   found
+}
+
+fn covers_any(range: Range, times: [Time]) -> Bool {
+  proved require times.is_sorted()
+  claim result == any time in times { range.earliest <= time < range.latest }
+
+  times.get(times.partition_point(time => time < range.earliest)) is some(time)
+    and range.covers(time)
+}
+
+// Takes back any blackout or outage that a look with this date is inside. Nothing says which of the
+// dates was right.
+pub fn History.take_back_at(edit self, time: Time) {
+  @presence.take_back_at(time)
+  if @is_behind(time, @furthest_look) {
+    @looks_behind.push(time)
+    @quiet_since = none
+  }
+}
+
+// Whether a look with this date has to be saved for that, even if it finds nothing.
+pub fn History.would_take_back_at(self, time: Time) -> Bool {
+  if @presence.outages.any(outage => outage.covers(time)) { return true }
+  if not @is_behind(time, @furthest_look) { return false }
+  (@boots.flat_map(boot => boot.silence.still) + @silence.still).any(still => {
+    still.covers(time) and not @looks_behind.any(earlier => still.covers(earlier))
+  })
 }
 
 // Takes the looks from now on to say nothing about these files.
@@ -198,6 +235,16 @@ pub fn History.add(edit self, look: Look) {
     @furthest_look == max(old @furthest_look else look.ended, look.ended)
   }
 
+  // It's kept if it could be inside a blackout, and no outage that it's inside is left.
+  claim if succeeds
+      and old @furthest_look is some(furthest)
+      and look.ended + (old @logger).slack < furthest {
+    @looks_behind == old @looks_behind + [look.ended]
+  }
+
+  claim if succeeds { not is_in_blackout(@presence.outages, look.ended) }
+
+  @take_back_at(look.ended)
   news = @apply_changes(look)
   runs = @card.new_runs(news, @cursor, @logger.longest_gap())
 
@@ -277,7 +324,7 @@ fn History.was_held_up(self, run: Run, look: Look) -> Bool {
   absent_at = @last_read_of(run.first_new_at.file) else return false
 
   // If the date went back, nothing says how long it was between the two looks.
-  not @is_behind(look, absent_at)
+  not @is_behind(look.began, absent_at)
     and evidence.are_held_up(
       run.first_new.uptime,
       run.last_uptime(),
@@ -355,13 +402,13 @@ fn History.settle_last_boot(edit self, end: Position) {
   }
 }
 
-// Whether a look is dated before an earlier one, by more than the slack covers.
-fn History.is_behind(self, look: Look, earlier: Time?) -> Bool {
-  earlier is some(time) and look.began + @logger.slack < time
+// Whether a look's date is before an earlier one's, by more than the slack covers.
+fn History.is_behind(self, date: Time, earlier: Time?) -> Bool {
+  earlier is some(time) and date + @logger.slack < time
 }
 
 fn History.note_date(edit self, look: Look) {
-  if @last_look is some(from) and @is_behind(look, from) {
+  if @last_look is some(from) and @is_behind(look.began, from) {
     @setbacks.push(Setback { from, to: look.began })
   }
 
@@ -375,7 +422,7 @@ fn History.note_silence(edit self, look: Look, has_news: Bool) {
   }
 
   // Until there's a reading, there may be no logger here at all.
-  if not @is_whole(look) or @boots.is_empty() or @is_behind(look, @furthest_look) {
+  if not @is_whole(look) or @boots.is_empty() or @is_behind(look.began, @furthest_look) {
     @quiet_since = none
   } else if look.changes.is_empty() and @quiet_since is some(since) {
     // The logger may have run for a while after its last line, and may have started again without

@@ -97,12 +97,13 @@ test "a long silence is one blackout, less a margin at each end" {
   expect history.blackouts() == [Range { earliest: 1_155_000, latest: 3_904_000 }]
 }
 
-test "a clock that goes back doesn't count a blackout twice" {
+test "a clock that goes back doesn't count a blackout twice, or at all if it's inside it" {
+  (second, dark) = each((2000, List<(Int, Int)>()), (1100, [(1155, 2905)]))
   var history = watched_boot()
   history.look_at(3000)
-  history.look_at(2000, [("1", lines(0, 0, :generator))])
+  history.look_at(second, [("1", lines(0, 0, :generator))])
   history.look_at(4000)
-  expect history.blackouts() == [Range { earliest: 1_155_000, latest: 2_905_000 }]
+  expect history.dark() == dark
 }
 
 test "a boot's end, found when the next has begun, doesn't take in that one's lines" {

@@ -23,7 +23,7 @@ pub data Entry {
   // The clock that this entry's times were read from.
   clock: MachineClock,
   // An entry with this is only about the watcher. Its look has no changes, and is kept out of the
-  // boots' evidence and the silences, so that those are the same with or without the notes.
+  // boots' evidence. It never adds to a silence, but its date can take back a blackout.
   note: Note? = none,
 }
 
@@ -145,6 +145,7 @@ fn State.add_look(edit self, saved: Look, shift: Int) {
 
 fn State.add_note(edit self, note: Note, entry: Entry, shift: Int) {
   look = @understood(entry.look, shift)
+  @history.take_back_at(look.ended)
   match note {
     :started =>
       @history.note_start(Start { machine: entry.clock.started + shift, watcher: look.began })

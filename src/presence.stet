@@ -1,6 +1,6 @@
 // When the watcher was there to see the logger write, and when its machine went down under it.
 import ./boots { Logger }
-import ./evidence { Range, Time }
+import ./evidence { Range, Time, long_ago }
 
 // The watcher has to start this soon after its machine, or it wasn't started by the power's return.
 const longest_start = 300_000
@@ -15,7 +15,10 @@ pub type Presence {
   last_whole_look: Time? = none,
   // The times when the machine was off, oldest first. They say nothing yet about the house.
   pub readonly outages: List<Range> = [],
+  // None of them ends after this, so a look that's dated later needn't go through them.
+  off_until: Time = long_ago,
 }
+  claim every outage in @outages { outage.latest <= @off_until }
 
 pub fn Presence.new() -> Presence { Presence {} }
 
@@ -24,6 +27,18 @@ pub fn Presence.note_look(edit self, ended: Time, is_whole: Bool) {
 }
 
 pub fn Presence.set_following(edit self, is_following: Bool) { @is_following = is_following }
+
+// Drops any outage that a look with this date is inside, since the dates can't all be right.
+pub fn Presence.take_back_at(edit self, time: Time) {
+  claim every outage: Range {
+    @outages.has(outage)
+      == ((old @outages).has(outage) and not (outage.earliest <= time < outage.latest))
+  }
+
+  if @off_until <= time { return }
+  @outages.retain(outage => not outage.covers(time))
+  @off_until = @outages.map(outage => outage.latest).max() else long_ago
+}
 
 // When a new run of the machine began, and when the watcher first started in it.
 pub data Start { machine: Time, watcher: Time }
@@ -47,7 +62,11 @@ pub fn Presence.note_start(edit self, start: Start, furthest_look: Time?, logger
     @outages == old @outages
   }
 
-  if @outage_before(start, furthest_look, logger) is some(outage) { @outages.push(outage) }
+  if @outage_before(start, furthest_look, logger) is some(outage) {
+    @outages.push(outage)
+    @off_until = max(@off_until, outage.latest)
+  }
+
   @is_following = false
 }
 

@@ -157,7 +157,10 @@ fn Watcher.look(edit self, must_save: Bool) -> Bool {
   saw_files_before = not replace(edit @saw_no_file, look.saw_no_file())
   has_lost_match = saw_files_before and @saw_no_file and @journal.history().logger.files is not none
 
-  has_news = correction is not none or has_lost_match or not look.changes.is_empty()
+  has_news = correction is not none
+    or has_lost_match
+    or not look.changes.is_empty()
+    or @journal.history().would_take_back_at(look.ended)
   if must_save or is_due or has_news {
     logger = if @saved_at is none { some(@journal.history().logger) } else { none }
     quiet = @quiet.take()
@@ -189,11 +192,13 @@ fn Watcher.note_away(edit self) {
   if @journal.followed_by() is some(clock) { @add_note(:away, Look.blind(clock.now()), clock) }
 }
 
-// A new date or option is saved too, since it can move an outage or have it counted.
+// A new date or option is saved too, since it can move an outage or have it counted. So is a date
+// that's inside a blackout or an outage.
 fn Watcher.note_failed_look(edit self, clock: MachineClock, now: Time) {
-  if @journal.correction(clock, now) is none and not @journal.has_new_logger() {
-    return @note_away()
-  }
+  has_news = @journal.correction(clock, now) is not none
+    or @journal.has_new_logger()
+    or @journal.history().would_take_back_at(now)
+  if not has_news { return @note_away() }
 
   logger = @journal.history().logger
   @journal.add(Entry { note: :away, logger, look: Look.blind(now), clock })
