@@ -1877,3 +1877,104 @@ test "a look takes back a blackout even if it finds nothing, until its date is c
     expect monday_figures().contains("no power 0h03m")
   })
 }
+
+// Writes those lines on time, for a boot that starts with Monday and goes on into LOG2.CSV at
+// 05:00.
+fn run_in_two_files(source: Str, first: Int, last: Int) {
+  for minute in first..=last {
+    wait_until(minute * 1m)
+    log(if minute < 300 { "LOG1.CSV" } else { "LOG2.CSV" }, "{minute * 60},{source}")
+  }
+}
+
+test "a boot whose file is removed before the watcher is back isn't no power" {
+  with_tool(() => {
+    process = watch_from_monday(logs_only)
+    run_in_two_files("grid", 0, 599)
+    _ = stop_and_read_diary(process)
+    run_logger(12h, "generator", 0, 60)
+    remove_file("card/LOG1.CSV")
+    wait_until(14h)
+    look_once()
+    expect has_all(monday_figures(), ["no power 0h00m", "at most 4h02m"])
+  })
+}
+
+test "a file that's removed costs no blackout once a new reading has been found" {
+  with_tool(() => {
+    process = watch_from_monday(logs_only)
+    run_in_two_files("grid", 0, 420)
+    wait(30s)
+    remove_file("card/LOG1.CSV")
+    run_in_two_files("grid", 421, 599)
+    run_logger(12h, "generator", 0, 60)
+    _ = stop_and_read_diary(process)
+    expect monday_figures().contains("no power 1h58m")
+  })
+}
+
+test "a file that's deleted while the logger writes to it leaves no blackout" {
+  with_tool(() => {
+    process = watch_from_monday(logs_only)
+    run_in_two_files("generator", 0, 360)
+    wait(30s)
+    remove_file("card/LOG2.CSV")
+    wait_until(8h - 3s)
+    _ = stop_and_read_diary(process)
+    expect has_all(monday_figures(), ["no power 0h00m", "at most 8h00m"])
+  })
+}
+
+// What's left of the logger's folder while its card is out.
+type Absence = missing | empty | locked
+
+fn take_card_out(absence: Absence) {
+  if absence is :locked { return set_folder_readable(false) }
+  main_host().run_function(() => {
+    io.rename("card", "drawer")
+    if absence is :empty { io.make_folders("card") }
+  })
+}
+
+fn put_card_back(absence: Absence) {
+  if absence is :locked { return set_folder_readable(true) }
+  main_host().run_function(() => {
+    io.remove("card")
+    io.rename("drawer", "card")
+  })
+}
+
+test "a card that's put back unchanged only shows a blackout from then on" {
+  (absence, options) = (each(Absence.all), each(logs_only, ""))
+  with_tool(() => {
+    process = watch_from_monday(options)
+    run_logger(0h, "generator", 0, 360)
+    wait(30s)
+    take_card_out(absence)
+    wait_until(9h)
+    put_card_back(absence)
+    run_logger(11h, "grid", 0, 60)
+    _ = stop_and_read_diary(process)
+    expect has_all(monday_figures(), ["no power 1h57m", "at most 9h04m"])
+  })
+}
+
+test "there's no outage if a file has gone, before it or by the next look that sees the folder" {
+  (is_gone_before, is_slow) = (each(true, false), each(false, true))
+  with_tool(() => {
+    _ = watch_from_monday(same_power)
+    run_in_two_files("grid", 0, 301)
+    wait(10s)
+    if is_gone_before { remove_file("card/LOG2.CSV") }
+    cut_power(301m + 30s)
+    if not is_gone_before { remove_file("card/LOG2.CSV") }
+    run_logger(12h, "generator", 0, 0)
+    set_folder_readable(not is_slow)
+    process = start_up(12h)
+    wait(5s)
+    set_folder_readable(true)
+    run_logger(12h, "generator", 1, 5)
+    expect outage_rows(stop_and_read_diary(process)) == []
+    expect monday_figures().contains("no power 0h00m")
+  })
+}
