@@ -1925,11 +1925,16 @@ test "a file that's deleted while the logger writes to it leaves no blackout" {
   })
 }
 
-// What's left of the logger's folder while its card is out.
-type Absence = missing | empty | locked
+// What's left of the logger's folder while its card is out. A share that has dropped may still
+// give its files' names, but nothing else.
+type Absence = missing | empty | locked | only_names
 
 fn take_card_out(absence: Absence) {
   if absence is :locked { return set_folder_readable(false) }
+  if absence is :only_names {
+    return main_host().run_function(() => file_details.chmod("card", 0o444))
+  }
+
   main_host().run_function(() => {
     io.rename("card", "drawer")
     if absence is :empty { io.make_folders("card") }
@@ -1937,7 +1942,7 @@ fn take_card_out(absence: Absence) {
 }
 
 fn put_card_back(absence: Absence) {
-  if absence is :locked { return set_folder_readable(true) }
+  if absence is :locked | :only_names { return set_folder_readable(true) }
   main_host().run_function(() => {
     io.remove("card")
     io.rename("drawer", "card")
@@ -1976,5 +1981,85 @@ test "there's no outage if a file has gone, before it or by the next look that s
     run_logger(12h, "generator", 1, 5)
     expect outage_rows(stop_and_read_diary(process)) == []
     expect monday_figures().contains("no power 0h00m")
+  })
+}
+
+table Log | file: Str {
+  latest  | "LOG1.CSV"
+  older   | "LOG2.CSV"
+}
+
+type Handling = new_boot | take_off(Log) | put_on(Log) | card_out(Absence) | nothing
+
+// The card as its owner knows it. `awaited` are the files that have gone since the last reading.
+type HandledCard { off: Set<Log> = Set(), awaited: Set<Log> = Set(), absence: Absence? = none }
+
+// A card that's out is put back by whatever comes next. Returns whether there's a new reading.
+fn HandledCard.handle(edit self, handling: Handling) -> Bool {
+  if @absence.take() is some(absence) {
+    put_card_back(absence)
+    return false
+  }
+
+  match handling {
+    :new_boot => {
+      write_file("card/LOG1.CSV", "0,grid,{Clock.now().ms()}\n")
+      _ = @off.swap_remove(:latest)
+      @awaited = Set()
+    }
+    :take_off(log) => if @off.add(log) {
+      main_host().run_function(() => io.rename("card/{log.file}", "./{log.file}"))
+      @awaited.add(log)
+    }
+    :put_on(log) => if @off.swap_remove(log) {
+      main_host().run_function(() => io.rename("./{log.file}", "card/{log.file}"))
+      _ = @awaited.swap_remove(log)
+    }
+    :card_out(absence) => {
+      take_card_out(absence)
+      @absence = absence
+    }
+    :nothing => {}
+  }
+
+  handling is :new_boot
+}
+
+// The steps are closer together than the watcher's heartbeats, and far enough apart for a blackout.
+test "however files come and go, the blackouts are just the silences in which none was awaited" (
+  handlings: List<Handling>,
+  is_following: Bool,
+  has_pattern: Bool,
+) {
+  set_time_limit(120s)
+  command = "{watch_command} {if has_pattern { logs_only } else { "" }}"
+  with_tool(() => {
+    remove_file("card/LOG1")
+    log("LOG2.CSV", "9000,battery")
+    var card = HandledCard {}, silences = List<(Int, Int)>(), was_silent = false
+    follower = if is_following { some(start_command(command)) } else { none }
+    for handling in [Handling.new_boot] + handlings {
+      (has_reading, began) = (card.handle(handling), Clock.now().ms())
+      for pause in [0s, 4m] {
+        wait(pause)
+        if not is_following { _ = run_command("{command} --once") }
+      }
+
+      is_silent = card.absence is none and card.awaited.is_empty()
+      if is_silent {
+        from = if was_silent and not has_reading { silences.pop()?.0 else began } else { began }
+        silences.push((from, Clock.now().ms()))
+      }
+
+      was_silent = is_silent
+    }
+
+    if follower is some(process) { stop(process) }
+    found = main_host().run_function(() => journal.read("out").blackouts())
+    expect found.size == silences.size
+    for at, (from, to) in silences {
+      expect (found[at].earliest - (from + 95_000)).abs() <= 2000
+      expect (found[at].latest - (to - 95_000)).abs() <= 2000
+    }
   })
 }
