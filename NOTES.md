@@ -1,10 +1,12 @@
 # Notes
 
 ## Open questions
-- **What should a total say of dates after the last look?** We take it that the generator may have
-  run for all of them, as on any day that the diary doesn't list, since the watcher may just have
-  been stopped (rule 6). So a total to the end of this month has a very high "at most", and one to
-  today doesn't. The other choice is to stop every total at the last look.
+- **Does an outage count if the logger's folder is only slow to return after it?** You asked before
+  that it should, even if the folder can't be read for the first minutes. Now you ask that no time is
+  "no power" from the last look that saw a file until it's back, which would drop that outage. We
+  take it that it still counts, as long as all the files are there once the folder is. It rests on
+  the machine's having been off, and a share that's slow to mount would otherwise cost every outage.
+  The other choice is to count an outage only if the first look after it can see the files.
 
 ## Rules that must always hold
 1. A line that the watcher has saved is never lost, and never counted twice.
@@ -26,7 +28,7 @@
 14. Asking for a total changes no file, and the diary and the readings are as they were.
 15. A total's likeliest hours are never below its "at least" or above its "at most".
 16. A file that can't be read never keeps another file's lines from being saved.
-17. No counted blackout or outage has a later look inside it.
+17. No counted blackout or outage has a later look inside it, or comes from files going missing.
 
 ## Other rules
 - Neither of the two folders can be the other or be inside it, even by way of a link. That's a wrong
@@ -71,7 +73,8 @@
   its last look could read all the logger's files, and it was next started at most 5 minutes after
   the machine. That start may be with `--once`, and needn't be able to read the folder. A watcher
   that stopped for a signal, or ran with `--once`, wasn't following. A look that has to be taken
-  again hasn't read all the files.
+  again hasn't read all the files. There's none if a file was still awaited at that last look, or has
+  gone by the next one that can see the logger's files.
 - An outage begins one and a half intervals plus the slack after the last saved look, and ends 2
   minutes before the machine started. A look is always saved if it can read the files again. Both
   ends follow any correction of the date. There's no outage if that leaves no time, or if either end
@@ -101,6 +104,9 @@
   readings have gone.
 - A folder that has none of the files in which readings have been seen may be a share that has
   dropped, so looks at it narrow no range and find no blackout.
+- When a file that has held readings goes, no time is "no power" from the last look that saw it,
+  until it's back or a new reading is found, even by the look that misses it. All such files go if
+  the folder is missing, empty or unreadable. For outages, see the open question.
 - While any file that's to be read can't be, no time counts as "no power". A new line's range
   reaches back to the last look that could read its own file.
 - If readings are found in other files while one can't be read, nothing says where its own new
@@ -115,8 +121,8 @@
 - A total adds up the days' figures before they're rounded, and rounds each of the three once, as a
   day's is. A day that the diary doesn't list adds its whole length to "at most", and nothing else.
   That holds even if there are no readings, or no look, yet.
-- A total that ends on the day of the last look stops at that look. One that ends later also adds
-  the rest of that day to "at most".
+- A total that ends on the day of the last look stops at that look. One that ends later adds all the
+  time since to "at most", since the watcher may just have been stopped.
 - A total counts all the diary's `!` lines as warnings, including hints, whatever dates they're on.
 - A total needs both dates, as YYYY-MM-DD. One that doesn't exist, or a `--from` that's after
   `--to`, is a wrong command line.

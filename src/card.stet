@@ -21,6 +21,7 @@ pub type Card {
   // The files that the latest look couldn't read. They may hold anything by now.
   unread: Set<Text> = Set(),
   left_out: Set<Text> = Set(),  // the same, for those that it didn't try
+  gone: Set<Text> = Set(),      // the files that have had readings, and weren't there at that look
   pub readonly unreadable_lines: Int = 0,
 }
 
@@ -36,6 +37,20 @@ pub fn Card.is_missing_from(self, names: [Text]) -> Bool {
 // The names of the files that have ever had a reading.
 pub fn Card.logs(self) -> List<Text> {
   @files.filter_map(file => if file.is_log { some(copy file.name) } else { none })
+}
+
+// Those of them that were there at the latest look, and aren't among these.
+pub fn Card.gone_from(self, names: [Text]) -> List<Text> {
+  present = Set.of(names)
+  @logs().filter(name => not present.has(name) and not @gone.has(name))
+}
+
+// Those of them that weren't there at the latest look, and are among these.
+pub fn Card.back_among(self, names: [Text]) -> List<Text> { names.filter(name => @gone.has(name)) }
+
+pub fn Card.note_gone(edit self, gone: [Text], back: [Text]) {
+  for name in back { _ = @gone.swap_remove(name) }
+  @gone.extend(gone)
 }
 
 // The place just before a file's reading of that index.

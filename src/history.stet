@@ -16,6 +16,10 @@ pub data Look {
   is_partial: Bool = false,
   // Which ones. It's empty if the look could see none of the logger's files.
   unread: List<Text> = [],
+  // The files that have had readings, and have gone or come back since the look before. They all go
+  // if the folder can't be read.
+  gone: List<Text> = [],
+  back: List<Text> = [],
 }
 
 // The look as it would have been if only the files that match had been read.
@@ -28,7 +32,9 @@ pub fn Look.limited_to(self, files: Pattern?) -> Look {
   changes = @changes.filter(change => names.matches(files, change.name))
   unread = @unread.filter(name => names.matches(files, name))
   is_partial = @saw_no_file() or not unread.is_empty()
-  Look { began: @began, ended: @ended, changes, is_partial, unread }
+  gone = @gone.filter(name => names.matches(files, name))
+  back = @back.filter(name => names.matches(files, name))
+  Look { began: @began, ended: @ended, changes, is_partial, unread, gone, back }
 }
 
 // One that couldn't see the logger's files.
@@ -60,6 +66,8 @@ pub type History {
   // The files that the looks are leaving out, as they stood before. They join `unread` afterward.
   left_out: Map<Text, UnreadFile> = Map(),
   are_left_out_overtaken: Bool = false,
+  // The files that have gone since a new reading was last found. The logger may be writing to them.
+  awaited: Set<Text> = Set(),
   quiet_since: Time? = none,
   // Just past the last boot's last reading.
   cursor: Position? = none,
@@ -188,12 +196,20 @@ pub fn History.note_following(edit self, look: Look) {
 
 pub fn History.note_away(edit self) { @presence.set_following(false) }
 
+// Takes the folder to have been out of reach at this look. Nothing is learned from its date.
+pub fn History.note_failed_look(edit self, look: Look) {
+  @note_gone(look)
+  @quiet_since = none
+}
+
 pub fn History.note_start(edit self, start: Start) {
   @presence.note_start(start, @furthest_look, @logger)
 }
 
 // Whether it could read all of the logger's files.
-fn History.is_whole(self, look: Look) -> Bool { not look.is_partial and @left_out.is_empty() }
+fn History.is_whole(self, look: Look) -> Bool {
+  not look.is_partial and @left_out.is_empty() and @awaited.is_empty()
+}
 
 pub fn History.add(edit self, look: Look) {
   // No look takes a reading away, whatever has become of its file.
@@ -205,6 +221,7 @@ pub fn History.add(edit self, look: Look) {
   claim every time: Time {
     if @was_still(time) and not (old self).was_still(time) {
       look.changes.is_empty()
+        and look.gone.is_empty()
         and not look.is_partial
         and (old @left_out).is_empty()
         and old @quiet_since is some(since)
@@ -223,10 +240,19 @@ pub fn History.add(edit self, look: Look) {
   claim if succeeds and @quiet_since is some(since) {
     not look.is_partial
       and (old @left_out).is_empty()
+      and @awaited.is_empty()
       and (since == look.ended or (look.changes.is_empty() and old @quiet_since == since))
   }
 
-  // Nor does it begin or go on at a look that's dated before an earlier one.
+  // A file that has gone is awaited until it's back, or a look finds something written.
+  claim every name: Text {
+    if succeeds and look.changes.is_empty() {
+      @awaited.has(name)
+        == (look.gone.has(name) or ((old @awaited).has(name) and not look.back.has(name)))
+    }
+  }
+
+  // A silence doesn't begin or go on at a look that's dated before an earlier one.
   claim if succeeds and @quiet_since is not none and old @furthest_look is some(furthest) {
     furthest <= look.began + (old @logger).slack
   }
@@ -266,6 +292,12 @@ pub fn History.add(edit self, look: Look) {
 
   has_news = not news.is_empty()
   prove if is_held_up { has_news and not look.changes.is_empty() }
+  @note_gone(look)
+  if has_news or not look.saw_no_file() {
+    @presence.note_folder(has_lost_file: not @awaited.is_empty())
+  }
+
+  if has_news { @awaited = Set() }
   @note_unread(look, has_news)
   @note_silence(look, has_news)
   @note_date(look)
@@ -306,6 +338,12 @@ fn History.is_out_of_turn(self, name: Str) -> Bool {
 // When a look last showed that this file had nothing more in it.
 fn History.last_read_of(self, name: Str) -> Time? {
   if @unread.get(name) is some(file) { file.last_read } else { @last_read }
+}
+
+fn History.note_gone(edit self, look: Look) {
+  @card.note_gone(look.gone, look.back)
+  @awaited = @awaited.difference(Set.of(look.back))
+  @awaited.extend(look.gone)
 }
 
 fn History.note_unread(edit self, look: Look, has_news: Bool) {

@@ -23,14 +23,14 @@ pub data Entry {
   // The clock that this entry's times were read from.
   clock: MachineClock,
   // An entry with this is only about the watcher. Its look has no changes, and is kept out of the
-  // boots' evidence. It never adds to a silence, but its date can take back a blackout.
+  // boots' evidence. It never adds to a silence, but it can interrupt one or take back a blackout.
   note: Note? = none,
 }
 
 pub type Note =
   | started    // It started at the look's time, and the machine has been down since the last entry.
   | following  // It's following the folder, and can read what this look could.
-  | away       // It has stopped following, or can't see the folder.
+  | away       // It has stopped following, or can't see the folder. With `logger`, it's the latter.
 
 Entry is Json { is_saved = true }
 
@@ -150,7 +150,10 @@ fn State.add_note(edit self, note: Note, entry: Entry, shift: Int) {
     :started =>
       @history.note_start(Start { machine: entry.clock.started + shift, watcher: look.began })
     :following => @history.note_following(look)
-    :away => @history.note_away()
+    :away => {
+      @history.note_away()
+      if entry.logger is not none { @history.note_failed_look(look) }
+    }
   }
 }
 

@@ -573,7 +573,7 @@ test "a new date or option is remembered, however the card is out of reach" {
   })
 }
 
-test "a folder that's missing for a while, and comes back unchanged, shows a blackout" {
+test "a folder that's missing for a while, and comes back unchanged, shows no blackout" {
   with_tool(() => {
     log("LOG1", "0,grid")
     look_once()
@@ -581,7 +581,7 @@ test "a folder that's missing for a while, and comes back unchanged, shows a bla
     expect run_command("watch --logger gone --diary out --once").exit_code == 1
     wait(30m)
     look_once()
-    expect run_command("diary --diary out").stdout.contains("no power 0h57m")
+    expect run_command("diary --diary out").stdout.contains("no power 0h00m")
   })
 }
 
@@ -1221,10 +1221,10 @@ test "an outage's end follows a date that's set while the folder can't be read" 
     move_clock(3h)
     expect saved_outages() == [(3m + 35s, 58m + 10s)]
 
-    // The notes don't keep the files that turn out to be unchanged from showing a blackout.
+    // The files turn out to be unchanged, but that shows no blackout after they were out of reach.
     set_folder_readable(true)
     wait(2s)
-    expect run_command("diary --diary out").stdout.contains("no power 0h56m")
+    expect monday_figures().contains("no power 0h00m")
   })
 }
 
@@ -1358,11 +1358,12 @@ test "an outage isn't counted if a boot's range reaches into it" {
   })
 }
 
-test "--same-power is remembered while the folder can't be read, and costs no blackout" {
+test "--same-power is remembered while the folder can't be read, and costs no earlier blackout" {
   with_tool(() => {
     log("LOG1", "0,grid")
     look_once()
-    wait(30m)
+    wait(1h)
+    look_once()
     expect run_command("watch --logger gone --diary out --once {same_power}").exit_code == 1
     wait(30m)
     look_once()
@@ -1560,7 +1561,7 @@ fn play_with_outages(story: Story, machine_power: [TrueBoot], take rng: random.R
   }
 }
 
-// Returns the CSV and the diary. It names a folder that isn't there, so that no look is added.
+// Returns the CSV and the diary. It names a folder that isn't there, so that only a note is added.
 fn printed_with(options: Str) -> (Text, Text) {
   expect run_command("watch --logger gone --diary out --once {options}").exit_code == 1
   (run_command("readings --diary out").stdout, run_command("diary --diary out").stdout)

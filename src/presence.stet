@@ -17,6 +17,8 @@ pub type Presence {
   pub readonly outages: List<Range> = [],
   // None of them ends after this, so a look that's dated later needn't go through them.
   off_until: Time = long_ago,
+  // The last of them, until a look has seen the logger's folder since.
+  unchecked: Range? = none,
 }
   claim every outage in @outages { outage.latest <= @off_until }
 
@@ -38,6 +40,12 @@ pub fn Presence.take_back_at(edit self, time: Time) {
   if @off_until <= time { return }
   @outages.retain(outage => not outage.covers(time))
   @off_until = @outages.map(outage => outage.latest).max() else long_ago
+}
+
+// Takes in a look that could see the logger's folder. A file that has gone since the last one may
+// have had readings from the outage in between.
+pub fn Presence.note_folder(edit self, has_lost_file: Bool) {
+  if @unchecked.take() is some(last) and has_lost_file { @outages.retain(outage => outage != last) }
 }
 
 // When a new run of the machine began, and when the watcher first started in it.
@@ -64,6 +72,7 @@ pub fn Presence.note_start(edit self, start: Start, furthest_look: Time?, logger
 
   if @outage_before(start, furthest_look, logger) is some(outage) {
     @outages.push(outage)
+    @unchecked = outage
     @off_until = max(@off_until, outage.latest)
   }
 

@@ -77,7 +77,12 @@ pub fn Scanner.scan(edit self, known: Card, clock: MachineClock) -> Scan? {
     none
   }
 
-  scan = Scan { look, clock, trouble }.with_changes(@unreported, known)
+  var scan = Scan { look, clock, trouble }.with_changes(@unreported, known)
+
+  // A file that has gone since an earlier try read it is left for the next look to miss. Otherwise
+  // its own last readings would seem to have been found after it went.
+  present = listing.keys() + @unreported.keys()
+  (scan.look.gone, scan.look.back) = (known.gone_from(present), known.back_among(present))
   if earlier is some(found) and has_lost_readings(found.look, scan.look) {
     @put_off = Try { scan, files: copy @unreported }
     return Scan { ..found, is_outdated: true }

@@ -34,9 +34,8 @@ pub type Watcher {
   journal: Journal,
   quiet: Look? = none,  // one that found nothing, to be saved with the next entry
   saved_at: MonotonicTime? = none,
-  saw_no_file: Bool = false,  // at the last look
+  unread: List<Text> = [],  // the files that the last look couldn't read
   is_following: Bool = false,
-  noted_unread: List<Text> = [],  // the files that it last noted it couldn't read
   is_diary_stale: Bool = false,
   diary_due: MonotonicTime? = none,
   // What last kept it from reading everything, so that this is only logged once.
@@ -128,15 +127,15 @@ fn Watcher.write_diary(edit self) {
 fn Watcher.look(edit self, must_save: Bool) -> Bool {
   clock = @read_clock()
   scan = @scanner.scan(@journal.history().card, clock) catch e {
-    now = clock.now()
-    if not @journal.would_revise_looks(clock, now) {
+    failed = Look { ..Look.blind(clock.now()), gone: @journal.history().card.gone_from([]) }
+    if not @journal.would_revise_looks(clock, failed.began) {
       @note_trouble(:unreadable(e))
-      @note_failed_look(clock, now)
+      @note_failed_look(failed, clock)
       return true
     }
 
     // There's nothing to save of the folder, but a new date or option mustn't be forgotten.
-    some(Scan { look: Look.blind(now), clock, trouble: :unreadable(e) })
+    some(Scan { look: failed, clock, trouble: :unreadable(e) })
   } else {
     @note_away()  // A file that never rests can keep the logger's lines from being saved.
     return false
@@ -153,22 +152,16 @@ fn Watcher.look(edit self, must_save: Bool) -> Bool {
     @quiet = none  // It's by the old clock.
   }
 
-  // Unless the first look that finds nothing to match is saved, a blackout could span them all.
-  saw_files_before = not replace(edit @saw_no_file, look.saw_no_file())
-  has_lost_match = saw_files_before and @saw_no_file and @journal.history().logger.files is not none
-
-  has_news = correction is not none
-    or has_lost_match
-    or not look.changes.is_empty()
-    or @journal.history().would_take_back_at(look.ended)
-  if must_save or is_due or has_news {
+  // The machine can go down at any moment, so the journal always has to say what can be read.
+  has_other_unread = replace(edit @unread, look.unread) != look.unread
+  if must_save or is_due or correction is not none or has_other_unread or @has_news(look) {
     logger = if @saved_at is none { some(@journal.history().logger) } else { none }
     quiet = @quiet.take()
     quiet_unread = if quiet is some(last) and last.is_partial { some(last.unread) } else { none }
     @journal.add(Entry { logger, quiet_at: quiet?.began, quiet_unread, look, clock: scan.clock })
     @saved_at = Clock.monotonic()
     @is_diary_stale = true
-  } else if is_worth_keeping(look, @quiet) {
+  } else if not look.saw_no_file() {
     @quiet = look
   }
 
@@ -176,15 +169,19 @@ fn Watcher.look(edit self, must_save: Bool) -> Bool {
   not scan.is_outdated
 }
 
+// Whether the history would be wrong without this look.
+fn Watcher.has_news(self, look: Look) -> Bool {
+  not (look.changes.is_empty() and look.gone.is_empty() and look.back.is_empty())
+    or @journal.history().would_take_back_at(look.ended)
+}
+
 fn Watcher.read_clock(self) -> MachineClock {
   MachineClock { boot_id: @boot_id, started: clocks.machine_started() }
 }
 
-// The machine can go down at any moment, so the journal always has to say what can be read.
 fn Watcher.note_following(edit self, look: Look, clock: MachineClock) {
-  if @journal.history().presence.is_following and look.unread == @noted_unread { return }
-  @add_note(:following, Look { ..look, changes: [] }, clock)
-  @noted_unread = look.unread
+  if @journal.history().presence.is_following { return }
+  @add_note(:following, Look { ..look, changes: [], gone: [], back: [] }, clock)
 }
 
 // It keeps to the last entry's clock, and leaves any new date for a look to find.
@@ -192,26 +189,20 @@ fn Watcher.note_away(edit self) {
   if @journal.followed_by() is some(clock) { @add_note(:away, Look.blind(clock.now()), clock) }
 }
 
-// A new date or option is saved too, since it can move an outage or have it counted. So is a date
-// that's inside a blackout or an outage.
-fn Watcher.note_failed_look(edit self, clock: MachineClock, now: Time) {
-  has_news = @journal.correction(clock, now) is not none
-    or @journal.has_new_logger()
-    or @journal.history().would_take_back_at(now)
-  if not has_news { return @note_away() }
+// A new date or option is saved too, since it can move an outage or have it counted.
+fn Watcher.note_failed_look(edit self, look: Look, clock: MachineClock) {
+  is_corrected = @journal.correction(clock, look.began) is not none
+  if not (is_corrected or @journal.has_new_logger() or @has_news(look)) { return @note_away() }
 
+  // A blackout can last until the last look that saw the files.
+  if @quiet.take() is some(quiet) { @journal.add(Entry { look: quiet, clock }) }
   logger = @journal.history().logger
-  @journal.add(Entry { note: :away, logger, look: Look.blind(now), clock })
+  @journal.add(Entry { note: :away, logger, look, clock })
   @is_diary_stale = true
 }
 
 fn Watcher.add_note(edit self, note: Note, look: Look, clock: MachineClock) {
   @journal.add(Entry { note, look, clock })
-}
-
-// A partial look doesn't replace a whole one, which may be the last that shows a blackout.
-fn is_worth_keeping(quiet: Look, earlier: Look?) -> Bool {
-  not quiet.is_partial or (not quiet.saw_no_file() and (earlier?.is_partial else true))
 }
 
 fn Watcher.note_trouble(edit self, trouble: Trouble?) {
