@@ -106,6 +106,7 @@ type State {
   coverage: Coverage,
   entries: Int = 0,
   last_look_entry: Int = 0,  // the number of the last that isn't a note
+  away_since: Time? = none,  // when the watcher noted that it was away, if it hasn't looked since
 }
 
 // Notes what an entry says of the entries before it, and returns whether that changes any of them.
@@ -128,14 +129,28 @@ fn State.apply(edit self, entry: Entry) {
   @last_look_entry = @entries
 
   // Only a watcher's first look has this, so what the one before it noted no longer holds.
-  if entry.logger is not none { @history.note_away() }
+  if entry.logger is not none {
+    @history.note_away()
+    @away_since = none
+  }
 
   if entry.quiet_at is some(time) {
     unread = entry.quiet_unread else []
     @add_look(Look { began: time, ended: time, is_partial: not unread.is_empty(), unread }, shift)
   }
 
+  @note_return(entry.look.began + shift)
   @add_look(entry.look, shift)
+}
+
+// A watcher that's stopping, or has to take a look again, takes one this soon after its note.
+const longest_pause = 10_000
+
+// Builds from before `Look.gone` only noted that they were away when they lost the folder.
+fn State.note_return(edit self, time: Time) {
+  if @away_since.take() is some(since) and time - since > longest_pause {
+    @history.note_failed_look(Look.blind(since))
+  }
 }
 
 fn State.add_look(edit self, saved: Look, shift: Int) {
@@ -149,8 +164,12 @@ fn State.add_note(edit self, note: Note, entry: Entry, shift: Int) {
   match note {
     :started =>
       @history.note_start(Start { machine: entry.clock.started + shift, watcher: look.began })
-    :following => @history.note_following(look)
+    :following => {
+      @note_return(look.began)
+      @history.note_following(look)
+    }
     :away => {
+      @away_since = look.began
       @history.note_away()
       if entry.logger is not none { @history.note_failed_look(look) }
     }

@@ -167,6 +167,35 @@ test "a watcher that saves no notes isn't taken to be following" {
   expect journal.history().presence.outages == []
 }
 
+// A look that finds nothing, at this second.
+fn quiet(second: Int) -> Entry {
+  look = Look { began: second * 1000, ended: second * 1000 }
+  Entry { look, clock: MachineClock { boot_id: "a", started: 0 } }
+}
+
+fn dark_seconds() -> List<(Int, Int)> {
+  read("diary").blackouts().map(dark => (dark.earliest / 1000, dark.latest / 1000))
+}
+
+test "an older build's journal shows no blackout while its watcher had lost the folder" {
+  var journal = follow_three()
+  journal.add(quiet(2000))
+  journal.add(noting(:away, 2_001_000))
+
+  // After a short while it only noted that it was following again.
+  journal.add(each(noting(:following, 2_200_000), Entry { ..quiet(2200), quiet_at: 2_000_000 }))
+  for second in [2200, 3000] { journal.add(quiet(second)) }
+  expect dark_seconds() == [(1215, 1905), (2295, 2905)]
+}
+
+test "a watcher that's stopped and started again doesn't interrupt a blackout" {
+  var journal = follow_three()
+  journal.add(noting(:away, 2_000_000))
+  journal.add(quiet(2001))
+  journal.add(Entry { ..quiet(3000), logger: Logger {} })
+  expect dark_seconds() == [(1215, 2905)]
+}
+
 const patterns: List<Pattern> = [
   "LOG#.CSV", "*", "LOG0.CSV", "LOG1*", "LOG2.CSV", "*0.CSV", "log#.csv",
 ]
