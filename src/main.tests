@@ -2064,3 +2064,36 @@ test "however files come and go, the blackouts are just the silences in which no
     }
   })
 }
+
+test "a first look at the wrong folder gives old readings no earliest time" {
+  (has_readme, options) = (each(true, false), each(logs_only, ""))
+  with_tool(() => {
+    remove_file("card/LOG1")
+    write_log_file(
+      "LOG1.CSV",
+      lines("generator", 0, 120),
+      monday - 7 * 86_400_000,
+      is_unread: false,
+    )
+    main_host().run_function(() => io.make_folders("wrong"))
+    if has_readme { write_file("wrong/README.TXT", "hello\n") }
+    move_clock(0s - 2h)
+    _ = run_command("watch --logger wrong --diary out --once {options}")
+    wait_until(11h)
+    look_once()
+    expect stamps().size == 121 and readings().lines().all(row => row.split(',').get(4) == "")
+    expect monday_figures().contains("at least 0h00m")
+  })
+}
+
+test "a first boot that's followed on an empty card is dated by its second line" {
+  with_tool(() => {
+    _ = watch_from_monday(logs_only)
+    run_logger(10h, "generator", 0, 1)
+    wait(1s)
+    expect readings() == """
+      1,0,generator,09:59:59,09:59:54,10:00:06,
+      1,60,generator,10:00:59,10:00:54,10:01:06,
+      """
+  })
+}
