@@ -37,6 +37,18 @@ test "every true time is in its range" (seed: u32, habits: Habits) {
   }
 }
 
+test "every true time is in its range, however long the watcher first had the wrong folder" (
+  seed: u32,
+  habits: Habits,
+  wrong_looks: u8,
+) {
+  for number in 0..households {
+    played =
+      household.play(Int(seed) * households + number, habits, _ => {}, wrong_looks: wrong_looks)
+    expect is_truthful(played) and played.history.times_held_up == 0
+  }
+}
+
 test "every line that was seen is in the history, if no two are the same" (
   seed: u32,
   drawn: Habits,

@@ -272,13 +272,16 @@ pub fn play(
   file_times: FileTimes = :by_host,
   strays: [Text] = [],  // files that aren't the logger's, and can never be read
   lapse: Lapse? = none,
+  wrong_looks: Size = 0,  // how many of the first looks are at a folder without the logger's files
 ) -> Household {
   Story { boots, events } = story(seed, habits, file_times, lapse)
   var known = History(Logger { interval: habits.pace.interval, slack })
-  var folder = Map<Text, (Text, Int)>()
+  var folder = Map<Text, (Text, Int)>(), looks = 0
   for (time, event) in events {
+    if event is :look(_) { looks += 1 }
     match event {
       :write(name, text, modified) => folder[name] = (text, modified)
+      :look(_) if looks <= wrong_looks => known.add(Look { began: time, ended: time })
       :look(unread_logs) => {
         unread = unread_logs + strays
         changes = folder.filter_map((name, file) => {
