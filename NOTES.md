@@ -51,6 +51,9 @@
 - Lines that seem to carry on a boot are listed as a boot of their own, marked `may_continue`, if a
   restart had time to write the same lines. A later arrival may join or part the two, so the boots'
   numbers can change.
+- Looks from before the first reading is found give no reading an earliest time, and find no lines
+  held up. A restart that wrote the same lines within twice the slack plus 5s of such a look isn't
+  noticed, so that a first boot's second line can join its first.
 - Lines are held up if one look finds new readings of one boot whose stamps span more than the time
   since the first one's file was last read, plus twice the slack. All that this look finds may have
   been written at any time since the reading before. That's the start of the silence, unless the

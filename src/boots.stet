@@ -54,6 +54,7 @@ pub type Boot {
   // same lines again. Until an arrival settles that, it has a range of its own.
   pub readonly may_continue: Bool,
   // Any later boot started after this, or it would have overwritten these lines before we saw them.
+  // For the first lines on a new card, it's up to `shortest_boot` later than that shows.
   next_not_before: Time,
   // The one that it ended. A boot keeps no silence that it went on after.
   pub readonly silence: Silence,

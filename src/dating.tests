@@ -73,7 +73,14 @@ test "a watcher that's always there has every boot, to within seconds" (
     all = played.history.boots
     noticeable = played.boots.map(boot => copy boot.readings[..boot.noticeable])
     expect all.map(boot => boot.readings) == noticeable.filter(written => not written.is_empty())
-    expect date_boots(all, 5000).all(dated => dated.start.latest - dated.start.earliest <= 11_100)
+    for dated in date_boots(all, 5000) {
+      // The very first line gives no earliest time.
+      expect if dated.position == 0 and all[0].readings.size == 1 {
+        dated.start.is_open_ended()
+      } else {
+        dated.start.latest - dated.start.earliest <= 11_100
+      }
+    }
   }
 }
 

@@ -45,7 +45,7 @@ test "a spell that crosses midnight is split, and a blackout isn't generator tim
 
 test "a spell that may be on either day is certain on neither" {
   var history = History(Logger { interval: 30 * minute, slack: 0 })
-  history.look_at(-120, "")
+  history.look_at(-120, "0,grid\n")
   history.look_at(120, "0,generator\n1800,generator\n")
   expect history.generator_minutes() == [(0, 15, 1440), (0, 15, 120)]
 }

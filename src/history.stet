@@ -62,6 +62,9 @@ pub type History {
   pub readonly presence: Presence = Presence(),
   // Any line that's found from now on arrived after this, unless its file is in `unread`.
   last_read: Time? = none,
+  // The last look from before the first reading. It may have been at the wrong folder, so it isn't
+  // `last_read`.
+  last_empty_look: Time = long_ago,
   unread: Map<Text, UnreadFile> = Map(),
   // The files that the looks are leaving out, as they stood before. They join `unread` afterward.
   left_out: Map<Text, UnreadFile> = Map(),
@@ -350,7 +353,7 @@ fn History.note_unread(edit self, look: Look, has_news: Bool) {
   if has_news { @are_left_out_overtaken = true }
   if look.saw_no_file() { return }
   @unread = Map.of(look.unread, name => (name, @as_unread(name, has_news)))
-  @last_read = look.began
+  if @boots.is_empty() { @last_empty_look = look.began } else { @last_read = look.began }
 }
 
 fn History.as_unread(self, name: Str, has_news: Bool) -> UnreadFile {
@@ -413,7 +416,10 @@ fn History.add_run(edit self, run: Run, look: Look, is_held_up: Bool) {
     and @boots.last() is some(previous)
     and previous.last_uptime() <= first
 
-  next_not_before = look.began - first - @logger.slack
+  // The first line has no earliest time, so the second could always be from a restart that wrote it
+  // again. No restart is allowed for so soon after a look that found no reading at all.
+  not_rewritten_before = max(Int(look.began), @last_empty_look + @logger.shortest_boot())
+  next_not_before = not_rewritten_before - first - @logger.slack
   silence = replace(edit @silence, Silence {})
   sightings = Sightings { first_found: look.ended, last_absent: absent_at else long_ago }
   @boots.push(Boot(run.readings, limits, may_continue, next_not_before, silence, sightings))

@@ -98,8 +98,8 @@ test "lines are saved as they appear, and outlast being overwritten" {
     wait(2s)
     stop(process)
     expect readings() == """
-      1,0,grid,10:00:10,10:00:05,10:00:16,
-      1,60,grid,10:01:10,10:01:05,10:01:16,
+      1,0,grid,10:00:10,10:00:04,10:00:16,
+      1,60,grid,10:01:10,10:01:04,10:01:16,
       2,0,generator,10:06:10,10:06:05,10:06:16,
       """
   })
@@ -109,21 +109,29 @@ fn look_once(options: Str = "") {
   expect run_command("{watch_command} --once {options}") == CommandResult {}
 }
 
+// Has the watcher find a first reading, since the looks before that give no earliest time. It's
+// listed as boot 1.
+fn find_an_older_boot() {
+  log("LOG9", "9000,battery")
+  look_once()
+}
+
 test "lines found after an absence get a range, which the next arrival narrows" {
   with_tool(() => {
-    look_once()
+    find_an_older_boot()
     wait(1h)
     write_file("card/LOG1", "0,generator\n60,generator\n")
     process = start_command(watch_command)
     wait(20.5s)
     expect readings() == """
-      1,0,generator,10:29:30,09:59:55,10:59:06,
-      1,60,generator,10:30:30,10:00:55,11:00:06,
+      1,9000,battery,10:00:05,,10:00:06,
+      2,0,generator,10:29:30,09:59:55,10:59:06,
+      2,60,generator,10:30:30,10:00:55,11:00:06,
       """
 
     log("LOG1", "120,generator")
     wait(1s)
-    expect readings().starts_with("1,0,generator,10:58:20,10:58:15,10:58:26,\n")
+    expect readings().contains("\n2,0,generator,10:58:20,10:58:15,10:58:26,\n")
     stop(process)
   })
 }
@@ -175,7 +183,7 @@ test "a folder that's empty for a while doesn't show that a line came late" {
     wait(2s)
     stop(process)
     expect readings() == """
-      1,0,grid,10:00:10,10:00:05,10:00:16,
+      1,0,grid,10:00:15,,10:00:16,
       2,0,battery,10:05:20,10:00:14,10:10:26,
       """
   })
@@ -213,8 +221,8 @@ test "lines that are read out of turn are kept without times, and reported" {
     set_mode("LOG2", 0o644)
     look_once()
     expect readings() == """
-      1,0,grid,10:00:30,09:59:55,10:01:06,
-      1,120,grid,10:02:30,10:01:55,10:03:06,
+      1,0,grid,10:01:05,,10:01:06,
+      1,120,grid,10:03:05,,10:03:06,
       ,60,grid,,,,out_of_turn
       """
 
@@ -427,16 +435,17 @@ test "when the machine learns the date, what it saw since it started is moved to
     log("LOG1", "60,grid")
     wait(2s)
     expect readings()
-      == "1,0,grid,13:00:10,13:00:05,13:00:16,\n1,60,grid,13:01:10,13:01:05,13:01:16,"
+      == "1,0,grid,13:00:10,13:00:04,13:00:16,\n1,60,grid,13:01:10,13:01:04,13:01:16,"
     stop(process)
     expect read_file("out/diary.txt") == run_command("diary --diary out").stdout
   })
 }
 
 // A line arrives at 10:00:10, on a machine that has just started with its date out by `error`.
-// Returns the readings once the date has been put right.
-fn readings_after_wrong_date(error: Duration, until_set: Duration) -> Text {
+// Returns its reading once the date has been put right.
+fn reading_after_wrong_date(error: Duration, until_set: Duration) -> Text {
   move_clock(error)
+  find_an_older_boot()
   process = start_command(watch_command)
   wait(10.5s)
   log("LOG1", "0,grid")
@@ -445,20 +454,21 @@ fn readings_after_wrong_date(error: Duration, until_set: Duration) -> Text {
   wait(until_set)
   move_clock(0s - error)
   expect run_command("{watch_command} --once").exit_code == 0  // It logs the correction.
-  readings()
+  [_, reading] = readings().lines() else panic("there are two readings")
+  reading
 }
 
 test "a date that was only 40s behind is corrected too" {
   with_tool(() => {
-    expect readings_after_wrong_date(0s - 40s, 1m) == "1,0,grid,10:00:10,10:00:05,10:00:16,"
+    expect reading_after_wrong_date(0s - 40s, 1m) == "2,0,grid,10:00:10,10:00:05,10:00:16,"
   })
 }
 
 test "any error that drift couldn't explain is corrected" (seconds: u8, minutes: u8) {
   error = Duration.from_seconds((3 + Int(seconds)) * each(-1, 1))
   with_tool(() => {
-    expect readings_after_wrong_date(error, Int(minutes) * 1m)
-      == "1,0,grid,10:00:10,10:00:05,10:00:16,"
+    expect reading_after_wrong_date(error, Int(minutes) * 1m)
+      == "2,0,grid,10:00:10,10:00:05,10:00:16,"
   })
 }
 
@@ -1080,7 +1090,10 @@ test "a running watcher dates every boot to within seconds, beside a file that i
     play(story, Machine { command: watch_command, is_following: true, rng, is_up: true, follower })
     found = main_host().run_function(() => journal.read("out").boots)
     expect found.size == story.boots.size
-    expect found.all(boot => boot.evidence.not_after - boot.evidence.not_before <= 13_000)
+
+    // The very first line gives no earliest time.
+    dated = found[(if found[0].readings.size == 1 { 1 } else { 0 })..]
+    expect dated.all(boot => boot.evidence.not_after - boot.evidence.not_before <= 13_000)
   })
 }
 
