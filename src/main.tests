@@ -2110,3 +2110,62 @@ test "a first boot that's followed on an empty card is dated by its second line"
       """
   })
 }
+
+test "one garbled stamp is set aside, and its boot is dated and counted without it" {
+  (stamp, is_restarted) = (each(93_600, 36), each(false, true))
+  with_tool(() => {
+    var process = watch_from_monday(logs_only)
+    run_logger(10h, "generator", 0, 59)
+    wait_until(11h)
+    log("LOG1.CSV", "{stamp},generator")
+    if is_restarted {
+      _ = stop_and_read_diary(process)
+      process = start_command(watch_command)
+    }
+
+    run_logger(10h, "generator", 61, 180)
+    shown = stop_and_read_diary(process)
+    expect shown.contains("Generator 2h58m (at least 2h57m, at most 13h01m)")
+    expect shown.ends_with("1     180       2027-03-01 09:59:59  -5s/+7s\n")
+    expect warnings(shown) == [
+      "! 1 reading had a stamp out of order, and counted toward no day.",
+      "! 1 gap between readings exceeded --interval, and counted as no record.",
+    ]
+
+    rows = readings().lines()
+    expect rows[..180].all(row => row.starts_with("1,") and row.ends_with(","))
+    expect rows[180..] == [",{stamp},generator,,,,bad_stamp"]
+    expect read_file("out/diary.txt") == shown and warnings(diary_after("")) == warnings(shown)
+  })
+}
+
+test "a clock that starts over within a file has no garbled stamp" {
+  with_tool(() => {
+    write_file("card/LOG1", lines("grid", 0, 2) + lines("grid", 0, 1))
+    look_once()
+    expect stamps() == ["1,0,grid", "1,60,grid", "1,120,grid", "2,0,grid", "2,60,grid"]
+  })
+}
+
+test "a stamp is garbled just if it isn't between neighbors that are two or three steps apart" {
+  (middle, after, is_garbled) = each(
+    (0, 690, false),
+    (0, 691, true),
+    (0, 780, true),
+    (0, 781, false),
+    (599, 720, true),
+    (600, 720, false),
+    (720, 720, false),
+    (721, 720, true),
+  )
+
+  with_tool(() => {
+    write_file("card/LOG1", "600,grid\njunk\n{middle},battery\n{after},grid\n")
+    look_once()
+    expect readings().ends_with("\n,{middle},battery,,,,bad_stamp") == is_garbled
+
+    // The rule follows a new interval.
+    look_once("--interval 10m")
+    expect stamps().size == 3 and not readings().contains("bad_stamp")
+  })
+}
