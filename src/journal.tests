@@ -5,9 +5,10 @@ import ./card { Change }
 import ./diary
 import ./evidence { Range }
 import ./export
-import ./household { Habits }
+import ./household { Habits, Story }
 import ./names { Pattern }
 import ./printed
+import ./readings
 
 with Fs, Disk, FileInfo, FileControl = FakeDisk.new(), Log = FakeLog.new()
 
@@ -248,11 +249,82 @@ test "however the pattern changes, putting it right loses no line and gives true
   history = read("diary")
   expect journal?.history().boots == history.boots
 
+  (csv, shown) = csv_and_diary(history)
+  printed.expect_truthful(csv, shown, story.boots, habits.pace.interval)
+  expect history.times_held_up == 0
+  if habits.has_unique_lines { expect csv.count("\n") - 1 == seen.size }
+}
+
+fn csv_and_diary(history: History) -> (Text, Text) {
   lagos = zone.parse_posix("WAT-1") else panic("it's a valid rule")
   var csv = List<u8>()
   export.write_readings(history, lagos, piece => csv.extend(piece))
-  shown = diary.text(history, lagos)
-  printed.expect_truthful(csv.utf8_lossy(), shown, story.boots, habits.pace.interval)
-  expect history.times_held_up == 0
-  if habits.has_unique_lines { expect csv.count(byte => byte == '\n') - 1 == seen.size }
+  (csv.utf8_lossy(), diary.text(history, lagos))
+}
+
+// Gives some lines a stamp that isn't between their neighbors'. It only picks those that a look
+// sees with both, and none within two lines of another, whose neighbors would then be in doubt.
+fn garble(story: Story, interval: Int, take rng: random.Rng) -> Map<Text, Text> {
+  var folder = Map<Text, Text>(), garbled = Map<Text, Text>(), tried = Set<Text>()
+  for (_, event) in story.events {
+    if event is :write(name, text, _) { folder[name] = text }
+    :look(locked) = event else continue
+    for name, text in folder {
+      lines = text.lines().filter(line => readings.is_reading(line))
+      for at in 1..lines.size - 1 {
+        if locked.has(name) or not tried.add(lines[at]) or rng.chance(0.7) { continue }
+        (before, after) = (stamp_of(lines[at - 1]), stamp_of(lines[at + 1]))
+        is_near_another = lines[max(at - 2, 0)..at].any(line => garbled.has(line))
+        if is_near_another or (after - before) * 2000 <= 3 * interval { continue }
+
+        error = 1 + rng.below(if rng.chance(0.5) { 200 } else { 100_000 })
+        stamp = if error <= before and rng.chance(0.5) { before - error } else { after + error }
+        garbled[lines[at]] = "{stamp},{lines[at].cut(',').1 else ""}"
+      }
+    }
+  }
+
+  garbled
+}
+
+fn stamp_of(line: Str) -> Int {
+  (readings.parse(line) else panic("it's a reading")).uptime / 1000
+}
+
+// Saves a story's looks, with some lines replaced. Returns the CSV and the diary.
+fn printed_with(story: Story, interval: Int, replaced: Map<Text, Text>) -> (Text, Text) {
+  io.remove(path)
+  var folder: Folder = Map(), journal = Journal.open("diary", _ => Logger { interval })
+  for (time, event) in story.events {
+    if event is :write(name, text, modified) {
+      folder[name] =
+        (text.lines().map(line => "{replaced.get(line) else line}\n").join(""), modified)
+    }
+
+    if event is :look(locked) { _ = journal.look_at(folder, locked, time) }
+  }
+
+  expect csv_and_diary(journal.history()) == csv_and_diary(read("diary"))
+  csv_and_diary(journal.history())
+}
+
+test "garbled stamps are each listed once, and all else is as if their lines weren't readings" (
+  seed: u32,
+  drawn: Habits,
+) {
+  set_time_limit(120s)
+  story =
+    household.story(seed, Habits { ..drawn, has_unique_lines: true, has_garbled_lines: false })
+  garbled = garble(story, drawn.pace.interval, random.new(seed))
+  junk = Map.of(garbled.keys(), line => (line, "#{line}"))
+  (csv, shown) = printed_with(story, drawn.pace.interval, garbled)
+  (junk_csv, junk_shown) = printed_with(story, drawn.pace.interval, junk)
+
+  expect csv.starts_with(junk_csv)
+  rows = garbled.values().map(line => ",{line.cut_last(',').0},,,,bad_stamp")
+  expect csv[junk_csv.size..].lines().sorted().join("\n") == rows.sorted().join("\n")
+  expect shown.lines()
+      .filter(line => not line.contains("had a stamp out of order"))
+      .filter(line => not line.contains("in the form"))
+    == junk_shown.lines().filter(line => not line.contains("in the form"))
 }
