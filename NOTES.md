@@ -9,7 +9,8 @@
   The other choice is to count an outage only if the first look after it can see the files.
 
 ## Rules that must always hold
-1. A line that the watcher has saved is never lost, and never counted twice.
+1. A line that the watcher has saved is never lost, and never counted twice, even one with a
+   garbled stamp.
 2. Readings from one boot keep their order and spacing.
 3. Two boots never overlap.
 4. The true time of a reading is inside the range that I'm given, even if the watcher was away.
@@ -45,6 +46,11 @@
   `out_of_turn`, unless they carry on from the file with the latest reading.
 - A line counts once its newline is there. One that isn't a reading is saved, and the diary says
   how many there were. Where two files meet, each such line, even a header, may stand for a reading.
+- A stamp is garbled if the readings on either side of it in its file rise by more than one and a
+  half intervals and at most three, and it's below the first or above the second. That reading is
+  listed last, after any that are `out_of_turn`, marked `bad_stamp`, with no boot and no times. The
+  diary says how many there are, and all else is as if the line weren't a reading. Until the next
+  line arrives, it's taken at its word.
 - A file that's rewritten with exactly what it held isn't noticed until that boot writes something
   else. Nor is one whose end has only been lost or turned to junk, unless its modification time is
   later.

@@ -7,10 +7,25 @@ import ./readings { Reading, Uptime }
 // may be by the logger's clock, so it's only ever compared with the other files'.
 pub data Change { name: Text, kept: Size, added: Text, modified: Time }
 
+// The added lines, each with how many of the file's bytes come before it.
+pub fn Change.lines(self) -> List<(Size, Str)> {
+  var found = List<(Size, Str)>(), at = @kept
+  for line in @added.split('\n') {
+    found.push((at, line))
+    at += line.size + 1
+  }
+
+  found
+}
+
+// A line, by how many of its file's bytes come before it.
+pub data LineStart { file: Text, at: Size }
+
 type File {
   name: Text,
   text: Text = "",  // only whole lines
   readings: List<Reading> = [],
+  bad_lines: List<Size> = [],  // where those with a garbled stamp start. They aren't in `readings`.
   modified: Time = 0,
   is_log: Bool = false,  // whether it has ever had a reading
   set_aside: Size = 0,   // how many of its first readings no run may have
@@ -23,6 +38,7 @@ pub type Card {
   left_out: Set<Text> = Set(),  // the same, for those that it didn't try
   gone: Set<Text> = Set(),      // the files that have had readings, and weren't there at that look
   pub readonly unreadable_lines: Int = 0,
+  pub readonly bad_stamps: List<Reading> = [],  // every reading whose stamp was garbled
 }
 
 pub fn Card.new() -> Card { Card {} }
@@ -148,24 +164,33 @@ fn shared_lines_size(a: Str, b: Str) -> Size {
 pub data DoesNotFit {}
 
 // Returns where the change's new readings begin, if it has any.
-pub fn Card.apply(edit self, change: Change) -> Position? {
+pub fn Card.apply(edit self, change: Change, bad_lines: Set<LineStart> = Set()) -> Position? {
   at = @find_or_add(change.name)
   edit file = @files[at]
   if change.kept != file.text.size {
     file.text = file.text.slice(0, change.kept) else fail DoesNotFit {}
-    file.readings = file.text.lines().filter_map(line => readings.parse(line))
+    file.bad_lines.retain(start => start < change.kept)
+    file.readings.truncate(
+      file.text.lines().count(line => readings.is_reading(line)) - file.bad_lines.size
+    )
     file.set_aside = min(file.set_aside, file.readings.size)
   }
 
   first_new = file.readings.size
   file.text.add(change.added)
   file.modified = change.modified
-  for line in change.added.lines() {
-    if readings.parse(line) is some(reading) {
+  for (start, line) in change.lines() {
+    reading = readings.parse(line) else {
+      if not line.is_blank() { @unreadable_lines += 1 }
+      continue
+    }
+
+    if bad_lines.has(LineStart { file: change.name, at: start }) {
+      file.bad_lines.push(start)
+      @bad_stamps.push(reading)
+    } else {
       file.readings.push(reading)
       file.is_log = true
-    } else if not line.is_blank() {
-      @unreadable_lines += 1
     }
   }
 

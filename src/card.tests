@@ -37,6 +37,21 @@ test "a file that has lost its end isn't news, unless it has been written since"
   expect card.see([("1", "0,grid\n")], 900) == [Position { file: "1", index: 0 }]
 }
 
+test "a garbled stamp stays out of a file that loses its end, and is listed once" {
+  (kept, left) = each((7, "[[0, 180]]"), (16, "[[0, 180]]"), (25, "[[0, 120, 180]]"))
+  var card = Card.new()
+  first = Change {
+    name: "1",
+    kept: 0,
+    added: "0,grid\n999,grid\n120,grid\n130,grid\n",
+    modified: 0,
+  }
+
+  _ = card.apply(first, Set.of([LineStart { file: "1", at: 7 }]))
+  news = [card.apply(Change { ..first, kept, added: "180,grid\n" })].filter_map(found => found)
+  expect "{card.stamps(news)}" == left and card.bad_stamps.size == 1
+}
+
 test "a change that doesn't follow from the file is refused" {
   var card = Card.new()
   expect card.apply(Change { name: "1", kept: 7, added: "", modified: 0 }) fails DoesNotFit {}

@@ -84,6 +84,13 @@ fn warnings(history: History, dates: [DatedBoot], local: Zone) -> List<Text> {
     )
   }
 
+  garbled = history.card.bad_stamps.size
+  if garbled > 0 {
+    found.push(
+      "{garbled.with_noun("reading", "readings")} had a stamp out of order, and counted toward no day."
+    )
+  }
+
   gaps = history.boots.sum(boot => count_gaps(boot, history.logger.longest_gap()))
   if gaps > 0 {
     found.push(

@@ -72,4 +72,8 @@ pub fn write_readings<E>(history: History, local: Zone, add: fn([u8]) fails E) {
   for reading in history.out_of_turn {
     add(",{reading.uptime / 1000},{reading.source},,,,out_of_turn\n")
   }
+
+  for reading in history.card.bad_stamps {
+    add(",{reading.uptime / 1000},{reading.source},,,,bad_stamp\n")
+  }
 }

@@ -1,7 +1,7 @@
 // All that the watcher's looks at the logger's folder add up to. It depends on nothing else, so
 // going through the same looks again gives the same history.
 import ./boots { Boot, Logger, Sightings, Silence }
-import ./card { Card, Change, Position, Run }
+import ./card { Card, Change, LineStart, Position, Run }
 import ./evidence { Evidence, Range, Time, long_ago }
 import ./names { Pattern }
 import ./presence { Presence, Start }
@@ -214,7 +214,8 @@ fn History.is_whole(self, look: Look) -> Bool {
   not look.is_partial and @left_out.is_empty() and @awaited.is_empty()
 }
 
-pub fn History.add(edit self, look: Look) {
+// `bad_lines` are those of its new lines whose stamps are garbled.
+pub fn History.add(edit self, look: Look, bad_lines: Set<LineStart> = Set()) {
   // No look takes a reading away, whatever has become of its file.
   claim every reading: Reading { copies_of(reading, @boots) >= copies_of(reading, old @boots) }
   claim (old @out_of_turn).is_prefix_of(@out_of_turn)
@@ -274,7 +275,7 @@ pub fn History.add(edit self, look: Look) {
   claim if succeeds { not is_in_blackout(@presence.outages, look.ended) }
 
   @take_back_at(look.ended)
-  news = @apply_changes(look)
+  news = @apply_changes(look, bad_lines)
   runs = @card.new_runs(news, @cursor, @logger.longest_gap())
 
   // Whatever held up one boot's lines may have held up all that came with them.
@@ -308,13 +309,13 @@ pub fn History.add(edit self, look: Look) {
 }
 
 // Returns where the readings begin that are newer than all that were found before.
-fn History.apply_changes(edit self, look: Look) -> List<Position> {
+fn History.apply_changes(edit self, look: Look, bad_lines: Set<LineStart>) -> List<Position> {
   claim @boots == old @boots and @silence == old @silence
 
   @card.set_unread(look.unread)
   var found = List<Position>(), news = List<Position>()
   for change in look.changes {
-    if @card.apply(change) is some(position) { found.push(position) }
+    if @card.apply(change, bad_lines) is some(position) { found.push(position) }
   }
 
   for position in found {

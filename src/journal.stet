@@ -10,6 +10,7 @@ import ./coverage { Coverage }
 import ./evidence { Time }
 import ./history { History, Look }
 import ./presence { Start }
+import ./stamps { Stamps }
 
 pub data Entry {
   // The last entry that has this describes the logger for all of them, so that a wrong setting can
@@ -104,6 +105,7 @@ type State {
   history: History,
   corrections: Corrections,
   coverage: Coverage,
+  stamps: Stamps,
   entries: Int = 0,
   last_look_entry: Int = 0,  // the number of the last that isn't a note
   away_since: Time? = none,  // when the watcher noted that it was away, if it hasn't looked since
@@ -115,7 +117,8 @@ fn State.learn_from(edit self, entry: Entry, line: Int) -> Bool {
   @corrections.note(line, entry.clock, entry.look.began)
   if entry.logger is some(logger) { @coverage.set_pattern(line, logger.files) }
   was_left_out = entry.note is none and @coverage.note(entry.look)
-  is_corrected or was_left_out
+  was_garbled = @stamps.note(line, entry.look.changes, @history.logger)
+  is_corrected or was_left_out or was_garbled
 }
 
 fn State.apply(edit self, entry: Entry) {
@@ -155,7 +158,8 @@ fn State.note_return(edit self, time: Time) {
 
 fn State.add_look(edit self, saved: Look, shift: Int) {
   look = @understood(saved, shift)
-  @history.add(look) catch card.DoesNotFit {} { fail Damaged { line: @entries } }
+  bad_lines = @stamps.garbled_at(@entries, @history.logger)
+  @history.add(look, bad_lines) catch card.DoesNotFit {} { fail Damaged { line: @entries } }
 }
 
 fn State.add_note(edit self, note: Note, entry: Entry, shift: Int) {
@@ -192,6 +196,7 @@ fn replay(file: io.File, new_logger: fn(Logger) -> Logger) -> (State, Size) {
     history: History(logger),
     corrections: Corrections.new(),
     coverage: Coverage.new(),
+    stamps: Stamps.new(),
   }
 
   end = each_entry(file, file.size(), (entry, line) => {
@@ -256,7 +261,7 @@ pub fn Journal.followed_by(self) -> MachineClock? {
 // Saves an entry, and only then adds it to the history.
 pub fn Journal.add(edit self, entry: Entry) {
   claim before io.Appender.sync(_) { io.Appender.add returned _ }
-  claim before History.add(_, _) { io.Appender.sync returned _ }
+  claim before History.add(_, _, _) { io.Appender.sync returned _ }
 
   @log.add(entry.line())
   @log.sync()
