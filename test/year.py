@@ -26,7 +26,7 @@ def write_entry(journal, entry):
     journal.write(f"{zlib.crc32(body.encode()):08x} {body}\n")
 
 
-def write_watched_year(path, files=None):
+def write_watched_year(path, files=None, garbled_minute=None):
     """Each day has ten hours of grid, a blackout, six hours of generator and another blackout."""
     sizes = {}
     with open(path, "w") as journal:
@@ -34,7 +34,8 @@ def write_watched_year(path, files=None):
             for hour, hours, source in [(1, 10, "grid"), (14, 6, "generator")]:
                 for minute in range(hours * 60 + 1):
                     now = NEW_YEAR + ((day * 24 + hour) * 60 + minute) * MINUTE
-                    name, line = f"LOG{minute // 60}.CSV", f"{minute * 60},{source}\n"
+                    stamp = 93600 if minute == garbled_minute else minute * 60
+                    name, line = f"LOG{minute // 60}.CSV", f"{stamp},{source}\n"
                     kept = sizes[name] if minute % 60 else 0
                     sizes[name] = kept + len(line)
                     change = {"name": name, "kept": kept, "added": line, "modified": now}
@@ -61,6 +62,13 @@ assert "363 days\n  Generator 2178h00m (at least 2178h00m, at most 22" in total,
 total = run("total", "--diary", "watched", "--from", "0000-01-01", "--to", "9999-12-31")
 assert "3,652,425 days\n  Generator 2190h00m (at least 2189h59m, at most 8765" in total, total
 
+# Every boot has a garbled stamp.
+os.mkdir("garbled")
+write_watched_year("garbled/journal", garbled_minute=90)
+diary = run("diary", "--diary", "garbled")
+assert f"! {DAYS * 2} readings had a stamp out of order" in diary, diary[:2000]
+assert diary.count("Generator 5h58m") == DAYS, diary[:2000]
+
 # The first look finds one boot that lasted the whole year, in a file for each hour.
 os.mkdir("card")
 for hour in range(DAYS * 24):
@@ -69,6 +77,13 @@ for hour in range(DAYS * 24):
 
 run("watch", "--logger", "card", "--diary", "found", "--once")
 assert run("readings", "--diary", "found").count("\n1,") == DAYS * 24 * 60
+
+# All those files go, and come back.
+os.mkdir("empty")
+for folder in ["empty", "card"]:
+    run("watch", "--logger", folder, "--diary", "found", "--once")
+
+assert run("readings", "--diary", "found").count("\n") == 1 + DAYS * 24 * 60
 
 # A wider pattern takes in thousands of files that a year of looks left out.
 os.mkdir("narrow")
@@ -110,3 +125,13 @@ diary = run("diary", "--diary", "shared")
 assert diary.count("machine off") == DAYS * 24 - 1, diary[:2000]
 assert diary.count("no power 10h38m") == DAYS - 1, diary[:2000]
 assert "!" not in diary
+
+# The same year comes round again, and the looks take back every one of its outages.
+with open("shared/journal", "a") as journal:
+    for minute in range(DAYS * 24 * 60):
+        now = NEW_YEAR + minute * MINUTE
+        clock = {"boot_id": "again", "started": NEW_YEAR}
+        write_entry(journal, {"look": {"began": now, "ended": now}, "clock": clock})
+
+diary = run("diary", "--diary", "shared")
+assert diary.count("no power 0h00m") == DAYS and "date went back" in diary, diary[:2000]
