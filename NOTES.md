@@ -2,8 +2,8 @@
 
 ## Open questions
 - **Does an outage count if the logger's folder is only slow to return after it?** You asked before
-  that it should, even if the folder can't be read for the first minutes. Now you ask that no time is
-  "no power" from the last look that saw a file until it's back, which would drop that outage. We
+  that it should, even if the folder can't be read for the first minutes. Now you ask that no time
+  is "no power" from the last look that saw a file until it's back, which would drop that outage. We
   take it that it still counts, as long as all the files are there once the folder is. It rests on
   the machine's having been off, and a share that's slow to mount would otherwise cost every outage.
   The other choice is to count an outage only if the first look after it can see the files.
@@ -82,8 +82,8 @@
   its last look could read all the logger's files, and it was next started at most 5 minutes after
   the machine. That start may be with `--once`, and needn't be able to read the folder. A watcher
   that stopped for a signal, or ran with `--once`, wasn't following. A look that has to be taken
-  again hasn't read all the files. There's none if a file was still awaited at that last look, or has
-  gone by the next one that can see the logger's files.
+  again hasn't read all the files. There's none if a file that had gone still ruled out "no power"
+  at that last look, or if one has gone by the next look that can see the logger's files.
 - An outage begins one and a half intervals plus the slack after the last saved look, and ends 2
   minutes before the machine started. A look is always saved if it can read the files again. Both
   ends follow any correction of the date. There's no outage if that leaves no time, or if either end

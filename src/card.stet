@@ -55,13 +55,13 @@ pub fn Card.logs(self) -> List<Text> {
   @files.filter_map(file => if file.is_log { some(copy file.name) } else { none })
 }
 
-// Those of them that were there at the latest look, and aren't among these.
+// The logs that were there at the latest look, and aren't among these files.
 pub fn Card.gone_from(self, names: [Text]) -> List<Text> {
   present = Set.of(names)
   @logs().filter(name => not present.has(name) and not @gone.has(name))
 }
 
-// Those of them that weren't there at the latest look, and are among these.
+// The logs that weren't there at the latest look, and are among these files.
 pub fn Card.back_among(self, names: [Text]) -> List<Text> { names.filter(name => @gone.has(name)) }
 
 pub fn Card.note_gone(edit self, gone: [Text], back: [Text]) {

@@ -265,7 +265,8 @@ pub fn History.add(edit self, look: Look, bad_lines: Set<LineStart> = Set()) {
     @furthest_look == max(old @furthest_look else look.ended, look.ended)
   }
 
-  // It's kept if it could be inside a blackout, and no outage that it's inside is left.
+  // Its date is kept for good if it could be inside a blackout, and leaves no outage around it.
+  claim (old @looks_behind).is_prefix_of(@looks_behind)
   claim if succeeds
       and old @furthest_look is some(furthest)
       and look.ended + (old @logger).slack < furthest {
