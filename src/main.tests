@@ -1484,9 +1484,11 @@ test "--same-power is hinted at, applies to all that's saved, and is remembered"
   })
 }
 
-// Leaves the journal as a watcher would have saved it before there were notes.
+// Leaves the journal as a watcher would have saved it before there were notes, apart from its
+// failed looks. Those have a `logger`, and rule out blackouts.
 fn remove_notes() {
-  looks = (read_file("out/journal") else "").lines().filter(line => not line.contains(`"note"`))
+  looks = (read_file("out/journal") else "").lines()
+    .filter(line => not line.contains(`"note"`) or line.contains(`"logger"`))
   write_file("out/journal", looks.join("\n") + "\n")
 }
 
@@ -1586,7 +1588,15 @@ test "outages only lower at most, keep clear of every boot, and are true if the 
   is_shared: Bool,
 ) {
   set_time_limit(120s)
-  habits = Habits { ..drawn, has_erratic_arrivals: false }
+  expect_true_outages(seed, Habits { ..drawn, has_erratic_arrivals: false }, is_shared)
+}
+
+test "a household whose folder is lost during a blackout" {
+  habits = Habits { has_unique_lines: false, is_always_watching: false, pace: :hourly }
+  expect_true_outages(3, habits, is_shared: false)
+}
+
+fn expect_true_outages(seed: u32, habits: Habits, is_shared: Bool) {
   story = household.story(seed, habits)
   machine_power = if is_shared { story.boots } else { household.story(Int(seed) + 1, habits).boots }
   with_tool(() => {
