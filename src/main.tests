@@ -2179,3 +2179,115 @@ test "a stamp is garbled just if it isn't between neighbors that are two or thre
     expect stamps().size == 3 and not readings().contains("bad_stamp")
   })
 }
+
+test "an empty journal gives a diary that says so, no readings, and no new file" {
+  with_tool(() => {
+    write_file("out/journal", "")
+    expect run_command("diary --diary out")
+      == CommandResult { stdout: "Power diary\n\nThe watcher hasn't looked yet.\n" }
+    expect run_command("readings --diary out")
+      == CommandResult { stdout: "boot,seconds,source,time,earliest,latest,note\n" }
+    expect saved_files() == [("journal", "")]
+  })
+}
+
+test "a watcher that gets SIGINT or SIGHUP saves the line that has just come" {
+  signal: unix.SignalKind = each(:int, :hup)
+  with_tool(() => {
+    log("LOG1", "0,grid")
+    process = start_command(watch_command)
+    wait(1m)
+    expect stamps() == ["1,0,grid"]
+    log("LOG1", "60,grid")
+    process.signal(signal)
+    expect process.wait_for_exit(5s) == 0
+    expect stamps().map(row => row[2..]) == ["0,grid", "60,grid"]
+    expect read_file("out/diary.txt") == run_command("diary --diary out").stdout
+  })
+}
+
+test "an interval or a slack can be 24h" {
+  with_tool(() => look_once(each("--interval 24h", "--slack 24h")))
+}
+
+test "an interval or a slack that's out of range is refused by name, and no folder is made" {
+  (option, value) = each(("--interval", "25h"), ("--interval", "999ms"), ("--slack", "25h"))
+  with_tool(() => {
+    refused = run_command("{watch_command} --once {option} {value}")
+    expect refused.exit_code == 2 and refused.stderr.contains(option)
+    expect not main_host().run_function(() => io.exists("out"))
+  })
+}
+
+test "readings without times are listed last, and the warnings come in a fixed order" {
+  with_tool(() => {
+    remove_file("card/LOG1")
+    write_file("card/LOG1.CSV", "0,grid\n9999,grid\n120,grid\noops\n")
+    write_file("card/LOG2.CSV", "9000,battery\n")
+    look_once("--files LOG1.CSV")
+    look_once(logs_only)
+    expect stamps()[..2] == ["1,0,grid", "1,120,grid"]
+    expect readings().lines()[2..] == [",9000,battery,,,,out_of_turn", ",9999,grid,,,,bad_stamp"]
+    expect run_command(monday_to_wednesday).stdout.contains("\n! The diary has 4 warnings.\n")
+    expect warnings(run_command("diary --diary out").stdout) == [
+      "! 1 reading couldn't be read in turn, and counted as no record.",
+      "! 1 reading had a stamp out of order, and counted toward no day.",
+      "! 1 gap between readings exceeded --interval, and counted as no record.",
+      "! 1 line wasn't in the form SECONDS,SOURCE.",
+    ]
+  })
+}
+
+test "a bad stamp in another file goes when a pattern leaves that out, and comes back with it" {
+  with_tool(() => {
+    remove_file("card/LOG1")
+    write_file("card/LOG1.CSV", lines("grid", 0, 2))
+    write_file("card/old.txt", "0,grid\n9999,battery\n120,grid\n")
+    look_once()
+    at_first = readings()
+    expect stamps().size == 6 and at_first.ends_with("\n,9999,battery,,,,bad_stamp")
+    expect warnings(diary_after(logs_only)) == [] and stamps().size == 3
+    look_once("--files *")
+    expect readings() == at_first
+  })
+}
+
+test "the rest of a boot that's found after an absence is listed as a boot that may be more of it" {
+  with_tool(() => {
+    process = watch_from_monday()
+    run_logger(10h, "generator", 0, 10)
+    _ = stop_and_read_diary(process)
+    run_logger(10h, "generator", 11, 30)
+    wait_until(12h - 1s)  // "At most" is rounded up, so the look has to be over by noon.
+    shown = diary_after("")
+    [.., first, second] = shown.lines() else panic("the diary ends with its boots")
+    expect first.starts_with("  1     11  ") and not first.contains("may be")
+    expect second.starts_with("  2     20  ") and second.ends_with("may be more of the boot before")
+    expect has_all(shown, ["Generator 0h29m (at least 0h28m, at most 12h00m)", "no power 0h00m"])
+    expect warnings(shown) == []
+  })
+}
+
+test "a day on which the clocks go forward has 23 hours, and its readings change their offset" {
+  set_time_limit(120s)
+  london = "TZ=GMT0BST,M3.5.0/1,M10.5.0"
+  start = 26 * 24h + 23h  // That's 22:00 in London on Saturday 27 March.
+  with_tool(() => {
+    remove_file("card/LOG1")
+    move_clock(Moment.from_ms(monday) + start - 10.5s - Clock.now())
+    process = start_command("{london} {watch_command}")
+    run_logger(start, "generator", 0, 28 * 60)
+    _ = stop_and_read_diary(process)
+    [_, sunday, _] =
+      day_headings(run_command("{london} diary --diary out").stdout) else panic("it has three days")
+    expect has_all(sunday, [
+      "Sunday 2027-03-28",
+      "Generator 23h00m (at least 23h00m, at most 23h00m)",
+      "no record 0h00m",
+    ])
+
+    csv = run_command("{london} readings --diary out").stdout
+    expect csv.contains("\n1,10740,generator,2027-03-28T00:58:59+00:00,")
+    expect csv.contains("\n1,10860,generator,2027-03-28T02:00:59+01:00,")
+  })
+}
