@@ -1,6 +1,7 @@
 // One boot of the logger, and how readings that were found later relate to it.
-import ./evidence { Evidence, Range, Slack, Time, long_ago }
+import ./evidence { Evidence, Slack, Time, long_ago }
 import ./names { Pattern }
+import ./periods { Period }
 import ./readings { Reading, Uptime }
 
 // What the owner has told us about the logger, with times in milliseconds. It writes a line at
@@ -36,7 +37,7 @@ pub spec fn is_in_order(all: [Reading]) -> Bool {
 // The time from one look that found a new reading to the next.
 pub data Silence {
   // The times in it when no file changed for so long that the logger seemed to be off.
-  still: List<Range> = [],
+  still: List<Period> = [],
   // When a file first changed in it. That may have been a restart that wrote the same lines again.
   first_change: Time? = none,
 }
@@ -105,10 +106,10 @@ pub spec fn Boot.spans(self, time: Int, slack: Slack) -> Bool {
 
 // The time from its start to its last reading. That can reach back into the silence before it, if
 // its first lines were overlooked, skipped or late.
-pub fn Boot.powered_time(self, slack: Slack) -> Range? {
+pub fn Boot.powered_time(self, slack: Slack) -> Period? {
   claim every time: Int {
     if @spans(time, slack) {
-      result is some(powered) and powered.earliest <= time < powered.latest
+      result is some(powered) and powered.from <= time < powered.to
     }
   }
 
@@ -120,12 +121,12 @@ pub fn Boot.powered_time(self, slack: Slack) -> Range? {
     start = min(start, Int(max(@evidence.range(slack).earliest, changed)))
   }
 
-  Range { earliest: start, latest: @evidence.not_after + @last_uptime() }
+  Period { from: start, to: @evidence.not_after + @last_uptime() }
 }
 
 // Whether it was seen to write both before this time and after it.
-pub fn Boot.goes_on_after(self, time: Range) -> Bool {
-  @sightings.first_found <= time.earliest and time.latest <= @sightings.last_absent
+pub fn Boot.goes_on_after(self, time: Period) -> Bool {
+  @sightings.first_found <= time.from and time.to <= @sightings.last_absent
 }
 
 pub type Relation = same_boot | restarted | unknown

@@ -6,41 +6,27 @@ import zone { Zone }
 import ./boots { Boot }
 import ./dating { DatedBoot, are_in_order }
 import ./evidence { Range, Time }
-import ./history { History, are_apart }
+import ./history { History }
 import ./outages
+import ./periods { Period, are_apart, shared_time }
 import ./readings { Source }
 import ./spells { Spell }
 
-// From `from` up to `to`, in milliseconds since 1970.
-pub data Period { from: Time, to: Time } where from <= to
-
-fn Period.length(self) -> Int { @to - @from }
-
-spec fn shared_time(period: Period, from: Int, to: Int) -> Int {
-  max(min(period.to, to) - max(period.from, from), 0)
-}
-
-pub fn Period.overlap(self, from: Time, to: Time) -> Int {
-  claim result == shared_time(self, from, to)
-
-  max(min(@to, to) - max(@from, from), 0)
-}
-
-// How much of a spell is in this period wherever in its range the boot started.
-fn Period.certain_overlap(self, spell: Spell, start: Range) -> Int {
+// How much of a spell is in a period wherever in its range the boot started.
+fn certain_overlap(period: Period, spell: Spell, start: Range) -> Int {
   claim every truth: Int {
     if start.has(truth) {
-      result <= shared_time(self, truth + spell.from, truth + spell.to)
+      result <= shared_time(period, truth + spell.from, truth + spell.to)
     }
   }
 
   claim any truth in [start.earliest, start.latest] {
-    result == shared_time(self, truth + spell.from, truth + spell.to)
+    result == shared_time(period, truth + spell.from, truth + spell.to)
   }
 
   min(
-    @overlap(start.earliest + spell.from, start.earliest + spell.to),
-    @overlap(start.latest + spell.from, start.latest + spell.to),
+    period.overlap(start.earliest + spell.from, start.earliest + spell.to),
+    period.overlap(start.latest + spell.from, start.latest + spell.to),
   )
 }
 
@@ -57,7 +43,7 @@ pub type Day {
   pub readonly date: Date,
   pub readonly period: Period,             // It stops at the last look, if that was on this day.
   pub readonly entries: List<Entry> = [],  // the spells that are likeliest to be on this day
-  blackouts: List<Range> = [],
+  blackouts: List<Period> = [],
 }
 
 pub spec fn Day.has_sound_guesses(self) -> Bool {
@@ -65,7 +51,7 @@ pub spec fn Day.has_sound_guesses(self) -> Bool {
 }
 
 spec fn Day.dark_time(self) -> Int {
-  @blackouts.sum(blackout => shared_time(@period, blackout.earliest, blackout.latest))
+  @blackouts.sum(blackout => shared_time(@period, blackout.from, blackout.to))
 }
 
 spec fn Entry.time_in(self, period: Period, start: Int) -> Int {
@@ -86,7 +72,7 @@ spec fn Day.certain_time(self, source: Source) -> Int {
 pub fn Day.blackout(self) -> Int {
   claim result == @dark_time()
 
-  @blackouts.sum(blackout => @period.overlap(blackout.earliest, blackout.latest))
+  @blackouts.sum(blackout => @period.overlap(blackout.from, blackout.to))
 }
 
 // The time that this source had on this day, wherever in their ranges the boots started.
@@ -94,7 +80,7 @@ pub fn Day.at_least(self, source: Source) -> Int {
   claim result == @certain_time(source)
 
   @entries.sum(entry => if entry.spell.source == source {
-    @period.certain_overlap(entry.spell, entry.boot.start)
+    certain_overlap(@period, entry.spell, entry.boot.start)
   } else {
     0
   })
@@ -192,7 +178,7 @@ fn entries_of(history: History, dates: [DatedBoot]) -> List<Entry> {
   entries
 }
 
-spec fn is_blackout_of(history: History, dates: [DatedBoot], blackout: Range) -> Bool {
+spec fn is_blackout_of(history: History, dates: [DatedBoot], blackout: Period) -> Bool {
   if outages.dark_times(history, dates) returns all { all.has(blackout) }
 }
 
@@ -249,9 +235,9 @@ pub spec fn could_have_happened(
         }
       }
     }
-    and every blackout: Range {
+    and every blackout: Period {
       if is_blackout_of(history, dates, blackout) {
-        every time in blackout.earliest..blackout.latest { power(time) is none }
+        every time in blackout.from..blackout.to { power(time) is none }
       }
     }
 }
@@ -346,7 +332,7 @@ fn Calendar.add_entries(edit self, entries: [Entry]) {
   }
 }
 
-fn Calendar.add_blackouts(edit self, blackouts: [Range]) {
+fn Calendar.add_blackouts(edit self, blackouts: [Period]) {
   proved require are_apart(blackouts) and every _, day in @days { day.blackouts.is_empty() }
   claim every date, day in @days {
     (day.entries.is_empty() or ((old @days).get(date) is some(was) and day.entries == was.entries))
@@ -362,7 +348,7 @@ fn Calendar.add_blackouts(edit self, blackouts: [Range]) {
         and every added in day.blackouts { blackouts[..at].has(added) }
     }
 
-    dates = @open_days(blackout.earliest, blackout.latest)
+    dates = @open_days(blackout.from, blackout.to)
     spec before = @days
     for done, date in dates {
       invariant every key, day in @days {

@@ -70,9 +70,7 @@ test "the house never had power during a blackout" (seed: u32, habits: Habits) {
   for number in 0..20 {
     played = household.play(Int(seed) * 20 + number, habits, _ => {})
     for blackout in played.history.blackouts() {
-      expect played.boots.all(
-        boot => boot.end <= blackout.earliest or blackout.latest <= boot.start
-      )
+      expect played.boots.all(boot => boot.end <= blackout.from or blackout.to <= boot.start)
     }
   }
 }
@@ -87,7 +85,7 @@ test "a time between two readings of one boot is never in a blackout" (seed: u32
     for boot in played.boots {
       first = boot.start + (boot.seen.keys().min() else continue)
       last = boot.start + (boot.seen.keys().max() else continue)
-      expect played.history.blackouts().all(dark => last <= dark.earliest or dark.latest <= first)
+      expect played.history.blackouts().all(dark => last <= dark.from or dark.to <= first)
     }
   }
 }

@@ -6,11 +6,12 @@ import zone { Zone }
 import ./boots { Boot }
 import ./dating { DatedBoot }
 import ./days { Day, Entry, Hours }
-import ./evidence { Range, Time }
+import ./evidence { Time }
 import ./export { round_down, round_up }
 import ./history { History }
 import ./names
 import ./outages
+import ./periods { Period }
 import ./readings { Uptime }
 import ./totals
 
@@ -157,7 +158,7 @@ fn generator_text(hours: Hours) -> Text {
   "Generator {about(hours.likeliest)} (at least {least}, at most {most})"
 }
 
-fn day_text(day: Day, counted: [Range], local: Zone) -> Text {
+fn day_text(day: Day, counted: [Period], local: Zone) -> Text {
   """
     {local.format("%A %F", Moment.from_ms(day.period.from))}
       {generator_text(day.generator_hours())}
@@ -167,7 +168,7 @@ fn day_text(day: Day, counted: [Range], local: Zone) -> Text {
 }
 
 // The spells' table, with the day's outages among its rows. Those leave its columns as they are.
-fn day_rows(day: Day, counted: [Range], local: Zone) -> Text {
+fn day_rows(day: Day, counted: [Period], local: Zone) -> Text {
   spells = table(day.entries.map(entry => entry_row(entry, day, local)), "    ").lines()
   var rows = List<(Int, Text)>()
   for at, entry in day.entries {
@@ -175,9 +176,9 @@ fn day_rows(day: Day, counted: [Range], local: Zone) -> Text {
   }
 
   for outage in counted {
-    if day.period.overlap(outage.earliest, outage.latest) == 0 { continue }
-    (from, to) = (time_on(day, outage.earliest, local), time_on(day, outage.latest, local))
-    rows.push((outage.earliest, "    no power  {from} to {to}  machine off\n"))
+    if day.period.overlap(outage.from, outage.to) == 0 { continue }
+    (from, to) = (time_on(day, outage.from, local), time_on(day, outage.to, local))
+    rows.push((outage.from, "    no power  {from} to {to}  machine off\n"))
   }
 
   rows.sorted_by(row => row.0).map(row => row.1).join("")

@@ -1,5 +1,4 @@
 import ./boots { Logger }
-import ./evidence { Range }
 import ./history { Look }
 import ./household { Habits, Household }
 import ./presence { Start }
@@ -249,12 +248,12 @@ test "an outage stands just until a later look is dated inside it" (
   }
 }
 
-fn without_any_at(ranges: [Range], second: Int) -> List<Range> {
-  ranges.filter(range => not (range.earliest <= midnight + second * 1000 < range.latest))
+fn without_any_at(all: [Period], second: Int) -> List<Period> {
+  all.filter(period => not (period.from <= midnight + second * 1000 < period.to))
 }
 
-fn dark_time(blackouts: [Range], until: Int) -> Int {
-  blackouts.sum(blackout => max(min(Int(blackout.latest), until) - blackout.earliest, 0))
+fn dark_time(blackouts: [Period], until: Int) -> Int {
+  blackouts.sum(blackout => max(min(Int(blackout.to), until) - blackout.from, 0))
 }
 
 test "only files with readings are warned of, and their names can't break the line" {

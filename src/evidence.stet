@@ -24,14 +24,6 @@ pub spec fn Range.is_within(self, other: Range) -> Bool {
   other.earliest <= @earliest and @latest <= other.latest
 }
 
-// Whether a time is in it, short of its very end.
-pub fn Range.covers(self, time: Time) -> Bool { @earliest <= time < @latest }
-
-// Whether they do more than touch.
-pub fn Range.overlaps(self, other: Range) -> Bool {
-  @earliest < other.latest and other.earliest < @latest
-}
-
 // Whether nothing limits how early it was, as for lines that the watcher's first look found.
 pub fn Range.is_open_ended(self) -> Bool { @earliest < 0 }
 

@@ -2,8 +2,9 @@
 // going through the same looks again gives the same history.
 import ./boots { Boot, Logger, Sightings, Silence }
 import ./card { Card, Change, LineStart, Position, Run }
-import ./evidence { Evidence, Range, Time, long_ago }
+import ./evidence { Evidence, Time, long_ago }
 import ./names { Pattern }
+import ./periods { Period, are_apart, is_in_any }
 import ./presence { Presence, Start }
 import ./readings { Reading }
 
@@ -85,30 +86,19 @@ data UnreadFile {
   was_left_out: Bool = false,
 }
 
-// Whether each ends before the next begins, so that no time is counted twice.
-pub spec fn are_apart(blackouts: [Range]) -> Bool {
-  every i in 0..blackouts.size {
-    every j in i + 1..blackouts.size { blackouts[i].latest <= blackouts[j].earliest }
-  }
-}
-
-pub spec fn is_in_blackout(blackouts: [Range], time: Int) -> Bool {
-  any blackout in blackouts { blackout.earliest <= time < blackout.latest }
-}
-
 // Whether this time is in a long stretch in which no file changed, and that isn't within a boot.
 spec fn History.was_still(self, time: Int) -> Bool {
-  is_in_blackout(@silence.still, time) or was_still_before(@boots, time)
+  is_in_any(@silence.still, time) or was_still_before(@boots, time)
 }
 
 spec fn was_still_before(all: [Boot], time: Int) -> Bool {
-  any boot in all { is_in_blackout(boot.silence.still, time) }
+  any boot in all { is_in_any(boot.silence.still, time) }
 }
 
 // The same, leaving out the times at which a boot may have been running after all.
 spec fn History.could_be_off(self, time: Int) -> Bool {
-  is_in_blackout(@silence.still, time) or any boot in @boots {
-    is_in_blackout(boot.silence.still, time)
+  is_in_any(@silence.still, time) or any boot in @boots {
+    is_in_any(boot.silence.still, time)
       and not boot.may_continue
       and not boot.spans(time, @logger.slack)
   }
@@ -122,42 +112,34 @@ spec fn copies_of(reading: Reading, all: [Boot]) -> Int {
 pub fn History.new(logger: Logger) -> History { History { logger, card: Card.new() } }
 
 // The times when the logger wrote nothing for so long that it must have been off.
-pub fn History.blackouts(self) -> List<Range> {
+pub fn History.blackouts(self) -> List<Period> {
   claim are_apart(result)
   claim every time: Int {
-    if is_in_blackout(result, time) { @could_be_off(time) }
+    if is_in_any(result, time) { @could_be_off(time) }
   }
 
-  claim every time in @looks_behind { not is_in_blackout(result, time) }
+  claim every time in @looks_behind { not is_in_any(result, time) }
 
   behind = @looks_behind.sorted()
-  var found = List<Range>()
+  var found = List<Period>()
   for boot in @boots {
     if boot.may_continue { continue }
     for still in boot.silence.still {
-      if covers_any(still, behind) { continue }
+      if still.covers_any(behind) { continue }
       if boot.powered_time(@logger.slack) is some(powered) {
-        add_blackout(edit found, still.earliest, min(still.latest, powered.earliest))
-        add_blackout(edit found, max(still.earliest, powered.latest), still.latest)
+        periods.add_at_end(edit found, still.from, min(still.to, powered.from))
+        periods.add_at_end(edit found, max(still.from, powered.to), still.to)
       } else {
-        add_blackout(edit found, still.earliest, still.latest)
+        periods.add_at_end(edit found, still.from, still.to)
       }
     }
   }
 
   for still in @silence.still {
-    if not covers_any(still, behind) { add_blackout(edit found, still.earliest, still.latest) }
+    if not still.covers_any(behind) { periods.add_at_end(edit found, still.from, still.to) }
   }
 
   found
-}
-
-fn covers_any(range: Range, times: [Time]) -> Bool {
-  proved require times.is_sorted()
-  claim result == any time in times { range.earliest <= time < range.latest }
-
-  times.get(times.partition_point(time => time < range.earliest)) is some(time)
-    and range.covers(time)
 }
 
 // Takes back any blackout or outage that a look with this date is inside. Nothing says which of the
@@ -273,7 +255,7 @@ pub fn History.add(edit self, look: Look, bad_lines: Set<LineStart> = Set()) {
     @looks_behind == old @looks_behind + [look.ended]
   }
 
-  claim if succeeds { not is_in_blackout(@presence.outages, look.ended) }
+  claim if succeeds { not is_in_any(@presence.outages, look.ended) }
 
   @take_back_at(look.ended)
   news = @apply_changes(look, bad_lines)
@@ -403,7 +385,7 @@ fn History.add_run(edit self, run: Run, look: Look, is_held_up: Bool) {
   claim every time: Time {
     if @was_still(time) {
       was_still_before(old @boots, time)
-        or (@boots.size > (old @boots).size and is_in_blackout((old @silence).still, time))
+        or (@boots.size > (old @boots).size and is_in_any((old @silence).still, time))
     }
   }
 
@@ -474,23 +456,8 @@ fn History.note_silence(edit self, look: Look, has_news: Bool) {
     // The logger may have run for a while after its last line, and may have started again without
     // having written yet.
     margin = @logger.longest_gap() + @logger.slack
-    add_blackout(edit @silence.still, since + margin, look.began - margin)
+    periods.add_at_end(edit @silence.still, since + margin, look.began - margin)
   } else {
     @quiet_since = look.ended
-  }
-}
-
-// Leaves out any part that's before the end of the last one. That's the part that's known, unless
-// the watcher's clock has gone back.
-pub fn add_blackout(edit blackouts: List<Range>, from: Time, to: Time) {
-  claim if are_apart(old blackouts) { are_apart(blackouts) }
-  claim every time: Int {
-    if is_in_blackout(blackouts, time) { is_in_blackout(old blackouts, time) or from <= time < to }
-  }
-
-  if blackouts.last() is some(last) and from <= last.latest {
-    if last.latest < to { blackouts[blackouts.size - 1] = Range { ..last, latest: to } }
-  } else if from < to {
-    blackouts.push(Range { earliest: from, latest: to })
   }
 }

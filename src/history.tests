@@ -94,7 +94,7 @@ test "a long silence is one blackout, less a margin at each end" {
   var history = watched_boot()
   for second in [1100, 2000, 3000] { history.look_at(second) }
   history.watch_at(4000, [("1", lines(0, 0, :generator))])
-  expect history.blackouts() == [Range { earliest: 1_155_000, latest: 3_904_000 }]
+  expect history.blackouts() == [Period { from: 1_155_000, to: 3_904_000 }]
 }
 
 test "a clock that goes back doesn't count a blackout twice, or at all if it's inside it" {
@@ -198,7 +198,7 @@ test "a garbled line where two files meet doesn't split their boot, or repeat it
 
 // The seconds of each blackout.
 fn History.dark(self) -> List<(Int, Int)> {
-  @blackouts().map(blackout => (blackout.earliest / 1000, blackout.latest / 1000))
+  @blackouts().map(blackout => (blackout.from / 1000, blackout.to / 1000))
 }
 
 test "all of a silence is taken back if the boot goes on, whatever broke it up" {

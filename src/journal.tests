@@ -3,10 +3,10 @@ import system { FakeDisk, FakeLog }
 import zone
 import ./card { Change }
 import ./diary
-import ./evidence { Range }
 import ./export
 import ./household { Habits, Story }
 import ./names { Pattern }
+import ./periods { Period }
 import ./printed
 import ./readings
 
@@ -146,7 +146,7 @@ test "the notes show an outage, and change nothing else" {
   before = copy journal.history()
   journal.add(noting(:started, 5_035_000, "b", started: 5_000_000))
   history = read("diary")
-  expect history.presence.outages == [Range { earliest: 1_215_000, latest: 4_880_000 }]
+  expect history.presence.outages == [Period { from: 1_215_000, to: 4_880_000 }]
   expect history.boots == before.boots and history.last_look == before.last_look
 }
 
@@ -158,7 +158,7 @@ test "both ends of an outage follow a correction of the date" {
   expect journal.history().presence.outages == []
 
   journal.add(noting(:away, 5_100_000, "b", started: 5_000_000))
-  expect journal.history().presence.outages == [Range { earliest: 1_295_000, latest: 4_880_000 }]
+  expect journal.history().presence.outages == [Period { from: 1_295_000, to: 4_880_000 }]
 }
 
 test "a watcher that saves no notes isn't taken to be following" {
@@ -175,7 +175,7 @@ fn quiet(second: Int) -> Entry {
 }
 
 fn dark_seconds() -> List<(Int, Int)> {
-  read("diary").blackouts().map(dark => (dark.earliest / 1000, dark.latest / 1000))
+  read("diary").blackouts().map(dark => (dark.from / 1000, dark.to / 1000))
 }
 
 test "an older build's journal shows no blackout while its watcher had lost the folder" {

@@ -1114,7 +1114,7 @@ fn start_up(at: Duration, options: Str = "") -> HostProcess {
 fn saved_outages() -> List<(Duration, Duration)> {
   wait(2s)
   found = main_host().run_function(() => journal.read("out").presence.outages)
-  found.map(outage => (since_monday(outage.earliest), since_monday(outage.latest)))
+  found.map(outage => (since_monday(outage.from), since_monday(outage.to)))
 }
 
 fn since_monday(time: Int) -> Duration { Duration.from_seconds((time - monday) / 1000) }
@@ -2082,8 +2082,8 @@ test "however files come and go, the blackouts are just the silences in which no
     found = main_host().run_function(() => journal.read("out").blackouts())
     expect found.size == silences.size
     for at, (from, to) in silences {
-      expect (found[at].earliest - (from + 95_000)).abs() <= 2000
-      expect (found[at].latest - (to - 95_000)).abs() <= 2000
+      expect (found[at].from - (from + 95_000)).abs() <= 2000
+      expect (found[at].to - (to - 95_000)).abs() <= 2000
     }
   })
 }

@@ -1,20 +1,21 @@
 // Decides which of the machine's outages were blackouts. The logger has the last word.
 import ./dating { DatedBoot }
 import ./evidence { Range, Time, far_ahead, long_ago }
-import ./history { History, add_blackout, are_apart, is_in_blackout }
+import ./history { History }
+import ./periods { Period, are_apart, is_in_any }
 
-spec fn has_boot_after(dates: [DatedBoot], outage: Range) -> Bool {
-  any dated in dates { outage.latest <= dated.start.earliest }
+spec fn has_boot_after(dates: [DatedBoot], outage: Period) -> Bool {
+  any dated in dates { outage.to <= dated.start.earliest }
 }
 
 // Whether a boot that started then was running for some of this time.
-spec fn ran_in(history: History, dated: DatedBoot, start: Int, time: Range) -> Bool {
+spec fn ran_in(history: History, dated: DatedBoot, start: Int, time: Period) -> Bool {
   boot = history.boots.get(dated.position) else return false
-  start < time.latest and time.earliest < start + boot.readings[boot.readings.size - 1].uptime
+  start < time.to and time.from < start + boot.readings[boot.readings.size - 1].uptime
 }
 
 // The outages that are "no power" if the machine shares the house's.
-pub fn countable(history: History, dates: [DatedBoot]) -> List<Range> {
+pub fn countable(history: History, dates: [DatedBoot]) -> List<Period> {
   claim every outage in result {
     history.presence.outages.has(outage) and has_boot_after(dates, outage)
   }
@@ -31,13 +32,18 @@ pub fn countable(history: History, dates: [DatedBoot]) -> List<Range> {
   last_boot = dates.last() else return []
   busy = dates.map(dated => may_have_run(history, dated)) + unplaced_times(history, dates)
   history.presence.outages.filter(outage => {
-    outage.latest <= last_boot.start.earliest
-      and not busy.any(time => time.overlaps(outage))
+    outage.to <= last_boot.start.earliest
+      and not busy.any(range => reaches_into(range, outage))
       and not history.boots.any(boot => boot.goes_on_after(outage))
   })
 }
 
-pub fn counted(history: History, dates: [DatedBoot]) -> List<Range> {
+// Whether it does more than touch the outage.
+fn reaches_into(range: Range, outage: Period) -> Bool {
+  range.earliest < outage.to and outage.from < range.latest
+}
+
+pub fn counted(history: History, dates: [DatedBoot]) -> List<Period> {
   if history.logger.same_power is some(:yes) { countable(history, dates) } else { [] }
 }
 
@@ -50,7 +56,7 @@ pub fn count_overruled(history: History, dates: [DatedBoot]) -> Int {
 }
 
 // Whether a boot ran for some of this time, wherever in its range it started.
-fn must_have_run(history: History, dated: DatedBoot, time: Range) -> Bool {
+fn must_have_run(history: History, dated: DatedBoot, time: Period) -> Bool {
   claim if result {
     every start: Int {
       if dated.start.has(start) { ran_in(history, dated, start, time) }
@@ -61,8 +67,8 @@ fn must_have_run(history: History, dated: DatedBoot, time: Range) -> Bool {
     not ran_in(history, dated, start, time)
   }
 
-  dated.start.latest < time.latest
-    and time.earliest < dated.start.earliest + history.boots[dated.position].last_uptime()
+  dated.start.latest < time.to
+    and time.from < dated.start.earliest + history.boots[dated.position].last_uptime()
 }
 
 // From the earliest that a boot may have started to the latest time of its last reading.
@@ -91,38 +97,17 @@ fn unplaced_times(history: History, dates: [DatedBoot]) -> List<Range> {
 }
 
 // All the time that's "no power", with none of it twice.
-pub fn dark_times(history: History, dates: [DatedBoot]) -> List<Range> {
+pub fn dark_times(history: History, dates: [DatedBoot]) -> List<Period> {
   claim are_apart(result)
 
   // It keeps all of the silences' blackouts, and only adds outages on the owner's word.
   claim if history.blackouts() returns silent and countable(history, dates) returns off {
     every time: Int {
-      is_in_blackout(result, time)
-        == (is_in_blackout(silent, time)
-          or (history.logger.same_power is some(:yes) and is_in_blackout(off, time)))
+      is_in_any(result, time)
+        == (is_in_any(silent, time)
+          or (history.logger.same_power is some(:yes) and is_in_any(off, time)))
     }
   }
 
-  union(history.blackouts() + counted(history, dates))
-}
-
-fn union(ranges: [Range]) -> List<Range> {
-  claim are_apart(result)
-  claim every time: Int { is_in_blackout(result, time) == is_in_blackout(ranges, time) }
-
-  in_order = ranges.sorted_by(range => range.earliest)
-  var joined = List<Range>()
-  for at, range in in_order {
-    invariant if joined.last() is some(last) {
-      at > 0 and last.earliest <= in_order[at - 1].earliest
-    }
-
-    invariant every time: Int {
-      is_in_blackout(joined, time) == is_in_blackout(in_order[..at], time)
-    }
-
-    add_blackout(edit joined, range.earliest, range.latest)
-  }
-
-  joined
+  periods.union(history.blackouts() + counted(history, dates))
 }

@@ -1,6 +1,7 @@
 // When the watcher was there to see the logger write, and when its machine went down under it.
 import ./boots { Logger }
-import ./evidence { Range, Time, long_ago }
+import ./evidence { Time, long_ago }
+import ./periods { Period }
 
 // The watcher has to start this soon after its machine, or it wasn't started by the power's return.
 const longest_start = 300_000
@@ -14,13 +15,13 @@ pub type Presence {
   // When the last look ended, if it could read all of the logger's files.
   last_whole_look: Time? = none,
   // The times when the machine was off, oldest first. They say nothing yet about the house.
-  pub readonly outages: List<Range> = [],
+  pub readonly outages: List<Period> = [],
   // None of them ends after this, so a look that's dated later needn't go through them.
   off_until: Time = long_ago,
   // The last of them, until a look has seen the logger's folder since.
-  unchecked: Range? = none,
+  unchecked: Period? = none,
 }
-  claim every outage in @outages { outage.latest <= @off_until }
+  claim every outage in @outages { outage.to <= @off_until }
 
 pub fn Presence.new() -> Presence { Presence {} }
 
@@ -32,14 +33,13 @@ pub fn Presence.set_following(edit self, is_following: Bool) { @is_following = i
 
 // Drops any outage that a look with this date is inside, since the dates can't all be right.
 pub fn Presence.take_back_at(edit self, time: Time) {
-  claim every outage: Range {
-    @outages.has(outage)
-      == ((old @outages).has(outage) and not (outage.earliest <= time < outage.latest))
+  claim every outage: Period {
+    @outages.has(outage) == ((old @outages).has(outage) and not (outage.from <= time < outage.to))
   }
 
   if @off_until <= time { return }
   @outages.retain(outage => not outage.covers(time))
-  @off_until = @outages.map(outage => outage.latest).max() else long_ago
+  @off_until = @outages.map(outage => outage.to).max() else long_ago
 }
 
 // Takes in a look that could see the logger's folder. A file that has gone since the last one may
@@ -63,8 +63,8 @@ pub fn Presence.note_start(edit self, start: Start, furthest_look: Time?, logger
       }) {
     @outages.size == (old @outages).size + 1
       and @outages.last() is some(added)
-      and added.earliest == look + logger.interval * 3 / 2 + logger.slack
-      and added.latest == to
+      and added.from == look + logger.interval * 3 / 2 + logger.slack
+      and added.to == to
       and (old @outages).is_prefix_of(@outages)
   } else {
     @outages == old @outages
@@ -73,18 +73,18 @@ pub fn Presence.note_start(edit self, start: Start, furthest_look: Time?, logger
   if @outage_before(start, furthest_look, logger) is some(outage) {
     @outages.push(outage)
     @unchecked = outage
-    @off_until = max(@off_until, outage.latest)
+    @off_until = max(@off_until, outage.to)
   }
 
   @is_following = false
 }
 
-fn Presence.outage_before(self, start: Start, furthest_look: Time?, logger: Logger) -> Range? {
+fn Presence.outage_before(self, start: Start, furthest_look: Time?, logger: Logger) -> Period? {
   if not @is_following or start.watcher - start.machine > longest_start { return none }
 
   // The watcher would have saved any line that was due before this.
   from = (try @last_whole_look) + logger.longest_gap() + logger.slack
   to = start.machine - time_to_switch_on
   is_behind = furthest_look is some(furthest) and from + logger.slack < furthest
-  if from < to and not is_behind { Range { earliest: from, latest: to } } else { none }
+  if from < to and not is_behind { Period { from, to } } else { none }
 }

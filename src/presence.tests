@@ -8,7 +8,7 @@ fn following() -> Presence {
   presence
 }
 
-fn outages_after(take presence: Presence, start: Start, furthest_look: Time = 0) -> List<Range> {
+fn outages_after(take presence: Presence, start: Start, furthest_look: Time = 0) -> List<Period> {
   presence.note_start(start, furthest_look, Logger {})
   presence.outages
 }
@@ -16,8 +16,7 @@ fn outages_after(take presence: Presence, start: Start, furthest_look: Time = 0)
 const an_hour_later = Start { machine: hour, watcher: hour + 35_000 }
 
 test "an outage keeps clear of the last look, and of the machine's start" {
-  expect outages_after(following(), an_hour_later)
-    == [Range { earliest: 95_000, latest: hour - 120_000 }]
+  expect outages_after(following(), an_hour_later) == [Period { from: 95_000, to: hour - 120_000 }]
 }
 
 test "there's no outage if its margins leave no time" {

@@ -4,9 +4,10 @@ part proofs/totals
 import time { Date }
 import zone { Zone }
 import ./dating { DatedBoot }
-import ./days { Hours, Period, time_on }
+import ./days { Hours, time_on }
 import ./evidence { Time }
 import ./history { History }
+import ./periods { Period }
 import ./readings { Source }
 
 // Both dates are included.

@@ -92,13 +92,12 @@ proof fn certain_time_is_true(day: Day, source: Source, starts: [Time], power: f
 proof fn dark_time_is_true(day: Day, power: fn(Int) -> Source?) {
   require are_apart(day.blackouts)
   require every blackout in day.blackouts {
-    every time in blackout.earliest..blackout.latest { power(time) is none }
+    every time in blackout.from..blackout.to { power(time) is none }
   }
 
   claim day.dark_time() <= time_on(none, power, day.period.from, day.period.to)
 
-  stretches =
-    day.blackouts.map(range => Stretch { from: range.earliest, to: range.latest, source: none })
+  stretches = day.blackouts.map(dark => Stretch { from: dark.from, to: dark.to, source: none })
   stretches_fit(stretches, none, power, day.period.from, day.period.to)
 }
 
