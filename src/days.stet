@@ -199,7 +199,7 @@ pub fn days_of(history: History, dates: [DatedBoot], local: Zone) -> List<Day> {
     every day in result { day.has_sound_guesses() }
   }
 
-  var calendar = Calendar { local, furthest_look: history.furthest_look else return [] }
+  var calendar = Calendar { local, furthest_look: history.look_dates.furthest else return [] }
   calendar.add_entries(entries_of(history, dates))
   calendar.add_blackouts(outages.dark_times(history, dates))
   calendar.days.values().sorted_by(day => day.date.day_number())

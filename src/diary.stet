@@ -19,7 +19,7 @@ const minute = 60_000
 
 pub fn text(history: History, local: Zone) -> Text {
   var out = heading(history, local)
-  if history.last_look is none { return out + "\nThe watcher hasn't looked yet.\n" }
+  if history.look_dates.last is none { return out + "\nThe watcher hasn't looked yet.\n" }
   dates = dating.date_boots(history.boots, history.logger.slack)
   for warning in warnings(history, dates, local) { out.add("! {warning}\n") }
   if history.boots.is_empty() { return out + "\nThere are no readings yet.\n" }
@@ -47,7 +47,7 @@ pub fn total_text(first: Date, last: Date, history: History, local: Zone) -> Tex
 }
 
 fn heading(history: History, local: Zone) -> Text {
-  last_look = history.last_look else return "Power diary\n"
+  last_look = history.look_dates.last else return "Power diary\n"
   "Power diary, up to {local.format("%F %T %Z", Moment.from_ms(last_look))}\n"
 }
 
@@ -67,7 +67,7 @@ fn warnings(history: History, dates: [DatedBoot], local: Zone) -> List<Text> {
     found.push("Readings came from both {both}. Say which files are the logger's with --files.")
   }
 
-  for setback in history.setbacks {
+  for setback in history.look_dates.setbacks {
     (from, to) = (date_and_time(setback.from, local), date_and_time(setback.to, local))
     found.push("The watcher's date went back from {from} to {to}, so times near both may be wrong.")
   }

@@ -1,12 +1,14 @@
 // All that the watcher's looks at the logger's folder add up to. It depends on nothing else, so
 // going through the same looks again gives the same history.
-import ./boots { Boot, Logger, Sightings, Silence }
+import ./boots { Boot, Logger, Sightings }
 import ./card { Card, Change, LineStart, Position, Run }
 import ./evidence { Evidence, Time, long_ago }
+import ./look_dates { LookDates }
 import ./names { Pattern }
 import ./periods { Period, are_apart, is_in_any }
 import ./presence { Presence, Start }
 import ./readings { Reading }
+import ./silences { OpenSilence, was_still_before }
 
 // One look at the logger's folder, which takes from `began` to `ended`.
 pub data Look {
@@ -47,19 +49,12 @@ pub type History {
   pub readonly logger: Logger,
   pub readonly card: Card,
   pub readonly boots: List<Boot> = [],  // oldest first
-  // The one that no reading has ended yet.
-  silence: Silence = Silence {},
+  silence: OpenSilence = OpenSilence(),
   // Readings that may be older or newer than some that were found before them, so they're in no
   // boot. Taking them for the newest could give them, and the boots around them, wrong times.
   pub readonly out_of_turn: List<Reading> = [],
   pub readonly times_held_up: Int = 0,  // how many looks have found lines that were held up
-  pub readonly last_look: Time? = none,
-  // The latest time that any look has had. It's `last_look`, unless the watcher's date went back.
-  pub readonly furthest_look: Time? = none,
-  pub readonly setbacks: List<Setback> = [],
-  // The dates of the looks that were behind `furthest_look`. No other can be inside a blackout that
-  // was found before it.
-  looks_behind: List<Time> = [],
+  pub readonly look_dates: LookDates = LookDates(),
   pub readonly presence: Presence = Presence(),
   // Any line that's found from now on arrived after this, unless its file is in `unread`.
   last_read: Time? = none,
@@ -72,13 +67,9 @@ pub type History {
   are_left_out_overtaken: Bool = false,
   // The files that have gone since a new reading was last found. The logger may be writing to them.
   awaited: Set<Text> = Set(),
-  quiet_since: Time? = none,
   // Just past the last boot's last reading.
   cursor: Position? = none,
 }
-
-// Two looks in a row whose dates can't both be right.
-pub data Setback { from: Time, to: Time }
 
 data UnreadFile {
   last_read: Time?,
@@ -88,20 +79,7 @@ data UnreadFile {
 
 // Whether this time is in a long stretch in which no file changed, and that isn't within a boot.
 spec fn History.was_still(self, time: Int) -> Bool {
-  is_in_any(@silence.still, time) or was_still_before(@boots, time)
-}
-
-spec fn was_still_before(all: [Boot], time: Int) -> Bool {
-  any boot in all { is_in_any(boot.silence.still, time) }
-}
-
-// The same, leaving out the times at which a boot may have been running after all.
-spec fn History.could_be_off(self, time: Int) -> Bool {
-  is_in_any(@silence.still, time) or any boot in @boots {
-    is_in_any(boot.silence.still, time)
-      and not boot.may_continue
-      and not boot.spans(time, @logger.slack)
-  }
+  is_in_any(@silence.so_far.still, time) or was_still_before(@boots, time)
 }
 
 // How many of the boots' readings are the same as this one.
@@ -115,50 +93,37 @@ pub fn History.new(logger: Logger) -> History { History { logger, card: Card.new
 pub fn History.blackouts(self) -> List<Period> {
   claim are_apart(result)
   claim every time: Int {
-    if is_in_any(result, time) { @could_be_off(time) }
-  }
-
-  claim every time in @looks_behind { not is_in_any(result, time) }
-
-  behind = @looks_behind.sorted()
-  var found = List<Period>()
-  for boot in @boots {
-    if boot.may_continue { continue }
-    for still in boot.silence.still {
-      if still.covers_any(behind) { continue }
-      if boot.powered_time(@logger.slack) is some(powered) {
-        periods.add_at_end(edit found, still.from, min(still.to, powered.from))
-        periods.add_at_end(edit found, max(still.from, powered.to), still.to)
-      } else {
-        periods.add_at_end(edit found, still.from, still.to)
-      }
+    if is_in_any(result, time) {
+      silences.could_be_off(@boots, @silence.so_far, @logger.slack, time)
     }
   }
 
-  for still in @silence.still {
-    if not still.covers_any(behind) { periods.add_at_end(edit found, still.from, still.to) }
-  }
+  claim every time in @look_dates.behind { not is_in_any(result, time) }
 
-  found
+  silences.blackouts(@boots, @silence.so_far, @look_dates.behind, @logger.slack)
 }
 
 // Takes back any blackout or outage that a look with this date is inside. Nothing says which of the
 // dates was right.
 pub fn History.take_back_at(edit self, time: Time) {
   @presence.take_back_at(time)
-  if @is_behind(time, @furthest_look) {
-    @looks_behind.push(time)
-    @quiet_since = none
+  if @is_behind(time) {
+    @look_dates.keep_behind(time)
+    @silence.interrupt()
   }
 }
 
 // Whether a look with this date has to be saved for that, even if it finds nothing.
 pub fn History.would_take_back_at(self, time: Time) -> Bool {
   if @presence.outages.any(outage => outage.covers(time)) { return true }
-  if not @is_behind(time, @furthest_look) { return false }
-  (@boots.flat_map(boot => boot.silence.still) + @silence.still).any(still => {
-    still.covers(time) and not @looks_behind.any(earlier => still.covers(earlier))
+  if not @is_behind(time) { return false }
+  (@boots.flat_map(boot => boot.silence.still) + @silence.so_far.still).any(still => {
+    still.covers(time) and not @look_dates.behind.any(earlier => still.covers(earlier))
   })
+}
+
+fn History.is_behind(self, date: Time) -> Bool {
+  look_dates.is_behind(date, @look_dates.furthest, @logger.slack)
 }
 
 // Takes the looks from now on to say nothing about these files.
@@ -184,11 +149,11 @@ pub fn History.note_away(edit self) { @presence.set_following(false) }
 // Takes the folder to have been out of reach at this look. Nothing is learned from its date.
 pub fn History.note_failed_look(edit self, look: Look) {
   @note_gone(look)
-  @quiet_since = none
+  @silence.interrupt()
 }
 
 pub fn History.note_start(edit self, start: Start) {
-  @presence.note_start(start, @furthest_look, @logger)
+  @presence.note_start(start, @look_dates.furthest, @logger)
 }
 
 // Whether it could read all of the logger's files.
@@ -210,7 +175,7 @@ pub fn History.add(edit self, look: Look, bad_lines: Set<LineStart> = Set()) {
         and look.gone.is_empty()
         and not look.is_partial
         and (old @left_out).is_empty()
-        and old @quiet_since is some(since)
+        and old @silence.quiet_since is some(since)
         and since + reach <= time <= look.began - reach
     }
   }
@@ -223,11 +188,11 @@ pub fn History.add(edit self, look: Look, bad_lines: Set<LineStart> = Set()) {
   }
 
   // A silence never reaches back past a look that found a change, or that could have missed one.
-  claim if succeeds and @quiet_since is some(since) {
+  claim if succeeds and @silence.quiet_since is some(since) {
     not look.is_partial
       and (old @left_out).is_empty()
       and @awaited.is_empty()
-      and (since == look.ended or (look.changes.is_empty() and old @quiet_since == since))
+      and (since == look.ended or (look.changes.is_empty() and old @silence.quiet_since == since))
   }
 
   // A file that has gone is awaited until it's back, or a look finds something written.
@@ -239,20 +204,22 @@ pub fn History.add(edit self, look: Look, bad_lines: Set<LineStart> = Set()) {
   }
 
   // A silence doesn't begin or go on at a look that's dated before an earlier one.
-  claim if succeeds and @quiet_since is not none and old @furthest_look is some(furthest) {
+  claim if succeeds
+      and @silence.quiet_since is not none
+      and old @look_dates.furthest is some(furthest) {
     furthest <= look.began + (old @logger).slack
   }
 
   claim if succeeds {
-    @furthest_look == max(old @furthest_look else look.ended, look.ended)
+    @look_dates.furthest == max(old @look_dates.furthest else look.ended, look.ended)
   }
 
   // Its date is kept for good if it could be inside a blackout, and leaves no outage around it.
-  claim (old @looks_behind).is_prefix_of(@looks_behind)
+  claim (old @look_dates.behind).is_prefix_of(@look_dates.behind)
   claim if succeeds
-      and old @furthest_look is some(furthest)
+      and old @look_dates.furthest is some(furthest)
       and look.ended + (old @logger).slack < furthest {
-    @looks_behind == old @looks_behind + [look.ended]
+    @look_dates.behind == old @look_dates.behind + [look.ended]
   }
 
   claim if succeeds { not is_in_any(@presence.outages, look.ended) }
@@ -287,7 +254,7 @@ pub fn History.add(edit self, look: Look, bad_lines: Set<LineStart> = Set()) {
   if has_news { @awaited = Set() }
   @note_unread(look, has_news)
   @note_silence(look, has_news)
-  @note_date(look)
+  @look_dates.add(look.began, look.ended, @logger.slack)
   @presence.note_look(look.ended, @is_whole(look))
 }
 
@@ -349,7 +316,7 @@ fn History.was_held_up(self, run: Run, look: Look) -> Bool {
   absent_at = @last_read_of(run.first_new_at.file) else return false
 
   // If the date went back, nothing says how long it was between the two looks.
-  not @is_behind(look.began, absent_at)
+  not look_dates.is_behind(look.began, absent_at, @logger.slack)
     and evidence.are_held_up(
       run.first_new.uptime,
       run.last_uptime(),
@@ -364,7 +331,7 @@ fn History.note_delay(edit self, look: Look) {
   claim every time: Time { @was_still(time) == was_still_before(old @boots, time) }
 
   @times_held_up += 1
-  @silence = Silence {}
+  _ = @silence.end()
 
   // The overwriting of the last boot's lines may have been held up too, since before they were
   // found.
@@ -385,7 +352,7 @@ fn History.add_run(edit self, run: Run, look: Look, is_held_up: Bool) {
   claim every time: Time {
     if @was_still(time) {
       was_still_before(old @boots, time)
-        or (@boots.size > (old @boots).size and is_in_any((old @silence).still, time))
+        or (@boots.size > (old @boots).size and is_in_any((old @silence).so_far.still, time))
     }
   }
 
@@ -404,7 +371,7 @@ fn History.add_run(edit self, run: Run, look: Look, is_held_up: Bool) {
   // again. No restart is allowed for so soon after a look that found no reading at all.
   not_rewritten_before = max(Int(look.began), @last_empty_look + @logger.shortest_boot())
   next_not_before = not_rewritten_before - first - @logger.slack
-  silence = replace(edit @silence, Silence {})
+  silence = @silence.end()
   sightings = Sightings { first_found: look.ended, last_absent: absent_at else long_ago }
   @boots.push(Boot(run.readings, limits, may_continue, next_not_before, silence, sightings))
   @cursor = run.end
@@ -430,34 +397,13 @@ fn History.settle_last_boot(edit self, end: Position) {
   }
 }
 
-// Whether a look's date is before an earlier one's, by more than the slack covers.
-fn History.is_behind(self, date: Time, earlier: Time?) -> Bool {
-  earlier is some(time) and date + @logger.slack < time
-}
-
-fn History.note_date(edit self, look: Look) {
-  if @last_look is some(from) and @is_behind(look.began, from) {
-    @setbacks.push(Setback { from, to: look.began })
-  }
-
-  @last_look = look.ended
-  @furthest_look = max(@furthest_look else look.ended, look.ended)
-}
-
 fn History.note_silence(edit self, look: Look, has_news: Bool) {
-  if not has_news and not look.changes.is_empty() and @silence.first_change is none {
-    @silence.first_change = look.began
-  }
+  if not has_news and not look.changes.is_empty() { @silence.add_change(look) }
 
   // Until there's a reading, there may be no logger here at all.
-  if not @is_whole(look) or @boots.is_empty() or @is_behind(look.began, @furthest_look) {
-    @quiet_since = none
-  } else if look.changes.is_empty() and @quiet_since is some(since) {
-    // The logger may have run for a while after its last line, and may have started again without
-    // having written yet.
-    margin = @logger.longest_gap() + @logger.slack
-    periods.add_at_end(edit @silence.still, since + margin, look.began - margin)
+  if @is_whole(look) and not @boots.is_empty() and not @is_behind(look.began) {
+    @silence.add_sound_look(look, @logger)
   } else {
-    @quiet_since = look.ended
+    @silence.interrupt()
   }
 }

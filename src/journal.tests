@@ -147,7 +147,7 @@ test "the notes show an outage, and change nothing else" {
   journal.add(noting(:started, 5_035_000, "b", started: 5_000_000))
   history = read("diary")
   expect history.presence.outages == [Period { from: 1_215_000, to: 4_880_000 }]
-  expect history.boots == before.boots and history.last_look == before.last_look
+  expect history.boots == before.boots and history.look_dates.last == before.look_dates.last
 }
 
 test "both ends of an outage follow a correction of the date" {

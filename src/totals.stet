@@ -28,8 +28,8 @@ pub fn between(
 
 fn period_between(first: Date, last: Date, history: History, local: Zone) -> Period {
   Period {
-    from: days.period_of(first, local, history.furthest_look).from,
-    to: days.period_of(last, local, history.furthest_look).to,
+    from: days.period_of(first, local, history.look_dates.furthest).from,
+    to: days.period_of(last, local, history.look_dates.furthest).to,
   }
 }
 
