@@ -1,6 +1,9 @@
 // The logger's files as the watcher last saw them. Files from several boots lie side by side
 // there, since a short boot only overwrites the first few.
+part runs
+
 import ./evidence { Time }
+import ./missed { MissedFiles }
 import ./readings { Reading, Uptime }
 
 // How one file differs from the last look: its first `kept` bytes, followed by `added`. `modified`
@@ -33,10 +36,6 @@ type File {
 
 pub type Card {
   files: List<File> = [],  // in the order that a boot writes them
-  // The files that the latest look couldn't read. They may hold anything by now.
-  unread: Set<Text> = Set(),
-  left_out: Set<Text> = Set(),  // the same, for those that it didn't try
-  gone: Set<Text> = Set(),      // the files that have had readings, and weren't there at that look
   pub readonly unreadable_lines: Int = 0,
   pub readonly bad_stamps: List<Reading> = [],  // every reading whose stamp was garbled
 }
@@ -53,20 +52,6 @@ pub fn Card.is_missing_from(self, names: [Text]) -> Bool {
 // The names of the files that have ever had a reading.
 pub fn Card.logs(self) -> List<Text> {
   @files.filter_map(file => if file.is_log { some(copy file.name) } else { none })
-}
-
-// The logs that were there at the latest look, and aren't among these files.
-pub fn Card.gone_from(self, names: [Text]) -> List<Text> {
-  present = Set.of(names)
-  @logs().filter(name => not present.has(name) and not @gone.has(name))
-}
-
-// The logs that weren't there at the latest look, and are among these files.
-pub fn Card.back_among(self, names: [Text]) -> List<Text> { names.filter(name => @gone.has(name)) }
-
-pub fn Card.note_gone(edit self, gone: [Text], back: [Text]) {
-  for name in back { _ = @gone.swap_remove(name) }
-  @gone.extend(gone)
 }
 
 // The place just before a file's reading of that index.
@@ -105,28 +90,16 @@ fn Card.find_or_add(edit self, name: Str) -> Size {
   at
 }
 
-pub fn Card.set_unread(edit self, names: [Text]) {
-  @unread = Set.of(names)
+// Gives each of these files its place among the others, even if it has never been read.
+pub fn Card.add_names(edit self, names: [Text]) {
   for name in names { _ = @find_or_add(name) }
 }
-
-pub fn Card.set_left_out(edit self, names: [Text]) {
-  @left_out = Set.of(names)
-  for name in names { _ = @find_or_add(name) }
-}
-
-fn Card.is_unread(self, file: File) -> Bool { @unread.has(file.name) or @left_out.has(file.name) }
 
 // Keeps all that a file holds now out of every run, and returns its readings from `from` on.
 pub fn Card.set_aside(edit self, from: Position) -> List<Reading> {
   edit file = @files[@slot_of(from.file)]
   file.set_aside = file.readings.size
   copy file.readings[from.index..]
-}
-
-// The index of a file's first reading that a run may have.
-fn Card.first_usable(self, file: File) -> Size {
-  if @is_unread(file) { file.readings.size } else { file.set_aside }
 }
 
 // Compares a file's contents with what's known of it, and returns none if nothing has changed.
@@ -199,161 +172,4 @@ pub fn Card.apply(edit self, change: Change, bad_lines: Set<LineStart> = Set()) 
   } else {
     none
   }
-}
-
-// Readings that one boot wrote one after another.
-pub data Run {
-  readings: List<Reading>,
-  // The first of them that's certain to have arrived since the last look. Those before it look as
-  // they did then, though a new boot may have written the same lines again.
-  first_new: Reading,
-  first_new_at: Position,
-  end: Position,
-}
-
-pub fn Run.last_uptime(self) -> Uptime { @readings[@readings.size - 1].uptime }
-
-// Returns the runs that have new readings, oldest first. `news` is what `apply` returned for each
-// change of one look. The latest boot had got as far as `cursor`, and a run that only adds to that
-// leaves out what came before.
-pub fn Card.new_runs(self, news: [Position], cursor: Position?, longest_gap: Int) -> List<Run> {
-  changed = news.map(position => @place_of(position)).sorted()
-  first_new = Map.of_pairs(changed)
-  var runs = List<Run>(), left = changed.size
-
-  // A newer boot overwrites from the first file on, so the oldest readings are in the last files.
-  while left > 0 {
-    last = changed[left - 1].0
-    var floor: Place = (0, 0)
-    if left == changed.size and cursor is some(position) {
-      resume = @place_of(position)
-      if not @reaches_change_before(last, resume, changed, longest_gap) { floor = resume }
-    }
-
-    first = @chain_start(last, floor.0, longest_gap)
-    runs.append(@runs_between(max((first, 0), floor), last, first_new))
-    left = changed.partition_point(place => place.0 < first)
-  }
-
-  runs
-}
-
-// A Position by the file's index, which only holds until another file is added.
-type Place = (Size, Size)
-
-fn Card.place_of(self, position: Position) -> Place { (@slot_of(position.file), position.index) }
-
-// Whether the files that lead up to `last` have changed somewhere before `limit`.
-fn Card.reaches_change_before(
-  self,
-  last: Size,
-  limit: Place,
-  changed: [Place],
-  longest_gap: Int,
-) -> Bool {
-  (nearest, _) = changed.last_where(place => place < limit) else return false
-  @chain_start(last, nearest, longest_gap) == nearest
-}
-
-// Splits the readings from a place up to the end of file `last` wherever the clock
-// starts over, and returns the parts that have something new.
-fn Card.runs_between(self, from: Place, last: Size, first_new: Map<Size, Size>) -> List<Run> {
-  var runs = List<Run>(), part = List<Reading>(), news: (Reading, Position)? = none
-  var end = Position { file: "", index: 0 }
-  for at in from.0..=last {
-    file = @files[at]
-    begin = max(@first_usable(file), if at == from.0 { from.1 } else { 0 })
-    for index in begin..file.readings.size {
-      reading = file.readings[index]
-      if part.last() is some(previous) and reading.uptime < previous.uptime {
-        if news.take() is some((first, first_at)) {
-          runs.push(Run { readings: part, first_new: first, first_new_at: first_at, end })
-        }
-
-        part = []
-      }
-
-      if news is none and first_new.get(at) is some(new_from) and index >= new_from {
-        news = (reading, Position { file: file.name, index })
-      }
-
-      part.push(reading)
-      end = Position { file: file.name, index: index + 1 }
-    }
-  }
-
-  if news is some((first, first_at)) {
-    runs.push(Run { readings: part, first_new: first, first_new_at: first_at, end })
-  }
-
-  runs
-}
-
-// Returns the readings that lead up to `end` and seem to be of one boot, whether or not they're
-// new.
-pub fn Card.run_up_to(self, end: Position, longest_gap: Int) -> List<Reading> {
-  last = @slot_of(end.file)
-  var run = List<Reading>()
-  for at in @chain_start(last, 0, longest_gap)..=last {
-    file = @files[at]
-    for index in @first_usable(file)..(if at == last { end.index } else { file.readings.size }) {
-      reading = file.readings[index]
-      if run.last() is some(previous) and reading.uptime < previous.uptime { run.clear() }
-      run.push(reading)
-    }
-  }
-
-  run
-}
-
-// Whether one boot seems to have written the first file, and gone on as far as the second.
-pub fn Card.leads_to(self, first: Str, second: Str, longest_gap: Int) -> Bool {
-  (from, to) = (@slot_of(first), @slot_of(second))
-  from < to and @chain_start(to, from, longest_gap) == from
-}
-
-// Goes back from file `last`, as far as `floor` at most, while each file carries on from the one
-// before it. Files without readings are passed over, and so are unread ones, which may fill a gap
-// of any length. Each garbled line in between may have been a reading, and fills one more step.
-fn Card.chain_start(self, last: Size, floor: Int, longest_gap: Int) -> Size {
-  var first = last, garbled = 0, has_unread = false
-  for at in reverse floor..last {
-    file = @files[at]
-    if @is_unread(file) {
-      has_unread = true
-      continue
-    }
-
-    garbled += file.garbled_at_end()
-    if file.readings.is_empty() { continue }
-
-    steps = 1 + garbled + @files[first].garbled_at_start()
-    allowed_gap = if has_unread { Int.max_value() } else { steps * longest_gap }
-    if not @files[first].carries_on_from(file, allowed_gap) { break }
-    (first, garbled, has_unread) = (at, 0, false)
-  }
-
-  first
-}
-
-fn File.garbled_at_start(self) -> Int { count_garbled(@text.lines()) }
-
-fn File.garbled_at_end(self) -> Int { count_garbled(@text.lines().reversed()) }
-
-// How many lines that aren't blank come before the first reading.
-fn count_garbled(lines: [Str]) -> Int {
-  end = lines.find_where(line => readings.is_reading(line)) else lines.size
-  lines[..end].count(line => not line.is_blank())
-}
-
-// FAT rounds a file's time by up to this much.
-const modified_precision = 2000
-
-fn File.carries_on_from(self, previous: File, longest_gap: Int) -> Bool {
-  step = (@readings.first() else return false).uptime
-    - (previous.readings.last() else return false).uptime
-
-  // The stamps line up by chance if a boot stopped at the very end of a file, but then the next
-  // file is the older of the two.
-  0 <= step <= longest_gap and @modified >= previous.modified - modified_precision
 }

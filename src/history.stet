@@ -1,9 +1,10 @@
 // All that the watcher's looks at the logger's folder add up to. It depends on nothing else, so
 // going through the same looks again gives the same history.
 import ./boots { Boot, Logger, Sightings }
-import ./card { Card, Change, LineStart, Position, Run }
+import ./card { Card, Change, LineStart, Position, Run, RunFinder }
 import ./evidence { Evidence, Time, long_ago }
 import ./look_dates { LookDates }
+import ./missed { MissedFiles }
 import ./names { Pattern }
 import ./periods { Period, are_apart, is_in_any }
 import ./presence { Presence, Start }
@@ -48,6 +49,7 @@ pub fn Look.saw_no_file(self) -> Bool { @is_partial and @unread.is_empty() }
 pub type History {
   pub readonly logger: Logger,
   pub readonly card: Card,
+  pub readonly missed: MissedFiles = MissedFiles(),
   pub readonly boots: List<Boot> = [],  // oldest first
   silence: OpenSilence = OpenSilence(),
   // Readings that may be older or newer than some that were found before them, so they're in no
@@ -56,25 +58,8 @@ pub type History {
   pub readonly times_held_up: Int = 0,  // how many looks have found lines that were held up
   pub readonly look_dates: LookDates = LookDates(),
   pub readonly presence: Presence = Presence(),
-  // Any line that's found from now on arrived after this, unless its file is in `unread`.
-  last_read: Time? = none,
-  // The last look from before the first reading. It may have been at the wrong folder, so it isn't
-  // `last_read`.
-  last_empty_look: Time = long_ago,
-  unread: Map<Text, UnreadFile> = Map(),
-  // The files that the looks are leaving out, as they stood before. They join `unread` afterward.
-  left_out: Map<Text, UnreadFile> = Map(),
-  are_left_out_overtaken: Bool = false,
-  // The files that have gone since a new reading was last found. The logger may be writing to them.
-  awaited: Set<Text> = Set(),
   // Just past the last boot's last reading.
   cursor: Position? = none,
-}
-
-data UnreadFile {
-  last_read: Time?,
-  is_overtaken: Bool,  // whether readings have been found in other files since then
-  was_left_out: Bool = false,
 }
 
 // Whether this time is in a long stretch in which no file changed, and that isn't within a boot.
@@ -128,37 +113,26 @@ fn History.is_behind(self, date: Time) -> Bool {
 
 // Takes the looks from now on to say nothing about these files.
 pub fn History.leave_out(edit self, files: [Text]) {
-  are_overtaken = replace(edit @are_left_out_overtaken, false)
-  for name, file in @left_out {
-    is_overtaken = file.is_overtaken or are_overtaken
-    @unread[name] = UnreadFile { ..file, is_overtaken, was_left_out: true }
-  }
-
-  @left_out = Map.of(files, name => (name, @as_unread(name, has_news: false)))
-  @card.set_left_out(files)
+  @missed.leave_out(files)
+  @card.add_names(files)
 }
 
 // Takes the watcher to be following from this look on. Nothing else is learned from the look.
 pub fn History.note_following(edit self, look: Look) {
   @presence.set_following(true)
-  @presence.note_look(look.ended, @is_whole(look))
+  @presence.note_look(look.ended, @missed.is_whole(look))
 }
 
 pub fn History.note_away(edit self) { @presence.set_following(false) }
 
 // Takes the folder to have been out of reach at this look. Nothing is learned from its date.
 pub fn History.note_failed_look(edit self, look: Look) {
-  @note_gone(look)
+  @missed.add_gone(look)
   @silence.interrupt()
 }
 
 pub fn History.note_start(edit self, start: Start) {
   @presence.note_start(start, @look_dates.furthest, @logger)
-}
-
-// Whether it could read all of the logger's files.
-fn History.is_whole(self, look: Look) -> Bool {
-  not look.is_partial and @left_out.is_empty() and @awaited.is_empty()
 }
 
 // `bad_lines` are those of its new lines whose stamps are garbled.
@@ -174,7 +148,7 @@ pub fn History.add(edit self, look: Look, bad_lines: Set<LineStart> = Set()) {
       look.changes.is_empty()
         and look.gone.is_empty()
         and not look.is_partial
-        and (old @left_out).is_empty()
+        and (old @missed).leaves_none_out()
         and old @silence.quiet_since is some(since)
         and since + reach <= time <= look.began - reach
     }
@@ -190,16 +164,16 @@ pub fn History.add(edit self, look: Look, bad_lines: Set<LineStart> = Set()) {
   // A silence never reaches back past a look that found a change, or that could have missed one.
   claim if succeeds and @silence.quiet_since is some(since) {
     not look.is_partial
-      and (old @left_out).is_empty()
-      and @awaited.is_empty()
+      and (old @missed).leaves_none_out()
+      and @missed.awaited.is_empty()
       and (since == look.ended or (look.changes.is_empty() and old @silence.quiet_since == since))
   }
 
   // A file that has gone is awaited until it's back, or a look finds something written.
   claim every name: Text {
     if succeeds and look.changes.is_empty() {
-      @awaited.has(name)
-        == (look.gone.has(name) or ((old @awaited).has(name) and not look.back.has(name)))
+      @missed.awaited.has(name)
+        == (look.gone.has(name) or ((old @missed.awaited).has(name) and not look.back.has(name)))
     }
   }
 
@@ -226,7 +200,7 @@ pub fn History.add(edit self, look: Look, bad_lines: Set<LineStart> = Set()) {
 
   @take_back_at(look.ended)
   news = @apply_changes(look, bad_lines)
-  runs = @card.new_runs(news, @cursor, @logger.longest_gap())
+  runs = @run_finder(look).new_runs(news, @cursor)
 
   // Whatever held up one boot's lines may have held up all that came with them.
   is_held_up = runs.any(run => @was_held_up(run, look))
@@ -246,74 +220,44 @@ pub fn History.add(edit self, look: Look, bad_lines: Set<LineStart> = Set()) {
 
   has_news = not news.is_empty()
   prove if is_held_up { has_news and not look.changes.is_empty() }
-  @note_gone(look)
-  if has_news or not look.saw_no_file() {
-    @presence.note_folder(has_lost_file: not @awaited.is_empty())
-  }
-
-  if has_news { @awaited = Set() }
-  @note_unread(look, has_news)
+  has_lost_file = @missed.add_look(look, has_news, has_boot: not @boots.is_empty())
+  if has_news or not look.saw_no_file() { @presence.note_folder(has_lost_file) }
   @note_silence(look, has_news)
   @look_dates.add(look.began, look.ended, @logger.slack)
-  @presence.note_look(look.ended, @is_whole(look))
+  @presence.note_look(look.ended, @missed.is_whole(look))
 }
 
 // Returns where the readings begin that are newer than all that were found before.
 fn History.apply_changes(edit self, look: Look, bad_lines: Set<LineStart>) -> List<Position> {
   claim @boots == old @boots and @silence == old @silence
 
-  @card.set_unread(look.unread)
-  var found = List<Position>(), news = List<Position>()
+  @card.add_names(look.unread)
+  var found = List<Position>()
   for change in look.changes {
     if @card.apply(change, bad_lines) is some(position) { found.push(position) }
   }
 
-  for position in found {
-    if @is_out_of_turn(position.file) {
-      @out_of_turn.append(@card.set_aside(position))
-    } else {
-      news.push(position)
-    }
-  }
-
-  news
+  finder = @run_finder(look)
+  late = found.filter(position => @is_out_of_turn(position.file, finder))
+  found.retain(position => not @is_out_of_turn(position.file, finder))
+  for position in late { @out_of_turn.append(@card.set_aside(position)) }
+  found
 }
 
-fn History.is_out_of_turn(self, name: Str) -> Bool {
-  file = @unread.get(name) else return false
+fn History.run_finder(self, look: Look) -> RunFinder {
+  RunFinder(@card, @missed, look.unread, @logger.longest_gap())
+}
+
+fn History.is_out_of_turn(self, name: Str, finder: RunFinder) -> Bool {
+  file = @missed.unread_file(name) else return false
 
   // A pattern that was too narrow has often just missed the rest of the latest boot.
-  carries_on = file.was_left_out
-    and @cursor is some(cursor)
-    and @card.leads_to(cursor.file, name, @logger.longest_gap())
+  carries_on = file.was_left_out and @cursor is some(cursor) and finder.leads_to(cursor.file, name)
   file.is_overtaken and not carries_on
 }
 
-// When a look last showed that this file had nothing more in it.
-fn History.last_read_of(self, name: Str) -> Time? {
-  if @unread.get(name) is some(file) { file.last_read } else { @last_read }
-}
-
-fn History.note_gone(edit self, look: Look) {
-  @card.note_gone(look.gone, look.back)
-  @awaited = @awaited.difference(Set.of(look.back))
-  @awaited.extend(look.gone)
-}
-
-fn History.note_unread(edit self, look: Look, has_news: Bool) {
-  if has_news { @are_left_out_overtaken = true }
-  if look.saw_no_file() { return }
-  @unread = Map.of(look.unread, name => (name, @as_unread(name, has_news)))
-  if @boots.is_empty() { @last_empty_look = look.began } else { @last_read = look.began }
-}
-
-fn History.as_unread(self, name: Str, has_news: Bool) -> UnreadFile {
-  is_overtaken = has_news or (@unread.get(name)?.is_overtaken else false)
-  UnreadFile { last_read: @last_read_of(name), is_overtaken }
-}
-
 fn History.was_held_up(self, run: Run, look: Look) -> Bool {
-  absent_at = @last_read_of(run.first_new_at.file) else return false
+  absent_at = @missed.last_read_of(run.first_new_at.file) else return false
 
   // If the date went back, nothing says how long it was between the two looks.
   not look_dates.is_behind(look.began, absent_at, @logger.slack)
@@ -360,7 +304,7 @@ fn History.add_run(edit self, run: Run, look: Look, is_held_up: Bool) {
 
   // Only the readings before them limit how early held-up lines were. The look that found those
   // doesn't, since it may have come long after they were written.
-  absent_at = if is_held_up { none } else { @last_read_of(run.first_new_at.file) }
+  absent_at = if is_held_up { none } else { @missed.last_read_of(run.first_new_at.file) }
   limits = Evidence.of_arrival(run.first_new.uptime, last, absent_at, look.ended, @logger.slack)
   may_continue = @cursor is some(cursor)
     and not run.first_new_at.is_before(cursor)
@@ -369,17 +313,17 @@ fn History.add_run(edit self, run: Run, look: Look, is_held_up: Bool) {
 
   // The first line has no earliest time, so the second could always be from a restart that wrote it
   // again. No restart is allowed for so soon after a look that found no reading at all.
-  not_rewritten_before = max(Int(look.began), @last_empty_look + @logger.shortest_boot())
+  not_rewritten_before = max(Int(look.began), @missed.last_empty_look + @logger.shortest_boot())
   next_not_before = not_rewritten_before - first - @logger.slack
   silence = @silence.end()
   sightings = Sightings { first_found: look.ended, last_absent: absent_at else long_ago }
   @boots.push(Boot(run.readings, limits, may_continue, next_not_before, silence, sightings))
   @cursor = run.end
-  @settle_last_boot(run.end)
+  @settle_last_boot(run.end, look)
 }
 
 // Joins the last boot to those before it, or parts it from them, as far as the evidence allows.
-fn History.settle_last_boot(edit self, end: Position) {
+fn History.settle_last_boot(edit self, end: Position, look: Look) {
   claim every reading: Reading { copies_of(reading, @boots) >= copies_of(reading, old @boots) }
   claim @boots.size <= (old @boots).size
   claim every i in 0..@boots.size { @boots[i].silence == (old @boots)[i].silence }
@@ -391,7 +335,7 @@ fn History.settle_last_boot(edit self, end: Position) {
         next = @boots.remove(last)
         @boots[last - 1].absorb(next)
       }
-      :restarted => @boots[last].confirm_restart(@card.run_up_to(end, @logger.longest_gap()))
+      :restarted => @boots[last].confirm_restart(@run_finder(look).run_up_to(end))
       :unknown => return
     }
   }
@@ -401,7 +345,7 @@ fn History.note_silence(edit self, look: Look, has_news: Bool) {
   if not has_news and not look.changes.is_empty() { @silence.add_change(look) }
 
   // Until there's a reading, there may be no logger here at all.
-  if @is_whole(look) and not @boots.is_empty() and not @is_behind(look.began) {
+  if @missed.is_whole(look) and not @boots.is_empty() and not @is_behind(look.began) {
     @silence.add_sound_look(look, @logger)
   } else {
     @silence.interrupt()

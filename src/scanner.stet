@@ -4,6 +4,7 @@ import ./card { Card, Change }
 import ./clocks { MachineClock }
 import ./evidence { Time }
 import ./history { Look }
+import ./missed { MissedFiles }
 import ./names { Pattern }
 import ./readings
 
@@ -53,7 +54,7 @@ pub data Scan {
 // show a later line without an earlier one. For the same reason, it returns none to give a file
 // that has just failed a second chance. But if the next try finds that some of the readings have
 // gone, it returns what this one found.
-pub fn Scanner.scan(edit self, known: Card, clock: MachineClock) -> Scan? {
+pub fn Scanner.scan(edit self, known: Card, missed: MissedFiles, clock: MachineClock) -> Scan? {
   earlier = @put_off.take().map(last => last.scan.with_changes(last.files, known))
   began = clock.now()
   listing = @list()
@@ -82,7 +83,8 @@ pub fn Scanner.scan(edit self, known: Card, clock: MachineClock) -> Scan? {
   // A file that has gone since an earlier try read it is left for the next look to miss. Otherwise
   // its own last readings would seem to have been found after it went.
   present = listing.keys() + @unreported.keys()
-  (scan.look.gone, scan.look.back) = (known.gone_from(present), known.back_among(present))
+  (scan.look.gone, scan.look.back) =
+    (missed.newly_gone(known.logs(), present), missed.newly_back(present))
   if earlier is some(found) and has_lost_readings(found.look, scan.look) {
     @put_off = Try { scan, files: copy @unreported }
     return Scan { ..found, is_outdated: true }

@@ -24,7 +24,7 @@ fn LogFile.save(self, number: Int) {
 }
 
 fn Scanner.try_once(edit self, known: Card) -> Scan? {
-  @scan(known, MachineClock { boot_id: "a", started: 0 })
+  @scan(known, MissedFiles(), MachineClock { boot_id: "a", started: 0 })
 }
 
 test "every line that any try could read is reported, and only once" (steps: List<Step>) {

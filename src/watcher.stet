@@ -126,8 +126,9 @@ fn Watcher.write_diary(edit self) {
 // Returns false if the folder changed during the look, which then has to be taken again.
 fn Watcher.look(edit self, must_save: Bool) -> Bool {
   clock = @read_clock()
-  scan = @scanner.scan(@journal.history().card, clock) catch e {
-    failed = Look { ..Look.blind(clock.now()), gone: @journal.history().card.gone_from([]) }
+  scan = @scanner.scan(@journal.history().card, @journal.history().missed, clock) catch e {
+    gone = @journal.history().missed.newly_gone(@journal.history().card.logs(), present: [])
+    failed = Look { ..Look.blind(clock.now()), gone }
     if not @journal.would_revise_looks(clock, failed.began) {
       @note_trouble(:unreadable(e))
       @note_failed_look(failed, clock)
