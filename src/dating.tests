@@ -12,7 +12,7 @@ fn could_be(boot: Boot, dated: DatedBoot, truth: TrueBoot) -> Bool {
 
 // Whether the boots match true ones in order, with no reading used twice.
 fn is_truthful(played: Household) -> Bool {
-  all = played.history.boots
+  all = played.history.boots()
   dates = date_boots(all, 5000)
   var next = 0
   for dated in dates {
@@ -45,7 +45,7 @@ test "every true time is in its range, however long the watcher first had the wr
   for number in 0..households {
     played =
       household.play(Int(seed) * households + number, habits, _ => {}, wrong_looks: wrong_looks)
-    expect is_truthful(played) and played.history.times_held_up == 0
+    expect is_truthful(played) and played.history.times_held_up() == 0
   }
 }
 
@@ -56,7 +56,7 @@ test "every line that was seen is in the history, if no two are the same" (
   habits = Habits { ..drawn, has_unique_lines: true }
   for number in 0..households {
     played = household.play(Int(seed) * households + number, habits, _ => {})
-    expect played.history.boots.sum(boot => boot.readings.size) + played.history.out_of_turn.size
+    expect played.history.boots().sum(boot => boot.readings.size) + played.history.out_of_turn.size
       == played.boots.sum(boot => boot.seen.size)
     expect habits.has_unreadable_files or played.history.out_of_turn.is_empty()
   }
@@ -70,7 +70,7 @@ test "a watcher that's always there has every boot, to within seconds" (
   habits = Habits { has_unique_lines: is_unique, is_always_watching: true, pace }
   for number in 0..households {
     played = household.play(Int(seed) * households + number, habits, _ => {})
-    all = played.history.boots
+    all = played.history.boots()
     noticeable = played.boots.map(boot => copy boot.readings[..boot.noticeable])
     expect all.map(boot => boot.readings) == noticeable.filter(written => not written.is_empty())
     for dated in date_boots(all, 5000) {
@@ -94,7 +94,7 @@ test "a watcher that's always there doesn't need true times on the files" (
     played = household.play(Int(seed) * households + number, habits, _ => {}, :by_logger)
     expect is_truthful(played)
     if is_unique {
-      expect played.history.boots.map(boot => boot.readings)
+      expect played.history.boots().map(boot => boot.readings)
         == played.boots.map(boot => boot.readings)
     }
   }
@@ -107,7 +107,7 @@ test "a stray file that can't be read changes no boot and no range" (seed: u32, 
 }
 
 fn found_in(played: Household) -> List<(List<Reading>, Evidence, Bool)> {
-  played.history.boots.map(boot => (boot.readings, boot.evidence, boot.may_continue))
+  played.history.boots().map(boot => (boot.readings, boot.evidence, boot.may_continue))
 }
 
 fn is_inside(inner: Range, outer: Range) -> Bool {
@@ -117,13 +117,13 @@ fn is_inside(inner: Range, outer: Range) -> Bool {
 test "no look ever widens the range of a boot's start" (seed: u32, habits: Habits) {
   var before = List<(Range, Bool)>()
   _ = household.play(seed, habits, history => {
-    now = date_boots(history.boots, 5000).map(dated => dated.start)
+    now = date_boots(history.boots(), 5000).map(dated => dated.start)
     for at, (start, may_continue) in before {
       // A boot keeps its position, unless it's joined to one before it.
       candidates = if may_continue { now.first_items(at + 1) } else { now[at..at + 1] }
       expect candidates.any(range => is_inside(range, start))
     }
 
-    before = List.filled_by(now.size, at => (now[at], history.boots[at].may_continue))
+    before = List.filled_by(now.size, at => (now[at], history.boots()[at].may_continue))
   })
 }

@@ -150,7 +150,7 @@ spec fn are_in_turn(entries: [Entry]) -> Bool {
 
 // Whether its boot's readings show all of this spell.
 spec fn Entry.is_shown_by(self, history: History) -> Bool {
-  boot = history.boots.get(@boot.position) else return false
+  boot = history.boots().get(@boot.position) else return false
   boot.readings[0].uptime
       <= @spell.from
       <= @spell.to
@@ -171,7 +171,7 @@ fn entries_of(history: History, dates: [DatedBoot]) -> List<Entry> {
   for at, boot in dates {
     invariant every entry in entries { dates[..at].has(entry.boot) and entry.is_shown_by(history) }
 
-    found = spells.spells_of(history.boots[boot.position].readings, history.logger.longest_gap())
+    found = spells.spells_of(history.boots()[boot.position].readings, history.logger.longest_gap())
     entries.append(found.map(spell => Entry { boot, spell }))
   }
 
@@ -218,7 +218,7 @@ pub spec fn could_have_happened(
   starts: [Time],
   power: fn(Int) -> Source?,
 ) -> Bool {
-  (all, logger) = (history.boots, history.logger)
+  (all, logger) = (history.boots(), history.logger)
   starts.size == all.size
     and every dated in dates { dated.position < all.size }
     and dating.could_have_started(
@@ -249,7 +249,7 @@ pub proof fn generator_hours_hold_the_truth(
   starts: [Time],
   power: fn(Int) -> Source?,
 ) {
-  claim if dating.date_boots(history.boots, history.logger.slack) returns dates
+  claim if dating.date_boots(history.boots(), history.logger.slack) returns dates
       and could_have_happened(history, dates, starts, power)
       and days_of(history, dates, local) returns days {
     every day in days {
@@ -259,7 +259,7 @@ pub proof fn generator_hours_hold_the_truth(
     }
   }
 
-  if dating.date_boots(history.boots, history.logger.slack) returns dates
+  if dating.date_boots(history.boots(), history.logger.slack) returns dates
       and could_have_happened(history, dates, starts, power)
       and days_of(history, dates, local) returns days {
     prove every day in days { day.is_honest(power) } by {

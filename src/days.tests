@@ -18,7 +18,7 @@ fn History.look_at(edit self, minutes: Int, text: Str) {
 
 // The generator's least, likeliest and most minutes on each day.
 fn History.generator_minutes(self) -> List<(Int, Int, Int)> {
-  days_of(self, dating.date_boots(@boots, @logger.slack), lagos()).map(
+  days_of(self, dating.date_boots(@boots(), @logger.slack), lagos()).map(
     day => (
       day.at_least(:generator) / minute,
       day.likeliest(:generator) / minute,
@@ -55,7 +55,7 @@ test "the generator's true hours are in each day's range" (seed: u32, habits: Ha
     played = household.play(Int(seed) * 20 + number, habits, _ => {})
     for day in days_of(
       played.history,
-      dating.date_boots(played.history.boots, 5000),
+      dating.date_boots(played.history.boots(), 5000),
       Zone.new_utc(),
     ) {
       lead = habits.pace.interval * number / 20
@@ -98,7 +98,7 @@ test "a watcher that's always there only doubts the edges of boots and spells" (
   habits = Habits { has_unique_lines: true, is_always_watching: true, pace }
   for number in 0..20 {
     played = household.play(Int(seed) * 20 + number, habits, _ => {})
-    days = days_of(played.history, dating.date_boots(played.history.boots, 5000), lagos())
+    days = days_of(played.history, dating.date_boots(played.history.boots(), 5000), lagos())
     first = played.boots[0].start + played.boots[0].readings[0].uptime
     var doubt = max(first - days[0].period.from, 0)
     for boot in played.boots {

@@ -20,21 +20,21 @@ const minute = 60_000
 pub fn text(history: History, local: Zone) -> Text {
   var out = heading(history, local)
   if history.look_dates.last is none { return out + "\nThe watcher hasn't looked yet.\n" }
-  dates = dating.date_boots(history.boots, history.logger.slack)
+  dates = dating.date_boots(history.boots(), history.logger.slack)
   for warning in warnings(history, dates, local) { out.add("! {warning}\n") }
-  if history.boots.is_empty() { return out + "\nThere are no readings yet.\n" }
+  if history.boots().is_empty() { return out + "\nThere are no readings yet.\n" }
 
   counted = outages.counted(history, dates)
   for day in days.days_of(history, dates, local) { out.add("\n{day_text(day, counted, local)}") }
   out
     + "\nOn a day that isn't listed, the generator may have run for any time.\n"
-    + "\nBoots\n{boots_text(history.boots, dates, local)}"
+    + "\nBoots\n{boots_text(history.boots(), dates, local)}"
 }
 
 // The generator's hours from one date to another, with both included.
 pub fn total_text(first: Date, last: Date, history: History, local: Zone) -> Text {
   var out = heading(history, local)
-  dates = dating.date_boots(history.boots, history.logger.slack)
+  dates = dating.date_boots(history.boots(), history.logger.slack)
   warned = warnings(history, dates, local).size
   if warned > 0 {
     out.add("! The diary has {warned.with_noun("warning", "warnings")}.\n")
@@ -53,9 +53,9 @@ fn heading(history: History, local: Zone) -> Text {
 
 fn warnings(history: History, dates: [DatedBoot], local: Zone) -> List<Text> {
   var found = List<Text>()
-  troubled = history.boots.size
+  troubled = history.boots().size
     - dates.size
-    + dates.count(dated => history.boots[dated.position].evidence.is_contradictory())
+    + dates.count(dated => history.boots()[dated.position].evidence.is_contradictory())
   if troubled > 0 {
     found.push(
       "The evidence disagrees about {troubled.with_noun("boot", "boots")}. See the list at the end."
@@ -72,7 +72,7 @@ fn warnings(history: History, dates: [DatedBoot], local: Zone) -> List<Text> {
     found.push("The watcher's date went back from {from} to {to}, so times near both may be wrong.")
   }
 
-  if as_times(history.times_held_up) is some(times) {
+  if as_times(history.times_held_up()) is some(times) {
     found.push("Lines were held up {times}, so the silence before them isn't counted as no power.")
   }
 
@@ -92,7 +92,7 @@ fn warnings(history: History, dates: [DatedBoot], local: Zone) -> List<Text> {
     )
   }
 
-  gaps = history.boots.sum(boot => count_gaps(boot, history.logger.longest_gap()))
+  gaps = history.boots().sum(boot => count_gaps(boot, history.logger.longest_gap()))
   if gaps > 0 {
     found.push(
       "{gaps.with_noun("gap", "gaps")} between readings exceeded --interval, and counted as no record."

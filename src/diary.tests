@@ -190,7 +190,7 @@ fn expect_sane_hours(steps: [Step]) {
 
   expect history.in_lagos()
     .starts_with("Power diary, up to {zone.format("%F %T", Moment.from_ms(now) + 1h)}")
-  for day in days.days_of(history, dating.date_boots(history.boots, 5000), Zone.new_utc()) {
+  for day in days.days_of(history, dating.date_boots(history.boots(), 5000), Zone.new_utc()) {
     expect 0 <= day.at_least(:generator) <= day.generator_at_most() <= 24 * 60 * minute
   }
 }
@@ -226,7 +226,7 @@ test "a date that goes back is reported, and takes back just the blackout that i
   }
 
   expect history.in_lagos().contains("date went back") == steps.any(((hours, _)) => hours < 0)
-  for day in days.days_of(history, dating.date_boots(history.boots, 5000), lagos()) {
+  for day in days.days_of(history, dating.date_boots(history.boots(), 5000), lagos()) {
     expect day.period.to >= min(day.period.from + 24 * 60 * minute, midnight + furthest * 1000)
   }
 }

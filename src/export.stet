@@ -52,9 +52,9 @@ fn stamp(time: Int, local: Zone) -> Text { local.format("%FT%T%:z", Moment.from_
 
 // A time that isn't known is left empty.
 pub fn write_readings<E>(history: History, local: Zone, add: fn([u8]) fails E) {
-  dates = Map.of(dating.date_boots(history.boots, history.logger.slack), at => (at.position, at))
+  dates = Map.of(dating.date_boots(history.boots(), history.logger.slack), at => (at.position, at))
   add("boot,seconds,source,time,earliest,latest,note\n")
-  for position, boot in history.boots {
+  for position, boot in history.boots() {
     dated = dates.get(position)
     note = dating.doubt_about(boot, dated is not none)?.name else ""
     for reading in boot.readings {

@@ -1,8 +1,9 @@
 // All that the watcher's looks at the logger's folder add up to. It depends on nothing else, so
 // going through the same looks again gives the same history.
-import ./boots { Boot, Logger, Sightings }
-import ./card { Card, Change, LineStart, Position, Run, RunFinder }
-import ./evidence { Evidence, Time, long_ago }
+import ./boots { Boot, Logger }
+import ./card { Card, Change, LineStart, Position, RunFinder }
+import ./evidence { Time }
+import ./joining { Finding, Joiner, copies_of }
 import ./look_dates { LookDates }
 import ./missed { MissedFiles }
 import ./names { Pattern }
@@ -48,44 +49,40 @@ pub fn Look.saw_no_file(self) -> Bool { @is_partial and @unread.is_empty() }
 
 pub type History {
   pub readonly logger: Logger,
-  pub readonly card: Card,
+  pub readonly card: Card = Card(),
   pub readonly missed: MissedFiles = MissedFiles(),
-  pub readonly boots: List<Boot> = [],  // oldest first
-  silence: OpenSilence = OpenSilence(),
+  joiner: Joiner = Joiner(),
   // Readings that may be older or newer than some that were found before them, so they're in no
   // boot. Taking them for the newest could give them, and the boots around them, wrong times.
   pub readonly out_of_turn: List<Reading> = [],
-  pub readonly times_held_up: Int = 0,  // how many looks have found lines that were held up
+  silence: OpenSilence = OpenSilence(),
   pub readonly look_dates: LookDates = LookDates(),
   pub readonly presence: Presence = Presence(),
-  // Just past the last boot's last reading.
-  cursor: Position? = none,
 }
 
-// Whether this time is in a long stretch in which no file changed, and that isn't within a boot.
 spec fn History.was_still(self, time: Int) -> Bool {
-  is_in_any(@silence.so_far.still, time) or was_still_before(@boots, time)
+  silences.was_still(@joiner.boots, @silence.so_far, time)
 }
 
-// How many of the boots' readings are the same as this one.
-spec fn copies_of(reading: Reading, all: [Boot]) -> Int {
-  all.sum(boot => boot.readings.count_of(reading))
-}
+pub fn History.new(logger: Logger) -> History { History { logger } }
 
-pub fn History.new(logger: Logger) -> History { History { logger, card: Card.new() } }
+// They're oldest first.
+pub fn History.boots(self) -> read List<Boot> { @joiner.boots }
+
+pub fn History.times_held_up(self) -> Int { @joiner.times_held_up }
 
 // The times when the logger wrote nothing for so long that it must have been off.
 pub fn History.blackouts(self) -> List<Period> {
   claim are_apart(result)
   claim every time: Int {
     if is_in_any(result, time) {
-      silences.could_be_off(@boots, @silence.so_far, @logger.slack, time)
+      silences.could_be_off(@joiner.boots, @silence.so_far, @logger.slack, time)
     }
   }
 
   claim every time in @look_dates.behind { not is_in_any(result, time) }
 
-  silences.blackouts(@boots, @silence.so_far, @look_dates.behind, @logger.slack)
+  silences.blackouts(@joiner.boots, @silence.so_far, @look_dates.behind, @logger.slack)
 }
 
 // Takes back any blackout or outage that a look with this date is inside. Nothing says which of the
@@ -102,7 +99,7 @@ pub fn History.take_back_at(edit self, time: Time) {
 pub fn History.would_take_back_at(self, time: Time) -> Bool {
   if @presence.outages.any(outage => outage.covers(time)) { return true }
   if not @is_behind(time) { return false }
-  (@boots.flat_map(boot => boot.silence.still) + @silence.so_far.still).any(still => {
+  (@joiner.boots.flat_map(boot => boot.silence.still) + @silence.so_far.still).any(still => {
     still.covers(time) and not @look_dates.behind.any(earlier => still.covers(earlier))
   })
 }
@@ -138,7 +135,10 @@ pub fn History.note_start(edit self, start: Start) {
 // `bad_lines` are those of its new lines whose stamps are garbled.
 pub fn History.add(edit self, look: Look, bad_lines: Set<LineStart> = Set()) {
   // No look takes a reading away, whatever has become of its file.
-  claim every reading: Reading { copies_of(reading, @boots) >= copies_of(reading, old @boots) }
+  claim every reading: Reading {
+    copies_of(reading, @joiner.boots) >= copies_of(reading, old @joiner.boots)
+  }
+
   claim (old @out_of_turn).is_prefix_of(@out_of_turn)
 
   // A time only becomes a blackout if any line that was due around it would have been seen.
@@ -156,8 +156,8 @@ pub fn History.add(edit self, look: Look, bad_lines: Set<LineStart> = Set()) {
 
   // Nothing is left of a silence that ends with held-up lines.
   claim every time: Time {
-    if @times_held_up > old @times_held_up and @was_still(time) {
-      was_still_before(old @boots, time)
+    if @joiner.times_held_up > old @joiner.times_held_up and @was_still(time) {
+      was_still_before(old @joiner.boots, time)
     }
   }
 
@@ -198,38 +198,40 @@ pub fn History.add(edit self, look: Look, bad_lines: Set<LineStart> = Set()) {
 
   claim if succeeds { not is_in_any(@presence.outages, look.ended) }
 
+  // Each step uses what those above it have left. These two are about the dates of earlier looks,
+  // so they come before this one's is added.
   @take_back_at(look.ended)
-  news = @apply_changes(look, bad_lines)
-  runs = @run_finder(look).new_runs(news, @cursor)
-
-  // Whatever held up one boot's lines may have held up all that came with them.
-  is_held_up = runs.any(run => @was_held_up(run, look))
-  if is_held_up { @note_delay(look) }
-  spec before = self
-  prove every time: Time {
-    if is_held_up and before.was_still(time) { was_still_before(old @boots, time) }
-  }
-
-  for run in runs {
-    invariant every time: Time {
-      if @was_still(time) { before.was_still(time) }
-    }
-
-    @add_run(run, look, is_held_up)
-  }
-
-  has_news = not news.is_empty()
-  prove if is_held_up { has_news and not look.changes.is_empty() }
-  has_lost_file = @missed.add_look(look, has_news, has_boot: not @boots.is_empty())
-  if has_news or not look.saw_no_file() { @presence.note_folder(has_lost_file) }
-  @note_silence(look, has_news)
+  is_behind = @is_behind(look.began)
   @look_dates.add(look.began, look.ended, @logger.slack)
-  @presence.note_look(look.ended, @missed.is_whole(look))
+
+  // New lines are dated by what the earlier looks missed, so `missed` hears of this one afterward.
+  has_news = @add_changes(look, bad_lines)
+  has_boot = not @joiner.boots.is_empty()
+  has_lost_file = @missed.add_look(look, has_news, has_boot)
+  is_whole = @missed.is_whole(look)
+
+  // Until there's a reading, there may be no logger here at all.
+  is_sound = is_whole and has_boot and not is_behind
+  @silence.add_look(look, has_news, is_sound, @logger)
+
+  if has_news or not look.saw_no_file() { @presence.note_folder(has_lost_file) }
+  @presence.note_look(look.ended, is_whole)
 }
 
-// Returns where the readings begin that are newer than all that were found before.
+// Puts the look's changes on the card, and their readings in boots. Returns whether any of those is
+// newer than all that were found before.
+fn History.add_changes(edit self, look: Look, bad_lines: Set<LineStart>) -> Bool {
+  news = @apply_changes(look, bad_lines)
+  if news.is_empty() { return false }
+
+  finder = RunFinder(@card, @missed, look.unread, @logger.longest_gap())
+  @joiner.add(news, Finding { look, missed: @missed, finder, logger: @logger }, edit @silence)
+  true
+}
+
+// Returns where the new readings begin, apart from those that are out of turn.
 fn History.apply_changes(edit self, look: Look, bad_lines: Set<LineStart>) -> List<Position> {
-  claim @boots == old @boots and @silence == old @silence
+  claim @joiner.boots == old @joiner.boots and @silence == old @silence
 
   @card.add_names(look.unread)
   var found = List<Position>()
@@ -237,117 +239,9 @@ fn History.apply_changes(edit self, look: Look, bad_lines: Set<LineStart>) -> Li
     if @card.apply(change, bad_lines) is some(position) { found.push(position) }
   }
 
-  finder = @run_finder(look)
-  late = found.filter(position => @is_out_of_turn(position.file, finder))
-  found.retain(position => not @is_out_of_turn(position.file, finder))
+  finder = RunFinder(@card, @missed, look.unread, @logger.longest_gap())
+  late = found.filter(position => finder.is_out_of_turn(position.file, @joiner.cursor))
+  found.retain(position => not finder.is_out_of_turn(position.file, @joiner.cursor))
   for position in late { @out_of_turn.append(@card.set_aside(position)) }
   found
-}
-
-fn History.run_finder(self, look: Look) -> RunFinder {
-  RunFinder(@card, @missed, look.unread, @logger.longest_gap())
-}
-
-fn History.is_out_of_turn(self, name: Str, finder: RunFinder) -> Bool {
-  file = @missed.unread_file(name) else return false
-
-  // A pattern that was too narrow has often just missed the rest of the latest boot.
-  carries_on = file.was_left_out and @cursor is some(cursor) and finder.leads_to(cursor.file, name)
-  file.is_overtaken and not carries_on
-}
-
-fn History.was_held_up(self, run: Run, look: Look) -> Bool {
-  absent_at = @missed.last_read_of(run.first_new_at.file) else return false
-
-  // If the date went back, nothing says how long it was between the two looks.
-  not look_dates.is_behind(look.began, absent_at, @logger.slack)
-    and evidence.are_held_up(
-      run.first_new.uptime,
-      run.last_uptime(),
-      absent_at,
-      look.ended,
-      @logger.slack,
-    )
-}
-
-fn History.note_delay(edit self, look: Look) {
-  claim every reading: Reading { copies_of(reading, @boots) == copies_of(reading, old @boots) }
-  claim every time: Time { @was_still(time) == was_still_before(old @boots, time) }
-
-  @times_held_up += 1
-  _ = @silence.end()
-
-  // The overwriting of the last boot's lines may have been held up too, since before they were
-  // found.
-  cursor = @cursor else return
-  is_overwritten = look.changes.any(change => {
-    change.kept == 0 and Position { file: change.name, index: 0 }.is_before(cursor)
-  })
-
-  if is_overwritten and edit @boots.last() is some(boot) { boot.allow_earlier_restart() }
-}
-
-fn History.add_run(edit self, run: Run, look: Look, is_held_up: Bool) {
-  claim every reading: Reading {
-    copies_of(reading, @boots) >= copies_of(reading, old @boots) + run.readings.count_of(reading)
-  }
-
-  // Nothing is left of a silence if the run is joined to the boot before it.
-  claim every time: Time {
-    if @was_still(time) {
-      was_still_before(old @boots, time)
-        or (@boots.size > (old @boots).size and is_in_any((old @silence).so_far.still, time))
-    }
-  }
-
-  (first, last) = (run.readings[0].uptime, run.last_uptime())
-
-  // Only the readings before them limit how early held-up lines were. The look that found those
-  // doesn't, since it may have come long after they were written.
-  absent_at = if is_held_up { none } else { @missed.last_read_of(run.first_new_at.file) }
-  limits = Evidence.of_arrival(run.first_new.uptime, last, absent_at, look.ended, @logger.slack)
-  may_continue = @cursor is some(cursor)
-    and not run.first_new_at.is_before(cursor)
-    and @boots.last() is some(previous)
-    and previous.last_uptime() <= first
-
-  // The first line has no earliest time, so the second could always be from a restart that wrote it
-  // again. No restart is allowed for so soon after a look that found no reading at all.
-  not_rewritten_before = max(Int(look.began), @missed.last_empty_look + @logger.shortest_boot())
-  next_not_before = not_rewritten_before - first - @logger.slack
-  silence = @silence.end()
-  sightings = Sightings { first_found: look.ended, last_absent: absent_at else long_ago }
-  @boots.push(Boot(run.readings, limits, may_continue, next_not_before, silence, sightings))
-  @cursor = run.end
-  @settle_last_boot(run.end, look)
-}
-
-// Joins the last boot to those before it, or parts it from them, as far as the evidence allows.
-fn History.settle_last_boot(edit self, end: Position, look: Look) {
-  claim every reading: Reading { copies_of(reading, @boots) >= copies_of(reading, old @boots) }
-  claim @boots.size <= (old @boots).size
-  claim every i in 0..@boots.size { @boots[i].silence == (old @boots)[i].silence }
-
-  while @boots.size > 1 and @boots[@boots.size - 1].may_continue {
-    last = @boots.size - 1
-    match @boots[last - 1].relation_to(@boots[last], @logger) {
-      :same_boot => {
-        next = @boots.remove(last)
-        @boots[last - 1].absorb(next)
-      }
-      :restarted => @boots[last].confirm_restart(@run_finder(look).run_up_to(end))
-      :unknown => return
-    }
-  }
-}
-
-fn History.note_silence(edit self, look: Look, has_news: Bool) {
-  if not has_news and not look.changes.is_empty() { @silence.add_change(look) }
-
-  // Until there's a reading, there may be no logger here at all.
-  if @missed.is_whole(look) and not @boots.is_empty() and not @is_behind(look.began) {
-    @silence.add_sound_look(look, @logger)
-  } else {
-    @silence.interrupt()
-  }
 }

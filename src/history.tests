@@ -23,7 +23,7 @@ fn lines(first: Int, last: Int, source: Source = :grid) -> Text {
 // Each boot's minutes and the seconds when it may have started, with ? if it may continue the one
 // before, and ! if its evidence is contradictory.
 fn History.summary(self) -> Text {
-  @boots
+  @boots()
     .map(boot => {
       start = boot.evidence.range(@logger.slack)
       doubt = if boot.may_continue { "?" } else { "" }
@@ -181,13 +181,13 @@ test "however much of a file's end turns to junk, the boots stay as they were" (
 ) {
   var history = History(Logger {})
   history.watch_at(3000, [("1", lines(0, 9)), ("2", lines(10, 30))])
-  before = copy history.boots
+  before = copy history.boots()
 
   // Junk that spells a reading is one, and it can't without a comma.
   junk_lines = junk.map(line => concat(["?", line.filter(byte => byte != ','), "\n"]))
   damaged = concat([lines(10, 30).first_bytes(kept), junk_lines.join([])])
   history.find_damage("2", damaged, modified: each(2_000_000, 3_000_000))
-  expect history.boots == before
+  expect history.boots() == before
 }
 
 test "a garbled line where two files meet doesn't split their boot, or repeat it" {
@@ -258,7 +258,7 @@ test "lines are held up if they span more than the time since the last look and 
   var history = watched_boot()
   history.look_at(5000 - since_last_look)
   history.look_at(5000, [("1", lines(0, 1, :generator))])
-  expect history.times_held_up == times and history.dark() == dark
+  expect history.times_held_up() == times and history.dark() == dark
 }
 
 test "the silence before held-up lines stays uncounted once punctual ones have dated them" {
@@ -278,7 +278,7 @@ test "held-up lines that come in two parts, or after an absence, are still their
 
   history.watch_at(4000, [("1", lines(0, 49))])
   history.watch_at(4001, [("1", lines(0, 50))])
-  expect history.boots.map(boot => boot.readings.size) == [51]
+  expect history.boots().map(boot => boot.readings.size) == [51]
   expect history.summary().ends_with(" 995..1005") and history.dark() == []
 }
 
@@ -286,7 +286,7 @@ test "a boot's last line isn't taken for a restart if it comes with the next boo
   var history = watched_boot()
   history.watch_at(5000, [("1", lines(0, 2) + lines(0, 3, :generator))])
   expect history.summary() == "[0, 1] 994..1005; ?[2] ..4885; [0, 1, 2, 3] ..4825"
-  expect history.times_held_up == 1
+  expect history.times_held_up() == 1
 }
 
 test "a boot that's found during a delay isn't joined to the one that overwrites it" {
@@ -299,5 +299,5 @@ test "a boot that's found during a delay isn't joined to the one that overwrites
 test "a date that goes back isn't taken for a delay" {
   var history = watched_boot()
   history.look_at(500, [("1", lines(0, 2))])
-  expect history.times_held_up == 0 and history.summary().ends_with("!")
+  expect history.times_held_up() == 0 and history.summary().ends_with("!")
 }

@@ -30,12 +30,12 @@ fn save_three() {
   for number in 0..3 { journal.add(finding(number)) }
 }
 
-fn saved_readings() -> Int { read("diary").boots.sum(boot => boot.readings.size) }
+fn saved_readings() -> Int { read("diary").boots().sum(boot => boot.readings.size) }
 
 test "the history reads back as the watcher had it" {
   var journal = open()
   for number in 0..3 { journal.add(finding(number)) }
-  expect read("diary").boots == journal.history().boots and saved_readings() == 3
+  expect read("diary").boots() == journal.history().boots() and saved_readings() == 3
 }
 
 test "the last description of the logger counts" {
@@ -147,7 +147,7 @@ test "the notes show an outage, and change nothing else" {
   journal.add(noting(:started, 5_035_000, "b", started: 5_000_000))
   history = read("diary")
   expect history.presence.outages == [Period { from: 1_215_000, to: 4_880_000 }]
-  expect history.boots == before.boots and history.look_dates.last == before.look_dates.last
+  expect history.boots() == before.boots() and history.look_dates.last == before.look_dates.last
 }
 
 test "both ends of an outage follow a correction of the date" {
@@ -247,11 +247,11 @@ test "however the pattern changes, putting it right loses no line and gives true
   }
 
   history = read("diary")
-  expect journal?.history().boots == history.boots
+  expect journal?.history().boots() == history.boots()
 
   (csv, shown) = csv_and_diary(history)
   printed.expect_truthful(csv, shown, story.boots, habits.pace.interval)
-  expect history.times_held_up == 0
+  expect history.times_held_up() == 0
   if habits.has_unique_lines { expect csv.count("\n") - 1 == seen.size }
 }
 

@@ -1088,7 +1088,8 @@ test "a running watcher dates every boot to within seconds, beside a file that i
     move_clock(Moment.from_ms(story.events[0].0) - 10s - Clock.now())
     (follower, rng) = (start_command(watch_command), random.new(seed))
     play(story, Machine { command: watch_command, is_following: true, rng, is_up: true, follower })
-    found = main_host().run_function(() => journal.read("out").boots)
+    saved = main_host().run_function(() => journal.read("out"))
+    found = saved.boots()
     expect found.size == story.boots.size
 
     // The very first line gives no earliest time.

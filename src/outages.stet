@@ -10,7 +10,7 @@ spec fn has_boot_after(dates: [DatedBoot], outage: Period) -> Bool {
 
 // Whether a boot that started then was running for some of this time.
 spec fn ran_in(history: History, dated: DatedBoot, start: Int, time: Period) -> Bool {
-  boot = history.boots.get(dated.position) else return false
+  boot = history.boots().get(dated.position) else return false
   start < time.to and time.from < start + boot.readings[boot.readings.size - 1].uptime
 }
 
@@ -34,7 +34,7 @@ pub fn countable(history: History, dates: [DatedBoot]) -> List<Period> {
   history.presence.outages.filter(outage => {
     outage.to <= last_boot.start.earliest
       and not busy.any(range => reaches_into(range, outage))
-      and not history.boots.any(boot => boot.goes_on_after(outage))
+      and not history.boots().any(boot => boot.goes_on_after(outage))
   })
 }
 
@@ -51,7 +51,7 @@ pub fn counted(history: History, dates: [DatedBoot]) -> List<Period> {
 pub fn count_overruled(history: History, dates: [DatedBoot]) -> Int {
   history.presence.outages.count(outage => {
     dates.any(dated => must_have_run(history, dated, outage))
-      or history.boots.any(boot => boot.goes_on_after(outage))
+      or history.boots().any(boot => boot.goes_on_after(outage))
   })
 }
 
@@ -68,12 +68,12 @@ fn must_have_run(history: History, dated: DatedBoot, time: Period) -> Bool {
   }
 
   dated.start.latest < time.to
-    and time.from < dated.start.earliest + history.boots[dated.position].last_uptime()
+    and time.from < dated.start.earliest + history.boots()[dated.position].last_uptime()
 }
 
 // From the earliest that a boot may have started to the latest time of its last reading.
 fn may_have_run(history: History, dated: DatedBoot) -> Range {
-  last = history.boots[dated.position].last_uptime()
+  last = history.boots()[dated.position].last_uptime()
   Range { earliest: dated.start.earliest, latest: dated.start.latest + last }
 }
 
@@ -81,7 +81,7 @@ fn may_have_run(history: History, dated: DatedBoot) -> Range {
 // may be the wrong ones, so it may also have run when its last line arrived.
 fn unplaced_times(history: History, dates: [DatedBoot]) -> List<Range> {
   var found = List<Range>(), next = 0
-  for position, boot in history.boots {
+  for position, boot in history.boots() {
     if dates.get(next)?.position == position {
       next += 1
       continue

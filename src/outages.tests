@@ -29,7 +29,7 @@ fn after_outage() -> History {
   history
 }
 
-fn History.dates(self) -> List<DatedBoot> { dating.date_boots(@boots, @logger.slack) }
+fn History.dates(self) -> List<DatedBoot> { dating.date_boots(@boots(), @logger.slack) }
 
 // How many outages are counted, and how many overruled.
 fn History.verdicts(self) -> (Int, Int) {
@@ -55,7 +55,7 @@ test "time that's already no power counts once" {
 test "lines that may carry on the boot before leave the question open" {
   var history = after_outage()
   history.look_at(2010, first_boot + "120,grid\n")
-  expect history.boots[1].may_continue and history.verdicts() == (0, 0)
+  expect history.boots()[1].may_continue and history.verdicts() == (0, 0)
 }
 
 test "a boot that goes on overrules an outage, even if a late line has blurred its range" {
@@ -67,7 +67,7 @@ test "a boot that goes on overrules an outage, even if a late line has blurred i
     text = next
   }
 
-  expect history.boots.size == 1
+  expect history.boots().size == 1
   expect not must_have_run(history, history.dates()[0], history.presence.outages[0])
   expect history.verdicts() == (0, 1)
 }
@@ -78,6 +78,6 @@ test "a boot that can't be placed keeps only the outage beside it from counting"
   if not is_beside { history.watch_at(2010, first_boot, "0,battery\n") }
   history.look_at(2020, "9000000,battery\n")
   history.watch_at(2100, "9000000,battery\n", "0,generator\n")
-  expect history.dates().size == history.boots.size - 1
+  expect history.dates().size == history.boots().size - 1
   expect history.verdicts() == (if is_beside { 0 } else { 1 }, 0)
 }

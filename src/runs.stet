@@ -129,8 +129,18 @@ pub fn RunFinder.run_up_to(self, end: Position) -> List<Reading> {
   run
 }
 
+// Whether a file's new readings may be older or newer than some that were found while it was
+// missed. The latest boot had got as far as `cursor`.
+pub fn RunFinder.is_out_of_turn(self, name: Str, cursor: Position?) -> Bool {
+  file = @missed.unread_file(name) else return false
+
+  // A pattern that was too narrow has often just missed the rest of the latest boot.
+  carries_on = file.was_left_out and cursor is some(end) and @leads_to(end.file, name)
+  file.is_overtaken and not carries_on
+}
+
 // Whether one boot seems to have written the first file, and gone on as far as the second.
-pub fn RunFinder.leads_to(self, first: Str, second: Str) -> Bool {
+fn RunFinder.leads_to(self, first: Str, second: Str) -> Bool {
   (from, to) = (@card.slot_of(first), @card.slot_of(second))
   from < to and @chain_start(to, from) == from
 }

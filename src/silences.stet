@@ -20,14 +20,16 @@ pub fn OpenSilence.end(edit self) -> Silence { replace(edit @so_far, Silence {})
 // Keeps any blackout from reaching back past this point.
 pub fn OpenSilence.interrupt(edit self) { @quiet_since = none }
 
-// Takes in a look that found a change, but no new reading.
-pub fn OpenSilence.add_change(edit self, look: Look) {
-  if @so_far.first_change is none { @so_far.first_change = look.began }
-}
+// `has_news` is whether the look found a new reading, and `is_sound` whether it would have found
+// any that there was, and has a date that can be believed.
+pub fn OpenSilence.add_look(edit self, look: Look, has_news: Bool, is_sound: Bool, logger: Logger) {
+  if not has_news and not look.changes.is_empty() and @so_far.first_change is none {
+    @so_far.first_change = look.began
+  }
 
-// Takes in a look that would have found anything that the logger wrote.
-pub fn OpenSilence.add_sound_look(edit self, look: Look, logger: Logger) {
-  if look.changes.is_empty() and @quiet_since is some(since) {
+  if not is_sound {
+    @interrupt()
+  } else if look.changes.is_empty() and @quiet_since is some(since) {
     // The logger may have run for a while after its last line, and may have started again without
     // having written yet.
     margin = logger.longest_gap() + logger.slack
@@ -37,14 +39,16 @@ pub fn OpenSilence.add_sound_look(edit self, look: Look, logger: Logger) {
   }
 }
 
-// Whether this time is in a long stretch in which no file changed, and that one of these boots
-// ended.
+// Whether this time is in a long stretch in which no file changed, and that isn't within a boot.
+pub spec fn was_still(all: [Boot], open: Silence, time: Int) -> Bool {
+  is_in_any(open.still, time) or was_still_before(all, time)
+}
+
 pub spec fn was_still_before(all: [Boot], time: Int) -> Bool {
   any boot in all { is_in_any(boot.silence.still, time) }
 }
 
-// Whether it's in any such stretch, leaving out the times at which a boot may have been running
-// after all.
+// The same as `was_still`, leaving out the times at which a boot may have been running after all.
 pub spec fn could_be_off(all: [Boot], open: Silence, slack: Slack, time: Int) -> Bool {
   is_in_any(open.still, time) or any boot in all {
     is_in_any(boot.silence.still, time) and not boot.may_continue and not boot.spans(time, slack)

@@ -107,7 +107,7 @@ pub proof fn totals_hold_the_truth(
   power: fn(Int) -> Source?,
 ) {
   require first <= last
-  claim if dating.date_boots(history.boots, history.logger.slack) returns dates
+  claim if dating.date_boots(history.boots(), history.logger.slack) returns dates
       and days.could_have_happened(history, dates, starts, power)
       and between(first, last, history, dates, local) returns total
       and period_between(first, last, history, local) returns whole {
@@ -115,7 +115,7 @@ pub proof fn totals_hold_the_truth(
   }
 
   days.generator_hours_hold_the_truth(history, local, starts, power)
-  if dating.date_boots(history.boots, history.logger.slack) returns dates
+  if dating.date_boots(history.boots(), history.logger.slack) returns dates
       and days.could_have_happened(history, dates, starts, power)
       and days.days_of(history, dates, local) returns all
       and listed_between(first, last, all) returns listed

@@ -20,7 +20,7 @@ fn History.look_at(edit self, hours: Int, text: Str) {
 }
 
 fn History.total(self, first: Date, last: Date, local: Zone) -> Hours {
-  between(first, last, self, dating.date_boots(@boots, @logger.slack), local)
+  between(first, last, self, dating.date_boots(@boots(), @logger.slack), local)
 }
 
 // The least, the likeliest and the most, in hours.

@@ -67,7 +67,7 @@ proof fn spells_are_true(
   require every entry in entries { dates.has(entry.boot) and entry.is_shown_by(history) }
   claim are_true(entries.map(entry => entry.stretch(starts)), power)
 
-  all = dates.map(dated => history.boots[dated.position])
+  all = dates.map(dated => history.boots()[dated.position])
   truth = dates.map(dated => starts[dated.position])
   dating.true_boots_dont_overlap(all, truth, history.logger.slack)
 }
