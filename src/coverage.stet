@@ -1,6 +1,6 @@
 // Which files the saved looks left out. A look has no record of the files that didn't match its
 // pattern, so those are known from the looks under other patterns, even later ones.
-import ./history { Look }
+import ./looks { Look }
 import ./names { Pattern }
 
 pub type Coverage {
@@ -22,7 +22,7 @@ pub fn Coverage.set_pattern(edit self, number: Int, files: Pattern?) {
 // Returns whether it finds a file that earlier looks turn out to have left out.
 pub fn Coverage.note(edit self, look: Look) -> Bool {
   var was_left_out = false
-  for name in look.changes.map(change => change.name) + look.unread {
+  for name in look.changes.map(change => change.name) + look.unread() {
     if @there_since.has(name) { continue }
     last_missing = @periods.find_last_where(period => period.saw_folder and period.covers(name))
     since = last_missing.map(at => at + 1) else 0

@@ -1,5 +1,5 @@
 import ./boots { Logger }
-import ./history { Look }
+import ./looks { Look }
 import ./household { Habits, Pace }
 
 const minute = 60_000

@@ -1,5 +1,5 @@
 import ./boots { Logger }
-import ./history { Look }
+import ./looks { Look }
 import ./household { Habits, Household }
 import ./presence { Start }
 import ./printed
@@ -147,7 +147,7 @@ type FileNumber = Int where 0 <= it <= 2
 type Step =
   | add_line(FileNumber, Stamp, readings.Source)
   | cut(FileNumber, u8)
-  | look(after_seconds: i16, is_partial: Bool)
+  | look(after_seconds: i16, is_blind: Bool)
   | lose_power(for_seconds: i16)
 
 test "whatever the files and the clock do, there's a diary with sane hours" (steps: List<Step>) {
@@ -174,10 +174,16 @@ fn expect_sane_hours(steps: [Step]) {
     match step {
       :add_line(file, stamp, source) => files[file].add("{stamp.seconds},{source}\n")
       :cut(file, size) => files[file].truncate(size)
-      :look(seconds, is_partial) => {
+      :look(seconds, is_blind) => {
         now += Int(seconds) * 1000
         changes = [0, 1, 2].filter_map(at => history.card.change_to("{at}", files[at], now))
-        look = Look { began: now, ended: now, changes, is_partial }
+        look = Look {
+          began: now,
+          ended: now,
+          changes,
+          sight: if is_blind { :no_file } else { :all_but([]) },
+        }
+
         history.add(look)
         history.note_following(look)
       }

@@ -1,51 +1,16 @@
 // All that the watcher's looks at the logger's folder add up to. It depends on nothing else, so
 // going through the same looks again gives the same history.
 import ./boots { Boot, Logger }
-import ./card { Card, Change, LineStart, Position, RunFinder }
+import ./card { Card, LineStart, Position, RunFinder }
 import ./evidence { Time }
 import ./joining { Finding, Joiner, copies_of }
 import ./look_dates { LookDates }
+import ./looks { Look }
 import ./missed { MissedFiles }
-import ./names { Pattern }
 import ./periods { Period, are_apart, is_in_any }
 import ./presence { Presence, Start }
 import ./readings { Reading }
 import ./silences { OpenSilence, was_still_before }
-
-// One look at the logger's folder, which takes from `began` to `ended`.
-pub data Look {
-  began: Time,
-  ended: Time,
-  changes: List<Change> = [],
-  // Whether some file couldn't be read. The look then doesn't show that the logger was silent.
-  is_partial: Bool = false,
-  // Which ones. It's empty if the look could see none of the logger's files.
-  unread: List<Text> = [],
-  // The files that have had readings, and have gone or come back since the look before. They all go
-  // if the folder can't be read.
-  gone: List<Text> = [],
-  back: List<Text> = [],
-}
-
-// The look as it would have been if only the files that match had been read.
-pub fn Look.limited_to(self, files: Pattern?) -> Look {
-  // It keeps all that was found of those files, and nothing of the others.
-  claim every change: Change {
-    result.changes.has(change) == (@changes.has(change) and names.matches(files, change.name))
-  }
-
-  changes = @changes.filter(change => names.matches(files, change.name))
-  unread = @unread.filter(name => names.matches(files, name))
-  is_partial = @saw_no_file() or not unread.is_empty()
-  gone = @gone.filter(name => names.matches(files, name))
-  back = @back.filter(name => names.matches(files, name))
-  Look { began: @began, ended: @ended, changes, is_partial, unread, gone, back }
-}
-
-// One that couldn't see the logger's files.
-pub fn Look.blind(time: Time) -> Look { Look { began: time, ended: time, is_partial: true } }
-
-pub fn Look.saw_no_file(self) -> Bool { @is_partial and @unread.is_empty() }
 
 pub type History {
   pub readonly logger: Logger,
@@ -124,6 +89,7 @@ pub fn History.note_away(edit self) { @presence.set_following(false) }
 
 // Takes the folder to have been out of reach at this look. Nothing is learned from its date.
 pub fn History.note_failed_look(edit self, look: Look) {
+  @presence.set_following(false)
   @missed.add_gone(look)
   @silence.interrupt()
 }
@@ -147,7 +113,7 @@ pub fn History.add(edit self, look: Look, bad_lines: Set<LineStart> = Set()) {
     if @was_still(time) and not (old self).was_still(time) {
       look.changes.is_empty()
         and look.gone.is_empty()
-        and not look.is_partial
+        and not look.is_partial()
         and (old @missed).leaves_none_out()
         and old @silence.quiet_since is some(since)
         and since + reach <= time <= look.began - reach
@@ -163,7 +129,7 @@ pub fn History.add(edit self, look: Look, bad_lines: Set<LineStart> = Set()) {
 
   // A silence never reaches back past a look that found a change, or that could have missed one.
   claim if succeeds and @silence.quiet_since is some(since) {
-    not look.is_partial
+    not look.is_partial()
       and (old @missed).leaves_none_out()
       and @missed.awaited.is_empty()
       and (since == look.ended or (look.changes.is_empty() and old @silence.quiet_since == since))
@@ -224,7 +190,7 @@ fn History.add_changes(edit self, look: Look, bad_lines: Set<LineStart>) -> Bool
   news = @apply_changes(look, bad_lines)
   if news.is_empty() { return false }
 
-  finder = RunFinder(@card, @missed, look.unread, @logger.longest_gap())
+  finder = RunFinder(@card, @missed, look.unread(), @logger.longest_gap())
   @joiner.add(news, Finding { look, missed: @missed, finder, logger: @logger }, edit @silence)
   true
 }
@@ -233,13 +199,13 @@ fn History.add_changes(edit self, look: Look, bad_lines: Set<LineStart>) -> Bool
 fn History.apply_changes(edit self, look: Look, bad_lines: Set<LineStart>) -> List<Position> {
   claim @joiner.boots == old @joiner.boots and @silence == old @silence
 
-  @card.add_names(look.unread)
+  @card.add_names(look.unread())
   var found = List<Position>()
   for change in look.changes {
     if @card.apply(change, bad_lines) is some(position) { found.push(position) }
   }
 
-  finder = RunFinder(@card, @missed, look.unread, @logger.longest_gap())
+  finder = RunFinder(@card, @missed, look.unread(), @logger.longest_gap())
   late = found.filter(position => finder.is_out_of_turn(position.file, @joiner.cursor))
   found.retain(position => not finder.is_out_of_turn(position.file, @joiner.cursor))
   for position in late { @out_of_turn.append(@card.set_aside(position)) }

@@ -84,7 +84,7 @@ test "a late line marks its boot as disputed, and widens its range" {
 
 test "a partial look doesn't show that a line wasn't there" {
   var history = watched_boot()
-  history.add(Look { began: 4_000_000, ended: 4_000_000, is_partial: true })
+  history.add(Look.blind(4_000_000))
   history.look_at(4001, [("1", lines(0, 0, :battery))])
   expect history.summary() == "[0, 1] 994..1005; [0] 1055..4006"
   expect history.blackouts() == []
@@ -119,7 +119,7 @@ test "a boot's end, found when the next has begun, doesn't take in that one's li
 fn History.look_without(edit self, second: Int, unread: Str, files: [(Str, Str)]) {
   time = second * 1000
   changes = files.filter_map(((name, text)) => @card.change_to(name, text, time))
-  @add(Look { began: time, ended: time, changes, is_partial: true, unread: [unread] })
+  @add(Look { began: time, ended: time, changes, sight: :all_but([unread]) })
 }
 
 test "an unread file doesn't split its boot, and its lines aren't taken for a later boot's" {
@@ -148,7 +148,7 @@ test "an unread file's lines are in turn if no others were found meanwhile" {
 test "a file stays overtaken through a look that sees no files" {
   var history = watched_boot()
   history.look_without(1180, "1", [("2", lines(3, 3))])
-  history.add(Look { began: 1_190_000, ended: 1_190_000, is_partial: true })
+  history.add(Look.blind(1_190_000))
   history.look_at(1200, [("1", lines(0, 2))])
   expect history.summary() == "[0, 1, 3] 994..1005" and history.out_of_turn.size == 1
 }

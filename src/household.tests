@@ -2,7 +2,8 @@
 // and goings, and calls nothing of the program's but History's two ways in.
 import random
 import ./boots { Logger }
-import ./history { History, Look }
+import ./history { History }
+import ./looks { Look }
 import ./readings { Reading, Source }
 
 pub data Habits {
@@ -288,8 +289,7 @@ pub fn play(
           if unread.has(name) { none } else { known.card.change_to(name, file.0, file.1) }
         })
 
-        is_partial = not unread.is_empty()
-        known.add(Look { began: time, ended: time, changes, is_partial, unread })
+        known.add(Look { began: time, ended: time, changes, sight: :all_but(unread) })
         after_look(known)
       }
       :leave => {}

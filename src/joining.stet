@@ -2,7 +2,7 @@
 import ./boots { Boot, Logger, Sightings }
 import ./card { Position, Run, RunFinder }
 import ./evidence { Evidence, Time, long_ago }
-import ./history { Look }
+import ./looks { Look }
 import ./look_dates
 import ./missed { MissedFiles }
 import ./periods { is_in_any }

@@ -2,38 +2,16 @@
 // entry, as a checksum and then JSON, and entries are only ever added.
 import crc
 import io
-import json { Json }
 import ./boots { Logger }
 import ./card
 import ./clocks { Corrections, MachineClock }
 import ./coverage { Coverage }
+import ./entries { Entry }
 import ./evidence { Time }
-import ./history { History, Look }
+import ./history { History }
+import ./looks { Look }
 import ./presence { Start }
 import ./stamps { Stamps }
-
-pub data Entry {
-  // The last entry that has this describes the logger for all of them, so that a wrong setting can
-  // be put right afterward.
-  logger: Logger? = none,
-  // When the watcher last looked and found nothing new, if it has since the entry before.
-  quiet_at: Time? = none,
-  // The files that it couldn't read then, if there were any.
-  quiet_unread: List<Text>? = none,
-  look: Look,
-  // The clock that this entry's times were read from.
-  clock: MachineClock,
-  // An entry with this is only about the watcher. Its look has no changes, and is kept out of the
-  // boots' evidence. It never adds to a silence, but it can interrupt one or take back a blackout.
-  note: Note? = none,
-}
-
-pub type Note =
-  | started    // It started at the look's time, and the machine has been down since the last entry.
-  | following  // It's following the folder, and can read what this look could.
-  | away       // It has stopped following, or can't see the folder. With `logger`, it's the latter.
-
-Entry is Json { is_saved = true }
 
 // A line before the end is damaged or missing, or the file isn't a journal at all.
 pub data Damaged { line: Int }
@@ -46,8 +24,8 @@ const checksum_size = 8
 
 fn checksum(body: [u8]) -> Text { Int(crc.crc32(0, body)).hex(checksum_size) }
 
-fn Entry.line(self) -> Text {
-  body = json.encode(self)
+fn line_of(entry: Entry) -> Text {
+  body = entry.encode()
   "{checksum(body)} {body}\n"
 }
 
@@ -76,18 +54,17 @@ fn has_second_entry(bytes: [u8]) -> Bool {
   })
 
   // The newline before it may be what's damaged.
-  starts_a_line or ["logger", "quiet_at", "look"].any(field => rest.contains(" \{\"{field}\":"))
+  starts_a_line or entries.opening_fields.any(field => rest.contains(" \{\"{field}\":"))
 }
 
 // Visits each entry in the first `size` bytes, with its line number, and returns where the last one
 // ends. What's after that has to be something that a crash could have left.
 fn each_entry<E>(file: io.File, size: Size, visit: fn(Entry, Int) fails E) -> Size {
-  var reader = file.reader(), end: Size = 0, entries = 0
+  var reader = file.reader(), end: Size = 0, count = 0
   while reader.read_until('\n') is some(line) and end + line.size < size {
     body = intact_body(line) else break
-    entries += 1
-    entry = json.decode_saved<Entry>(body) catch _ { fail Damaged { line: entries } }
-    visit(entry, entries)
+    count += 1
+    visit(entries.decode(body) else fail Damaged { line: count }, count)
     end += line.size + 1
   }
 
@@ -95,8 +72,8 @@ fn each_entry<E>(file: io.File, size: Size, visit: fn(Entry, Int) fails E) -> Si
   rest = file.read_exact(end, size - end) else return end
 
   // A crash can only tear one entry, since each is synced before the next is added.
-  is_journal = entries > 0 or is_unfinished_entry(rest)
-  if not is_journal or has_second_entry(rest) { fail Damaged { line: entries + 1 } }
+  is_journal = count > 0 or is_unfinished_entry(rest)
+  if not is_journal or has_second_entry(rest) { fail Damaged { line: count + 1 } }
   end
 }
 
@@ -115,8 +92,8 @@ type State {
 fn State.learn_from(edit self, entry: Entry, line: Int) -> Bool {
   is_corrected = @corrections.would_add(entry.clock, entry.look.began) is not none
   @corrections.note(line, entry.clock, entry.look.began)
-  if entry.logger is some(logger) { @coverage.set_pattern(line, logger.files) }
-  was_left_out = entry.note is none and @coverage.note(entry.look)
+  if entry.settings() is some(logger) { @coverage.set_pattern(line, logger.files) }
+  was_left_out = not entry.is_note() and @coverage.note(entry.look)
   was_garbled = @stamps.note(line, entry.look.changes, @history.logger)
   is_corrected or was_left_out or was_garbled
 }
@@ -127,23 +104,36 @@ fn State.apply(edit self, entry: Entry) {
     @history.leave_out(files)
   }
 
-  shift = @corrections.shift_at(@entries)
-  if entry.note is some(note) { return @add_note(note, entry, shift) }
-  @last_look_entry = @entries
+  if not entry.is_note() { @last_look_entry = @entries }
+  if entry.quiet_look() is some(quiet) { @add_look(@understood(quiet)) }
 
-  // Only a watcher's first look has this, so what the one before it noted no longer holds.
-  if entry.logger is not none {
-    @history.note_away()
-    @away_since = none
+  look = @understood(entry.look)
+  if entry.is_note() { @history.take_back_at(look.ended) }
+  match entry.kind {
+    :first_look(_, _) => {
+      @history.note_away()  // What the watcher before it noted no longer holds.
+      @away_since = none
+      @add_look(look)
+    }
+    :later_look(_) => {
+      @note_return(look.began)
+      @add_look(look)
+    }
+    :failed_look(_) => {
+      @away_since = look.began
+      @history.note_failed_look(look)
+    }
+    :started =>
+      @history.note_start(Start { machine: entry.clock.started + @shift(), watcher: look.began })
+    :following => {
+      @note_return(look.began)
+      @history.note_following(look)
+    }
+    :away => {
+      @away_since = look.began
+      @history.note_away()
+    }
   }
-
-  if entry.quiet_at is some(time) {
-    unread = entry.quiet_unread else []
-    @add_look(Look { began: time, ended: time, is_partial: not unread.is_empty(), unread }, shift)
-  }
-
-  @note_return(entry.look.began + shift)
-  @add_look(entry.look, shift)
 }
 
 // A watcher that's stopping, or has to take a look again, takes one this soon after its note.
@@ -156,33 +146,18 @@ fn State.note_return(edit self, time: Time) {
   }
 }
 
-fn State.add_look(edit self, saved: Look, shift: Int) {
-  look = @understood(saved, shift)
+fn State.add_look(edit self, look: Look) {
   bad_lines = @stamps.garbled_at(@entries, @history.logger)
   @history.add(look, bad_lines) catch card.DoesNotFit {} { fail Damaged { line: @entries } }
 }
 
-fn State.add_note(edit self, note: Note, entry: Entry, shift: Int) {
-  look = @understood(entry.look, shift)
-  @history.take_back_at(look.ended)
-  match note {
-    :started =>
-      @history.note_start(Start { machine: entry.clock.started + shift, watcher: look.began })
-    :following => {
-      @note_return(look.began)
-      @history.note_following(look)
-    }
-    :away => {
-      @away_since = look.began
-      @history.note_away()
-      if entry.logger is not none { @history.note_failed_look(look) }
-    }
-  }
-}
+// What to add to the latest entry's times, by the date that's now believed.
+fn State.shift(self) -> Int { @corrections.shift_at(@entries) }
 
-// A saved look, by the pattern and the date that are now believed.
-fn State.understood(self, saved: Look, shift: Int) -> Look {
+// A look of that entry's, by the pattern and the date that are now believed.
+fn State.understood(self, saved: Look) -> Look {
   var look = saved.limited_to(@history.logger.files)
+  shift = @shift()
   look.began += shift
   look.ended += shift
   look
@@ -200,7 +175,7 @@ fn replay(file: io.File, new_logger: fn(Logger) -> Logger) -> (State, Size) {
   }
 
   end = each_entry(file, file.size(), (entry, line) => {
-    logger = entry.logger else logger
+    if entry.settings() is some(settings) { logger = settings }
     _ = state.learn_from(entry, line)
   })
 
@@ -258,14 +233,15 @@ pub fn Journal.followed_by(self) -> MachineClock? {
   if @state.history.presence.is_following { @state.corrections.last } else { none }
 }
 
-// Saves an entry, and only then adds it to the history.
-pub fn Journal.add(edit self, entry: Entry) {
+// Saves an entry, and only then adds it to the history, just as it will be read back.
+pub fn Journal.add(edit self, unsaved: Entry) {
   claim before io.Appender.sync(_) { io.Appender.add returned _ }
   claim before History.add(_, _, _) { io.Appender.sync returned _ }
 
-  @log.add(entry.line())
+  @log.add(line_of(unsaved))
   @log.sync()
-  @saved_logger = entry.logger else @saved_logger
+  entry = unsaved.as_saved()
+  if entry.settings() is some(settings) { @saved_logger = settings }
   if @state.learn_from(entry, @state.entries + 1) {
     logger = @state.history.logger
     @state = replay(@log.file, _ => logger).0

@@ -3,8 +3,10 @@ import system { FakeDisk, FakeLog }
 import zone
 import ./card { Change }
 import ./diary
+import ./entries { Kind }
 import ./export
 import ./household { Habits, Story }
+import ./looks { Sight }
 import ./names { Pattern }
 import ./periods { Period }
 import ./printed
@@ -16,13 +18,24 @@ const path = "diary/journal"
 
 fn open() -> Journal { Journal.open("diary", logger => logger) }
 
+fn quiet_at(time: Int) -> Look { Look { began: time, ended: time } }
+
+// The same entry, as the first that a watcher with these settings saves.
+fn as_first(entry: Entry, settings: Logger = Logger {}) -> Entry {
+  Entry { ..entry, kind: :first_look(settings, entry.quiet_look()) }
+}
+
 // The look that finds a boot's line of this number. Each line has 11 bytes.
 fn finding(number: Int) -> Entry {
   time = 1_000_000 + number * 60_000
   added = "{(number * 60).zero_pad(5)},grid\n"
   changes: List<Change> = [Change { name: "1", kept: number * 11, added, modified: time }]
   look = Look { began: time, ended: time, changes }
-  Entry { quiet_at: time - 1000, look, clock: MachineClock { boot_id: "a", started: 0 } }
+  Entry {
+    kind: :later_look(quiet_at(time - 1000)),
+    look,
+    clock: MachineClock { boot_id: "a", started: 0 },
+  }
 }
 
 fn save_three() {
@@ -40,8 +53,8 @@ test "the history reads back as the watcher had it" {
 
 test "the last description of the logger counts" {
   var journal = open()
-  journal.add(Entry { ..finding(0), logger: Logger { slack: 1000 } })
-  journal.add(Entry { ..finding(1), logger: Logger { slack: 9000 } })
+  journal.add(as_first(finding(0), Logger { slack: 1000 }))
+  journal.add(as_first(finding(1), Logger { slack: 9000 }))
   journal.add(finding(2))
   expect read("diary").logger.slack == 9000
 }
@@ -77,7 +90,7 @@ test "damage to the last two entries isn't taken for one torn entry" {
 
 test "a damaged newline doesn't make the last two entries one torn entry" {
   save_three()
-  Fs.files[path][finding(0).line().size + finding(1).line().size - 1] ^= 1
+  Fs.files[path][line_of(finding(0)).size + line_of(finding(1)).size - 1] ^= 1
   before = copy Fs.files[path]
   expect open() fails Damaged { line: 2 }
   expect Fs.files[path] == before
@@ -91,8 +104,8 @@ test "someone's own file named journal is refused, and left as it is" {
 }
 
 test "whichever byte is damaged, opening cuts off no more than the last entry" {
-  earlier = finding(0).line() + finding(1).line()
-  var damaged = (earlier + finding(2).line()).into_bytes()
+  earlier = line_of(finding(0)) + line_of(finding(1))
+  var damaged = (earlier + line_of(finding(2))).into_bytes()
   damaged[each(0..damaged.size)] = each(0, '\n', 'a')
   Fs.files[path] = damaged
   _ = open() catch Damaged { .. } {}
@@ -107,10 +120,10 @@ test "opening changes no file of lines that the watcher didn't write" (text: Tex
 
 test "wherever a crash cuts an entry short, the watcher starts with those before it" {
   saved = each(0, 1)
-  torn = finding(saved).line()
+  torn = line_of(finding(saved))
   kept = each(0..torn.size)
   zeros = "\0".repeat(each(0, torn.size - kept))
-  Fs.files[path] = concat([finding(0).line().repeat(saved), torn[..kept], zeros])
+  Fs.files[path] = concat([line_of(finding(0)).repeat(saved), torn[..kept], zeros])
 
   var journal = open()
   journal.add(finding(saved))
@@ -118,7 +131,7 @@ test "wherever a crash cuts an entry short, the watcher starts with those before
 }
 
 test "a missing entry is refused" {
-  Fs.files[path] = (finding(0).line() + finding(2).line()).into_bytes()
+  Fs.files[path] = (line_of(finding(0)) + line_of(finding(2))).into_bytes()
   expect read("diary") fails Damaged { line: 2 }
 }
 
@@ -128,8 +141,8 @@ test "only one watcher can have the journal" {
 }
 
 // A note at this time, from a run of the machine that began at `started`.
-fn noting(note: Note, time: Int, boot_id: Str = "a", started: Int = 0) -> Entry {
-  Entry { note, look: Look { began: time, ended: time }, clock: MachineClock { boot_id, started } }
+fn noting(kind: Kind, time: Int, boot_id: Str = "a", started: Int = 0) -> Entry {
+  Entry { kind, look: quiet_at(time), clock: MachineClock { boot_id, started } }
 }
 
 // Saves three lines that a watcher followed. The last is found at 1,120 s.
@@ -153,7 +166,7 @@ test "the notes show an outage, and change nothing else" {
 test "both ends of an outage follow a correction of the date" {
   var journal = follow_three()
   clock = MachineClock { boot_id: "a", started: 70_000 }
-  journal.add(Entry { look: Look { began: 1_200_000, ended: 1_200_000 }, clock })
+  journal.add(Entry { kind: :later_look(none), look: quiet_at(1_200_000), clock })
   journal.add(noting(:started, 35_000, "b", started: 0))
   expect journal.history().presence.outages == []
 
@@ -163,15 +176,18 @@ test "both ends of an outage follow a correction of the date" {
 
 test "a watcher that saves no notes isn't taken to be following" {
   var journal = follow_three()
-  journal.add(Entry { ..finding(3), logger: Logger {} })
+  journal.add(as_first(finding(3)))
   journal.add(noting(:started, 5_035_000, "b", started: 5_000_000))
   expect journal.history().presence.outages == []
 }
 
 // A look that finds nothing, at this second.
 fn quiet(second: Int) -> Entry {
-  look = Look { began: second * 1000, ended: second * 1000 }
-  Entry { look, clock: MachineClock { boot_id: "a", started: 0 } }
+  Entry {
+    kind: :later_look(none),
+    look: quiet_at(second * 1000),
+    clock: MachineClock { boot_id: "a", started: 0 },
+  }
 }
 
 fn dark_seconds() -> List<(Int, Int)> {
@@ -184,7 +200,11 @@ test "an older build's journal shows no blackout while its watcher had lost the 
   journal.add(noting(:away, 2_001_000))
 
   // After a short while it only noted that it was following again.
-  journal.add(each(noting(:following, 2_200_000), Entry { ..quiet(2200), quiet_at: 2_000_000 }))
+  journal.add(each(noting(:following, 2_200_000), Entry {
+    ..quiet(2200),
+    kind: :later_look(quiet_at(2_000_000)),
+  }))
+
   for second in [2200, 3000] { journal.add(quiet(second)) }
   expect dark_seconds() == [(1215, 1905), (2295, 2905)]
 }
@@ -193,7 +213,7 @@ test "a watcher that's stopped and started again doesn't interrupt a blackout" {
   var journal = follow_three()
   journal.add(noting(:away, 2_000_000))
   journal.add(quiet(2001))
-  journal.add(Entry { ..quiet(3000), logger: Logger {} })
+  journal.add(as_first(quiet(3000)))
   expect dark_seconds() == [(1215, 2905)]
 }
 
@@ -210,17 +230,15 @@ fn Journal.look_at(edit self, folder: Folder, locked: [Text], time: Int) -> List
   listed = folder.keys().filter(name => names.matches(logger.files, name))
   readable = listed.filter(name => not locked.has(name))
   changes = readable.filter_map(name => known.change_to(name, folder[name].0, folder[name].1))
-  is_missing = known.is_missing_from(listed)
-  unread = listed.filter(name => locked.has(name) and not is_missing)
-  look = Look {
-    began: time,
-    ended: time,
-    changes,
-    is_partial: is_missing or not unread.is_empty(),
-    unread,
-  }
+  unread = listed.filter(name => locked.has(name))
+  sight: Sight = if known.is_missing_from(listed) { :no_file } else { :all_but(unread) }
+  look = Look { began: time, ended: time, changes, sight }
+  @add(Entry {
+    kind: :first_look(logger, none),
+    look,
+    clock: MachineClock { boot_id: "a", started: 0 },
+  })
 
-  @add(Entry { logger, look, clock: MachineClock { boot_id: "a", started: 0 } })
   readable.flat_map(
     name => folder[name].0.lines().filter(line => line[0].is_digit()).map(line => copy line)
   )

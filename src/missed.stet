@@ -1,7 +1,7 @@
 // The logger's files that the looks have missed. One is unread if it couldn't be read, left out if
 // the pattern of the time didn't match it, and gone if it has had readings and isn't there.
 import ./evidence { Time, long_ago }
-import ./history { Look }
+import ./looks { Look }
 
 pub type MissedFiles {
   // Any line that's found from now on arrived after this, unless its file is in `unread`.
@@ -41,7 +41,7 @@ pub fn MissedFiles.last_read_of(self, name: Str) -> Time? {
 
 // Whether the latest look could read all of the logger's files.
 pub fn MissedFiles.is_whole(self, latest: Look) -> Bool {
-  not latest.is_partial and @left_out.is_empty() and @awaited.is_empty()
+  not latest.is_partial() and @left_out.is_empty() and @awaited.is_empty()
 }
 
 // The logs that were there at the latest look, and aren't among the files that are present.
@@ -85,7 +85,7 @@ pub fn MissedFiles.add_look(edit self, look: Look, has_news: Bool, has_boot: Boo
   }
 
   if not look.saw_no_file() {
-    @unread = Map.of(look.unread, name => (name, @as_unread(name, has_news)))
+    @unread = Map.of(look.unread(), name => (name, @as_unread(name, has_news)))
     if has_boot { @last_read = look.began } else { @last_empty_look = look.began }
   }
 

@@ -1,6 +1,6 @@
 import ./boots { Logger }
 import ./dating
-import ./history { Look }
+import ./looks { Look }
 import ./presence { Start }
 
 // Looks at a logger with one file, at the given second.

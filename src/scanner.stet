@@ -3,7 +3,7 @@ import io
 import ./card { Card, Change }
 import ./clocks { MachineClock }
 import ./evidence { Time }
-import ./history { Look }
+import ./looks { Look, Sight }
 import ./missed { MissedFiles }
 import ./names { Pattern }
 import ./readings
@@ -66,10 +66,13 @@ pub fn Scanner.scan(edit self, known: Card, missed: MissedFiles, clock: MachineC
     }
   }
 
-  is_card_missing = known.is_missing_from(listing.keys())
-  is_partial = is_card_missing or unreadable is not none
-  unread: List<Text> = if is_card_missing { [] } else { failed.keys() }
-  look = Look { began, ended: clock.now(), is_partial, unread }
+  sight: Sight = if known.is_missing_from(listing.keys()) {
+    :no_file
+  } else {
+    :all_but(failed.keys())
+  }
+
+  look = Look { began, ended: clock.now(), sight }
   trouble: Trouble? = if unreadable is some(e) {
     :unreadable(e)
   } else if @files is some(pattern) and listing.is_empty() and @has_other_files() {

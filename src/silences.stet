@@ -2,7 +2,7 @@
 // have been off.
 import ./boots { Boot, Logger, Silence }
 import ./evidence { Slack, Time }
-import ./history { Look }
+import ./looks { Look }
 import ./periods { Period, are_apart, is_in_any }
 
 // The silence that no reading has ended yet.

@@ -1,6 +1,6 @@
 import ./boots { Logger }
 import ./dating
-import ./history { Look }
+import ./looks { Look }
 import ./household { Habits }
 
 const hour = 3_600_000

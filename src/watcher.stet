@@ -5,9 +5,10 @@ import tasks
 import zone { Zone }
 import ./clocks { MachineClock }
 import ./diary
+import ./entries { Entry, Kind }
 import ./evidence { Time }
-import ./history { Look }
-import ./journal { Entry, Journal, Note }
+import ./looks { Look }
+import ./journal { Journal }
 import ./names { Pattern }
 import ./scanner { Scan, Scanner, Trouble }
 
@@ -154,12 +155,15 @@ fn Watcher.look(edit self, must_save: Bool) -> Bool {
   }
 
   // The machine can go down at any moment, so the journal always has to say what can be read.
-  has_other_unread = replace(edit @unread, look.unread) != look.unread
+  has_other_unread = replace(edit @unread, copy look.unread()) != look.unread()
   if must_save or is_due or correction is not none or has_other_unread or @has_news(look) {
-    logger = if @saved_at is none { some(@journal.history().logger) } else { none }
-    quiet = @quiet.take()
-    quiet_unread = if quiet is some(last) and last.is_partial { some(last.unread) } else { none }
-    @journal.add(Entry { logger, quiet_at: quiet?.began, quiet_unread, look, clock: scan.clock })
+    kind: Kind = if @saved_at is none {
+      :first_look(@journal.history().logger, @quiet.take())
+    } else {
+      :later_look(@quiet.take())
+    }
+
+    @journal.add(Entry { kind, look, clock: scan.clock })
     @saved_at = Clock.monotonic()
     @is_diary_stale = true
   } else if not look.saw_no_file() {
@@ -196,14 +200,17 @@ fn Watcher.note_failed_look(edit self, look: Look, clock: MachineClock) {
   if not (is_corrected or @journal.has_new_logger() or @has_news(look)) { return @note_away() }
 
   // A blackout can last until the last look that saw the files.
-  if @quiet.take() is some(quiet) { @journal.add(Entry { look: quiet, clock }) }
+  if @quiet.take() is some(quiet) {
+    @journal.add(Entry { kind: :later_look(none), look: quiet, clock })
+  }
+
   logger = @journal.history().logger
-  @journal.add(Entry { note: :away, logger, look, clock })
+  @journal.add(Entry { kind: :failed_look(logger), look, clock })
   @is_diary_stale = true
 }
 
-fn Watcher.add_note(edit self, note: Note, look: Look, clock: MachineClock) {
-  @journal.add(Entry { note, look, clock })
+fn Watcher.add_note(edit self, kind: Kind, look: Look, clock: MachineClock) {
+  @journal.add(Entry { kind, look, clock })
 }
 
 fn Watcher.note_trouble(edit self, trouble: Trouble?) {
