@@ -94,6 +94,9 @@ pub fn History.note_failed_look(edit self, look: Look) {
   @silence.interrupt()
 }
 
+// Keeps any blackout from reaching back past this point.
+pub fn History.interrupt_silence(edit self) { @silence.interrupt() }
+
 pub fn History.note_start(edit self, start: Start) {
   @presence.note_start(start, @look_dates.furthest, @logger)
 }

@@ -10,6 +10,7 @@ import ./entries { Entry }
 import ./evidence { Time }
 import ./history { History }
 import ./looks { Look }
+import ./older_builds { LostFolderGuess }
 import ./presence { Start }
 import ./stamps { Stamps }
 
@@ -85,7 +86,7 @@ type State {
   stamps: Stamps,
   entries: Int = 0,
   last_look_entry: Int = 0,  // the number of the last that isn't a note
-  away_since: Time? = none,  // when the watcher noted that it was away, if it hasn't looked since
+  older_builds: LostFolderGuess = LostFolderGuess(),
 }
 
 // Notes what an entry says of the entries before it, and returns whether that changes any of them.
@@ -108,41 +109,21 @@ fn State.apply(edit self, entry: Entry) {
   if entry.quiet_look() is some(quiet) { @add_look(@understood(quiet)) }
 
   look = @understood(entry.look)
+  if @older_builds.was_lost_until(entry.kind, look.began) { @history.interrupt_silence() }
   if entry.is_note() { @history.take_back_at(look.ended) }
   match entry.kind {
     :first_look(_, _) => {
       @history.note_away()  // What the watcher before it noted no longer holds.
-      @away_since = none
       @add_look(look)
     }
-    :later_look(_) => {
-      @note_return(look.began)
-      @add_look(look)
+    :later_look(_) => @add_look(look)
+    :failed_look(_) => @history.note_failed_look(look)
+    :started => {
+      machine = entry.clock.started + @shift()
+      @history.note_start(Start { machine, watcher: look.began })
     }
-    :failed_look(_) => {
-      @away_since = look.began
-      @history.note_failed_look(look)
-    }
-    :started =>
-      @history.note_start(Start { machine: entry.clock.started + @shift(), watcher: look.began })
-    :following => {
-      @note_return(look.began)
-      @history.note_following(look)
-    }
-    :away => {
-      @away_since = look.began
-      @history.note_away()
-    }
-  }
-}
-
-// A watcher that's stopping, or has to take a look again, takes one this soon after its note.
-const longest_pause = 10_000
-
-// Builds from before `Look.gone` only noted that they were away when they lost the folder.
-fn State.note_return(edit self, time: Time) {
-  if @away_since.take() is some(since) and time - since > longest_pause {
-    @history.note_failed_look(Look.blind(since))
+    :following => @history.note_following(look)
+    :away => @history.note_away()
   }
 }
 
