@@ -90,7 +90,7 @@ fn watch(options: Watch, local: Zone) -> u8 {
   }
 
   var follower = Watcher(folders, local, opened)
-  follower.note_start(start_delay)
+  follower.save_start(start_delay)
   if options.once {
     follower.look_once()
     return if follower.trouble is none { 0 } else { 1 }

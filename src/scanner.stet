@@ -46,65 +46,94 @@ pub data Scan {
   look: Look,
   clock: MachineClock,  // the one that the look's times are by
   trouble: Trouble?,
-  is_outdated: Bool = false,  // whether the folder is known to have changed since
 }
 
-// Returns how the folder differs from `known`, which has to take in the changes before the next
-// call. Returns none if the folder changed meanwhile, since files read at different moments could
-// show a later line without an earlier one. For the same reason, it returns none to give a file
-// that has just failed a second chance. But if the next try finds that some of the readings have
-// gone, it returns what this one found.
-pub fn Scanner.scan(edit self, known: Card, missed: MissedFiles, clock: MachineClock) -> Scan? {
-  earlier = @put_off.take().map(last => last.scan.with_changes(last.files, known))
-  began = clock.now()
-  listing = @list()
-  var unreadable: io.Error? = none, failed = Set<Text>()
-  for name, details in listing {
-    @read_if_changed(name, details) catch e {
-      unreadable = e
-      failed.add(name)
-    }
+pub type Outcome =
+  | settled(Scan)
+  // The look has to be taken again, since files read at different moments could show a later line
+  // without an earlier one.
+  | unsettled
+  // The same, but this is what the try before found. It can't wait, since some of its readings have
+  // gone from the folder.
+  | salvaged(Scan)
+  | failed(Scan)  // The folder itself couldn't be read, so all its logs have gone.
+
+// One time through the folder.
+data Pass { began: Time, ended: Time, listing: Listing, failed: Set<Text>, last_error: io.Error? }
+
+// Finds how the folder differs from `known` and `missed`, which have to take in any scan that's
+// returned before the next call.
+pub fn Scanner.scan(edit self, known: Card, missed: MissedFiles, clock: MachineClock) -> Outcome {
+  @try_folder(known, missed, clock) catch e {
+    look = Look { ..Look.blind(clock.now()), gone: missed.newly_gone(known.logs(), present: []) }
+    :failed(Scan { look, clock, trouble: :unreadable(e) })
   }
+}
 
-  sight: Sight = if known.is_missing_from(listing.keys()) {
-    :no_file
-  } else {
-    :all_but(failed.keys())
-  }
-
-  look = Look { began, ended: clock.now(), sight }
-  trouble: Trouble? = if unreadable is some(e) {
-    :unreadable(e)
-  } else if @files is some(pattern) and listing.is_empty() and @has_other_files() {
-    :no_match(pattern)
-  } else {
-    none
-  }
-
-  var scan = Scan { look, clock, trouble }.with_changes(@unreported, known)
-
-  // A file that has gone since an earlier try read it is left for the next look to miss. Otherwise
-  // its own last readings would seem to have been found after it went.
-  present = listing.keys() + @unreported.keys()
-  (scan.look.gone, scan.look.back) =
-    (missed.newly_gone(known.logs(), present), missed.newly_back(present))
+fn Scanner.try_folder(edit self, known: Card, missed: MissedFiles, clock: MachineClock) -> Outcome {
+  earlier = @put_off.take().map(last => last.rescan(known))
+  pass = @read_files(clock)
+  scan = Scan { look: @look_of(pass, known, missed), clock, trouble: @trouble_in(pass) }
   if earlier is some(found) and has_lost_readings(found.look, scan.look) {
     @put_off = Try { scan, files: copy @unreported }
-    return Scan { ..found, is_outdated: true }
+    return :salvaged(found)
   }
 
-  has_changes = not scan.look.changes.is_empty()
-  has_just_failed = not @failed.has_all(failed)
-  is_quiet = not has_changes and unreadable is none
-  if (has_changes and has_just_failed) or (not is_quiet and has_changed(listing, @list(), failed)) {
-    @failed.add_all(failed)
+  if @needs_another_try(pass, has_changes: not scan.look.changes.is_empty()) {
+    @failed.add_all(pass.failed)
     @put_off = Try { scan, files: copy @unreported }
-    return none
+    return :unsettled
   }
 
   @unreported = Map()
-  @failed = failed
-  scan
+  @failed = pass.failed
+  :settled(scan)
+}
+
+// It leaves what it reads in `unreported`.
+fn Scanner.read_files(edit self, clock: MachineClock) -> Pass {
+  began = clock.now()
+  listing = @list()
+  var failed = Set<Text>(), last_error: io.Error? = none
+  for name, details in listing {
+    @read_if_changed(name, details) catch e {
+      failed.add(name)
+      last_error = e
+    }
+  }
+
+  Pass { began, ended: clock.now(), listing, failed, last_error }
+}
+
+fn Scanner.look_of(self, pass: Pass, known: Card, missed: MissedFiles) -> Look {
+  listed = pass.listing.keys()
+  sight: Sight = if known.is_missing_from(listed) { :no_file } else { :all_but(pass.failed.keys()) }
+
+  // A file that has gone since an earlier try read it is left for the next look to miss. Otherwise
+  // its own last readings would seem to have been found after it went.
+  present = listed + @unreported.keys()
+  Look {
+    began: pass.began,
+    ended: pass.ended,
+    changes: changes_in(@unreported, known),
+    sight,
+    gone: missed.newly_gone(known.logs(), present),
+    back: missed.newly_back(present),
+  }
+}
+
+fn Scanner.trouble_in(self, pass: Pass) -> Trouble? {
+  if pass.last_error is some(e) { return :unreadable(e) }
+  pattern = try @files
+  if pass.listing.is_empty() and @has_other_files() { :no_match(pattern) } else { none }
+}
+
+fn Scanner.needs_another_try(self, pass: Pass, has_changes: Bool) -> Bool {
+  // A file that has just failed gets a second chance before the others' lines overtake its own.
+  if has_changes and not @failed.has_all(pass.failed) { return true }
+
+  is_quiet = not has_changes and pass.failed.is_empty()
+  not is_quiet and has_changed(pass.listing, @list(), pass.failed)
 }
 
 // A look says nothing of the files that it couldn't read, so their changes don't hold up the
@@ -117,9 +146,13 @@ fn has_changed(before: Listing, after: Listing, unread: Set<Text>) -> Bool {
   })
 }
 
-fn Scan.with_changes(self, files: Map<Text, Contents>, known: Card) -> Scan {
-  changes = files.filter_map((name, file) => known.change_to(name, file.bytes, file.modified))
-  Scan { ..self, look: Look { ..@look, changes } }
+fn changes_in(files: Map<Text, Contents>, known: Card) -> List<Change> {
+  files.filter_map((name, file) => known.change_to(name, file.bytes, file.modified))
+}
+
+// Its scan, with the changes from what's known by now.
+fn Try.rescan(self, known: Card) -> Scan {
+  Scan { ..@scan, look: Look { ..@scan.look, changes: changes_in(@files, known) } }
 }
 
 fn has_lost_readings(earlier: Look, later: Look) -> Bool {

@@ -24,7 +24,9 @@ fn LogFile.save(self, number: Int) {
 }
 
 fn Scanner.try_once(edit self, known: Card) -> Scan? {
-  @scan(known, MissedFiles(), MachineClock { boot_id: "a", started: 0 })
+  outcome = @scan(known, MissedFiles(), MachineClock { boot_id: "a", started: 0 })
+  expect outcome is not :failed(_)
+  if outcome is :settled(scan) | :salvaged(scan) { scan } else { none }
 }
 
 test "every line that any try could read is reported, and only once" (steps: List<Step>) {

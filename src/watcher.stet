@@ -3,6 +3,7 @@ import file_watch { TreeWatch }
 import io
 import tasks
 import zone { Zone }
+import ./boots { Logger }
 import ./clocks { MachineClock }
 import ./diary
 import ./entries { Entry, Kind }
@@ -53,18 +54,18 @@ pub fn Watcher.new(folders: Folders, local: Zone, take opened: Journal) -> Watch
   }
 }
 
-// Notes how long after its machine the watcher started, if that went down while being followed.
-pub fn Watcher.note_start(edit self, delay: Int) {
+// Saves how long after its machine the watcher started, if that went down while being followed.
+pub fn Watcher.save_start(edit self, delay: Int) {
   earlier = @journal.followed_by() else return
   if earlier.boot_id == @boot_id { return }
   clock = @read_clock()
-  @add_note(:started, Look.blind(clock.started + delay), clock)
+  @save(:started, Look.blind(clock.started + delay), clock)
 }
 
 // Follows the folder until the task is canceled. It waits for a folder that it can't read, and only
 // fails if it can't add to the journal.
 pub fn Watcher.follow(edit self) {
-  files = copy @journal.history().logger.files
+  files = copy @settings().files
   var watch: TreeWatch? = none
   @is_following = true
   while not tasks.is_canceled() {
@@ -111,7 +112,7 @@ fn wait_for_change(edit watch: TreeWatch?, files: Pattern?) {
 pub fn Watcher.look_once(edit self) {
   // This comes first, since a machine that's shutting down may not let the look finish.
   @is_following = false
-  @note_away()
+  @save_away()
 
   while not @look(must_save: true) { _ = tasks.sleep(settle_time) }
   @write_diary()
@@ -124,54 +125,63 @@ fn Watcher.write_diary(edit self) {
   io.save("{@folders.diary}/diary.txt", text)
 }
 
-// Returns false if the folder changed during the look, which then has to be taken again.
+// Returns false if the look has to be taken again.
 fn Watcher.look(edit self, must_save: Bool) -> Bool {
   clock = @read_clock()
-  scan = @scanner.scan(@journal.history().card, @journal.history().missed, clock) catch e {
-    gone = @journal.history().missed.newly_gone(@journal.history().card.logs(), present: [])
-    failed = Look { ..Look.blind(clock.now()), gone }
-    if not @journal.would_revise_looks(clock, failed.began) {
-      @note_trouble(:unreadable(e))
-      @note_failed_look(failed, clock)
-      return true
-    }
-
-    // There's nothing to save of the folder, but a new date or option mustn't be forgotten.
-    some(Scan { look: failed, clock, trouble: :unreadable(e) })
-  } else {
-    @note_away()  // A file that never rests can keep the logger's lines from being saved.
-    return false
+  outcome = @scanner.scan(@journal.history().card, @journal.history().missed, clock)
+  match outcome {
+    :settled(scan) | :salvaged(scan) => @take_in(scan, must_save)
+    :failed(scan) => @take_in_failure(scan, must_save)
+    :unsettled => @save_away()  // A file that never rests can keep any lines from being saved.
   }
 
-  @note_trouble(scan.trouble)
-  look = scan.look
-  is_due = @saved_at is not some(time) or (Clock.monotonic() - time).ms() >= heartbeat
-  correction = @journal.correction(scan.clock, look.began)
-  if correction is some(by) {
-    Log.line(
-      "the clock was moved by {Duration.from_ms(by)}, and so are the times since the machine started"
-    )
-    @quiet = none  // It's by the old clock.
-  }
+  outcome is :settled(_) | :failed(_)
+}
 
-  // The machine can go down at any moment, so the journal always has to say what can be read.
-  has_other_unread = replace(edit @unread, copy look.unread()) != look.unread()
-  if must_save or is_due or correction is not none or has_other_unread or @has_news(look) {
-    kind: Kind = if @saved_at is none {
-      :first_look(@journal.history().logger, @quiet.take())
-    } else {
-      :later_look(@quiet.take())
-    }
-
-    @journal.add(Entry { kind, look, clock: scan.clock })
-    @saved_at = Clock.monotonic()
-    @is_diary_stale = true
+fn Watcher.take_in(edit self, scan: Scan, must_save: Bool) {
+  (look, clock) = (scan.look, scan.clock)
+  @log_trouble(scan.trouble)
+  is_corrected = @allow_for_new_date(scan)
+  if must_save or is_corrected or @is_worth_saving(look) {
+    @save_look(look, clock)
   } else if not look.saw_no_file() {
     @quiet = look
   }
 
-  if look.saw_no_file() { @note_away() } else if @is_following { @note_following(look, scan.clock) }
-  not scan.is_outdated
+  @unread = look.unread()
+  if look.saw_no_file() { @save_away() } else if @is_following { @save_following(look, clock) }
+}
+
+// There's nothing to save of the folder's files, but a new date or option mustn't be forgotten.
+fn Watcher.take_in_failure(edit self, scan: Scan, must_save: Bool) {
+  (look, clock) = (scan.look, scan.clock)
+  if @journal.would_revise_looks(clock, look.began) { return @take_in(scan, must_save) }
+
+  // One that revises no look can still move an outage, or have it counted.
+  @log_trouble(scan.trouble)
+  is_corrected = @journal.correction(clock, look.began) is not none
+  if is_corrected or @journal.has_new_logger() or @has_news(look) {
+    @save_failed_look(look, clock)
+  } else {
+    @save_away()
+  }
+}
+
+// Returns whether the machine's date has been moved since the last entry.
+fn Watcher.allow_for_new_date(edit self, scan: Scan) -> Bool {
+  by = @journal.correction(scan.clock, scan.look.began) else return false
+  Log.line(
+    "the clock was moved by {Duration.from_ms(by)}, and so are the times since the machine started"
+  )
+  @quiet = none  // It's by the old clock.
+  true
+}
+
+fn Watcher.is_worth_saving(self, look: Look) -> Bool {
+  is_due = @saved_at is not some(time) or (Clock.monotonic() - time).ms() >= heartbeat
+
+  // The machine can go down at any moment, so the journal always has to say what can be read.
+  is_due or look.unread() != @unread or @has_news(look)
 }
 
 // Whether the history would be wrong without this look.
@@ -184,36 +194,38 @@ fn Watcher.read_clock(self) -> MachineClock {
   MachineClock { boot_id: @boot_id, started: clocks.machine_started() }
 }
 
-fn Watcher.note_following(edit self, look: Look, clock: MachineClock) {
-  if @journal.history().presence.is_following { return }
-  @add_note(:following, Look { ..look, changes: [], gone: [], back: [] }, clock)
-}
-
-// It keeps to the last entry's clock, and leaves any new date for a look to find.
-fn Watcher.note_away(edit self) {
-  if @journal.followed_by() is some(clock) { @add_note(:away, Look.blind(clock.now()), clock) }
-}
-
-// A new date or option is saved too, since it can move an outage or have it counted.
-fn Watcher.note_failed_look(edit self, look: Look, clock: MachineClock) {
-  is_corrected = @journal.correction(clock, look.began) is not none
-  if not (is_corrected or @journal.has_new_logger() or @has_news(look)) { return @note_away() }
-
-  // A blackout can last until the last look that saw the files.
-  if @quiet.take() is some(quiet) {
-    @journal.add(Entry { kind: :later_look(none), look: quiet, clock })
-  }
-
-  logger = @journal.history().logger
-  @journal.add(Entry { kind: :failed_look(logger), look, clock })
+fn Watcher.save_look(edit self, look: Look, clock: MachineClock) {
+  quiet = @quiet.take()
+  is_first = @saved_at is none
+  @save(if is_first { :first_look(@settings(), quiet) } else { :later_look(quiet) }, look, clock)
+  @saved_at = Clock.monotonic()
   @is_diary_stale = true
 }
 
-fn Watcher.add_note(edit self, kind: Kind, look: Look, clock: MachineClock) {
+fn Watcher.save_failed_look(edit self, look: Look, clock: MachineClock) {
+  // A blackout can last until the last look that saw the files.
+  if @quiet.take() is some(quiet) { @save(:later_look(none), quiet, clock) }
+  @save(:failed_look(@settings()), look, clock)
+  @is_diary_stale = true
+}
+
+fn Watcher.save_following(edit self, look: Look, clock: MachineClock) {
+  if @journal.history().presence.is_following { return }
+  @save(:following, Look { began: look.began, ended: look.ended, sight: look.sight }, clock)
+}
+
+// It keeps to the last entry's clock, and leaves any new date for a look to find.
+fn Watcher.save_away(edit self) {
+  if @journal.followed_by() is some(clock) { @save(:away, Look.blind(clock.now()), clock) }
+}
+
+fn Watcher.save(edit self, take kind: Kind, look: Look, clock: MachineClock) {
   @journal.add(Entry { kind, look, clock })
 }
 
-fn Watcher.note_trouble(edit self, trouble: Trouble?) {
+fn Watcher.settings(self) -> read Logger { @journal.history().logger }
+
+fn Watcher.log_trouble(edit self, trouble: Trouble?) {
   if trouble == @trouble { return }
   @trouble = trouble
   if trouble is some(found) { Log.line("{found}") } else { Log.line("all can be read again") }
