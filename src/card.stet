@@ -28,16 +28,16 @@ type File {
   name: Text,
   text: Text = "",  // only whole lines
   readings: List<Reading> = [],
-  bad_lines: List<Size> = [],  // where those with a garbled stamp start. They aren't in `readings`.
+  bad_stamps: List<Size> = [],  // where the lines with one start. They aren't in `readings`.
   modified: Time = 0,
   is_log: Bool = false,  // whether it has ever had a reading
   set_aside: Size = 0,   // how many of its first readings no run may have
 }
 
 pub type Card {
-  files: List<File> = [],  // in the order that a boot writes them
-  pub readonly unreadable_lines: Int = 0,
-  pub readonly bad_stamps: List<Reading> = [],  // every reading whose stamp was garbled
+  files: List<File> = [],                       // in the order that a boot writes them
+  pub readonly junk_lines: Int = 0,             // how many have been found that aren't readings
+  pub readonly bad_stamps: List<Reading> = [],  // every reading that has had one
 }
 
 pub fn Card.new() -> Card { Card {} }
@@ -137,14 +137,14 @@ fn shared_lines_size(a: Str, b: Str) -> Size {
 pub data DoesNotFit {}
 
 // Returns where the change's new readings begin, if it has any.
-pub fn Card.apply(edit self, change: Change, bad_lines: Set<LineStart> = Set()) -> Position? {
+pub fn Card.apply(edit self, change: Change, bad_stamps: Set<LineStart> = Set()) -> Position? {
   at = @find_or_add(change.name)
   edit file = @files[at]
   if change.kept != file.text.size {
     file.text = file.text.slice(0, change.kept) else fail DoesNotFit {}
-    file.bad_lines.retain(start => start < change.kept)
+    file.bad_stamps.retain(start => start < change.kept)
     file.readings.truncate(
-      file.text.lines().count(line => readings.is_reading(line)) - file.bad_lines.size
+      file.text.lines().count(line => readings.is_reading(line)) - file.bad_stamps.size
     )
     file.set_aside = min(file.set_aside, file.readings.size)
   }
@@ -154,12 +154,12 @@ pub fn Card.apply(edit self, change: Change, bad_lines: Set<LineStart> = Set()) 
   file.modified = change.modified
   for (start, line) in change.lines() {
     reading = readings.parse(line) else {
-      if not line.is_blank() { @unreadable_lines += 1 }
+      if not line.is_blank() { @junk_lines += 1 }
       continue
     }
 
-    if bad_lines.has(LineStart { file: change.name, at: start }) {
-      file.bad_lines.push(start)
+    if bad_stamps.has(LineStart { file: change.name, at: start }) {
+      file.bad_stamps.push(start)
       @bad_stamps.push(reading)
     } else {
       file.readings.push(reading)

@@ -26,10 +26,10 @@ test "a line is only taken once it's whole" {
   expect card.change_to("1", "0,grid\n60,grid", 0) is none
 }
 
-test "a header is counted as unreadable, and a blank line isn't" {
+test "a header is counted as junk, and a blank line isn't" {
   var card = Card.new()
   _ = card.see([("1", "time,source\r\n\r\n0,grid\r\n")])
-  expect card.unreadable_lines == 1
+  expect card.junk_lines == 1
 }
 
 test "a file that has lost its end isn't news, unless it has been written since" {
@@ -39,7 +39,7 @@ test "a file that has lost its end isn't news, unless it has been written since"
   expect card.see([("1", "0,grid\n")], 900) == [Position { file: "1", index: 0 }]
 }
 
-test "a garbled stamp stays out of a file that loses its end, and is listed once" {
+test "a bad stamp stays out of a file that loses its end, and is listed once" {
   (kept, left) = each((7, "[[0, 180]]"), (16, "[[0, 180]]"), (25, "[[0, 120, 180]]"))
   var card = Card.new()
   first = Change {

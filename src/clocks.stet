@@ -63,7 +63,7 @@ pub fn Corrections.would_add(self, clock: MachineClock, now: Time) -> Int? {
 }
 
 // The readings' numbers have to rise.
-pub fn Corrections.note(edit self, number: Int, clock: MachineClock, now: Time) {
+pub fn Corrections.add(edit self, number: Int, clock: MachineClock, now: Time) {
   if @would_add(clock, now) is some(by) {
     @found.push(Correction { from: @first_of_run, before: number, by })
   }
@@ -83,7 +83,7 @@ test "a correction reaches back to the machine's start, and drift isn't one" {
   var corrections = Corrections.new()
   seen = [("a", 0), ("b", 500_000), ("b", 900_000), ("b", 902_000), ("b", 802_000), ("c", 0)]
   for number, (boot_id, started) in seen {
-    corrections.note(number, MachineClock { boot_id, started }, now: started + 86_400_000)
+    corrections.add(number, MachineClock { boot_id, started }, now: started + 86_400_000)
   }
 
   expect List.filled_by(6, number => corrections.shift_at(number))
@@ -94,7 +94,7 @@ test "a reading's shift doesn't take longer to find as other runs' corrections p
   var corrections = Corrections.new()
   for number in 0..1_000_000 {
     clock = MachineClock { boot_id: "{number / 2}", started: number % 2 * 90_000 }
-    corrections.note(number, clock, now: 100_000)
+    corrections.add(number, clock, now: 100_000)
   }
 
   for number in 0..1_000_000 {

@@ -4,45 +4,45 @@ import ./looks { Look }
 import ./names { Pattern }
 
 pub type Coverage {
-  periods: List<Period> = [Period { files: none, first_look: 0 }],
-  // Each file that any look has found, and the first period in which it may have been there.
+  stints: List<Stint> = [Stint { files: none, first_look: 0 }],
+  // Each file that any look has found, and the first stint in which it may have been there.
   there_since: Map<Text, Size> = Map(),
 }
 
 // Looks in a row that had one pattern.
-data Period { files: Pattern?, first_look: Int, saw_folder: Bool = false }
+data Stint { files: Pattern?, first_look: Int, saw_folder: Bool = false }
 
 pub fn Coverage.new() -> Coverage { Coverage {} }
 
 // Takes the looks from this number on to have this pattern. The numbers have to rise.
 pub fn Coverage.set_pattern(edit self, number: Int, files: Pattern?) {
-  if @periods.last()?.files != files { @periods.push(Period { files, first_look: number }) }
+  if @stints.last()?.files != files { @stints.push(Stint { files, first_look: number }) }
 }
 
 // Returns whether it finds a file that earlier looks turn out to have left out.
-pub fn Coverage.note(edit self, look: Look) -> Bool {
+pub fn Coverage.add(edit self, look: Look) -> Bool {
   var was_left_out = false
   for name in look.changes.map(change => change.name) + look.unread() {
     if @there_since.has(name) { continue }
-    last_missing = @periods.find_last_where(period => period.saw_folder and period.covers(name))
+    last_missing = @stints.find_last_where(stint => stint.saw_folder and stint.covers(name))
     since = last_missing.map(at => at + 1) else 0
     @there_since[name] = since
-    if @periods[since..].any(period => not period.covers(name)) { was_left_out = true }
+    if @stints[since..].any(stint => not stint.covers(name)) { was_left_out = true }
   }
 
-  if not look.saw_no_file() { @periods[@periods.size - 1].saw_folder = true }
+  if not look.saw_no_file() { @stints[@stints.size - 1].saw_folder = true }
   was_left_out
 }
 
-fn Period.covers(self, name: Str) -> Bool { names.matches(@files, name) }
+fn Stint.covers(self, name: Str) -> Bool { names.matches(@files, name) }
 
 // If the pattern changed at the look of this number, returns the `wanted` files that it left out.
 pub fn Coverage.left_out_from(self, number: Int, wanted: Pattern?) -> List<Text>? {
-  at = @periods.partition_point(period => period.first_look < number)
-  period = try @periods.get(at)
-  if period.first_look != number { return none }
+  at = @stints.partition_point(stint => stint.first_look < number)
+  stint = try @stints.get(at)
+  if stint.first_look != number { return none }
   @there_since.filter_map((name, since) => {
-    is_left_out = since <= at and names.matches(wanted, name) and not period.covers(name)
+    is_left_out = since <= at and names.matches(wanted, name) and not stint.covers(name)
     if is_left_out { some(copy name) } else { none }
   })
 }

@@ -30,57 +30,58 @@ fn certain_overlap(period: Period, spell: Spell, start: Range) -> Int {
   )
 }
 
-pub data Entry { boot: DatedBoot, spell: Spell }
+// A spell, with the boot that gives it true times.
+pub data TimedSpell { boot: DatedBoot, spell: Spell }
 
 // Whether its boot's likeliest start is a possible one, and it's guessed to last as long as it's
 // known to have.
-spec fn Entry.has_sound_guesses(self) -> Bool {
+spec fn TimedSpell.has_sound_guesses(self) -> Bool {
   @boot.start.has(@boot.likeliest) and @spell.to <= @spell.until
 }
 
 // Lengths of time are in milliseconds.
 pub type Day {
   pub readonly date: Date,
-  pub readonly period: Period,             // It stops at the last look, if that was on this day.
-  pub readonly entries: List<Entry> = [],  // the spells that are likeliest to be on this day
-  blackouts: List<Period> = [],
+  pub readonly period: Period,  // It stops at the last look, if that was on this day.
+  pub readonly spells: List<TimedSpell> = [],  // the spells that are likeliest to be on this day
+  dark_times: List<Period> = [],  // the blackouts and the outages that are counted
 }
 
 pub spec fn Day.has_sound_guesses(self) -> Bool {
-  every entry in @entries { entry.has_sound_guesses() }
+  every timed in @spells { timed.has_sound_guesses() }
 }
 
-spec fn Day.dark_time(self) -> Int {
-  @blackouts.sum(blackout => shared_time(@period, blackout.from, blackout.to))
+spec fn Day.dark_length(self) -> Int {
+  @dark_times.sum(dark => shared_time(@period, dark.from, dark.to))
 }
 
-spec fn Entry.time_in(self, period: Period, start: Int) -> Int {
+spec fn TimedSpell.time_in(self, period: Period, start: Int) -> Int {
   shared_time(period, start + @spell.from, start + @spell.to)
 }
 
 spec fn Day.certain_time(self, source: Source) -> Int {
-  @entries.sum(entry => if entry.spell.source == source {
+  @spells.sum(timed => if timed.spell.source == source {
     min(
-      entry.time_in(@period, entry.boot.start.earliest),
-      entry.time_in(@period, entry.boot.start.latest),
+      timed.time_in(@period, timed.boot.start.earliest),
+      timed.time_in(@period, timed.boot.start.latest),
     )
   } else {
     0
   })
 }
 
-pub fn Day.blackout(self) -> Int {
-  claim result == @dark_time()
+pub fn Day.no_power(self) -> Int {
+  claim result == @dark_length()
 
-  @blackouts.sum(blackout => @period.overlap(blackout.from, blackout.to))
+  @dark_times.sum(dark => @period.overlap(dark.from, dark.to))
 }
 
 // The time that this source had on this day, wherever in their ranges the boots started.
 pub fn Day.at_least(self, source: Source) -> Int {
   claim result == @certain_time(source)
 
-  @entries.sum(entry => if entry.spell.source == source {
-    certain_overlap(@period, entry.spell, entry.boot.start)
+  @spells.sum(timed => if timed.spell.source == source {
+    certain_overlap(@period, timed.spell, timed.boot.start)
   } else {
     0
   })
@@ -89,10 +90,10 @@ pub fn Day.at_least(self, source: Source) -> Int {
 pub fn Day.likeliest(self, source: Source) -> Int {
   claim if @has_sound_guesses() { @certain_time(source) <= result }
 
-  @entries.filter(entry => entry.spell.source == source).sum(entry => {
+  @spells.filter(timed => timed.spell.source == source).sum(timed => {
     @period.overlap(
-      entry.boot.likeliest + entry.spell.from,
-      entry.boot.likeliest + entry.spell.until,
+      timed.boot.likeliest + timed.spell.from,
+      timed.boot.likeliest + timed.spell.until,
     )
   })
 }
@@ -101,15 +102,15 @@ pub fn Day.likeliest(self, source: Source) -> Int {
 // without a trace while the watcher is away.
 pub fn Day.generator_at_most(self) -> Int {
   spec left =
-    @period.to - @period.from - @certain_time(:grid) - @certain_time(:battery) - @dark_time()
+    @period.to - @period.from - @certain_time(:grid) - @certain_time(:battery) - @dark_length()
   claim result >= 0 and result >= left
 
   // It's no more than that, unless the likeliest time is.
   claim result == left or result == @likeliest(:generator)
 
-  not_ruled_out = @period.length() - @at_least(:grid) - @at_least(:battery) - @blackout()
+  not_ruled_out = @period.length() - @at_least(:grid) - @at_least(:battery) - @no_power()
 
-  // Evidence that's contradictory can put a spell inside a blackout.
+  // Evidence that's contradictory can put a spell inside a dark time.
   max(not_ruled_out, @likeliest(:generator))
 }
 
@@ -129,27 +130,27 @@ pub fn Day.generator_hours(self) -> Hours {
   }
 }
 
-// The time that no spell or blackout is likeliest to cover.
+// The time that no spell or dark time is likeliest to cover.
 pub fn Day.unaccounted(self) -> Int {
   logged = Source.all.sum(source => @likeliest(source))
-  max(@period.length() - logged - @blackout(), 0)
+  max(@period.length() - logged - @no_power(), 0)
 }
 
 // Whether one spell ends before the other begins.
-spec fn Entry.is_before(self, other: Entry) -> Bool {
+spec fn TimedSpell.is_before(self, other: TimedSpell) -> Bool {
   @boot.position < other.boot.position
     or (@boot.position == other.boot.position and @spell.to <= other.spell.from)
 }
 
 // Whether the spells are in order, with none twice.
-spec fn are_in_turn(entries: [Entry]) -> Bool {
-  every i in 0..entries.size {
-    every j in i + 1..entries.size { entries[i].is_before(entries[j]) }
+spec fn are_in_turn(timed_spells: [TimedSpell]) -> Bool {
+  every i in 0..timed_spells.size {
+    every j in i + 1..timed_spells.size { timed_spells[i].is_before(timed_spells[j]) }
   }
 }
 
 // Whether its boot's readings show all of this spell.
-spec fn Entry.is_shown_by(self, history: History) -> Bool {
+spec fn TimedSpell.is_shown_by(self, history: History) -> Bool {
   boot = history.boots().get(@boot.position) else return false
   boot.readings[0].uptime
       <= @spell.from
@@ -163,36 +164,38 @@ spec fn Entry.is_shown_by(self, history: History) -> Bool {
     }
 }
 
-fn entries_of(history: History, dates: [DatedBoot]) -> List<Entry> {
+fn timed_spells_of(history: History, dates: [DatedBoot]) -> List<TimedSpell> {
   claim if are_in_order(dates) { are_in_turn(result) }
-  claim every entry in result { dates.has(entry.boot) and entry.is_shown_by(history) }
+  claim every timed in result { dates.has(timed.boot) and timed.is_shown_by(history) }
 
-  var entries = List<Entry>()
+  var timed_spells = List<TimedSpell>()
   for at, boot in dates {
-    invariant every entry in entries { dates[..at].has(entry.boot) and entry.is_shown_by(history) }
+    invariant every timed in timed_spells {
+      dates[..at].has(timed.boot) and timed.is_shown_by(history)
+    }
 
     found = spells.spells_of(history.boots()[boot.position].readings, history.logger.longest_gap())
-    entries.append(found.map(spell => Entry { boot, spell }))
+    timed_spells.append(found.map(spell => TimedSpell { boot, spell }))
   }
 
-  entries
+  timed_spells
 }
 
-spec fn is_blackout_of(history: History, dates: [DatedBoot], blackout: Period) -> Bool {
-  if outages.dark_times(history, dates) returns all { all.has(blackout) }
+spec fn is_dark_time_of(history: History, dates: [DatedBoot], dark: Period) -> Bool {
+  if outages.dark_times(history, dates) returns all { all.has(dark) }
 }
 
 // Returns the days on which anything is known, in order.
 pub fn days_of(history: History, dates: [DatedBoot], local: Zone) -> List<Day> {
-  // No day makes up a spell or a blackout, or counts one twice.
+  // No day makes up a spell or a dark time, or counts one twice.
   claim every day in result {
-    (if are_in_order(dates) { are_in_turn(day.entries) })
-      and every entry in day.entries { dates.has(entry.boot) and entry.is_shown_by(history) }
+    (if are_in_order(dates) { are_in_turn(day.spells) })
+      and every timed in day.spells { dates.has(timed.boot) and timed.is_shown_by(history) }
   }
 
   claim every day in result {
-    are_apart(day.blackouts)
-      and every blackout in day.blackouts { is_blackout_of(history, dates, blackout) }
+    are_apart(day.dark_times)
+      and every dark in day.dark_times { is_dark_time_of(history, dates, dark) }
   }
 
   claim if every dated in dates { dated.start.has(dated.likeliest) } {
@@ -200,8 +203,8 @@ pub fn days_of(history: History, dates: [DatedBoot], local: Zone) -> List<Day> {
   }
 
   var calendar = Calendar { local, furthest_look: history.look_dates.furthest else return [] }
-  calendar.add_entries(entries_of(history, dates))
-  calendar.add_blackouts(outages.dark_times(history, dates))
+  calendar.add_spells(timed_spells_of(history, dates))
+  calendar.add_dark_times(outages.dark_times(history, dates))
   calendar.days.values().sorted_by(day => day.date.day_number())
 }
 
@@ -211,7 +214,7 @@ pub spec fn time_on(source: Source?, power: fn(Int) -> Source?, from: Int, to: I
 }
 
 // Whether the dated boots could have started at these times, which are by position, and the house
-// have run on `power`, given the readings and the blackouts.
+// have run on `power`, given the readings and the dark times.
 pub spec fn could_have_happened(
   history: History,
   dates: [DatedBoot],
@@ -235,9 +238,9 @@ pub spec fn could_have_happened(
         }
       }
     }
-    and every blackout: Period {
-      if is_blackout_of(history, dates, blackout) {
-        every time in blackout.from..blackout.to { power(time) is none }
+    and every dark: Period {
+      if is_dark_time_of(history, dates, dark) {
+        every time in dark.from..dark.to { power(time) is none }
       }
     }
 }
@@ -288,7 +291,7 @@ fn Calendar.open_days(edit self, from: Time, to: Time) -> List<Date> {
   }
 
   claim every date, day in @days {
-    (old @days).get(date) == day or (day.entries.is_empty() and day.blackouts.is_empty())
+    (old @days).get(date) == day or (day.spells.is_empty() and day.dark_times.is_empty())
   }
 
   dates = @date_of(from).through(@date_of(to))
@@ -301,64 +304,62 @@ fn Calendar.open_days(edit self, from: Time, to: Time) -> List<Date> {
   dates
 }
 
-fn Calendar.add_entries(edit self, entries: [Entry]) {
+fn Calendar.add_spells(edit self, timed_spells: [TimedSpell]) {
   proved require @days.is_empty()
   claim every _, day in @days {
-    (if are_in_turn(entries) { are_in_turn(day.entries) })
-      and day.blackouts.is_empty()
-      and every entry in day.entries { entries.has(entry) }
+    (if are_in_turn(timed_spells) { are_in_turn(day.spells) })
+      and day.dark_times.is_empty()
+      and every timed in day.spells { timed_spells.has(timed) }
   }
 
-  for at, entry in entries {
+  for at, timed in timed_spells {
     invariant every _, day in @days {
-      (if are_in_turn(entries) { are_in_turn(day.entries) })
-        and day.blackouts.is_empty()
-        and every added in day.entries { entries[..at].has(added) }
+      (if are_in_turn(timed_spells) { are_in_turn(day.spells) })
+        and day.dark_times.is_empty()
+        and every added in day.spells { timed_spells[..at].has(added) }
     }
 
-    start = entry.boot.likeliest
-    dates = @open_days(start + entry.spell.from, start + entry.spell.until)
+    start = timed.boot.likeliest
+    dates = @open_days(start + timed.spell.from, start + timed.spell.until)
     spec before = @days
     for done, date in dates {
       invariant every key, day in @days {
         before.get(key) is some(was)
-          and day.blackouts == was.blackouts
-          and day.entries
-            == if dates[..done].has(key) { was.entries + [entry] } else { was.entries }
+          and day.dark_times == was.dark_times
+          and day.spells == if dates[..done].has(key) { was.spells + [timed] } else { was.spells }
       }
 
-      @days[date].entries.push(entry)
+      @days[date].spells.push(timed)
     }
   }
 }
 
-fn Calendar.add_blackouts(edit self, blackouts: [Period]) {
-  proved require are_apart(blackouts) and every _, day in @days { day.blackouts.is_empty() }
+fn Calendar.add_dark_times(edit self, dark_times: [Period]) {
+  proved require are_apart(dark_times) and every _, day in @days { day.dark_times.is_empty() }
   claim every date, day in @days {
-    (day.entries.is_empty() or ((old @days).get(date) is some(was) and day.entries == was.entries))
-      and are_apart(day.blackouts)
-      and every blackout in day.blackouts { blackouts.has(blackout) }
+    (day.spells.is_empty() or ((old @days).get(date) is some(was) and day.spells == was.spells))
+      and are_apart(day.dark_times)
+      and every dark in day.dark_times { dark_times.has(dark) }
   }
 
-  for at, blackout in blackouts {
+  for at, dark in dark_times {
     invariant every date, day in @days {
-      (day.entries.is_empty()
-          or ((old @days).get(date) is some(was) and day.entries == was.entries))
-        and are_apart(day.blackouts)
-        and every added in day.blackouts { blackouts[..at].has(added) }
+      (day.spells.is_empty() or ((old @days).get(date) is some(was) and day.spells == was.spells))
+        and are_apart(day.dark_times)
+        and every added in day.dark_times { dark_times[..at].has(added) }
     }
 
-    dates = @open_days(blackout.from, blackout.to)
+    dates = @open_days(dark.from, dark.to)
     spec before = @days
     for done, date in dates {
       invariant every key, day in @days {
         before.get(key) is some(was)
-          and day.entries == was.entries
-          and day.blackouts
-            == if dates[..done].has(key) { was.blackouts + [blackout] } else { was.blackouts }
+          and day.spells == was.spells
+          and day.dark_times
+            == if dates[..done].has(key) { was.dark_times + [dark] } else { was.dark_times }
       }
 
-      @days[date].blackouts.push(blackout)
+      @days[date].dark_times.push(dark)
     }
   }
 }

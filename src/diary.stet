@@ -5,7 +5,7 @@ import unicode
 import zone { Zone }
 import ./boots { Boot }
 import ./dating { DatedBoot }
-import ./days { Day, Entry, Hours }
+import ./days { Day, Hours, TimedSpell }
 import ./evidence { Time }
 import ./export { round_down, round_up }
 import ./history { History }
@@ -85,10 +85,10 @@ fn warnings(history: History, dates: [DatedBoot], local: Zone) -> List<Text> {
     )
   }
 
-  garbled = history.card.bad_stamps.size
-  if garbled > 0 {
+  bad_stamps = history.card.bad_stamps.size
+  if bad_stamps > 0 {
     found.push(
-      "{garbled.with_noun("reading", "readings")} had a stamp out of order, and counted toward no day."
+      "{bad_stamps.with_noun("reading", "readings")} had a stamp out of order, and counted toward no day."
     )
   }
 
@@ -99,9 +99,9 @@ fn warnings(history: History, dates: [DatedBoot], local: Zone) -> List<Text> {
     )
   }
 
-  unreadable = history.card.unreadable_lines
-  if unreadable > 0 {
-    found.push("{unreadable.with_noun("line wasn't", "lines weren't")} in the form SECONDS,SOURCE.")
+  junk = history.card.junk_lines
+  if junk > 0 {
+    found.push("{junk.with_noun("line wasn't", "lines weren't")} in the form SECONDS,SOURCE.")
   }
 
   found
@@ -162,17 +162,17 @@ fn day_text(day: Day, counted: [Period], local: Zone) -> Text {
   """
     {local.format("%A %F", Moment.from_ms(day.period.from))}
       {generator_text(day.generator_hours())}
-      Grid {about(day.likeliest(:grid))}, battery {about(day.likeliest(:battery))}, no power {about(day.blackout())}, no record {about(day.unaccounted())}
+      Grid {about(day.likeliest(:grid))}, battery {about(day.likeliest(:battery))}, no power {about(day.no_power())}, no record {about(day.unaccounted())}
     {day_rows(day, counted, local)}
     """
 }
 
 // The spells' table, with the day's outages among its rows. Those leave its columns as they are.
 fn day_rows(day: Day, counted: [Period], local: Zone) -> Text {
-  spells = table(day.entries.map(entry => entry_row(entry, day, local)), "    ").lines()
+  spells = table(day.spells.map(timed => spell_row(timed, day, local)), "    ").lines()
   var rows = List<(Int, Text)>()
-  for at, entry in day.entries {
-    rows.push((entry.boot.time_of(entry.spell.from).likeliest, "{spells[at]}\n"))
+  for at, timed in day.spells {
+    rows.push((timed.boot.time_of(timed.spell.from).likeliest, "{spells[at]}\n"))
   }
 
   for outage in counted {
@@ -184,14 +184,14 @@ fn day_rows(day: Day, counted: [Period], local: Zone) -> Text {
   rows.sorted_by(row => row.0).map(row => row.1).join("")
 }
 
-fn entry_row(entry: Entry, day: Day, local: Zone) -> List<Text> {
-  from = time_on(day, entry.boot.time_of(entry.spell.from).likeliest, local)
-  until = time_on(day, entry.boot.time_of(entry.spell.until).likeliest, local)
+fn spell_row(timed: TimedSpell, day: Day, local: Zone) -> List<Text> {
+  from = time_on(day, timed.boot.time_of(timed.spell.from).likeliest, local)
+  until = time_on(day, timed.boot.time_of(timed.spell.until).likeliest, local)
   [
-    "{entry.spell.source}",
+    "{timed.spell.source}",
     "{from} to {until}",
-    error_range(entry.boot),
-    "boot {entry.boot.position + 1}",
+    error_range(timed.boot),
+    "boot {timed.boot.position + 1}",
   ]
 }
 

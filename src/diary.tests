@@ -185,11 +185,11 @@ fn expect_sane_hours(steps: [Step]) {
         }
 
         history.add(look)
-        history.note_following(look)
+        history.set_following(look)
       }
       :lose_power(seconds) => {
         now += Int(seconds) * 1000
-        history.note_start(Start { machine: now, watcher: now })
+        history.add_start(Start { machine: now, watcher: now })
       }
     }
   }
@@ -244,11 +244,11 @@ test "an outage stands just until a later look is dated inside it" (
   for (hours, has_start, has_look) in [(i8(0), false, true)] + steps {
     now += Int(hours) * 3600
     time = midnight + now * 1000
-    if has_start { history.note_start(Start { machine: time, watcher: time }) }
+    if has_start { history.add_start(Start { machine: time, watcher: time }) }
     if has_look {
       standing = without_any_at(history.presence.outages, now)
       history.look_at(now, "0,grid\n")
-      history.note_following(Look { began: time, ended: time })
+      history.set_following(Look { began: time, ended: time })
       expect history.presence.outages == standing
     }
   }

@@ -80,15 +80,15 @@ pub fn History.leave_out(edit self, files: [Text]) {
 }
 
 // Takes the watcher to be following from this look on. Nothing else is learned from the look.
-pub fn History.note_following(edit self, look: Look) {
+pub fn History.set_following(edit self, look: Look) {
   @presence.set_following(true)
-  @presence.note_look(look.ended, @missed.is_whole(look))
+  @presence.set_last_look(look.ended, @missed.is_whole(look))
 }
 
-pub fn History.note_away(edit self) { @presence.set_following(false) }
+pub fn History.set_away(edit self) { @presence.set_following(false) }
 
 // Takes the folder to have been out of reach at this look. Nothing is learned from its date.
-pub fn History.note_failed_look(edit self, look: Look) {
+pub fn History.add_failed_look(edit self, look: Look) {
   @presence.set_following(false)
   @missed.add_gone(look)
   @silence.interrupt()
@@ -97,12 +97,12 @@ pub fn History.note_failed_look(edit self, look: Look) {
 // Keeps any blackout from reaching back past this point.
 pub fn History.interrupt_silence(edit self) { @silence.interrupt() }
 
-pub fn History.note_start(edit self, start: Start) {
-  @presence.note_start(start, @look_dates.furthest, @logger)
+pub fn History.add_start(edit self, start: Start) {
+  @presence.add_start(start, @look_dates.furthest, @logger)
 }
 
-// `bad_lines` are those of its new lines whose stamps are garbled.
-pub fn History.add(edit self, look: Look, bad_lines: Set<LineStart> = Set()) {
+// `bad_stamps` says which of its new lines have one.
+pub fn History.add(edit self, look: Look, bad_stamps: Set<LineStart> = Set()) {
   // No look takes a reading away, whatever has become of its file.
   claim every reading: Reading {
     copies_of(reading, @joiner.boots) >= copies_of(reading, old @joiner.boots)
@@ -174,7 +174,7 @@ pub fn History.add(edit self, look: Look, bad_lines: Set<LineStart> = Set()) {
   @look_dates.add(look.began, look.ended, @logger.slack)
 
   // New lines are dated by what the earlier looks missed, so `missed` hears of this one afterward.
-  has_news = @add_changes(look, bad_lines)
+  has_news = @add_changes(look, bad_stamps)
   has_boot = not @joiner.boots.is_empty()
   has_lost_file = @missed.add_look(look, has_news, has_boot)
   is_whole = @missed.is_whole(look)
@@ -183,14 +183,14 @@ pub fn History.add(edit self, look: Look, bad_lines: Set<LineStart> = Set()) {
   is_sound = is_whole and has_boot and not is_behind
   @silence.add_look(look, has_news, is_sound, @logger)
 
-  if has_news or not look.saw_no_file() { @presence.note_folder(has_lost_file) }
-  @presence.note_look(look.ended, is_whole)
+  if has_news or not look.saw_no_file() { @presence.check_last_outage(has_lost_file) }
+  @presence.set_last_look(look.ended, is_whole)
 }
 
 // Puts the look's changes on the card, and their readings in boots. Returns whether any of those is
 // newer than all that were found before.
-fn History.add_changes(edit self, look: Look, bad_lines: Set<LineStart>) -> Bool {
-  news = @apply_changes(look, bad_lines)
+fn History.add_changes(edit self, look: Look, bad_stamps: Set<LineStart>) -> Bool {
+  news = @apply_changes(look, bad_stamps)
   if news.is_empty() { return false }
 
   finder = RunFinder(@card, @missed, look.unread(), @logger.longest_gap())
@@ -199,13 +199,13 @@ fn History.add_changes(edit self, look: Look, bad_lines: Set<LineStart>) -> Bool
 }
 
 // Returns where the new readings begin, apart from those that are out of turn.
-fn History.apply_changes(edit self, look: Look, bad_lines: Set<LineStart>) -> List<Position> {
+fn History.apply_changes(edit self, look: Look, bad_stamps: Set<LineStart>) -> List<Position> {
   claim @joiner.boots == old @joiner.boots and @silence == old @silence
 
   @card.add_names(look.unread())
   var found = List<Position>()
   for change in look.changes {
-    if @card.apply(change, bad_lines) is some(position) { found.push(position) }
+    if @card.apply(change, bad_stamps) is some(position) { found.push(position) }
   }
 
   finder = RunFinder(@card, @missed, look.unread(), @logger.longest_gap())

@@ -190,7 +190,7 @@ test "however much of a file's end turns to junk, the boots stay as they were" (
   expect history.boots() == before
 }
 
-test "a garbled line where two files meet doesn't split their boot, or repeat it" {
+test "a junk line where two files meet doesn't split their boot, or repeat it" {
   var history = watched_boot()
   history.look_at(1250, [("1", lines(0, 2)), ("2", "180,gr#d\n" + lines(4, 4))])
   expect history.summary() == "[0, 1, 2, 4] 994..1005"

@@ -20,7 +20,7 @@ pub data Habits {
   // different stamps in each boot.
   is_uneven: Bool = false,
   opening: Opening = :with_first_line,
-  has_garbled_lines: Bool = false,
+  has_junk_lines: Bool = false,
 }
 
 // When the logger empties a file. If that's ahead of its first reading, a look can come between.
@@ -158,8 +158,8 @@ fn make_writes(
 
       // README.md takes it for granted that no change of source goes unrecorded.
       is_switch = index > 0 and boot.readings[index - 1].source != reading.source
-      is_garbled = habits.has_garbled_lines and not is_switch and rng.chance(0.1)
-      writes.push(if is_garbled { Write { ..write, index: none, text: "#{text}" } } else { write })
+      is_junk = habits.has_junk_lines and not is_switch and rng.chance(0.1)
+      writes.push(if is_junk { Write { ..write, index: none, text: "#{text}" } } else { write })
     }
   }
 

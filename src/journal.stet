@@ -89,14 +89,15 @@ type State {
   older_builds: LostFolderGuess = LostFolderGuess(),
 }
 
-// Notes what an entry says of the entries before it, and returns whether that changes any of them.
+// Takes in what an entry says of the entries before it, and returns whether that changes any of
+// them.
 fn State.learn_from(edit self, entry: Entry, line: Int) -> Bool {
   is_corrected = @corrections.would_add(entry.clock, entry.look.began) is not none
-  @corrections.note(line, entry.clock, entry.look.began)
+  @corrections.add(line, entry.clock, entry.look.began)
   if entry.settings() is some(logger) { @coverage.set_pattern(line, logger.files) }
-  was_left_out = not entry.is_note() and @coverage.note(entry.look)
-  was_garbled = @stamps.note(line, entry.look.changes, @history.logger)
-  is_corrected or was_left_out or was_garbled
+  was_left_out = not entry.is_note() and @coverage.add(entry.look)
+  had_bad_stamp = @stamps.add(line, entry.look.changes, @history.logger)
+  is_corrected or was_left_out or had_bad_stamp
 }
 
 fn State.apply(edit self, entry: Entry) {
@@ -113,23 +114,23 @@ fn State.apply(edit self, entry: Entry) {
   if entry.is_note() { @history.take_back_at(look.ended) }
   match entry.kind {
     :first_look(_, _) => {
-      @history.note_away()  // What the watcher before it noted no longer holds.
+      @history.set_away()  // What the watcher before it noted no longer holds.
       @add_look(look)
     }
     :later_look(_) => @add_look(look)
-    :failed_look(_) => @history.note_failed_look(look)
+    :failed_look(_) => @history.add_failed_look(look)
     :started => {
       machine = entry.clock.started + @shift()
-      @history.note_start(Start { machine, watcher: look.began })
+      @history.add_start(Start { machine, watcher: look.began })
     }
-    :following => @history.note_following(look)
-    :away => @history.note_away()
+    :following => @history.set_following(look)
+    :away => @history.set_away()
   }
 }
 
 fn State.add_look(edit self, look: Look) {
-  bad_lines = @stamps.garbled_at(@entries, @history.logger)
-  @history.add(look, bad_lines) catch card.DoesNotFit {} { fail Damaged { line: @entries } }
+  bad_stamps = @stamps.bad_ones_at(@entries, @history.logger)
+  @history.add(look, bad_stamps) catch card.DoesNotFit {} { fail Damaged { line: @entries } }
 }
 
 // What to add to the latest entry's times, by the date that's now believed.

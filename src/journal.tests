@@ -282,8 +282,8 @@ fn csv_and_diary(history: History) -> (Text, Text) {
 
 // Gives some lines a stamp that isn't between their neighbors'. It only picks those that a look
 // sees with both, and none within two lines of another, whose neighbors would then be in doubt.
-fn garble(story: Story, interval: Int, take rng: random.Rng) -> Map<Text, Text> {
-  var folder = Map<Text, Text>(), garbled = Map<Text, Text>(), tried = Set<Text>()
+fn spoil_stamps(story: Story, interval: Int, take rng: random.Rng) -> Map<Text, Text> {
+  var folder = Map<Text, Text>(), spoiled = Map<Text, Text>(), tried = Set<Text>()
   for (_, event) in story.events {
     if event is :write(name, text, _) { folder[name] = text }
     :look(locked) = event else continue
@@ -292,17 +292,17 @@ fn garble(story: Story, interval: Int, take rng: random.Rng) -> Map<Text, Text> 
       for at in 1..lines.size - 1 {
         if locked.has(name) or not tried.add(lines[at]) or rng.chance(0.7) { continue }
         (before, after) = (stamp_of(lines[at - 1]), stamp_of(lines[at + 1]))
-        is_near_another = lines[max(at - 2, 0)..at].any(line => garbled.has(line))
+        is_near_another = lines[max(at - 2, 0)..at].any(line => spoiled.has(line))
         if is_near_another or (after - before) * 2000 <= 3 * interval { continue }
 
         error = 1 + rng.below(if rng.chance(0.5) { 200 } else { 100_000 })
         stamp = if error <= before and rng.chance(0.5) { before - error } else { after + error }
-        garbled[lines[at]] = "{stamp},{lines[at].cut(',').1 else ""}"
+        spoiled[lines[at]] = "{stamp},{lines[at].cut(',').1 else ""}"
       }
     }
   }
 
-  garbled
+  spoiled
 }
 
 fn stamp_of(line: Str) -> Int {
@@ -326,20 +326,19 @@ fn printed_with(story: Story, interval: Int, replaced: Map<Text, Text>) -> (Text
   csv_and_diary(journal.history())
 }
 
-test "garbled stamps are each listed once, and all else is as if their lines weren't readings" (
+test "bad stamps are each listed once, and all else is as if their lines weren't readings" (
   seed: u32,
   drawn: Habits,
 ) {
   set_time_limit(120s)
-  story =
-    household.story(seed, Habits { ..drawn, has_unique_lines: true, has_garbled_lines: false })
-  garbled = garble(story, drawn.pace.interval, random.new(seed))
-  junk = Map.of(garbled.keys(), line => (line, "#{line}"))
-  (csv, shown) = printed_with(story, drawn.pace.interval, garbled)
+  story = household.story(seed, Habits { ..drawn, has_unique_lines: true, has_junk_lines: false })
+  spoiled = spoil_stamps(story, drawn.pace.interval, random.new(seed))
+  junk = Map.of(spoiled.keys(), line => (line, "#{line}"))
+  (csv, shown) = printed_with(story, drawn.pace.interval, spoiled)
   (junk_csv, junk_shown) = printed_with(story, drawn.pace.interval, junk)
 
   expect csv.starts_with(junk_csv)
-  rows = garbled.values().map(line => ",{line.cut_last(',').0},,,,bad_stamp")
+  rows = spoiled.values().map(line => ",{line.cut_last(',').0},,,,bad_stamp")
   expect csv[junk_csv.size..].lines().sorted().join("\n") == rows.sorted().join("\n")
   expect shown.lines()
       .filter(line => not line.contains("had a stamp out of order"))

@@ -684,7 +684,7 @@ test "a household in which a file is overwritten just after it can be read again
     pace: :hourly,
     has_unreadable_files: true,
     opening: :ahead,
-    has_garbled_lines: true,
+    has_junk_lines: true,
   }
 
   expect_true_diary(60_000, habits, is_following: true)
@@ -2122,7 +2122,7 @@ test "a first boot that's followed on an empty card is dated by its second line"
   })
 }
 
-test "one garbled stamp is set aside, and its boot is dated and counted without it" {
+test "one bad stamp is set aside, and its boot is dated and counted without it" {
   (stamp, is_restarted) = (each(93_600, 36), each(false, true))
   with_tool(() => {
     var process = watch_from_monday(logs_only)
@@ -2150,7 +2150,7 @@ test "one garbled stamp is set aside, and its boot is dated and counted without 
   })
 }
 
-test "a clock that starts over within a file has no garbled stamp" {
+test "a clock that starts over within a file has no bad stamp" {
   with_tool(() => {
     write_file("card/LOG1", lines("grid", 0, 2) + lines("grid", 0, 1))
     look_once()
@@ -2158,8 +2158,8 @@ test "a clock that starts over within a file has no garbled stamp" {
   })
 }
 
-test "a stamp is garbled just if it isn't between neighbors that are two or three steps apart" {
-  (middle, after, is_garbled) = each(
+test "a stamp is bad just if it isn't between neighbors that are two or three steps apart" {
+  (middle, after, is_bad) = each(
     (0, 690, false),
     (0, 691, true),
     (0, 780, true),
@@ -2173,7 +2173,7 @@ test "a stamp is garbled just if it isn't between neighbors that are two or thre
   with_tool(() => {
     write_file("card/LOG1", "600,grid\njunk\n{middle},battery\n{after},grid\n")
     look_once()
-    expect readings().ends_with("\n,{middle},battery,,,,bad_stamp") == is_garbled
+    expect readings().ends_with("\n,{middle},battery,,,,bad_stamp") == is_bad
 
     // The rule follows a new interval.
     look_once("--interval 10m")

@@ -96,7 +96,7 @@ fn unplaced_times(history: History, dates: [DatedBoot]) -> List<Range> {
   found
 }
 
-// All the time that's "no power", with none of it twice.
+// All the time that's "no power": the blackouts and the counted outages, with none of it twice.
 pub fn dark_times(history: History, dates: [DatedBoot]) -> List<Period> {
   claim are_apart(result)
 

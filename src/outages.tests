@@ -9,7 +9,7 @@ fn History.look_at(edit self, second: Int, text: Str) {
   changes = [text].filter_map(contents => @card.change_to("1", contents, 0))
   look = Look { began: time, ended: time, changes }
   @add(look)
-  @note_following(look)
+  @set_following(look)
 }
 
 // The same, for a watcher that also looked a second earlier.
@@ -25,7 +25,7 @@ fn after_outage() -> History {
   var history = History(Logger { same_power: :yes })
   history.watch_at(1000, "", "0,grid\n")
   history.watch_at(1060, "0,grid\n", first_boot)
-  history.note_start(Start { machine: 2_000_000, watcher: 2_000_000 })
+  history.add_start(Start { machine: 2_000_000, watcher: 2_000_000 })
   history
 }
 

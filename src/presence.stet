@@ -25,7 +25,7 @@ pub type Presence {
 
 pub fn Presence.new() -> Presence { Presence {} }
 
-pub fn Presence.note_look(edit self, ended: Time, is_whole: Bool) {
+pub fn Presence.set_last_look(edit self, ended: Time, is_whole: Bool) {
   @last_whole_look = if is_whole { ended } else { none }
 }
 
@@ -44,14 +44,14 @@ pub fn Presence.take_back_at(edit self, time: Time) {
 
 // Takes in a look that could see the logger's folder. A file that has gone since the last one may
 // have had readings from the outage in between.
-pub fn Presence.note_folder(edit self, has_lost_file: Bool) {
+pub fn Presence.check_last_outage(edit self, has_lost_file: Bool) {
   if @unchecked.take() is some(last) and has_lost_file { @outages.retain(outage => outage != last) }
 }
 
 // When a new run of the machine began, and when the watcher first started in it.
 pub data Start { machine: Time, watcher: Time }
 
-pub fn Presence.note_start(edit self, start: Start, furthest_look: Time?, logger: Logger) {
+pub fn Presence.add_start(edit self, start: Start, furthest_look: Time?, logger: Logger) {
   // It adds an outage just if the watcher can vouch for both ends, and they're in order.
   spec to = start.machine - 2 * 60_000
   claim if old @last_whole_look is some(look)

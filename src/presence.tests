@@ -3,13 +3,13 @@ const hour = 3_600_000
 // A watcher that's following, and whose last look ended at time 0.
 fn following() -> Presence {
   var presence = Presence()
-  presence.note_look(0, is_whole: true)
+  presence.set_last_look(0, is_whole: true)
   presence.set_following(true)
   presence
 }
 
 fn outages_after(take presence: Presence, start: Start, furthest_look: Time = 0) -> List<Period> {
-  presence.note_start(start, furthest_look, Logger {})
+  presence.add_start(start, furthest_look, Logger {})
   presence.outages
 }
 
@@ -34,7 +34,7 @@ test "there's no outage after a watcher that stopped, or that couldn't read ever
   if each(false, true) {
     presence.set_following(false)
   } else {
-    presence.note_look(1000, is_whole: false)
+    presence.set_last_look(1000, is_whole: false)
   }
 
   expect outages_after(presence, an_hour_later) == []
@@ -47,6 +47,6 @@ test "an outage can't begin more than the slack before an earlier look" {
 
 test "there's no outage after a run in which the watcher started, but never looked" {
   var presence = following()
-  presence.note_start(an_hour_later, 0, Logger {})
+  presence.add_start(an_hour_later, 0, Logger {})
   expect outages_after(presence, Start { machine: 2 * hour, watcher: 2 * hour }) == presence.outages
 }

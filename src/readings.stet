@@ -20,6 +20,7 @@ pub fn parse(line: Str) -> Reading? {
   Reading { uptime: Int(seconds) * 1000, source }
 }
 
+// Any other line that isn't blank is junk.
 pub fn is_reading(line: Str) -> Bool { parse(line) is not none }
 
 test "a line has whole seconds and a source" {

@@ -147,9 +147,9 @@ fn RunFinder.leads_to(self, first: Str, second: Str) -> Bool {
 
 // Goes back from file `last`, as far as `floor` at most, while each file carries on from the one
 // before it. Files without readings are passed over, and so are missed ones, which may fill a gap
-// of any length. Each garbled line in between may have been a reading, and fills one more step.
+// of any length. Each junk line in between may have been a reading, and fills one more step.
 fn RunFinder.chain_start(self, last: Size, floor: Int) -> Size {
-  var first = last, garbled = 0, has_missed = false
+  var first = last, junk = 0, has_missed = false
   for at in reverse floor..last {
     file = @card.files[at]
     if @is_missed(file) {
@@ -157,24 +157,24 @@ fn RunFinder.chain_start(self, last: Size, floor: Int) -> Size {
       continue
     }
 
-    garbled += file.garbled_at_end()
+    junk += file.junk_at_end()
     if file.readings.is_empty() { continue }
 
-    steps = 1 + garbled + @card.files[first].garbled_at_start()
+    steps = 1 + junk + @card.files[first].junk_at_start()
     allowed_gap = if has_missed { Int.max_value() } else { steps * @longest_gap }
     if not @card.files[first].carries_on_from(file, allowed_gap) { break }
-    (first, garbled, has_missed) = (at, 0, false)
+    (first, junk, has_missed) = (at, 0, false)
   }
 
   first
 }
 
-fn File.garbled_at_start(self) -> Int { count_garbled(@text.lines()) }
+fn File.junk_at_start(self) -> Int { count_junk(@text.lines()) }
 
-fn File.garbled_at_end(self) -> Int { count_garbled(@text.lines().reversed()) }
+fn File.junk_at_end(self) -> Int { count_junk(@text.lines().reversed()) }
 
 // How many lines that aren't blank come before the first reading.
-fn count_garbled(lines: [Str]) -> Int {
+fn count_junk(lines: [Str]) -> Int {
   end = lines.find_where(line => readings.is_reading(line)) else lines.size
   lines[..end].count(line => not line.is_blank())
 }

@@ -1,5 +1,5 @@
-// Which stamps are garbled. That only shows once the next line has come, which may be at any later
-// look, so it's worked out ahead of the history.
+// Finds the bad stamps, which don't fit between their neighbors. That only shows once the next line
+// has come, which may be at any later look, so it's worked out ahead of the history.
 import ./boots { Logger }
 import ./card { Change, LineStart }
 import ./readings { Reading, Uptime }
@@ -7,7 +7,7 @@ import ./readings { Reading, Uptime }
 pub type Stamps {
   // The readings that each file holds.
   files: Map<Text, List<Seen>> = Map(),
-  // By the number of the look that found them. Which are garbled depends on the interval, which can
+  // By the number of the look that found them. Which are bad depends on the interval, which can
   // be changed afterward.
   suspects: Map<Int, List<Suspect>> = Map(),
 }
@@ -18,14 +18,14 @@ data Seen { look: Int, at: Size, uptime: Uptime }
 data Suspect { line: LineStart, rise: Int }
 
 // Whether they have room for just a reading or two between them, as if one boot wrote them all.
-fn Suspect.is_garbled(self, logger: Logger) -> Bool {
+fn Suspect.is_bad(self, logger: Logger) -> Bool {
   logger.longest_gap() < @rise <= 3 * logger.interval
 }
 
 pub fn Stamps.new() -> Stamps { Stamps {} }
 
-// Returns whether the look of this number shows that an earlier one found a garbled stamp.
-pub fn Stamps.note(edit self, number: Int, changes: [Change], logger: Logger) -> Bool {
+// Returns whether the look of this number shows that an earlier one found a bad stamp.
+pub fn Stamps.add(edit self, number: Int, changes: [Change], logger: Logger) -> Bool {
   var revises_earlier = false
   for change in changes {
     edit seen = @files.get_or_insert(change.name, [])
@@ -38,7 +38,7 @@ pub fn Stamps.note(edit self, number: Int, changes: [Change], logger: Logger) ->
           rise: uptime - before.uptime,
         }
 
-        if middle.look < number and suspect.is_garbled(logger) { revises_earlier = true }
+        if middle.look < number and suspect.is_bad(logger) { revises_earlier = true }
         @suspects.get_or_insert(middle.look, []).push(suspect)
       }
 
@@ -49,8 +49,8 @@ pub fn Stamps.note(edit self, number: Int, changes: [Change], logger: Logger) ->
   revises_earlier
 }
 
-// The lines with a garbled stamp that the look of this number found.
-pub fn Stamps.garbled_at(self, number: Int, logger: Logger) -> Set<LineStart> {
+// The lines with a bad stamp that the look of this number found.
+pub fn Stamps.bad_ones_at(self, number: Int, logger: Logger) -> Set<LineStart> {
   found = @suspects.get(number) else return Set()
-  Set.of(found.filter(suspect => suspect.is_garbled(logger)).map(suspect => suspect.line))
+  Set.of(found.filter(suspect => suspect.is_bad(logger)).map(suspect => suspect.line))
 }

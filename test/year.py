@@ -26,7 +26,7 @@ def write_entry(journal, entry):
     journal.write(f"{zlib.crc32(body.encode()):08x} {body}\n")
 
 
-def write_watched_year(path, files=None, garbled_minute=None):
+def write_watched_year(path, files=None, bad_minute=None):
     """Each day has ten hours of grid, a blackout, six hours of generator and another blackout."""
     sizes = {}
     with open(path, "w") as journal:
@@ -34,7 +34,7 @@ def write_watched_year(path, files=None, garbled_minute=None):
             for hour, hours, source in [(1, 10, "grid"), (14, 6, "generator")]:
                 for minute in range(hours * 60 + 1):
                     now = NEW_YEAR + ((day * 24 + hour) * 60 + minute) * MINUTE
-                    stamp = 93600 if minute == garbled_minute else minute * 60
+                    stamp = 93600 if minute == bad_minute else minute * 60
                     name, line = f"LOG{minute // 60}.CSV", f"{stamp},{source}\n"
                     kept = sizes[name] if minute % 60 else 0
                     sizes[name] = kept + len(line)
@@ -62,10 +62,10 @@ assert "363 days\n  Generator 2178h00m (at least 2178h00m, at most 22" in total,
 total = run("total", "--diary", "watched", "--from", "0000-01-01", "--to", "9999-12-31")
 assert "3,652,425 days\n  Generator 2190h00m (at least 2189h59m, at most 8765" in total, total
 
-# Every boot has a garbled stamp.
-os.mkdir("garbled")
-write_watched_year("garbled/journal", garbled_minute=90)
-diary = run("diary", "--diary", "garbled")
+# Every boot has a bad stamp.
+os.mkdir("bad_stamps")
+write_watched_year("bad_stamps/journal", bad_minute=90)
+diary = run("diary", "--diary", "bad_stamps")
 assert f"! {DAYS * 2} readings had a stamp out of order" in diary, diary[:2000]
 assert diary.count("Generator 5h58m") == DAYS, diary[:2000]
 

@@ -50,22 +50,22 @@ proof fn stretches_fit(
   }
 }
 
-spec fn Entry.stretch(self, starts: [Time]) -> Stretch {
+spec fn TimedSpell.stretch(self, starts: [Time]) -> Stretch {
   start = starts.get(@boot.position) else 0
   Stretch { from: start + @spell.from, to: start + @spell.to, source: @spell.source }
 }
 
 proof fn spells_are_true(
-  entries: [Entry],
+  timed_spells: [TimedSpell],
   history: History,
   dates: [DatedBoot],
   starts: [Time],
   power: fn(Int) -> Source?,
 ) {
   require could_have_happened(history, dates, starts, power) and are_in_order(dates)
-  require are_in_turn(entries)
-  require every entry in entries { dates.has(entry.boot) and entry.is_shown_by(history) }
-  claim are_true(entries.map(entry => entry.stretch(starts)), power)
+  require are_in_turn(timed_spells)
+  require every timed in timed_spells { dates.has(timed.boot) and timed.is_shown_by(history) }
+  claim are_true(timed_spells.map(timed => timed.stretch(starts)), power)
 
   all = dates.map(dated => history.boots()[dated.position])
   truth = dates.map(dated => starts[dated.position])
@@ -73,15 +73,15 @@ proof fn spells_are_true(
 }
 
 proof fn certain_time_is_true(day: Day, source: Source, starts: [Time], power: fn(Int) -> Source?) {
-  require are_true(day.entries.map(entry => entry.stretch(starts)), power)
-  require every entry in day.entries {
-    starts.get(entry.boot.position) is some(start) and entry.boot.start.has(start)
+  require are_true(day.spells.map(timed => timed.stretch(starts)), power)
+  require every timed in day.spells {
+    starts.get(timed.boot.position) is some(start) and timed.boot.start.has(start)
   }
 
   claim day.certain_time(source) <= time_on(source, power, day.period.from, day.period.to)
 
   stretches_fit(
-    day.entries.map(entry => entry.stretch(starts)),
+    day.spells.map(timed => timed.stretch(starts)),
     source,
     power,
     day.period.from,
@@ -89,20 +89,20 @@ proof fn certain_time_is_true(day: Day, source: Source, starts: [Time], power: f
   )
 }
 
-proof fn dark_time_is_true(day: Day, power: fn(Int) -> Source?) {
-  require are_apart(day.blackouts)
-  require every blackout in day.blackouts {
-    every time in blackout.from..blackout.to { power(time) is none }
+proof fn dark_length_is_true(day: Day, power: fn(Int) -> Source?) {
+  require are_apart(day.dark_times)
+  require every dark in day.dark_times {
+    every time in dark.from..dark.to { power(time) is none }
   }
 
-  claim day.dark_time() <= time_on(none, power, day.period.from, day.period.to)
+  claim day.dark_length() <= time_on(none, power, day.period.from, day.period.to)
 
-  stretches = day.blackouts.map(dark => Stretch { from: dark.from, to: dark.to, source: none })
+  stretches = day.dark_times.map(dark => Stretch { from: dark.from, to: dark.to, source: none })
   stretches_fit(stretches, none, power, day.period.from, day.period.to)
 }
 
 spec fn Day.is_honest(self, power: fn(Int) -> Source?) -> Bool {
-  ruled_out = @certain_time(:grid) + @certain_time(:battery) + @dark_time()
+  ruled_out = @certain_time(:grid) + @certain_time(:battery) + @dark_length()
   @certain_time(:generator)
     <= time_on(:generator, power, @period.from, @period.to)
     <= max(@period.to - @period.from - ruled_out, 0)
@@ -117,12 +117,12 @@ proof fn day_is_honest(
 ) {
   require could_have_happened(history, dates, starts, power) and are_in_order(dates)
   require every dated in dates { dated.start.has(starts[dated.position]) }
-  require are_in_turn(day.entries) and are_apart(day.blackouts)
-  require every entry in day.entries { dates.has(entry.boot) and entry.is_shown_by(history) }
-  require every blackout in day.blackouts { is_blackout_of(history, dates, blackout) }
+  require are_in_turn(day.spells) and are_apart(day.dark_times)
+  require every timed in day.spells { dates.has(timed.boot) and timed.is_shown_by(history) }
+  require every dark in day.dark_times { is_dark_time_of(history, dates, dark) }
   claim day.is_honest(power)
 
-  spells_are_true(day.entries, history, dates, starts, power)
+  spells_are_true(day.spells, history, dates, starts, power)
 
   // This gives the least that the generator ran.
   certain_time_is_true(day, :generator, starts, power)
@@ -130,5 +130,5 @@ proof fn day_is_honest(
   // The rest of the day went to one of these three, which gives the most.
   certain_time_is_true(day, :grid, starts, power)
   certain_time_is_true(day, :battery, starts, power)
-  dark_time_is_true(day, power)
+  dark_length_is_true(day, power)
 }
