@@ -35,20 +35,14 @@ pub fn Entry.quiet_look(self) -> read Look? {
   if @kind is :first_look(_, some(quiet)) | :later_look(some(quiet)) { quiet } else { none }
 }
 
-pub fn Entry.encode(self) -> Text { json.encode(@saved()) }
-
-// Without the parts of its quiet look that aren't saved.
-pub fn Entry.as_saved(self) -> Entry { @saved().into_entry() }
-
 // Returns none if it isn't an entry that this build knows.
 pub fn decode(text: [u8]) -> Entry? {
   saved = json.decode_saved<SavedEntry>(text) catch _ { return none }
   saved.into_entry()
 }
 
-// The saved form grew a field at a time, and no code below this is needed to know what an entry
-// means. A field that's none is left out.
-data SavedEntry {
+// The saved form, which grew a field at a time. A field that's none is left out of the JSON.
+pub type SavedEntry {
   logger: Logger? = none,
   quiet_at: Time? = none,
   quiet_unread: List<Text>? = none,
@@ -58,6 +52,8 @@ data SavedEntry {
 }
 
 SavedEntry is Json { is_saved = true }
+
+pub fn SavedEntry.encode(self) -> Text { json.encode(self) }
 
 // The fields that a saved entry can begin with. It always has `look`, and only has `quiet_unread`
 // after `quiet_at`.
@@ -75,7 +71,7 @@ data SavedLook {
   back: List<Text> = [],
 }
 
-fn Entry.saved(self) -> SavedEntry {
+pub fn Entry.into_saved(take self) -> SavedEntry {
   note: Note? = match @kind {
     :first_look(_, _) | :later_look(_) => none
     :failed_look(_) | :away => :away
@@ -88,21 +84,19 @@ fn Entry.saved(self) -> SavedEntry {
     logger: @settings(),
     quiet_at: quiet?.began,
     quiet_unread: if quiet is some(last) and last.is_partial() { copy last.unread() } else { none },
-    look: SavedLook {
-      began: @look.began,
-      ended: @look.ended,
-      changes: @look.changes,
-      is_partial: @look.is_partial(),
-      unread: @look.unread(),
-      gone: @look.gone,
-      back: @look.back,
-    },
+    look: saved_look(take @look),
     clock: @clock,
     note,
   }
 }
 
-fn SavedEntry.into_entry(take self) -> Entry {
+fn saved_look(take look: Look) -> SavedLook {
+  (is_partial, unread) = (look.is_partial(), copy look.unread())
+  Look { began, ended, changes, gone, back, .. } = take look
+  SavedLook { began, ended, changes, is_partial, unread, gone, back }
+}
+
+pub fn SavedEntry.into_entry(take self) -> Entry {
   SavedEntry { logger, quiet_at, quiet_unread, look, clock, note } = take self
   quiet =
     quiet_at.map(time => Look { began: time, ended: time, sight: :all_but(quiet_unread else []) })

@@ -4,6 +4,8 @@ const settings_json = `"logger":{"interval":60000,"slack":5000}`
 
 const look_json = `"look":{"began":9,"ended":9,"changes":[],"is_partial":false,"unread":[],"gone":[],"back":[]},"clock":{"boot_id":"a","started":5}`
 
+fn encode(entry: Entry) -> Text { entry.into_saved().encode() }
+
 fn quiet(unread: List<Text>) -> Look { Look { began: 8, ended: 8, sight: :all_but(unread) } }
 
 test "each kind of entry keeps its saved form" {
@@ -19,7 +21,7 @@ test "each kind of entry keeps its saved form" {
   )
 
   entry = Entry { kind, look: Look { began: 9, ended: 9 }, clock }
-  expect entry.encode() == "\{{fields}}" and decode("\{{fields}}") == entry
+  expect encode(entry) == "\{{fields}}" and decode("\{{fields}}") == entry
 }
 
 test "what a look could see keeps its saved form" {
@@ -30,10 +32,10 @@ test "what a look could see keeps its saved form" {
   )
 
   entry = Entry { kind: :later_look(none), look: Look { began: 9, ended: 9, sight }, clock }
-  expect entry.encode().contains(fields) and decode(entry.encode()) == entry
+  expect encode(entry).contains(fields) and decode(encode(entry)) == entry
 }
 
 test "every entry begins with one of the opening fields, and its look reads back" (entry: Entry) {
-  expect opening_fields.any(field => entry.encode().starts_with("\{\"{field}\":"))
-  expect decode(entry.encode())?.look == entry.look
+  expect opening_fields.any(field => encode(entry).starts_with("\{\"{field}\":"))
+  expect decode(encode(entry))?.look == entry.look
 }

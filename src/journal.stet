@@ -6,7 +6,7 @@ import ./boots { Logger }
 import ./card
 import ./clocks { Corrections, MachineClock }
 import ./coverage { Coverage }
-import ./entries { Entry }
+import ./entries { Entry, SavedEntry }
 import ./evidence { Time }
 import ./history { History }
 import ./looks { Look }
@@ -25,8 +25,8 @@ const checksum_size = 8
 
 fn checksum(body: [u8]) -> Text { Int(crc.crc32(0, body)).hex(checksum_size) }
 
-fn line_of(entry: Entry) -> Text {
-  body = entry.encode()
+fn line_of(saved: SavedEntry) -> Text {
+  body = saved.encode()
   "{checksum(body)} {body}\n"
 }
 
@@ -216,13 +216,14 @@ pub fn Journal.followed_by(self) -> MachineClock? {
 }
 
 // Saves an entry, and only then adds it to the history, just as it will be read back.
-pub fn Journal.add(edit self, unsaved: Entry) {
+pub fn Journal.add(edit self, take unsaved: Entry) {
   claim before io.Appender.sync(_) { io.Appender.add returned _ }
   claim before History.add(_, _, _) { io.Appender.sync returned _ }
 
-  @log.add(line_of(unsaved))
+  saved = unsaved.into_saved()
+  @log.add(line_of(saved))
   @log.sync()
-  entry = unsaved.as_saved()
+  entry = saved.into_entry()
   if entry.settings() is some(settings) { @saved_logger = settings }
   if @state.learn_from(entry, @state.entries + 1) {
     logger = @state.history.logger

@@ -38,6 +38,8 @@ fn finding(number: Int) -> Entry {
   }
 }
 
+fn line_finding(number: Int) -> Text { line_of(finding(number).into_saved()) }
+
 fn save_three() {
   var journal = open()
   for number in 0..3 { journal.add(finding(number)) }
@@ -90,7 +92,7 @@ test "damage to the last two entries isn't taken for one torn entry" {
 
 test "a damaged newline doesn't make the last two entries one torn entry" {
   save_three()
-  Fs.files[path][line_of(finding(0)).size + line_of(finding(1)).size - 1] ^= 1
+  Fs.files[path][line_finding(0).size + line_finding(1).size - 1] ^= 1
   before = copy Fs.files[path]
   expect open() fails Damaged { line: 2 }
   expect Fs.files[path] == before
@@ -104,8 +106,8 @@ test "someone's own file named journal is refused, and left as it is" {
 }
 
 test "whichever byte is damaged, opening cuts off no more than the last entry" {
-  earlier = line_of(finding(0)) + line_of(finding(1))
-  var damaged = (earlier + line_of(finding(2))).into_bytes()
+  earlier = line_finding(0) + line_finding(1)
+  var damaged = (earlier + line_finding(2)).into_bytes()
   damaged[each(0..damaged.size)] = each(0, '\n', 'a')
   Fs.files[path] = damaged
   _ = open() catch Damaged { .. } {}
@@ -120,10 +122,10 @@ test "opening changes no file of lines that the watcher didn't write" (text: Tex
 
 test "wherever a crash cuts an entry short, the watcher starts with those before it" {
   saved = each(0, 1)
-  torn = line_of(finding(saved))
+  torn = line_finding(saved)
   kept = each(0..torn.size)
   zeros = "\0".repeat(each(0, torn.size - kept))
-  Fs.files[path] = concat([line_of(finding(0)).repeat(saved), torn[..kept], zeros])
+  Fs.files[path] = concat([line_finding(0).repeat(saved), torn[..kept], zeros])
 
   var journal = open()
   journal.add(finding(saved))
@@ -131,7 +133,7 @@ test "wherever a crash cuts an entry short, the watcher starts with those before
 }
 
 test "a missing entry is refused" {
-  Fs.files[path] = (line_of(finding(0)) + line_of(finding(2))).into_bytes()
+  Fs.files[path] = (line_finding(0) + line_finding(2)).into_bytes()
   expect read("diary") fails Damaged { line: 2 }
 }
 
