@@ -1,4 +1,5 @@
 import ./evidence { Evidence }
+import ./fixtures { dated_boots }
 import ./household { Habits, Household, Pace, TrueBoot }
 import ./readings { Reading }
 
@@ -13,7 +14,7 @@ fn could_be(boot: Boot, dated: DatedBoot, truth: TrueBoot) -> Bool {
 // Whether the boots match true ones in order, with no reading used twice.
 fn is_truthful(played: Household) -> Bool {
   all = played.history.boots()
-  dates = date_boots(all, 5000)
+  dates = dated_boots(played.history)
   var next = 0
   for dated in dates {
     boot = all[dated.position]
@@ -73,7 +74,7 @@ test "a watcher that's always there has every boot, to within seconds" (
     all = played.history.boots()
     noticeable = played.boots.map(boot => copy boot.readings[..boot.noticeable])
     expect all.map(boot => boot.readings) == noticeable.filter(written => not written.is_empty())
-    for dated in date_boots(all, 5000) {
+    for dated in dated_boots(played.history) {
       // The very first line gives no earliest time.
       expect if dated.position == 0 and all[0].readings.size == 1 {
         dated.start.is_open_ended()
@@ -117,7 +118,7 @@ fn is_inside(inner: Range, outer: Range) -> Bool {
 test "no look ever widens the range of a boot's start" (seed: u32, habits: Habits) {
   var before = List<(Range, Bool)>()
   _ = household.play(seed, habits, history => {
-    now = date_boots(history.boots(), 5000).map(dated => dated.start)
+    now = dated_boots(history).map(dated => dated.start)
     for at, (start, may_continue) in before {
       // A boot keeps its position, unless it's joined to one before it.
       candidates = if may_continue { now.first_items(at + 1) } else { now[at..at + 1] }

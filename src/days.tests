@@ -1,24 +1,12 @@
 import ./boots { Logger }
-import ./looks { Look }
+import ./fixtures { dated_boots, lagos, look_at_log, tuesday }
 import ./household { Habits, Pace }
 
 const minute = 60_000
 
-// Midnight in Lagos at the start of 2 March 2027.
-const midnight = 1_803_942_000_000
-
-fn lagos() -> Zone { zone.parse_posix("WAT-1") else panic("it's a valid rule") }
-
-// Looks at a logger with one file, at so many minutes after midnight.
-fn History.look_at(edit self, minutes: Int, text: Str) {
-  at = midnight + minutes * minute
-  changes = [text].filter_map(contents => @card.change_to("1", contents, 0))
-  @add(Look { began: at, ended: at, changes })
-}
-
 // The generator's least, likeliest and most minutes on each day.
 fn History.generator_minutes(self) -> List<(Int, Int, Int)> {
-  days_of(self, dating.date_boots(@boots(), @logger.slack), lagos()).map(
+  days_of(self, dated_boots(self), lagos()).map(
     day => (
       day.at_least(:generator) / minute,
       day.likeliest(:generator) / minute,
@@ -31,12 +19,12 @@ test "a spell that crosses midnight is split, and a blackout isn't generator tim
   var history = History(Logger { interval: 30 * minute, slack: 0 })
   var text = ""
   for step in 0..=3 {
-    history.look_at(step * 30 - 30, text)
+    look_at_log(edit history, tuesday + (step - 1) * 30m, text)
     text.add("{step * 1800},generator\n")
-    history.look_at(step * 30 - 30, text)
+    look_at_log(edit history, tuesday + (step - 1) * 30m, text)
   }
 
-  history.look_at(600, text)
+  look_at_log(edit history, tuesday + 10h, text)
 
   // Nothing is known of the first day until 23:30. The second has 45 minutes of doubt at each end
   // of its blackout.
@@ -45,19 +33,15 @@ test "a spell that crosses midnight is split, and a blackout isn't generator tim
 
 test "a spell that may be on either day is certain on neither" {
   var history = History(Logger { interval: 30 * minute, slack: 0 })
-  history.look_at(-120, "0,grid\n")
-  history.look_at(120, "0,generator\n1800,generator\n")
+  look_at_log(edit history, tuesday - 2h, "0,grid\n")
+  look_at_log(edit history, tuesday + 2h, "0,generator\n1800,generator\n")
   expect history.generator_minutes() == [(0, 15, 1440), (0, 15, 120)]
 }
 
 test "the generator's true hours are in each day's range" (seed: u32, habits: Habits) {
   for number in 0..20 {
     played = household.play(Int(seed) * 20 + number, habits, _ => {})
-    for day in days_of(
-      played.history,
-      dating.date_boots(played.history.boots(), 5000),
-      Zone.new_utc(),
-    ) {
+    for day in days_of(played.history, dated_boots(played.history), Zone.new_utc()) {
       lead = habits.pace.interval * number / 20
       truth = household.generator_time(played.boots, day.period.from, day.period.to, lead)
       expect day.at_least(:generator) <= truth <= day.generator_at_most()
@@ -98,7 +82,7 @@ test "a watcher that's always there only doubts the edges of boots and spells" (
   habits = Habits { has_unique_lines: true, is_always_watching: true, pace }
   for number in 0..20 {
     played = household.play(Int(seed) * 20 + number, habits, _ => {})
-    days = days_of(played.history, dating.date_boots(played.history.boots(), 5000), lagos())
+    days = days_of(played.history, dated_boots(played.history), lagos())
     first = played.boots[0].start + played.boots[0].readings[0].uptime
     var doubt = max(first - days[0].period.from, 0)
     for boot in played.boots {

@@ -1,41 +1,33 @@
 import ./boots { Logger }
 import ./looks { Look }
+import ./fixtures {
+  csv_and_diary, dated_boots, lagos, look_at, look_at_log, quiet_look, tuesday, watch_log_at,
+}
 import ./household { Habits, Household }
 import ./presence { Start }
 import ./printed
 import ./readings
 
-// Midnight in Lagos at the start of Tuesday 2 March 2027.
-const midnight = 1_803_942_000_000
-
-// Looks at a logger with one file, at so many seconds after midnight.
-fn History.look_at(edit self, second: Int, contents: Str) {
-  at = midnight + second * 1000
-  changes = [contents].filter_map(seen => @card.change_to("1", seen, 0))
-  @add(Look { began: at, ended: at, changes })
-}
-
 // Watches a boot write a line every half hour.
-fn History.watch(edit self, start: Int, before: Str, sources: [Str]) -> Text {
+fn History.watch(edit self, start: Duration, before: Str, sources: [Str]) -> Text {
   var contents = ""
   for step, source in sources {
-    @look_at(start + step * 1800 - 1, if step == 0 { before } else { contents[..] })
-    contents.add("{step * 1800},{source}\n")
-    @look_at(start + step * 1800, contents)
+    next = contents + "{step * 1800},{source}\n"
+    watch_log_at(edit self, start + step * 30m, if step == 0 { before } else { contents[..] }, next)
+    contents = next
   }
 
   contents
 }
 
-fn lagos() -> Zone { zone.parse_posix("WAT-1") else panic("it's a valid rule") }
-
 fn History.in_lagos(self) -> Text { text(self, lagos()) }
 
 test "two days, with a blackout and an absence" {
   var history = History(Logger { interval: 1_800_000 })
-  first = history.watch(-3600, "", ["grid", "generator", "generator", "generator", "generator"])
-  _ = history.watch(6 * 3600, first, ["battery", "battery", "grid"])
-  history.look_at(12 * 3600, "0,generator\n1800,generator\n3600,generator\n")
+  first =
+    history.watch(tuesday - 1h, "", ["grid", "generator", "generator", "generator", "generator"])
+  _ = history.watch(tuesday + 6h, first, ["battery", "battery", "grid"])
+  look_at_log(edit history, tuesday + 12h, "0,generator\n1800,generator\n3600,generator\n")
   expect history.in_lagos() == """
     Power diary, up to 2027-03-02 12:00:00 WAT
 
@@ -66,17 +58,17 @@ test "two days, with a blackout and an absence" {
 
 test "trouble is reported at the top, and beside its boot" {
   var history = History(Logger {})
-  history.look_at(3600, "seconds,source\n0,grid\n")
-  history.look_at(7199, "seconds,source\n0,grid\n")
+  look_at_log(edit history, tuesday + 1h, "seconds,source\n0,grid\n")
+  look_at_log(edit history, tuesday + 2h - 1s, "seconds,source\n0,grid\n")
 
   // Each of these seems punctual, but they can't all have been written in one second.
-  history.look_at(7200, "0,battery\n")
-  history.look_at(7200, "0,battery\n60,battery\n")
-  history.look_at(7200, "0,battery\n60,battery\n600,battery\n")
-  history.look_at(7259, "0,battery\n60,battery\n600,battery\n")
+  look_at_log(edit history, tuesday + 2h, "0,battery\n")
+  look_at_log(edit history, tuesday + 2h, "0,battery\n60,battery\n")
+  look_at_log(edit history, tuesday + 2h, "0,battery\n60,battery\n600,battery\n")
+  look_at_log(edit history, tuesday + 2h + 59s, "0,battery\n60,battery\n600,battery\n")
 
   // Nor can a boot that's this old have come after them.
-  history.look_at(7260, "9000,grid\n")
+  look_at_log(edit history, tuesday + 2h + 1m, "9000,grid\n")
   expect history.in_lagos() == """
     Power diary, up to 2027-03-02 02:01:00 WAT
     ! The evidence disagrees about 2 boots. See the list at the end.
@@ -103,7 +95,7 @@ test "trouble is reported at the top, and beside its boot" {
 
 test "a spell's ends are given by date if a weekday could mean another week's" {
   var history = History(Logger { interval: 1_800_000 })
-  _ = history.watch(3600, "", List.filled(7 * 48 + 1, "grid"))
+  _ = history.watch(tuesday + 1h, "", List.filled(7 * 48 + 1, "grid"))
   shown = history.in_lagos()
   expect shown.contains("grid  00:59:59 to 2027-03-09 00:59:59 ")
   expect shown.contains("grid  Tue 00:59:59 to Tue 00:59:59 ")  // as the days between have it
@@ -117,10 +109,8 @@ test "every range that's printed holds the truth" (seed: u32, habits: Habits) {
 }
 
 fn expect_truthful(played: Household) {
-  var csv = List<u8>()
-  export.write_readings(played.history, lagos(), piece => csv.extend(piece))
-  diary = played.history.in_lagos()
-  printed.expect_truthful(csv.utf8_lossy(), diary, played.boots, played.history.logger.interval)
+  (csv, diary) = csv_and_diary(played.history)
+  printed.expect_truthful(csv, diary, played.boots, played.history.logger.interval)
 }
 
 // A delay leaves no trace if its lines look like old ones, or their file couldn't be read.
@@ -169,7 +159,7 @@ test "the boot after one that can't be placed may be dated before the one before
 
 fn expect_sane_hours(steps: [Step]) {
   var history = History(Logger { same_power: :yes })
-  var files = ["", "", ""].map(empty => copy empty), now = midnight
+  var files = ["", "", ""].map(empty => copy empty), now = tuesday.ms()
   for step in steps + [:look(1, false)] {
     match step {
       :add_line(file, stamp, source) => files[file].add("{stamp.seconds},{source}\n")
@@ -196,19 +186,19 @@ fn expect_sane_hours(steps: [Step]) {
 
   expect history.in_lagos()
     .starts_with("Power diary, up to {zone.format("%F %T", Moment.from_ms(now) + 1h)}")
-  for day in days.days_of(history, dating.date_boots(history.boots(), 5000), Zone.new_utc()) {
+  for day in days.days_of(history, dated_boots(history), Zone.new_utc()) {
     expect 0 <= day.at_least(:generator) <= day.generator_at_most() <= 24 * 60 * minute
   }
 }
 
 test "a run with a date in the past doesn't black out the days before it, or go unreported" {
   var history = History(Logger {})
-  history.look_at(0, "")
-  history.look_at(10 * 3600, "0,generator\n")
+  look_at_log(edit history, tuesday, "")
+  look_at_log(edit history, tuesday + 10h, "0,generator\n")
 
   // The machine starts two days behind, and goes down before it learns the date.
-  history.look_at(-2 * 86_400, "0,grid\n")
-  history.look_at(12 * 3600, "0,grid\n")
+  look_at_log(edit history, tuesday - 48h, "0,grid\n")
+  look_at_log(edit history, tuesday + 12h, "0,grid\n")
   expect history.blackouts() == []
   expect history.in_lagos()
     .contains("! The watcher's date went back from 2027-03-02 10:00:00 to 2027-02-28 00:00:00")
@@ -217,45 +207,47 @@ test "a run with a date in the past doesn't black out the days before it, or go 
 test "a date that goes back is reported, and takes back just the blackout that it's inside" (
   steps: List<(i8, Bool)>,  // the hours until each look, and whether it finds a new boot
 ) {
-  var history = History(Logger {}), now = 0, furthest = 0, contents = "0,grid\n"
-  history.look_at(now, contents)
+  var history = History(Logger {}), now = tuesday, furthest = tuesday, contents = "0,grid\n"
+  look_at_log(edit history, now, contents)
   for number, (hours, is_new) in steps {
-    now += Int(hours) * 3600
+    now += Int(hours) * 1h
     standing = without_any_at(history.blackouts(), now)
     if is_new { contents = "0,grid,{number}\n" }
-    history.look_at(now, contents)
+    look_at_log(edit history, now, contents)
 
     // A blackout that goes on also takes in the margin that it had left at its end.
-    until = midnight + furthest * 1000 - 2 * minute
+    until = furthest.ms() - 2 * minute
     expect dark_time(history.blackouts(), until) == dark_time(standing, until)
     furthest = max(furthest, now)
   }
 
   expect history.in_lagos().contains("date went back") == steps.any(((hours, _)) => hours < 0)
-  for day in days.days_of(history, dating.date_boots(history.boots(), 5000), lagos()) {
-    expect day.period.to >= min(day.period.from + 24 * 60 * minute, midnight + furthest * 1000)
+  for day in days.days_of(history, dated_boots(history), lagos()) {
+    expect day.period.to >= min(day.period.from + 24 * 60 * minute, furthest.ms())
   }
 }
 
 test "an outage stands just until a later look is dated inside it" (
   steps: List<(i8, Bool, Bool)>,  // the hours until each, and whether it has a start and a look
 ) {
-  var history = History(Logger {}), now = 0
+  var history = History(Logger {}), now = tuesday
   for (hours, has_start, has_look) in [(i8(0), false, true)] + steps {
-    now += Int(hours) * 3600
-    time = midnight + now * 1000
-    if has_start { history.add_start(Start { machine: time, watcher: time }) }
+    now += Int(hours) * 1h
+    if has_start {
+      history.add_start(Start { machine: now.ms(), watcher: now.ms() })
+    }
+
     if has_look {
       standing = without_any_at(history.presence.outages, now)
-      history.look_at(now, "0,grid\n")
-      history.set_following(Look { began: time, ended: time })
+      look_at_log(edit history, now, "0,grid\n")
+      history.set_following(quiet_look(now))
       expect history.presence.outages == standing
     }
   }
 }
 
-fn without_any_at(all: [Period], second: Int) -> List<Period> {
-  all.filter(period => not (period.from <= midnight + second * 1000 < period.to))
+fn without_any_at(all: [Period], time: Duration) -> List<Period> {
+  all.filter(period => not (period.from <= time.ms() < period.to))
 }
 
 fn dark_time(blackouts: [Period], until: Int) -> Int {
@@ -266,11 +258,12 @@ test "only files with readings are warned of, and their names can't break the li
   var history = History(Logger {})
   for name in ["LOG1", "LOG2", "notes", "x\ny"] {
     expect not history.in_lagos().contains("--files")
-    changes = [name].filter_map(file => {
-      history.card.change_to(file, if file == "notes" { "hello\n" } else { "0,grid\n" }, 0)
-    })
-
-    history.add(Look { began: midnight, ended: midnight, changes })
+    look_at(
+      edit history,
+      tuesday,
+      [(name, if name == "notes" { "hello\n" } else { "0,grid\n" })],
+      modified: 0s,
+    )
   }
 
   expect history.in_lagos().contains("both \"LOG1\" and \"x\u{fffd}y\".")

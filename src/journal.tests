@@ -1,10 +1,8 @@
 import random
 import system { FakeDisk, FakeLog }
-import zone
 import ./card { Change }
-import ./diary
 import ./entries { Kind }
-import ./export
+import ./fixtures { blackout_seconds, csv_and_diary, quiet_look }
 import ./household { Habits, Story }
 import ./looks { Sight }
 import ./names { Pattern }
@@ -18,8 +16,6 @@ const path = "diary/journal"
 
 fn open() -> Journal { Journal.open("diary", logger => logger) }
 
-fn quiet_at(time: Int) -> Look { Look { began: time, ended: time } }
-
 // The same entry, as the first that a watcher with these settings saves.
 fn as_first(entry: Entry, settings: Logger = Logger {}) -> Entry {
   Entry { ..entry, kind: :first_look(settings, entry.quiet_look()) }
@@ -32,7 +28,7 @@ fn finding(number: Int) -> Entry {
   changes: List<Change> = [Change { name: "1", kept: number * 11, added, modified: time }]
   look = Look { began: time, ended: time, changes }
   Entry {
-    kind: :later_look(quiet_at(time - 1000)),
+    kind: :later_look(quiet_look(Duration.from_ms(time) - 1s)),
     look,
     clock: MachineClock { boot_id: "a", started: 0 },
   }
@@ -143,15 +139,15 @@ test "only one watcher can have the journal" {
 }
 
 // A note at this time, from a run of the machine that began at `started`.
-fn noting(kind: Kind, time: Int, boot_id: Str = "a", started: Int = 0) -> Entry {
-  Entry { kind, look: quiet_at(time), clock: MachineClock { boot_id, started } }
+fn noting(kind: Kind, time: Duration, boot_id: Str = "a", started: Duration = 0s) -> Entry {
+  Entry { kind, look: quiet_look(time), clock: MachineClock { boot_id, started: started.ms() } }
 }
 
 // Saves three lines that a watcher followed. The last is found at 1,120 s.
 fn follow_three() -> Journal {
   var journal = open()
   journal.add(finding(0))
-  journal.add(noting(:following, 1_000_000))
+  journal.add(noting(:following, 1000s))
   for number in 1..3 { journal.add(finding(number)) }
   journal
 }
@@ -159,7 +155,7 @@ fn follow_three() -> Journal {
 test "the notes show an outage, and change nothing else" {
   var journal = follow_three()
   before = copy journal.history()
-  journal.add(noting(:started, 5_035_000, "b", started: 5_000_000))
+  journal.add(noting(:started, 5035s, "b", started: 5000s))
   history = read("diary")
   expect history.presence.outages == [Period { from: 1_215_000, to: 4_880_000 }]
   expect history.boots() == before.boots() and history.look_dates.last == before.look_dates.last
@@ -168,55 +164,51 @@ test "the notes show an outage, and change nothing else" {
 test "both ends of an outage follow a correction of the date" {
   var journal = follow_three()
   clock = MachineClock { boot_id: "a", started: 70_000 }
-  journal.add(Entry { kind: :later_look(none), look: quiet_at(1_200_000), clock })
-  journal.add(noting(:started, 35_000, "b", started: 0))
+  journal.add(Entry { kind: :later_look(none), look: quiet_look(1200s), clock })
+  journal.add(noting(:started, 35s, "b", started: 0s))
   expect journal.history().presence.outages == []
 
-  journal.add(noting(:away, 5_100_000, "b", started: 5_000_000))
+  journal.add(noting(:away, 5100s, "b", started: 5000s))
   expect journal.history().presence.outages == [Period { from: 1_295_000, to: 4_880_000 }]
 }
 
 test "a watcher that saves no notes isn't taken to be following" {
   var journal = follow_three()
   journal.add(as_first(finding(3)))
-  journal.add(noting(:started, 5_035_000, "b", started: 5_000_000))
+  journal.add(noting(:started, 5035s, "b", started: 5000s))
   expect journal.history().presence.outages == []
 }
 
-// A look that finds nothing, at this second.
-fn quiet(second: Int) -> Entry {
+// A look that finds nothing.
+fn quiet(time: Duration) -> Entry {
   Entry {
     kind: :later_look(none),
-    look: quiet_at(second * 1000),
+    look: quiet_look(time),
     clock: MachineClock { boot_id: "a", started: 0 },
   }
 }
 
-fn dark_seconds() -> List<(Int, Int)> {
-  read("diary").blackouts().map(dark => (dark.from / 1000, dark.to / 1000))
-}
-
 test "an older build's journal shows no blackout while its watcher had lost the folder" {
   var journal = follow_three()
-  journal.add(quiet(2000))
-  journal.add(noting(:away, 2_001_000))
+  journal.add(quiet(2000s))
+  journal.add(noting(:away, 2001s))
 
   // After a short while it only noted that it was following again.
-  journal.add(each(noting(:following, 2_200_000), Entry {
-    ..quiet(2200),
-    kind: :later_look(quiet_at(2_000_000)),
+  journal.add(each(noting(:following, 2200s), Entry {
+    ..quiet(2200s),
+    kind: :later_look(quiet_look(2000s)),
   }))
 
-  for second in [2200, 3000] { journal.add(quiet(second)) }
-  expect dark_seconds() == [(1215, 1905), (2295, 2905)]
+  for time in [2200s, 3000s] { journal.add(quiet(time)) }
+  expect blackout_seconds(read("diary")) == [(1215, 1905), (2295, 2905)]
 }
 
 test "a watcher that's stopped and started again doesn't interrupt a blackout" {
   var journal = follow_three()
-  journal.add(noting(:away, 2_000_000))
-  journal.add(quiet(2001))
-  journal.add(as_first(quiet(3000)))
-  expect dark_seconds() == [(1215, 2905)]
+  journal.add(noting(:away, 2000s))
+  journal.add(quiet(2001s))
+  journal.add(as_first(quiet(3000s)))
+  expect blackout_seconds(read("diary")) == [(1215, 2905)]
 }
 
 const patterns: List<Pattern> = [
@@ -227,7 +219,7 @@ const patterns: List<Pattern> = [
 type Folder = Map<Text, (Text, Int)>
 
 // Saves a look as the watcher would, and returns the readings' lines that it could see.
-fn Journal.look_at(edit self, folder: Folder, locked: [Text], time: Int) -> List<Text> {
+fn Journal.save_look(edit self, folder: Folder, locked: [Text], time: Int) -> List<Text> {
   (logger, known) = (@history().logger, @history().card)
   listed = folder.keys().filter(name => names.matches(logger.files, name))
   readable = listed.filter(name => not locked.has(name))
@@ -263,7 +255,7 @@ test "however the pattern changes, putting it right loses no line and gives true
       journal = Journal.open("diary", _ => Logger { interval: habits.pace.interval, files })
     }
 
-    if edit journal is some(opened) { seen.extend(opened.look_at(folder, locked, time)) }
+    if edit journal is some(opened) { seen.extend(opened.save_look(folder, locked, time)) }
   }
 
   history = read("diary")
@@ -273,13 +265,6 @@ test "however the pattern changes, putting it right loses no line and gives true
   printed.expect_truthful(csv, shown, story.boots, habits.pace.interval)
   expect history.times_held_up() == 0
   if habits.has_unique_lines { expect csv.count("\n") - 1 == seen.size }
-}
-
-fn csv_and_diary(history: History) -> (Text, Text) {
-  lagos = zone.parse_posix("WAT-1") else panic("it's a valid rule")
-  var csv = List<u8>()
-  export.write_readings(history, lagos, piece => csv.extend(piece))
-  (csv.utf8_lossy(), diary.text(history, lagos))
 }
 
 // Gives some lines a stamp that isn't between their neighbors'. It only picks those that a look
@@ -312,7 +297,11 @@ fn stamp_of(line: Str) -> Int {
 }
 
 // Saves a story's looks, with some lines replaced. Returns the CSV and the diary.
-fn printed_with(story: Story, interval: Int, replaced: Map<Text, Text>) -> (Text, Text) {
+fn printed_with_lines_replaced(
+  story: Story,
+  interval: Int,
+  replaced: Map<Text, Text>,
+) -> (Text, Text) {
   io.remove(path)
   var folder: Folder = Map(), journal = Journal.open("diary", _ => Logger { interval })
   for (time, event) in story.events {
@@ -321,7 +310,7 @@ fn printed_with(story: Story, interval: Int, replaced: Map<Text, Text>) -> (Text
         (text.lines().map(line => "{replaced.get(line) else line}\n").join(""), modified)
     }
 
-    if event is :look(locked) { _ = journal.look_at(folder, locked, time) }
+    if event is :look(locked) { _ = journal.save_look(folder, locked, time) }
   }
 
   expect csv_and_diary(journal.history()) == csv_and_diary(read("diary"))
@@ -336,8 +325,8 @@ test "bad stamps are each listed once, and all else is as if their lines weren't
   story = household.story(seed, Habits { ..drawn, has_unique_lines: true, has_junk_lines: false })
   spoiled = spoil_stamps(story, drawn.pace.interval, random.new(seed))
   junk = Map.of(spoiled.keys(), line => (line, "#{line}"))
-  (csv, shown) = printed_with(story, drawn.pace.interval, spoiled)
-  (junk_csv, junk_shown) = printed_with(story, drawn.pace.interval, junk)
+  (csv, shown) = printed_with_lines_replaced(story, drawn.pace.interval, spoiled)
+  (junk_csv, junk_shown) = printed_with_lines_replaced(story, drawn.pace.interval, junk)
 
   expect csv.starts_with(junk_csv)
   rows = spoiled.values().map(line => ",{line.cut_last(',').0},,,,bad_stamp")

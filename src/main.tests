@@ -8,8 +8,10 @@ import server/scenarios {
   CommandResult, HostProcess, main_host, move_clock, power_loss, read_file, remove_file,
   run_command, set_disk_fault, start_command, wait, write_file,
 }
+import ./fixtures { lagos_rule, lines, london_rule, monday }
 import ./household { Habits, Story, TrueBoot }
 import ./printed
+import ./readings as logged { Source }
 
 with scenarios
 
@@ -21,7 +23,7 @@ fn with_tool(scene: fn()) {
   scenarios.run(
     main_since_switched_on,
     autostart: false,
-    settings: ["TZ=WAT-1"],
+    settings: ["TZ={lagos_rule}"],
     files: files,
     scene,
   )
@@ -726,25 +728,17 @@ test "a running watcher saves every line, with file times from the logger's own 
   })
 }
 
-// Midnight in Lagos at the start of Monday 1 March 2027.
-const monday = 1_803_855_600_000
-
-fn wait_until(since_monday: Duration) { wait(Moment.from_ms(monday) + since_monday - Clock.now()) }
+fn wait_until(since_monday: Duration) { wait(Moment.epoch() + monday + since_monday - Clock.now()) }
 
 // Starts the watcher on a folder that has no log yet, just before Monday begins.
 fn watch_from_monday(options: Str = "") -> HostProcess {
   remove_file("card/LOG1")
-  move_clock(Moment.from_ms(monday) - 10.5s - Clock.now())
+  move_clock(Moment.epoch() + monday - 10.5s - Clock.now())
   start_command("{watch_command} {options}")
 }
 
-// A line a minute, from the first minute of a boot to the last.
-fn lines(source: Str, first: Int, last: Int) -> Text {
-  List.filled_by(last - first + 1, at => "{(first + at) * 60},{source}\n").join("")
-}
-
-// Writes those lines to LOG1.CSV on time, for a boot that starts so long after Monday does.
-fn run_logger(start: Duration, source: Str, first: Int, last: Int) {
+// Writes a line a minute to LOG1.CSV, for a boot that starts so long after Monday does.
+fn run_logger(start: Duration, source: Source, first: Int, last: Int) {
   for minute in first..=last {
     wait_until(start + minute * 1m)
     before = if minute == 0 { "" } else { read_file("card/LOG1.CSV") else "" }
@@ -770,10 +764,10 @@ test "a real blackout is no power, as far as it was watched" {
 
   with_tool(() => {
     var process = watch_from_monday()
-    run_logger(0h, "grid", 0, 599)
+    run_logger(0h, :grid, 0, 599)
     wait_until(11h - 1m)
     if is_away { stop(process) }
-    run_logger(12h, "generator", 0, 60)
+    run_logger(12h, :generator, 0, 60)
     if is_away { process = start_command(watch_command) }
     shown = stop_and_read_diary(process)
     expect shown.contains(generator) and shown.contains(no_power) and warnings(shown) == []
@@ -783,9 +777,9 @@ test "a real blackout is no power, as far as it was watched" {
 test "an hour of lines that a boot skips isn't no power" {
   with_tool(() => {
     process = watch_from_monday()
-    run_logger(0h, "grid", 0, 599)
-    run_logger(10h, "generator", 0, 60)
-    run_logger(10h, "generator", 120, 180)
+    run_logger(0h, :grid, 0, 599)
+    run_logger(10h, :generator, 0, 60)
+    run_logger(10h, :generator, 120, 180)
     shown = stop_and_read_diary(process)
     expect shown.contains("Generator 2h00m (at least 1h59m, at most 3h02m)")
     expect shown.contains("no power 0h00m")
@@ -800,11 +794,11 @@ const held_up_once =
 test "a boot's lines that are held up for an hour leave no blackout and no dispute" {
   with_tool(() => {
     process = watch_from_monday()
-    run_logger(0h, "grid", 0, 599)
-    run_logger(10h, "generator", 0, 60)
+    run_logger(0h, :grid, 0, 599)
+    run_logger(10h, :generator, 0, 60)
     wait_until(12h)
-    write_file("card/LOG1.CSV", lines("generator", 0, 119))
-    run_logger(10h, "generator", 120, 180)
+    write_file("card/LOG1.CSV", lines(:generator, 0, 119))
+    run_logger(10h, :generator, 120, 180)
     shown = stop_and_read_diary(process)
     expect shown.contains("Generator 3h00m (at least 2h59m, ") and shown.contains("no power 0h00m")
     expect warnings(shown) == [held_up_once]
@@ -815,9 +809,9 @@ test "a boot's lines that are held up for an hour leave no blackout and no dispu
 test "a whole boot that's held up until the next day may have run at any time in the silence" {
   with_tool(() => {
     process = watch_from_monday()
-    run_logger(0h, "grid", 0, 1019)
+    run_logger(0h, :grid, 0, 1019)
     wait_until(28h)
-    write_file("card/LOG1.CSV", lines("generator", 0, 180))
+    write_file("card/LOG1.CSV", lines(:generator, 0, 180))
     wait_until(36h)
     shown = stop_and_read_diary(process)
     expect shown.contains("""
@@ -845,13 +839,13 @@ test "with --files, other files hide no blackout, hold up no look and stay out o
     set_mode("private.txt", 0)
     write_file("card/clip.mp4", "frame\n".repeat(3_500_000))
     process = watch_from_monday(logs_only)
-    run_logger(0h, "grid", 0, 599)
+    run_logger(0h, :grid, 0, 599)
     for step in 0..1000 {
       wait(0.01s)
       write_file("card/download.part", "piece {step}\n")
     }
 
-    run_logger(12h, "generator", 0, 60)
+    run_logger(12h, :generator, 0, 60)
     shown = stop_and_read_diary(process)
     expect shown.contains("Generator 1h00m (at least 0h59m, at most 1h04m)")
     expect shown.contains("no power 1h58m") and warnings(shown) == []
@@ -865,7 +859,7 @@ test "with --files, other files hide no blackout, hold up no look and stay out o
 
 fn copy_a_log() {
   for name in ["LOG1.CSV", "LOG1 - Copy.CSV"] {
-    write_file("card/{name}", lines("generator", 0, 120))
+    write_file("card/{name}", lines(:generator, 0, 120))
   }
 }
 
@@ -998,7 +992,7 @@ test "a pattern finds the blackouts that an unreadable file hid" {
 test "a mistaken pattern is reported once, and its looks say nothing about the logger's file" {
   with_tool(() => {
     mistaken = watch_from_monday("--files LOG#.csv")
-    run_logger(0h, "generator", 0, 60)
+    run_logger(0h, :generator, 0, 60)
     expect run_command("diary --diary out").stdout.contains("no readings yet")
     _ = stop_and_read_diary(mistaken)
     expect mistaken.stderr().count("no file matches") == 1
@@ -1013,9 +1007,9 @@ test "a mistaken pattern is reported once, and its looks say nothing about the l
 test "a pattern that's too narrow leaves no blackout and no wrong time once it's put right" {
   with_tool(() => {
     narrow = watch_from_monday("--files LOG1.CSV")
-    run_logger(0h, "generator", 0, 59)
+    run_logger(0h, :generator, 0, 59)
     wait_until(1h)
-    write_log_file("LOG2.CSV", lines("generator", 60, 60), Clock.now().ms(), is_unread: false)
+    write_log_file("LOG2.CSV", lines(:generator, 60, 60), Clock.now().ms(), is_unread: false)
     wait_until(2h)
     expect stop_and_read_diary(narrow).contains("no power 0h58m")
 
@@ -1061,13 +1055,13 @@ test "the looks between lines still count if another file can't be read" {
   with_tool(() => {
     write_log_file("private", "", modified: 0, is_unread: true)
     process = watch_from_monday()
-    run_logger(0h, "grid", 0, 1)
+    run_logger(0h, :grid, 0, 1)
     wait_until(4m)
-    write_file("card/LOG1.CSV", lines("grid", 0, 3))
+    write_file("card/LOG1.CSV", lines(:grid, 0, 3))
     wait_until(5m)
-    write_file("card/LOG1.CSV", lines("generator", 0, 0))
+    write_file("card/LOG1.CSV", lines(:generator, 0, 0))
     wait_until(9m)
-    write_file("card/LOG1.CSV", lines("battery", 0, 0))
+    write_file("card/LOG1.CSV", lines(:battery, 0, 0))
     expect warnings(stop_and_read_diary(process)) == [held_up_once]
     expect readings().ends_with("\n4,0,battery,00:08:59,00:08:54,00:09:06,")
 
@@ -1118,7 +1112,7 @@ fn saved_outages() -> List<(Duration, Duration)> {
   found.map(outage => (since_monday(outage.from), since_monday(outage.to)))
 }
 
-fn since_monday(time: Int) -> Duration { Duration.from_seconds((time - monday) / 1000) }
+fn since_monday(time: Int) -> Duration { Duration.from_seconds((time - monday.ms()) / 1000) }
 
 // Keeps the logger's folder from being read, or lets it be read again.
 fn set_folder_readable(is_readable: Bool) {
@@ -1128,7 +1122,7 @@ fn set_folder_readable(is_readable: Bool) {
 // Plays Monday's first three lines.
 fn watch_briefly(options: Str = "") -> HostProcess {
   process = watch_from_monday(options)
-  run_logger(0h, "grid", 0, 2)
+  run_logger(0h, :grid, 0, 2)
   wait_until(2m + 10s)
   process
 }
@@ -1260,14 +1254,14 @@ const same_power = "--same-power yes"
 // Plays Monday's grid boot, up to its last line at 09:59.
 fn watch_the_grid(options: Str = same_power) -> HostProcess {
   process = watch_from_monday(options)
-  run_logger(0h, "grid", 0, 599)
+  run_logger(0h, :grid, 0, 599)
   process
 }
 
 const power_fails = 9h + 59m + 30s
 
 // The power returns for an hour, and the logger's first line comes before the watcher is there.
-fn run_for_an_hour(from: Duration, source: Str) -> Text {
+fn run_for_an_hour(from: Duration, source: Source) -> Text {
   run_logger(from, source, 0, 0)
   process = start_up(from)
   run_logger(from, source, 1, 60)
@@ -1298,12 +1292,12 @@ test "a blackout that takes the machine down is no power, even if the folder is 
   with_tool(() => {
     _ = watch_the_grid()
     cut_power(power_fails)
-    run_logger(12h, "generator", 0, 0)
+    run_logger(12h, :generator, 0, 0)
     set_folder_readable(not is_slow)
     process = start_up(12h)
-    run_logger(12h, "generator", 1, 6)
+    run_logger(12h, :generator, 1, 6)
     set_folder_readable(true)
-    run_logger(12h, "generator", 7, 60)
+    run_logger(12h, :generator, 7, 60)
     expect_the_morning_counted(stop_and_read_diary(process))
   })
 }
@@ -1312,7 +1306,7 @@ test "each day of a long outage is listed, with its row" {
   with_tool(() => {
     _ = watch_the_grid()
     cut_power(power_fails)
-    shown = run_for_an_hour(54h, "generator")
+    shown = run_for_an_hour(54h, :generator)
     expect shown.contains(
       """
         Tuesday 2027-03-02
@@ -1346,13 +1340,13 @@ test "the hours that the watcher can't vouch for stay no record" {
     if mishap is :killed { process.signal(:kill) } else { power_loss() }
     set_folder_readable(true)
 
-    run_logger(12h, "generator", 0, 0)
+    run_logger(12h, :generator, 0, 0)
     wait_until(12h + 10s)
     if mishap is not :killed { switch_on() }
     missed = if mishap is :started_late { 10 } else { 0 }
-    if mishap is :started_late { run_logger(12h, "generator", 1, 10) } else { wait(35s) }
+    if mishap is :started_late { run_logger(12h, :generator, 1, 10) } else { wait(35s) }
     process = start_command(watch_command)
-    run_logger(12h, "generator", missed + 1, 60)
+    run_logger(12h, :generator, missed + 1, 60)
     shown = stop_and_read_diary(process)
     expect_nothing_counted(shown)
     expect warnings(shown) == []
@@ -1363,10 +1357,10 @@ test "an outage isn't counted if a boot's range reaches into it" {
   with_tool(() => {
     _ = watch_the_grid()
     cut_power(power_fails)
-    run_logger(12h, "generator", 0, 0)
+    run_logger(12h, :generator, 0, 0)
     _ = start_up(12h)
     cut_power(12h + 50s)
-    shown = run_for_an_hour(15h, "grid")
+    shown = run_for_an_hour(15h, :grid)
     expect outage_rows(shown) == ["no power  12:02:20 to 14:58:10  machine off"]
     expect has_all(shown, ["no power 2h56m", "at most 2h06m"]) and warnings(shown) == []
   })
@@ -1392,9 +1386,9 @@ test "an outage that the same boot goes on after isn't counted, and is warned of
   with_tool(() => {
     _ = watch_the_grid()
     cut_power(power_fails)
-    run_logger(0h, "grid", 600, 720)
+    run_logger(0h, :grid, 600, 720)
     process = start_up(12h)
-    run_logger(0h, "grid", 721, 780)
+    run_logger(0h, :grid, 721, 780)
     shown = stop_and_read_diary(process)
     expect has_all(shown, ["Grid 13h00m", "no power 0h00m"])
       and warnings(shown) == [logger_ran_once]
@@ -1405,9 +1399,9 @@ test "nor is one that a later boot must have begun in" {
   with_tool(() => {
     _ = watch_the_grid()
     cut_power(power_fails)
-    run_logger(11h, "generator", 0, 60)
+    run_logger(11h, :generator, 0, 60)
     process = start_up(12h)
-    run_logger(11h, "generator", 61, 120)
+    run_logger(11h, :generator, 61, 120)
     shown = stop_and_read_diary(process)
     expect has_all(shown, ["Generator 2h00m (at least 1h59m, at most 3h02m)", "no power 0h00m"])
     expect warnings(shown) == [logger_ran_once]
@@ -1419,7 +1413,7 @@ test "nor is one that a later boot must have begun in" {
 
 // The generator starts at 12:00, and the machine with a date in 2020. Returns the watcher.
 fn start_up_in_2020() -> HostProcess {
-  run_logger(12h, "generator", 0, 0)
+  run_logger(12h, :generator, 0, 0)
   wait_until(12h + 10.1s)
   switch_on()
   wait_until(12h + 45s)
@@ -1434,9 +1428,9 @@ test "an outage is counted once the machine has learned the date" {
     _ = watch_the_grid()
     cut_power(power_fails)
     process = start_up_in_2020()
-    run_logger(12h - seven_years, "generator", 1, 3)
+    run_logger(12h - seven_years, :generator, 1, 3)
     move_clock(seven_years)
-    run_logger(12h, "generator", 4, 60)
+    run_logger(12h, :generator, 4, 60)
     expect_the_morning_counted(stop_and_read_diary(process))
   })
 }
@@ -1446,10 +1440,10 @@ test "there's no outage on either side of a run that never learns the date" {
     _ = watch_the_grid()
     cut_power(power_fails)
     _ = start_up_in_2020()
-    run_logger(12h - seven_years, "generator", 1, 60)
+    run_logger(12h - seven_years, :generator, 1, 60)
     cut_power(13h + 30s - seven_years)
     move_clock(seven_years)
-    shown = run_for_an_hour(15h, "grid")
+    shown = run_for_an_hour(15h, :grid)
     expect saved_outages() == [] and outage_rows(shown) == [] and not shown.contains("logger ran")
   })
 }
@@ -1463,7 +1457,7 @@ test "--same-power is hinted at, applies to all that's saved, and is remembered"
   with_tool(() => {
     _ = watch_the_grid("")
     cut_power(power_fails)
-    shown = run_for_an_hour(12h, "generator")
+    shown = run_for_an_hour(12h, :generator)
     expect_nothing_counted(shown)
     expect warnings(shown) == [
       "! The watcher's machine went down with the logger 1 time. If they share the house's power, give --same-power yes.",
@@ -1497,7 +1491,7 @@ test "a journal from before there were notes has no outage" {
   with_tool(() => {
     _ = watch_the_grid("")
     cut_power(power_fails)
-    _ = run_for_an_hour(12h, "generator")
+    _ = run_for_an_hour(12h, :generator)
     remove_notes()
     for options in ["", same_power] {
       shown = diary_after(options)
@@ -1578,7 +1572,7 @@ fn play_with_outages(story: Story, machine_power: [TrueBoot], take rng: random.R
 }
 
 // Returns the CSV and the diary. It names a folder that isn't there, so that only a note is added.
-fn printed_with(options: Str) -> (Text, Text) {
+fn printed_after_setting(options: Str) -> (Text, Text) {
   expect run_command("watch --logger gone --diary out --once {options}").exit_code == 1
   (run_command("readings --diary out").stdout, run_command("diary --diary out").stdout)
 }
@@ -1604,8 +1598,8 @@ fn expect_true_outages(seed: u32, habits: Habits, is_shared: Bool) {
     remove_file("card/LOG1")
     look_once("--interval {habits.pace.interval / 1000}s")
     play_with_outages(story, machine_power, random.new(seed))
-    (csv, without) = printed_with("--same-power no")
-    (same_csv, shown) = printed_with(same_power)
+    (csv, without) = printed_after_setting("--same-power no")
+    (same_csv, shown) = printed_after_setting(same_power)
     expect same_csv == csv and printed.outages_in(without) == []
     printed.expect_only_lowered(without, shown)
     printed.expect_outages_clear(csv, shown)
@@ -1630,23 +1624,23 @@ const sunday_night = 0s - 2h
 
 fn watch_from_sunday(options: Str = "") -> HostProcess {
   remove_file("card/LOG1")
-  move_clock(Moment.from_ms(monday) + sunday_night - 10.5s - Clock.now())
+  move_clock(Moment.epoch() + monday + sunday_night - 10.5s - Clock.now())
   start_command("{watch_command} {options}")
 }
 
 // Writes that boot's lines from one time up to another, which are since Monday began.
-fn run_on(source: Str, from: Duration, until: Duration) {
+fn run_on(source: Source, from: Duration, until: Duration) {
   (first, end) = ((from - sunday_night).seconds() / 60, (until - sunday_night).seconds() / 60)
   run_logger(sunday_night, source, first, end - 1)
 }
 
 // Plays it from this time to its last line, on Thursday at 02:00.
 fn run_until_thursday(from: Duration) {
-  run_on("grid", from, 10h)
-  run_on("generator", 10h, 12h)
-  run_on("grid", 12h, 47h)
-  run_on("generator", 47h, 50h)
-  run_on("grid", 50h, 74h + 1m)
+  run_on(:grid, from, 10h)
+  run_on(:generator, 10h, 12h)
+  run_on(:grid, 12h, 47h)
+  run_on(:generator, 47h, 50h)
+  run_on(:grid, 50h, 74h + 1m)
   wait(1s)
 }
 
@@ -1694,7 +1688,7 @@ test "a total's hours go past 24" {
   set_time_limit(120s)
   with_tool(() => {
     _ = watch_from_sunday()
-    run_on("generator", sunday_night, 122h + 1m)
+    run_on(:generator, sunday_night, 122h + 1m)
     expect total_until(5) == [
       "2027-03-01 to 2027-03-05, 5 days",
       "Generator 120h00m (at least 120h00m, at most 120h00m)",
@@ -1706,11 +1700,11 @@ test "a total follows the remembered --same-power" {
   set_time_limit(120s)
   with_tool(() => {
     _ = watch_from_sunday(same_power)
-    run_on("grid", sunday_night, 10h)
+    run_on(:grid, sunday_night, 10h)
     cut_power(power_fails)
-    run_logger(30h, "generator", 0, 0)
+    run_logger(30h, :generator, 0, 0)
     process = start_up(30h)
-    run_logger(30h, "generator", 1, 20 * 60)
+    run_logger(30h, :generator, 1, 20 * 60)
     wait(2s)
     stop(process)
     expect total_until(2)[1] == "Generator 18h00m (at least 17h59m, at most 18h04m)"
@@ -1723,7 +1717,7 @@ test "a total says that the diary has a warning" {
   set_time_limit(120s)
   with_tool(() => {
     _ = watch_from_sunday()
-    run_on("grid", sunday_night, sunday_night + 31m)
+    run_on(:grid, sunday_night, sunday_night + 31m)
     log("LOG1.CSV", "oops")
     run_until_thursday(sunday_night + 31m)
     expect run_command(monday_to_wednesday)
@@ -1736,7 +1730,7 @@ test "a total counts a hint among the warnings" {
     _ = watch_briefly()
     log("LOG1.CSV", "oops")
     cut_power(2m + 30s)
-    shown = run_for_an_hour(1h, "generator")
+    shown = run_for_an_hour(1h, :generator)
     expect warnings(shown).size == 2 and shown.contains("give --same-power yes")
     expect run_command(monday_to_wednesday).stdout.lines()[..3]
       == [shown.lines()[0], "! The diary has 2 warnings.", ""]
@@ -1796,13 +1790,13 @@ test "a file whose details can't be fetched is reported once, and the others are
     write_file("card/LOG9.CSV", "7200,grid\n")
     main_host().edit_disk(disk => disk.denied.push("card/LOG9.CSV"))
     process = watch_from_monday(logs_only)
-    run_logger(10h, "generator", 0, 60)
-    run_logger(12h, "grid", 0, 60)
+    run_logger(10h, :generator, 0, 60)
+    run_logger(12h, :grid, 0, 60)
     expect has_all(stop_and_read_diary(process), ["Generator 1h00m", "no power 0h00m"])
     expect stamps().chunks_by(row => row[0]).map(boot => boot.size) == [61, 61]
     expect process.stderr().count("LOG9.CSV") == 1
 
-    run_logger(12h, "grid", 61, 61)
+    run_logger(12h, :grid, 61, 61)
     expect run_command("{watch_command} --once").exit_code == 1 and stamps().size == 123
   })
 }
@@ -1815,7 +1809,7 @@ fn run_a_year_ahead(has_boot: Bool) -> HostProcess {
   wait_until(23h)
   move_clock(a_year)
   _ = start_up(a_year + 23h)
-  if has_boot { run_logger(a_year + 23h + 1m, "battery", 0, 2) }
+  if has_boot { run_logger(a_year + 23h + 1m, :battery, 0, 2) }
   cut_power(a_year + 23h + 5m)
   move_clock(0s - a_year)
   start_up(24h)
@@ -1837,13 +1831,13 @@ test "five minutes with a date in the future leave no blackout" {
   has_boot = each(false, true)
   with_tool(() => {
     _ = watch_from_monday(logs_only)
-    run_logger(8h, "grid", 0, 30)
+    run_logger(8h, :grid, 0, 30)
     cut_power(9h)
     process = run_a_year_ahead(has_boot)
-    run_logger(25h, "grid", 0, 60)
+    run_logger(25h, :grid, 0, 60)
     _ = stop_and_read_diary(process)
-    run_logger(27h, "generator", 0, 60)
-    run_logger(29h, "battery", 0, 60)
+    run_logger(27h, :generator, 0, 60)
+    run_logger(29h, :battery, 0, 60)
     wait_until(49h)
 
     shown = diary_after("")
@@ -1870,9 +1864,9 @@ test "nor do they leave an outage" {
 test "five minutes with a date in 1970 cost no blackout" {
   with_tool(() => {
     process = watch_the_grid(logs_only)
-    run_logger(12h, "generator", 0, 60)
+    run_logger(12h, :generator, 0, 60)
     _ = stop_and_read_diary(process)
-    error = Duration.from_ms(monday)
+    error = monday
     move_clock(0s - error)
     _ = start_up(14h - error)
     cut_power(14h + 5m - error)
@@ -1886,7 +1880,7 @@ test "a look takes back a blackout even if it finds nothing, until its date is c
   is_readable = each(true, false)
   with_tool(() => {
     _ = watch_briefly()
-    run_logger(8m, "generator", 0, 0)
+    run_logger(8m, :generator, 0, 0)
     cut_power(8m + 10s)
 
     // The blackout is from 00:03:35 to 00:06:24, so it falls between two heartbeats.
@@ -1905,7 +1899,7 @@ test "a look takes back a blackout even if it finds nothing, until its date is c
 
 // Writes those lines on time, for a boot that starts with Monday and goes on into LOG2.CSV at
 // 05:00.
-fn run_in_two_files(source: Str, first: Int, last: Int) {
+fn run_in_two_files(source: Source, first: Int, last: Int) {
   for minute in first..=last {
     wait_until(minute * 1m)
     log(if minute < 300 { "LOG1.CSV" } else { "LOG2.CSV" }, "{minute * 60},{source}")
@@ -1915,9 +1909,9 @@ fn run_in_two_files(source: Str, first: Int, last: Int) {
 test "a boot whose file is removed before the watcher is back isn't no power" {
   with_tool(() => {
     process = watch_from_monday(logs_only)
-    run_in_two_files("grid", 0, 599)
+    run_in_two_files(:grid, 0, 599)
     _ = stop_and_read_diary(process)
-    run_logger(12h, "generator", 0, 60)
+    run_logger(12h, :generator, 0, 60)
     remove_file("card/LOG1.CSV")
     wait_until(14h)
     look_once()
@@ -1928,11 +1922,11 @@ test "a boot whose file is removed before the watcher is back isn't no power" {
 test "a file that's removed costs no blackout once a new reading has been found" {
   with_tool(() => {
     process = watch_from_monday(logs_only)
-    run_in_two_files("grid", 0, 420)
+    run_in_two_files(:grid, 0, 420)
     wait(30s)
     remove_file("card/LOG1.CSV")
-    run_in_two_files("grid", 421, 599)
-    run_logger(12h, "generator", 0, 60)
+    run_in_two_files(:grid, 421, 599)
+    run_logger(12h, :generator, 0, 60)
     _ = stop_and_read_diary(process)
     expect monday_figures().contains("no power 1h58m")
   })
@@ -1941,7 +1935,7 @@ test "a file that's removed costs no blackout once a new reading has been found"
 test "a file that's deleted while the logger writes to it leaves no blackout" {
   with_tool(() => {
     process = watch_from_monday(logs_only)
-    run_in_two_files("generator", 0, 360)
+    run_in_two_files(:generator, 0, 360)
     wait(30s)
     remove_file("card/LOG2.CSV")
     wait_until(8h - 3s)
@@ -1978,12 +1972,12 @@ test "a card that's put back unchanged only shows a blackout from then on" {
   (absence, options) = (each(Absence.all), each(logs_only, ""))
   with_tool(() => {
     process = watch_from_monday(options)
-    run_logger(0h, "generator", 0, 360)
+    run_logger(0h, :generator, 0, 360)
     wait(30s)
     take_card_out(absence)
     wait_until(9h)
     put_card_back(absence)
-    run_logger(11h, "grid", 0, 60)
+    run_logger(11h, :grid, 0, 60)
     _ = stop_and_read_diary(process)
     expect has_all(monday_figures(), ["no power 1h57m", "at most 9h04m"])
   })
@@ -1993,17 +1987,17 @@ test "there's no outage if a file has gone, before it or by the next look that s
   (is_gone_before, is_slow) = (each(true, false), each(false, true))
   with_tool(() => {
     _ = watch_from_monday(same_power)
-    run_in_two_files("grid", 0, 301)
+    run_in_two_files(:grid, 0, 301)
     wait(10s)
     if is_gone_before { remove_file("card/LOG2.CSV") }
     cut_power(301m + 30s)
     if not is_gone_before { remove_file("card/LOG2.CSV") }
-    run_logger(12h, "generator", 0, 0)
+    run_logger(12h, :generator, 0, 0)
     set_folder_readable(not is_slow)
     process = start_up(12h)
     wait(5s)
     set_folder_readable(true)
-    run_logger(12h, "generator", 1, 5)
+    run_logger(12h, :generator, 1, 5)
     expect outage_rows(stop_and_read_diary(process)) == []
     expect monday_figures().contains("no power 0h00m")
   })
@@ -2093,12 +2087,7 @@ test "a first look at the wrong folder gives old readings no earliest time" {
   (has_readme, options) = (each(true, false), each(logs_only, ""))
   with_tool(() => {
     remove_file("card/LOG1")
-    write_log_file(
-      "LOG1.CSV",
-      lines("generator", 0, 120),
-      monday - 7 * 86_400_000,
-      is_unread: false,
-    )
+    write_log_file("LOG1.CSV", lines(:generator, 0, 120), (monday - 7 * 24h).ms(), is_unread: false)
     main_host().run_function(() => io.make_folders("wrong"))
     if has_readme { write_file("wrong/README.TXT", "hello\n") }
     move_clock(0s - 2h)
@@ -2113,7 +2102,7 @@ test "a first look at the wrong folder gives old readings no earliest time" {
 test "a first boot that's followed on an empty card is dated by its second line" {
   with_tool(() => {
     _ = watch_from_monday(logs_only)
-    run_logger(10h, "generator", 0, 1)
+    run_logger(10h, :generator, 0, 1)
     wait(1s)
     expect readings() == """
       1,0,generator,09:59:59,09:59:54,10:00:06,
@@ -2126,7 +2115,7 @@ test "one bad stamp is set aside, and its boot is dated and counted without it" 
   (stamp, is_restarted) = (each(93_600, 36), each(false, true))
   with_tool(() => {
     var process = watch_from_monday(logs_only)
-    run_logger(10h, "generator", 0, 59)
+    run_logger(10h, :generator, 0, 59)
     wait_until(11h)
     log("LOG1.CSV", "{stamp},generator")
     if is_restarted {
@@ -2134,7 +2123,7 @@ test "one bad stamp is set aside, and its boot is dated and counted without it" 
       process = start_command(watch_command)
     }
 
-    run_logger(10h, "generator", 61, 180)
+    run_logger(10h, :generator, 61, 180)
     shown = stop_and_read_diary(process)
     expect shown.contains("Generator 2h58m (at least 2h57m, at most 13h01m)")
     expect shown.ends_with("1     180       2027-03-01 09:59:59  -5s/+7s\n")
@@ -2152,7 +2141,7 @@ test "one bad stamp is set aside, and its boot is dated and counted without it" 
 
 test "a clock that starts over within a file has no bad stamp" {
   with_tool(() => {
-    write_file("card/LOG1", lines("grid", 0, 2) + lines("grid", 0, 1))
+    write_file("card/LOG1", lines(:grid, 0, 2) + lines(:grid, 0, 1))
     look_once()
     expect stamps() == ["1,0,grid", "1,60,grid", "1,120,grid", "2,0,grid", "2,60,grid"]
   })
@@ -2242,7 +2231,7 @@ test "readings without times are listed last, and the warnings come in a fixed o
 test "a bad stamp in another file goes when a pattern leaves that out, and comes back with it" {
   with_tool(() => {
     remove_file("card/LOG1")
-    write_file("card/LOG1.CSV", lines("grid", 0, 2))
+    write_file("card/LOG1.CSV", lines(:grid, 0, 2))
     write_file("card/old.txt", "0,grid\n9999,battery\n120,grid\n")
     look_once()
     at_first = readings()
@@ -2256,9 +2245,9 @@ test "a bad stamp in another file goes when a pattern leaves that out, and comes
 test "the rest of a boot that's found after an absence is listed as a boot that may be more of it" {
   with_tool(() => {
     process = watch_from_monday()
-    run_logger(10h, "generator", 0, 10)
+    run_logger(10h, :generator, 0, 10)
     _ = stop_and_read_diary(process)
-    run_logger(10h, "generator", 11, 30)
+    run_logger(10h, :generator, 11, 30)
     wait_until(12h - 1s)  // "At most" is rounded up, so the look has to be over by noon.
     shown = diary_after("")
     [.., first, second] = shown.lines() else panic("the diary ends with its boots")
@@ -2271,13 +2260,13 @@ test "the rest of a boot that's found after an absence is listed as a boot that 
 
 test "a day on which the clocks go forward has 23 hours, and its readings change their offset" {
   set_time_limit(120s)
-  london = "TZ=GMT0BST,M3.5.0/1,M10.5.0"
+  london = "TZ={london_rule}"
   start = 26 * 24h + 23h  // That's 22:00 in London on Saturday 27 March.
   with_tool(() => {
     remove_file("card/LOG1")
-    move_clock(Moment.from_ms(monday) + start - 10.5s - Clock.now())
+    move_clock(Moment.epoch() + monday + start - 10.5s - Clock.now())
     process = start_command("{london} {watch_command}")
-    run_logger(start, "generator", 0, 28 * 60)
+    run_logger(start, :generator, 0, 28 * 60)
     _ = stop_and_read_diary(process)
     [_, sunday, _] =
       day_headings(run_command("{london} diary --diary out").stdout) else panic("it has three days")

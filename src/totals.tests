@@ -1,30 +1,18 @@
 import ./boots { Logger }
-import ./dating
+import ./fixtures { dated_boots, lagos, lagos_rule, london_rule, look_at_log, monday, zone_of }
 import ./looks { Look }
 import ./household { Habits }
 
 const hour = 3_600_000
 
-// Midnight in Lagos at the start of 1 March 2027.
-const monday = 1_803_855_600_000
-
-fn zone_of(rule: Str) -> Zone { zone.parse_posix(rule) else panic("it's a valid rule") }
-
 fn date(text: Str) -> Date { Date.parse(text) else panic("it's a valid date") }
 
-// Looks at a logger with one file, at so many hours after Monday begins.
-fn History.look_at(edit self, hours: Int, text: Str) {
-  at = monday + hours * hour
-  changes = [text].filter_map(contents => @card.change_to("1", contents, 0))
-  @add(Look { began: at, ended: at, changes })
-}
-
 fn History.total(self, first: Date, last: Date, local: Zone) -> Hours {
-  between(first, last, self, dating.date_boots(@boots(), @logger.slack), local)
+  between(first, last, self, dated_boots(self), local)
 }
 
 // The least, the likeliest and the most, in hours.
-fn History.hours(self, first: Str, last: Str, rule: Str = "WAT-1") -> (Int, Int, Int) {
+fn History.hours(self, first: Str, last: Str, rule: Str = lagos_rule) -> (Int, Int, Int) {
   Hours { least, likeliest, most } = @total(date(first), date(last), zone_of(rule))
   expect [least, likeliest, most].all(length => length % hour == 0)
   (least / hour, likeliest / hour, most / hour)
@@ -36,12 +24,12 @@ fn monday_and_wednesday() -> History {
   var history = History(Logger { interval: hour, slack: 0 }), text = ""
   for start in [10, 58] {
     for step, source in ["generator", "generator", "grid", "grid"] {
-      history.look_at(start + step, text)
+      look_at_log(edit history, monday + (start + step) * 1h, text)
       text = "{if step == 0 { "" } else { text[..] }}{step * 3600},{source},{start}\n"
-      history.look_at(start + step, text)
+      look_at_log(edit history, monday + (start + step) * 1h, text)
     }
 
-    history.add(Look.blind(monday + (start + 3) * hour))
+    history.add(Look.blind(monday.ms() + (start + 3) * hour))
   }
 
   history
@@ -70,17 +58,17 @@ test "a total that goes past the last look's day allows for the rest of that day
 test "a total stops at the last look, even if that day isn't listed" {
   var history = History(Logger {})
   expect history.hours("2027-03-01", "2027-03-02") == (0, 0, 48)
-  history.look_at(30, "")
+  look_at_log(edit history, monday + 30h, "")
   expect history.hours("2027-03-01", "2027-03-02") == (0, 0, 30)
 }
 
 test "a day on which the clocks change isn't 24 hours long" {
   (day, length) = each(("2027-03-28", 23), ("2027-10-31", 25))
-  expect History(Logger {}).hours(day, day, "GMT0BST,M3.5.0/1,M10.5.0") == (0, 0, length)
+  expect History(Logger {}).hours(day, day, london_rule) == (0, 0, length)
 }
 
 test "the first and the last dates that there are" {
-  (rule, history) = (each("WAT-1", "UTC0", "EST5"), History(Logger {}))
+  (rule, history) = (each(lagos_rule, "UTC0", "EST5"), History(Logger {}))
   for day in ["0000-01-01", "9999-12-31"] { expect history.hours(day, day, rule) == (0, 0, 24) }
   expect monday_and_wednesday().hours("0000-01-01", "9999-12-31", rule)
     == (2, 4, 3_652_425 * 24 - 2)
@@ -92,9 +80,9 @@ test "the generator's true hours are in every total's range" (seed: u32, habits:
     last_look = played.history.look_dates.last else panic("every household has a look")
     lead = habits.pace.interval * number / 5
     for (first, last) in [(0, 0), (0, 1), (1, 1), (1, 2), (2, 4), (3, 9), (-3, 40)] {
-      (from, end) = (monday + first * 24 * hour, monday + (last + 1) * 24 * hour)
+      (from, end) = (monday.ms() + first * 24 * hour, monday.ms() + (last + 1) * 24 * hour)
       to = if end - 24 * hour <= last_look < end { last_look } else { end }
-      total = played.history.total(from_monday(first), from_monday(last), zone_of("WAT-1"))
+      total = played.history.total(from_monday(first), from_monday(last), lagos())
       expect total.least <= household.generator_time(played.boots, from, to, lead) <= total.most
       expect total.least <= total.likeliest <= total.most <= to - from
     }
