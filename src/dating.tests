@@ -1,6 +1,6 @@
 import ./evidence { Evidence }
 import ./fixtures { dated_boots }
-import ./household { Habits, Household, Pace, TrueBoot }
+import ./household { Habits, Household, Pace, TrueBoot, Twists }
 import ./readings { Reading }
 
 // Each generated seed plays this many households.
@@ -34,7 +34,7 @@ fn is_truthful(played: Household) -> Bool {
 
 test "every true time is in its range" (seed: u32, habits: Habits) {
   for number in 0..households {
-    expect is_truthful(household.play(Int(seed) * households + number, habits, _ => {}))
+    expect is_truthful(household.play(Int(seed) * households + number, habits))
   }
 }
 
@@ -44,8 +44,7 @@ test "every true time is in its range, however long the watcher first had the wr
   wrong_looks: u8,
 ) {
   for number in 0..households {
-    played =
-      household.play(Int(seed) * households + number, habits, _ => {}, wrong_looks: wrong_looks)
+    played = household.play(Int(seed) * households + number, habits, Twists { wrong_looks })
     expect is_truthful(played) and played.history.times_held_up() == 0
   }
 }
@@ -56,7 +55,7 @@ test "every line that was seen is in the history, if no two are the same" (
 ) {
   habits = Habits { ..drawn, has_unique_lines: true }
   for number in 0..households {
-    played = household.play(Int(seed) * households + number, habits, _ => {})
+    played = household.play(Int(seed) * households + number, habits)
     expect played.history.boots().sum(boot => boot.readings.size) + played.history.out_of_turn.size
       == played.boots.sum(boot => boot.seen.size)
     expect habits.has_unreadable_files or played.history.out_of_turn.is_empty()
@@ -70,7 +69,7 @@ test "a watcher that's always there has every boot, to within seconds" (
 ) {
   habits = Habits { has_unique_lines: is_unique, is_always_watching: true, pace }
   for number in 0..households {
-    played = household.play(Int(seed) * households + number, habits, _ => {})
+    played = household.play(Int(seed) * households + number, habits)
     all = played.history.boots()
     noticeable = played.boots.map(boot => copy boot.readings[..boot.noticeable])
     expect all.map(boot => boot.readings) == noticeable.filter(written => not written.is_empty())
@@ -92,7 +91,8 @@ test "a watcher that's always there doesn't need true times on the files" (
 ) {
   habits = Habits { has_unique_lines: is_unique, is_always_watching: true, pace }
   for number in 0..households {
-    played = household.play(Int(seed) * households + number, habits, _ => {}, :by_logger)
+    played =
+      household.play(Int(seed) * households + number, habits, Twists { file_times: :by_logger })
     expect is_truthful(played)
     if is_unique {
       expect played.history.boots().map(boot => boot.readings)
@@ -103,8 +103,8 @@ test "a watcher that's always there doesn't need true times on the files" (
 
 test "a stray file that can't be read changes no boot and no range" (seed: u32, habits: Habits) {
   stray: Text = each("a note", "notes")  // before the logger's files, and after them
-  expect found_in(household.play(seed, habits, _ => {}, strays: [stray]))
-    == found_in(household.play(seed, habits, _ => {}))
+  expect found_in(household.play(seed, habits, Twists { strays: [stray] }))
+    == found_in(household.play(seed, habits))
 }
 
 fn found_in(played: Household) -> List<(List<Reading>, Evidence, Bool)> {
@@ -117,7 +117,7 @@ fn is_inside(inner: Range, outer: Range) -> Bool {
 
 test "no look ever widens the range of a boot's start" (seed: u32, habits: Habits) {
   var before = List<(Range, Bool)>()
-  _ = household.play(seed, habits, history => {
+  _ = household.play_look_by_look(seed, habits, Twists {}, history => {
     now = dated_boots(history).map(dated => dated.start)
     for at, (start, may_continue) in before {
       // A boot keeps its position, unless it's joined to one before it.

@@ -1,6 +1,6 @@
 import ./boots { Logger }
 import ./fixtures { dated_boots, lagos, look_at_log, tuesday }
-import ./household { Habits, Pace }
+import ./household { Habits, Pace, Twists }
 
 const minute = 60_000
 
@@ -40,7 +40,7 @@ test "a spell that may be on either day is certain on neither" {
 
 test "the generator's true hours are in each day's range" (seed: u32, habits: Habits) {
   for number in 0..20 {
-    played = household.play(Int(seed) * 20 + number, habits, _ => {})
+    played = household.play(Int(seed) * 20 + number, habits)
     for day in days_of(played.history, dated_boots(played.history), Zone.new_utc()) {
       lead = habits.pace.interval * number / 20
       truth = household.generator_time(played.boots, day.period.from, day.period.to, lead)
@@ -52,7 +52,7 @@ test "the generator's true hours are in each day's range" (seed: u32, habits: Ha
 
 test "the house never had power during a blackout" (seed: u32, habits: Habits) {
   for number in 0..20 {
-    played = household.play(Int(seed) * 20 + number, habits, _ => {})
+    played = household.play(Int(seed) * 20 + number, habits)
     for blackout in played.history.blackouts() {
       expect played.boots.all(boot => boot.end <= blackout.from or blackout.to <= boot.start)
     }
@@ -61,7 +61,7 @@ test "the house never had power during a blackout" (seed: u32, habits: Habits) {
 
 test "a time between two readings of one boot is never in a blackout" (seed: u32, habits: Habits) {
   for number in 0..20 {
-    played = household.play(Int(seed) * 20 + number, habits, _ => {}, lapse: :skipping)
+    played = household.play(Int(seed) * 20 + number, habits, Twists { lapse: :skipping })
 
     // Nothing says which boot these are from.
     if not played.history.out_of_turn.is_empty() { continue }
@@ -81,7 +81,7 @@ test "a watcher that's always there only doubts the edges of boots and spells" (
 ) {
   habits = Habits { has_unique_lines: true, is_always_watching: true, pace }
   for number in 0..20 {
-    played = household.play(Int(seed) * 20 + number, habits, _ => {})
+    played = household.play(Int(seed) * 20 + number, habits)
     days = days_of(played.history, dated_boots(played.history), lagos())
     first = played.boots[0].start + played.boots[0].readings[0].uptime
     var doubt = max(first - days[0].period.from, 0)

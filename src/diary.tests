@@ -3,7 +3,7 @@ import ./looks { Look }
 import ./fixtures {
   csv_and_diary, dated_boots, lagos, look_at, look_at_log, quiet_look, tuesday, watch_log_at,
 }
-import ./household { Habits, Household }
+import ./household { Habits, Household, Twists }
 import ./presence { Start }
 import ./printed
 import ./readings
@@ -104,7 +104,7 @@ test "a spell's ends are given by date if a weekday could mean another week's" {
 
 test "every range that's printed holds the truth" (seed: u32, habits: Habits) {
   for number in 0..5 {
-    expect_truthful(household.play(Int(seed) * 5 + number, habits, _ => {}))
+    expect_truthful(household.play(Int(seed) * 5 + number, habits))
   }
 }
 
@@ -120,7 +120,7 @@ test "every range and every day's hours hold the truth, though lines are held up
 ) {
   habits = Habits { ..drawn, has_unique_lines: true, has_unreadable_files: false }
   for number in 0..5 {
-    expect_truthful(household.play(Int(seed) * 5 + number, habits, _ => {}, lapse: :holding))
+    expect_truthful(household.play(Int(seed) * 5 + number, habits, Twists { lapse: :holding }))
   }
 }
 

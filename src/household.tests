@@ -264,27 +264,37 @@ pub fn story(
   Story { boots: all, events }
 }
 
-// Plays one household straight into a History, which `after_look` sees as it grows. main.tests
-// plays them through the whole program.
-pub fn play(
+// What a test can add to a household's habits. Those are generated, and these are chosen.
+pub data Twists {
+  file_times: FileTimes = :by_host,
+  lapse: Lapse? = none,
+  strays: List<Text> = [],  // files that aren't the logger's, and can never be read
+  wrong_looks: Size = 0,  // how many of the first looks are at a folder without the logger's files
+}
+
+// Plays one household straight into a History. The tests in end_to_end/ play them through the whole
+// program.
+pub fn play(seed: Int, habits: Habits, twists: Twists = Twists {}) -> Household {
+  play_look_by_look(seed, habits, twists, _ => {})
+}
+
+// The same, but `after_look` sees the history as it grows.
+pub fn play_look_by_look(
   seed: Int,
   habits: Habits,
+  twists: Twists,
   after_look: fn(History),
-  file_times: FileTimes = :by_host,
-  strays: [Text] = [],  // files that aren't the logger's, and can never be read
-  lapse: Lapse? = none,
-  wrong_looks: Size = 0,  // how many of the first looks are at a folder without the logger's files
 ) -> Household {
-  Story { boots, events } = story(seed, habits, file_times, lapse)
+  Story { boots, events } = story(seed, habits, twists.file_times, twists.lapse)
   var known = History(Logger { interval: habits.pace.interval, slack })
   var folder = Map<Text, (Text, Int)>(), looks = 0
   for (time, event) in events {
     if event is :look(_) { looks += 1 }
     match event {
       :write(name, text, modified) => folder[name] = (text, modified)
-      :look(_) if looks <= wrong_looks => known.add(Look { began: time, ended: time })
+      :look(_) if looks <= twists.wrong_looks => known.add(Look { began: time, ended: time })
       :look(unread_logs) => {
-        unread = unread_logs + strays
+        unread = unread_logs + twists.strays
         changes = folder.filter_map((name, file) => {
           if unread.has(name) { none } else { known.card.change_to(name, file.0, file.1) }
         })

@@ -76,7 +76,7 @@ test "the first and the last dates that there are" {
 
 test "the generator's true hours are in every total's range" (seed: u32, habits: Habits) {
   for number in 0..5 {
-    played = household.play(Int(seed) * 5 + number, habits, _ => {})
+    played = household.play(Int(seed) * 5 + number, habits)
     last_look = played.history.look_dates.last else panic("every household has a look")
     lead = habits.pace.interval * number / 5
     for (first, last) in [(0, 0), (0, 1), (1, 1), (1, 2), (2, 4), (3, 9), (-3, 40)] {
