@@ -17,15 +17,20 @@ with scenarios
 
 const boot_id_file = "/proc/sys/kernel/random/boot_id"
 const watch_command = "watch --logger card --diary out"
+const diary_command = "diary --diary out"
+const readings_command = "readings --diary out"
 
-fn with_tool(scene: fn()) {
-  files: [(Str, [u8])] = [("card/LOG1", ""), (boot_id_file, "first\n")]
+// The logger's folder is card/, and starts empty. `zone` is a rule for TZ.
+fn with_tool(zone: Str = lagos_rule, scene: fn()) {
   scenarios.run(
     main_since_switched_on,
     autostart: false,
-    settings: ["TZ={lagos_rule}"],
-    files: files,
-    scene,
+    settings: ["TZ={zone}"],
+    files: [(boot_id_file, "first\n")],
+    () => {
+      main_host().run_function(() => io.make_folders("card"))
+      scene()
+    },
   )
 }
 
@@ -33,9 +38,9 @@ fn with_tool(scene: fn()) {
 // this file, and the program is given the time since.
 const switched_on_file = "switched_on"
 
-type Uptime { zero: Int }
+type SinceSwitchedOn { zero: Int }
 
-Uptime is unix.Process {
+SinceSwitchedOn is unix.Process {
   fn read_clock(self, which: unix.SystemClock) -> Int {
     unix.Process.read_clock(which) - if which is :since_boot { @zero } else { 0 }
   }
@@ -60,7 +65,9 @@ Uptime is unix.Process {
 
 fn main_since_switched_on() -> u8 {
   saved = io.read_text(switched_on_file) catch _ { "0" }
-  with unix.Process = Uptime { zero: saved.to_int() else panic("switch_on saves a number") } {
+  with unix.Process = SinceSwitchedOn {
+    zero: saved.to_int() else panic("switch_on saves a number"),
+  } {
     main()
   }
 }
@@ -81,15 +88,18 @@ fn stop(process: HostProcess) {
   expect process.wait_for_exit(5s) == 0
 }
 
+fn printed_diary() -> Text { run_command(diary_command).stdout }
+
 // The readings, without the header, the date and the zone.
 fn readings() -> Text {
-  printed = run_command("readings --diary out")
+  printed = run_command(readings_command)
   expect printed.exit_code == 0
   printed.stdout.lines()[1..].join("\n").replace("2027-03-01T", "").replace("+01:00", "")
 }
 
 test "lines are saved as they appear, and outlast being overwritten" {
   with_tool(() => {
+    write_file("card/LOG1", "")
     process = start_command(watch_command)
     wait(10.5s)
     log("LOG1", "0,grid")
@@ -114,6 +124,7 @@ fn look_once(options: Str = "") {
 // Has the watcher find a first reading, since the looks before that give no earliest time. It's
 // listed as boot 1.
 fn find_an_older_boot() {
+  write_file("card/LOG1", "")
   log("LOG9", "9000,battery")
   look_once()
 }
@@ -175,6 +186,7 @@ test "a new slack applies to all that's saved, and is remembered" {
 
 test "a folder that's empty for a while doesn't show that a line came late" {
   with_tool(() => {
+    write_file("card/LOG1", "")
     process = start_command(watch_command)
     wait(10.5s)
     log("LOG1", "0,grid")
@@ -210,6 +222,7 @@ fn set_mode(name: Str, mode: Int) {
 
 // Leaves a boot's three files for the next look to find, with the second unreadable.
 fn lock_the_middle_file() {
+  write_file("card/LOG1", "")
   look_once()
   wait(3m)
   for number in 1..=3 { log("LOG{number}", "{(number - 1) * 60},grid") }
@@ -302,7 +315,7 @@ test "a damaged journal is reported by every command, and left as it is" {
     look_once()
     damaged = "!" + (read_file("out/journal") else "").repeat(2)
     write_file("out/journal", damaged)
-    command = each("diary --diary out", "readings --diary out", monday_to_wednesday, watch_command)
+    command = each(diary_command, readings_command, monday_to_wednesday, watch_command)
     expect run_command(command)
       == CommandResult { exit_code: 1, stderr: "powerdiary: the journal is damaged at line 1\n" }
     expect read_file("out/journal") == damaged
@@ -328,7 +341,7 @@ test "mistakes on the command line" {
     expect run_command("watch --logger new --diary new").exit_code == 2
     expect run_command("{watch_command} --slack 0s").exit_code == 2
     expect run_command("watch --logger nowhere --diary elsewhere --once").exit_code == 1
-    expect run_command("readings --diary out").exit_code == 1
+    expect run_command(readings_command).exit_code == 1
   })
 }
 
@@ -343,6 +356,7 @@ test "neither folder can be inside the other, and nothing is made when they're r
   )
 
   with_tool(() => {
+    write_file("card/LOG1", "")
     printed = run_command("watch --logger {logger} --diary {diary} --once")
     expect printed.exit_code == 2 and printed.stderr.contains("inside the other")
     expect main_host().run_function(() => io.list_names("card")) == ["LOG1"]
@@ -417,7 +431,7 @@ test "the diary is kept up to date while the watcher runs" {
 
     expect (read_file("out/diary.txt") else "").contains("Generator 0h03m (at least 0h02m,")
     stop(process)
-    expect read_file("out/diary.txt") == run_command("diary --diary out").stdout
+    expect read_file("out/diary.txt") == printed_diary()
   })
 }
 
@@ -439,7 +453,7 @@ test "when the machine learns the date, what it saw since it started is moved to
     expect readings()
       == "1,0,grid,13:00:10,13:00:04,13:00:16,\n1,60,grid,13:01:10,13:01:04,13:01:16,"
     stop(process)
-    expect read_file("out/diary.txt") == run_command("diary --diary out").stdout
+    expect read_file("out/diary.txt") == printed_diary()
   })
 }
 
@@ -518,7 +532,7 @@ test "a share that drops isn't a blackout, even if there's a file under its moun
     look_once()
     wait(1h)
     look_once()
-    expect run_command("diary --diary out").stdout.contains("no power 0h00m")
+    expect printed_diary().contains("no power 0h00m")
   })
 }
 
@@ -548,7 +562,7 @@ test "looks that can't reach the logger's files say nothing about the power or t
     wait(2s)
     stop(process)
     expect readings().ends_with("2,0,generator,10:05:20,10:00:14,10:10:26,")
-    expect run_command("diary --diary out").stdout.contains("no power 0h00m")
+    expect printed_diary().contains("no power 0h00m")
   })
 }
 
@@ -581,7 +595,7 @@ test "a new date or option is remembered, however the card is out of reach" {
     _ = run_command("{watch_command} --once {options}")
     power_loss()
     expect readings() == expected
-    expect read_file("out/diary.txt") == run_command("diary --diary out").stdout
+    expect read_file("out/diary.txt") == printed_diary()
   })
 }
 
@@ -593,7 +607,7 @@ test "a folder that's missing for a while, and comes back unchanged, shows no bl
     expect run_command("watch --logger gone --diary out --once").exit_code == 1
     wait(30m)
     look_once()
-    expect run_command("diary --diary out").stdout.contains("no power 0h00m")
+    expect printed_diary().contains("no power 0h00m")
   })
 }
 
@@ -695,12 +709,11 @@ test "a household in which a file is overwritten just after it can be read again
 fn expect_true_diary(seed: Int, habits: Habits, is_following: Bool) {
   story = household.story(seed, habits)
   with_tool(() => {
-    remove_file("card/LOG1")
     command = "{watch_command} --interval {habits.pace.interval / 1000}s"
     play(story, Machine { command, is_following, rng: random.new(seed) })
 
-    csv = run_command("readings --diary out").stdout
-    diary = run_command("diary --diary out").stdout
+    csv = run_command(readings_command).stdout
+    diary = printed_diary()
     printed.expect_truthful(csv, diary, story.boots, habits.pace.interval)
     expect read_file("out/diary.txt") == diary
 
@@ -730,10 +743,9 @@ test "a running watcher saves every line, with file times from the logger's own 
 
 fn wait_until(since_monday: Duration) { wait(Moment.epoch() + monday + since_monday - Clock.now()) }
 
-// Starts the watcher on a folder that has no log yet, just before Monday begins.
-fn watch_from_monday(options: Str = "") -> HostProcess {
-  remove_file("card/LOG1")
-  move_clock(Moment.epoch() + monday - 10.5s - Clock.now())
+// Starts the watcher just before this time, which is since Monday began.
+fn watch_from(start: Duration, options: Str = "") -> HostProcess {
+  move_clock(Moment.epoch() + monday + start - 10.5s - Clock.now())
   start_command("{watch_command} {options}")
 }
 
@@ -749,7 +761,7 @@ fn run_logger(start: Duration, source: Source, first: Int, last: Int) {
 fn stop_and_read_diary(process: HostProcess) -> Text {
   wait(2s)
   stop(process)
-  run_command("diary --diary out").stdout
+  printed_diary()
 }
 
 fn warnings(diary_text: Str) -> List<Text> {
@@ -763,7 +775,7 @@ test "a real blackout is no power, as far as it was watched" {
   )
 
   with_tool(() => {
-    var process = watch_from_monday()
+    var process = watch_from(0h)
     run_logger(0h, :grid, 0, 599)
     wait_until(11h - 1m)
     if is_away { stop(process) }
@@ -776,7 +788,7 @@ test "a real blackout is no power, as far as it was watched" {
 
 test "an hour of lines that a boot skips isn't no power" {
   with_tool(() => {
-    process = watch_from_monday()
+    process = watch_from(0h)
     run_logger(0h, :grid, 0, 599)
     run_logger(10h, :generator, 0, 60)
     run_logger(10h, :generator, 120, 180)
@@ -793,7 +805,7 @@ const held_up_once =
 
 test "a boot's lines that are held up for an hour leave no blackout and no dispute" {
   with_tool(() => {
-    process = watch_from_monday()
+    process = watch_from(0h)
     run_logger(0h, :grid, 0, 599)
     run_logger(10h, :generator, 0, 60)
     wait_until(12h)
@@ -808,7 +820,7 @@ test "a boot's lines that are held up for an hour leave no blackout and no dispu
 
 test "a whole boot that's held up until the next day may have run at any time in the silence" {
   with_tool(() => {
-    process = watch_from_monday()
+    process = watch_from(0h)
     run_logger(0h, :grid, 0, 1019)
     wait_until(28h)
     write_file("card/LOG1.CSV", lines(:generator, 0, 180))
@@ -838,7 +850,7 @@ test "with --files, other files hide no blackout, hold up no look and stay out o
     write_file("card/private.txt", "secret\n")
     set_mode("private.txt", 0)
     write_file("card/clip.mp4", "frame\n".repeat(3_500_000))
-    process = watch_from_monday(logs_only)
+    process = watch_from(0h, logs_only)
     run_logger(0h, :grid, 0, 599)
     for step in 0..1000 {
       wait(0.01s)
@@ -868,20 +880,20 @@ test "a pattern applies to all that's saved, is remembered, and loses no line" {
     copy_a_log()
     look_once()
     expect stamps().size == 242
-    expect warnings(run_command("diary --diary out").stdout) == [
+    expect warnings(printed_diary()) == [
       `! Readings came from both "LOG1 - Copy.CSV" and "LOG1.CSV". Say which files are the logger's with --files.`,
     ]
 
     for options in [logs_only, ""] {
       look_once(options)
       expect stamps().size == 121 and stamps().all(row => row.starts_with("1,"))
-      expect warnings(run_command("diary --diary out").stdout) == []
+      expect warnings(printed_diary()) == []
     }
 
     if each(false, true) { remove_file("card/LOG1 - Copy.CSV") }
     look_once("--files *")
     expect stamps().size == 242
-    expect warnings(run_command("diary --diary out").stdout) == []
+    expect warnings(printed_diary()) == []
   })
 }
 
@@ -908,11 +920,10 @@ fn meddle(name: Str, meddling: Meddling) {
 fn printed_for(story: Story, is_following: Bool, meddling: [(Stray, Meddling)]) -> List<Text> {
   var found = List<Text>()
   with_tool(() => {
-    remove_file("card/LOG1")
     write_file("card/LOG0.CSV", "")
     command = "{watch_command} {logs_only}"
     play(story, Machine { command, is_following, rng: random.new(1), meddling })
-    found = ["readings", "diary"].map(what => run_command("{what} --diary out").stdout)
+    found = [run_command(readings_command).stdout, printed_diary()]
   })
 
   found
@@ -941,7 +952,6 @@ test "a pattern that's empty or has a slash is refused, and changes nothing" {
 
 test "hidden and temporary files match no pattern, and aren't reported as other files" {
   with_tool(() => {
-    remove_file("card/LOG1")
     for name in [".LOG1", "LOG1~", "folder/LOG1"] { log(name, "0,grid") }
     look_once(each("--files *", "--files *LOG*", "--files other"))
     expect stamps() == []
@@ -959,7 +969,7 @@ test "a folder in which nothing matches is reported, and shows no blackout" {
       expect printed.exit_code == 1 and printed.stderr.contains("no file matches --files")
     }
 
-    expect run_command("diary --diary out").stdout.contains("no power 0h00m")
+    expect printed_diary().contains("no power 0h00m")
   })
 }
 
@@ -985,15 +995,15 @@ test "a pattern finds the blackouts that an unreadable file hid" {
     }
 
     look_once("--files LOG#")
-    expect run_command("diary --diary out").stdout.contains("no power 1h57m")
+    expect printed_diary().contains("no power 1h57m")
   })
 }
 
 test "a mistaken pattern is reported once, and its looks say nothing about the logger's file" {
   with_tool(() => {
-    mistaken = watch_from_monday("--files LOG#.csv")
+    mistaken = watch_from(0h, "--files LOG#.csv")
     run_logger(0h, :generator, 0, 60)
-    expect run_command("diary --diary out").stdout.contains("no readings yet")
+    expect printed_diary().contains("no readings yet")
     _ = stop_and_read_diary(mistaken)
     expect mistaken.stderr().count("no file matches") == 1
     expect run_command("{watch_command} --once").exit_code == 1
@@ -1006,7 +1016,7 @@ test "a mistaken pattern is reported once, and its looks say nothing about the l
 
 test "a pattern that's too narrow leaves no blackout and no wrong time once it's put right" {
   with_tool(() => {
-    narrow = watch_from_monday("--files LOG1.CSV")
+    narrow = watch_from(0h, "--files LOG1.CSV")
     run_logger(0h, :generator, 0, 59)
     wait_until(1h)
     write_log_file("LOG2.CSV", lines(:generator, 60, 60), Clock.now().ms(), is_unread: false)
@@ -1032,10 +1042,10 @@ test "a wider pattern keeps the blackouts, unless it takes in a file that was th
     look_once("--files *")
     log("notes", "")
     look_once()
-    expect run_command("diary --diary out").stdout.contains("no power 0h57m") != was_there
+    expect printed_diary().contains("no power 0h57m") != was_there
 
     look_once("--files LOG#")
-    expect run_command("diary --diary out").stdout.contains("no power 0h57m")
+    expect printed_diary().contains("no power 0h57m")
   })
 }
 
@@ -1054,7 +1064,7 @@ test "a file that was left out joins the boot that it carries on, and is otherwi
 test "the looks between lines still count if another file can't be read" {
   with_tool(() => {
     write_log_file("private", "", modified: 0, is_unread: true)
-    process = watch_from_monday()
+    process = watch_from(0h)
     run_logger(0h, :grid, 0, 1)
     wait_until(4m)
     write_file("card/LOG1.CSV", lines(:grid, 0, 3))
@@ -1066,7 +1076,7 @@ test "the looks between lines still count if another file can't be read" {
     expect readings().ends_with("\n4,0,battery,00:08:59,00:08:54,00:09:06,")
 
     look_once(logs_only)
-    expect run_command("diary --diary out").stdout.contains("no power 0h01m")
+    expect printed_diary().contains("no power 0h01m")
   })
 }
 
@@ -1121,7 +1131,7 @@ fn set_folder_readable(is_readable: Bool) {
 
 // Plays Monday's first three lines.
 fn watch_briefly(options: Str = "") -> HostProcess {
-  process = watch_from_monday(options)
+  process = watch_from(0h, options)
   run_logger(0h, :grid, 0, 2)
   wait_until(2m + 10s)
   process
@@ -1253,7 +1263,7 @@ const same_power = "--same-power yes"
 
 // Plays Monday's grid boot, up to its last line at 09:59.
 fn watch_the_grid(options: Str = same_power) -> HostProcess {
-  process = watch_from_monday(options)
+  process = watch_from(0h, options)
   run_logger(0h, :grid, 0, 599)
   process
 }
@@ -1375,7 +1385,7 @@ test "--same-power is remembered while the folder can't be read, and costs no ea
     expect run_command("watch --logger gone --diary out --once {same_power}").exit_code == 1
     wait(30m)
     look_once()
-    expect run_command("diary --diary out").stdout.contains("no power 0h57m")
+    expect printed_diary().contains("no power 0h57m")
     expect main_host().run_function(() => journal.read("out").logger.same_power) == :yes
   })
 }
@@ -1407,7 +1417,7 @@ test "nor is one that a later boot must have begun in" {
     expect warnings(shown) == [logger_ran_once]
 
     look_once("--same-power no")
-    expect warnings(run_command("diary --diary out").stdout) == []
+    expect warnings(printed_diary()) == []
   })
 }
 
@@ -1450,7 +1460,7 @@ test "there's no outage on either side of a run that never learns the date" {
 
 fn diary_after(options: Str) -> Text {
   look_once(options)
-  run_command("diary --diary out").stdout
+  printed_diary()
 }
 
 test "--same-power is hinted at, applies to all that's saved, and is remembered" {
@@ -1574,7 +1584,7 @@ fn play_with_outages(story: Story, machine_power: [TrueBoot], take rng: random.R
 // Returns the CSV and the diary. It names a folder that isn't there, so that only a note is added.
 fn printed_after_setting(options: Str) -> (Text, Text) {
   expect run_command("watch --logger gone --diary out --once {options}").exit_code == 1
-  (run_command("readings --diary out").stdout, run_command("diary --diary out").stdout)
+  (run_command(readings_command).stdout, printed_diary())
 }
 
 test "outages only lower at most, keep clear of every boot, and are true if the power is shared" (
@@ -1595,7 +1605,6 @@ fn expect_true_outages(seed: u32, habits: Habits, is_shared: Bool) {
   story = household.story(seed, habits)
   machine_power = if is_shared { story.boots } else { household.story(Int(seed) + 1, habits).boots }
   with_tool(() => {
-    remove_file("card/LOG1")
     look_once("--interval {habits.pace.interval / 1000}s")
     play_with_outages(story, machine_power, random.new(seed))
     (csv, without) = printed_after_setting("--same-power no")
@@ -1612,7 +1621,7 @@ fn expect_true_outages(seed: u32, habits: Habits, is_shared: Bool) {
     }
 
     remove_notes()
-    expect run_command("diary --diary out").stdout == without
+    expect printed_diary() == without
   })
 }
 
@@ -1621,12 +1630,6 @@ const monday_to_wednesday = "total --diary out --from 2027-03-01 --to 2027-03-03
 
 // The boot in the tests of totals starts on Sunday at 22:00.
 const sunday_night = 0s - 2h
-
-fn watch_from_sunday(options: Str = "") -> HostProcess {
-  remove_file("card/LOG1")
-  move_clock(Moment.epoch() + monday + sunday_night - 10.5s - Clock.now())
-  start_command("{watch_command} {options}")
-}
 
 // Writes that boot's lines from one time up to another, which are since Monday began.
 fn run_on(source: Source, from: Duration, until: Duration) {
@@ -1668,26 +1671,26 @@ fn saved_files() -> List<(Text, Text?)> {
 test "a total is rounded once, by the local days, with or without a watcher, and changes no file" {
   set_time_limit(120s)
   with_tool(() => {
-    process = watch_from_sunday()
+    process = watch_from(sunday_night)
     run_until_thursday(sunday_night)
     expected = CommandResult { stdout: "{up_to_thursday}{three_days}" }
     expect run_command(monday_to_wednesday) == expected
     stop(process)
 
-    before = (saved_files(), readings(), run_command("diary --diary out"))
+    before = (saved_files(), readings(), run_command(diary_command))
     expect total_until(3)[1] == "Generator 5h00m (at least 4h57m, at most 5h03m)"
     expect total_until(1)
       == ["2027-03-01 to 2027-03-01, 1 day", "Generator 2h00m (at least 1h59m, at most 2h02m)"]
     expect total_until(2)[1] == "Generator 3h00m (at least 2h58m, at most 3h03m)"
     expect total_until(2, "TZ=UTC0")[1] == "Generator 4h00m (at least 3h58m, at most 4h03m)"
-    expect (saved_files(), readings(), run_command("diary --diary out")) == before
+    expect (saved_files(), readings(), run_command(diary_command)) == before
   })
 }
 
 test "a total's hours go past 24" {
   set_time_limit(120s)
   with_tool(() => {
-    _ = watch_from_sunday()
+    _ = watch_from(sunday_night)
     run_on(:generator, sunday_night, 122h + 1m)
     expect total_until(5) == [
       "2027-03-01 to 2027-03-05, 5 days",
@@ -1699,7 +1702,7 @@ test "a total's hours go past 24" {
 test "a total follows the remembered --same-power" {
   set_time_limit(120s)
   with_tool(() => {
-    _ = watch_from_sunday(same_power)
+    _ = watch_from(sunday_night, same_power)
     run_on(:grid, sunday_night, 10h)
     cut_power(power_fails)
     run_logger(30h, :generator, 0, 0)
@@ -1716,7 +1719,7 @@ test "a total follows the remembered --same-power" {
 test "a total says that the diary has a warning" {
   set_time_limit(120s)
   with_tool(() => {
-    _ = watch_from_sunday()
+    _ = watch_from(sunday_night)
     run_on(:grid, sunday_night, sunday_night + 31m)
     log("LOG1.CSV", "oops")
     run_until_thursday(sunday_night + 31m)
@@ -1776,7 +1779,7 @@ test "without a journal, a total fails as the diary does, and makes no file" {
   with_tool(() => {
     if has_folder { main_host().run_function(() => io.make_folders("out")) }
     failed = run_command(monday_to_wednesday)
-    expect failed.exit_code == 1 and failed == run_command("diary --diary out")
+    expect failed.exit_code == 1 and failed == run_command(diary_command)
     expect if has_folder {
       saved_files() == []
     } else {
@@ -1789,7 +1792,7 @@ test "a file whose details can't be fetched is reported once, and the others are
   with_tool(() => {
     write_file("card/LOG9.CSV", "7200,grid\n")
     main_host().edit_disk(disk => disk.denied.push("card/LOG9.CSV"))
-    process = watch_from_monday(logs_only)
+    process = watch_from(0h, logs_only)
     run_logger(10h, :generator, 0, 60)
     run_logger(12h, :grid, 0, 60)
     expect has_all(stop_and_read_diary(process), ["Generator 1h00m", "no power 0h00m"])
@@ -1823,14 +1826,14 @@ fn day_headings(diary_text: Str) -> List<Text> {
 }
 
 fn monday_figures() -> Text {
-  days = day_headings(run_command("diary --diary out").stdout)
+  days = day_headings(printed_diary())
   days.first_where(day => day.starts_with("Monday")) else panic("Monday isn't listed")
 }
 
 test "five minutes with a date in the future leave no blackout" {
   has_boot = each(false, true)
   with_tool(() => {
-    _ = watch_from_monday(logs_only)
+    _ = watch_from(0h, logs_only)
     run_logger(8h, :grid, 0, 30)
     cut_power(9h)
     process = run_a_year_ahead(has_boot)
@@ -1908,7 +1911,7 @@ fn run_in_two_files(source: Source, first: Int, last: Int) {
 
 test "a boot whose file is removed before the watcher is back isn't no power" {
   with_tool(() => {
-    process = watch_from_monday(logs_only)
+    process = watch_from(0h, logs_only)
     run_in_two_files(:grid, 0, 599)
     _ = stop_and_read_diary(process)
     run_logger(12h, :generator, 0, 60)
@@ -1921,7 +1924,7 @@ test "a boot whose file is removed before the watcher is back isn't no power" {
 
 test "a file that's removed costs no blackout once a new reading has been found" {
   with_tool(() => {
-    process = watch_from_monday(logs_only)
+    process = watch_from(0h, logs_only)
     run_in_two_files(:grid, 0, 420)
     wait(30s)
     remove_file("card/LOG1.CSV")
@@ -1934,7 +1937,7 @@ test "a file that's removed costs no blackout once a new reading has been found"
 
 test "a file that's deleted while the logger writes to it leaves no blackout" {
   with_tool(() => {
-    process = watch_from_monday(logs_only)
+    process = watch_from(0h, logs_only)
     run_in_two_files(:generator, 0, 360)
     wait(30s)
     remove_file("card/LOG2.CSV")
@@ -1971,7 +1974,7 @@ fn put_card_back(absence: Absence) {
 test "a card that's put back unchanged only shows a blackout from then on" {
   (absence, options) = (each(Absence.all), each(logs_only, ""))
   with_tool(() => {
-    process = watch_from_monday(options)
+    process = watch_from(0h, options)
     run_logger(0h, :generator, 0, 360)
     wait(30s)
     take_card_out(absence)
@@ -1986,7 +1989,7 @@ test "a card that's put back unchanged only shows a blackout from then on" {
 test "there's no outage if a file has gone, before it or by the next look that sees the folder" {
   (is_gone_before, is_slow) = (each(true, false), each(false, true))
   with_tool(() => {
-    _ = watch_from_monday(same_power)
+    _ = watch_from(0h, same_power)
     run_in_two_files(:grid, 0, 301)
     wait(10s)
     if is_gone_before { remove_file("card/LOG2.CSV") }
@@ -2053,7 +2056,6 @@ test "however files come and go, the blackouts are just the silences in which no
   set_time_limit(120s)
   command = "{watch_command} {if has_pattern { logs_only } else { "" }}"
   with_tool(() => {
-    remove_file("card/LOG1")
     log("LOG2.CSV", "9000,battery")
     var card = HandledCard {}, silences = List<(Int, Int)>(), was_silent = false
     follower = if is_following { some(start_command(command)) } else { none }
@@ -2086,7 +2088,6 @@ test "however files come and go, the blackouts are just the silences in which no
 test "a first look at the wrong folder gives old readings no earliest time" {
   (has_readme, options) = (each(true, false), each(logs_only, ""))
   with_tool(() => {
-    remove_file("card/LOG1")
     write_log_file("LOG1.CSV", lines(:generator, 0, 120), (monday - 7 * 24h).ms(), is_unread: false)
     main_host().run_function(() => io.make_folders("wrong"))
     if has_readme { write_file("wrong/README.TXT", "hello\n") }
@@ -2101,7 +2102,7 @@ test "a first look at the wrong folder gives old readings no earliest time" {
 
 test "a first boot that's followed on an empty card is dated by its second line" {
   with_tool(() => {
-    _ = watch_from_monday(logs_only)
+    _ = watch_from(0h, logs_only)
     run_logger(10h, :generator, 0, 1)
     wait(1s)
     expect readings() == """
@@ -2114,7 +2115,7 @@ test "a first boot that's followed on an empty card is dated by its second line"
 test "one bad stamp is set aside, and its boot is dated and counted without it" {
   (stamp, is_restarted) = (each(93_600, 36), each(false, true))
   with_tool(() => {
-    var process = watch_from_monday(logs_only)
+    var process = watch_from(0h, logs_only)
     run_logger(10h, :generator, 0, 59)
     wait_until(11h)
     log("LOG1.CSV", "{stamp},generator")
@@ -2173,9 +2174,9 @@ test "a stamp is bad just if it isn't between neighbors that are two or three st
 test "an empty journal gives a diary that says so, no readings, and no new file" {
   with_tool(() => {
     write_file("out/journal", "")
-    expect run_command("diary --diary out")
+    expect run_command(diary_command)
       == CommandResult { stdout: "Power diary\n\nThe watcher hasn't looked yet.\n" }
-    expect run_command("readings --diary out")
+    expect run_command(readings_command)
       == CommandResult { stdout: "boot,seconds,source,time,earliest,latest,note\n" }
     expect saved_files() == [("journal", "")]
   })
@@ -2192,7 +2193,7 @@ test "a watcher that gets SIGINT or SIGHUP saves the line that has just come" {
     process.signal(signal)
     expect process.wait_for_exit(5s) == 0
     expect stamps().map(row => row[2..]) == ["0,grid", "60,grid"]
-    expect read_file("out/diary.txt") == run_command("diary --diary out").stdout
+    expect read_file("out/diary.txt") == printed_diary()
   })
 }
 
@@ -2211,7 +2212,6 @@ test "an interval or a slack that's out of range is refused by name, and no fold
 
 test "readings without times are listed last, and the warnings come in a fixed order" {
   with_tool(() => {
-    remove_file("card/LOG1")
     write_file("card/LOG1.CSV", "0,grid\n9999,grid\n120,grid\noops\n")
     write_file("card/LOG2.CSV", "9000,battery\n")
     look_once("--files LOG1.CSV")
@@ -2219,7 +2219,7 @@ test "readings without times are listed last, and the warnings come in a fixed o
     expect stamps()[..2] == ["1,0,grid", "1,120,grid"]
     expect readings().lines()[2..] == [",9000,battery,,,,out_of_turn", ",9999,grid,,,,bad_stamp"]
     expect run_command(monday_to_wednesday).stdout.contains("\n! The diary has 4 warnings.\n")
-    expect warnings(run_command("diary --diary out").stdout) == [
+    expect warnings(printed_diary()) == [
       "! 1 reading couldn't be read in turn, and counted as no record.",
       "! 1 reading had a stamp out of order, and counted toward no day.",
       "! 1 gap between readings exceeded --interval, and counted as no record.",
@@ -2230,7 +2230,6 @@ test "readings without times are listed last, and the warnings come in a fixed o
 
 test "a bad stamp in another file goes when a pattern leaves that out, and comes back with it" {
   with_tool(() => {
-    remove_file("card/LOG1")
     write_file("card/LOG1.CSV", lines(:grid, 0, 2))
     write_file("card/old.txt", "0,grid\n9999,battery\n120,grid\n")
     look_once()
@@ -2244,7 +2243,7 @@ test "a bad stamp in another file goes when a pattern leaves that out, and comes
 
 test "the rest of a boot that's found after an absence is listed as a boot that may be more of it" {
   with_tool(() => {
-    process = watch_from_monday()
+    process = watch_from(0h)
     run_logger(10h, :generator, 0, 10)
     _ = stop_and_read_diary(process)
     run_logger(10h, :generator, 11, 30)
@@ -2260,23 +2259,19 @@ test "the rest of a boot that's found after an absence is listed as a boot that 
 
 test "a day on which the clocks go forward has 23 hours, and its readings change their offset" {
   set_time_limit(120s)
-  london = "TZ={london_rule}"
   start = 26 * 24h + 23h  // That's 22:00 in London on Saturday 27 March.
-  with_tool(() => {
-    remove_file("card/LOG1")
-    move_clock(Moment.epoch() + monday + start - 10.5s - Clock.now())
-    process = start_command("{london} {watch_command}")
+  with_tool(zone: london_rule, () => {
+    process = watch_from(start)
     run_logger(start, :generator, 0, 28 * 60)
     _ = stop_and_read_diary(process)
-    [_, sunday, _] =
-      day_headings(run_command("{london} diary --diary out").stdout) else panic("it has three days")
+    [_, sunday, _] = day_headings(printed_diary()) else panic("it has three days")
     expect has_all(sunday, [
       "Sunday 2027-03-28",
       "Generator 23h00m (at least 23h00m, at most 23h00m)",
       "no record 0h00m",
     ])
 
-    csv = run_command("{london} readings --diary out").stdout
+    csv = run_command(readings_command).stdout
     expect csv.contains("\n1,10740,generator,2027-03-28T00:58:59+00:00,")
     expect csv.contains("\n1,10860,generator,2027-03-28T02:00:59+01:00,")
   })
