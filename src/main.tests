@@ -536,18 +536,8 @@ test "a share that drops isn't a blackout, even if there's a file under its moun
   })
 }
 
-// What's left of the logger's folder while its card is out of reach.
-type Remains = nothing | empty_folder | other_file | unreadable_file
-
-fn take_card_away(remains: Remains) {
-  remove_file("card/LOG1")
-  if remains is :nothing { main_host().run_function(() => io.remove("card")) }
-  if remains is :other_file | :unreadable_file { write_file("card/other", "not mounted\n") }
-  if remains is :unreadable_file { set_mode("other", 0) }
-}
-
 test "looks that can't reach the logger's files say nothing about the power or the boots" {
-  (remains, was_emptied) = (each(Remains.all), each(false, true))
+  (absence, was_emptied) = (each(Absence.all), each(false, true))
   with_tool(() => {
     process = start_command(watch_command)
     wait(10.5s)
@@ -555,9 +545,9 @@ test "looks that can't reach the logger's files say nothing about the power or t
     wait(5s)
     if was_emptied { write_file("card/LOG1", "") }
     wait(5s)
-    take_card_away(remains)
+    take_card_out(absence)
     wait(10m)
-    if read_file("card/other") is not none { remove_file("card/other") }
+    put_card_back(absence)
     write_file("card/LOG1", "0,generator\n")
     wait(2s)
     stop(process)
@@ -571,7 +561,7 @@ test "a date that's set while the logger's folder is missing still corrects the 
     log("LOG1", "0,grid")
     process = start_command(watch_command)
     wait(10s)
-    take_card_away(:nothing)
+    take_card_out(:missing)
     wait(2s)
     move_clock(3h)
     wait(2s)
@@ -581,7 +571,7 @@ test "a date that's set while the logger's folder is missing still corrects the 
 }
 
 test "a new date or option is remembered, however the card is out of reach" {
-  remains = each(Remains.all)
+  absence = each(Absence.all)
   (moved, options, expected) = each(
     (3h, "", "1,0,grid,13:00:05,,13:00:06,"),
     (0s, "--slack 30s", "1,0,grid,10:00:30,,10:00:31,"),
@@ -590,7 +580,7 @@ test "a new date or option is remembered, however the card is out of reach" {
   with_tool(() => {
     log("LOG1", "0,grid")
     look_once()
-    take_card_away(remains)
+    take_card_out(absence)
     move_clock(moved)
     _ = run_command("{watch_command} --once {options}")
     power_loss()
@@ -670,17 +660,22 @@ fn write_log_file(name: Str, text: Str, modified: Int, is_unread: Bool) {
   if is_unread { set_mode(name, 0) }
 }
 
-fn play(story: Story, take machine: Machine) {
+// Handles each event when its true time comes, whatever is done to the machine's date meanwhile.
+fn play_in_time<T, E>(events: [(Int, T)], handle: fn(T) fails E) {
   (began, began_at) = (Clock.monotonic(), Clock.now().ms())
-  for (time, event) in story.events {
+  for (time, event) in events {
     left = Duration.from_ms(time - began_at) - (Clock.monotonic() - began)
     if left > 0s { wait(left) }
-    match event {
-      :write(name, text, modified) => write_log_file(name, text, modified, machine.unread.has(name))
-      :look(unread) => machine.look(unread)
-      :leave => machine.go_down()
-    }
+    handle(event)
   }
+}
+
+fn play(story: Story, take machine: Machine) {
+  play_in_time(story.events, event => match event {
+    :write(name, text, modified) => write_log_file(name, text, modified, machine.unread.has(name))
+    :look(unread) => machine.look(unread)
+    :leave => machine.go_down()
+  })
 }
 
 // The commands take a little time of their own, which erratic arrivals would leave no slack for.
@@ -962,7 +957,7 @@ test "a folder in which nothing matches is reported, and shows no blackout" {
   with_tool(() => {
     log("LOG1", "0,generator")
     look_once("--files LOG#")
-    take_card_away(:other_file)
+    take_card_out(:other_file)
     for _ in 0..2 {
       wait(1h)
       printed = run_command("{watch_command} --once")
@@ -978,7 +973,7 @@ test "even a few minutes in which nothing matches aren't no power" {
     write_log_file("LOG1", "0,grid\n", modified: 0, is_unread: false)
     process = start_command("{watch_command} --files LOG#")
     wait(10s)
-    take_card_away(each(Remains.other_file, Remains.empty_folder))
+    take_card_out(each(Absence.other_file, Absence.emptied))
     wait(4m)
     write_log_file("LOG1", "0,grid\n", modified: 0, is_unread: false)
     expect stop_and_read_diary(process).contains("no power 0h00m")
@@ -1155,7 +1150,8 @@ test "there's an outage if the machine goes down under a watcher, however that's
   })
 }
 
-type Ending =
+// What leaves the watcher unable to vouch for the time after its machine goes down.
+type Mishap =
   | stopped
   | stopped_without_folder
   | once_after_kill
@@ -1164,23 +1160,25 @@ type Ending =
   | folder_emptied
   | file_locked
 
+fn Mishap.befall(self, process: HostProcess) {
+  if self is :once_after_kill | :once_without_folder { process.signal(:kill) }
+  if self is :stopped_without_folder | :once_without_folder | :folder_locked {
+    set_folder_readable(false)
+  }
+
+  match self {
+    :stopped | :stopped_without_folder => stop(process)
+    :once_after_kill | :once_without_folder => _ = run_command("{watch_command} --once")
+    :folder_locked => {}
+    :folder_emptied => remove_file("card/LOG1.CSV")
+    :file_locked => write_log_file("LOG2.CSV", "", modified: 0, is_unread: true)
+  }
+}
+
 test "there's no outage unless the watcher was following, and could read every file" {
-  ending = each(Ending.all)
+  mishap = each(Mishap.all)
   with_tool(() => {
-    process = watch_briefly()
-    if ending is :once_after_kill | :once_without_folder { process.signal(:kill) }
-    if ending is :stopped_without_folder | :once_without_folder | :folder_locked {
-      set_folder_readable(false)
-    }
-
-    match ending {
-      :stopped | :stopped_without_folder => stop(process)
-      :once_after_kill | :once_without_folder => _ = run_command("{watch_command} --once")
-      :folder_locked => {}
-      :folder_emptied => remove_file("card/LOG1.CSV")
-      :file_locked => write_log_file("LOG2.CSV", "", modified: 0, is_unread: true)
-    }
-
+    mishap.befall(watch_briefly())
     expect outages_after_an_hour() == []
   })
 }
@@ -1337,29 +1335,47 @@ test "each day of a long outage is listed, with its row" {
   })
 }
 
-type Mishap = stopped | folder_locked | started_late | killed
+fn expect_no_record_and_no_warning(shown: Str) {
+  expect_nothing_counted(shown)
+  expect warnings(shown) == []
+}
 
 test "the hours that the watcher can't vouch for stay no record" {
   mishap = each(Mishap.all)
   with_tool(() => {
-    var process = watch_the_grid()
+    process = watch_the_grid()
     wait_until(power_fails - 20s)
-    if mishap is :stopped { stop(process) }
-    if mishap is :folder_locked { set_folder_readable(false) }
-    wait_until(power_fails)
-    if mishap is :killed { process.signal(:kill) } else { power_loss() }
+    mishap.befall(process)
+    cut_power(power_fails)
     set_folder_readable(true)
+    expect_no_record_and_no_warning(run_for_an_hour(12h, :generator))
+  })
+}
 
+test "the hours before a watcher that starts ten minutes after its machine stay no record" {
+  with_tool(() => {
+    _ = watch_the_grid()
+    cut_power(power_fails)
     run_logger(12h, :generator, 0, 0)
     wait_until(12h + 10s)
-    if mishap is not :killed { switch_on() }
-    missed = if mishap is :started_late { 10 } else { 0 }
-    if mishap is :started_late { run_logger(12h, :generator, 1, 10) } else { wait(35s) }
+    switch_on()
+    run_logger(12h, :generator, 1, 10)
     process = start_command(watch_command)
-    run_logger(12h, :generator, missed + 1, 60)
-    shown = stop_and_read_diary(process)
-    expect_nothing_counted(shown)
-    expect warnings(shown) == []
+    run_logger(12h, :generator, 11, 60)
+    expect_no_record_and_no_warning(stop_and_read_diary(process))
+  })
+}
+
+test "the hours after a watcher that's killed stay no record, if its machine stays up" {
+  with_tool(() => {
+    killed = watch_the_grid()
+    wait_until(power_fails)
+    killed.signal(:kill)
+    run_logger(12h, :generator, 0, 0)
+    wait_until(12h + 45s)
+    process = start_command(watch_command)
+    run_logger(12h, :generator, 1, 60)
+    expect_no_record_and_no_warning(stop_and_read_diary(process))
   })
 }
 
@@ -1479,9 +1495,8 @@ test "--same-power is hinted at, applies to all that's saved, and is remembered"
       expect readings() == before
     }
 
-    refused = diary_after("--same-power no")
-    expect_nothing_counted(refused)
-    expect warnings(refused) == [] and readings() == before
+    expect_no_record_and_no_warning(diary_after("--same-power no"))
+    expect readings() == before
 
     saved = read_file("out/journal")
     expect run_command("{watch_command} --once --same-power maybe").exit_code == 2
@@ -1503,11 +1518,7 @@ test "a journal from before there were notes has no outage" {
     cut_power(power_fails)
     _ = run_for_an_hour(12h, :generator)
     remove_notes()
-    for options in ["", same_power] {
-      shown = diary_after(options)
-      expect_nothing_counted(shown)
-      expect warnings(shown) == []
-    }
+    for options in ["", same_power] { expect_no_record_and_no_warning(diary_after(options)) }
   })
 }
 
@@ -1551,34 +1562,29 @@ fn play_with_outages(story: Story, machine_power: [TrueBoot], take rng: random.R
   }
 
   for power in machine_power { all.append(run_of_machine(power, edit rng)) }
-  (began, began_at) = (Clock.monotonic(), Clock.now().ms())
-  for (time, happening) in all.sorted_by(timed => timed.0) {
-    left = Duration.from_ms(time - began_at) - (Clock.monotonic() - began)
-    if left > 0s { wait(left) }
-    match happening {
-      :write(name, text, modified) => {
-        if is_folder_lost { set_folder_readable(true) }
-        write_log_file(name, text, modified, is_unread: false)
-        if is_folder_lost { set_folder_readable(false) }
-      }
-      :switch_on(date_error) => {
-        switch_on()
-        move_clock(date_error)
-      }
-      :start_watcher => watcher = start_command(watch_command)
-      :set_date(by) => move_clock(by)
-      :stop_watcher => stop(watcher else panic("it has been started"))
-      :lose_folder => {
-        is_folder_lost = true
-        set_folder_readable(false)
-      }
-      :lose_power => {
-        power_loss()
-        is_folder_lost = false
-        set_folder_readable(true)
-      }
+  play_in_time(all.sorted_by(timed => timed.0), happening => match happening {
+    :write(name, text, modified) => {
+      if is_folder_lost { set_folder_readable(true) }
+      write_log_file(name, text, modified, is_unread: false)
+      if is_folder_lost { set_folder_readable(false) }
     }
-  }
+    :switch_on(date_error) => {
+      switch_on()
+      move_clock(date_error)
+    }
+    :start_watcher => watcher = start_command(watch_command)
+    :set_date(by) => move_clock(by)
+    :stop_watcher => stop(watcher else panic("it has been started"))
+    :lose_folder => {
+      is_folder_lost = true
+      set_folder_readable(false)
+    }
+    :lose_power => {
+      power_loss()
+      is_folder_lost = false
+      set_folder_readable(true)
+    }
+  })
 }
 
 // Returns the CSV and the diary. It names a folder that isn't there, so that only a note is added.
@@ -1947,28 +1953,47 @@ test "a file that's deleted while the logger writes to it leaves no blackout" {
   })
 }
 
-// What's left of the logger's folder while its card is out. A share that has dropped may still
-// give its files' names, but nothing else.
-type Absence = missing | empty | locked | only_names
+// What's left of the logger's folder while its card is out of reach.
+type Absence =
+  | missing
+  | replaced         // by an empty one
+  | emptied          // It's the same folder, with no files.
+  | other_file       // The same, but there's one that isn't the logger's.
+  | unreadable_file  // The same, but that can't be read.
+  | locked
+  | only_names  // A share that has dropped may still give its files' names, but nothing else.
 
 fn take_card_out(absence: Absence) {
-  if absence is :locked { return set_folder_readable(false) }
-  if absence is :only_names {
-    return main_host().run_function(() => file_details.chmod("card", 0o444))
-  }
-
-  main_host().run_function(() => {
-    io.rename("card", "drawer")
-    if absence is :empty { io.make_folders("card") }
+  main_host().run_function(() => match absence {
+    :missing | :replaced => io.rename("card", "drawer")
+    :emptied | :other_file | :unreadable_file => move_files("card", "drawer")
+    :locked => file_details.chmod("card", 0)
+    :only_names => file_details.chmod("card", 0o444)
   })
+
+  if absence is :replaced { main_host().run_function(() => io.make_folders("card")) }
+  if absence is :other_file | :unreadable_file { write_file("card/other", "not mounted\n") }
+  if absence is :unreadable_file { set_mode("other", 0) }
 }
 
 fn put_card_back(absence: Absence) {
-  if absence is :locked | :only_names { return set_folder_readable(true) }
-  main_host().run_function(() => {
-    io.remove("card")
-    io.rename("drawer", "card")
+  main_host().run_function(() => match absence {
+    :missing | :replaced => {
+      io.remove("card")
+      io.rename("drawer", "card")
+    }
+    :emptied | :other_file | :unreadable_file => {
+      io.remove("card/other")
+      move_files("drawer", "card")
+      io.remove("drawer")
+    }
+    :locked | :only_names => file_details.chmod("card", 0o755)
   })
+}
+
+fn move_files(from: Path, to: Path) {
+  io.make_folders(to)
+  for name in io.list_names(from) { io.rename("{from}/{name}", "{to}/{name}") }
 }
 
 test "a card that's put back unchanged only shows a blackout from then on" {
