@@ -22,7 +22,7 @@ fn History.watch(edit self, start: Duration, before: Str, sources: [Str]) -> Tex
 
 fn History.in_lagos(self) -> Text { text(self, lagos()) }
 
-test "two days, with a blackout and an absence" {
+test "the diary lays out two days, with a blackout and an absence" {
   var history = History(Logger { interval: 1_800_000 })
   first =
     history.watch(tuesday - 1h, "", ["grid", "generator", "generator", "generator", "generator"])

@@ -29,7 +29,7 @@ test "a line has whole seconds and a source" {
   expect parse("4294967295,generator,229V") == Reading { uptime: 4294967295000, source: :generator }
 }
 
-test "anything else isn't a reading" {
+test "a line without whole seconds and a known source isn't a reading" {
   line = each("", "60", "60,", ",grid", "-1,grid", "1.5,grid", "60,gen", "4294967296,grid")
   expect parse(line) is none
 }

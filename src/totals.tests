@@ -67,7 +67,7 @@ test "a day on which the clocks change isn't 24 hours long" {
   expect History(Logger {}).hours(day, day, london_rule) == (0, 0, length)
 }
 
-test "the first and the last dates that there are" {
+test "a total can reach the first and the last dates that there are" {
   (rule, history) = (each(lagos_rule, "UTC0", "EST5"), History(Logger {}))
   for day in ["0000-01-01", "9999-12-31"] { expect history.hours(day, day, rule) == (0, 0, 24) }
   expect monday_and_wednesday().hours("0000-01-01", "9999-12-31", rule)

@@ -3,7 +3,7 @@ import server/scenarios { read_file, run_command, start_command, write_file }
 import ../fixtures { lines }
 import ../main { with_tool }
 import ./helpers/commands {
-  diary_after, logs_only, look_once, monday_to_wednesday, printed_diary, readings, stamps,
+  diary_after, logs_only, look_once, monday_to_wednesday, printed_diary, printed_readings, stamps,
   stop_and_read_diary, warnings, watch_command,
 }
 import ./helpers/logger { log, run_logger }
@@ -32,7 +32,7 @@ test "one bad stamp is set aside, and its boot is dated and counted without it" 
       "! 1 gap between readings exceeded --interval, and counted as no record.",
     ]
 
-    rows = readings().lines()
+    rows = printed_readings().lines()
     expect rows[..180].all(row => row.starts_with("1,") and row.ends_with(","))
     expect rows[180..] == [",{stamp},generator,,,,bad_stamp"]
     expect read_file("out/diary.txt") == shown and warnings(diary_after("")) == warnings(shown)
@@ -54,11 +54,11 @@ test "a stamp is bad just if it isn't between neighbors that are two or three st
   with_tool(() => {
     write_file("card/LOG1", "600,grid\njunk\n{middle},battery\n{after},grid\n")
     look_once()
-    expect readings().ends_with("\n,{middle},battery,,,,bad_stamp") == is_bad
+    expect printed_readings().ends_with("\n,{middle},battery,,,,bad_stamp") == is_bad
 
     // The rule follows a new interval.
     look_once("--interval 10m")
-    expect stamps().size == 3 and not readings().contains("bad_stamp")
+    expect stamps().size == 3 and not printed_readings().contains("bad_stamp")
   })
 }
 
@@ -75,11 +75,11 @@ test "a bad stamp in another file goes when a pattern leaves that out, and comes
     write_file("card/LOG1.CSV", lines(:grid, 0, 2))
     write_file("card/old.txt", "0,grid\n9999,battery\n120,grid\n")
     look_once()
-    at_first = readings()
+    at_first = printed_readings()
     expect stamps().size == 6 and at_first.ends_with("\n,9999,battery,,,,bad_stamp")
     expect warnings(diary_after(logs_only)) == [] and stamps().size == 3
     look_once("--files *")
-    expect readings() == at_first
+    expect printed_readings() == at_first
   })
 }
 
@@ -90,7 +90,8 @@ test "readings without times are listed last, and the warnings come in a fixed o
     look_once("--files LOG1.CSV")
     look_once(logs_only)
     expect stamps()[..2] == ["1,0,grid", "1,120,grid"]
-    expect readings().lines()[2..] == [",9000,battery,,,,out_of_turn", ",9999,grid,,,,bad_stamp"]
+    expect printed_readings().lines()[2..]
+      == [",9000,battery,,,,out_of_turn", ",9999,grid,,,,bad_stamp"]
     expect run_command(monday_to_wednesday).stdout.contains("\n! The diary has 4 warnings.\n")
     expect warnings(printed_diary()) == [
       "! 1 reading couldn't be read in turn, and counted as no record.",

@@ -3,7 +3,7 @@ import server/scenarios { start_command, write_file }
 import ../fixtures { lines }
 import ../main { with_tool }
 import ./helpers/commands {
-  held_up_once, readings, stop, stop_and_read_diary, warnings, watch_command,
+  held_up_once, printed_readings, stop, stop_and_read_diary, warnings, watch_command,
 }
 import ./helpers/logger { run_logger }
 import ./helpers/machine { wait_until, watch_from }
@@ -78,6 +78,6 @@ test "a whole boot that's held up until the next day may have run at any time in
       """)
 
     expect warnings(shown) == [held_up_once]
-    expect readings().contains("\n2,0,generator,20:59:29,16:58:54,2027-03-02T01:00:06,\n")
+    expect printed_readings().contains("\n2,0,generator,20:59:29,16:58:54,2027-03-02T01:00:06,\n")
   })
 }

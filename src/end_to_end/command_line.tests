@@ -2,7 +2,7 @@
 import io
 import server/scenarios { CommandResult, main_host, read_file, run_command, write_file }
 import ../main { with_tool }
-import ./helpers/commands { look_once, readings, readings_command, watch_command }
+import ./helpers/commands { look_once, printed_readings, readings_command, watch_command }
 import ./helpers/logger { log }
 
 with scenarios
@@ -36,7 +36,7 @@ test "a new slack applies to all that's saved, and is remembered" {
     look_once()
     look_once("--slack 30s")
     look_once()
-    expect readings() == "1,0,grid,10:00:30,,10:00:31,"
+    expect printed_readings() == "1,0,grid,10:00:30,,10:00:31,"
   })
 }
 

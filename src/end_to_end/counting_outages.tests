@@ -9,7 +9,7 @@ import ../journal
 import ../main { switch_on, with_tool }
 import ../printed
 import ./helpers/commands {
-  diary_after, has_all, look_once, outage_rows, printed_diary, readings, readings_command,
+  diary_after, has_all, look_once, outage_rows, printed_diary, printed_readings, readings_command,
   same_power, stop, stop_and_read_diary, warnings, watch_command,
 }
 import ./helpers/logger { log, run_logger, set_folder_readable, write_log_file }
@@ -312,14 +312,14 @@ test "--same-power is hinted at, applies to all that's saved, and is remembered"
       "! The watcher's machine went down with the logger 1 time. If they share the house's power, give --same-power yes.",
     ]
 
-    before = readings()
+    before = printed_readings()
     for options in [same_power, ""] {
       expect_the_morning_counted(diary_after(options))
-      expect readings() == before
+      expect printed_readings() == before
     }
 
     expect_no_record_and_no_warning(diary_after("--same-power no"))
-    expect readings() == before
+    expect printed_readings() == before
 
     saved = read_file("out/journal")
     expect run_command("{watch_command} --once --same-power maybe").exit_code == 2

@@ -4,7 +4,7 @@ import server/scenarios { main_host, remove_file, run_command, start_command, wa
 import ../journal
 import ../main { with_tool }
 import ./helpers/commands {
-  has_all, logs_only, look_once, monday_figures, printed_diary, readings, stamps, stop,
+  has_all, logs_only, look_once, monday_figures, printed_diary, printed_readings, stamps, stop,
   stop_and_read_diary, watch_command,
 }
 import ./helpers/logger { Absence, log, put_card_back, run_in_two_files, run_logger, take_card_out }
@@ -77,7 +77,7 @@ test "a folder that's empty for a while doesn't show that a line came late" {
     write_file("card/LOG1", "0,battery\n")
     wait(2s)
     stop(process)
-    expect readings() == """
+    expect printed_readings() == """
       1,0,grid,10:00:15,,10:00:16,
       2,0,battery,10:05:20,10:00:14,10:10:26,
       """
@@ -112,7 +112,7 @@ test "looks that can't reach the logger's files say nothing about the power or t
     write_file("card/LOG1", "0,generator\n")
     wait(2s)
     stop(process)
-    expect readings().ends_with("2,0,generator,10:05:20,10:00:14,10:10:26,")
+    expect printed_readings().ends_with("2,0,generator,10:05:20,10:00:14,10:10:26,")
     expect printed_diary().contains("no power 0h00m")
   })
 }

@@ -5,8 +5,8 @@ import ../fixtures { lines }
 import ../household { Habits, Story }
 import ../main { with_tool }
 import ./helpers/commands {
-  logs_only, look_once, printed_diary, readings, readings_command, stamps, stop_and_read_diary,
-  warnings, watch_command,
+  logs_only, look_once, printed_diary, printed_readings, readings_command, stamps,
+  stop_and_read_diary, warnings, watch_command,
 }
 import ./helpers/logger { Absence, log, run_logger, set_mode, take_card_out, write_log_file }
 import ./helpers/machine { wait_until, watch_from }
@@ -150,7 +150,8 @@ test "a mistaken pattern is reported once, and its looks say nothing about the l
 
     shown = stop_and_read_diary(start_command("{watch_command} {logs_only}"))
     expect shown.contains("no power 0h00m") and warnings(shown) == []
-    expect stamps().size == 61 and readings().starts_with("1,0,generator,00:00:07,,00:00:08,\n")
+    expect stamps().size == 61
+      and printed_readings().starts_with("1,0,generator,00:00:07,,00:00:08,\n")
   })
 }
 
@@ -166,7 +167,8 @@ test "a pattern that's too narrow leaves no blackout and no wrong time once it's
     shown = stop_and_read_diary(start_command("{watch_command} {logs_only}"))
     expect shown.contains("no power 0h00m") and warnings(shown) == []
     expect stamps().size == 61
-    expect readings().ends_with("\n2,3600,generator,00:59:59,00:58:54,02:00:08,may_continue")
+    expect printed_readings()
+      .ends_with("\n2,3600,generator,00:59:59,00:58:54,02:00:08,may_continue")
     expect read_file("out/diary.txt") == shown
   })
 }

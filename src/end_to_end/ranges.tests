@@ -9,8 +9,9 @@ import ../household { Habits }
 import ../main { with_tool }
 import ../printed
 import ./helpers/commands {
-  day_headings, diary_after, has_all, logs_only, look_once, monday_figures, printed_diary, readings,
-  readings_command, stamps, stop, stop_and_read_diary, total_command, warnings, watch_command,
+  day_headings, diary_after, has_all, logs_only, look_once, monday_figures, printed_diary,
+  printed_readings, readings_command, stamps, stop, stop_and_read_diary, total_command, warnings,
+  watch_command,
 }
 import ./helpers/logger { find_an_older_boot, log, run_logger, write_log_file }
 import ./helpers/machine { wait_until, watch_from }
@@ -47,7 +48,7 @@ test "what was there before the first look has no earliest time" {
     write_file("card/.hidden", "0,generator\n")
     look_once()
     look_once()
-    expect readings() == "1,3600,battery,10:00:05,,10:00:06,\n2,0,grid,10:00:05,,10:00:06,"
+    expect printed_readings() == "1,3600,battery,10:00:05,,10:00:06,\n2,0,grid,10:00:05,,10:00:06,"
   })
 }
 
@@ -56,7 +57,7 @@ test "a first boot that's followed on an empty card is dated by its second line"
     _ = watch_from(0h, logs_only)
     run_logger(10h, :generator, 0, 1)
     wait(1s)
-    expect readings() == """
+    expect printed_readings() == """
       1,0,generator,09:59:59,09:59:54,10:00:06,
       1,60,generator,10:00:59,10:00:54,10:01:06,
       """
@@ -73,7 +74,8 @@ test "a first look at the wrong folder gives old readings no earliest time" {
     _ = run_command("watch --logger wrong --diary out --once {options}")
     wait_until(11h)
     look_once()
-    expect stamps().size == 121 and readings().lines().all(row => row.split(',').get(4) == "")
+    expect stamps().size == 121
+      and printed_readings().lines().all(row => row.split(',').get(4) == "")
     expect monday_figures().contains("at least 0h00m")
   })
 }
@@ -85,7 +87,7 @@ test "lines found after an absence get a range, which the next arrival narrows" 
     write_file("card/LOG1", "0,generator\n60,generator\n")
     process = start_command(watch_command)
     wait(20.5s)
-    expect readings() == """
+    expect printed_readings() == """
       1,9000,battery,10:00:05,,10:00:06,
       2,0,generator,10:29:30,09:59:55,10:59:06,
       2,60,generator,10:30:30,10:00:55,11:00:06,
@@ -93,7 +95,7 @@ test "lines found after an absence get a range, which the next arrival narrows" 
 
     log("LOG1", "120,generator")
     wait(1s)
-    expect readings().contains("\n2,0,generator,10:58:20,10:58:15,10:58:26,\n")
+    expect printed_readings().contains("\n2,0,generator,10:58:20,10:58:15,10:58:26,\n")
     stop(process)
   })
 }

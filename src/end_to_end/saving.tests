@@ -9,7 +9,7 @@ import server/scenarios {
 import ../household { Habits }
 import ../main { with_tool }
 import ./helpers/commands {
-  diary_command, look_once, monday_to_wednesday, printed_diary, readings, readings_command,
+  diary_command, look_once, monday_to_wednesday, printed_diary, printed_readings, readings_command,
   saved_files, stamps, stop, watch_command,
 }
 import ./helpers/logger { log, write_log_file }
@@ -29,7 +29,7 @@ test "lines are saved as they appear, and outlast being overwritten" {
     write_file("card/LOG1", "0,generator\n")
     wait(2s)
     stop(process)
-    expect readings() == """
+    expect printed_readings() == """
       1,0,grid,10:00:10,10:00:04,10:00:16,
       1,60,grid,10:01:10,10:01:04,10:01:16,
       2,0,generator,10:06:10,10:06:05,10:06:16,

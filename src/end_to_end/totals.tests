@@ -2,9 +2,9 @@
 import io
 import server/scenarios { CommandResult, main_host, run_command, wait, write_file }
 import ../main { with_tool }
-import ../readings as logged { Source }
+import ../readings { Source }
 import ./helpers/commands {
-  diary_command, look_once, monday_to_wednesday, readings, same_power, saved_files, stop,
+  diary_command, look_once, monday_to_wednesday, printed_readings, same_power, saved_files, stop,
   total_command, warnings,
 }
 import ./helpers/logger { log, run_logger }
@@ -14,7 +14,7 @@ import ./helpers/machine {
 
 with scenarios
 
-// The boot in the tests of totals starts on Sunday at 22:00.
+// The boot in these tests starts on Sunday at 22:00.
 const sunday_night = 0s - 2h
 
 // Writes that boot's lines from one time up to another, which are since Monday began.
@@ -58,13 +58,13 @@ test "a total is rounded once, by the local days, with or without a watcher, and
     expect run_command(monday_to_wednesday) == expected
     stop(process)
 
-    before = (saved_files(), readings(), run_command(diary_command))
+    before = (saved_files(), printed_readings(), run_command(diary_command))
     expect total_until(3)[1] == "Generator 5h00m (at least 4h57m, at most 5h03m)"
     expect total_until(1)
       == ["2027-03-01 to 2027-03-01, 1 day", "Generator 2h00m (at least 1h59m, at most 2h02m)"]
     expect total_until(2)[1] == "Generator 3h00m (at least 2h58m, at most 3h03m)"
     expect total_until(2, "TZ=UTC0")[1] == "Generator 4h00m (at least 3h58m, at most 4h03m)"
-    expect (saved_files(), readings(), run_command(diary_command)) == before
+    expect (saved_files(), printed_readings(), run_command(diary_command)) == before
   })
 }
 

@@ -8,7 +8,7 @@ import ../household { Habits }
 import ../journal
 import ../main { with_tool }
 import ./helpers/commands {
-  has_all, held_up_once, logs_only, look_once, printed_diary, readings, stamps, stop,
+  has_all, held_up_once, logs_only, look_once, printed_diary, printed_readings, stamps, stop,
   stop_and_read_diary, warnings, watch_command,
 }
 import ./helpers/logger { log, run_logger, set_mode, write_log_file }
@@ -35,7 +35,7 @@ test "a file that can't be read is reported once, and the others are still saved
     wait(10s)
     stop(process)
     expect process.stderr().count("can't read") == 1
-    expect readings().starts_with("1,0,grid,")
+    expect printed_readings().starts_with("1,0,grid,")
   })
 }
 
@@ -61,7 +61,7 @@ test "lines that are read out of turn are kept without times, and reported" {
     expect run_command("{watch_command} --once").exit_code == 1
     set_mode("LOG2", 0o644)
     look_once()
-    expect readings() == """
+    expect printed_readings() == """
       1,0,grid,10:01:05,,10:01:06,
       1,120,grid,10:03:05,,10:03:06,
       ,60,grid,,,,out_of_turn
@@ -122,7 +122,7 @@ test "the looks between lines still count if another file can't be read" {
     wait_until(9m)
     write_file("card/LOG1.CSV", lines(:battery, 0, 0))
     expect warnings(stop_and_read_diary(process)) == [held_up_once]
-    expect readings().ends_with("\n4,0,battery,00:08:59,00:08:54,00:09:06,")
+    expect printed_readings().ends_with("\n4,0,battery,00:08:59,00:08:54,00:09:06,")
 
     look_once(logs_only)
     expect printed_diary().contains("no power 0h01m")

@@ -6,7 +6,8 @@ import ../fixtures { monday }
 import ../main { boot_id_file, with_tool }
 import ./helpers/commands {
   day_headings, diary_after, has_all, logs_only, look_once, monday_figures, outage_rows,
-  printed_diary, readings, same_power, stop, stop_and_read_diary, total_command, watch_command,
+  printed_diary, printed_readings, same_power, stop, stop_and_read_diary, total_command,
+  watch_command,
 }
 import ./helpers/logger {
   Absence, find_an_older_boot, log, run_logger, set_folder_readable, take_card_out,
@@ -30,7 +31,7 @@ fn reading_after_wrong_date(error: Duration, until_set: Duration) -> Text {
   wait(until_set)
   move_clock(0s - error)
   expect run_command("{watch_command} --once").exit_code == 0  // It logs the correction.
-  [_, reading] = readings().lines() else panic("there are two readings")
+  [_, reading] = printed_readings().lines() else panic("there are two readings")
   reading
 }
 
@@ -63,7 +64,7 @@ test "when the machine learns the date, what it saw since it started is moved to
     wait(50s)
     log("LOG1", "60,grid")
     wait(2s)
-    expect readings()
+    expect printed_readings()
       == "1,0,grid,13:00:10,13:00:04,13:00:16,\n1,60,grid,13:01:10,13:01:04,13:01:16,"
     stop(process)
     expect read_file("out/diary.txt") == printed_diary()
@@ -91,7 +92,7 @@ test "mending a week's drift doesn't move what was seen at its start" {
     wait(7 * 24h)
     move_clock(each(30s, 0s - 30s))
     look_once()
-    expect readings() == "1,0,grid,10:00:05,,10:00:06,"
+    expect printed_readings() == "1,0,grid,10:00:05,,10:00:06,"
   })
 }
 
@@ -102,7 +103,7 @@ test "what an earlier run of the machine saw isn't moved" {
     write_file(boot_id_file, "second\n")
     move_clock(3h)
     look_once()
-    expect readings() == "1,0,grid,10:00:05,,10:00:06,"
+    expect printed_readings() == "1,0,grid,10:00:05,,10:00:06,"
   })
 }
 
@@ -115,7 +116,7 @@ test "a date that's set while the logger's folder is missing still corrects the 
     wait(2s)
     move_clock(3h)
     wait(2s)
-    expect readings() == "1,0,grid,13:00:05,,13:00:06,"
+    expect printed_readings() == "1,0,grid,13:00:05,,13:00:06,"
     stop(process)
   })
 }
@@ -134,7 +135,7 @@ test "a new date or option is remembered, however the card is out of reach" {
     move_clock(moved)
     _ = run_command("{watch_command} --once {options}")
     power_loss()
-    expect readings() == expected
+    expect printed_readings() == expected
     expect read_file("out/diary.txt") == printed_diary()
   })
 }

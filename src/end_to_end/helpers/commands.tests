@@ -20,7 +20,7 @@ pub fn stop(process: HostProcess) {
 }
 
 // The readings, without the header, the date and the zone.
-pub fn readings() -> Text {
+pub fn printed_readings() -> Text {
   printed = run_command(readings_command)
   expect printed.exit_code == 0
   printed.stdout.lines()[1..].join("\n").replace("2027-03-01T", "").replace("+01:00", "")
@@ -28,7 +28,7 @@ pub fn readings() -> Text {
 
 // The boots, stamps and sources of the readings.
 pub fn stamps() -> List<Text> {
-  readings().lines().map(line => line.split(',').list()[..3].join(","))
+  printed_readings().lines().map(line => line.split(',').list()[..3].join(","))
 }
 
 pub fn printed_diary() -> Text { run_command(diary_command).stdout }
