@@ -36,7 +36,8 @@ plus the slack. A look is *behind* if it's dated more than the slack before an e
 - A stamp is taken at its word until the next line arrives. If it's then marked `bad_stamp`, all
   else is as if its line weren't a reading.
 - Readings that are `out_of_turn` are listed after the boots, and then those that are `bad_stamp`.
-  They have no boot and no times, and count toward no day. The diary says how many there are of each.
+  They have no boot and no times, and count toward no day. The diary says how many there are of
+  each.
 - A file that's rewritten with exactly what it held isn't noticed until that boot writes something
   else. Nor is one whose end has only been lost or turned to junk, unless its modification time is
   later.
@@ -82,11 +83,11 @@ plus the slack. A look is *behind* if it's dated more than the slack before an e
   apart say nothing about the time between them. Today's figures stop at the last look.
 - A blackout is a time in which no file changed, less the margin at each end. It doesn't run through
   a look that couldn't read every file, or that's behind. If a file that has held readings goes,
-  there's none from the last look that saw it, until it's back or a new reading is found, even by the
-  look that misses it. All such files go if the folder is missing, empty or unreadable.
+  there's none from the last look that saw it, until it's back or a new reading is found, even by
+  the look that misses it. All such files go if the folder is missing, empty or unreadable.
 - A silence has no blackout if it ends with held-up lines, or if the same boot goes on after it. If
-  that boot only may do, it has none until a later arrival shows a restart. Nor has any part of it in
-  which the next boot's stamps show that it was running.
+  that boot only may do, it has none until a later arrival shows a restart. Nor has any part of it
+  in which the next boot's stamps show that it was running.
 - The diary warns of a look that's dated more than the slack before the one before it. A look takes
   back a blackout or an outage by its corrected date, even if it couldn't read the folder. Such an
   outage gets no hint or warning of its own.
@@ -94,8 +95,9 @@ plus the slack. A look is *behind* if it's dated more than the slack before an e
 **Outages**
 - There's an outage between two runs of the machine if the watcher was following when it went down,
   its last look could read all the logger's files, and it was next started at most 5 minutes after
-  the machine. That start may be with `--once`. A watcher that stopped for a signal, or ran with
-  `--once`, wasn't following. A look that has to be taken again hasn't read all the files.
+  the machine. That start may be with `--once`, and needn't be able to read the folder. A watcher
+  that stopped for a signal, or ran with `--once`, wasn't following. A look that has to be taken
+  again hasn't read all the files.
 - An outage counts even if the folder is slow to return, as long as all the files are there. There's
   none if a file has gone by the next look that can see the logger's files, or if one that had gone
   still ruled out a blackout at the last look before it.
