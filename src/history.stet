@@ -32,7 +32,12 @@ spec fn History.was_still(self, time: Int) -> Bool {
 pub fn History.new(logger: Logger) -> History { History { logger } }
 
 // They're oldest first.
-pub fn History.boots(self) -> read List<Boot> { @joiner.boots }
+pub fn History.boots(self) -> read List<Boot> {
+  // The claims about days and totals rest on this.
+  claim result == @joiner.boots
+
+  @joiner.boots
+}
 
 pub fn History.times_held_up(self) -> Int { @joiner.times_held_up }
 

@@ -32,7 +32,7 @@ pub fn MissedFiles.unread_file(self, name: Str) -> UnreadFile? { @unread.get(nam
 
 pub fn MissedFiles.is_left_out(self, name: Str) -> Bool { @left_out.has(name) }
 
-pub fn MissedFiles.leaves_none_out(self) -> Bool { @left_out.is_empty() }
+pub spec fn MissedFiles.leaves_none_out(self) -> Bool { @left_out.is_empty() }
 
 // When a look last showed that this file had nothing more in it.
 pub fn MissedFiles.last_read_of(self, name: Str) -> Time? {
