@@ -28,7 +28,7 @@ type File {
   name: Text,
   text: Text = "",  // only whole lines
   readings: List<Reading> = [],
-  bad_stamps: List<Size> = [],  // where the lines with one start. They aren't in `readings`.
+  bad_stamps: List<Size> = [],  // where their lines start. They aren't in `readings`.
   modified: Time = 0,
   is_log: Bool = false,  // whether it has ever had a reading
   set_aside: Size = 0,   // how many of its first readings no run may have
@@ -37,7 +37,7 @@ type File {
 pub type Card {
   files: List<File> = [],                       // in the order that a boot writes them
   pub readonly junk_lines: Int = 0,             // how many have been found that aren't readings
-  pub readonly bad_stamps: List<Reading> = [],  // every reading that has had one
+  pub readonly bad_stamps: List<Reading> = [],  // every reading that has had a bad stamp
 }
 
 pub fn Card.new() -> Card { Card {} }

@@ -9,8 +9,8 @@ import ./looks { Look, Sight }
 // `clock` is the one that its times were read from.
 pub data Entry { kind: Kind, look: Look, clock: MachineClock }
 
-// The first two are looks at the logger's files. `quiet` is the last look that found nothing new,
-// if there has been one since the entry before. Only its time and its unread files are saved.
+// The first two are the history's looks. `quiet` is the last look that found nothing new, if there
+// has been one since the entry before. Only its time and its unread files are saved.
 //
 // The others are notes, which are only about the watcher. A note's look has no changes, and is kept
 // out of the boots' evidence. It never adds to a silence, but it can interrupt one or take back a

@@ -189,7 +189,6 @@ pub fn most_that_fit(slots: [Slot]) -> List<Size> {
   var chains = List<Chain>(), links = Map<(Size, Size), Size>()
   for at, slot in slots {
     for kept in reverse 0..chains.size + 1 {
-      invariant every chain in chains { chain.last <= at }
       invariant every i in 0..min(kept - 1, chains.size) { chains[i].last < at }
       invariant every key, before in links { before < key.0 }
 

@@ -155,9 +155,11 @@ fn Watcher.take_in(edit self, scan: Scan, must_save: Bool) {
 // There's nothing to save of the folder's files, but a new date or option mustn't be forgotten.
 fn Watcher.take_in_failure(edit self, scan: Scan, must_save: Bool) {
   (look, clock) = (scan.look, scan.clock)
+
+  // One that revises the saved looks is saved with a look, which saw no file.
   if @journal.would_revise_looks(clock, look.began) { return @take_in(scan, must_save) }
 
-  // One that revises no look can still move an outage, or have it counted.
+  // Any other can still move an outage, or have it counted.
   @log_trouble(scan.trouble)
   is_corrected = @journal.correction(clock, look.began) is not none
   if is_corrected or @journal.has_new_logger() or @has_news(look) {

@@ -12,7 +12,7 @@ proof fn true_days_add_up(listed: [Listed], from: Int, to: Int, power: fn(Int) -
 
     // The time falls into three parts: before the last day, on it, and the unlisted time after it.
     time_splits(from, last.period.from, last.period.to, power)
-    time_splits(from, last.period.to, to, power)
+    time_splits(from, last.period.to, to, power)  // This adds the third.
   }
 }
 
